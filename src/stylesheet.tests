@@ -1,0 +1,99 @@
+// Removes every rule that has no obstacle and whose selector is `x`.
+fn without_x(css: Str) -> Text {
+  sheet = parse(css)
+  is_removed = sheet.rules.map(rule => rule.obstacle is none and rule.prelude.trim() == "x")
+  sheet.without(is_removed).utf8_lossy()
+}
+
+fn obstacles(css: Str) -> List<Obstacle?> { parse(css).rules.map(rule => rule.obstacle) }
+
+test "a rule goes with the spaces before it, and comments stay" {
+  expect without_x("a \{ }\n\nx \{ }\n/*! MIT */ x\{}\nb\{}\n") == "a \{ }\n/*! MIT */\nb\{}\n"
+  expect without_x("\u{feff}x\{}<!-- x\{} -->") == "\u{feff}<!-- -->"
+}
+
+test "rules have their lines" {
+  expect parse("a\{\n}\r\n/*\n*/ @media print \{\n b\{} c\{} }").rules.map(rule => rule.line)
+    == [1, 5, 5]
+}
+
+test "braces in strings, comments, escapes and URLs don't end a rule" {
+  expect without_x(`x{a:"}";b:url(});/*}*/c:\};d:(})}a{}`) == `a{}`
+}
+
+test "a conditional block goes once it's empty" {
+  expect without_x(`@media a{ x{} @supports (b:c){x{}} }a{}`) == `a{}`
+  expect without_x(`@MEDIA a{x{}@container b{x{}}a{}}`) == `@MEDIA a{a{}}`
+}
+
+test "a block stays if it's a layer, or holds anything but rules" {
+  expect without_x(`@media a{@layer b{x{}}}`) == `@media a{@layer b{}}`
+  expect without_x(`@media a{x{}@font-face{}}`) == `@media a{@font-face{}}`
+  expect without_x(`@media a{x{}@b}x{}`) == `@media a{@b}`
+  expect without_x(`@media a{}@media b{x{}`) == `@media a{}@media b{`
+}
+
+test "what's inside other at-rules isn't taken for rules" {
+  expect obstacles(`@import "a";@keyframes a{x{}}@page{@top-left{}}`) == []
+  expect obstacles(`@scope (a){x{}}`) == [:unknown_at_rule]
+}
+
+test "nested and incomplete rules stay" {
+  expect obstacles(`x{:not(&){}}`) == [:nested_rules]
+  expect obstacles(`x{} x{a:b`) == [none, :incomplete]
+  expect obstacles(`@media a{x}x{}x`) == [:incomplete, none, :incomplete]
+  expect obstacles(`@keyframes a{x{}`) == [:incomplete]
+}
+
+test "stray punctuation joins the next selector, as it does in a browser" {
+  expect without_x(`a{};x{}}x{}x{}`) == `a{};x{}}x{}`
+}
+
+test "a statement that browsers ignore isn't switched on" {
+  expect without_x(`x{}@media a{x{}}@import "a";x{}`) == `x{}@media a{x{}}@import "a";`
+  expect without_x(`x{}x{}@charset "a";`) == `x{}@charset "a";`
+  expect without_x(`@media a{x{}}x{}@charset "a";`) == `@media a{x{}}@charset "a";`
+  expect without_x(`@charset "a";x{}@charset "a";`) == `@charset "a";@charset "a";`
+}
+
+test "a namespace keeps every rule" {
+  expect obstacles(`x{}@namespace "a";x{}`) == [:namespace, :namespace]
+}
+
+test "Latin-1 is kept as it is, and encodings that could hide punctuation are refused" {
+  latin = concat(["/* ", [0xa9], " */"])
+  expect parse(latin + "x\{}".bytes).without([true]) == latin
+  expect parse([0xff, 0xfe, 'a', 0]) fails UnsupportedEncoding {}
+  expect parse(concat([`a{b:"`, [0x95, 0x5c], `"}`])) fails UnsupportedEncoding {}
+}
+
+table Fragment | text: Str {
+  rule         | `x{}`
+  name         | "a"
+  space        | " "
+  newline      | "\n"
+  open_brace   | `{`
+  close_brace  | `}`
+  parenthesis  | "("
+  semicolon    | ";"
+  quote        | "'"
+  backslash    | `\`
+  comment      | "/**/"
+  media        | `@media a{`
+  layer        | `@layer a{`
+  import_rule  | "@import a;"
+  charset      | "@charset a;"
+  other        | "@a"
+}
+
+test "however broken a stylesheet is, the surviving rules read back the same" (
+  fragments: List<Fragment>,
+) {
+  css = fragments.map(fragment => fragment.text).join("")
+  sheet = parse(css)
+  expect sheet.without(sheet.rules.map(_ => false)) == css.bytes
+
+  survivors = sheet.rules.filter(rule => rule.obstacle is not none or rule.prelude.trim() != "x")
+  expect parse(without_x(css)).rules.map(rule => rule.prelude)
+    == survivors.map(rule => rule.prelude)
+}
