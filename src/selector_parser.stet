@@ -1,0 +1,191 @@
+// Reads selectors. It's strict, since a selector that it refuses is kept, and one that it misreads
+// could be removed.
+import ./css_tokens { Kind, Token }
+import ./selectors { AttributeTest, Operator, Relation, Selector, Test }
+
+// The selectors between a rule's commas. Those that aren't understood are left as they were
+// written.
+pub data SelectorList { understood: List<Selector>, unknown: List<Text> }
+
+pub fn parse_list(prelude: [u8]) -> SelectorList {
+  tokens = css_tokens.tokenize(prelude).filter(token => token.kind is not :comment)
+  var list = SelectorList { understood: [], unknown: [] }
+  for part in split_at_commas(tokens) {
+    if parse(prelude, part) is some(selector) {
+      list.understood.push(selector)
+    } else {
+      list.unknown.push(text_of(prelude, part).utf8_lossy())
+    }
+  }
+
+  list
+}
+
+fn parse(css: [u8], tokens: [Token]) -> Selector? {
+  // Without knowing the encoding, names can't be compared with a page's.
+  text = text_of(css, tokens)
+  if text.utf8() is none or text.has(0) { return none }
+
+  var reader = Reader { css, tokens }
+  reader.read_chain() catch _ { none }
+}
+
+fn split_at_commas(tokens: [Token]) -> List<[Token]> {
+  var parts = List<[Token]>(), start = 0
+  while css_tokens.find_outside_brackets(tokens, start, ",") is some(comma) {
+    parts.push(trim(tokens[start..comma]))
+    start = comma + 1
+  }
+
+  parts.push(trim(tokens[start..]))
+  parts
+}
+
+fn trim(tokens: [Token]) -> [Token] {
+  first = tokens.find_where(token => token.kind is not :space) else return tokens[..0]
+  last = tokens.find_last_where(token => token.kind is not :space) else first
+  tokens[first..last + 1]
+}
+
+fn text_of(css: [u8], tokens: [Token]) -> [u8] {
+  [first, ..] = tokens else return css[..0]
+  css[first.start..tokens[tokens.size - 1].end]
+}
+
+type NotUnderstood {}
+
+type Reader { css: [u8], tokens: [Token], at: Size = 0 }
+
+fn Reader.is_at_end(self) -> Bool { @at == @tokens.size }
+
+fn Reader.next(edit self) -> Kind {
+  token = @tokens.get(@at) else fail NotUnderstood {}
+  @at += 1
+  token.kind
+}
+
+fn Reader.eat(edit self, symbol: u8) -> Bool {
+  if @tokens.get(@at)?.kind != :symbol(symbol) { return false }
+  @at += 1
+  true
+}
+
+fn Reader.skip_spaces(edit self) {
+  while @tokens.get(@at)?.kind is some(:space) { @at += 1 }
+}
+
+// Reads compounds with combinators between them, such as `nav > ul a`.
+fn Reader.read_chain(edit self) -> Selector {
+  parts = @read_compound()
+  @read_rest_of_chain(parts)
+}
+
+fn Reader.read_rest_of_chain(edit self, take parts: List<Selector>) -> Selector {
+  max_depth 256  // Matching recurses as deeply as this does.
+
+  if @is_at_end() { return :all_of(parts) }
+
+  relation = @read_combinator()
+  var next = @read_compound()
+  next.push(:has_relative(relation, :all_of(parts)))
+  @read_rest_of_chain(next)
+}
+
+fn Reader.read_combinator(edit self) -> Relation {
+  @skip_spaces()
+  relation: Relation = if @eat('>') {
+    :parent
+  } else if @eat('+') {
+    :previous_sibling
+  } else if @eat('~') {
+    :earlier_sibling
+  } else {
+    :ancestor
+  }
+
+  @skip_spaces()
+  relation
+}
+
+fn Reader.is_in_compound(self) -> Bool {
+  @tokens.get(@at) is some(token) and token.kind is not (:space | :symbol('>' | '+' | '~'))
+}
+
+// Reads what's asked of one element, such as `a.external[href]`.
+fn Reader.read_compound(edit self) -> List<Selector> {
+  if not @is_in_compound() { fail NotUnderstood {} }
+
+  var parts = List<Selector>()
+  if not @eat('*') and @tokens[@at].kind is :name(_) {
+    parts.push(:simple(:tag(@read_html_name())))
+  }
+
+  while @is_in_compound() {
+    parts.push(match @next() {
+      :id(id) => :simple(:id(id))
+      :symbol('.') => :simple(:class(@read_name()))
+      :symbol('[') => :simple(:attribute(@read_attribute()))
+      else => fail NotUnderstood {}
+    })
+  }
+
+  parts
+}
+
+fn Reader.read_name(edit self) -> Text {
+  :name(name) = @next() else fail NotUnderstood {}
+  name
+}
+
+// Python puts a page's names in lower case by Unicode's rules, and browsers only by ASCII's.
+fn Reader.read_html_name(edit self) -> Text {
+  name = @read_name()
+  if not name.is_ascii() { fail NotUnderstood {} }
+  name.lower_ascii()
+}
+
+// HTML says that selectors ignore the case of these attributes' values.
+const caseless_attributes = Set.of(
+  """
+    accept accept-charset align alink axis bgcolor charset checked clear codetype color compact
+    declare defer dir direction disabled enctype face frame hreflang http-equiv lang language link
+    media method multiple nohref noresize noshade nowrap readonly rel rev rules scope scrolling
+    selected shape target text type valign valuetype vlink
+    """.words()
+    .list()
+)
+
+fn Reader.read_attribute(edit self) -> AttributeTest {
+  @skip_spaces()
+  name = @read_html_name()
+  @skip_spaces()
+  if @eat(']') { return AttributeTest { name } }
+
+  operator = @read_operator()
+  @skip_spaces()
+  (:name(value) | :string(value)) = @next() else fail NotUnderstood {}
+  @skip_spaces()
+  if @eat(']') {
+    return AttributeTest { ignores_case: caseless_attributes.has(name), name, operator, value }
+  }
+
+  flag = @read_name().lower_ascii()
+  @skip_spaces()
+  if flag is not ("i" | "s") or not @eat(']') { fail NotUnderstood {} }
+  AttributeTest { name, operator, value, ignores_case: flag == "i" }
+}
+
+fn Reader.read_operator(edit self) -> Operator {
+  operator: Operator = match @next() {
+    :symbol('=') => return :equals
+    :symbol('~') => :has_word
+    :symbol('|') => :has_dash_prefix
+    :symbol('^') => :starts_with
+    :symbol('$') => :ends_with
+    :symbol('*') => :contains
+    else => fail NotUnderstood {}
+  }
+
+  if not @eat('=') { fail NotUnderstood {} }
+  operator
+}

@@ -1,0 +1,65 @@
+fn parsed(text: Str) -> Selector {
+  list = parse_list(text)
+  expect list.unknown == [] and list.understood.size == 1
+  list.understood[0]
+}
+
+fn is_unknown(text: Str) -> Bool {
+  parse_list(text) == SelectorList { understood: [], unknown: [text] }
+}
+
+fn only(test: Test) -> Selector { :all_of([:simple(test)]) }
+
+test "a compound asks everything of one element" {
+  expect parsed(`A.Big#top[HREF]`) == :all_of([
+    :simple(:tag("a")),
+    :simple(:class("Big")),
+    :simple(:id("top")),
+    :simple(:attribute(AttributeTest { name: "href" })),
+  ])
+  expect parsed("*") == :all_of([])
+  expect parsed(`.md\:w-1\/2`) == only(:class("md:w-1/2"))
+}
+
+test "a combinator asks about a relative" {
+  (text, relation) = each(
+    ("a b", Relation.ancestor),
+    ("a /* > */\n b", Relation.ancestor),
+    ("a>b", Relation.parent),
+    ("a + b", Relation.previous_sibling),
+    (" a~ b ", Relation.earlier_sibling),
+  )
+  expect parsed(text) == :all_of([:simple(:tag("b")), :has_relative(relation, only(:tag("a")))])
+}
+
+test "an attribute's case is ignored by a flag, or if HTML says so" {
+  (text, name, ignores_case) = each(
+    (`[title^="a,]"]`, "title", false),
+    (`[ title ^= 'a,]' I ]`, "title", true),
+    (`[type^="a,]"]`, "type", true),
+    (`[type^="a,]"s]`, "type", false),
+  )
+  expect parsed(text)
+    == only(:attribute(AttributeTest { name, operator: :starts_with, value: "a,]", ignores_case }))
+}
+
+test "each selector in a list is read by itself" {
+  expect parse_list("a, svg|b ,c")
+    == SelectorList { understood: [only(:tag("a")), only(:tag("c"))], unknown: ["svg|b"] }
+  expect parse_list("a,").unknown == [""]
+}
+
+test "what isn't valid isn't understood" {
+  expect is_unknown(each("", "> a", "a >", "a > > b", "a/**/b", "*a", "a*", ". a", ".1", "#1", "&"))
+  expect is_unknown(each("[a", "[a=]", "[a=1]", "[a=b x]", "[a~ =b]", "[*|a]", "[a!=b]", "a || b"))
+  expect is_unknown(each("; a", "} a", "a /deep/ b", "a:frobnicate", "my-É", ".a\0"))
+}
+
+test "a name in an unknown encoding isn't understood" {
+  expect parse_list(concat([".caf", [0xe9]])).unknown == [".caf\u{fffd}"]
+}
+
+test "a selector that's too long to match safely isn't understood" {
+  expect not is_unknown("a ".repeat(200) + "a")
+  expect is_unknown("a ".repeat(10_000) + "a")
+}
