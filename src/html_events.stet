@@ -1,0 +1,17 @@
+// Reads a page's tags with Python's html.parser. html_events.py answers the port.
+import glue
+
+// Lines and columns count from 1.
+pub data Place { line: Int, column: Int }
+
+// Names are in lower case. Of two attributes with one name, only the first is given.
+pub data Tag { name: Text, attributes: Map<Text, Text>, closes_itself: Bool }
+
+// Comments are left out, and so is what the text says.
+pub type Markup = doctype(Text) | start_tag(Tag) | end_tag(Text) | text | spaces
+
+pub data Event { markup: Markup, place: Place }
+
+pub port HtmlParser {
+  read_events(page: [u8]) readonly -> List<Event> fails glue.LibraryError
+}

@@ -1,0 +1,64 @@
+// These tests call the real Python, in its sandbox.
+
+fn outline(page: [u8]) -> Text {
+  HtmlParser.read_events(page)
+    .map(event => match event.markup {
+      :doctype(name) => "!{name}"
+      :start_tag(tag) => if tag.closes_itself { "{tag.name}/" } else { "{tag.name}" }
+      :end_tag(name) => "/{name}"
+      :text => "text"
+      :spaces => "spaces"
+    })
+    .join(" ")
+}
+
+// Returns the value of the attribute `a` in the page's last tag.
+fn value(page: [u8]) -> Text? {
+  events = HtmlParser.read_events(page)
+  :start_tag(tag) = (try events.last()).markup else return none
+  tag.attributes.get("a")
+}
+
+test "tags and text are read in order, with their places" {
+  expect outline("<!DOCTYPE Html> <P>a<br/><!-- b --></P>") == "!html spaces p text br/ /p"
+  expect HtmlParser.read_events("\r\n\ré<p>").last()?.place == Place { line: 3, column: 2 }
+  expect outline("") == ""
+}
+
+test "attributes are read as a browser reads them" {
+  expect value("<p A=1 a=2>") == "1"
+  expect value("<p a>") == ""
+  expect value("<p a='&lt;&#65;&copy &x;'>") == "<A© &x;"
+  expect value("<p a='?b&section=2&copy=3&amp;c'>") == "?b&section=2&copy=3&c"
+}
+
+test "raw text hides tags, and ends where it does in a browser" {
+  name = each("script", "style", "title", "textarea", "iframe")
+  expect outline("<{name}><b><!--</{name} x><i>") == "{name} text /{name} i"
+  expect outline("<{name}></{name}>") == "{name} /{name}"
+  expect outline("<{name}><b>") == "{name} b"
+}
+
+test "a comment ends where it does in a browser" {
+  comment =
+    each("<!-->", "<!--->", "<!-- --!>", "<!-- -- > <i> -->", "<![x y]>", "<![CDATA[>", "<?a>")
+  expect outline("{comment}<b><!-- ]]> -->") == "b"
+}
+
+test "a page is read in its own encoding" {
+  expect value("\u{feff}<p a=é>") == "é"
+  expect value("<meta charset=latin1><p a=é>") == "é"
+  expect value(concat(["<meta charset='koi8-r'><p a=", [0xc4], ">"])) == "д"
+  expect value(concat(["<p a=é", [0xe9], ">"])) == "éé"
+  expect value("<meta charset=iso-2022-jp><p a=\x1b$B$\"\x1b(B>") == "あ"
+  expect value(concat([[0xff, 0xfe], "<\0p\0 \0a\0=\0b\0>\0"])) == "b"
+}
+
+test "a declared encoding that makes no sense is passed over" {
+  name = each("utf-16", "runes", "rot13", "hex", "idna", "punycode", "undefined", "cp037", "utf-7")
+  expect value(concat(["<meta charset={name}><p a=", [0xe9], ">"])) == "é"
+}
+
+test "any bytes can be read" (before: List<u8>, after: List<u8>) {
+  _ = HtmlParser.read_events(concat([before, each("<", "<!", "<a ", "</", "<![", "&#"), after]))
+}
