@@ -1,0 +1,42 @@
+// The groups of tags that HTML's parsing rules treat alike.
+
+fn tags(names: Str) -> Set<Text> { Set.of(names.words().map(name => copy name)) }
+
+pub const void = tags(
+  "area base basefont bgsound br col embed frame hr img input keygen link meta param source track wbr"
+)
+
+pub const raw_text = tags("iframe noembed noframes script style textarea title xmp")
+
+pub const in_head =
+  tags("base basefont bgsound link meta noframes noscript script style template title")
+
+pub const headings = tags("h1 h2 h3 h4 h5 h6")
+
+// If one of these is closed by another's end tag, a browser opens copies of it further on.
+pub const formatting = tags("a b big code em font i nobr s small strike strong tt u")
+
+// A browser repairs the tree if one of these starts inside another of its kind.
+pub const never_nested = tags("a button form nobr select")
+
+pub const optional_end = tags("dd dt li optgroup option p rb rp rt rtc")
+
+pub const closes_paragraph = headings.union(tags("""
+  address article aside blockquote center dd details dialog dir div dl dt fieldset figcaption figure
+  footer form header hgroup hr li listing main menu nav ol p plaintext pre search section summary
+  table ul xmp
+  """))
+
+// The end tag of a block closes whatever is open inside it, unless a boundary is in the way.
+pub const blocks = closes_paragraph.union(tags("applet button marquee object"))
+pub const boundaries = tags("applet caption html marquee object select table td template th")
+
+// The end tag of an inline element can't close one of these.
+pub const special = blocks
+  .union(boundaries)
+  .union(raw_text)
+  .union(tags("body head noscript"))
+  .difference(tags("dialog"))
+
+// These replace the body, or change how all that follows is read.
+pub const disruptive = tags("frame frameset plaintext")

@@ -1,0 +1,245 @@
+// Builds a page's tree from its tags. html.parser doesn't supply the tags that HTML lets an author
+// leave out, so this does, as a browser would. It doesn't imitate a browser's repairs of broken
+// markup. Where one may be needed, it records a doubt, and carries on without dropping an element.
+import ./html_events { Event, Place, Tag }
+import ./html_tags
+import ./pages { Content, Doubt, Element, Oddity, Page }
+
+// Browsers stop nesting elements at about this depth.
+const max_nesting = 500
+
+// Every page begins with these two elements, and they're the first to be open.
+const html_position = 0
+const head_position = 1
+
+pub fn build(events: [Event]) -> Page {
+  var builder = Builder {}
+  builder.open_implied("html")
+  builder.open_implied("head")
+  for event in events { builder.read(event) }
+  builder.finish()
+}
+
+type OpenElement { position: Size, last_child: Size? = none }
+
+// An element's depth is its index in `open`.
+type Builder {
+  elements: List<Element> = [],
+  open: List<OpenElement> = [],
+  has_body: Bool = false,
+  has_head_ended: Bool = false,
+  has_started: Bool = false,
+  may_have_quirks: Bool = true,
+  place: Place = Place { line: 1, column: 1 },
+  doubt: Doubt? = none,
+}
+
+fn Builder.read(edit self, event: Event) {
+  @place = event.place
+  match event.markup {
+    :doctype(name) => if not @has_started { @may_have_quirks = name != "html" }
+    :start_tag(tag) => @read_start_tag(tag)
+    :end_tag(name) => @read_end_tag(name)
+    :text => @read_text()
+    :spaces => if @current().content is :nothing { @current().content = :spaces }
+  }
+
+  if event.markup is not :spaces { @has_started = true }
+}
+
+fn Builder.finish(take self) -> Page {
+  @start_body()
+
+  // After a repair, a browser may have supplied an element where this module didn't.
+  if @doubt is not none {
+    @add(Tag { name: "p", attributes: Map(), closes_itself: false }, none)
+  }
+
+  Page { elements: @elements, may_have_quirks: @may_have_quirks, doubt: @doubt }
+}
+
+fn Builder.read_text(edit self) {
+  if @current().tag == "head" { @start_body() }
+  if @is_in_noscript_in_head() { @note(:misplaced) }
+  @current().content = :something
+}
+
+fn Builder.read_start_tag(edit self, tag: Tag) {
+  match tag.name {
+    "html" => @merge(html_position, tag)
+    "head" => {
+      is_untouched = @elements.size == head_position + 1 and not @has_head_ended
+      if is_untouched and @elements[head_position].place is none { @merge(head_position, tag) }
+    }
+    "body" => {
+      @start_body()
+      @merge(@open[1].position, tag)
+    }
+    "image" => @read_start_tag(Tag { ..tag, name: "img" })
+    else => {
+      @make_room_for(tag.name)
+      if html_tags.void.has(tag.name) { @add(tag, @place) } else { @open_element(tag, @place) }
+    }
+  }
+}
+
+// Opens and closes the elements that a start tag implies.
+fn Builder.make_room_for(edit self, name: Str) {
+  suits_head = html_tags.in_head.has(name) and not (name == "noscript" and @has_head_ended)
+  if @current().tag == "head" and not suits_head { @start_body() }
+  if not @may_hold(name) { @note(:misplaced) }
+  if html_tags.never_nested.has(name) and @find_open(open => open == name) is not none {
+    @note(:misnested)
+  }
+
+  if name is "li" | "dd" | "dt" { @close_list_item(name) }
+  if html_tags.closes_paragraph.has(name) { _ = @close_paragraph() }
+  while @open.size > 2 and is_ended_by(@current().tag, name) { @close_current() }
+  if name is "rb" | "rp" | "rt" | "rtc" { @close_ruby_part(name) }
+}
+
+fn Builder.may_hold(self, name: Str) -> Bool {
+  if html_tags.disruptive.has(name) or html_tags.raw_text.has(@current().tag) { return false }
+  not @is_in_noscript_in_head() or name is "link" | "meta" | "style"
+}
+
+// What this holds is text if scripts are on. If they're off, most content ends the head.
+fn Builder.is_in_noscript_in_head(self) -> Bool { not @has_body and @current().tag == "noscript" }
+
+fn is_ended_by(current: Str, next: Str) -> Bool {
+  match next {
+    "option" => current == "option"
+    "optgroup" => current is "option" | "optgroup"
+    else => html_tags.headings.has(current) and html_tags.headings.has(next)
+  }
+}
+
+fn Builder.close_list_item(edit self, name: Str) {
+  depth = @find_open(open => html_tags.special.has(open) and open is not ("address" | "div" | "p"))
+    else return
+  open = @tag_at(depth)
+  is_sibling = if name == "li" { open == "li" } else { open is "dd" | "dt" }
+  if is_sibling { @close_from(depth) }
+}
+
+// Returns false if there's no paragraph to close.
+fn Builder.close_paragraph(edit self) -> Bool {
+  depth =
+    @find_open(open => open is "p" | "button" or html_tags.boundaries.has(open)) else return false
+  if @tag_at(depth) != "p" { return false }
+  @close_from(depth)
+  true
+}
+
+fn Builder.close_ruby_part(edit self, name: Str) {
+  while @current().tag is "rb" | "rp" | "rt" or (@current().tag == "rtc" and name is "rb" | "rtc") {
+    @close_current()
+  }
+
+  if @current().tag is not ("ruby" | "rtc") { @note(:misplaced) }
+}
+
+fn Builder.read_end_tag(edit self, name: Str) {
+  match name {
+    "head" => if @current().tag == "head" { @has_head_ended = true }
+
+    // A browser leaves the body open, and adds to it whatever comes later.
+    "body" | "html" => @start_body()
+    "br" => @read_start_tag(Tag { name, attributes: Map(), closes_itself: false })
+    "p" => if @current().tag != "head" and not @close_paragraph() {
+      @read_start_tag(Tag { name, attributes: Map(), closes_itself: false })
+      _ = @close_paragraph()
+    }
+    else => @close_named(name)
+  }
+}
+
+fn Builder.close_named(edit self, name: Str) {
+  is_heading = html_tags.headings.has(name)
+  depth = @find_open(open => open == name or (is_heading and html_tags.headings.has(open))) else {
+    // A script that writes a script can seem to end too early.
+    if name == "script" { @note(:misnested) }
+    return
+  }
+
+  if any inner in depth + 1..@open.size { blocks_end_tag(@tag_at(inner), name) } {
+    return @note(:misnested)
+  }
+
+  @close_from(depth)
+}
+
+// Whether a browser might not let the end tag `name` close the element `open`, which is inside it.
+fn blocks_end_tag(open: Str, name: Str) -> Bool {
+  if name == "form" { return not html_tags.optional_end.has(open) }
+  if not html_tags.blocks.has(name) { return html_tags.special.has(open) }
+  html_tags.boundaries.has(open) or (name == "li" and open is "ol" | "ul")
+}
+
+// Closes the element at `depth`, and all that's still open inside it.
+fn Builder.close_from(edit self, depth: Size) {
+  for inner in depth + 1..@open.size {
+    open = @tag_at(inner)
+    if html_tags.formatting.has(open) or open is "form" | "noscript" { @note(:misnested) }
+  }
+
+  @open.truncate(depth)
+}
+
+fn Builder.close_current(edit self) { @open.truncate(@open.size - 1) }
+
+fn Builder.start_body(edit self) {
+  if @has_body { return }
+  if @current().tag != "head" { @note(:misnested) }
+
+  @open.truncate(1)
+  @open_implied("body")
+  @has_body = true
+}
+
+// Applies a start tag to an element that already exists. The attributes that came first win.
+fn Builder.merge(edit self, position: Size, tag: Tag) {
+  edit element = @elements[position]
+  element.place = element.place else @place
+  for name, value in tag.attributes {
+    if not element.attributes.has(name) { element.attributes[name] = value }
+  }
+}
+
+fn Builder.open_implied(edit self, name: Str) {
+  @open_element(Tag { name, attributes: Map(), closes_itself: false }, none)
+}
+
+fn Builder.open_element(edit self, tag: Tag, place: Place?) {
+  position = @elements.size
+  @add(tag, place)
+  if @open.size < max_nesting { @open.push(OpenElement { position }) } else { @note(:too_deep) }
+}
+
+fn Builder.add(edit self, tag: Tag, place: Place?) {
+  var element = Element {
+    tag: tag.name,
+    attributes: tag.attributes,
+    place,
+    parent: none,
+    previous_sibling: none,
+  }
+
+  if edit @open.last() is some(parent) {
+    element.parent = parent.position
+    element.previous_sibling = replace(edit parent.last_child, @elements.size)
+    @elements[parent.position].content = :something
+  }
+
+  @elements.push(element)
+}
+
+fn Builder.current(self) -> edit Element { @elements[@open[@open.size - 1].position] }
+fn Builder.tag_at(self, depth: Size) -> Str { @elements[@open[depth].position].tag }
+
+// Returns the depth of the innermost open element whose tag is wanted.
+fn Builder.find_open(self, is_wanted: fn(Str) -> Bool) -> Size? {
+  @open.find_last_where(open => is_wanted(@elements[open.position].tag))
+}
+
+fn Builder.note(edit self, oddity: Oddity) { @doubt = @doubt else Doubt { oddity, place: @place } }

@@ -1,0 +1,84 @@
+import ./html_events { HtmlParser }
+
+fn page_of(html: Str) -> Page { build(HtmlParser.read_events(html)) }
+
+// Writes the elements below `parent` as in `ul(li li)`, and checks their links to their siblings.
+fn outline(page: Page, parent: Size?) -> Text {
+  var parts = List<Text>(), previous: Size? = none
+  for at, element in page.elements {
+    if element.parent != parent { continue }
+    expect element.previous_sibling == previous
+    previous = at
+    inside = outline(page, at)
+    parts.push(if inside.is_empty() { element.tag } else { "{element.tag}({inside})" })
+  }
+
+  parts.join(" ")
+}
+
+fn tree(html: Str) -> Text {
+  page = page_of(html)
+  expect page.doubt is none
+  outline(page, none)
+}
+
+fn body(html: Str) -> Text {
+  page = page_of("<!doctype html><body>{html}")
+  expect page.doubt is none
+  outline(page, 2)
+}
+
+fn oddity(html: Str) -> Oddity? { page_of(html).doubt?.oddity }
+
+test "html, head and body are supplied" {
+  expect tree("") == "html(head body)"
+  expect tree("<title>a</title><link><p><link>") == "html(head(title link) body(p(link)))"
+  expect tree("<meta>a<meta>") == "html(head(meta) body(meta))"
+  expect tree("<head></head><link><noscript></noscript>") == "html(head(link) body(noscript))"
+  expect tree("<body><div></body></html><p>") == "html(head body(div(p)))"
+}
+
+test "a second html or body tag adds its attributes" {
+  page = page_of("<p><body a=1><body a=2 b=3><html c=4>")
+  expect page.elements[0].attributes == Map.of_pairs([("c", "4")])
+  expect page.elements[2].attributes == Map.of_pairs([("a", "1"), ("b", "3")])
+}
+
+test "end tags that were left out are supplied" {
+  expect body("<p><span><p><div></div>") == "p(span) p div"
+  expect body("<p><button><p></button>") == "p(button(p))"
+  expect body("<ul><li><p><li><ul><li></ul><li></ul><hr>") == "ul(li(p) li(ul(li)) li) hr"
+  expect body("<dl><dt><dd><div><dt></dl>") == "dl(dt dd(div) dt)"
+  expect body("<select><optgroup><option><option><optgroup></select><br>")
+    == "select(optgroup(option option) optgroup) br"
+  expect body("<ruby><rb><rp><rt><rtc><rt><rb></ruby>") == "ruby(rb rp rt rtc(rt) rb)"
+  expect body("<h1><h2></h3><br>") == "h1 h2 br"
+}
+
+test "only a void element closes itself" {
+  expect body("<img><image/><div/><br>") == "img img div(br)"
+}
+
+test "a stray end tag is ignored, unless it's a p or a br" {
+  expect body("<div></span></b></p></br></div>") == "div(p br)"
+}
+
+test "what a browser would repair is doubted" {
+  expect oddity(each("<b><i></b></i>", "<p><b><p>", "<b><div></b>", "<a><a>", "<span><div></span>"))
+    == :misnested
+  expect oddity(each("<div><form></div>", "<form><div></form>", "<p><noscript><div>", "</script>"))
+    == :misnested
+  expect oddity(each("<noscript><img>", "<noscript>a", "<script/><p>", "<frameset>", "<p><rt>"))
+    == :misplaced
+  expect oddity("<div>".repeat(600)) == :too_deep
+}
+
+test "the first doubt is the one that's given" {
+  expect page_of("\n<a> <a>\n<frame>").doubt
+    == Doubt { oddity: :misnested, place: Place { line: 2, column: 5 } }
+}
+
+test "only the standard doctype, at the start, rules out quirks" {
+  expect not page_of("\n<!-- a --><!DOCTYPE html>").may_have_quirks
+  expect page_of(each("<p>", "<p><!doctype html>", "<!doctype html public 'a'>")).may_have_quirks
+}
