@@ -40,3 +40,10 @@ pub const special = blocks
 
 // These replace the body, or change how all that follows is read.
 pub const disruptive = tags("frame frameset plaintext")
+
+pub const table_sections = tags("tbody tfoot thead")
+pub const table_cells = tags("caption td th")
+pub const table_parts = table_sections.union(table_cells).union(tags("col colgroup tr"))
+
+// A browser moves text, and most elements, out of these.
+pub const table_frame = table_sections.union(tags("colgroup table tr"))

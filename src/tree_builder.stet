@@ -20,6 +20,8 @@ pub fn build(events: [Event]) -> Page {
   builder.finish()
 }
 
+fn bare_tag(name: Str) -> Tag { Tag { name, attributes: Map(), closes_itself: false } }
+
 type OpenElement { position: Size, last_child: Size? = none }
 
 // An element's depth is its index in `open`.
@@ -52,7 +54,10 @@ fn Builder.finish(take self) -> Page {
 
   // After a repair, a browser may have supplied an element where this module didn't.
   if @doubt is not none {
-    @add(Tag { name: "p", attributes: Map(), closes_itself: false }, none)
+    @add(bare_tag("p"), none)
+    if @elements.any(element => element.tag == "table") {
+      for name in ["colgroup", "tbody", "tr"] { @add(bare_tag(name), none) }
+    }
   }
 
   Page { elements: @elements, may_have_quirks: @may_have_quirks, doubt: @doubt }
@@ -60,7 +65,7 @@ fn Builder.finish(take self) -> Page {
 
 fn Builder.read_text(edit self) {
   if @current().tag == "head" { @start_body() }
-  if @is_in_noscript_in_head() { @note(:misplaced) }
+  if @is_in_noscript_in_head() or html_tags.table_frame.has(@current().tag) { @note(:misplaced) }
   @current().content = :something
 }
 
@@ -87,24 +92,54 @@ fn Builder.read_start_tag(edit self, tag: Tag) {
 fn Builder.make_room_for(edit self, name: Str) {
   suits_head = html_tags.in_head.has(name) and not (name == "noscript" and @has_head_ended)
   if @current().tag == "head" and not suits_head { @start_body() }
+  if html_tags.table_parts.has(name) { return @make_room_in_table(name) }
   if not @may_hold(name) { @note(:misplaced) }
   if html_tags.never_nested.has(name) and @find_open(open => open == name) is not none {
     @note(:misnested)
   }
 
   if name is "li" | "dd" | "dt" { @close_list_item(name) }
-  if html_tags.closes_paragraph.has(name) { _ = @close_paragraph() }
+  if html_tags.closes_paragraph.has(name) and @close_paragraph() {
+    if name == "table" and @may_have_quirks { @note(:misplaced) }  // Quirks mode leaves it open.
+  }
+
   while @open.size > 2 and is_ended_by(@current().tag, name) { @close_current() }
   if name is "rb" | "rp" | "rt" | "rtc" { @close_ruby_part(name) }
 }
 
 fn Builder.may_hold(self, name: Str) -> Bool {
   if html_tags.disruptive.has(name) or html_tags.raw_text.has(@current().tag) { return false }
+  if @current().tag == "colgroup" { return false }
+  if html_tags.table_frame.has(@current().tag) { return name is "script" | "style" }
   not @is_in_noscript_in_head() or name is "link" | "meta" | "style"
 }
 
 // What this holds is text if scripts are on. If they're off, most content ends the head.
 fn Builder.is_in_noscript_in_head(self) -> Bool { not @has_body and @current().tag == "noscript" }
+
+// Closes or supplies what lies between the innermost table and a new part of it.
+fn Builder.make_room_in_table(edit self, name: Str) {
+  table_depth = @find_open(open => open == "table") else return @note(:misplaced)
+  parents: List<Str> = match name {
+    "col" => ["colgroup"]
+    "tr" => ["tbody"]
+    "td" | "th" => ["tbody", "tr"]
+    else => []
+  }
+
+  for level, parent in parents {
+    depth = table_depth + 1 + level
+    if depth < @open.size and can_stand_for(@tag_at(depth), parent) { continue }
+    @close_from(depth)
+    @open_implied(parent)
+  }
+
+  @close_from(table_depth + 1 + parents.size)
+}
+
+fn can_stand_for(open: Str, parent: Str) -> Bool {
+  open == parent or (parent == "tbody" and html_tags.table_sections.has(open))
+}
 
 fn is_ended_by(current: Str, next: Str) -> Bool {
   match next {
@@ -145,9 +180,9 @@ fn Builder.read_end_tag(edit self, name: Str) {
 
     // A browser leaves the body open, and adds to it whatever comes later.
     "body" | "html" => @start_body()
-    "br" => @read_start_tag(Tag { name, attributes: Map(), closes_itself: false })
+    "br" => @read_start_tag(bare_tag(name))
     "p" => if @current().tag != "head" and not @close_paragraph() {
-      @read_start_tag(Tag { name, attributes: Map(), closes_itself: false })
+      @read_start_tag(bare_tag(name))
       _ = @close_paragraph()
     }
     else => @close_named(name)
@@ -171,6 +206,7 @@ fn Builder.close_named(edit self, name: Str) {
 
 // Whether a browser might not let the end tag `name` close the element `open`, which is inside it.
 fn blocks_end_tag(open: Str, name: Str) -> Bool {
+  if name == "table" or html_tags.table_parts.has(name) { return open == "table" }
   if name == "form" { return not html_tags.optional_end.has(open) }
   if not html_tags.blocks.has(name) { return html_tags.special.has(open) }
   html_tags.boundaries.has(open) or (name == "li" and open is "ol" | "ul")
@@ -178,9 +214,12 @@ fn blocks_end_tag(open: Str, name: Str) -> Bool {
 
 // Closes the element at `depth`, and all that's still open inside it.
 fn Builder.close_from(edit self, depth: Size) {
-  for inner in depth + 1..@open.size {
+  var is_in_cell = false  // Formatting that's left open in a cell ends with the cell.
+  for inner in depth..@open.size {
     open = @tag_at(inner)
-    if html_tags.formatting.has(open) or open is "form" | "noscript" { @note(:misnested) }
+    if html_tags.table_cells.has(open) { is_in_cell = true }
+    leaks = open is "form" | "noscript" or (html_tags.formatting.has(open) and not is_in_cell)
+    if inner > depth and leaks { @note(:misnested) }
   }
 
   @open.truncate(depth)
@@ -206,9 +245,7 @@ fn Builder.merge(edit self, position: Size, tag: Tag) {
   }
 }
 
-fn Builder.open_implied(edit self, name: Str) {
-  @open_element(Tag { name, attributes: Map(), closes_itself: false }, none)
-}
+fn Builder.open_implied(edit self, name: Str) { @open_element(bare_tag(name), none) }
 
 fn Builder.open_element(edit self, tag: Tag, place: Place?) {
   position = @elements.size

@@ -82,3 +82,27 @@ test "only the standard doctype, at the start, rules out quirks" {
   expect not page_of("\n<!-- a --><!DOCTYPE html>").may_have_quirks
   expect page_of(each("<p>", "<p><!doctype html>", "<!doctype html public 'a'>")).may_have_quirks
 }
+
+test "a table's missing parts are supplied" {
+  expect body("<table><td><td><tr><th></table><br>") == "table(tbody(tr(td td) tr(th))) br"
+  expect body("<table><caption><col><col><thead><tr><tfoot><td></table>")
+    == "table(caption colgroup(col col) thead(tr) tfoot(tr(td)))"
+  expect body("<table><td><table><td></table><td><b><td><i></tr></table><br>")
+    == "table(tbody(tr(td(table(tbody(tr(td)))) td(b) td(i)))) br"
+  expect body("<p><table>") == "p table"
+}
+
+test "what a browser would move out of a table is doubted" {
+  expect oddity(each("<table><div>", "<table><tr>a", "<table><form>", "<td>", "<p><table>"))
+    == :misplaced
+  expect oddity(each("<div><table><td></div>", "<table><td><table></td>")) == :misnested
+}
+
+test "a doubted page has the elements that a repair could supply" {
+  page = page_of("<table>a")
+  expect page.elements.last_items(4).map(element => element.tag) == ["p", "colgroup", "tbody", "tr"]
+}
+
+test "a table can start at the limit of nesting" {
+  expect oddity("<div>".repeat(each(494..500)) + "<table><td><b><p></table>") == :too_deep
+}
