@@ -27,9 +27,17 @@ pub const closes_paragraph = headings.union(tags("""
   table ul xmp
   """))
 
-// The end tag of a block closes whatever is open inside it, unless a boundary is in the way.
 pub const blocks = closes_paragraph.union(tags("applet button marquee object"))
-pub const boundaries = tags("applet caption html marquee object select table td template th")
+
+// HTML carries on inside these parts of an SVG picture or a MathML formula.
+pub const holds_html_in_svg = tags("desc foreignobject title")
+pub const holds_html_in_mathml = tags("mi mn mo ms mtext")
+pub const holds_html = holds_html_in_svg.union(holds_html_in_mathml)
+
+// The end tag of a block closes whatever is open inside it, unless one of these is in the way.
+pub const boundaries = holds_html.union(
+  tags("annotation-xml applet caption html marquee object select table td template th")
+)
 
 // The end tag of an inline element can't close one of these.
 pub const special = blocks
@@ -47,3 +55,9 @@ pub const table_parts = table_sections.union(table_cells).union(tags("col colgro
 
 // A browser moves text, and most elements, out of these.
 pub const table_frame = table_sections.union(tags("colgroup table tr"))
+
+// These end an SVG picture or a MathML formula that's still open.
+pub const ends_foreign = headings.union(tags("""
+  b big blockquote body br center code dd div dl dt em embed font head hr i img li listing menu
+  meta nobr ol p pre ruby s small span strike strong sub sup table tt u ul var
+  """))

@@ -10,6 +10,7 @@ pub data Element {
   parent: Size?,
   previous_sibling: Size?,
   content: Content = :nothing,
+  is_in_template: Bool = false,  // A template's content isn't in the page until a script copies it.
 }
 
 pub type Content = nothing | spaces | something

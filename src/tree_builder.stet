@@ -22,7 +22,17 @@ pub fn build(events: [Event]) -> Page {
 
 fn bare_tag(name: Str) -> Tag { Tag { name, attributes: Map(), closes_itself: false } }
 
-type OpenElement { position: Size, last_child: Size? = none }
+type Language = html | svg | mathml
+
+fn Language.holds_html_in(self, name: Str) -> Bool {
+  match self {
+    :html => true
+    :svg => html_tags.holds_html_in_svg.has(name)
+    :mathml => html_tags.holds_html_in_mathml.has(name)
+  }
+}
+
+type OpenElement { position: Size, language: Language, last_child: Size? = none }
 
 // An element's depth is its index in `open`.
 type Builder {
@@ -66,10 +76,25 @@ fn Builder.finish(take self) -> Page {
 fn Builder.read_text(edit self) {
   if @current().tag == "head" { @start_body() }
   if @is_in_noscript_in_head() or html_tags.table_frame.has(@current().tag) { @note(:misplaced) }
-  @current().content = :something
+  if @current().tag != "template" { @current().content = :something }
 }
 
 fn Builder.read_start_tag(edit self, tag: Tag) {
+  // This is an img in HTML but not in SVG, and after a repair it could be in either.
+  if tag.name == "image" and @doubt is not none {
+    for name in ["image", "img"] { @add(Tag { ..tag, name }, @place) }
+    return
+  }
+
+  if @is_in_foreign() and not html_tags.ends_foreign.has(tag.name) {
+    return @add_foreign(tag, @language())
+  }
+
+  while @is_in_foreign() {
+    @note(:misplaced)
+    @close_current()
+  }
+
   match tag.name {
     "html" => @merge(html_position, tag)
     "head" => {
@@ -80,12 +105,32 @@ fn Builder.read_start_tag(edit self, tag: Tag) {
       @start_body()
       @merge(@open[1].position, tag)
     }
-    "image" => @read_start_tag(Tag { ..tag, name: "img" })
+    "svg" | "math" => {
+      @make_room_for(tag.name)
+      @add_foreign(tag, if tag.name == "svg" { :svg } else { :mathml })
+    }
+    "image" => {
+      @make_room_for("img")
+      @add(Tag { ..tag, name: "img" }, @place)
+    }
     else => {
       @make_room_for(tag.name)
       if html_tags.void.has(tag.name) { @add(tag, @place) } else { @open_element(tag, @place) }
     }
   }
+}
+
+fn Builder.language(self) -> Language { @open[@open.size - 1].language }
+fn Builder.is_in_foreign(self) -> Bool { not @language().holds_html_in(@current().tag) }
+
+fn Builder.add_foreign(edit self, tag: Tag, language: Language) {
+  // Whether this holds HTML depends on its attributes.
+  if @current().tag == "annotation-xml" { @note(:misplaced) }
+  if html_tags.holds_html.has(tag.name) and not language.holds_html_in(tag.name) {
+    @note(:misplaced)
+  }
+
+  if tag.closes_itself { @add(tag, @place) } else { @open_element(tag, @place, language) }
 }
 
 // Opens and closes the elements that a start tag implies.
@@ -109,8 +154,17 @@ fn Builder.make_room_for(edit self, name: Str) {
 
 fn Builder.may_hold(self, name: Str) -> Bool {
   if html_tags.disruptive.has(name) or html_tags.raw_text.has(@current().tag) { return false }
+  if name == "template" { return true }
+  if name == "annotation-xml" or (html_tags.holds_html.has(name) and name != "title") {
+    return false
+  }
+
   if @current().tag == "colgroup" { return false }
   if html_tags.table_frame.has(@current().tag) { return name is "script" | "style" }
+
+  // Browsers differ on what else a select can hold.
+  if @find_open(open => open == "select") is not none { return name is "option" | "optgroup" }
+  if name == "optgroup" { return false }
   not @is_in_noscript_in_head() or name is "link" | "meta" | "style"
 }
 
@@ -119,7 +173,9 @@ fn Builder.is_in_noscript_in_head(self) -> Bool { not @has_body and @current().t
 
 // Closes or supplies what lies between the innermost table and a new part of it.
 fn Builder.make_room_in_table(edit self, name: Str) {
-  table_depth = @find_open(open => open == "table") else return @note(:misplaced)
+  table_depth = @find_open(open => open is "table" | "template") else return @note(:misplaced)
+  if @tag_at(table_depth) == "template" { return }  // A template can hold a row by itself.
+
   parents: List<Str> = match name {
     "col" => ["colgroup"]
     "tr" => ["tbody"]
@@ -206,7 +262,8 @@ fn Builder.close_named(edit self, name: Str) {
 
 // Whether a browser might not let the end tag `name` close the element `open`, which is inside it.
 fn blocks_end_tag(open: Str, name: Str) -> Bool {
-  if name == "table" or html_tags.table_parts.has(name) { return open == "table" }
+  if name == "table" or html_tags.table_parts.has(name) { return open is "table" | "template" }
+  if name == "template" { return false }
   if name == "form" { return not html_tags.optional_end.has(open) }
   if not html_tags.blocks.has(name) { return html_tags.special.has(open) }
   html_tags.boundaries.has(open) or (name == "li" and open is "ol" | "ul")
@@ -247,13 +304,18 @@ fn Builder.merge(edit self, position: Size, tag: Tag) {
 
 fn Builder.open_implied(edit self, name: Str) { @open_element(bare_tag(name), none) }
 
-fn Builder.open_element(edit self, tag: Tag, place: Place?) {
+fn Builder.open_element(edit self, tag: Tag, place: Place?, language: Language = :html) {
   position = @elements.size
   @add(tag, place)
-  if @open.size < max_nesting { @open.push(OpenElement { position }) } else { @note(:too_deep) }
+  if @open.size < max_nesting {
+    @open.push(OpenElement { position, language })
+  } else {
+    @note(:too_deep)
+  }
 }
 
 fn Builder.add(edit self, tag: Tag, place: Place?) {
+  position = @elements.size
   var element = Element {
     tag: tag.name,
     attributes: tag.attributes,
@@ -263,9 +325,13 @@ fn Builder.add(edit self, tag: Tag, place: Place?) {
   }
 
   if edit @open.last() is some(parent) {
-    element.parent = parent.position
-    element.previous_sibling = replace(edit parent.last_child, @elements.size)
-    @elements[parent.position].content = :something
+    edit holder = @elements[parent.position]
+    element.is_in_template = holder.is_in_template or holder.tag == "template"
+    element.previous_sibling = replace(edit parent.last_child, position)
+    if holder.tag != "template" {
+      element.parent = parent.position
+      holder.content = :something
+    }
   }
 
   @elements.push(element)

@@ -106,3 +106,40 @@ test "a doubted page has the elements that a repair could supply" {
 test "a table can start at the limit of nesting" {
   expect oddity("<div>".repeat(each(494..500)) + "<table><td><b><p></table>") == :too_deep
 }
+
+test "SVG and MathML elements close themselves, and some hold HTML" {
+  expect body("<svg><path/><image/><a><g></a><link></link></svg><svg/><br>")
+    == "svg(path image a(g) link) svg br"
+  expect body("<p><svg><foreignObject><div/></div></foreignObject></svg><math><mi><b>")
+    == "p(svg(foreignobject(div)) math(mi(b)))"
+  expect oddity(each("<svg><g><div>", "<svg></p>", "<math><annotation-xml><x>")) == :misplaced
+}
+
+test "a template's content is set apart from the page" {
+  page = page_of("<template>a<tr><td><b></b></template><p>")
+  expect page.doubt is none
+  expect page.elements.map(element => (element.tag, element.parent, element.is_in_template)) == [
+    ("html", none, false),
+    ("head", 0, false),
+    ("template", 1, false),
+    ("tr", none, true),
+    ("td", 3, true),
+    ("b", 4, true),
+    ("body", 0, false),
+    ("p", 6, false),
+  ]
+  expect page.elements[2].content is :nothing
+}
+
+test "a select with more than options in it is doubted" {
+  expect oddity("<select><b>") == :misplaced
+}
+
+test "a tag that's out of its own language, or its select, is doubted" {
+  expect oddity(each("<p><desc><p>", "<svg><mi><span>", "<math><desc><div>", "<optgroup>"))
+    == :misplaced
+}
+
+test "an image tag on a doubted page could be either kind" {
+  expect page_of("<td><image>").elements[4..6].map(element => element.tag) == ["image", "img"]
+}
