@@ -24,8 +24,36 @@ pub table Oddity | message: Str {
 
 pub data Doubt { oddity: Oddity, place: Place }
 
-pub data Page {
-  elements: List<Element>,
-  may_have_quirks: Bool,  // In quirks mode, a browser ignores the case of classes and ids.
-  doubt: Doubt?,
+pub type Page {
+  pub readonly elements: List<Element>,
+  // In quirks mode, a browser ignores the case of classes and ids.
+  pub readonly may_have_quirks: Bool,
+  pub readonly doubt: Doubt?,
+  pub readonly has_template: Bool,
+  pub readonly classes: List<List<Text>>,  // Each element's classes.
+  names: Set<Text>,
+}
+
+pub fn Page.new(take elements: List<Element>, may_have_quirks: Bool, doubt: Doubt?) -> Page {
+  classes = elements.map(element => split_words(element.attributes.get("class") else ""))
+  var names = Set<Text>()
+  for at, element in elements {
+    names.add(element.tag)
+    for name, _ in element.attributes { names.add(name) }
+    for class in classes[at] { names.add(class.lower_ascii()) }
+    if element.attributes.get("id") is some(id) { names.add(id.lower_ascii()) }
+  }
+
+  has_template = elements.any(element => element.is_in_template)
+  Page { elements, may_have_quirks, doubt, has_template, classes, names }
+}
+
+// Whether any tag, attribute, class or id on the page has this name, in any case.
+pub fn Page.mentions(self, name: Str) -> Bool { @names.has(name.lower_ascii()) }
+
+// Whether the elements could be arranged otherwise, by a browser's repair or a template's use.
+pub fn Page.is_loose(self) -> Bool { @doubt is not none or @has_template }
+
+pub fn split_words(text: Str) -> List<Text> {
+  text.split_in(ascii_set(" \t\n\r\x0c")).filter(word => not word.is_empty()).map(word => copy word)
 }

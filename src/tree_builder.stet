@@ -70,7 +70,7 @@ fn Builder.finish(take self) -> Page {
     }
   }
 
-  Page { elements: @elements, may_have_quirks: @may_have_quirks, doubt: @doubt }
+  Page(@elements, @may_have_quirks, @doubt)
 }
 
 fn Builder.read_text(edit self) {

@@ -1,0 +1,13 @@
+import ./html_events { HtmlParser }
+import ./pages { Page }
+import ./selector_parser
+import ./selectors { Selector }
+import ./tree_builder
+
+pub fn page_of(html: Str) -> Page { tree_builder.build(HtmlParser.read_events(html)) }
+
+pub fn selector_of(text: Str) -> Selector {
+  list = selector_parser.parse_list(text)
+  expect list.unknown == []
+  :any_of(list.understood)
+}

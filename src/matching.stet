@@ -1,0 +1,82 @@
+// Matches a selector against all of a page's elements at once. Each part of the selector takes one
+// pass over the page, so nothing backtracks.
+import ./fits { Fit }
+import ./pages { Page }
+import ./selectors { Relation, Selector }
+import ./simple_tests
+
+pub data Match { position: Size, fit: Fit }
+
+// Returns the first of the elements that fit best, or none if the selector can't match on this
+// page.
+pub fn best_match(selector: Selector, page: Page) -> Match? {
+  if is_hopeless(selector, page) { return none }
+
+  var best: Match? = none
+  for position, fit in fit_each(selector, page) {
+    if fit.is_above(best?.fit else :no) { best = Match { position, fit } }
+  }
+
+  best
+}
+
+fn is_hopeless(selector: Selector, page: Page) -> Bool {
+  match selector {
+    :simple(test) => simple_tests.is_hopeless(test, page)
+    :all_of(parts) => parts.any(part => is_hopeless(part, page))
+    :any_of(parts) => parts.all(part => is_hopeless(part, page))
+    :has_relative(_, relative) => is_hopeless(relative, page)
+  }
+}
+
+fn fit_each(selector: Selector, page: Page) -> List<Fit> {
+  count = page.elements.size
+  if is_hopeless(selector, page) { return List.filled(count, Fit.no) }
+
+  match selector {
+    :simple(test) => List.filled_by(count, at => simple_tests.fit(test, page, at))
+    :all_of(parts) => {
+      var total = List.filled(count, Fit.yes)
+      for part in parts {
+        for at, fit in fit_each(part, page) { total[at] = fits.both(total[at], fit) }
+      }
+
+      total
+    }
+    :any_of(parts) => {
+      var total = List.filled(count, Fit.no)
+      for part in parts {
+        for at, fit in fit_each(part, page) { total[at] = fits.either(total[at], fit) }
+      }
+
+      total
+    }
+    :has_relative(relation, relative) => {
+      relatives = fit_each(relative, page)
+      as_built = best_of_relatives(relation, page, relatives)
+      if page.is_loose() { loosen(as_built, relatives) } else { as_built }
+    }
+  }
+}
+
+// Returns, for each element, the best fit among its relatives.
+fn best_of_relatives(relation: Relation, page: Page, relatives: [Fit]) -> List<Fit> {
+  var best = List<Fit>()
+  for element in page.elements {
+    link = if relation is :parent | :ancestor { element.parent } else { element.previous_sibling }
+    best.push(match link {
+      none => :no
+      some(next) if relation is :ancestor | :earlier_sibling =>
+        fits.either(relatives[next], best[next])
+      some(next) => relatives[next]
+    })
+  }
+
+  best
+}
+
+// On a loose page, any element could turn out to be the relative, and none is sure to be.
+fn loosen(as_built: [Fit], relatives: [Fit]) -> List<Fit> {
+  least: Fit = if relatives.all(fit => fit is :no) { :no } else { :if_rearranged }
+  as_built.map(fit => fits.either(least, fits.both(fit, :for_now)))
+}

@@ -1,0 +1,77 @@
+import ./helpers { page_of, selector_of }
+
+// Lists the ids of the elements that a selector fits, with the fit unless it's a plain yes.
+fn found(selector: Str, page: Page) -> Text {
+  var ids = List<Text>()
+  for at, fit in fit_each(selector_of(selector), page) {
+    id = page.elements[at].attributes.get("id") else continue
+    if fit is not :no {
+      ids.push(if fit is :yes { id } else { "{id}:{fit.name}" })
+    }
+  }
+
+  ids.join(" ")
+}
+
+const menu = """
+  <!doctype html>
+  <nav id=nav class=" main\tWide ">
+    <ul id=ul><li id=one><a id=a href="/Docs/a.pdf" lang=EN-gb rel="up next" title=""></a>
+    <li id=two class=on><li id=three></ul>
+  </nav>
+  <p id=p>
+  """
+
+test "tags, classes and ids" {
+  page = page_of(menu)
+  expect found("LI", page) == "one two three"
+  expect found("nav.main.Wide, #p", page) == "nav p"
+  expect found(".wide, #P, .mai, .nav, li.main", page) == ""
+}
+
+test "attributes" {
+  page = page_of(menu)
+  expect found(each("[href]", "[title='']", "[rel~=next]", "[lang|=en]", "[lang|=en-gb]"), page)
+    == "a"
+  expect found(each("[href^='/D']", "[href$='.PDF' i]", "[href*='s/a']"), page) == "a"
+}
+
+test "attributes that don't match" {
+  page = page_of(menu)
+  expect found("[rel=up], [rel~='up next'], [rel~=''], [lang|=e], [lang|=en s], [href^='/d']", page)
+    == ""
+  expect found("[href^=''], [href$=''], [href*=''], [href$=Docs], [href^=Docs], [src]", page) == ""
+}
+
+test "ancestors and siblings" {
+  page = page_of(menu)
+  expect found("nav a", page) == "a" and found("nav > a", page) == ""
+  expect found("body > * > * > li", page) == "one two three"
+  expect found("#one + li", page) == "two" and found("#one ~ li", page) == "two three"
+  expect found(".on ~ li, nav + *", page) == "three p"
+  expect found("li li, a ~ *, p ~ nav", page) == ""
+}
+
+test "an ancestor that's further up can be the one that matches" {
+  expect found("main > div b", page_of("<main><div><div><b id=b>")) == "b"
+}
+
+test "in quirks mode, the case of a class or an id may not matter" {
+  expect found(".BIG, #A", page_of("<p id=a><p id=b class=big>")) == "a:perhaps b:perhaps"
+}
+
+test "on a page that a browser would repair, any element could be the relative" {
+  page = page_of("<p><b><i id=first></p><i id=second>")
+  expect found("b i", page) == "first:for_now second:if_rearranged"
+  expect found("u i", page) == ""
+}
+
+test "a template's content could be put anywhere" {
+  expect found("ul > li", page_of("<ul></ul><template><li id=li></template>")) == "li:if_rearranged"
+}
+
+test "the best match is the first of those that fit best" {
+  page = page_of("<p class=A><p class=a><p class=a>")
+  expect best_match(selector_of(".a"), page) == Match { position: 4, fit: :yes }
+  expect best_match(selector_of("p p"), page) is none
+}

@@ -1,0 +1,57 @@
+// Tries one simple selector, such as `.menu` or `[href^=http]`, on one element.
+import ./fits { Fit }
+import ./pages { Page }
+import ./selectors { AttributeTest, Operator, Test }
+
+// A quick way to tell that no element of the page can pass. Most tests end here, on most pages.
+pub fn is_hopeless(test: Test, page: Page) -> Bool {
+  match test {
+    :tag(name) | :id(name) | :class(name) => not page.mentions(name)
+    :attribute(wanted) => not page.mentions(wanted.name)
+  }
+}
+
+pub fn fit(test: Test, page: Page, at: Size) -> Fit {
+  element = page.elements[at]
+  match test {
+    :tag(name) => Fit.of(element.tag == name)
+    :id(name) => if element.attributes.get("id") is some(id) {
+      name_fit(name, id, page)
+    } else {
+      :no
+    }
+    :class(name) => class_fit(name, page, at)
+    :attribute(wanted) => {
+      Fit.of(element.attributes.get(wanted.name) is some(value) and accepts(wanted, value))
+    }
+  }
+}
+
+fn name_fit(wanted: Str, name: Str, page: Page) -> Fit {
+  if name == wanted { return :yes }
+  if page.may_have_quirks and name.equals_no_case_ascii(wanted) { :perhaps } else { :no }
+}
+
+fn class_fit(wanted: Str, page: Page, at: Size) -> Fit {
+  var best: Fit = :no
+  for class in page.classes[at] { best = fits.either(best, name_fit(wanted, class, page)) }
+  best
+}
+
+fn accepts(wanted: AttributeTest, value: Str) -> Bool {
+  if not wanted.ignores_case { return compare(wanted.operator, wanted.value, value) }
+  compare(wanted.operator, wanted.value.lower_ascii(), value.lower_ascii())
+}
+
+fn compare(operator: Operator, wanted: Str, value: Str) -> Bool {
+  match operator {
+    :exists => true
+    :equals => value == wanted
+    :has_word => pages.split_words(value).has(wanted)
+    :has_dash_prefix =>
+      value.strip_prefix(wanted) is some(rest) and (rest.is_empty() or rest[0] == '-')
+    :starts_with => not wanted.is_empty() and value.starts_with(wanted)
+    :ends_with => not wanted.is_empty() and value.ends_with(wanted)
+    :contains => not wanted.is_empty() and value.contains(wanted)
+  }
+}
