@@ -10,6 +10,9 @@ pub table Obstacle | message: Str {
   late_statement   | "removing it could switch on a misplaced @import or @charset below it"
 }
 
+// Whether a browser would still apply the rule to what its selectors seem to match.
+pub fn Obstacle.leaves_selectors_alone(self) -> Bool { self is :nested_rules | :late_statement }
+
 // The prelude is what comes before the braces, which is usually a list of selectors.
 pub data Rule { line: Int, prelude: List<u8>, obstacle: Obstacle? }
 

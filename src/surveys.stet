@@ -1,0 +1,76 @@
+// Gathers what's known about each rule, one page at a time, and decides which rules go.
+import ./fits { Fit }
+import ./matching
+import ./pages { Element, Page }
+import ./selector_parser { SelectorList }
+import ./selectors { Selector }
+import ./stylesheet { Rule, Stylesheet }
+
+// How much an element says for a rule, from least to most.
+pub type Strength = uncertain | possible | certain
+
+pub data Sighting { page_name: Text, element: Element, strength: Strength }
+
+pub data Finding {
+  rule: Rule,
+  selector: Selector,  // This matches what any of the rule's understood selectors does.
+  unknown_selectors: List<Text>,
+  sighting: Sighting? = none,
+}
+
+pub type Verdict = used | possible | kept | removed
+
+pub fn Finding.verdict(self) -> Verdict {
+  is_understood = @unknown_selectors.is_empty()
+  sighting = @sighting else {
+    return if is_understood and @rule.obstacle is none { :removed } else { :kept }
+  }
+
+  match sighting.strength {
+    // A browser drops a whole rule if one of its selectors is invalid, as an unknown one may be.
+    :certain => if is_understood { :used } else { :possible }
+    :possible => :possible
+    :uncertain => :kept
+  }
+}
+
+fn Finding.new(rule: Rule) -> Finding {
+  list = if rule.obstacle is some(obstacle) and not obstacle.leaves_selectors_alone() {
+    SelectorList { understood: [], unknown: [] }
+  } else {
+    selector_parser.parse_list(rule.prelude)
+  }
+
+  Finding { rule, selector: :any_of(list.understood), unknown_selectors: list.unknown }
+}
+
+// Keeps the first of the strongest sightings.
+fn Finding.look_at(edit self, page_name: Str, page: Page) {
+  if @sighting?.strength == :certain { return }
+
+  found = matching.best_match(@selector, page) else return
+  element = page.elements[found.position]
+  strength = strength_of(found.fit, element, page)
+  if @sighting is some(earlier) and Int(earlier.strength) >= Int(strength) { return }
+  @sighting = Sighting { page_name, element, strength }
+}
+
+fn strength_of(fit: Fit, element: Element, page: Page) -> Strength {
+  if fit is :if_rearranged { return :uncertain }
+  is_surely_there = page.doubt is none and not element.is_in_template
+  if fit is :for_now | :yes and is_surely_there { :certain } else { :possible }
+}
+
+pub type Survey { sheet: Stylesheet, pub readonly findings: List<Finding> }
+
+pub fn Survey.new(take sheet: Stylesheet) -> Survey {
+  Survey { findings: sheet.rules.map(rule => Finding(rule)), sheet }
+}
+
+pub fn Survey.add_page(edit self, name: Str, page: Page) {
+  for edit finding in @findings { finding.look_at(name, page) }
+}
+
+pub fn Survey.smaller_stylesheet(self) -> List<u8> {
+  @sheet.without(@findings.map(finding => finding.verdict() is :removed))
+}

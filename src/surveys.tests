@@ -1,0 +1,36 @@
+import ./helpers { page_of }
+
+// The pages are named by their positions.
+fn survey_of(css: Str, pages: [Str]) -> Survey {
+  var survey = Survey(stylesheet.parse(css))
+  for at, html in pages { survey.add_page("{at}", page_of(html)) }
+  survey
+}
+
+fn verdicts(css: Str, pages: [Str]) -> List<Verdict> {
+  survey_of(css, pages).findings.map(finding => finding.verdict())
+}
+
+test "a rule stays if any page uses any of its selectors" {
+  survey = survey_of(`i{}u{}s,b{}b i{}@media print{u{}}i{}`, ["<b>", "<i>", ""])
+  expect survey.smaller_stylesheet() == `i{}s,b{}i{}`.bytes
+}
+
+test "what can't be judged is kept" {
+  expect verdicts(`u:frob{}u,:frob{}u{b{}}@scope{u{}}u{`, ["<b>"])
+    == [:kept, :kept, :kept, :kept, :kept]
+  expect verdicts(`i u{}`, ["<a><a><u></u><i>"]) == [:kept]
+  expect verdicts(`@namespace "a";b{}`, ["<b>"]) == [:kept]
+}
+
+test "a rule is only called used if that's certain" {
+  expect verdicts(`b{}b{i{}}b,:frob{}`, ["<b>"]) == [:used, :used, :possible]
+  expect verdicts(`.a{}`, [each("<b class=A>", "<template><b class=a>", "<td class=a>")])
+    == [:possible]
+}
+
+test "the first of the strongest sightings is kept" {
+  survey = survey_of(`.a{}`, ["<u class=A>", "<i class=a>", "<b class=a>", "<s class=A>"])
+  sighting = survey.findings[0].sighting else panic("the rule is in use")
+  expect sighting.page_name == "1" and sighting.element.tag == "i"
+}
