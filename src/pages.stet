@@ -20,6 +20,7 @@ pub table Oddity | message: Str {
   misnested      | "tags are misnested or left open"
   misplaced      | "something is where HTML doesn't allow it"
   too_deep       | "elements are nested too deeply"
+  xml            | "XHTML can be read as XML or as HTML"
 }
 
 pub data Doubt { oddity: Oddity, place: Place }

@@ -12,8 +12,9 @@ const max_nesting = 500
 const html_position = 0
 const head_position = 1
 
-pub fn build(events: [Event]) -> Page {
+pub fn build(events: [Event], is_xml: Bool = false) -> Page {
   var builder = Builder {}
+  if is_xml { builder.note(:xml) }
   builder.open_implied("html")
   builder.open_implied("head")
   for event in events { builder.read(event) }
