@@ -83,8 +83,8 @@ fn Builder.read_text(edit self) {
 fn Builder.read_start_tag(edit self, tag: Tag) {
   // This is an img in HTML but not in SVG, and after a repair it could be in either.
   if tag.name == "image" and @doubt is not none {
-    for name in ["image", "img"] { @add(Tag { ..tag, name }, @place) }
-    return
+    @add(tag, @place)
+    return @add(Tag { ..tag, name: "img" }, @place)
   }
 
   if @is_in_foreign() and not html_tags.ends_foreign.has(tag.name) {

@@ -1,0 +1,99 @@
+// These tests run the real main, with the real Python, on a simulated machine.
+import server/scenarios { CommandResult, read_file, run_command, write_file }
+
+const css = """
+  nav > a \{ color: blue }
+  .gone \{ color: red }
+  @media print \{
+    td,
+    .gone \{ color: black }
+  }
+  p:frob \{ color: green }
+
+  """
+
+fn with_site(scene: fn()) {
+  files = [
+    ("style.css", css),
+    ("site/index.html", "<!doctype html>\n<nav> <a id=home class='big  link'></a></nav>"),
+    ("site/more/table.html", "<table><td>"),
+    ("pictures/a.png", ""),
+  ]
+
+  scenarios.run(main, autostart: false, files: files.map(x => (x.0, x.1.bytes)), scene)
+}
+
+fn failure(message: Str) -> CommandResult {
+  CommandResult { exit_code: 1, stderr: "unused-styles: {message}\n" }
+}
+
+test "it reports on each rule, and writes the stylesheet without the unused ones" with scenarios {
+  stdout = """
+    used      line 1: nav > a
+              site/index.html:2:7 <a id="home" class="big link">
+    removed   line 2: .gone
+    used      line 4: td, .gone
+              site/more/table.html:1:8 <td>
+    kept      line 7: p:frob
+              not understood: "p:frob"
+    4 rules, 2 pages: 2 used, 0 possible, 1 kept, 1 removed. 117 bytes down to 96.
+
+    """
+
+  with_site(() => {
+    expect run_command("style.css site") == CommandResult { stdout }
+    expect run_command("style.css site/index.html site/more -o new.css") == CommandResult { stdout }
+    expect read_file("new.css") == css.replace("\n.gone \{ color: red }", "")
+    expect read_file("style.css") == css
+  })
+}
+
+test "it says what it couldn't judge, and why" with scenarios {
+  stdout = """
+    kept      line 1: i u
+              not judged: the structure of odd.html is uncertain
+    used      line 1: body
+              site/index.html <body> (implied)
+              not judged: it has rules nested in it
+    removed   line 1: .\u{fffd}
+    warning   odd.html:1:4: tags are misnested or left open, so this page's structure is uncertain
+    3 rules, 3 pages: 1 used, 0 possible, 1 kept, 1 removed. 20 bytes down to 14.
+
+    """
+
+  with_site(() => {
+    write_file("odd.css", "i u\{}body\{a\{}}.\u{202e}\{}")
+    write_file("odd.html", "<a><a><u></u><i>")
+    expect run_command("odd.css odd.html site") == CommandResult { stdout }
+  })
+}
+
+test "nothing is written unless every input can be read" with scenarios {
+  with_site(() => {
+    write_file("wide.css", [0xff, 0xfe, 'a', 0])
+    expect run_command("x.css site -o new.css") == failure("x.css: no such file or folder")
+    expect run_command("style.css site x -o new.css") == failure("x: no such file or folder")
+    expect run_command("style.css site pictures -o new.css")
+      == failure("pictures: there are no pages in this folder")
+    expect run_command("wide.css site -o new.css")
+      == failure("wide.css: convert this stylesheet to UTF-8 first")
+    expect run_command("style.css -o new.css").exit_code == 2
+    expect read_file("new.css") is none
+  })
+}
+
+test "an input is never overwritten" with scenarios {
+  input = each("./style.css", "site/more/table.html")
+  with_site(() => {
+    before = read_file(input.trim_prefix("./"))
+    expect run_command("style.css site -o {input}") == failure("--out names one of the input files")
+    expect read_file(input.trim_prefix("./")) == before
+  })
+}
+
+test "whatever fails, the output is the old one or the new one" with scenarios {
+  with_site(() => {
+    write_file("new.css", "old")
+    scenarios.check_all_or_nothing("style.css site -o new.css")
+  })
+}

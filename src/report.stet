@@ -1,0 +1,53 @@
+// Words what a survey found. Names from the files are made safe to show in a terminal.
+import printf
+import ./pages { Doubt, Element }
+import ./surveys { Finding, Sighting, Verdict }
+
+pub fn describe_finding(finding: Finding) -> Text {
+  prelude = finding.rule.prelude.utf8_lossy().words().list().join(" ")
+  var lines: List<Text> = [
+    "{finding.verdict().name.pad_end(8)}  line {finding.rule.line}: {prelude}",
+  ]
+  if finding.sighting is some(sighting) { lines.push(describe_sighting(sighting)) }
+  for selector in finding.unknown_selectors {
+    lines.push("not understood: \"{selector.words().list().join(" ")}\"")
+  }
+
+  if finding.rule.obstacle is some(obstacle) { lines.push("not judged: {obstacle.message}") }
+  lines.map(line => printf.replace_control_chars(line)).join("\n" + " ".repeat(10)) + "\n"
+}
+
+fn describe_sighting(sighting: Sighting) -> Text {
+  if sighting.strength is :uncertain {
+    return "not judged: the structure of {sighting.page_name} is uncertain"
+  }
+
+  element = sighting.element
+  place = element.place else return "{sighting.page_name} {describe_element(element)} (implied)"
+  "{sighting.page_name}:{place.line}:{place.column} {describe_element(element)}"
+}
+
+fn describe_element(element: Element) -> Text {
+  var text = "<{element.tag}"
+  for name in ["id", "class"] {
+    value = element.attributes.get(name) else continue
+    text.add(" {name}=\"{pages.split_words(value).join(" ")}\"")
+  }
+
+  text + ">"
+}
+
+pub fn describe_doubt(page_name: Str, doubt: Doubt) -> Text {
+  place = "{printf.replace_control_chars(page_name)}:{doubt.place.line}:{doubt.place.column}"
+  "warning   {place}: {doubt.oddity.message}, so this page's structure is uncertain\n"
+}
+
+pub fn summarize(findings: [Finding], page_count: Size, old_size: Size, new_size: Size) -> Text {
+  counts = Verdict.all.map(verdict => {
+    "{findings.count(finding => finding.verdict() == verdict)} {verdict.name}"
+  })
+
+  rules = findings.size.with_noun("rule", "rules")
+  "{rules}, {page_count.with_noun("page", "pages")}: {counts.join(", ")}. "
+    + "{old_size.with_commas()} bytes down to {new_size.with_commas()}.\n"
+}
