@@ -75,3 +75,15 @@ test "the best match is the first of those that fit best" {
   expect best_match(selector_of(".a"), page) == Match { position: 4, fit: :yes }
   expect best_match(selector_of("p p"), page) is none
 }
+
+test "any element could be hovered or focused, but it has to be there" {
+  page = page_of(menu)
+  expect found("li:hover > a:focus", page) == "a:perhaps"
+  expect found("p::before", page) == "p"
+  expect found("b:hover, p:hover a, b::after", page) == ""
+}
+
+test "a visitor can open and close details" {
+  expect found("[open]", page_of("<details id=a></details><p id=b>")) == "a:perhaps"
+  expect found("[open]", page_of("<dialog id=a open></dialog><p id=b open>")) == "a:for_now b"
+}

@@ -125,11 +125,40 @@ fn Reader.read_compound(edit self) -> List<Selector> {
       :id(id) => :simple(:id(id))
       :symbol('.') => :simple(:class(@read_name()))
       :symbol('[') => :simple(:attribute(@read_attribute()))
+      :symbol(':') => @read_pseudo()
       else => fail NotUnderstood {}
     })
   }
 
   parts
+}
+
+const states = words("""
+  active any-link autofill checked default disabled enabled focus focus-visible focus-within
+  fullscreen hover in-range indeterminate invalid link modal open optional out-of-range
+  placeholder-shown popover-open read-only read-write required target user-invalid user-valid valid
+  visited
+  """)
+
+// Any element can have these, and they can be written with one colon.
+const old_pseudo_elements = words("after before first-letter first-line")
+
+// Only some elements have these, or only at times.
+const passing_pseudo_elements = words("backdrop file-selector-button marker placeholder selection")
+
+fn words(text: Str) -> Set<Text> { Set.of(text.words().map(word => copy word)) }
+
+// Reads what follows a colon.
+fn Reader.read_pseudo(edit self) -> Selector {
+  has_two_colons = @eat(':')
+  name = @read_name().lower_ascii()
+  if not has_two_colons and states.has(name) { return :simple(:state) }
+
+  // What follows a pseudo-element is asked of it, and not of the element that it belongs to.
+  if not @is_at_end() { fail NotUnderstood {} }
+  if old_pseudo_elements.has(name) { return :all_of([]) }
+  if has_two_colons and passing_pseudo_elements.has(name) { return :simple(:state) }
+  fail NotUnderstood {}
 }
 
 fn Reader.read_name(edit self) -> Text {
@@ -145,15 +174,12 @@ fn Reader.read_html_name(edit self) -> Text {
 }
 
 // HTML says that selectors ignore the case of these attributes' values.
-const caseless_attributes = Set.of(
-  """
-    accept accept-charset align alink axis bgcolor charset checked clear codetype color compact
-    declare defer dir direction disabled enctype face frame hreflang http-equiv lang language link
-    media method multiple nohref noresize noshade nowrap readonly rel rev rules scope scrolling
-    selected shape target text type valign valuetype vlink
-    """.words()
-    .list()
-)
+const caseless_attributes = words("""
+  accept accept-charset align alink axis bgcolor charset checked clear codetype color compact
+  declare defer dir direction disabled enctype face frame hreflang http-equiv lang language link
+  media method multiple nohref noresize noshade nowrap readonly rel rev rules scope scrolling
+  selected shape target text type valign valuetype vlink
+  """)
 
 fn Reader.read_attribute(edit self) -> AttributeTest {
   @skip_spaces()

@@ -63,3 +63,10 @@ test "a selector that's too long to match safely isn't understood" {
   expect not is_unknown("a ".repeat(200) + "a")
   expect is_unknown("a ".repeat(10_000) + "a")
 }
+
+test "states and pseudo-elements" {
+  expect parsed(each(":hover", ":FOCUS", ":checked", "::selection")) == only(:state)
+  expect parsed(each(":before", "::after")) == :all_of([:all_of([])])
+  expect is_unknown(each("::hover", ":selection", ": hover", "::-moz-thing", "a:", ":hover()"))
+  expect is_unknown(each("::before a", "::before.a", "::marker:hover"))
+}

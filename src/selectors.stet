@@ -10,7 +10,12 @@ pub type Selector =
 pub type Relation = parent | ancestor | previous_sibling | earlier_sibling
 
 // The names of tags and attributes are in lower case.
-pub type Test = tag(Text) | id(Text) | class(Text) | attribute(AttributeTest)
+pub type Test =
+  | tag(Text)
+  | id(Text)
+  | class(Text)
+  | attribute(AttributeTest)
+  | state  // Something that depends on the visitor, such as :hover.
 
 pub data AttributeTest {
   name: Text,

@@ -1,13 +1,14 @@
 // Tries one simple selector, such as `.menu` or `[href^=http]`, on one element.
 import ./fits { Fit }
-import ./pages { Page }
+import ./pages { Element, Page }
 import ./selectors { AttributeTest, Operator, Test }
 
 // A quick way to tell that no element of the page can pass. Most tests end here, on most pages.
 pub fn is_hopeless(test: Test, page: Page) -> Bool {
   match test {
     :tag(name) | :id(name) | :class(name) => not page.mentions(name)
-    :attribute(wanted) => not page.mentions(wanted.name)
+    :attribute(wanted) => wanted.name != "open" and not page.mentions(wanted.name)
+    :state => false
   }
 }
 
@@ -21,10 +22,17 @@ pub fn fit(test: Test, page: Page, at: Size) -> Fit {
       :no
     }
     :class(name) => class_fit(name, page, at)
-    :attribute(wanted) => {
-      Fit.of(element.attributes.get(wanted.name) is some(value) and accepts(wanted, value))
-    }
+    :attribute(wanted) => attribute_fit(wanted, element)
+    :state => :perhaps
   }
+}
+
+fn attribute_fit(wanted: AttributeTest, element: Element) -> Fit {
+  is_match = element.attributes.get(wanted.name) is some(value) and accepts(wanted, value)
+
+  // A visitor can open and close these without any script.
+  can_change = wanted.name == "open" and element.tag is "details" | "dialog"
+  if not can_change { Fit.of(is_match) } else if is_match { :for_now } else { :perhaps }
 }
 
 fn name_fit(wanted: Str, name: Str, page: Page) -> Fit {
