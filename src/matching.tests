@@ -87,3 +87,26 @@ test "a visitor can open and close details" {
   expect found("[open]", page_of("<details id=a></details><p id=b>")) == "a:perhaps"
   expect found("[open]", page_of("<dialog id=a open></dialog><p id=b open>")) == "a:for_now b"
 }
+
+test "positions among siblings" {
+  page =
+    page_of("<html id=r><div><i id=a></i>x<b id=b></b><i id=c></i><i id=d><u id=e></u></i></div>")
+  expect found(":root", page) == "r"
+  expect found("div :first-child", page) == "a e" and found("div :last-child", page) == "d e"
+  expect found(":only-child", page) == "r e" and found("div :only-of-type", page) == "b e"
+  expect found("div > :first-of-type", page) == "a b"
+    and found("div > :last-of-type", page) == "b d"
+  expect found(":nth-child(even)", page) == "b d" and found(":nth-child(n+3)", page) == "c d"
+  expect found("i:nth-last-child(-n+2)", page) == "c d"
+  expect found(":nth-of-type(2)", page) == "c" and found(":nth-last-of-type(3)", page) == "a"
+}
+
+test "an empty element" {
+  expect found(":empty", page_of("<p id=a><!-- --><p id=b> <p id=c> x<p id=d><br>"))
+    == "a b:perhaps"
+}
+
+test "on a loose page, an element could be in any position" {
+  expect found("li:first-child", page_of("<body><li id=a><li id=b><template><li>"))
+    == "a:for_now b:if_rearranged"
+}

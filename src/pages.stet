@@ -1,5 +1,6 @@
 // A page's elements, in the order of their start tags.
 import ./html_events { Place }
+import ./selectors { Counting }
 
 // `parent` and `previous_sibling` are positions in the page's list. An element whose start tag was
 // left out, as a tbody's often is, has no place.
@@ -32,6 +33,7 @@ pub type Page {
   pub readonly doubt: Doubt?,
   pub readonly has_template: Bool,
   pub readonly classes: List<List<Text>>,  // Each element's classes.
+  ranks: List<Ranks>,
   names: Set<Text>,
 }
 
@@ -46,7 +48,41 @@ pub fn Page.new(take elements: List<Element>, may_have_quirks: Bool, doubt: Doub
   }
 
   has_template = elements.any(element => element.is_in_template)
-  Page { elements, may_have_quirks, doubt, has_template, classes, names }
+  Page { ranks: rank_all(elements), elements, may_have_quirks, doubt, has_template, classes, names }
+}
+
+// Where an element comes among its siblings, counting from 1.
+type Ranks { from_start: Size, from_end: Size, of_type_from_start: Size, of_type_from_end: Size }
+
+fn rank_all(elements: [Element]) -> List<Ranks> {
+  var siblings = Map<Size?, Int>(), alike = Map<(Size?, Text), Int>()
+  var counts_so_far = List<(Int, Int)>()
+  for element in elements {
+    siblings.increment(element.parent)
+    alike.increment((element.parent, element.tag))
+    counts_so_far.push((siblings[element.parent], alike[(element.parent, element.tag)]))
+  }
+
+  List.filled_by(elements.size, at => {
+    element = elements[at]
+    (from_start, of_type_from_start) = counts_so_far[at]
+    Ranks {
+      from_start,
+      from_end: siblings[element.parent] - from_start + 1,
+      of_type_from_start,
+      of_type_from_end: alike[(element.parent, element.tag)] - of_type_from_start + 1,
+    }
+  })
+}
+
+pub fn Page.rank(self, at: Size, counting: Counting) -> Size {
+  ranks = @ranks[at]
+  match counting {
+    :from_start => ranks.from_start
+    :from_end => ranks.from_end
+    :of_type_from_start => ranks.of_type_from_start
+    :of_type_from_end => ranks.of_type_from_end
+  }
 }
 
 // Whether any tag, attribute, class or id on the page has this name, in any case.

@@ -1,7 +1,7 @@
 // Reads selectors. It's strict, since a selector that it refuses is kept, and one that it misreads
 // could be removed.
 import ./css_tokens { Kind, Token }
-import ./selectors { AttributeTest, Operator, Relation, Selector, Test }
+import ./selectors { AttributeTest, Counting, Operator, Position, Relation, Selector, Test }
 
 // The selectors between a rule's commas. Those that aren't understood are left as they were
 // written.
@@ -151,8 +151,12 @@ fn words(text: Str) -> Set<Text> { Set.of(text.words().map(word => copy word)) }
 // Reads what follows a colon.
 fn Reader.read_pseudo(edit self) -> Selector {
   has_two_colons = @eat(':')
+  if not has_two_colons and @tokens.get(@at)?.kind is some(:function(function)) {
+    return @read_function(function.lower_ascii())
+  }
+
   name = @read_name().lower_ascii()
-  if not has_two_colons and states.has(name) { return :simple(:state) }
+  if not has_two_colons and pseudo_class(name) is some(selector) { return selector }
 
   // What follows a pseudo-element is asked of it, and not of the element that it belongs to.
   if not @is_at_end() { fail NotUnderstood {} }
@@ -171,6 +175,60 @@ fn Reader.read_html_name(edit self) -> Text {
   name = @read_name()
   if not name.is_ascii() { fail NotUnderstood {} }
   name.lower_ascii()
+}
+
+fn pseudo_class(name: Str) -> Selector? {
+  match name {
+    "root" => :simple(:root)
+    "empty" => :simple(:empty)
+    "first-child" => first(:from_start)
+    "last-child" => first(:from_end)
+    "only-child" => :all_of([first(:from_start), first(:from_end)])
+    "first-of-type" => first(:of_type_from_start)
+    "last-of-type" => first(:of_type_from_end)
+    "only-of-type" => :all_of([first(:of_type_from_start), first(:of_type_from_end)])
+    else => if states.has(name) { :simple(:state) } else { none }
+  }
+}
+
+fn first(counting: Counting) -> Selector { :simple(:position(Position { counting })) }
+
+fn Reader.read_function(edit self, name: Str) -> Selector {
+  closing = css_tokens.find_closing(@tokens, @at) else fail NotUnderstood {}
+  arguments = trim(@tokens[@at + 1..closing])
+  @at = closing + 1
+  counting: Counting = match name {
+    "nth-child" => :from_start
+    "nth-last-child" => :from_end
+    "nth-of-type" => :of_type_from_start
+    "nth-last-of-type" => :of_type_from_end
+    else => fail NotUnderstood {}
+  }
+
+  (step, offset) = parse_formula(text_of(@css, arguments).lower_ascii()) else fail NotUnderstood {}
+  :simple(:position(Position { counting, step, offset }))
+}
+
+// Returns the step and the offset of a formula such as `2n + 1`.
+fn parse_formula(formula: [u8]) -> (i32, i32)? {
+  if formula == "odd" { return (2, 1) }
+  if formula == "even" { return (2, 0) }
+
+  (before, some(after)) = formula.cut('n') else return (0, try i32.of(try formula.to_int()))
+  step = if before.is_empty() or before == "+" {
+    1
+  } else if before == "-" {
+    -1
+  } else {
+    try before.to_int()
+  }
+
+  rest = after.trim()
+  [sign, ..] = rest else return (try i32.of(step), 0)
+  if sign is not ('+' | '-') { return none }
+
+  size = try i32.of(try rest[1..].trim().parse_digits(10))
+  (try i32.of(step), if sign == '-' { -size } else { size })
 }
 
 // HTML says that selectors ignore the case of these attributes' values.

@@ -70,3 +70,26 @@ test "states and pseudo-elements" {
   expect is_unknown(each("::hover", ":selection", ": hover", "::-moz-thing", "a:", ":hover()"))
   expect is_unknown(each("::before a", "::before.a", "::marker:hover"))
 }
+
+test "a position's formula" {
+  (formula, step, offset) = each(
+    ("ODD", 2, 1),
+    ("even", 2, 0),
+    ("+3", 0, 3),
+    ("-3", 0, -3),
+    ("n", 1, 0),
+    ("+N-2", 1, -2),
+    (" -n + 3 ", -1, 3),
+    ("10n- 1", 10, -1),
+    ("-2n", -2, 0),
+  )
+  expect parsed(":nth-last-child({formula})")
+    == only(:position(Position { counting: :from_end, step: i32(step), offset: i32(offset) }))
+}
+
+test "a formula that's invalid, filtered or huge isn't understood" {
+  formula =
+    each("", "2 n", "+ n", "n 1", "n + -1", "n+", "1.5", "2n of .a", "n/**/+1", "9999999999n")
+  expect is_unknown(":nth-child({formula})")
+  expect is_unknown(each(":nth-child(1", "::nth-child(1)", ":nth-col(1)", "::first-child"))
+}

@@ -15,6 +15,9 @@ pub type Test =
   | id(Text)
   | class(Text)
   | attribute(AttributeTest)
+  | root
+  | empty
+  | position(Position)
   | state  // Something that depends on the visitor, such as :hover.
 
 pub data AttributeTest {
@@ -32,3 +35,14 @@ pub type Operator =
   | starts_with
   | ends_with
   | contains
+
+pub type Counting = from_start | from_end | of_type_from_start | of_type_from_end
+
+// The element's rank among its siblings is `step * n + offset`, for some n from 0 up.
+pub data Position { counting: Counting, step: i32 = 0, offset: i32 = 1 }
+
+pub fn Position.includes(self, rank: Size) -> Bool {
+  distance = rank - Int(@offset)
+  if @step == 0 { return distance == 0 }
+  distance % @step == 0 and distance / @step >= 0
+}

@@ -8,7 +8,7 @@ pub fn is_hopeless(test: Test, page: Page) -> Bool {
   match test {
     :tag(name) | :id(name) | :class(name) => not page.mentions(name)
     :attribute(wanted) => wanted.name != "open" and not page.mentions(wanted.name)
-    :state => false
+    :root | :empty | :position(_) | :state => false
   }
 }
 
@@ -23,8 +23,19 @@ pub fn fit(test: Test, page: Page, at: Size) -> Fit {
     }
     :class(name) => class_fit(name, page, at)
     :attribute(wanted) => attribute_fit(wanted, element)
+    :root => Fit.of(at == 0)
+    :empty => match element.content {
+      :nothing => structural_fit(true, page)
+      :spaces => :perhaps  // The standard allows spaces, and browsers don't yet.
+      :something => structural_fit(false, page)
+    }
+    :position(position) => structural_fit(position.includes(page.rank(at, position.counting)), page)
     :state => :perhaps
   }
+}
+
+fn structural_fit(is_match: Bool, page: Page) -> Fit {
+  if not page.is_loose() { Fit.of(is_match) } else if is_match { :for_now } else { :if_rearranged }
 }
 
 fn attribute_fit(wanted: AttributeTest, element: Element) -> Fit {
