@@ -5,6 +5,7 @@
 pub type Fit =
   | no             // Nothing could make it match.
   | if_rearranged  // It doesn't match, but the page's structure is uncertain.
+  | later          // It doesn't match as the page is saved, though it might start to.
   | perhaps        // It may or may not match as the page is saved.
   | for_now        // It matches as the page is saved, though it might stop.
   | yes            // Nothing could stop it matching.
@@ -21,4 +22,12 @@ pub fn both(a: Fit, b: Fit) -> Fit {
 
 pub fn either(a: Fit, b: Fit) -> Fit {
   if a.is_above(b) { a } else { b }
+}
+
+pub table opposite(fit: Fit) -> Fit {
+  :no                      => :yes
+  :if_rearranged or :later => :for_now
+  :perhaps                 => :perhaps
+  :for_now                 => :later
+  :yes                     => :no
 }

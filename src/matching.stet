@@ -25,6 +25,7 @@ fn is_hopeless(selector: Selector, page: Page) -> Bool {
     :simple(test) => simple_tests.is_hopeless(test, page)
     :all_of(parts) => parts.any(part => is_hopeless(part, page))
     :any_of(parts) => parts.all(part => is_hopeless(part, page))
+    :opposite(_) => false
     :has_relative(_, relative) => is_hopeless(relative, page)
   }
 }
@@ -51,6 +52,7 @@ fn fit_each(selector: Selector, page: Page) -> List<Fit> {
 
       total
     }
+    :opposite(inner) => fit_each(inner, page).map(fit => fits.opposite(fit))
     :has_relative(relation, relative) => {
       relatives = fit_each(relative, page)
       as_built = best_of_relatives(relation, page, relatives)

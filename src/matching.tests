@@ -84,7 +84,7 @@ test "any element could be hovered or focused, but it has to be there" {
 }
 
 test "a visitor can open and close details" {
-  expect found("[open]", page_of("<details id=a></details><p id=b>")) == "a:perhaps"
+  expect found("[open]", page_of("<details id=a></details><p id=b>")) == "a:later"
   expect found("[open]", page_of("<dialog id=a open></dialog><p id=b open>")) == "a:for_now b"
 }
 
@@ -109,4 +109,23 @@ test "an empty element" {
 test "on a loose page, an element could be in any position" {
   expect found("li:first-child", page_of("<body><li id=a><li id=b><template><li>"))
     == "a:for_now b:if_rearranged"
+}
+
+test ":is and :not" {
+  page = page_of(menu)
+  expect found(":is(ul, p, b) > :not(.on, :first-child)", page) == "three"
+  expect found(":not(nav *, nav)", page) == "p"
+  expect found("p:not(.gone)", page) == "p" and found("p:not(:not(.gone))", page) == ""
+}
+
+test "the opposite of something uncertain is uncertain too" {
+  expect found("p:not(:hover)", page_of(menu)) == "p:perhaps"
+  expect found(":not([open])", page_of("<details id=a open><details id=b>")) == "a:later b:for_now"
+  expect found("i:not(b i)", page_of("<p><b><i id=a></p><i id=b>")) == "a:later b:for_now"
+}
+
+test "the deepest selector that's understood can be matched" {
+  var selector = "p"
+  for _ in 0..16 { selector = ":is({selector})" + " *".repeat(255) }
+  expect found(selector, page_of(menu)) == ""
 }

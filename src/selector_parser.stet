@@ -54,7 +54,7 @@ fn text_of(css: [u8], tokens: [Token]) -> [u8] {
 
 type NotUnderstood {}
 
-type Reader { css: [u8], tokens: [Token], at: Size = 0 }
+type Reader { css: [u8], tokens: [Token], is_argument: Bool = false, at: Size = 0 }
 
 fn Reader.is_at_end(self) -> Bool { @at == @tokens.size }
 
@@ -159,7 +159,7 @@ fn Reader.read_pseudo(edit self) -> Selector {
   if not has_two_colons and pseudo_class(name) is some(selector) { return selector }
 
   // What follows a pseudo-element is asked of it, and not of the element that it belongs to.
-  if not @is_at_end() { fail NotUnderstood {} }
+  if @is_argument or not @is_at_end() { fail NotUnderstood {} }
   if old_pseudo_elements.has(name) { return :all_of([]) }
   if has_two_colons and passing_pseudo_elements.has(name) { return :simple(:state) }
   fail NotUnderstood {}
@@ -198,6 +198,8 @@ fn Reader.read_function(edit self, name: Str) -> Selector {
   arguments = trim(@tokens[@at + 1..closing])
   @at = closing + 1
   counting: Counting = match name {
+    "is" | "where" => return read_arguments(@css, arguments)
+    "not" => return :opposite(read_arguments(@css, arguments))
     "nth-child" => :from_start
     "nth-last-child" => :from_end
     "nth-of-type" => :of_type_from_start
@@ -207,6 +209,18 @@ fn Reader.read_function(edit self, name: Str) -> Selector {
 
   (step, offset) = parse_formula(text_of(@css, arguments).lower_ascii()) else fail NotUnderstood {}
   :simple(:position(Position { counting, step, offset }))
+}
+
+fn read_arguments(css: [u8], arguments: [Token]) -> Selector {
+  max_depth 16
+
+  var choices = List<Selector>()
+  for tokens in split_at_commas(arguments) {
+    var reader = Reader { css, tokens, is_argument: true }
+    choices.push(reader.read_chain())
+  }
+
+  :any_of(choices)
 }
 
 // Returns the step and the offset of a formula such as `2n + 1`.

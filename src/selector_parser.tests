@@ -93,3 +93,11 @@ test "a formula that's invalid, filtered or huge isn't understood" {
   expect is_unknown(":nth-child({formula})")
   expect is_unknown(each(":nth-child(1", "::nth-child(1)", ":nth-col(1)", "::first-child"))
 }
+
+test ":is and :not hold lists, all of which has to be understood" {
+  choices: Selector = :any_of([only(:tag("a")), only(:class("b"))])
+  expect parsed(each(":is(a, .b)", ":where( a,.b )")) == :all_of([choices])
+  expect parsed(":NOT(a, .b)") == :all_of([:opposite(choices)])
+  expect is_unknown(each(":not()", ":is(a, :frob)", ":not(a::before)", ":not(a,)", ":has(a)"))
+  expect is_unknown(":not(".repeat(1000) + "a" + ")".repeat(1000))
+}

@@ -5,6 +5,7 @@ pub type Selector =
   | simple(Test)
   | all_of(List<Selector>)
   | any_of(List<Selector>)
+  | opposite(Selector)
   | has_relative(Relation, Selector)
 
 pub type Relation = parent | ancestor | previous_sibling | earlier_sibling

@@ -43,7 +43,7 @@ fn attribute_fit(wanted: AttributeTest, element: Element) -> Fit {
 
   // A visitor can open and close these without any script.
   can_change = wanted.name == "open" and element.tag is "details" | "dialog"
-  if not can_change { Fit.of(is_match) } else if is_match { :for_now } else { :perhaps }
+  if not can_change { Fit.of(is_match) } else if is_match { :for_now } else { :later }
 }
 
 fn name_fit(wanted: Str, name: Str, page: Page) -> Fit {
