@@ -1,5 +1,6 @@
 import ./html_events { HtmlParser }
 import ./pages { Page }
+import ./script_classes { ScriptClasses }
 import ./selector_parser
 import ./selectors { Selector }
 import ./tree_builder
@@ -10,4 +11,10 @@ pub fn selector_of(text: Str) -> Selector {
   list = selector_parser.parse_list(text)
   expect list.unknown == []
   :any_of(list.understood)
+}
+
+pub fn scripts_of(list: Str) -> ScriptClasses {
+  var scripts = ScriptClasses()
+  scripts.add_list(list)
+  scripts
 }

@@ -1,4 +1,4 @@
-// unused-styles STYLESHEET SITE... [--out FILE]
+// unused-styles STYLESHEET SITE... [--out FILE] [--classes NAMES] [--classes-file FILE]
 //
 // Reports which of a stylesheet's rules a saved website uses, and writes it without the rest.
 import cli
@@ -6,6 +6,7 @@ import glue
 import io
 import system
 import ./report
+import ./script_classes { ScriptClasses }
 import ./site { PageFile }
 import ./stylesheet
 import ./surveys { Survey }
@@ -15,12 +16,18 @@ data Options {
   stylesheet: cli.File,
   sites: Sites,
   out: cli.File?,  // write the smaller stylesheet here; without this, only report
+  classes: List<Text>,  // classes that scripts add later, with commas or spaces between them
+  class_files: List<cli.File>,  // a file that lists more of them
 }
 
 type Sites = List<cli.File> where it.size > 0
 
 Options is cli.Cli {
-  stylesheet as "STYLESHEET", sites as "SITE", out as "-o --out FILE"
+  stylesheet as "STYLESHEET",
+  sites as "SITE",
+  out as "-o --out FILE",
+  classes as "-c --classes NAMES",
+  class_files as "--classes-file FILE"
 }
 
 type Failure { message: Text }
@@ -39,6 +46,13 @@ fn find_pages(sites: [cli.File]) -> List<PageFile> {
   }
 
   files
+}
+
+fn read_script_classes(options: Options) -> ScriptClasses {
+  var scripts = ScriptClasses()
+  for list in options.classes { scripts.add_list(list) }
+  for file in options.class_files { scripts.add_list(io.read_text(file.path())) }
+  scripts
 }
 
 fn refuse_to_overwrite(out: Path, input: Path) {
@@ -71,10 +85,11 @@ fn run(options: Options) {
   files = find_pages(options.sites)
   if options.out is some(out) {
     refuse_to_overwrite(out.path(), options.stylesheet.path())
+    for file in options.class_files { refuse_to_overwrite(out.path(), file.path()) }
     for file in files { refuse_to_overwrite(out.path(), file.path) }
   }
 
-  var survey = Survey(sheet)
+  var survey = Survey(sheet, read_script_classes(options))
   warnings = survey_pages(edit survey, files)
   smaller = survey.smaller_stylesheet()
   if options.out is some(out) { io.save_or_print(out.path(), add => add(smaller)) }

@@ -97,3 +97,23 @@ test "whatever fails, the output is the old one or the new one" with scenarios {
     scenarios.check_all_or_nothing("style.css site -o new.css")
   })
 }
+
+test "classes that scripts add can be listed in an option or a file" with scenarios {
+  stdout = """
+    possible  line 1: nav.a .b.c:hover
+              could match site/index.html:2:7 <a id="home" class="big link">
+    removed   line 1: .d
+    2 rules, 2 pages: 0 used, 1 possible, 0 kept, 1 removed. 22 bytes down to 18.
+
+    """
+
+  with_site(() => {
+    write_file("js.css", `nav.a .b.c:hover{}.d{}`)
+    write_file("list", "b\nc\n")
+    expect run_command("js.css site -c a,b --classes c") == CommandResult { stdout }
+    expect run_command("js.css site -c a --classes-file list") == CommandResult { stdout }
+    expect run_command("js.css site --classes-file x") == failure("x: no such file or folder")
+    expect run_command("js.css site --classes-file list -o list")
+      == failure("--out names one of the input files")
+  })
+}

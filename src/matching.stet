@@ -2,6 +2,7 @@
 // pass over the page, so nothing backtracks.
 import ./fits { Fit }
 import ./pages { Page }
+import ./script_classes { ScriptClasses }
 import ./selectors { Relation, Selector }
 import ./simple_tests
 
@@ -9,37 +10,37 @@ pub data Match { position: Size, fit: Fit }
 
 // Returns the first of the elements that fit best, or none if the selector can't match on this
 // page.
-pub fn best_match(selector: Selector, page: Page) -> Match? {
-  if is_hopeless(selector, page) { return none }
+pub fn best_match(selector: Selector, page: Page, scripts: ScriptClasses) -> Match? {
+  if is_hopeless(selector, page, scripts) { return none }
 
   var best: Match? = none
-  for position, fit in fit_each(selector, page) {
+  for position, fit in fit_each(selector, page, scripts) {
     if fit.is_above(best?.fit else :no) { best = Match { position, fit } }
   }
 
   best
 }
 
-fn is_hopeless(selector: Selector, page: Page) -> Bool {
+fn is_hopeless(selector: Selector, page: Page, scripts: ScriptClasses) -> Bool {
   match selector {
-    :simple(test) => simple_tests.is_hopeless(test, page)
-    :all_of(parts) => parts.any(part => is_hopeless(part, page))
-    :any_of(parts) => parts.all(part => is_hopeless(part, page))
+    :simple(test) => simple_tests.is_hopeless(test, page, scripts)
+    :all_of(parts) => parts.any(part => is_hopeless(part, page, scripts))
+    :any_of(parts) => parts.all(part => is_hopeless(part, page, scripts))
     :opposite(_) => false
-    :has_relative(_, relative) => is_hopeless(relative, page)
+    :has_relative(_, relative) => is_hopeless(relative, page, scripts)
   }
 }
 
-fn fit_each(selector: Selector, page: Page) -> List<Fit> {
+fn fit_each(selector: Selector, page: Page, scripts: ScriptClasses) -> List<Fit> {
   count = page.elements.size
-  if is_hopeless(selector, page) { return List.filled(count, Fit.no) }
+  if is_hopeless(selector, page, scripts) { return List.filled(count, Fit.no) }
 
   match selector {
-    :simple(test) => List.filled_by(count, at => simple_tests.fit(test, page, at))
+    :simple(test) => simple_tests.fit_each(test, page, scripts)
     :all_of(parts) => {
       var total = List.filled(count, Fit.yes)
       for part in parts {
-        for at, fit in fit_each(part, page) { total[at] = fits.both(total[at], fit) }
+        for at, fit in fit_each(part, page, scripts) { total[at] = fits.both(total[at], fit) }
       }
 
       total
@@ -47,14 +48,14 @@ fn fit_each(selector: Selector, page: Page) -> List<Fit> {
     :any_of(parts) => {
       var total = List.filled(count, Fit.no)
       for part in parts {
-        for at, fit in fit_each(part, page) { total[at] = fits.either(total[at], fit) }
+        for at, fit in fit_each(part, page, scripts) { total[at] = fits.either(total[at], fit) }
       }
 
       total
     }
-    :opposite(inner) => fit_each(inner, page).map(fit => fits.opposite(fit))
+    :opposite(inner) => fit_each(inner, page, scripts).map(fit => fits.opposite(fit))
     :has_relative(relation, relative) => {
-      relatives = fit_each(relative, page)
+      relatives = fit_each(relative, page, scripts)
       as_built = best_of_relatives(relation, page, relatives)
       if page.is_loose() { loosen(as_built, relatives) } else { as_built }
     }

@@ -1,9 +1,9 @@
-import ./helpers { page_of, selector_of }
+import ./helpers { page_of, scripts_of, selector_of }
 
 // Lists the ids of the elements that a selector fits, with the fit unless it's a plain yes.
-fn found(selector: Str, page: Page) -> Text {
+fn found(selector: Str, page: Page, script_classes: Str = "") -> Text {
   var ids = List<Text>()
-  for at, fit in fit_each(selector_of(selector), page) {
+  for at, fit in fit_each(selector_of(selector), page, scripts_of(script_classes)) {
     id = page.elements[at].attributes.get("id") else continue
     if fit is not :no {
       ids.push(if fit is :yes { id } else { "{id}:{fit.name}" })
@@ -72,8 +72,8 @@ test "a template's content could be put anywhere" {
 
 test "the best match is the first of those that fit best" {
   page = page_of("<p class=A><p class=a><p class=a>")
-  expect best_match(selector_of(".a"), page) == Match { position: 4, fit: :yes }
-  expect best_match(selector_of("p p"), page) is none
+  expect best_match(selector_of(".a"), page, ScriptClasses()) == Match { position: 4, fit: :yes }
+  expect best_match(selector_of("p p"), page, ScriptClasses()) is none
 }
 
 test "any element could be hovered or focused, but it has to be there" {
@@ -128,4 +128,20 @@ test "the deepest selector that's understood can be matched" {
   var selector = "p"
   for _ in 0..16 { selector = ":is({selector})" + " *".repeat(255) }
   expect found(selector, page_of(menu)) == ""
+}
+
+test "a script's class can come to any element, or leave it" {
+  page = page_of(menu)
+  expect found("li.on", page, "on") == "one:later two:for_now three:later"
+  expect found("li:not(.on)", page, "on") == "one:for_now two:later three:for_now"
+  expect found("nav.open a.shown", page, "open shown") == "a:later"
+  expect found(".gone.open, b.open, a.open li, .shown", page, "open") == ""
+}
+
+test "a script's class can change what the class attribute matches" {
+  page = page_of("<body><p id=a class='on icon-x'><p id=b>")
+  expect found("[class^=icon]", page) == ""
+  expect found(each("[class^=icon]", "[class='icon-x on']"), page, "on") == "a:later"
+  expect found(each("[class]", "[class~=on]", "[class*=O i]"), page, "on") == "a:for_now b:later"
+  expect found("[class*=col-]", page, "on") == ""
 }

@@ -23,8 +23,14 @@ fn describe_sighting(sighting: Sighting) -> Text {
   }
 
   element = sighting.element
-  place = element.place else return "{sighting.page_name} {describe_element(element)} (implied)"
-  "{sighting.page_name}:{place.line}:{place.column} {describe_element(element)}"
+  start = if sighting.strength is :certain {
+    sighting.page_name
+  } else {
+    "could match {sighting.page_name}"
+  }
+
+  place = element.place else return "{start} {describe_element(element)} (implied)"
+  "{start}:{place.line}:{place.column} {describe_element(element)}"
 }
 
 fn describe_element(element: Element) -> Text {

@@ -1,36 +1,73 @@
-// Tries one simple selector, such as `.menu` or `[href^=http]`, on one element.
+// Tries one simple selector, such as `.menu` or `[href^=http]`, on a page's elements.
 import ./fits { Fit }
 import ./pages { Element, Page }
+import ./script_classes { ScriptClasses }
 import ./selectors { AttributeTest, Operator, Test }
 
 // A quick way to tell that no element of the page can pass. Most tests end here, on most pages.
-pub fn is_hopeless(test: Test, page: Page) -> Bool {
+pub fn is_hopeless(test: Test, page: Page, scripts: ScriptClasses) -> Bool {
   match test {
-    :tag(name) | :id(name) | :class(name) => not page.mentions(name)
-    :attribute(wanted) => wanted.name != "open" and not page.mentions(wanted.name)
+    :tag(name) | :id(name) => not page.mentions(name)
+    :class(name) => not page.mentions(name) and not scripts.has(name)
+    :attribute(wanted) => wanted.name is not ("class" | "open") and not page.mentions(wanted.name)
     :root | :empty | :position(_) | :state => false
   }
 }
 
-pub fn fit(test: Test, page: Page, at: Size) -> Fit {
-  element = page.elements[at]
+// Returns a fit for each of the page's elements.
+pub fn fit_each(test: Test, page: Page, scripts: ScriptClasses) -> List<Fit> {
+  elements = page.elements
   match test {
-    :tag(name) => Fit.of(element.tag == name)
-    :id(name) => if element.attributes.get("id") is some(id) {
-      name_fit(name, id, page)
+    :tag(name) => elements.map(element => Fit.of(element.tag == name))
+    :id(name) => elements.map(element => id_fit(name, element, page))
+    :class(name) if scripts.has(name) =>
+      page.classes.map(classes => changeable(class_fit(name, classes, page)))
+    :class(name) => page.classes.map(classes => class_fit(name, classes, page))
+    :attribute(wanted) if wanted.name == "class" and not scripts.is_empty() => {
+      fit_changing_class_attribute(wanted, elements, scripts)
+    }
+    :attribute(wanted) => elements.map(element => attribute_fit(wanted, element))
+    :root => List.filled_by(elements.size, at => Fit.of(at == 0))
+    :empty => elements.map(element => empty_fit(element, page))
+    :position(position) => List.filled_by(elements.size, at => {
+      structural_fit(position.includes(page.rank(at, position.counting)), page)
+    })
+    :state => List.filled(elements.size, Fit.perhaps)
+  }
+}
+
+// Turns an answer about the saved page into one that a script or a visitor could reverse.
+fn changeable(fit: Fit) -> Fit { fits.either(:later, fits.both(fit, :for_now)) }
+
+fn id_fit(wanted: Str, element: Element, page: Page) -> Fit {
+  id = element.attributes.get("id") else return :no
+  name_fit(wanted, id, page)
+}
+
+// Scripts can rewrite the attribute in many ways, but each word that a test such as `[class*=" a"]`
+// looks for has to come from the saved value or from one of their classes.
+fn fit_changing_class_attribute(
+  wanted: AttributeTest,
+  elements: [Element],
+  scripts: ScriptClasses,
+) -> List<Fit> {
+  needed =
+    pages.split_words(wanted.value.lower_ascii()).filter(word => not scripts.any_contains(word))
+  elements.map(element => {
+    saved = (element.attributes.get("class") else "").lower_ascii()
+    if needed.all(word => saved.contains(word)) {
+      changeable(attribute_fit(wanted, element))
     } else {
       :no
     }
-    :class(name) => class_fit(name, page, at)
-    :attribute(wanted) => attribute_fit(wanted, element)
-    :root => Fit.of(at == 0)
-    :empty => match element.content {
-      :nothing => structural_fit(true, page)
-      :spaces => :perhaps  // The standard allows spaces, and browsers don't yet.
-      :something => structural_fit(false, page)
-    }
-    :position(position) => structural_fit(position.includes(page.rank(at, position.counting)), page)
-    :state => :perhaps
+  })
+}
+
+fn empty_fit(element: Element, page: Page) -> Fit {
+  match element.content {
+    :nothing => structural_fit(true, page)
+    :spaces => :perhaps  // The standard allows spaces, and browsers don't yet.
+    :something => structural_fit(false, page)
   }
 }
 
@@ -43,7 +80,7 @@ fn attribute_fit(wanted: AttributeTest, element: Element) -> Fit {
 
   // A visitor can open and close these without any script.
   can_change = wanted.name == "open" and element.tag is "details" | "dialog"
-  if not can_change { Fit.of(is_match) } else if is_match { :for_now } else { :later }
+  if can_change { changeable(Fit.of(is_match)) } else { Fit.of(is_match) }
 }
 
 fn name_fit(wanted: Str, name: Str, page: Page) -> Fit {
@@ -51,9 +88,9 @@ fn name_fit(wanted: Str, name: Str, page: Page) -> Fit {
   if page.may_have_quirks and name.equals_no_case_ascii(wanted) { :perhaps } else { :no }
 }
 
-fn class_fit(wanted: Str, page: Page, at: Size) -> Fit {
+fn class_fit(wanted: Str, classes: [Text], page: Page) -> Fit {
   var best: Fit = :no
-  for class in page.classes[at] { best = fits.either(best, name_fit(wanted, class, page)) }
+  for class in classes { best = fits.either(best, name_fit(wanted, class, page)) }
   best
 }
 

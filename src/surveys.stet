@@ -2,6 +2,7 @@
 import ./fits { Fit }
 import ./matching
 import ./pages { Element, Page }
+import ./script_classes { ScriptClasses }
 import ./selector_parser { SelectorList }
 import ./selectors { Selector }
 import ./stylesheet { Rule, Stylesheet }
@@ -45,10 +46,10 @@ fn Finding.new(rule: Rule) -> Finding {
 }
 
 // Keeps the first of the strongest sightings.
-fn Finding.look_at(edit self, page_name: Str, page: Page) {
+fn Finding.look_at(edit self, page_name: Str, page: Page, scripts: ScriptClasses) {
   if @sighting?.strength == :certain { return }
 
-  found = matching.best_match(@selector, page) else return
+  found = matching.best_match(@selector, page, scripts) else return
   element = page.elements[found.position]
   strength = strength_of(found.fit, element, page)
   if @sighting is some(earlier) and Int(earlier.strength) >= Int(strength) { return }
@@ -61,14 +62,14 @@ fn strength_of(fit: Fit, element: Element, page: Page) -> Strength {
   if fit is :for_now | :yes and is_surely_there { :certain } else { :possible }
 }
 
-pub type Survey { sheet: Stylesheet, pub readonly findings: List<Finding> }
+pub type Survey { sheet: Stylesheet, scripts: ScriptClasses, pub readonly findings: List<Finding> }
 
-pub fn Survey.new(take sheet: Stylesheet) -> Survey {
-  Survey { findings: sheet.rules.map(rule => Finding(rule)), sheet }
+pub fn Survey.new(take sheet: Stylesheet, take scripts: ScriptClasses) -> Survey {
+  Survey { findings: sheet.rules.map(rule => Finding(rule)), sheet, scripts }
 }
 
 pub fn Survey.add_page(edit self, name: Str, page: Page) {
-  for edit finding in @findings { finding.look_at(name, page) }
+  for edit finding in @findings { finding.look_at(name, page, @scripts) }
 }
 
 pub fn Survey.smaller_stylesheet(self) -> List<u8> {

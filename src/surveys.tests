@@ -2,7 +2,7 @@ import ./helpers { page_of }
 
 // The pages are named by their positions.
 fn survey_of(css: Str, pages: [Str]) -> Survey {
-  var survey = Survey(stylesheet.parse(css))
+  var survey = Survey(stylesheet.parse(css), ScriptClasses())
   for at, html in pages { survey.add_page("{at}", page_of(html)) }
   survey
 }
