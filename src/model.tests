@@ -41,7 +41,7 @@ fn random_page(edit rng: Rng, size: Size) -> (List<Node>, Text) {
     }
 
     tag = pick(edit rng, ["div", "span"])
-    class = pick(edit rng, ["", "a", "b", "a b", "a js"])
+    class = pick(edit rng, ["", "a", "a b", "b js", "a js"])
     html.add("\n<{tag} class='{class}'>")
     nodes.push(Node { tag, class, parent: open.last() })
     open.push(nodes.size - 1)
@@ -68,7 +68,9 @@ fn random_chain(edit rng: Rng, depth: Int, can_change: Bool) -> Chain {
 
 fn random_part(edit rng: Rng, depth: Int, can_change: Bool) -> Part {
   match rng.below(10) {
-    0 | 1 if can_change => :script_class
+    0 if can_change => :script_class
+    1 if can_change =>
+      :not_any([Chain { links: [Link { combinator: " ", parts: [:script_class] }] }])
     2 if can_change => :hover
     3 => :nth(rng.below(5) - 2, rng.below(6) - 2)
     4 => :last_of_type
@@ -195,7 +197,7 @@ test "no script or visitor can make a removed rule match, and a used rule's elem
   set_time_limit(120s)
   var rng = random.new(seed)
   (nodes, html) = random_page(edit rng, 3)
-  chains = List.filled_by(6, _ => random_chain(edit rng, 1, can_change: true))
+  chains = List.filled_by(40, _ => random_chain(edit rng, 1, can_change: true))
   for number, finding in survey_of(chains, [html]).findings {
     chain = chains[number]
     if finding.verdict() is :used {
