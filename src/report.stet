@@ -50,7 +50,7 @@ pub fn describe_doubt(page_name: Str, doubt: Doubt) -> Text {
 
 pub fn summarize(findings: [Finding], page_count: Size, old_size: Size, new_size: Size) -> Text {
   counts = Verdict.all.map(verdict => {
-    "{findings.count(finding => finding.verdict() == verdict)} {verdict.name}"
+    "{findings.count(finding => finding.verdict() == verdict).with_commas()} {verdict.name}"
   })
 
   rules = findings.size.with_noun("rule", "rules")

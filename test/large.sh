@@ -1,0 +1,31 @@
+#!/bin/sh
+# Runs the built program, $PROGRAM, on a large site, and on inputs that would make a matcher backtrack.
+set -eu
+
+mkdir site
+awk 'BEGIN {
+  for (rule = 0; rule < 20000; rule++) print "ul > li.c" rule " a:hover { color: red }" > "style.css"
+  for (page = 0; page < 200; page++) {
+    file = "site/" page ".html"
+    print "<!doctype html><ul>" > file
+    for (item = 0; item < 250; item++) print "<li class=c" (page * 50 + item % 50) "><a>x</a>" > file
+    close(file)
+  }
+}'
+"$PROGRAM" style.css site --out new.css > report
+grep -qF '20,000 rules, 200 pages: 0 used, 10,000 possible, 0 kept, 10,000 removed.' report
+head -n 10000 style.css | cmp - new.css
+
+awk 'BEGIN {
+  print "<!doctype html><p></p>" > "odd.html"
+  for (depth = 0; depth < 400; depth++) print "<div>" > "odd.html"
+  for (item = 0; item < 100000; item++) print "<i></i>" > "odd.html"
+  for (step = 0; step < 100; step++) { down = down " div"; along = along " ~ i" }
+  print "p" down " {}\np" along " {}\nbody" down " > i" along " {}" > "odd.css"
+  for (depth = 0; depth < 10000; depth++) printf "@media print {" > "odd.css"
+  printf ".gone {}" > "odd.css"
+  for (depth = 0; depth < 10000; depth++) printf "}" > "odd.css"
+}'
+"$PROGRAM" odd.css odd.html --out new.css > report
+grep -qF '4 rules, 1 page: 1 used, 0 possible, 0 kept, 3 removed.' report
+test "$(grep -c @media new.css)" = 0

@@ -1,0 +1,35 @@
+#!/bin/sh
+# Runs the built program, $PROGRAM, on real files and links. It starts in an empty folder.
+set -eu
+
+mkdir -p site/docs elsewhere
+echo '<!doctype html><nav><a class=home></a></nav>' > site/index.html
+echo '<!doctype html><table><tr><td>' > site/docs/table
+echo '<!doctype html><em>' > elsewhere/page.html
+ln -s index.html site/home.html
+ln -s ../elsewhere/library.js site/library.js
+mkfifo site/pipe
+printf 'nav .home:hover{}\nem{}\ntbody td{}\nnav.open{}\n:frob{}\n' > style.css
+
+"$PROGRAM" style.css site --classes open --out new.css > report
+printf 'nav .home:hover{}\ntbody td{}\nnav.open{}\n:frob{}\n' | cmp - new.css
+grep -qF 'site/docs/table:1:27 <td>' report
+grep -qF '5 rules, 3 pages: 1 used, 2 possible, 1 kept, 1 removed.' report
+
+expect_refusal() {
+  code=0
+  "$PROGRAM" "$@" > report 2> error || code=$?
+  test "$code" = 1 && test -s error && test ! -s report && test ! -e refused.css
+}
+
+# An input isn't overwritten through a link.
+ln -s style.css alias.css
+expect_refusal style.css site --out alias.css
+grep -q 'em{}' style.css
+
+# Pages that are out of reach stop the run, since their rules would be lost.
+for target in ../elsewhere/page.html ../elsewhere nowhere; do
+  ln -s "$target" site/link.html
+  expect_refusal style.css site --out refused.css
+  rm site/link.html
+done
