@@ -19,8 +19,8 @@ pub data Token { kind: Kind, start: Size, end: Size }
 pub const spaces = ascii_set(" \t\n\r\x0c")
 const replacement_character = '\u{fffd}'
 
-pub fn tokenize(css: [u8]) -> List<Token> {
-  var tokens = List<Token>(), cursor = Cursor { css }
+pub fn tokenize(css: [u8], from: Size = 0) -> List<Token> {
+  var tokens = List<Token>(), cursor = Cursor { css, at: from }
   while cursor.at < css.size {
     start = cursor.at
     kind = cursor.read_token()

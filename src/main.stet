@@ -63,6 +63,8 @@ fn refuse_to_overwrite(out: Path, input: Path) {
 
 // Returns warnings about the pages. Only one page is in memory at a time.
 fn survey_pages(edit survey: Survey, files: [PageFile]) -> Text {
+  claim if succeeds { Survey.add_page.calls.size == files.size }
+
   var warnings = ""
   for file in files {
     page = site.read_page(file) catch glue.LibraryError(e) {
@@ -77,6 +79,11 @@ fn survey_pages(edit survey: Survey, files: [PageFile]) -> Text {
 }
 
 fn run(options: Options) {
+  // Nothing is written until every page has been read.
+  claim before io.save_or_print(_, _) { survey_pages returned _ }
+  claim if options.out is none { io.save_or_print never called }
+  claim never uses files except [files.read, io.save_or_print]
+
   source = io.read(options.stylesheet.path())
   sheet = stylesheet.parse(source) catch _ {
     fail Failure { message: "{options.stylesheet}: convert this stylesheet to UTF-8 first" }

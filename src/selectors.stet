@@ -43,6 +43,8 @@ pub type Counting = from_start | from_end | of_type_from_start | of_type_from_en
 pub data Position { counting: Counting, step: i32 = 0, offset: i32 = 1 }
 
 pub fn Position.includes(self, rank: Size) -> Bool {
+  claim result == any n: Int { n >= 0 and @step * n + @offset == rank }
+
   distance = rank - Int(@offset)
   if @step == 0 { return distance == 0 }
   distance % @step == 0 and distance / @step >= 0

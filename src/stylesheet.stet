@@ -27,13 +27,20 @@ pub type Stylesheet { pub readonly rules: List<Rule>, pub readonly pieces: List<
 
 pub data UnsupportedEncoding {}
 
+const byte_order_mark = "\u{feff}"
+
+pub spec fn joined(pieces: [Piece]) -> [u8] { pieces.flat_map(piece => piece.text) }
+
 pub fn parse(source: [u8]) -> Stylesheet {
+  // No byte is lost, added or moved.
+  claim if succeeds { joined(result.pieces) == source }
+
   if not has_readable_encoding(source) { fail UnsupportedEncoding {} }
 
-  css = source.strip_prefix("\u{feff}") else source
-  tokens = css_tokens.tokenize(css)
-  var parser = Parser { css, tokens }
-  if css.size < source.size { parser.pieces.push(Piece { text: "\u{feff}", serves: none }) }
+  has_mark = source.starts_with(byte_order_mark)
+  tokens = css_tokens.tokenize(source, from: if has_mark { byte_order_mark.size } else { 0 })
+  var parser = Parser { css: source, tokens }
+  if has_mark { parser.keep_until(0) }
   while parser.at < tokens.size { parser.read_item() }
   parser.finish()
 }
@@ -53,10 +60,18 @@ fn has_readable_encoding(source: [u8]) -> Bool {
 
 // Returns the text without the rules that are marked, and without blocks that this leaves empty.
 pub fn Stylesheet.without(self, is_removed: [Bool]) -> List<u8> {
+  claim result == joined(@pieces.filter(piece => not serves_only_removed(piece, is_removed)))
+
   @pieces.filter(piece => piece.stays(is_removed)).flat_map(piece => piece.text)
 }
 
+pub spec fn serves_only_removed(piece: Piece, is_removed: [Bool]) -> Bool {
+  piece.serves is some(rules) and every at in rules.first..rules.end { is_removed.get(at) == true }
+}
+
 fn Piece.stays(self, is_removed: [Bool]) -> Bool {
+  claim result == not serves_only_removed(self, is_removed)
+
   rules = @serves else return true
   is_removed[rules.first..rules.end].has(false)
 }
@@ -79,7 +94,7 @@ type Parser {
   css: [u8],
   tokens: [Token],
   at: Size = 0,
-  cut_at: Size = 0,  // The bytes before this are in `pieces`.
+  cut_at: Size = 0,
   line: Int = 1,
   line_counted_to: Size = 0,
   rules: List<Rule> = [],
@@ -87,6 +102,7 @@ type Parser {
   blocks: List<Block> = [],
   has_namespace: Bool = false,
 }
+  claim @cut_at <= @css.size and joined(@pieces) == @css[..@cut_at]
 
 fn Parser.read_item(edit self) {
   match @tokens[@at].kind {
@@ -192,6 +208,8 @@ fn Parser.cut(edit self, end: Size, serves: RuleRange?) {
 }
 
 fn Parser.finish(take self) -> Stylesheet {
+  claim joined(result.pieces) == old @css
+
   @cut(@tokens.size, none)
   if @has_namespace { obstruct(edit @rules, :namespace) }
   Stylesheet { rules: @rules, pieces: @pieces }

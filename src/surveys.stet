@@ -5,7 +5,7 @@ import ./pages { Element, Page }
 import ./script_classes { ScriptClasses }
 import ./selector_parser { SelectorList }
 import ./selectors { Selector }
-import ./stylesheet { Rule, Stylesheet }
+import ./stylesheet { Piece, Rule, Stylesheet }
 
 // How much an element says for a rule, from least to most.
 pub type Strength = uncertain | possible | certain
@@ -22,6 +22,10 @@ pub data Finding {
 pub type Verdict = used | possible | kept | removed
 
 pub fn Finding.verdict(self) -> Verdict {
+  claim (result is :removed)
+    == (@sighting is none and @unknown_selectors.is_empty() and @rule.obstacle is none)
+  claim if result is :used { @sighting?.strength == :certain }
+
   is_understood = @unknown_selectors.is_empty()
   sighting = @sighting else {
     return if is_understood and @rule.obstacle is none { :removed } else { :kept }
@@ -73,5 +77,14 @@ pub fn Survey.add_page(edit self, name: Str, page: Page) {
 }
 
 pub fn Survey.smaller_stylesheet(self) -> List<u8> {
+  claim result
+    == stylesheet.joined(@sheet.pieces.filter(piece => not is_dispensable(piece, @findings)))
+
   @sheet.without(@findings.map(finding => finding.verdict() is :removed))
+}
+
+spec fn is_dispensable(piece: Piece, findings: [Finding]) -> Bool {
+  piece.serves is some(rules) and every at in rules.first..rules.end {
+    at < findings.size and findings[at].verdict() is :removed
+  }
 }
