@@ -1,6 +1,7 @@
 // Matches a selector against all of a page's elements at once. Each part of the selector takes one
 // pass over the page, so nothing backtracks.
 import ./fits { Fit }
+import ./meaning { World, agrees, is_relative, is_truthful, matches, never_matches }
 import ./pages { Page }
 import ./script_classes { ScriptClasses }
 import ./selectors { Relation, Selector }
@@ -11,6 +12,15 @@ pub data Match { position: Size, fit: Fit }
 // Returns the first of the elements that fit best, or none if the selector can't match on this
 // page.
 pub fn best_match(selector: Selector, page: Page, scripts: ScriptClasses) -> Match? {
+  // No match is missed, whatever scripts and visitors do.
+  claim if result is none { never_matches(selector, page, scripts) }
+
+  // No match is made up.
+  claim if result is some(found) {
+    found.position < page.elements.size
+      and is_truthful(found.fit, selector, page, scripts, found.position)
+  }
+
   if is_hopeless(selector, page, scripts) { return none }
 
   var best: Match? = none
@@ -22,6 +32,8 @@ pub fn best_match(selector: Selector, page: Page, scripts: ScriptClasses) -> Mat
 }
 
 fn is_hopeless(selector: Selector, page: Page, scripts: ScriptClasses) -> Bool {
+  claim if result { never_matches(selector, page, scripts) }
+
   match selector {
     :simple(test) => simple_tests.is_hopeless(test, page, scripts)
     :all_of(parts) => parts.any(part => is_hopeless(part, page, scripts))
@@ -32,6 +44,9 @@ fn is_hopeless(selector: Selector, page: Page, scripts: ScriptClasses) -> Bool {
 }
 
 fn fit_each(selector: Selector, page: Page, scripts: ScriptClasses) -> List<Fit> {
+  claim result.size == page.elements.size
+  claim every at, fit in result { is_truthful(fit, selector, page, scripts, at) }
+
   count = page.elements.size
   if is_hopeless(selector, page, scripts) { return List.filled(count, Fit.no) }
 
@@ -39,16 +54,36 @@ fn fit_each(selector: Selector, page: Page, scripts: ScriptClasses) -> List<Fit>
     :simple(test) => simple_tests.fit_each(test, page, scripts)
     :all_of(parts) => {
       var total = List.filled(count, Fit.yes)
-      for part in parts {
-        for at, fit in fit_each(part, page, scripts) { total[at] = fits.both(total[at], fit) }
+      for done, part in parts {
+        invariant total.size == count
+        invariant every at, fit in total {
+          every world: World {
+            agrees(fit, world, every earlier in parts[..done] {
+              matches(earlier, page, scripts, world, at)
+            })
+          }
+        }
+
+        next = fit_each(part, page, scripts)
+        total = List.filled_by(count, at => fits.both(total[at], next[at]))
       }
 
       total
     }
     :any_of(parts) => {
       var total = List.filled(count, Fit.no)
-      for part in parts {
-        for at, fit in fit_each(part, page, scripts) { total[at] = fits.either(total[at], fit) }
+      for done, part in parts {
+        invariant total.size == count
+        invariant every at, fit in total {
+          every world: World {
+            agrees(fit, world, any earlier in parts[..done] {
+              matches(earlier, page, scripts, world, at)
+            })
+          }
+        }
+
+        next = fit_each(part, page, scripts)
+        total = List.filled_by(count, at => fits.either(total[at], next[at]))
       }
 
       total
@@ -62,17 +97,48 @@ fn fit_each(selector: Selector, page: Page, scripts: ScriptClasses) -> List<Fit>
   }
 }
 
+spec fn is_best_of_relatives(
+  fit: Fit,
+  relation: Relation,
+  page: Page,
+  relatives: [Fit],
+  at: Int,
+) -> Bool {
+  (every other in 0..at {
+    if is_relative(other, relation, page, at) { Int(fit) >= Int(relatives.get(other) else :no) }
+  })
+    and (fit is :no or any other in 0..at {
+      is_relative(other, relation, page, at) and relatives.get(other) == fit
+    })
+}
+
 // Returns, for each element, the best fit among its relatives.
 fn best_of_relatives(relation: Relation, page: Page, relatives: [Fit]) -> List<Fit> {
+  claim result.size == page.elements.size
+  claim every at, fit in result { is_best_of_relatives(fit, relation, page, relatives, at) }
+
   var best = List<Fit>()
-  for element in page.elements {
+  for done, element in page.elements {
+    invariant best.size == done
+    invariant every at, fit in best { is_best_of_relatives(fit, relation, page, relatives, at) }
+
     link = if relation is :parent | :ancestor { element.parent } else { element.previous_sibling }
-    best.push(match link {
+    fit: Fit = match link {
       none => :no
-      some(next) if relation is :ancestor | :earlier_sibling =>
+      some(next) if relation is :ancestor | :earlier_sibling => {
+        prove is_best_of_relatives(best[next], relation, page, relatives, next)
+        prove every other in 0..done {
+          is_relative(other, relation, page, done)
+            == (other == next or is_relative(other, relation, page, next))
+        }
+
         fits.either(relatives[next], best[next])
+      }
       some(next) => relatives[next]
-    })
+    }
+
+    prove is_best_of_relatives(fit, relation, page, relatives, done)
+    best.push(fit)
   }
 
   best

@@ -14,6 +14,10 @@ pub data Element {
   is_in_template: Bool = false,  // A template's content isn't in the page until a script copies it.
 }
 
+fn Element.links_before(self, at: Int) -> Bool {
+  (@parent else -1) < at and (@previous_sibling else -1) < at
+}
+
 pub type Content = nothing | spaces | something
 
 // A reason to think that a browser may arrange the page's elements in another way.
@@ -35,7 +39,8 @@ pub type Page {
   pub readonly classes: List<List<Text>>,  // Each element's classes.
   ranks: List<Ranks>,
   names: Set<Text>,
-}
+} where every at, element in elements { element.links_before(at) }
+  claim @classes.size == @elements.size and @ranks.size == @elements.size
 
 pub fn Page.new(take elements: List<Element>, may_have_quirks: Bool, doubt: Doubt?) -> Page {
   classes = elements.map(element => split_words(element.attributes.get("class") else ""))

@@ -16,6 +16,8 @@ pub fn is_hopeless(test: Test, page: Page, scripts: ScriptClasses) -> Bool {
 
 // Returns a fit for each of the page's elements.
 pub fn fit_each(test: Test, page: Page, scripts: ScriptClasses) -> List<Fit> {
+  claim result.size == page.elements.size
+
   elements = page.elements
   match test {
     :tag(name) => elements.map(element => Fit.of(element.tag == name))

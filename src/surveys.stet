@@ -1,6 +1,7 @@
 // Gathers what's known about each rule, one page at a time, and decides which rules go.
 import ./fits { Fit }
 import ./matching
+import ./meaning { matches_as_saved, never_matches }
 import ./pages { Element, Page }
 import ./script_classes { ScriptClasses }
 import ./selector_parser { SelectorList }
@@ -51,6 +52,19 @@ fn Finding.new(rule: Rule) -> Finding {
 
 // Keeps the first of the strongest sightings.
 fn Finding.look_at(edit self, page_name: Str, page: Page, scripts: ScriptClasses) {
+  claim identical(self, Finding { ..old self, sighting: @sighting })
+  claim if @sighting is none {
+    old @sighting is none and never_matches(@selector, page, scripts)
+  }
+
+  // An element that's newly given as proof is on this page, and matches as the page was saved.
+  claim if @sighting is some(sighting) and sighting.strength is :certain {
+    identical(@sighting, old @sighting)
+      or (sighting.page_name == page_name and any at, element in page.elements {
+        identical(element, sighting.element) and matches_as_saved(@selector, page, scripts, at)
+      })
+  }
+
   if @sighting?.strength == :certain { return }
 
   found = matching.best_match(@selector, page, scripts) else return
@@ -66,14 +80,31 @@ fn strength_of(fit: Fit, element: Element, page: Page) -> Strength {
   if fit is :for_now | :yes and is_surely_there { :certain } else { :possible }
 }
 
-pub type Survey { sheet: Stylesheet, scripts: ScriptClasses, pub readonly findings: List<Finding> }
+pub type Survey {
+  sheet: Stylesheet,
+  scripts: ScriptClasses,
+  pub readonly findings: List<Finding>,
+  pages: ProofOnly<List<Page>> = proof_only([]),
+}
+  claim @findings.size == @sheet.rules.size
+  claim every at, finding in @findings { finding.rule == @sheet.rules[at] }
+
+  // A rule that could match on any of the pages is never removed.
+  claim every finding in @findings {
+    if finding.verdict() is :removed {
+      every page in @pages { never_matches(finding.selector, page, @scripts) }
+    }
+  }
 
 pub fn Survey.new(take sheet: Stylesheet, take scripts: ScriptClasses) -> Survey {
   Survey { findings: sheet.rules.map(rule => Finding(rule)), sheet, scripts }
 }
 
 pub fn Survey.add_page(edit self, name: Str, page: Page) {
+  claim identical(@pages, old @pages + [page])
+
   for edit finding in @findings { finding.look_at(name, page, @scripts) }
+  @pages = proof_only(@pages + [page])
 }
 
 pub fn Survey.smaller_stylesheet(self) -> List<u8> {
