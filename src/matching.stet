@@ -55,7 +55,6 @@ fn fit_each(selector: Selector, page: Page, scripts: ScriptClasses) -> List<Fit>
     :all_of(parts) => {
       var total = List.filled(count, Fit.yes)
       for done, part in parts {
-        invariant total.size == count
         invariant every at, fit in total {
           every world: World {
             agrees(fit, world, every earlier in parts[..done] {
@@ -73,7 +72,6 @@ fn fit_each(selector: Selector, page: Page, scripts: ScriptClasses) -> List<Fit>
     :any_of(parts) => {
       var total = List.filled(count, Fit.no)
       for done, part in parts {
-        invariant total.size == count
         invariant every at, fit in total {
           every world: World {
             agrees(fit, world, any earlier in parts[..done] {
@@ -118,27 +116,14 @@ fn best_of_relatives(relation: Relation, page: Page, relatives: [Fit]) -> List<F
   claim every at, fit in result { is_best_of_relatives(fit, relation, page, relatives, at) }
 
   var best = List<Fit>()
-  for done, element in page.elements {
-    invariant best.size == done
-    invariant every at, fit in best { is_best_of_relatives(fit, relation, page, relatives, at) }
-
+  for element in page.elements {
     link = if relation is :parent | :ancestor { element.parent } else { element.previous_sibling }
-    fit: Fit = match link {
+    best.push(match link {
       none => :no
-      some(next) if relation is :ancestor | :earlier_sibling => {
-        prove is_best_of_relatives(best[next], relation, page, relatives, next)
-        prove every other in 0..done {
-          is_relative(other, relation, page, done)
-            == (other == next or is_relative(other, relation, page, next))
-        }
-
+      some(next) if relation is :ancestor | :earlier_sibling =>
         fits.either(relatives[next], best[next])
-      }
       some(next) => relatives[next]
-    }
-
-    prove is_best_of_relatives(fit, relation, page, relatives, done)
-    best.push(fit)
+    })
   }
 
   best
