@@ -145,3 +145,7 @@ test "a script's class can change what the class attribute matches" {
   expect found(each("[class]", "[class~=on]", "[class*=O i]"), page, "on") == "a:for_now b:later"
   expect found("[class*=col-]", page, "on") == ""
 }
+
+test "a template's content isn't a sibling of the root" {
+  expect found(":only-child", page_of("<html id=root><template><li></template>")) == "root:for_now"
+}

@@ -59,13 +59,18 @@ pub fn Page.new(take elements: List<Element>, may_have_quirks: Bool, doubt: Doub
 // Where an element comes among its siblings, counting from 1.
 type Ranks { from_start: Size, from_end: Size, of_type_from_start: Size, of_type_from_end: Size }
 
+// What siblings have in common. The root and the top of a template both lack a parent.
+type Family { parent: Size?, is_in_template: Bool }
+
+fn Element.family(self) -> Family { Family { parent: @parent, is_in_template: @is_in_template } }
+
 fn rank_all(elements: [Element]) -> List<Ranks> {
-  var siblings = Map<Size?, Int>(), alike = Map<(Size?, Text), Int>()
+  var siblings = Map<Family, Int>(), alike = Map<(Family, Text), Int>()
   var counts_so_far = List<(Int, Int)>()
   for element in elements {
-    siblings.increment(element.parent)
-    alike.increment((element.parent, element.tag))
-    counts_so_far.push((siblings[element.parent], alike[(element.parent, element.tag)]))
+    siblings.increment(element.family())
+    alike.increment((element.family(), element.tag))
+    counts_so_far.push((siblings[element.family()], alike[(element.family(), element.tag)]))
   }
 
   List.filled_by(elements.size, at => {
@@ -73,9 +78,9 @@ fn rank_all(elements: [Element]) -> List<Ranks> {
     (from_start, of_type_from_start) = counts_so_far[at]
     Ranks {
       from_start,
-      from_end: siblings[element.parent] - from_start + 1,
+      from_end: siblings[element.family()] - from_start + 1,
       of_type_from_start,
-      of_type_from_end: alike[(element.parent, element.tag)] - of_type_from_start + 1,
+      of_type_from_end: alike[(element.family(), element.tag)] - of_type_from_start + 1,
     }
   })
 }
