@@ -117,3 +117,14 @@ test "classes that scripts add can be listed in an option or a file" with scenar
       == failure("--out names one of the input files")
   })
 }
+
+test "a page that html.parser gives up on stops the run" with scenarios {
+  with_site(() => {
+    write_file("site/z.html", "&#{"1".repeat(5000)};")  // Python refuses to convert so many digits.
+    result = run_command("style.css site -o new.css")
+    expect result.exit_code == 1 and result.stdout == "" and read_file("new.css") is none
+    expect result.stderr.starts_with(
+      "unused-styles: site/z.html: html.parser couldn't read this page"
+    )
+  })
+}
