@@ -52,15 +52,16 @@ it a page that was saved after they did. NOTES.md has the finer rules.
   pieces in order, less exactly those whose rules were all removed.
 - Nothing is written until every page that was found has been read, or at all without `--out`.
 
-The first two cover lists, compounds, combinators, `:is`, `:not` and the arithmetic of `:nth-child`.
-They start from the parsed selector, the built tree, and each simple test's answer, such as whether
-an element has a class.
+The first two cover lists, compounds, combinators, `:is` and `:not`. They start from the parsed
+selector, the built tree, and each simple test's answer, such as whether an element has a class. Of
+those tests, only the arithmetic of `:nth-child` is proved.
 
 ## What's only tested
 - Finding and decoding pages, building their trees, and keeping more rules where a tree is uncertain.
 - Parsing selectors, spotting what isn't understood, the simple tests, and which piece of the
   stylesheet belongs to which rule.
 - That unused rules do get removed. Random pages and selectors are compared with a slow model.
-- The report's wording, and the refusal to overwrite an input.
+- That the command hands the right pages to the proved code, and writes and reports its answer.
+- The refusal to overwrite an input.
 
 That an element comes after its parent and its previous sibling is checked for each page as it runs.

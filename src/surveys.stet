@@ -57,13 +57,7 @@ fn Finding.look_at(edit self, page_name: Str, page: Page, scripts: ScriptClasses
     old @sighting is none and never_matches(@selector, page, scripts)
   }
 
-  // An element that's newly given as proof is on this page, and matches as the page was saved.
-  claim if @sighting is some(sighting) and sighting.strength is :certain {
-    identical(@sighting, old @sighting)
-      or (sighting.page_name == page_name and any at, element in page.elements {
-        identical(element, sighting.element) and matches_as_saved(@selector, page, scripts, at)
-      })
-  }
+  claim identical(@sighting, old @sighting) or has_honest_sighting(self, page_name, page, scripts)
 
   if @sighting?.strength == :certain { return }
 
@@ -72,6 +66,20 @@ fn Finding.look_at(edit self, page_name: Str, page: Page, scripts: ScriptClasses
   strength = strength_of(found.fit, element, page)
   if @sighting is some(earlier) and Int(earlier.strength) >= Int(strength) { return }
   @sighting = Sighting { page_name, element, strength }
+}
+
+// An element that's given as proof is on this page, and matches as the page was saved.
+spec fn has_honest_sighting(
+  finding: Finding,
+  page_name: Str,
+  page: Page,
+  scripts: ScriptClasses,
+) -> Bool {
+  sighting = finding.sighting else return true
+  sighting.strength is not :certain
+    or (sighting.page_name == page_name and any at, element in page.elements {
+      identical(element, sighting.element) and matches_as_saved(finding.selector, page, scripts, at)
+    })
 }
 
 fn strength_of(fit: Fit, element: Element, page: Page) -> Strength {
@@ -97,11 +105,17 @@ pub type Survey {
   }
 
 pub fn Survey.new(take sheet: Stylesheet, take scripts: ScriptClasses) -> Survey {
+  claim every finding in result.findings { finding.sighting is none }
+
   Survey { findings: sheet.rules.map(rule => Finding(rule)), sheet, scripts }
 }
 
 pub fn Survey.add_page(edit self, name: Str, page: Page) {
   claim identical(@pages, old @pages + [page])
+  claim every at, finding in @findings {
+    identical(finding.sighting, (old @findings)[at].sighting)
+      or has_honest_sighting(finding, name, page, @scripts)
+  }
 
   for edit finding in @findings { finding.look_at(name, page, @scripts) }
   @pages = proof_only(@pages + [page])
