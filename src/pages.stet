@@ -42,18 +42,48 @@ pub type Page {
 } where every at, element in elements { element.links_before(at) }
   claim @classes.size == @elements.size and @ranks.size == @elements.size
 
+  // What's worked out in advance, to save time, agrees with the elements.
+  claim @has_template == any element in @elements { element.is_in_template }
+  claim every at, element in @elements {
+    @classes[at] == split_words(element.attributes.get("class") else "")
+      and has_names_of(@names, element, @classes[at])
+  }
+
+  claim every at, ranks in @ranks { are_ranks_of(ranks, @elements, at) }
+
 pub fn Page.new(take elements: List<Element>, may_have_quirks: Bool, doubt: Doubt?) -> Page {
+  claim identical(result.elements, old elements)
+  claim result.may_have_quirks == may_have_quirks and result.doubt == doubt
+
   classes = elements.map(element => split_words(element.attributes.get("class") else ""))
   var names = Set<Text>()
-  for at, element in elements {
-    names.add(element.tag)
-    for name, _ in element.attributes { names.add(name) }
-    for class in classes[at] { names.add(class.lower_ascii()) }
-    if element.attributes.get("id") is some(id) { names.add(id.lower_ascii()) }
+  for done, element in elements {
+    invariant every at in 0..done { has_names_of(names, elements[at], classes[at]) }
+
+    add_names(edit names, element, classes[done])
   }
 
   has_template = elements.any(element => element.is_in_template)
   Page { ranks: rank_all(elements), elements, may_have_quirks, doubt, has_template, classes, names }
+}
+
+spec fn has_names_of(names: Set<Text>, element: Element, classes: [Text]) -> Bool {
+  names.has(element.tag.lower_ascii())
+    and (every name, _ in element.attributes { names.has(name.lower_ascii()) })
+    and (every class in classes { names.has(class.lower_ascii()) })
+    and (if element.attributes.get("id") is some(id) { names.has(id.lower_ascii()) } else { true })
+}
+
+fn add_names(edit names: Set<Text>, element: Element, classes: [Text]) {
+  claim has_names_of(names, element, classes)
+  claim every name: Text {
+    if (old names).has(name) { names.has(name) }
+  }
+
+  names.add(element.tag.lower_ascii())
+  for name, _ in element.attributes { names.add(name.lower_ascii()) }
+  for class in classes { names.add(class.lower_ascii()) }
+  if element.attributes.get("id") is some(id) { names.add(id.lower_ascii()) }
 }
 
 // Where an element comes among its siblings, counting from 1.
@@ -64,10 +94,58 @@ type Family { parent: Size?, is_in_template: Bool }
 
 fn Element.family(self) -> Family { Family { parent: @parent, is_in_template: @is_in_template } }
 
+// An element's rank, found by counting its siblings.
+pub spec fn counted_rank(elements: [Element], at: Int, counting: Counting) -> Int {
+  element = elements.get(at) else return 0
+  family = Family { parent: element.parent, is_in_template: element.is_in_template }
+  match counting {
+    :from_start => count_in(elements[..at], family) + 1
+    :from_end => count_in(elements[at + 1..], family) + 1
+    :of_type_from_start => count_alike(elements[..at], family, element.tag) + 1
+    :of_type_from_end => count_alike(elements[at + 1..], family, element.tag) + 1
+  }
+}
+
+spec fn is_in(element: Element, family: Family) -> Bool {
+  element.parent == family.parent and element.is_in_template == family.is_in_template
+}
+
+spec fn count_in(elements: [Element], family: Family) -> Int {
+  elements.count(element => is_in(element, family))
+}
+
+spec fn count_alike(elements: [Element], family: Family, tag: Str) -> Int {
+  elements.count(element => is_in(element, family) and element.tag == tag)
+}
+
+spec fn are_ranks_of(ranks: Ranks, elements: [Element], at: Int) -> Bool {
+  ranks.from_start == counted_rank(elements, at, :from_start)
+    and ranks.from_end == counted_rank(elements, at, :from_end)
+    and ranks.of_type_from_start == counted_rank(elements, at, :of_type_from_start)
+    and ranks.of_type_from_end == counted_rank(elements, at, :of_type_from_end)
+}
+
 fn rank_all(elements: [Element]) -> List<Ranks> {
+  claim result.size == elements.size
+  claim every at, ranks in result { are_ranks_of(ranks, elements, at) }
+
   var siblings = Map<Family, Int>(), alike = Map<(Family, Text), Int>()
   var counts_so_far = List<(Int, Int)>()
-  for element in elements {
+  for done, element in elements {
+    invariant every family: Family {
+      (siblings.get(family) else 0) == count_in(elements[..done], family)
+    }
+
+    invariant every key: (Family, Text) {
+      (alike.get(key) else 0) == count_alike(elements[..done], key.0, key.1)
+    }
+
+    invariant counts_so_far.size == done
+    invariant every at, counts in counts_so_far {
+      counts.0 == counted_rank(elements, at, :from_start)
+        and counts.1 == counted_rank(elements, at, :of_type_from_start)
+    }
+
     siblings.increment(element.family())
     alike.increment((element.family(), element.tag))
     counts_so_far.push((siblings[element.family()], alike[(element.family(), element.tag)]))
@@ -86,6 +164,8 @@ fn rank_all(elements: [Element]) -> List<Ranks> {
 }
 
 pub fn Page.rank(self, at: Size, counting: Counting) -> Size {
+  claim result == counted_rank(@elements, at, counting)
+
   ranks = @ranks[at]
   match counting {
     :from_start => ranks.from_start
