@@ -37,7 +37,15 @@ fn is_hopeless(selector: Selector, page: Page, scripts: ScriptClasses) -> Bool {
   match selector {
     :simple(test) => simple_tests.is_hopeless(test, page, scripts)
     :all_of(parts) => parts.any(part => is_hopeless(part, page, scripts))
-    :any_of(parts) => parts.all(part => is_hopeless(part, page, scripts))
+    :any_of(parts) => {
+      for done, part in parts {
+        invariant every earlier in parts[..done] { never_matches(earlier, page, scripts) }
+
+        if not is_hopeless(part, page, scripts) { return false }
+      }
+
+      true
+    }
     :opposite(_) => false
     :has_relative(_, relative) => is_hopeless(relative, page, scripts)
   }

@@ -1,13 +1,17 @@
-// What it means for a selector to match, in plain true and false. Only claims use this.
+// What it means for a selector to match, in plain true and false. Only claims use this, and it
+// calls none of the code that does the matching.
 import ./fits { Fit }
-import ./pages { Page }
+import ./pages { Element, Page, counted_rank }
 import ./script_classes { ScriptClasses }
-import ./selectors { Relation, Selector, Test }
-import ./simple_tests
+import ./selectors { AttributeTest, Operator, Relation, Selector, Test }
 
 // One state of a page: either as it was saved, or after scripts and visitors have changed it.
-// Where simple_tests leaves an answer open, it's yes for the tests and elements that are listed.
-pub spec data World { is_as_saved: Bool, passed: List<(Test, Int)> }
+pub spec data World {
+  is_as_saved: Bool,
+  has_quirks: Bool,           // This only counts on a page that may have them.
+  ignores_spaces: Bool,       // Whether an element that holds only spaces is :empty.
+  passed: List<(Test, Int)>,  // Where an answer is open, it's yes for these tests and elements.
+}
 
 // What a fit says about a match in a world, or none if it leaves that open.
 pub spec fn settled(fit: Fit, world: World) -> Bool? {
@@ -62,8 +66,7 @@ pub spec fn matches(
   at: Int,
 ) -> Bool {
   match selector {
-    :simple(test) =>
-      settled(simple_fit(test, page, scripts, at), world) else world.passed.has((test, at))
+    :simple(test) => passes(test, page, scripts, world, at)
     :all_of(parts) => every part in parts { matches(part, page, scripts, world, at) }
     :any_of(parts) => any part in parts { matches(part, page, scripts, world, at) }
     :opposite(inner) => not matches(inner, page, scripts, world, at)
@@ -73,10 +76,87 @@ pub spec fn matches(
   }
 }
 
-// The simple tests are taken at their word.
-pub spec fn simple_fit(test: Test, page: Page, scripts: ScriptClasses, at: Int) -> Fit {
-  if simple_tests.is_hopeless(test, page, scripts) { return :no }
-  simple_tests.fit_each(test, page, scripts).get(at) else :perhaps
+pub spec fn passes(test: Test, page: Page, scripts: ScriptClasses, world: World, at: Int) -> Bool {
+  opaque
+
+  element = page.elements.get(at) else return false
+  is_open =
+    test is :state(_) or (not world.is_as_saved and can_change(test, element, page, scripts))
+  if is_open { return world.passed.has((test, at)) }
+
+  ignores_case = page.may_have_quirks and world.has_quirks
+  match test {
+    :tag(name) => element.tag == name
+    :id(name) => element.attributes.get("id") is some(id) and is_same_name(id, name, ignores_case)
+    :class(name) => any class in classes_of(element) { is_same_name(class, name, ignores_case) }
+    :attribute(wanted) => has_attribute(element, wanted)
+    :root => at == 0
+    :empty => element.content is :nothing or (element.content is :spaces and world.ignores_spaces)
+    :position(position) => any n: Int {
+      n >= 0
+        and position.step * n + position.offset
+          == counted_rank(page.elements, at, position.counting)
+    }
+    :state(_) => false
+  }
+}
+
+// Whether a script, a visitor or a browser's repair could change the saved page's answer.
+pub spec fn can_change(test: Test, element: Element, page: Page, scripts: ScriptClasses) -> Bool {
+  match test {
+    :tag(_) | :id(_) | :root => false
+    :class(name) => scripts.has(name)
+    :attribute(wanted) => (wanted.name == "open" and element.tag is "details" | "dialog")
+      or (wanted.name == "class"
+        and not scripts.is_empty()
+        and could_spell(wanted.value, element, scripts))
+    :empty | :position(_) => has_uncertain_structure(page)
+    :state(_) => true
+  }
+}
+
+pub spec fn has_uncertain_structure(page: Page) -> Bool {
+  page.doubt is not none or any element in page.elements { element.is_in_template }
+}
+
+// Whether each word of `text` could be found in the class attribute, once scripts have rewritten
+// it.
+pub spec fn could_spell(text: Str, element: Element, scripts: ScriptClasses) -> Bool {
+  saved = (element.attributes.get("class") else "").lower_ascii()
+  every word in pages.split_words(text.lower_ascii()) {
+    saved.contains(word) or scripts.any_contains(word)
+  }
+}
+
+pub spec fn classes_of(element: Element) -> [Text] {
+  pages.split_words(element.attributes.get("class") else "")
+}
+
+pub spec fn is_same_name(a: Str, b: Str, ignores_case: Bool) -> Bool {
+  a == b or (ignores_case and a.lower_ascii() == b.lower_ascii())
+}
+
+pub spec fn has_attribute(element: Element, wanted: AttributeTest) -> Bool {
+  value = element.attributes.get(wanted.name) else return false
+  if wanted.ignores_case {
+    is_accepted(value.lower_ascii(), wanted.operator, wanted.value.lower_ascii())
+  } else {
+    is_accepted(value, wanted.operator, wanted.value)
+  }
+}
+
+pub spec fn is_accepted(value: Str, operator: Operator, wanted: Str) -> Bool {
+  match operator {
+    :exists => true
+    :equals => value == wanted
+    :has_word => any word in pages.split_words(value) { word == wanted }
+    :has_dash_prefix =>
+      value == wanted or (appears_at(value, wanted, 0) and value.get(wanted.size) == '-')
+    :starts_with => wanted.size > 0 and appears_at(value, wanted, 0)
+    :ends_with => wanted.size > 0 and appears_at(value, wanted, value.size - wanted.size)
+    :contains => wanted.size > 0
+      and any start in 0..=value.size { appears_at(value, wanted, start) }
+  }
 }
 
 // Whether `other` is, say, an ancestor of the element at `at`.

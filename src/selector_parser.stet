@@ -161,7 +161,7 @@ fn Reader.read_pseudo(edit self) -> Selector {
   // What follows a pseudo-element is asked of it, and not of the element that it belongs to.
   if @is_argument or not @is_at_end() { fail NotUnderstood {} }
   if old_pseudo_elements.has(name) { return :all_of([]) }
-  if has_two_colons and passing_pseudo_elements.has(name) { return :simple(:state) }
+  if has_two_colons and passing_pseudo_elements.has(name) { return :simple(:state(name)) }
   fail NotUnderstood {}
 }
 
@@ -187,7 +187,7 @@ fn pseudo_class(name: Str) -> Selector? {
     "first-of-type" => first(:of_type_from_start)
     "last-of-type" => first(:of_type_from_end)
     "only-of-type" => :all_of([first(:of_type_from_start), first(:of_type_from_end)])
-    else => if states.has(name) { :simple(:state) } else { none }
+    else => if states.has(name) { :simple(:state(name)) } else { none }
   }
 }
 

@@ -65,7 +65,8 @@ test "a selector that's too long to match safely isn't understood" {
 }
 
 test "states and pseudo-elements" {
-  expect parsed(each(":hover", ":FOCUS", ":checked", "::selection")) == only(:state)
+  state = each(":hover", ":FOCUS", ":checked", "::selection")
+  expect parsed(state) == only(:state(state.trim_chars(":").lower_ascii()))
   expect parsed(each(":before", "::after")) == :all_of([:all_of([])])
   expect is_unknown(each("::hover", ":selection", ": hover", "::-moz-thing", "a:", ":hover()"))
   expect is_unknown(each("::before a", "::before.a", "::marker:hover"))

@@ -19,7 +19,7 @@ pub type Test =
   | root
   | empty
   | position(Position)
-  | state  // Something that depends on the visitor, such as :hover.
+  | state(Text)  // Something that depends on the visitor, such as :hover, by its name.
 
 pub data AttributeTest {
   name: Text,

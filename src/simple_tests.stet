@@ -1,22 +1,32 @@
 // Tries one simple selector, such as `.menu` or `[href^=http]`, on a page's elements.
 import ./fits { Fit }
+import ./meaning { World, agrees, passes }
 import ./pages { Element, Page }
 import ./script_classes { ScriptClasses }
 import ./selectors { AttributeTest, Operator, Test }
 
 // A quick way to tell that no element of the page can pass. Most tests end here, on most pages.
 pub fn is_hopeless(test: Test, page: Page, scripts: ScriptClasses) -> Bool {
+  claim if result {
+    every at in 0..page.elements.size {
+      every world: World { not passes(test, page, scripts, world, at) }
+    }
+  }
+
   match test {
     :tag(name) | :id(name) => not page.mentions(name)
     :class(name) => not page.mentions(name) and not scripts.has(name)
     :attribute(wanted) => wanted.name is not ("class" | "open") and not page.mentions(wanted.name)
-    :root | :empty | :position(_) | :state => false
+    :root | :empty | :position(_) | :state(_) => false
   }
 }
 
 // Returns a fit for each of the page's elements.
 pub fn fit_each(test: Test, page: Page, scripts: ScriptClasses) -> List<Fit> {
   claim result.size == page.elements.size
+  claim every at, fit in result {
+    every world: World { agrees(fit, world, passes(test, page, scripts, world, at)) }
+  }
 
   elements = page.elements
   match test {
@@ -34,7 +44,7 @@ pub fn fit_each(test: Test, page: Page, scripts: ScriptClasses) -> List<Fit> {
     :position(position) => List.filled_by(elements.size, at => {
       structural_fit(position.includes(page.rank(at, position.counting)), page)
     })
-    :state => List.filled(elements.size, Fit.perhaps)
+    :state(_) => List.filled(elements.size, Fit.perhaps)
   }
 }
 
@@ -53,15 +63,22 @@ fn fit_changing_class_attribute(
   elements: [Element],
   scripts: ScriptClasses,
 ) -> List<Fit> {
+  claim result.size == elements.size
+  claim every at, fit in result {
+    fit
+      == if meaning.could_spell(wanted.value, elements[at], scripts) {
+        changeable(attribute_fit(wanted, elements[at]))
+      } else {
+        attribute_fit(wanted, elements[at])
+      }
+  }
+
   needed =
     pages.split_words(wanted.value.lower_ascii()).filter(word => not scripts.any_contains(word))
   elements.map(element => {
     saved = (element.attributes.get("class") else "").lower_ascii()
-    if needed.all(word => saved.contains(word)) {
-      changeable(attribute_fit(wanted, element))
-    } else {
-      :no
-    }
+    fit = attribute_fit(wanted, element)
+    if needed.all(word => saved.contains(word)) { changeable(fit) } else { fit }
   })
 }
 
@@ -86,11 +103,20 @@ fn attribute_fit(wanted: AttributeTest, element: Element) -> Fit {
 }
 
 fn name_fit(wanted: Str, name: Str, page: Page) -> Fit {
+  claim result is :no | :perhaps | :yes
+  claim (result is :yes) == (name == wanted)
+  claim (result is not :no) == meaning.is_same_name(name, wanted, page.may_have_quirks)
+
   if name == wanted { return :yes }
   if page.may_have_quirks and name.equals_no_case_ascii(wanted) { :perhaps } else { :no }
 }
 
 fn class_fit(wanted: Str, classes: [Text], page: Page) -> Fit {
+  claim result is :no | :perhaps | :yes
+  claim (result is :yes) == any class in classes { class == wanted }
+  claim (result is not :no)
+    == any class in classes { meaning.is_same_name(class, wanted, page.may_have_quirks) }
+
   var best: Fit = :no
   for class in classes { best = fits.either(best, name_fit(wanted, class, page)) }
   best
@@ -102,6 +128,8 @@ fn accepts(wanted: AttributeTest, value: Str) -> Bool {
 }
 
 fn compare(operator: Operator, wanted: Str, value: Str) -> Bool {
+  claim result == meaning.is_accepted(value, operator, wanted)
+
   match operator {
     :exists => true
     :equals => value == wanted
