@@ -1,7 +1,7 @@
 // Matches a selector against all of a page's elements at once. Each part of the selector takes one
 // pass over the page, so nothing backtracks.
 import ./fits { Fit }
-import ./meaning { World, agrees, is_relative, is_truthful, matches, never_matches }
+import ./meaning { Node, World, agrees, is_relative, is_truthful, matches, never_matches }
 import ./pages { Page }
 import ./script_classes { ScriptClasses }
 import ./selectors { Relation, Selector }
@@ -65,9 +65,11 @@ fn fit_each(selector: Selector, page: Page, scripts: ScriptClasses) -> List<Fit>
       for done, part in parts {
         invariant every at, fit in total {
           every world: World {
-            agrees(fit, world, every earlier in parts[..done] {
-              matches(earlier, page, scripts, world, at)
-            })
+            every node: Node {
+              node.at != at or agrees(fit, world, every earlier in parts[..done] {
+                matches(earlier, page, scripts, world, node)
+              })
+            }
           }
         }
 
@@ -82,9 +84,11 @@ fn fit_each(selector: Selector, page: Page, scripts: ScriptClasses) -> List<Fit>
       for done, part in parts {
         invariant every at, fit in total {
           every world: World {
-            agrees(fit, world, any earlier in parts[..done] {
-              matches(earlier, page, scripts, world, at)
-            })
+            every node: Node {
+              node.at != at or agrees(fit, world, any earlier in parts[..done] {
+                matches(earlier, page, scripts, world, node)
+              })
+            }
           }
         }
 
@@ -98,7 +102,19 @@ fn fit_each(selector: Selector, page: Page, scripts: ScriptClasses) -> List<Fit>
     :has_relative(relation, relative) => {
       relatives = fit_each(relative, page, scripts)
       as_built = best_of_relatives(relation, page, relatives)
-      if page.is_loose() { loosen(as_built, relatives) } else { as_built }
+      prove every at, fit in as_built {
+        every world: World {
+          agrees(fit, world, any other in 0..at {
+            is_relative(other, relation, page, at)
+              and matches(relative, page, scripts, world, Node { at: other, serial: 0 })
+          })
+        }
+      }
+
+      if not page.is_loose() { return as_built }
+
+      prove if every fit in relatives { fit is :no } { never_matches(relative, page, scripts) }
+      loosen(as_built, relatives)
     }
   }
 }
@@ -139,6 +155,18 @@ fn best_of_relatives(relation: Relation, page: Page, relatives: [Fit]) -> List<F
 
 // On a loose page, any element could turn out to be the relative, and none is sure to be.
 fn loosen(as_built: [Fit], relatives: [Fit]) -> List<Fit> {
+  claim result.size == as_built.size
+  claim every at, fit in result {
+    every world: World {
+      if world.is_as_saved {
+        meaning.settled(fit, world) == meaning.settled(as_built[at], world)
+      } else {
+        meaning.settled(fit, world) is none
+          or (fit is :no and every other in relatives { other is :no })
+      }
+    }
+  }
+
   least: Fit = if relatives.all(fit => fit is :no) { :no } else { :if_rearranged }
   as_built.map(fit => fits.either(least, fits.both(fit, :for_now)))
 }

@@ -8,10 +8,19 @@ import ./selectors { AttributeTest, Operator, Relation, Selector, Test }
 // One state of a page: either as it was saved, or after scripts and visitors have changed it.
 pub spec data World {
   is_as_saved: Bool,
-  has_quirks: Bool,           // This only counts on a page that may have them.
-  ignores_spaces: Bool,       // Whether an element that holds only spaces is :empty.
-  passed: List<(Test, Int)>,  // Where an answer is open, it's yes for these tests and elements.
+  has_quirks: Bool,  // This only counts on a page that may have them.
+  ignores_spaces: Bool,  // Whether an element that holds only spaces is :empty.
+  passed: List<(Test, Node)>,  // Where an answer is open, it's yes for these tests and elements.
+  links: List<Link>,  // Where the structure is open, these take the place of the tree as built.
 }
+
+// The element at `at`, or a copy of it. A script can use a template many times, and a browser's
+// repair can repeat an element.
+pub spec data Node { at: Int, serial: Int }
+
+// Says that `relative` is, say, an ancestor of `node`. Any links are allowed, even ones that no
+// tree could have.
+pub spec data Link { node: Node, relation: Relation, relative: Node }
 
 // What a fit says about a match in a world, or none if it leaves that open.
 pub spec fn settled(fit: Fit, world: World) -> Bool? {
@@ -37,13 +46,19 @@ pub spec fn is_truthful(
   at: Int,
 ) -> Bool {
   every world: World {
-    agrees(fit, world, matches(selector, page, scripts, world, at))
+    every node: Node {
+      if node.at == at {
+        agrees(fit, world, matches(selector, page, scripts, world, node))
+      }
+    }
   }
 }
 
 pub spec fn never_matches(selector: Selector, page: Page, scripts: ScriptClasses) -> Bool {
-  every at in 0..page.elements.size {
-    every world: World { not matches(selector, page, scripts, world, at) }
+  every world: World {
+    every node: Node {
+      if 0 <= node.at < page.elements.size { not matches(selector, page, scripts, world, node) }
+    }
   }
 }
 
@@ -54,7 +69,9 @@ pub spec fn matches_as_saved(
   at: Int,
 ) -> Bool {
   every world: World {
-    if world.is_as_saved { matches(selector, page, scripts, world, at) }
+    if world.is_as_saved {
+      matches(selector, page, scripts, world, Node { at, serial: 0 })
+    }
   }
 }
 
@@ -63,26 +80,40 @@ pub spec fn matches(
   page: Page,
   scripts: ScriptClasses,
   world: World,
-  at: Int,
+  node: Node,
 ) -> Bool {
   match selector {
-    :simple(test) => passes(test, page, scripts, world, at)
-    :all_of(parts) => every part in parts { matches(part, page, scripts, world, at) }
-    :any_of(parts) => any part in parts { matches(part, page, scripts, world, at) }
-    :opposite(inner) => not matches(inner, page, scripts, world, at)
-    :has_relative(relation, relative) => any other in 0..at {
-      is_relative(other, relation, page, at) and matches(relative, page, scripts, world, other)
+    :simple(test) => passes(test, page, scripts, world, node)
+    :all_of(parts) => every part in parts { matches(part, page, scripts, world, node) }
+    :any_of(parts) => any part in parts { matches(part, page, scripts, world, node) }
+    :opposite(inner) => not matches(inner, page, scripts, world, node)
+    :has_relative(relation, relative) if is_rearranged(page, world) => any link in world.links {
+      link.node == node
+        and link.relation == relation
+        and 0 <= link.relative.at < page.elements.size
+        and matches(relative, page, scripts, world, link.relative)
+    }
+    :has_relative(relation, relative) => any other in 0..node.at {
+      is_relative(other, relation, page, node.at)
+        and matches(relative, page, scripts, world, Node { at: other, serial: 0 })
     }
   }
 }
 
-pub spec fn passes(test: Test, page: Page, scripts: ScriptClasses, world: World, at: Int) -> Bool {
+pub spec fn passes(
+  test: Test,
+  page: Page,
+  scripts: ScriptClasses,
+  world: World,
+  node: Node,
+) -> Bool {
   opaque
 
+  at = node.at
   element = page.elements.get(at) else return false
   is_open =
     test is :state(_) or (not world.is_as_saved and can_change(test, element, page, scripts))
-  if is_open { return world.passed.has((test, at)) }
+  if is_open { return world.passed.has((test, node)) }
 
   ignores_case = page.may_have_quirks and world.has_quirks
   match test {
@@ -113,6 +144,11 @@ pub spec fn can_change(test: Test, element: Element, page: Page, scripts: Script
     :empty | :position(_) => has_uncertain_structure(page)
     :state(_) => true
   }
+}
+
+// On a page with a warning or a template, any element may be related to any other.
+pub spec fn is_rearranged(page: Page, world: World) -> Bool {
+  not world.is_as_saved and has_uncertain_structure(page)
 }
 
 pub spec fn has_uncertain_structure(page: Page) -> Bool {

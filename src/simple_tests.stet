@@ -1,6 +1,6 @@
 // Tries one simple selector, such as `.menu` or `[href^=http]`, on a page's elements.
 import ./fits { Fit }
-import ./meaning { World, agrees, passes }
+import ./meaning { Node, World, agrees, passes }
 import ./pages { Element, Page }
 import ./script_classes { ScriptClasses }
 import ./selectors { AttributeTest, Operator, Test }
@@ -8,8 +8,8 @@ import ./selectors { AttributeTest, Operator, Test }
 // A quick way to tell that no element of the page can pass. Most tests end here, on most pages.
 pub fn is_hopeless(test: Test, page: Page, scripts: ScriptClasses) -> Bool {
   claim if result {
-    every at in 0..page.elements.size {
-      every world: World { not passes(test, page, scripts, world, at) }
+    every world: World {
+      every node: Node { not passes(test, page, scripts, world, node) }
     }
   }
 
@@ -25,7 +25,11 @@ pub fn is_hopeless(test: Test, page: Page, scripts: ScriptClasses) -> Bool {
 pub fn fit_each(test: Test, page: Page, scripts: ScriptClasses) -> List<Fit> {
   claim result.size == page.elements.size
   claim every at, fit in result {
-    every world: World { agrees(fit, world, passes(test, page, scripts, world, at)) }
+    every world: World {
+      every node: Node {
+        if node.at == at { agrees(fit, world, passes(test, page, scripts, world, node)) }
+      }
+    }
   }
 
   elements = page.elements
