@@ -8,7 +8,16 @@ import ./selectors { AttributeTest, Counting, Operator, Position, Relation, Sele
 pub data SelectorList { understood: List<Selector>, unknown: List<Text> }
 
 pub fn parse_list(prelude: [u8]) -> SelectorList {
-  tokens = css_tokens.tokenize(prelude).filter(token => token.kind is not :comment)
+  // Each of the selectors is either understood or reported. None is passed over.
+  claim every part in split_at_commas(tokens_of(prelude)) {
+    if parse(prelude, part) is some(selector) {
+      result.understood.has(selector)
+    } else {
+      result.unknown.has(text_of(prelude, part).utf8_lossy())
+    }
+  }
+
+  tokens = tokens_of(prelude)
   var list = SelectorList { understood: [], unknown: [] }
   for part in split_at_commas(tokens) {
     if parse(prelude, part) is some(selector) {
@@ -19,6 +28,10 @@ pub fn parse_list(prelude: [u8]) -> SelectorList {
   }
 
   list
+}
+
+fn tokens_of(prelude: [u8]) -> List<Token> {
+  css_tokens.tokenize(prelude).filter(token => token.kind is not :comment)
 }
 
 fn parse(css: [u8], tokens: [Token]) -> Selector? {

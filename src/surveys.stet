@@ -25,7 +25,9 @@ pub type Verdict = used | possible | kept | removed
 pub fn Finding.verdict(self) -> Verdict {
   claim (result is :removed)
     == (@sighting is none and @unknown_selectors.is_empty() and @rule.obstacle is none)
-  claim if result is :used { @sighting?.strength == :certain }
+  claim if result is :used {
+    @sighting?.strength == :certain and @unknown_selectors.is_empty()
+  }
 
   is_understood = @unknown_selectors.is_empty()
   sighting = @sighting else {
@@ -40,7 +42,20 @@ pub fn Finding.verdict(self) -> Verdict {
   }
 }
 
+// A finding's selectors are those in its rule's text. Only a rule that has to stay may have none.
+spec fn has_own_selectors(finding: Finding) -> Bool {
+  :any_of(understood) = finding.selector else return false
+  if finding.rule.obstacle is some(:incomplete | :unknown_at_rule | :namespace) {
+    return understood.is_empty()
+  }
+
+  list = selector_parser.parse_list(finding.rule.prelude)
+  understood == list.understood and finding.unknown_selectors == list.unknown
+}
+
 fn Finding.new(rule: Rule) -> Finding {
+  claim result.rule == rule and has_own_selectors(result) and result.sighting is none
+
   list = if rule.obstacle is some(obstacle) and not obstacle.leaves_selectors_alone() {
     SelectorList { understood: [], unknown: [] }
   } else {
@@ -88,37 +103,57 @@ fn strength_of(fit: Fit, element: Element, page: Page) -> Strength {
   if fit is :for_now | :yes and is_surely_there { :certain } else { :possible }
 }
 
+pub data NamedPage { name: Text, page: Page }
+
 pub type Survey {
-  sheet: Stylesheet,
-  scripts: ScriptClasses,
+  pub readonly sheet: Stylesheet,
+  pub readonly scripts: ScriptClasses,
   pub readonly findings: List<Finding>,
-  pages: ProofOnly<List<Page>> = proof_only([]),
+  pub readonly pages: ProofOnly<List<NamedPage>> = proof_only([]),
 }
   claim @findings.size == @sheet.rules.size
-  claim every at, finding in @findings { finding.rule == @sheet.rules[at] }
+  claim every at, finding in @findings {
+    finding.rule == @sheet.rules[at] and has_own_selectors(finding)
+  }
 
   // A rule that could match on any of the pages is never removed.
   claim every finding in @findings {
     if finding.verdict() is :removed {
-      every page in @pages { never_matches(finding.selector, page, @scripts) }
+      every named in @pages { never_matches(finding.selector, named.page, @scripts) }
+    }
+  }
+
+  claim every at, finding in @findings {
+    if finding.verdict() is :removed { is_unusable(@sheet.rules[at], @pages, @scripts) }
+  }
+
+  // The page and element that are shown for a used rule match it.
+  claim every finding in @findings {
+    if finding.verdict() is :used {
+      any named in @pages {
+        has_honest_sighting(finding, named.name, named.page, @scripts)
+      }
     }
   }
 
 pub fn Survey.new(take sheet: Stylesheet, take scripts: ScriptClasses) -> Survey {
+  claim identical(result.sheet, old sheet) and identical(result.scripts, old scripts)
+  claim result.pages.size == 0
   claim every finding in result.findings { finding.sighting is none }
 
   Survey { findings: sheet.rules.map(rule => Finding(rule)), sheet, scripts }
 }
 
 pub fn Survey.add_page(edit self, name: Str, page: Page) {
-  claim identical(@pages, old @pages + [page])
+  claim identical(@sheet, old @sheet) and identical(@scripts, old @scripts)
+  claim identical(@pages, old @pages + [NamedPage { name, page }])
   claim every at, finding in @findings {
     identical(finding.sighting, (old @findings)[at].sighting)
       or has_honest_sighting(finding, name, page, @scripts)
   }
 
   for edit finding in @findings { finding.look_at(name, page, @scripts) }
-  @pages = proof_only(@pages + [page])
+  @pages = proof_only(@pages + [NamedPage { name, page }])
 }
 
 pub fn Survey.smaller_stylesheet(self) -> List<u8> {
@@ -131,5 +166,14 @@ pub fn Survey.smaller_stylesheet(self) -> List<u8> {
 spec fn is_dispensable(piece: Piece, findings: [Finding]) -> Bool {
   piece.serves is some(rules) and every at in rules.first..rules.end {
     at < findings.size and findings[at].verdict() is :removed
+  }
+}
+
+// Going by a rule's own text, all of its selectors are understood, and none could match on any
+// page.
+spec fn is_unusable(rule: Rule, pages: [NamedPage], scripts: ScriptClasses) -> Bool {
+  list = selector_parser.parse_list(rule.prelude)
+  rule.obstacle is none and list.unknown.is_empty() and every selector in list.understood {
+    every named in pages { never_matches(selector, named.page, scripts) }
   }
 }
