@@ -19,9 +19,39 @@ pub data Token { kind: Kind, start: Size, end: Size }
 pub const spaces = ascii_set(" \t\n\r\x0c")
 const replacement_character = '\u{fffd}'
 
+// Each token ends where the next one starts, and spaces and symbols are what they say they are.
+pub spec fn are_tokens_of(tokens: [Token], css: [u8]) -> Bool {
+  every at, token in tokens {
+    is_spelled(token.kind, css, token.start, token.end)
+      and token.end == start_of(tokens, css, at + 1)
+  }
+}
+
+pub spec fn start_of(tokens: [Token], css: [u8], at: Int) -> Int {
+  tokens.get(at)?.start else css.size
+}
+
+pub spec fn is_spelled(kind: Kind, css: [u8], start: Int, end: Int) -> Bool {
+  0 <= start < css.size and start <= end <= css.size and match kind {
+    :space => every at in start..end { spaces.has(css[at]) }
+    :symbol(byte) => end == start + 1 and css[start] == byte and not spaces.has(byte)
+    else => not spaces.has(css[start])
+  }
+}
+
 pub fn tokenize(css: [u8], from: Size = 0) -> List<Token> {
+  require from <= css.size
+  claim are_tokens_of(result, css) and start_of(result, css, 0) == from
+
   var tokens = List<Token>(), cursor = Cursor { css, at: from }
   while cursor.at < css.size {
+    invariant cursor.css == css and cursor.at <= css.size
+    invariant (tokens.first()?.start else cursor.at) == from
+    invariant every at, token in tokens {
+      is_spelled(token.kind, css, token.start, token.end)
+        and token.end == (tokens.get(at + 1)?.start else cursor.at)
+    }
+
     start = cursor.at
     kind = cursor.read_token()
     tokens.push(Token { kind, start, end: cursor.at })
@@ -33,8 +63,16 @@ pub fn tokenize(css: [u8], from: Size = 0) -> List<Token> {
 // Returns the position of the bracket that closes the one at `opening`. As in a browser, a closing
 // bracket of the wrong kind closes nothing.
 pub fn find_closing(tokens: [Token], opening: Size) -> Size? {
+  claim if result is some(closing) and tokens[opening].kind is :symbol('{') {
+    opening < closing < tokens.size and tokens[closing].kind is :symbol('}')
+  }
+
   var awaited = List<u8>()
   for at in opening..tokens.size {
+    invariant if opening < tokens.size and tokens[opening].kind is :symbol('{') {
+      if at == opening { awaited.is_empty() } else { awaited.first() == '}' }
+    }
+
     kind = tokens[at].kind
     if kind.closing_bracket() is some(bracket) {
       awaited.push(bracket)
@@ -74,6 +112,8 @@ fn is_name_start(byte: u8) -> Bool { byte.is_letter() or byte is '_' | 0 or byte
 fn is_name_byte(byte: u8) -> Bool { is_name_start(byte) or byte.is_digit() or byte == '-' }
 
 type Cursor { css: [u8], at: Size = 0 }
+  claim @at <= @css.size
+  claim every method { @css == old @css and @at >= old @at }
 
 fn Cursor.eat(edit self, text: Str) -> Bool {
   if not @css[@at..].starts_with(text) { return false }
@@ -92,6 +132,8 @@ fn Cursor.has_name(self) -> Bool {
 }
 
 fn Cursor.read_token(edit self) -> Kind {
+  claim is_spelled(result, @css, old @at, @at)
+
   first = @css[@at]
   if spaces.has(first) {
     @at = @css.skip(@at, spaces)
@@ -121,6 +163,8 @@ fn Cursor.read_token(edit self) -> Kind {
 
 // Reads a name, a function's name, or all of an unquoted URL, in which quotes and braces are plain.
 fn Cursor.read_word(edit self) -> Kind {
+  claim result is :name(_) | :function(_) | :other
+
   name = @read_name()
   if not @eat("(") { return :name(name) }
 
@@ -151,6 +195,8 @@ fn Cursor.read_name(edit self) -> Text {
 }
 
 fn Cursor.read_string(edit self, quote: u8) -> Kind {
+  claim result is :string(_) | :other
+
   var value = List<u8>()
   while @css.get(@at) is some(byte) and not is_newline(byte) {
     if @has_escape(@at) {
@@ -168,6 +214,8 @@ fn Cursor.read_string(edit self, quote: u8) -> Kind {
 
 // Reads from a backslash, and returns the bytes that the escape stands for.
 fn Cursor.read_escape(edit self) -> List<u8> {
+  proved require @at < @css.size
+
   @at += 1
   start = @at
   var code: u32 = 0

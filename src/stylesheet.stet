@@ -1,5 +1,5 @@
 // Cuts a stylesheet into pieces, so that rules can be left out without rewriting anything else.
-import ./css_tokens { Token }
+import ./css_tokens { Token, are_tokens_of, spaces, start_of }
 
 // A reason why a rule has to stay, whatever its selector matches.
 pub table Obstacle | message: Str {
@@ -21,9 +21,34 @@ pub data RuleRange { first: Size, end: Size }
 
 // A piece serves one rule if it's that rule's text, and several if it opens or closes a block that
 // holds only them. A piece that serves none, such as a comment, always stays.
-pub data Piece { text: List<u8>, serves: RuleRange? }
+pub data Piece { text: List<u8>, role: Role, serves: RuleRange? }
+
+pub type Role = rule | opening | closing | other
 
 pub type Stylesheet { pub readonly rules: List<Rule>, pub readonly pieces: List<Piece> }
+  claim has_each_rule_once(@pieces, @rules)
+
+// Each rule has one piece, in order, which is that rule's text and serves it alone.
+spec fn has_each_rule_once(pieces: [Piece], rules: [Rule]) -> Bool {
+  rule_count(pieces) == rules.size and every at, piece in pieces {
+    if piece.role is :rule {
+      piece.serves is some(range)
+        and range.first == rule_count(pieces[..at])
+        and range.end == range.first + 1
+        and range.end <= rules.size
+        and is_text_of(piece.text, rules[range.first].prelude, rules[range.first].obstacle is none)
+    }
+  }
+}
+
+spec fn rule_count(pieces: [Piece]) -> Int { pieces.count(piece => piece.role is :rule) }
+
+// The text is some spaces and the prelude. If the rule can go, the rest is in braces.
+spec fn is_text_of(text: [u8], prelude: [u8], can_go: Bool) -> Bool {
+  start = text.skip(0, spaces)
+  appears_at(text, prelude, start)
+    and (not can_go or (text.get(start + prelude.size) == '{' and text.last() == '}'))
+}
 
 pub data UnsupportedEncoding {}
 
@@ -38,9 +63,12 @@ pub fn parse(source: [u8]) -> Stylesheet {
   if not has_readable_encoding(source) { fail UnsupportedEncoding {} }
 
   has_mark = source.starts_with(byte_order_mark)
-  tokens = css_tokens.tokenize(source, from: if has_mark { byte_order_mark.size } else { 0 })
-  var parser = Parser { css: source, tokens }
-  if has_mark { parser.keep_until(0) }
+  start = if has_mark { byte_order_mark.size } else { 0 }
+  tokens = css_tokens.tokenize(source, from: start)
+  var draft = Draft {}
+  if has_mark { draft.keep(source[..start]) }
+
+  var parser = Parser { css: source, tokens, cut_at: start, draft }
   while parser.at < tokens.size { parser.read_item() }
   parser.finish()
 }
@@ -90,6 +118,58 @@ table classify(name: Str) -> AtRule {
 // An at-rule's block of rules, whose closing brace hasn't been reached yet.
 type Block { opening_piece: Size, first_rule: Size, can_go: Bool }
 
+// The pieces that have been cut so far.
+type Draft { rules: List<Rule> = [], pieces: List<Piece> = [], blocks: List<Block> = [] }
+  claim has_each_rule_once(@pieces, @rules)
+  claim every block in @blocks { @pieces.get(block.opening_piece)?.role is some(:opening) }
+
+// Adds a piece that always stays, and so does the block around it.
+fn Draft.keep(edit self, text: [u8]) {
+  claim joined(@pieces) == joined(old @pieces) + text
+
+  if edit @blocks.last() is some(block) { block.can_go = false }
+  @pieces.push(Piece { text, role: :other, serves: none })
+}
+
+fn Draft.add_rule(edit self, text: [u8], take rule: Rule) {
+  proved require is_text_of(text, rule.prelude, rule.obstacle is none)
+  claim joined(@pieces) == joined(old @pieces) + text
+
+  serves = RuleRange { first: @rules.size, end: @rules.size + 1 }
+  @pieces.push(Piece { text, role: :rule, serves })
+  @rules.push(rule)
+}
+
+fn Draft.open_block(edit self, text: [u8], can_go: Bool) {
+  claim joined(@pieces) == joined(old @pieces) + text
+
+  @blocks.push(Block { opening_piece: @pieces.size, first_rule: @rules.size, can_go })
+  @pieces.push(Piece { text, role: :opening, serves: none })
+}
+
+fn Draft.close_block(edit self, text: [u8]) {
+  claim joined(@pieces) == joined(old @pieces) + text
+
+  block = @blocks.pop() else panic("a closing brace is only read inside a block")
+  can_go = block.can_go and block.first_rule < @rules.size
+  serves: RuleRange? = if can_go {
+    RuleRange { first: block.first_rule, end: @rules.size }
+  } else {
+    none
+  }
+
+  if not can_go and edit @blocks.last() is some(outer) { outer.can_go = false }
+  @pieces[block.opening_piece].serves = serves
+  @pieces.push(Piece { text, role: :closing, serves })
+}
+
+// Makes the first `count` rules stay.
+fn Draft.obstruct(edit self, count: Size, obstacle: Obstacle) {
+  claim @pieces == old @pieces
+
+  for edit rule in @rules[..count] { rule.obstacle = rule.obstacle else obstacle }
+}
+
 type Parser {
   css: [u8],
   tokens: [Token],
@@ -97,26 +177,35 @@ type Parser {
   cut_at: Size = 0,
   line: Int = 1,
   line_counted_to: Size = 0,
-  rules: List<Rule> = [],
-  pieces: List<Piece> = [],
-  blocks: List<Block> = [],
+  draft: Draft,
   has_namespace: Bool = false,
 }
-  claim @cut_at <= @css.size and joined(@pieces) == @css[..@cut_at]
+  claim @cut_at <= @css.size and joined(@draft.pieces) == @css[..@cut_at]
+  claim are_tokens_of(@tokens, @css)
+
+  // Only spaces are passed over without being cut off.
+  claim @cut_at <= start_of(@tokens, @css, @at) <= @css.size
+  claim every offset in @cut_at..start_of(@tokens, @css, @at) { spaces.has(@css[offset]) }
+
+spec fn Parser.is_at_item(self) -> Bool { @at < @tokens.size and @tokens[@at].kind is not :space }
+
+fn Parser.is_in_block(self) -> Bool { not @draft.blocks.is_empty() }
 
 fn Parser.read_item(edit self) {
   match @tokens[@at].kind {
     :space => @at += 1
     :comment => @keep_until(@at + 1)
-    :html_comment_mark if @blocks.is_empty() => @keep_until(@at + 1)
-    :symbol('}') if not @blocks.is_empty() => @close_block()
+    :html_comment_mark if not @is_in_block() => @keep_until(@at + 1)
+    :symbol('}') if @is_in_block() => @cut(@at + 1, :closing)
     :at_keyword(name) => @read_at_rule(name.lower_ascii())
     else => @read_style_rule()
   }
 }
 
 fn Parser.read_style_rule(edit self) {
-  stop = @find_stop(if @blocks.is_empty() { "\{" } else { ascii_set("\{}") })
+  proved require @is_at_item()
+
+  stop = @find_stop(if @is_in_block() { ascii_set("\{}") } else { "\{" })
   if not @has_symbol(stop, '{') { return @add_rule(stop, stop, :incomplete) }
 
   closing =
@@ -127,7 +216,9 @@ fn Parser.read_style_rule(edit self) {
 }
 
 fn Parser.read_at_rule(edit self, name: Str) {
-  stop = @find_stop(if @blocks.is_empty() { ascii_set("\{;") } else { ascii_set("\{;}") })
+  proved require @is_at_item()
+
+  stop = @find_stop(if @is_in_block() { ascii_set("\{;}") } else { ascii_set("\{;") })
   if not @has_symbol(stop, '{') {
     @note_statement(name)
     return @keep_until(if @has_symbol(stop, ';') { stop + 1 } else { stop })
@@ -136,9 +227,7 @@ fn Parser.read_at_rule(edit self, name: Str) {
   kind = classify(name)
   if kind is :condition | :layer {
     // Even an empty @layer block sets the order of the layers.
-    can_go = kind is :condition
-    @blocks.push(Block { opening_piece: @pieces.size, first_rule: @rules.size, can_go })
-    return @cut(stop + 1, none)
+    return @cut(stop + 1, :opening(can_go: kind is :condition))
   }
 
   closing =
@@ -150,26 +239,13 @@ fn Parser.read_at_rule(edit self, name: Str) {
 
 // A browser ignores an @import that comes after a rule, and a @charset that comes after anything.
 fn Parser.note_statement(edit self, name: Str) {
-  if not @blocks.is_empty() { return }
+  if @is_in_block() { return }
 
   if name == "namespace" { @has_namespace = true }
-  if name == "import" { obstruct(edit @rules, :late_statement) }
-  if name == "charset" and @pieces.first()?.serves is not none {
-    obstruct(edit @rules[..1], :late_statement)
+  if name == "import" { @draft.obstruct(@draft.rules.size, :late_statement) }
+  if name == "charset" and @draft.pieces.first()?.serves is not none {
+    @draft.obstruct(1, :late_statement)
   }
-}
-
-fn obstruct(edit rules: [Rule], obstacle: Obstacle) {
-  for edit rule in rules { rule.obstacle = rule.obstacle else obstacle }
-}
-
-fn Parser.close_block(edit self) {
-  block = @blocks.pop() else panic("a closing brace is only read inside a block")
-  if not block.can_go or block.first_rule == @rules.size { return @keep_until(@at + 1) }
-
-  rules = RuleRange { first: block.first_rule, end: @rules.size }
-  @pieces[block.opening_piece].serves = rules
-  @cut(@at + 1, rules)
 }
 
 // Returns the position of the next token that's one of `symbols`, or else the end of the tokens.
@@ -186,23 +262,47 @@ fn Parser.offset_of(self, at: Size) -> Size {
 }
 
 fn Parser.add_rule(edit self, prelude_end: Size, end: Size, obstacle: Obstacle?) {
+  proved require @is_at_item()
+  proved require if obstacle is none {
+    prelude_end < end <= @tokens.size
+      and @tokens[prelude_end].kind is :symbol('{')
+      and @tokens[end - 1].kind is :symbol('}')
+  }
+
   start = @offset_of(@at)
   @line += @css[@line_counted_to..start].count(byte => byte == '\n')
   @line_counted_to = start
-  @cut(end, RuleRange { first: @rules.size, end: @rules.size + 1 })
-  @rules.push(Rule { line: @line, prelude: @css[start..@offset_of(prelude_end)], obstacle })
+
+  text = @css[@cut_at..@offset_of(end)]
+  prelude = text[start - @cut_at..@offset_of(prelude_end) - @cut_at]
+  prove text.skip(0, spaces) == start - @cut_at
+  @cut(end, :rule(Rule { line: @line, prelude, obstacle }))
 }
 
-// Adds a piece that always stays, and so does the block around it.
-fn Parser.keep_until(edit self, end: Size) {
-  if edit @blocks.last() is some(block) { block.can_go = false }
-  @cut(end, none)
-}
+fn Parser.keep_until(edit self, end: Size) { @cut(end, :other) }
+
+type Cut = rule(Rule) | opening(can_go: Bool) | closing | other
 
 // Adds a piece that ends before the token at `end`. It begins with the spaces after the last piece.
-fn Parser.cut(edit self, end: Size, serves: RuleRange?) {
+fn Parser.cut(edit self, end: Size, take cut: Cut) {
+  proved require if cut is :rule(rule) {
+    @cut_at <= start_of(@tokens, @css, end) <= @css.size
+      and is_text_of(
+        @css[@cut_at..start_of(@tokens, @css, end)],
+        rule.prelude,
+        rule.obstacle is none,
+      )
+  }
+
   offset = @offset_of(end)
-  @pieces.push(Piece { text: @css[@cut_at..offset], serves })
+  text = @css[@cut_at..offset]
+  match take cut {
+    :rule(rule) => @draft.add_rule(text, rule)
+    :opening(can_go) => @draft.open_block(text, can_go)
+    :closing => @draft.close_block(text)
+    :other => @draft.keep(text)
+  }
+
   @cut_at = offset
   @at = end
 }
@@ -210,7 +310,7 @@ fn Parser.cut(edit self, end: Size, serves: RuleRange?) {
 fn Parser.finish(take self) -> Stylesheet {
   claim joined(result.pieces) == old @css
 
-  @cut(@tokens.size, none)
-  if @has_namespace { obstruct(edit @rules, :namespace) }
-  Stylesheet { rules: @rules, pieces: @pieces }
+  @keep_until(@tokens.size)
+  if @has_namespace { @draft.obstruct(@draft.rules.size, :namespace) }
+  Stylesheet { rules: @draft.rules, pieces: @draft.pieces }
 }
