@@ -63,6 +63,7 @@ pub fn tokenize(css: [u8], from: Size = 0) -> List<Token> {
 // Returns the position of the bracket that closes the one at `opening`. As in a browser, a closing
 // bracket of the wrong kind closes nothing.
 pub fn find_closing(tokens: [Token], opening: Size) -> Size? {
+  claim if result is some(closing) { closing >= opening }
   claim if result is some(closing) and tokens[opening].kind is :symbol('{') {
     opening < closing < tokens.size and tokens[closing].kind is :symbol('}')
   }
@@ -87,6 +88,8 @@ pub fn find_closing(tokens: [Token], opening: Size) -> Size? {
 
 // Returns the position of the first of `symbols` from `start` on that isn't inside brackets.
 pub fn find_outside_brackets(tokens: [Token], start: Size, symbols: AsciiSet) -> Size? {
+  claim if result is some(found) { start <= found < tokens.size }
+
   var at = start
   while at < tokens.size {
     kind = tokens[at].kind

@@ -23,10 +23,12 @@ pub data RuleRange { first: Size, end: Size }
 // holds only them. A piece that serves none, such as a comment, always stays.
 pub data Piece { text: List<u8>, role: Role, serves: RuleRange? }
 
-pub type Role = rule | opening | closing | other
+// A block's first and last pieces give each other's positions. A block may never be closed.
+pub type Role = rule | opening(closed_at: Size?) | closing(opened_at: Size) | other
 
 pub type Stylesheet { pub readonly rules: List<Rule>, pub readonly pieces: List<Piece> }
   claim has_each_rule_once(@pieces, @rules)
+  claim has_whole_blocks(@pieces)
 
 // Each rule has one piece, in order, which is that rule's text and serves it alone.
 spec fn has_each_rule_once(pieces: [Piece], rules: [Rule]) -> Bool {
@@ -48,6 +50,54 @@ spec fn is_text_of(text: [u8], prelude: [u8], can_go: Bool) -> Bool {
   start = text.skip(0, spaces)
   appears_at(text, prelude, start)
     and (not can_go or (text.get(start + prelude.size) == '{' and text.last() == '}'))
+}
+
+// Besides rules, only a block's braces can go. They go together, and with all that's between them.
+spec fn has_whole_blocks(pieces: [Piece]) -> Bool {
+  every at, piece in pieces {
+    match piece.role {
+      :rule => true
+      :other | :opening(none) => piece.serves is none
+      :opening(some(end)) => at < end < pieces.size and pieces[end].role == :closing(at)
+      :closing(start) => start < at and is_block(pieces, start, at)
+    }
+  }
+}
+
+spec fn is_block(pieces: [Piece], start: Int, end: Int) -> Bool {
+  require 0 <= start < end < pieces.size
+
+  (opening, closing) = (pieces[start], pieces[end])
+  opening.role is :opening(some(closed_at))
+    and closed_at == end
+    and opening.text.last() == '{'
+    and is_closing_brace(closing.text)
+    and opening.serves == closing.serves
+    and every at in start + 1..end {
+      is_paired_within(pieces[at].role, start, end)
+        and (if closing.serves is some(range) {
+          serves_within(pieces[at], range.first, range.end)
+        } else {
+          true
+        })
+    }
+}
+
+spec fn is_closing_brace(text: [u8]) -> Bool {
+  text.last() == '}' and every at in 0..text.size - 1 { spaces.has(text[at]) }
+}
+
+// If every brace between two others has its partner there too, those two are a pair.
+spec fn is_paired_within(role: Role, start: Int, end: Int) -> Bool {
+  match role {
+    :opening(closed_at) => closed_at is some(partner) and partner < end
+    :closing(partner) => partner > start
+    :rule | :other => true
+  }
+}
+
+spec fn serves_within(piece: Piece, first: Int, end: Int) -> Bool {
+  piece.serves is some(range) and first <= range.first < range.end <= end
 }
 
 pub data UnsupportedEncoding {}
@@ -97,6 +147,21 @@ pub spec fn serves_only_removed(piece: Piece, is_removed: [Bool]) -> Bool {
   piece.serves is some(rules) and every at in rules.first..rules.end { is_removed.get(at) == true }
 }
 
+// Whichever rules are removed, no brace is left without its partner, and nothing falls out of its
+// block.
+pub proof fn blocks_go_whole(sheet: Stylesheet, is_removed: [Bool]) {
+  claim every start, opening in sheet.pieces {
+    if opening.role is :opening(closed_at) {
+      if serves_only_removed(opening, is_removed) {
+        closed_at is some(end)
+          and every at in start..=end { serves_only_removed(sheet.pieces[at], is_removed) }
+      } else {
+        if closed_at is some(end) { not serves_only_removed(sheet.pieces[end], is_removed) }
+      }
+    }
+  }
+}
+
 fn Piece.stays(self, is_removed: [Bool]) -> Bool {
   claim result == not serves_only_removed(self, is_removed)
 
@@ -121,7 +186,30 @@ type Block { opening_piece: Size, first_rule: Size, can_go: Bool }
 // The pieces that have been cut so far.
 type Draft { rules: List<Rule> = [], pieces: List<Piece> = [], blocks: List<Block> = [] }
   claim has_each_rule_once(@pieces, @rules)
-  claim every block in @blocks { @pieces.get(block.opening_piece)?.role is some(:opening) }
+  claim has_whole_blocks(@pieces)
+  claim every depth, block in @blocks {
+    is_open(block, @pieces, @blocks.get(depth + 1)?.opening_piece else @pieces.size, @rules.size)
+  }
+
+  claim every inner, block in @blocks {
+    every outer in 0..inner {
+      @blocks[outer].opening_piece < block.opening_piece
+        and @blocks[outer].first_rule <= block.first_rule
+    }
+  }
+
+// The block's pieces so far are in order, up to `end`, where the next block that's open starts.
+spec fn is_open(block: Block, pieces: [Piece], end: Int, rule_count: Int) -> Bool {
+  start = block.opening_piece
+  start < end <= pieces.size
+    and block.first_rule <= rule_count
+    and pieces[start].role is :opening(none)
+    and pieces[start].text.last() == '{'
+    and every at in start + 1..end {
+      is_paired_within(pieces[at].role, start, end)
+        and (not block.can_go or serves_within(pieces[at], block.first_rule, rule_count))
+    }
+}
 
 // Adds a piece that always stays, and so does the block around it.
 fn Draft.keep(edit self, text: [u8]) {
@@ -141,13 +229,15 @@ fn Draft.add_rule(edit self, text: [u8], take rule: Rule) {
 }
 
 fn Draft.open_block(edit self, text: [u8], can_go: Bool) {
+  proved require text.last() == '{'
   claim joined(@pieces) == joined(old @pieces) + text
 
   @blocks.push(Block { opening_piece: @pieces.size, first_rule: @rules.size, can_go })
-  @pieces.push(Piece { text, role: :opening, serves: none })
+  @pieces.push(Piece { text, role: :opening(none), serves: none })
 }
 
 fn Draft.close_block(edit self, text: [u8]) {
+  proved require is_closing_brace(text)
   claim joined(@pieces) == joined(old @pieces) + text
 
   block = @blocks.pop() else panic("a closing brace is only read inside a block")
@@ -159,8 +249,9 @@ fn Draft.close_block(edit self, text: [u8]) {
   }
 
   if not can_go and edit @blocks.last() is some(outer) { outer.can_go = false }
+  @pieces[block.opening_piece].role = :opening(@pieces.size)
   @pieces[block.opening_piece].serves = serves
-  @pieces.push(Piece { text, role: :closing, serves })
+  @pieces.push(Piece { text, role: :closing(block.opening_piece), serves })
 }
 
 // Makes the first `count` rules stay.
@@ -285,6 +376,8 @@ type Cut = rule(Rule) | opening(can_go: Bool) | closing | other
 
 // Adds a piece that ends before the token at `end`. It begins with the spaces after the last piece.
 fn Parser.cut(edit self, end: Size, take cut: Cut) {
+  proved require if cut is :opening(_) { end > @at and @tokens.get(end - 1)?.kind == :symbol('{') }
+  proved require if cut is :closing { end == @at + 1 and @tokens.get(@at)?.kind == :symbol('}') }
   proved require if cut is :rule(rule) {
     @cut_at <= start_of(@tokens, @css, end) <= @css.size
       and is_text_of(
