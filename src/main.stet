@@ -32,9 +32,21 @@ Options is cli.Cli {
 
 type Failure { message: Text }
 
+spec fn has_pages_of(named: cli.File, files: [PageFile]) -> Bool {
+  any site.find_pages(_, path) returned found {
+    path == named.path() and every file in found { files.has(file) }
+  }
+}
+
 fn find_pages(sites: [cli.File]) -> List<PageFile> {
+  claim if succeeds {
+    every named in sites { has_pages_of(named, result) }
+  }
+
   var files = List<PageFile>()
-  for named in sites {
+  for done, named in sites {
+    invariant every earlier in sites[..done] { has_pages_of(earlier, files) }
+
     found = site.find_pages("{named}", named.path())
 
     // This is probably the wrong folder, and going on would remove rules that are in use.
@@ -61,12 +73,30 @@ fn refuse_to_overwrite(out: Path, input: Path) {
   }
 }
 
+// The survey's page at `at` is what was read from the file, and has the file's name.
+spec fn has_page(survey: Survey, at: Int, file: PageFile) -> Bool {
+  0 <= at < survey.pages.size
+    and survey.pages[at].name == file.name
+    and any site.read_page(opened) returned page {
+      opened == file and identical(page, survey.pages[at].page)
+    }
+}
+
 // Returns warnings about the pages. Only one page is in memory at a time.
 fn survey_pages(edit survey: Survey, files: [PageFile]) -> Text {
+  proved require survey.pages.size == 0
+  claim identical(survey.sheet, old survey.sheet) and identical(survey.scripts, old survey.scripts)
   claim if succeeds { Survey.add_page.calls.size == files.size }
+  claim if succeeds {
+    survey.pages.size == files.size and every at, file in files { has_page(survey, at, file) }
+  }
 
   var warnings = ""
-  for file in files {
+  for done, file in files {
+    invariant identical(survey.sheet, old survey.sheet)
+      and identical(survey.scripts, old survey.scripts)
+    invariant survey.pages.size == done and every at in 0..done { has_page(survey, at, files[at]) }
+
     page = site.read_page(file) catch glue.LibraryError(e) {
       fail Failure { message: "{file.name}: html.parser couldn't read this page: {e.message}" }
     }
@@ -78,11 +108,36 @@ fn survey_pages(edit survey: Survey, files: [PageFile]) -> Text {
   warnings
 }
 
+fn write_stylesheet(out: Path, bytes: [u8]) {
+  claim before io.save_or_print(path, _) { path == out }
+
+  io.save_or_print(out, add => add(bytes))
+}
+
+// The survey is of the stylesheet, the classes and all of the sites that the options name.
+spec fn is_survey_of(options: Options, survey: Survey, files: [PageFile]) -> Bool {
+  (any io.read(path, _) returned source {
+    path == options.stylesheet.path() and stylesheet.joined(survey.sheet.pieces) == source
+  })
+    and (any read_script_classes(_) returned scripts { identical(scripts, survey.scripts) })
+    and (any find_pages(sites) returned found { sites == options.sites and found == files })
+}
+
 fn run(options: Options) {
   // Nothing is written until every page has been read.
   claim before io.save_or_print(_, _) { survey_pages returned _ }
   claim if options.out is none { io.save_or_print never called }
   claim never uses files except [files.read, io.save_or_print]
+
+  // What's written is the survey's smaller stylesheet, and it goes where it was asked for.
+  claim never uses io.save_or_print except [write_stylesheet]
+  claim before write_stylesheet(path, bytes) {
+    options.out is some(out) and path == out.path() and any survey_pages(survey, files) returned _ {
+      is_survey_of(options, survey, files) and bytes == survey.smaller_stylesheet()
+    }
+  }
+
+  claim if succeeds and options.out is not none { write_stylesheet returned _ }
 
   source = io.read(options.stylesheet.path())
   sheet = stylesheet.parse(source) catch _ {
@@ -99,7 +154,7 @@ fn run(options: Options) {
   var survey = Survey(sheet, read_script_classes(options))
   warnings = survey_pages(edit survey, files)
   smaller = survey.smaller_stylesheet()
-  if options.out is some(out) { io.save_or_print(out.path(), add => add(smaller)) }
+  if options.out is some(out) { write_stylesheet(out.path(), smaller) }
 
   io.with_stdout(add => {
     for finding in survey.findings { add(report.describe_finding(finding)) }

@@ -17,10 +17,21 @@ const asset_extensions = [
 
 // Returns the pages below a folder, by name. Anything else that's named is taken to be a page.
 pub fn find_pages(name: Str, path: Path) -> List<PageFile> {
+  // No page that's found is left out.
+  claim if succeeds {
+    every is_page(_, found) returned answer {
+      not answer or any file in result { file.path == found }
+    }
+  }
+
   if io.stat(path)?.kind != :folder { return [PageFile { name, path }] }
 
   var files = List<PageFile>()
   for entry in io.walk(path, _ => true) {
+    invariant every is_page(_, found) returned answer {
+      not answer or any file in files { file.path == found }
+    }
+
     if is_page(entry.name, entry.path) {
       files.push(PageFile { name: "{name.trim_suffix("/")}/{entry.name}", path: entry.path })
     }
@@ -52,6 +63,18 @@ fn starts_like_html(start: [u8]) -> Bool {
 fn extension_of(name: Str) -> Text { (name.cut_last('.').1 else "").lower_ascii() }
 
 pub fn read_page(file: PageFile) -> Page {
+  // The page is built from all of this file's bytes.
+  claim if succeeds {
+    any io.read(path, _) returned bytes {
+      path == file.path
+        and any HtmlParser.read_events(parsed) returned events {
+          parsed == bytes and any tree_builder.build(given, _) returned page {
+            identical(given, events) and identical(result, page)
+          }
+        }
+    }
+  }
+
   events = HtmlParser.read_events(io.read(file.path))
   tree_builder.build(events, is_xml: extension_of(file.name) is "xhtml" | "xht")
 }
