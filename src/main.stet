@@ -11,6 +11,9 @@ import ./site { PageFile }
 import ./stylesheet
 import ./surveys { Survey }
 
+// Nothing else changes a file.
+claim never uses files except [files.read, run]
+
 // Finds the rules in STYLESHEET that no page can use. Each SITE is a page or a folder of pages.
 data Options {
   stylesheet: cli.File,
@@ -67,7 +70,35 @@ fn read_script_classes(options: Options) -> ScriptClasses {
   scripts
 }
 
-fn refuse_to_overwrite(out: Path, input: Path) {
+spec fn was_found_apart(out: Path, input: Path) -> Bool {
+  io.is_same_file(out, input) returned false
+}
+
+spec fn is_apart_from_inputs(out: Path, options: Options, files: [PageFile]) -> Bool {
+  was_found_apart(out, options.stylesheet.path())
+    and (every file in options.class_files { was_found_apart(out, file.path()) })
+    and (every file in files { was_found_apart(out, file.path) })
+}
+
+fn refuse_to_overwrite(out: Path, options: Options, files: [PageFile]) {
+  claim if succeeds { is_apart_from_inputs(out, options, files) }
+
+  refuse_same_file(out, options.stylesheet.path())
+  for done, file in options.class_files {
+    invariant was_found_apart(out, options.stylesheet.path())
+    invariant every earlier in options.class_files[..done] { was_found_apart(out, earlier.path()) }
+
+    refuse_same_file(out, file.path())
+  }
+
+  for done, file in files {
+    invariant is_apart_from_inputs(out, options, files[..done])
+
+    refuse_same_file(out, file.path)
+  }
+}
+
+fn refuse_same_file(out: Path, input: Path) {
   if io.is_same_file(out, input) {
     fail Failure { message: "--out names one of the input files" }
   }
@@ -139,17 +170,18 @@ fn run(options: Options) {
 
   claim if succeeds and options.out is not none { write_stylesheet returned _ }
 
+  // No input is overwritten.
+  claim before write_stylesheet(path, _) {
+    any survey_pages(_, files) returned _ { is_apart_from_inputs(path, options, files) }
+  }
+
   source = io.read(options.stylesheet.path())
   sheet = stylesheet.parse(source) catch _ {
     fail Failure { message: "{options.stylesheet}: convert this stylesheet to UTF-8 first" }
   }
 
   files = find_pages(options.sites)
-  if options.out is some(out) {
-    refuse_to_overwrite(out.path(), options.stylesheet.path())
-    for file in options.class_files { refuse_to_overwrite(out.path(), file.path()) }
-    for file in files { refuse_to_overwrite(out.path(), file.path) }
-  }
+  if options.out is some(out) { refuse_to_overwrite(out.path(), options, files) }
 
   var survey = Survey(sheet, read_script_classes(options))
   warnings = survey_pages(edit survey, files)
