@@ -1,7 +1,7 @@
 // Builds a page's tree from its tags. html.parser doesn't supply the tags that HTML lets an author
 // leave out, so this does, as a browser would. It doesn't imitate a browser's repairs of broken
 // markup. Where one may be needed, it records a doubt, and carries on without dropping an element.
-import ./html_events { Event, Place, Tag }
+import ./html_events { Event, Markup, Place, Tag }
 import ./html_tags
 import ./pages { Content, Doubt, Element, Oddity, Page }
 
@@ -45,19 +45,28 @@ type Builder {
   may_have_quirks: Bool = true,
   place: Place = Place { line: 1, column: 1 },
   doubt: Doubt? = none,
+  unmerged: List<Tag> = [],
 }
 
 fn Builder.read(edit self, event: Event) {
   @place = event.place
+  if @is_hidden_by_raw_text(event.markup) { @note(:misplaced) }
+
   match event.markup {
     :doctype(name) => if not @has_started { @may_have_quirks = name != "html" }
     :start_tag(tag) => @read_start_tag(tag)
     :end_tag(name) => @read_end_tag(name)
     :text => @read_text()
-    :spaces => if @current().content is :nothing { @current().content = :spaces }
+    :spaces => @read_spaces()
   }
 
   if event.markup is not :spaces { @has_started = true }
+}
+
+// To a browser, a tag in a script that's left open, or written as `<script/>`, is only text.
+fn Builder.is_hidden_by_raw_text(self, markup: Markup) -> Bool {
+  is_tag = markup is :start_tag(_) or (markup is :end_tag(name) and name != @current().tag)
+  is_tag and @language() is :html and html_tags.raw_text.has(@current().tag)
 }
 
 fn Builder.finish(take self) -> Page {
@@ -65,6 +74,7 @@ fn Builder.finish(take self) -> Page {
 
   // After a repair, a browser may have supplied an element where this module didn't.
   if @doubt is not none {
+    for tag in copy @unmerged { @add(tag, none) }
     @add(bare_tag("p"), none)
     if @elements.any(element => element.tag == "table") {
       for name in ["colgroup", "tbody", "tr"] { @add(bare_tag(name), none) }
@@ -74,8 +84,16 @@ fn Builder.finish(take self) -> Page {
   Page(@elements, @may_have_quirks, @doubt)
 }
 
+fn Builder.read_spaces(edit self) {
+  if @current().content is :nothing { @current().content = :spaces }
+}
+
 fn Builder.read_text(edit self) {
-  if @current().tag == "head" { @start_body() }
+  if @current().tag == "head" {
+    @read_spaces()  // If the text begins with any, they stay in the head.
+    @start_body()
+  }
+
   if @is_in_noscript_in_head() or html_tags.table_frame.has(@current().tag) { @note(:misplaced) }
   if @current().tag != "template" { @current().content = :something }
 }
@@ -296,6 +314,11 @@ fn Builder.start_body(edit self) {
 
 // Applies a start tag to an element that already exists. The attributes that came first win.
 fn Builder.merge(edit self, position: Size, tag: Tag) {
+  // After a repair, a browser may not see this tag, so the element is also kept as it was.
+  if @doubt is not none and not tag.attributes.is_empty() {
+    @unmerged.push(Tag { ..tag, attributes: @elements[position].attributes })
+  }
+
   edit element = @elements[position]
   element.place = element.place else @place
   for name, value in tag.attributes {

@@ -143,3 +143,17 @@ test "a tag that's out of its own language, or its select, is doubted" {
 test "an image tag on a doubted page could be either kind" {
   expect page_of("<td><image>").elements[4..6].map(element => element.tag) == ["image", "img"]
 }
+
+test "a tag in raw text that doesn't end where it seems to is doubted" {
+  expect oddity(each("<xmp><body a>", "<p><style/></p>", "<li><script></li>", "<iframe><head>"))
+    == :misplaced
+}
+
+test "on a doubted page, the body is kept with and without a later tag's attributes" {
+  bodies = page_of("<title><body a>").elements.filter(element => element.tag == "body")
+  expect bodies.map(element => element.attributes.keys()) == [["a"], []]
+}
+
+test "spaces before a page's first text stay in its head" {
+  expect page_of("<head> x").elements[1].content is :spaces
+}

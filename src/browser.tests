@@ -1,0 +1,431 @@
+// A slow model of how a browser builds a tree with scripts off, repairs and all. It follows the
+// insertion modes of the HTML standard (13.2.6), and shares nothing with tree_builder or html_tags.
+
+// A start tag's mark stands for its attributes.
+pub type Token = start(name: Text, mark: Int?, closes_itself: Bool) | end(Text) | text | spaces
+
+pub data Node {
+  tag: Text,
+  marks: List<Int> = [],
+  parent: Size? = none,
+  children: List<Size> = [],
+  has_text: Bool = false,
+  has_spaces: Bool = false,
+}
+
+// The first node is the root.
+pub fn parse(tokens: [Token]) -> List<Node> {
+  var browser = Browser { nodes: [Node { tag: "html" }], open: [0] }
+  for token in tokens { browser.read(token) }
+  browser.finish()
+}
+
+fn names(text: Str) -> Set<Text> { Set.of(text.words().map(name => copy name)) }
+
+const headings = names("h1 h2 h3 h4 h5 h6")
+const formatting = names("a b big code em font i nobr s small strike strong tt u")
+const implied_ends = names("dd dt li optgroup option p rb rp rt rtc")
+const metadata = names("base basefont bgsound link meta noframes script style title")
+const scope = names("applet html marquee object select")
+const blocks = names("""
+  address article aside blockquote center details dialog dir div dl fieldset figcaption figure footer
+  header hgroup listing main menu nav ol pre search section summary ul
+  """)
+
+const special = scope.union(headings).union(metadata).union(names("""
+  address area article aside blockquote body br button center dd details dir div dl dt embed fieldset
+  figcaption figure footer form head header hgroup hr iframe img input keygen li listing main menu
+  nav noembed noscript ol p param pre search section source summary textarea track ul wbr xmp
+  """))
+
+type Mode = before_head | in_head | in_head_noscript | after_head | in_body
+
+type Browser {
+  nodes: List<Node>,
+  open: List<Size>,
+  active: List<Size?> = [],  // The active formatting elements. A marker is none.
+  mode: Mode = :before_head,
+  is_in_raw_text: Bool = false,
+  head: Size = 0,
+  form: Size? = none,
+}
+
+fn implied(name: Str) -> Token { :start(name, none, false) }
+
+fn Browser.finish(take self) -> List<Node> {
+  if @is_in_raw_text { @read(:end(@name(@current()))) }
+  while @mode is not :in_body {
+    @read(if @mode is :in_head_noscript { :end("noscript") } else { :end("body") })
+  }
+
+  @nodes
+}
+
+fn Browser.read(edit self, token: Token) {
+  if @is_in_raw_text { return @read_raw_text(token) }
+
+  match @mode {
+    :before_head => @before_head(token)
+    :in_head => @in_head(token)
+    :in_head_noscript => @in_head_noscript(token)
+    :after_head => @after_head(token)
+    :in_body => @in_body(token)
+  }
+}
+
+fn Browser.read_in(edit self, mode: Mode, token: Token) {
+  @mode = mode
+  @read(token)
+}
+
+fn Browser.read_raw_text(edit self, token: Token) {
+  if token == :end(@name(@current())) {
+    @pop()
+    @is_in_raw_text = false
+  } else {
+    @insert_text(token)
+  }
+}
+
+fn is_ignored_before_body(token: Token) -> Bool {
+  token is :start("head", _, _) or (token is :end(name) and name is not ("body" | "html" | "br"))
+}
+
+fn Browser.before_head(edit self, token: Token) {
+  match token {
+    :spaces => {}
+    :start("html", _, _) => @in_body(token)
+    :start("head", _, _) => {
+      @head = @insert(token)
+      @mode = :in_head
+    }
+    :end(name) if name is not ("head" | "body" | "html" | "br") => {}
+    else => {
+      @head = @insert(implied("head"))
+      @read_in(:in_head, token)
+    }
+  }
+}
+
+fn Browser.in_head(edit self, token: Token) {
+  match token {
+    :spaces => @insert_text(token)
+    :start("html", _, _) => @in_body(token)
+    :start("base" | "basefont" | "bgsound" | "link" | "meta", _, _) => @insert_void(token)
+    :start("noframes" | "script" | "style" | "title", _, _) => @insert_raw(token)
+    :start("noscript", _, _) => @insert_and_enter(token, :in_head_noscript)
+    :end("head") => {
+      @pop()
+      @mode = :after_head
+    }
+    else => if not is_ignored_before_body(token) {
+      @pop()
+      @read_in(:after_head, token)
+    }
+  }
+}
+
+fn Browser.in_head_noscript(edit self, token: Token) {
+  match token {
+    :start("html", _, _) => @in_body(token)
+    :spaces | :start("basefont" | "bgsound" | "link" | "meta" | "noframes" | "style", _, _) =>
+      @in_head(token)
+    :start("head" | "noscript", _, _) => {}
+    :end(name) if name is not ("noscript" | "br") => {}
+    else => {
+      @pop()
+      @mode = :in_head
+      if token is not :end("noscript") { @read(token) }
+    }
+  }
+}
+
+fn Browser.after_head(edit self, token: Token) {
+  match token {
+    :spaces => @insert_text(token)
+    :start("html", _, _) => @in_body(token)
+    :start("body", _, _) => @insert_and_enter(token, :in_body)
+    :start(name, _, _) if metadata.has(name) => {
+      @open.push(@head)
+      @in_head(token)
+      @take_off_stack(@head)
+    }
+    else => if not is_ignored_before_body(token) {
+      _ = @insert(implied("body"))
+      @read_in(:in_body, token)
+    }
+  }
+}
+
+fn Browser.in_body(edit self, token: Token) {
+  match token {
+    :start(name, mark, _) => @start_in_body(name, mark, token)
+    :end(name) => @end_in_body(name)
+    :text | :spaces => {
+      @reopen_formatting()
+      @insert_text(token)
+    }
+  }
+}
+
+fn Browser.start_in_body(edit self, name: Str, mark: Int?, token: Token) {
+  if metadata.has(name) { return @in_head(token) }
+
+  match name {
+    "head" => {}
+    "html" | "body" => if mark is some(number) {
+      @nodes[@open[if name == "html" { 0 } else { 1 }]].marks.push(number)
+    }
+    "form" => if @form is none { @form = @insert_block(token) }
+    "li" | "dd" | "dt" => {
+      @close_list_item(name)
+      _ = @insert_block(token)
+    }
+    "hr" => {
+      @close_paragraph()
+      if @is_in_scope("select") { @imply_ends() }
+      @insert_void(token)
+    }
+    "param" | "source" | "track" => @insert_void(token)
+    "image" => @in_body(:start("img", mark, false))
+    "textarea" | "iframe" | "noembed" => @insert_raw(token)
+    "rb" | "rtc" | "rp" | "rt" => {
+      if @is_in_scope("ruby") {
+        @imply_ends(if name is "rp" | "rt" { "rtc" } else { "" })
+      }
+
+      _ = @insert(token)
+    }
+    "select" if @is_in_scope("select") => @pop_through("select")
+    else => if blocks.has(name) or name == "p" {
+      _ = @insert_block(token)
+    } else if headings.has(name) {
+      @close_paragraph()
+      if headings.has(@name(@current())) { @pop() }
+      _ = @insert(token)
+    } else {
+      @start_inline(name, token)
+    }
+  }
+}
+
+// The start tags that reopen formatting, once they've closed what's in their way.
+fn Browser.start_inline(edit self, name: Str, token: Token) {
+  match name {
+    "xmp" => @close_paragraph()
+    "button" => if @is_in_scope("button") { @pop_through("button") }
+    "input" => if @is_in_scope("select") { @pop_through("select") }
+    "option" | "optgroup" if @is_in_scope("select") =>
+      @imply_ends(if name == "option" { "optgroup" } else { "" })
+    "option" | "optgroup" => if @name(@current()) == "option" { @pop() }
+    "a" => if @find_active("a") is some(link) {
+      @adopt("a")
+      @active.retain(entry => entry != link)
+      @take_off_stack(link)
+    }
+    "nobr" => {
+      @reopen_formatting()
+      if @is_in_scope("nobr") { @adopt("nobr") }
+    }
+    else => {}
+  }
+
+  @reopen_formatting()
+  node = @insert(token)
+  if formatting.has(name) { @active.push(node) }
+  if name is "applet" | "marquee" | "object" { @active.push(none) }
+  if name is "area" | "br" | "embed" | "img" | "input" | "keygen" | "wbr" { @pop() }
+  if name == "xmp" { @is_in_raw_text = true }
+}
+
+fn Browser.close_list_item(edit self, name: Str) {
+  for node in reverse copy @open {
+    open = copy @name(node)
+    if (open == "li" and name == "li") or (open is "dd" | "dt" and name != "li") {
+      return @pop_through(open)
+    }
+
+    if special.has(open) and open is not ("address" | "div" | "p") { return }
+  }
+}
+
+fn Browser.end_in_body(edit self, name: Str) {
+  match name {
+    "body" | "html" => {}  // Whatever follows is read as part of the body.
+    "br" => @in_body(implied("br"))
+    "p" => {
+      if not @is_in_scope("p", ["button"]) { _ = @insert(implied("p")) }
+      @pop_through("p")
+    }
+    "li" => if @is_in_scope("li", ["ol", "ul"]) { @pop_through("li") }
+    "form" => if @form.take() is some(form) and @has_in_scope(node => node == form) {
+      @imply_ends()
+      @take_off_stack(form)
+    }
+    "applet" | "marquee" | "object" => if @is_in_scope(name) {
+      @pop_through(name)
+      @clear_to_marker()
+    }
+    else => if blocks.has(name) or name is "button" | "dd" | "dt" | "select" {
+      if @is_in_scope(name) { @pop_through(name) }
+    } else if headings.has(name) {
+      if @has_in_scope(node => headings.has(@name(node))) {
+        while not headings.has(@name(@current())) { @pop() }
+        @pop()
+      }
+    } else if formatting.has(name) {
+      @adopt(name)
+    } else {
+      @end_other(name)
+    }
+  }
+}
+
+fn Browser.end_other(edit self, name: Str) {
+  node = @open.last_where(open => @name(open) == name or special.has(@name(open))) else return
+  if @name(node) == name { @pop_through(name) }
+}
+
+// The adoption agency algorithm, which repairs misnested formatting.
+fn Browser.adopt(edit self, name: Str) {
+  if @name(@current()) == name and not @active.has(@current()) { return @pop() }
+
+  for _ in 0..8 {
+    format = @find_active(name) else return @end_other(name)
+    depth = @open.find(format) else return @active.retain(entry => entry != format)
+    if not @has_in_scope(node => node == format) { return }
+
+    below = @open[depth..].find_where(node => special.has(@name(node))) else {
+      @open.truncate(depth)
+      return @active.retain(entry => entry != format)
+    }
+
+    block = @open[depth + below]
+    var last = block, bookmark = format
+    for count, node in @open[depth + 1..depth + below].reversed() {
+      if count >= 3 { @active.retain(entry => entry != node) }
+      entry = @active.find(node) else {
+        @take_off_stack(node)
+        continue
+      }
+
+      twin = @copy_of(node)
+      @active[entry] = twin
+      @open[@open.find(node) else panic("it's open")] = twin
+      if last == block { bookmark = twin }
+      @append(last, twin)
+      last = twin
+    }
+
+    @place(last, @open[depth - 1])
+    twin = @copy_of(format)
+    for child in copy @nodes[block].children { @append(child, twin) }
+    @nodes[twin].has_text = replace(edit @nodes[block].has_text, false)
+    @nodes[twin].has_spaces = replace(edit @nodes[block].has_spaces, false)
+    @append(twin, block)
+    @active.insert((@active.find(bookmark) else panic("it's active")) + 1, twin)
+    @active.retain(entry => entry != format)
+    @take_off_stack(format)
+    @open.insert((@open.find(block) else panic("it's open")) + 1, twin)
+  }
+}
+
+fn Browser.find_active(self, name: Str) -> Size? {
+  for entry in reverse @active {
+    node = try entry
+    if @name(node) == name { return node }
+  }
+
+  none
+}
+
+fn Browser.reopen_formatting(edit self) {
+  last_open = @active.find_last_where(entry => @open.has(entry else return true)) else -1
+  for at in last_open + 1..@active.size {
+    twin = @copy_of(@active[at] else panic("it comes after the last marker"))
+    @place(twin, @current())
+    @open.push(twin)
+    @active[at] = twin
+  }
+}
+
+fn Browser.clear_to_marker(edit self) {
+  @active.truncate(@active.find_last_where(entry => entry is none) else 0)
+}
+
+fn Browser.current(self) -> Size { @open[@open.size - 1] }
+fn Browser.name(self, node: Size) -> Str { @nodes[node].tag }
+fn Browser.pop(edit self) { @open.truncate(@open.size - 1) }
+fn Browser.take_off_stack(edit self, node: Size) { @open.retain(open => open != node) }
+
+fn Browser.pop_through(edit self, name: Str) {
+  @open.truncate(@open.find_last_where(node => @name(node) == name) else panic("it's in scope"))
+}
+
+fn Browser.imply_ends(edit self, except: Str = "") {
+  while implied_ends.has(@name(@current())) and @name(@current()) != except { @pop() }
+}
+
+fn Browser.close_paragraph(edit self) {
+  if @is_in_scope("p", ["button"]) { @pop_through("p") }
+}
+
+fn Browser.is_in_scope(self, name: Str, more_limits: [Str] = []) -> Bool {
+  node = @open.last_where(open => {
+    @name(open) == name or scope.has(@name(open)) or more_limits.has(@name(open))
+  })
+
+  node is some(found) and @name(found) == name
+}
+
+fn Browser.has_in_scope(self, is_wanted: fn(Size) -> Bool) -> Bool {
+  @open.last_where(open => is_wanted(open) or scope.has(@name(open))) is some(node)
+    and is_wanted(node)
+}
+
+fn Browser.copy_of(edit self, node: Size) -> Size {
+  @nodes.push(Node { tag: @nodes[node].tag, marks: @nodes[node].marks })
+  @nodes.size - 1
+}
+
+fn Browser.insert(edit self, token: Token) -> Size {
+  :start(tag, mark, _) = token else panic("only a start tag makes an element")
+  node = @nodes.size
+  @nodes.push(Node { tag, marks: if mark is some(number) { [number] } else { [] } })
+  @place(node, @current())
+  @open.push(node)
+  node
+}
+
+fn Browser.insert_block(edit self, token: Token) -> Size {
+  @close_paragraph()
+  @insert(token)
+}
+
+fn Browser.insert_void(edit self, token: Token) {
+  _ = @insert(token)
+  @pop()
+}
+
+fn Browser.insert_raw(edit self, token: Token) {
+  _ = @insert(token)
+  @is_in_raw_text = true
+}
+
+fn Browser.insert_and_enter(edit self, token: Token, mode: Mode) {
+  _ = @insert(token)
+  @mode = mode
+}
+
+fn Browser.insert_text(edit self, token: Token) {
+  edit node = @nodes[@current()]
+  if token is :spaces { node.has_spaces = true } else { node.has_text = true }
+}
+
+fn Browser.place(edit self, node: Size, target: Size) { @append(node, target) }
+
+fn Browser.append(edit self, node: Size, parent: Size) {
+  if @nodes[node].parent is some(former) { @nodes[former].children.retain(child => child != node) }
+  @nodes[node].parent = parent
+  @nodes[parent].children.push(node)
+}

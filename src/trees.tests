@@ -1,0 +1,166 @@
+// Compares the trees that are built from random markup with those of the model in browser.tests.
+import random { Rng }
+import ./browser { Node, Token }
+import ./helpers { page_of }
+import ./pages { Content, Element, Page }
+
+const common_tags = "a b body div head html li p span ul".words().list()
+
+const all_tags = """
+  a address applet area article aside b base basefont bgsound big blockquote body br button center
+  code dd details dialog dir div dl dt em embed fieldset figcaption figure font footer form h1 h2 h3
+  h4 h5 h6 head header hgroup hr html i iframe image img input keygen li link listing main marquee
+  menu meta nav nobr noembed noframes noscript object ol optgroup option p param pre rb rp rt rtc
+  ruby s script search section select small source span strike strong style sub summary sup textarea
+  title track tt u ul var wbr x-y xmp
+  """.words()
+  .list()
+
+// Tags whose rules mention each other.
+const families = [
+  "dd dl dt li ol ul",
+  "hr input optgroup option select",
+  "rb rp rt rtc ruby",
+  "head link noscript script style title",
+  "a button form h1 h2 nobr object",
+]
+
+fn pick(edit rng: Rng, choices: [Str]) -> Text { choices[rng.below(choices.size)] }
+
+// A page uses only a few tags, so that they meet often.
+fn random_tokens(edit rng: Rng) -> List<Token> {
+  var tags = List.filled_by(2, _ => pick(edit rng, common_tags))
+  for _ in 0..rng.below(3) { tags.push(pick(edit rng, all_tags)) }
+  for _ in 0..rng.below(3) {
+    for tag in pick(edit rng, families).words() {
+      if rng.below(3) > 0 { tags.push(tag) }
+    }
+  }
+
+  var tokens = List<Token>(), unclosed = List<Text>()
+  for mark in 0..=rng.below(14) {
+    tag = tags[rng.below(tags.size)]
+    tokens.push(match rng.below(14) {
+      0 => :text
+      1 => :spaces
+      2 | 3 => :end(tag)
+      4..=6 => :end(unclosed.pop() else tag)
+      7 => :start(tag, mark, true)
+      else => {
+        unclosed.push(tag)
+        :start(tag, mark, false)
+      }
+    })
+  }
+
+  tokens
+}
+
+// A mark is written as the name of an attribute.
+fn written(tokens: [Token]) -> Text {
+  tokens
+    .map(token => match token {
+      :start(name, mark, closes_itself) =>
+        "<{name} {mark else 0}{if closes_itself { " /" } else { "" }}>"
+      :end(name) => "</{name}>"
+      :text => "x"
+      :spaces => " "
+    })
+    .join("")
+}
+
+data Entry { label: Text, parent: Size?, previous_sibling: Size?, content: Content }
+
+fn label_of(node: Node) -> Text { "{node.tag}{node.marks}" }
+
+fn entry_of(element: Element) -> Entry {
+  marks = element.attributes.keys().filter_map(name => name.to_int())
+  Entry {
+    label: "{element.tag}{marks}",
+    parent: element.parent,
+    previous_sibling: element.previous_sibling,
+    content: element.content,
+  }
+}
+
+// Adds the model's node, and those below it, in the order of the document.
+fn add_entries(
+  edit entries: List<Entry>,
+  nodes: [Node],
+  node: Node,
+  parent: Size?,
+  previous_sibling: Size?,
+) {
+  content: Content = if node.has_text or not node.children.is_empty() {
+    :something
+  } else if node.has_spaces {
+    :spaces
+  } else {
+    :nothing
+  }
+
+  position = entries.size
+  entries.push(Entry { label: label_of(node), parent, previous_sibling, content })
+  var previous: Size? = none
+  for child in node.children {
+    next = entries.size
+    add_entries(edit entries, nodes, nodes[child], position, previous)
+    previous = next
+  }
+}
+
+// Which of several html or body tags a browser applies isn't known after a repair (NOTES.md).
+fn has_element(page: Page, node: Node, tokens: [Token]) -> Bool {
+  alike = page.elements.filter(element => element.tag == node.tag)
+  is_repeated = tokens.count(token => token is :start(name, _, _) and name == node.tag) > 1
+  if node.tag is "html" | "body" and is_repeated {
+    return node.marks.all(mark => alike.any(element => element.attributes.has("{mark}")))
+  }
+
+  alike.any(element => entry_of(element).label == label_of(node))
+}
+
+// Returns how the page differs from a browser's, in a way that could lose a rule or make up a
+// match.
+fn difference(page: Page, tokens: [Token]) -> Text? {
+  nodes = browser.parse(tokens)
+  var expected = List<Entry>()
+  add_entries(edit expected, nodes, nodes[0], none, none)
+  built = page.elements.map(element => entry_of(element))
+
+  // With a warning, only the elements themselves are relied on.
+  if page.doubt is not none {
+    lost = try nodes.first_where(node => not has_element(page, node, tokens))
+    return "{label_of(lost)} is missing"
+  }
+
+  if built.size != expected.size { return "{built.size} elements, and not {expected.size}" }
+  for at, entry in built {
+    // Spaces leave :empty open, so they can stand for nothing.
+    wanted = expected[at]
+    is_open = entry.content is :spaces and wanted.content is :nothing
+    if entry != wanted and not (is_open and entry == Entry { ..wanted, content: :spaces }) {
+      return "{entry}, and not {wanted}"
+    }
+  }
+
+  none
+}
+
+// Returns whether the page had a warning.
+fn compare(tokens: [Token]) -> Bool {
+  html = written(tokens)
+  page = page_of("<!doctype html>{html}")
+  expect difference(page, tokens).map(problem => "{html}: {problem}") == none
+  page.doubt is not none
+}
+
+test "a page has a browser's tree, or else a warning and all of a browser's elements" (seed: u32) {
+  set_time_limit(120s)
+  var rng = random.new(seed), warned = 0
+  for _ in 0..200 {
+    if compare(random_tokens(edit rng)) { warned += 1 }
+  }
+
+  expect warned < 150  // Warning of everything would pass too.
+}
