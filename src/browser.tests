@@ -14,8 +14,8 @@ pub data Node {
 }
 
 // The first node is the root.
-pub fn parse(tokens: [Token]) -> List<Node> {
-  var browser = Browser { nodes: [Node { tag: "html" }], open: [0] }
+pub fn parse(tokens: [Token], has_quirks: Bool) -> List<Node> {
+  var browser = Browser { nodes: [Node { tag: "html" }], open: [0], has_quirks }
   for token in tokens { browser.read(token) }
   browser.finish()
 }
@@ -26,26 +26,41 @@ const headings = names("h1 h2 h3 h4 h5 h6")
 const formatting = names("a b big code em font i nobr s small strike strong tt u")
 const implied_ends = names("dd dt li optgroup option p rb rp rt rtc")
 const metadata = names("base basefont bgsound link meta noframes script style title")
-const scope = names("applet html marquee object select")
+const scope = names("applet caption html marquee object select table td th")
+const table_parts = names("caption col colgroup tbody td tfoot th thead tr")
+const table_frame = names("table tbody tfoot thead tr")
 const blocks = names("""
   address article aside blockquote center details dialog dir div dl fieldset figcaption figure footer
   header hgroup listing main menu nav ol pre search section summary ul
   """)
 
-const special = scope.union(headings).union(metadata).union(names("""
+const special = scope.union(table_parts).union(headings).union(metadata).union(names("""
   address area article aside blockquote body br button center dd details dir div dl dt embed fieldset
   figcaption figure footer form head header hgroup hr iframe img input keygen li listing main menu
   nav noembed noscript ol p param pre search section source summary textarea track ul wbr xmp
   """))
 
-type Mode = before_head | in_head | in_head_noscript | after_head | in_body
+type Mode =
+  | before_head
+  | in_head
+  | in_head_noscript
+  | after_head
+  | in_body
+  | in_table
+  | in_caption
+  | in_column_group
+  | in_table_body
+  | in_row
+  | in_cell
 
 type Browser {
   nodes: List<Node>,
   open: List<Size>,
   active: List<Size?> = [],  // The active formatting elements. A marker is none.
   mode: Mode = :before_head,
+  has_quirks: Bool,
   is_in_raw_text: Bool = false,
+  is_fostering: Bool = false,
   head: Size = 0,
   form: Size? = none,
 }
@@ -54,7 +69,7 @@ fn implied(name: Str) -> Token { :start(name, none, false) }
 
 fn Browser.finish(take self) -> List<Node> {
   if @is_in_raw_text { @read(:end(@name(@current()))) }
-  while @mode is not :in_body {
+  while @mode is :before_head | :in_head | :in_head_noscript | :after_head {
     @read(if @mode is :in_head_noscript { :end("noscript") } else { :end("body") })
   }
 
@@ -70,6 +85,12 @@ fn Browser.read(edit self, token: Token) {
     :in_head_noscript => @in_head_noscript(token)
     :after_head => @after_head(token)
     :in_body => @in_body(token)
+    :in_table => @in_table(token)
+    :in_caption => @in_caption(token)
+    :in_column_group => @in_column_group(token)
+    :in_table_body => @in_table_body(token)
+    :in_row => @in_row(token)
+    :in_cell => @in_cell(token)
   }
 }
 
@@ -170,9 +191,14 @@ fn Browser.in_body(edit self, token: Token) {
 
 fn Browser.start_in_body(edit self, name: Str, mark: Int?, token: Token) {
   if metadata.has(name) { return @in_head(token) }
+  if table_parts.has(name) { return }
 
   match name {
     "head" => {}
+    "table" => {
+      if not @has_quirks { @close_paragraph() }
+      @insert_and_enter(token, :in_table)
+    }
     "html" | "body" => if mark is some(number) {
       @nodes[@open[if name == "html" { 0 } else { 1 }]].marks.push(number)
     }
@@ -284,6 +310,159 @@ fn Browser.end_in_body(edit self, name: Str) {
 fn Browser.end_other(edit self, name: Str) {
   node = @open.last_where(open => @name(open) == name or special.has(@name(open))) else return
   if @name(node) == name { @pop_through(name) }
+}
+
+fn Browser.in_table(edit self, token: Token) {
+  match token {
+    :start(name, _, _) if table_parts.has(name) => {
+      @pop_back_to(["table"])
+      match name {
+        "caption" => {
+          @active.push(none)
+          @insert_and_enter(token, :in_caption)
+        }
+        "colgroup" => @insert_and_enter(token, :in_column_group)
+        "tbody" | "tfoot" | "thead" => @insert_and_enter(token, :in_table_body)
+        else => {
+          @read(implied(if name == "col" { "colgroup" } else { "tbody" }))
+          @read(token)
+        }
+      }
+    }
+    :start("table", _, _) | :end("table") => if @is_in_table_scope(["table"]) {
+      @pop_through("table")
+      @reset_mode()
+      if token is not :end(_) { @read(token) }
+    }
+    :end(name) if table_parts.has(name) or name is "body" | "html" => {}
+    :start("script" | "style", _, _) => @in_head(token)
+    :start("form", _, _) => if @form is none {
+      @form = @insert(token)
+      @pop()
+    }
+    :spaces if table_frame.has(@name(@current())) => @insert_text(token)
+    else => {
+      @is_fostering = true
+      @in_body(token)
+      @is_fostering = false
+    }
+  }
+}
+
+fn starts_table_part(token: Token) -> Bool { token is :start(name, _, _) and table_parts.has(name) }
+
+fn Browser.in_caption(edit self, token: Token) {
+  if starts_table_part(token) or token is :end("caption" | "table") {
+    if not @is_in_table_scope(["caption"]) { return }
+    @pop_through("caption")
+    @clear_to_marker()
+    @mode = :in_table
+    if token is not :end("caption") { @read(token) }
+  } else if not (token is :end(name) and table_parts.has(name)) {
+    @in_body(token)
+  }
+}
+
+fn Browser.in_column_group(edit self, token: Token) {
+  match token {
+    :spaces => @insert_text(token)
+    :start("html", _, _) => @in_body(token)
+    :start("col", _, _) => @insert_void(token)
+    :end("col") => {}
+    else => if @name(@current()) == "colgroup" {
+      @pop()
+      @mode = :in_table
+      if token is not :end("colgroup") { @read(token) }
+    }
+  }
+}
+
+fn Browser.in_table_body(edit self, token: Token) {
+  sections: List<Str> = ["tbody", "tfoot", "thead"]
+  match token {
+    :start("tr", _, _) => {
+      @pop_back_to(sections)
+      @insert_and_enter(token, :in_row)
+    }
+    :start("td" | "th", _, _) => {
+      @read(implied("tr"))
+      @read(token)
+    }
+    :end(name) if sections.has(name) => _ = @close_table_part([name], :in_table)
+    else => if not starts_table_part(token) and token is not :end("table") {
+      @in_table(token)
+    } else if @close_table_part(sections, :in_table) {
+      @read(token)
+    }
+  }
+}
+
+fn Browser.in_row(edit self, token: Token) {
+  match token {
+    :start("td" | "th", _, _) => {
+      @pop_back_to(["tr"])
+      @insert_and_enter(token, :in_cell)
+      @active.push(none)
+    }
+    :end("tr") => _ = @close_table_part(["tr"], :in_table_body)
+    :end(name) if name is "tbody" | "tfoot" | "thead" => if @is_in_table_scope([name])
+        and @close_table_part(["tr"], :in_table_body) {
+      @read(token)
+    }
+    else => if not starts_table_part(token) and token is not :end("table") {
+      @in_table(token)
+    } else if @close_table_part(["tr"], :in_table_body) {
+      @read(token)
+    }
+  }
+}
+
+fn Browser.in_cell(edit self, token: Token) {
+  if token is :end(name) and (table_parts.has(name) or name == "table") {
+    if name is "caption" | "col" | "colgroup" or not @is_in_table_scope([name]) { return }
+  } else if not starts_table_part(token) {
+    return @in_body(token)
+  }
+
+  if not @close_table_part(["td", "th"], :in_row) { return }
+  @clear_to_marker()
+  if token is not :end("td" | "th") { @read(token) }
+}
+
+fn Browser.close_table_part(edit self, tags: [Str], next: Mode) -> Bool {
+  if not @is_in_table_scope(tags) { return false }
+  @pop_back_to(tags)
+  @pop()
+  @mode = next
+  true
+}
+
+fn Browser.pop_back_to(edit self, tags: [Str]) {
+  while not tags.has(@name(@current())) and @name(@current()) != "html" { @pop() }
+}
+
+fn Browser.is_in_table_scope(self, tags: [Str]) -> Bool {
+  node = @open.last_where(open => tags.has(@name(open)) or @name(open) == "table")
+  node is some(found) and tags.has(@name(found))
+}
+
+fn Browser.reset_mode(edit self) {
+  for node in reverse copy @open {
+    @mode = match @name(node) {
+      "td" | "th" => :in_cell
+      "tr" => :in_row
+      "tbody" | "tfoot" | "thead" => :in_table_body
+      "caption" => :in_caption
+      "colgroup" => :in_column_group
+      "table" => :in_table
+      "head" => :in_head
+      "body" => :in_body
+      "html" => :after_head
+      else => continue
+    }
+
+    return
+  }
 }
 
 // The adoption agency algorithm, which repairs misnested formatting.
@@ -418,11 +597,28 @@ fn Browser.insert_and_enter(edit self, token: Token, mode: Mode) {
 }
 
 fn Browser.insert_text(edit self, token: Token) {
-  edit node = @nodes[@current()]
+  edit node = @nodes[@destination(@current()).0]
   if token is :spaces { node.has_spaces = true } else { node.has_text = true }
 }
 
-fn Browser.place(edit self, node: Size, target: Size) { @append(node, target) }
+// Returns a new node's parent, and the sibling that it goes before. What doesn't belong in a table
+// goes in front of it.
+fn Browser.destination(self, target: Size) -> (Size, Size?) {
+  if not @is_fostering or not table_frame.has(@name(target)) { return (target, none) }
+
+  holder = @open.last_where(open => @name(open) == "table") else panic("a row is in a table")
+  (@nodes[holder].parent else panic("a table has a parent"), holder)
+}
+
+fn Browser.place(edit self, node: Size, target: Size) {
+  (parent, next) = @destination(target)
+  @append(node, parent)
+  edit children = @nodes[parent].children
+  if next is some(sibling) and children.find(sibling) is some(at) {
+    children.truncate(children.size - 1)
+    children.insert(at, node)
+  }
+}
 
 fn Browser.append(edit self, node: Size, parent: Size) {
   if @nodes[node].parent is some(former) { @nodes[former].children.retain(child => child != node) }

@@ -1,6 +1,7 @@
 """Answers the port in html_events.stet."""
 import codecs
 import re
+from collections import Counter
 from html.entities import html5
 from html.parser import HTMLParser
 
@@ -12,6 +13,7 @@ RAW_TEXT_ENDS = {
     for name in ["script", "style", "title", "textarea", "xmp", "iframe", "noembed", "noframes"]
 }
 COMMENT = re.compile(r"<!--(?:-?>|.*?--!?>|.*)", re.DOTALL)
+CDATA = re.compile(r"<!\[CDATA\[(.*?)(?:]]>|\Z)", re.DOTALL)
 REFERENCE = re.compile(r"&([a-zA-Z0-9]+)([;=]?)")
 DECLARED_ENCODING = re.compile(rb"""<(?:meta[^<>]+charset|\?xml[^<>]+encoding)\s*=\s*["']?([\w-]+)""", re.IGNORECASE)
 PRINTABLE_ASCII = bytes(range(32, 127))
@@ -80,10 +82,19 @@ class EventReader(HTMLParser):
 
     CDATA_CONTENT_ELEMENTS = RCDATA_CONTENT_ELEMENTS = ()
 
-    def __init__(self):
+    def __init__(self, is_in_raw_text=False):
         super().__init__()
         self.events = []
         self.raw_text_end = None
+        self.is_in_raw_text = is_in_raw_text
+
+        # Whether raw text hides tags depends on the tree while one of these is open: an svg, a math,
+        # or a tag such as <script/>, which is closed in XHTML but not in HTML.
+        self.open_foreign = Counter()
+        self.half_closed = set()
+
+    def may_see_into_raw_text(self):
+        return self.is_in_raw_text or self.open_foreign.total() > 0 or bool(self.half_closed)
 
     def add(self, markup):
         line, offset = self.getpos()
@@ -98,12 +109,19 @@ class EventReader(HTMLParser):
     def handle_starttag(self, name, pairs):
         self.add_tag(name, pairs, closes_itself=False)
         self.raw_text_end = RAW_TEXT_ENDS.get(name)
+        if name in ("svg", "math"):
+            self.open_foreign[name] += 1
 
     def handle_startendtag(self, name, pairs):
         self.add_tag(name, pairs, closes_itself=True)
+        if name in RAW_TEXT_ENDS and self.open_foreign.total() == 0:
+            self.half_closed.add(name)
 
     def handle_endtag(self, name):
         self.add(Markup.end_tag(restore(name)))
+        self.half_closed.discard(name)
+        if self.open_foreign[name] > 0:
+            self.open_foreign[name] -= 1
 
     def handle_data(self, text):
         if text:
@@ -120,13 +138,33 @@ class EventReader(HTMLParser):
         closing = self.raw_text_end and self.raw_text_end.search(self.rawdata, end)
         if not closing:
             return end
-        self.handle_data(self.rawdata[end : closing.start()])
+        text = self.rawdata[end : closing.start()]
+        if self.may_see_into_raw_text():
+            self.read_as_markup(text, after=self.rawdata[start:end])
+        else:
+            self.handle_data(text)
         return closing.start()
+
+    def read_as_markup(self, text, after):
+        """Uses another reader, so that a comment or a quote in the text can't hide what follows it."""
+        line, offset = self.getpos()
+        *earlier_lines, last_line = after.split("\n")
+        reader = EventReader(is_in_raw_text=True)
+        reader.lineno = line + len(earlier_lines)
+        reader.offset = len(last_line) + (0 if earlier_lines else offset)
+        reader.feed(text)
+        reader.close()
+        self.events += reader.events
 
     def parse_comment(self, start, report=True):
         return COMMENT.match(self.rawdata, start).end()
 
     def parse_html_declaration(self, start):
+        # In an SVG script or style, this is text whichever way a browser reads it.
+        section = self.is_in_raw_text and CDATA.match(self.rawdata, start)
+        if section:
+            self.handle_data(section[1])
+            return section.end()
         if self.rawdata.startswith("<![", start):
             return self.parse_bogus_comment(start)
         return super().parse_html_declaration(start)

@@ -39,6 +39,20 @@ test "raw text hides tags, and ends where it does in a browser" {
   expect outline("<{name}><b>") == "{name} b"
 }
 
+test "raw text is read as markup where a browser may do so" {
+  expect outline("<svg><title><b></title></svg><title><b></title>")
+    == "svg title b /title /svg title text /title"
+  expect outline("<script/><style></script><p></style>") == "script/ style /script p /style"
+  expect outline("<script/></script><svg><title/></svg><style><p></style>")
+    == "script/ /script svg title/ /svg style text /style"
+  expect outline("<svg><style><![CDATA[a>b<i>]]></style>") == "svg style text /style"
+  expect outline("<math><script><!--</script><p>") == "math script /script p"
+  expect HtmlParser.read_events("<svg> <style><b></style>")[3].place
+    == Place { line: 1, column: 14 }
+  expect HtmlParser.read_events("<svg> <style\n><b></style>")[3].place
+    == Place { line: 2, column: 2 }
+}
+
 test "a comment ends where it does in a browser" {
   comment =
     each("<!-->", "<!--->", "<!-- --!>", "<!-- -- > <i> -->", "<![x y]>", "<![CDATA[>", "<?a>")

@@ -250,6 +250,13 @@ fn Builder.close_ruby_part(edit self, name: Str) {
 }
 
 fn Builder.read_end_tag(edit self, name: Str) {
+  // Even a stray end tag ends a group of columns.
+  if @current().tag == "colgroup"
+      and @language() is :html
+      and name is not ("col" | "colgroup" | "template") {
+    @close_current()
+  }
+
   match name {
     "head" => if @current().tag == "head" { @has_head_ended = true }
 

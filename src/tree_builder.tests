@@ -157,3 +157,8 @@ test "on a doubted page, the body is kept with and without a later tag's attribu
 test "spaces before a page's first text stay in its head" {
   expect page_of("<head> x").elements[1].content is :spaces
 }
+
+test "a stray end tag ends a group of columns" {
+  expect body("<table><col></b><col></col><col></table>")
+    == "table(colgroup(col) colgroup(col col))"
+}

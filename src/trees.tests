@@ -7,12 +7,12 @@ import ./pages { Content, Element, Page }
 const common_tags = "a b body div head html li p span ul".words().list()
 
 const all_tags = """
-  a address applet area article aside b base basefont bgsound big blockquote body br button center
-  code dd details dialog dir div dl dt em embed fieldset figcaption figure font footer form h1 h2 h3
-  h4 h5 h6 head header hgroup hr html i iframe image img input keygen li link listing main marquee
-  menu meta nav nobr noembed noframes noscript object ol optgroup option p param pre rb rp rt rtc
-  ruby s script search section select small source span strike strong style sub summary sup textarea
-  title track tt u ul var wbr x-y xmp
+  a address applet area article aside b base basefont bgsound big blockquote body br button caption
+  center code col colgroup dd details dialog dir div dl dt em embed fieldset figcaption figure font
+  footer form h1 h2 h3 h4 h5 h6 head header hgroup hr html i iframe image img input keygen li link
+  listing main marquee menu meta nav nobr noembed noframes noscript object ol optgroup option p
+  param pre rb rp rt rtc ruby s script search section select small source span strike strong style
+  sub summary sup table tbody td textarea tfoot th thead title tr track tt u ul var wbr x-y xmp
   """.words()
   .list()
 
@@ -23,7 +23,12 @@ const families = [
   "rb rp rt rtc ruby",
   "head link noscript script style title",
   "a button form h1 h2 nobr object",
+  "table td tr",
+  "caption col colgroup table tbody td th thead tr",
 ]
+
+// Tags that a page may begin with, to reach places that chance seldom would.
+const openings = ["", "", "", "p", "ul li", "select", "ruby", "table", "table td", "b table td p"]
 
 fn pick(edit rng: Rng, choices: [Str]) -> Text { choices[rng.below(choices.size)] }
 
@@ -37,8 +42,10 @@ fn random_tokens(edit rng: Rng) -> List<Token> {
     }
   }
 
-  var tokens = List<Token>(), unclosed = List<Text>()
-  for mark in 0..=rng.below(14) {
+  var unclosed = pick(edit rng, openings).words().map(tag => copy tag)
+  var tokens: List<Token> = List.filled_by(unclosed.size, at => :start(unclosed[at], at, false))
+  for _ in 0..=rng.below(14) {
+    mark = tokens.size
     tag = tags[rng.below(tags.size)]
     tokens.push(match rng.below(14) {
       0 => :text
@@ -122,8 +129,8 @@ fn has_element(page: Page, node: Node, tokens: [Token]) -> Bool {
 
 // Returns how the page differs from a browser's, in a way that could lose a rule or make up a
 // match.
-fn difference(page: Page, tokens: [Token]) -> Text? {
-  nodes = browser.parse(tokens)
+fn difference(page: Page, tokens: [Token], has_quirks: Bool) -> Text? {
+  nodes = browser.parse(tokens, has_quirks)
   var expected = List<Entry>()
   add_entries(edit expected, nodes, nodes[0], none, none)
   built = page.elements.map(element => entry_of(element))
@@ -148,10 +155,10 @@ fn difference(page: Page, tokens: [Token]) -> Text? {
 }
 
 // Returns whether the page had a warning.
-fn compare(tokens: [Token]) -> Bool {
-  html = written(tokens)
-  page = page_of("<!doctype html>{html}")
-  expect difference(page, tokens).map(problem => "{html}: {problem}") == none
+fn compare(tokens: [Token], has_quirks: Bool) -> Bool {
+  html = if has_quirks { written(tokens) } else { "<!doctype html>" + written(tokens) }
+  page = page_of(html)
+  expect difference(page, tokens, has_quirks).map(problem => "{html}: {problem}") == none
   page.doubt is not none
 }
 
@@ -159,7 +166,7 @@ test "a page has a browser's tree, or else a warning and all of a browser's elem
   set_time_limit(120s)
   var rng = random.new(seed), warned = 0
   for _ in 0..200 {
-    if compare(random_tokens(edit rng)) { warned += 1 }
+    if compare(random_tokens(edit rng), has_quirks: rng.below(4) == 0) { warned += 1 }
   }
 
   expect warned < 150  // Warning of everything would pass too.
