@@ -4,8 +4,12 @@
 // A start tag's mark stands for its attributes.
 pub type Token = start(name: Text, mark: Int?, closes_itself: Bool) | end(Text) | text | spaces
 
+pub type Language = html | svg | mathml
+
+// A template's children are its content.
 pub data Node {
   tag: Text,
+  language: Language = :html,
   marks: List<Int> = [],
   parent: Size? = none,
   children: List<Size> = [],
@@ -25,8 +29,19 @@ fn names(text: Str) -> Set<Text> { Set.of(text.words().map(name => copy name)) }
 const headings = names("h1 h2 h3 h4 h5 h6")
 const formatting = names("a b big code em font i nobr s small strike strong tt u")
 const implied_ends = names("dd dt li optgroup option p rb rp rt rtc")
-const metadata = names("base basefont bgsound link meta noframes script style title")
-const scope = names("applet caption html marquee object select table td th")
+const metadata = names("base basefont bgsound link meta noframes script style template title")
+const foreign_limit = "(limit)"
+
+const scope =
+  names("{foreign_limit} applet caption html marquee object select table td template th")
+
+const html_in_svg = names("desc foreignobject title")
+const html_in_mathml = names("mi mn mo ms mtext")
+const breakouts = headings.union(names("""
+  b big blockquote body br center code dd div dl dt em embed head hr i img li listing menu meta nobr
+  ol p pre ruby s small span strike strong sub sup table tt u ul var
+  """))
+
 const table_parts = names("caption col colgroup tbody td tfoot th thead tr")
 const table_frame = names("table tbody tfoot thead tr")
 const blocks = names("""
@@ -52,12 +67,14 @@ type Mode =
   | in_table_body
   | in_row
   | in_cell
+  | in_template
 
 type Browser {
   nodes: List<Node>,
   open: List<Size>,
   active: List<Size?> = [],  // The active formatting elements. A marker is none.
   mode: Mode = :before_head,
+  template_modes: List<Mode> = [],
   has_quirks: Bool,
   is_in_raw_text: Bool = false,
   is_fostering: Bool = false,
@@ -69,6 +86,7 @@ fn implied(name: Str) -> Token { :start(name, none, false) }
 
 fn Browser.finish(take self) -> List<Node> {
   if @is_in_raw_text { @read(:end(@name(@current()))) }
+  while @is_in_template() { @close_template() }
   while @mode is :before_head | :in_head | :in_head_noscript | :after_head {
     @read(if @mode is :in_head_noscript { :end("noscript") } else { :end("body") })
   }
@@ -78,7 +96,10 @@ fn Browser.finish(take self) -> List<Node> {
 
 fn Browser.read(edit self, token: Token) {
   if @is_in_raw_text { return @read_raw_text(token) }
+  if @is_foreign(token) { @read_foreign(token) } else { @read_html(token) }
+}
 
+fn Browser.read_html(edit self, token: Token) {
   match @mode {
     :before_head => @before_head(token)
     :in_head => @in_head(token)
@@ -91,6 +112,7 @@ fn Browser.read(edit self, token: Token) {
     :in_table_body => @in_table_body(token)
     :in_row => @in_row(token)
     :in_cell => @in_cell(token)
+    :in_template => @in_template(token)
   }
 }
 
@@ -134,6 +156,12 @@ fn Browser.in_head(edit self, token: Token) {
     :start("html", _, _) => @in_body(token)
     :start("base" | "basefont" | "bgsound" | "link" | "meta", _, _) => @insert_void(token)
     :start("noframes" | "script" | "style" | "title", _, _) => @insert_raw(token)
+    :start("template", _, _) => {
+      @insert_and_enter(token, :in_template)
+      @active.push(none)
+      @template_modes.push(:in_template)
+    }
+    :end("template") => if @is_in_template() { @close_template() }
     :start("noscript", _, _) => @insert_and_enter(token, :in_head_noscript)
     :end("head") => {
       @pop()
@@ -199,9 +227,10 @@ fn Browser.start_in_body(edit self, name: Str, mark: Int?, token: Token) {
       if not @has_quirks { @close_paragraph() }
       @insert_and_enter(token, :in_table)
     }
-    "html" | "body" => if mark is some(number) {
+    "html" | "body" => if mark is some(number) and not @is_in_template() {
       @nodes[@open[if name == "html" { 0 } else { 1 }]].marks.push(number)
     }
+    "form" if @is_in_template() => _ = @insert_block(token)
     "form" => if @form is none { @form = @insert_block(token) }
     "li" | "dd" | "dt" => {
       @close_list_item(name)
@@ -257,6 +286,10 @@ fn Browser.start_inline(edit self, name: Str, token: Token) {
   }
 
   @reopen_formatting()
+  if name is "svg" | "math" {
+    return @insert_foreign(token, if name == "svg" { :svg } else { :mathml })
+  }
+
   node = @insert(token)
   if formatting.has(name) { @active.push(node) }
   if name is "applet" | "marquee" | "object" { @active.push(none) }
@@ -284,6 +317,8 @@ fn Browser.end_in_body(edit self, name: Str) {
       @pop_through("p")
     }
     "li" => if @is_in_scope("li", ["ol", "ul"]) { @pop_through("li") }
+    "template" => @in_head(:end(name))
+    "form" if @is_in_template() => if @is_in_scope(name) { @pop_through(name) }
     "form" => if @form.take() is some(form) and @has_in_scope(node => node == form) {
       @imply_ends()
       @take_off_stack(form)
@@ -335,12 +370,13 @@ fn Browser.in_table(edit self, token: Token) {
       if token is not :end(_) { @read(token) }
     }
     :end(name) if table_parts.has(name) or name is "body" | "html" => {}
-    :start("script" | "style", _, _) => @in_head(token)
-    :start("form", _, _) => if @form is none {
+    :start("script" | "style" | "template", _, _) | :end("template") => @in_head(token)
+    :start("form", _, _) => if @form is none and not @is_in_template() {
       @form = @insert(token)
       @pop()
     }
-    :spaces if table_frame.has(@name(@current())) => @insert_text(token)
+    :spaces if table_frame.has(@name(@current())) or @name(@current()) == "template" =>
+      @insert_text(token)
     else => {
       @is_fostering = true
       @in_body(token)
@@ -369,6 +405,7 @@ fn Browser.in_column_group(edit self, token: Token) {
     :start("html", _, _) => @in_body(token)
     :start("col", _, _) => @insert_void(token)
     :end("col") => {}
+    :start("template", _, _) | :end("template") => @in_head(token)
     else => if @name(@current()) == "colgroup" {
       @pop()
       @mode = :in_table
@@ -438,11 +475,13 @@ fn Browser.close_table_part(edit self, tags: [Str], next: Mode) -> Bool {
 }
 
 fn Browser.pop_back_to(edit self, tags: [Str]) {
-  while not tags.has(@name(@current())) and @name(@current()) != "html" { @pop() }
+  while not tags.has(@name(@current())) and @name(@current()) is not ("html" | "template") {
+    @pop()
+  }
 }
 
 fn Browser.is_in_table_scope(self, tags: [Str]) -> Bool {
-  node = @open.last_where(open => tags.has(@name(open)) or @name(open) == "table")
+  node = @open.last_where(open => tags.has(@name(open)) or @name(open) is "table" | "template")
   node is some(found) and tags.has(@name(found))
 }
 
@@ -455,6 +494,7 @@ fn Browser.reset_mode(edit self) {
       "caption" => :in_caption
       "colgroup" => :in_column_group
       "table" => :in_table
+      "template" => @template_modes[@template_modes.size - 1]
       "head" => :in_head
       "body" => :in_body
       "html" => :after_head
@@ -463,6 +503,81 @@ fn Browser.reset_mode(edit self) {
 
     return
   }
+}
+
+fn Browser.in_template(edit self, token: Token) {
+  match token {
+    :text | :spaces => @in_body(token)
+    :end(name) => if name == "template" { @in_head(token) }
+    :start(name, _, _) if metadata.has(name) => @in_head(token)
+    :start(name, _, _) => {
+      mode: Mode = match name {
+        "caption" | "colgroup" | "tbody" | "tfoot" | "thead" => :in_table
+        "col" => :in_column_group
+        "tr" => :in_table_body
+        "td" | "th" => :in_row
+        else => :in_body
+      }
+
+      @template_modes[@template_modes.size - 1] = mode
+      @read_in(mode, token)
+    }
+  }
+}
+
+fn Browser.is_in_template(self) -> Bool { not @template_modes.is_empty() }
+
+fn Browser.close_template(edit self) {
+  @pop_through("template")
+  @clear_to_marker()
+  _ = @template_modes.pop()
+  @reset_mode()
+}
+
+fn Browser.holds_html(self, node: Size) -> Bool {
+  match @nodes[node].language {
+    :html => true
+    :svg => html_in_svg.has(@nodes[node].tag)
+    :mathml => html_in_mathml.has(@nodes[node].tag)
+  }
+}
+
+fn Browser.is_annotation(self, node: Size) -> Bool {
+  @nodes[node].language is :mathml and @nodes[node].tag == "annotation-xml"
+}
+
+fn Browser.is_foreign(self, token: Token) -> Bool {
+  language = @nodes[@current()].language
+  match token {
+    :end(_) => language is not :html
+    :start("mglyph" | "malignmark", _, _) if language is :mathml => true
+    :start("svg", _, _) if @is_annotation(@current()) => false
+    else => not @holds_html(@current())
+  }
+}
+
+fn Browser.read_foreign(edit self, token: Token) {
+  if token is :end("br" | "p") or (token is :start(name, _, _) and breakouts.has(name)) {
+    while not @holds_html(@current()) { @pop() }
+    return @read_html(token)
+  }
+
+  match token {
+    :text | :spaces => @insert_text(token)
+    :start(_, _, _) => @insert_foreign(token, @nodes[@current()].language)
+    :end(name) => {
+      depth = @open.find_last_where(
+        node => @nodes[node].language is :html or @nodes[node].tag == name
+      ) else panic("the root is HTML")
+      if @nodes[@open[depth]].language is :html { @read_html(token) } else { @open.truncate(depth) }
+    }
+  }
+}
+
+fn Browser.insert_foreign(edit self, token: Token, language: Language) {
+  node = @insert(token)
+  @nodes[node].language = language
+  if token is :start(_, _, true) { @pop() }
 }
 
 // The adoption agency algorithm, which repairs misnested formatting.
@@ -533,7 +648,13 @@ fn Browser.clear_to_marker(edit self) {
 }
 
 fn Browser.current(self) -> Size { @open[@open.size - 1] }
-fn Browser.name(self, node: Size) -> Str { @nodes[node].tag }
+
+// HTML's rules don't apply to an element of another language, except that some limit every scope.
+fn Browser.name(self, node: Size) -> Str {
+  if @nodes[node].language is :html { return @nodes[node].tag }
+  if @holds_html(node) or @is_annotation(node) { foreign_limit } else { "(foreign)" }
+}
+
 fn Browser.pop(edit self) { @open.truncate(@open.size - 1) }
 fn Browser.take_off_stack(edit self, node: Size) { @open.retain(open => open != node) }
 
@@ -606,7 +727,9 @@ fn Browser.insert_text(edit self, token: Token) {
 fn Browser.destination(self, target: Size) -> (Size, Size?) {
   if not @is_fostering or not table_frame.has(@name(target)) { return (target, none) }
 
-  holder = @open.last_where(open => @name(open) == "table") else panic("a row is in a table")
+  holder =
+    @open.last_where(open => @name(open) is "table" | "template") else panic("a row is in one")
+  if @name(holder) == "template" { return (holder, none) }
   (@nodes[holder].parent else panic("a table has a parent"), holder)
 }
 

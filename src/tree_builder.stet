@@ -33,7 +33,12 @@ fn Language.holds_html_in(self, name: Str) -> Bool {
   }
 }
 
-type OpenElement { position: Size, language: Language, last_child: Size? = none }
+type OpenElement {
+  position: Size,
+  language: Language,
+  last_child: Size? = none,
+  table_level: Size? = none,  // For a template, how far down in a table its content belongs.
+}
 
 // An element's depth is its index in `open`.
 type Builder {
@@ -76,7 +81,7 @@ fn Builder.finish(take self) -> Page {
   if @doubt is not none {
     for tag in copy @unmerged { @add(tag, none) }
     @add(bare_tag("p"), none)
-    if @elements.any(element => element.tag == "table") {
+    if @elements.any(element => element.tag is "table" | "template") {
       for name in ["colgroup", "tbody", "tr"] { @add(bare_tag(name), none) }
     }
   }
@@ -105,7 +110,8 @@ fn Builder.read_start_tag(edit self, tag: Tag) {
     return @add(Tag { ..tag, name: "img" }, @place)
   }
 
-  if @is_in_foreign() and not html_tags.ends_foreign.has(tag.name) {
+  is_glyph = @language() is :mathml and tag.name is "mglyph" | "malignmark"
+  if is_glyph or (@is_in_foreign() and not html_tags.ends_foreign.has(tag.name)) {
     return @add_foreign(tag, @language())
   }
 
@@ -114,7 +120,10 @@ fn Builder.read_start_tag(edit self, tag: Tag) {
     @close_current()
   }
 
+  if tag.name is "body" | "head" and @current().tag == "colgroup" { @close_current() }
+
   match tag.name {
+    "html" | "body" if @is_in_template() => {}
     "html" => @merge(html_position, tag)
     "head" => {
       is_untouched = @elements.size == head_position + 1 and not @has_head_ended
@@ -139,12 +148,17 @@ fn Builder.read_start_tag(edit self, tag: Tag) {
   }
 }
 
+fn Builder.is_in_template(self) -> Bool {
+  @open.any(open => open.language is :html and @elements[open.position].tag == "template")
+}
+
 fn Builder.language(self) -> Language { @open[@open.size - 1].language }
 fn Builder.is_in_foreign(self) -> Bool { not @language().holds_html_in(@current().tag) }
 
 fn Builder.add_foreign(edit self, tag: Tag, language: Language) {
   // Whether this holds HTML depends on its attributes.
   if @current().tag == "annotation-xml" { @note(:misplaced) }
+  if tag.name is "html" | "template" { @note(:misplaced) }  // These aren't HTML's own.
   if html_tags.holds_html.has(tag.name) and not language.holds_html_in(tag.name) {
     @note(:misplaced)
   }
@@ -193,13 +207,18 @@ fn Builder.is_in_noscript_in_head(self) -> Bool { not @has_body and @current().t
 // Closes or supplies what lies between the innermost table and a new part of it.
 fn Builder.make_room_in_table(edit self, name: Str) {
   table_depth = @find_open(open => open is "table" | "template") else return @note(:misplaced)
-  if @tag_at(table_depth) == "template" { return }  // A template can hold a row by itself.
-
-  parents: List<Str> = match name {
+  var parents: List<Str> = match name {
     "col" => ["colgroup"]
     "tr" => ["tbody"]
     "td" | "th" => ["tbody", "tr"]
     else => []
+  }
+
+  // A template can hold a row by itself. It stands for the parents of the first part that's in it.
+  if @tag_at(table_depth) == "template" {
+    level = @open[table_depth].table_level else parents.size
+    @open[table_depth].table_level = level
+    parents.remove_range(0, min(level, parents.size))
   }
 
   for level, parent in parents {
@@ -277,6 +296,11 @@ fn Builder.close_named(edit self, name: Str) {
     // A script that writes a script can seem to end too early.
     if name == "script" { @note(:misnested) }
     return
+  }
+
+  // The end tag of an SVG or MathML element can't close any of HTML's.
+  if @open[depth].language is not :html and @open[depth..].any(open => open.language is :html) {
+    return @note(:misnested)
   }
 
   if any inner in depth + 1..@open.size { blocks_end_tag(@tag_at(inner), name) } {

@@ -162,3 +162,19 @@ test "a stray end tag ends a group of columns" {
   expect body("<table><col></b><col></col><col></table>")
     == "table(colgroup(col) colgroup(col col))"
 }
+
+test "a head or body tag ends a group of columns too" {
+  expect body("<table><col><head><col></table>") == "table(colgroup(col) colgroup(col))"
+}
+
+test "a template's rows are supplied, and its html and body tags are ignored" {
+  page = page_of("<p><template><tbody><td><html a><body b></template>")
+  expect page.doubt is none and page.elements.all(element => element.attributes.is_empty())
+  expect page.elements.last_items(3).map(element => element.tag) == ["tbody", "tr", "td"]
+}
+
+test "where HTML meets SVG or MathML, only what's certain goes without a doubt" {
+  expect body("<math><mi><mglyph/><b>") == "math(mi(mglyph b))"
+  expect oddity(each("<svg><template>", "<math><html>")) == :misplaced
+  expect oddity("<svg><foreignObject><span></foreignObject>") == :misnested
+}

@@ -7,12 +7,13 @@ import ./pages { Content, Element, Page }
 const common_tags = "a b body div head html li p span ul".words().list()
 
 const all_tags = """
-  a address applet area article aside b base basefont bgsound big blockquote body br button caption
-  center code col colgroup dd details dialog dir div dl dt em embed fieldset figcaption figure font
-  footer form h1 h2 h3 h4 h5 h6 head header hgroup hr html i iframe image img input keygen li link
-  listing main marquee menu meta nav nobr noembed noframes noscript object ol optgroup option p
-  param pre rb rp rt rtc ruby s script search section select small source span strike strong style
-  sub summary sup table tbody td textarea tfoot th thead title tr track tt u ul var wbr x-y xmp
+  a address annotation-xml applet area article aside b base basefont bgsound big blockquote body br
+  button caption center code col colgroup dd desc details dialog dir div dl dt em embed fieldset
+  figcaption figure font footer foreignobject form g h1 h2 h3 h4 h5 h6 head header hgroup hr html i
+  iframe image img input keygen li link listing main malignmark marquee math menu meta mglyph mi mn
+  mo ms mtext nav nobr noembed noframes noscript object ol optgroup option p param pre rb rp rt rtc
+  ruby s script search section select small source span strike strong style sub summary sup svg
+  table tbody td template textarea tfoot th thead title tr track tt u ul var wbr x-y xmp
   """.words()
   .list()
 
@@ -24,11 +25,17 @@ const families = [
   "head link noscript script style title",
   "a button form h1 h2 nobr object",
   "table td tr",
+  "col form td template tr",
+  "a desc foreignobject g image style svg title",
+  "annotation-xml math mglyph mi svg",
   "caption col colgroup table tbody td th thead tr",
 ]
 
 // Tags that a page may begin with, to reach places that chance seldom would.
-const openings = ["", "", "", "p", "ul li", "select", "ruby", "table", "table td", "b table td p"]
+const openings = [
+  "", "", "", "p", "ul li", "select", "ruby", "table", "table td", "b table td p", "template",
+  "p svg", "svg foreignobject", "math mi",
+]
 
 fn pick(edit rng: Rng, choices: [Str]) -> Text { choices[rng.below(choices.size)] }
 
@@ -76,18 +83,29 @@ fn written(tokens: [Token]) -> Text {
     .join("")
 }
 
+// An element that isn't in a template. Its parent and its sibling are given by their positions
+// among such elements.
 data Entry { label: Text, parent: Size?, previous_sibling: Size?, content: Content }
 
 fn label_of(node: Node) -> Text { "{node.tag}{node.marks}" }
 
-fn entry_of(element: Element) -> Entry {
-  marks = element.attributes.keys().filter_map(name => name.to_int())
-  Entry {
-    label: "{element.tag}{marks}",
-    parent: element.parent,
-    previous_sibling: element.previous_sibling,
+fn element_label(element: Element) -> Text {
+  "{element.tag}{element.attributes.keys().filter_map(name => name.to_int())}"
+}
+
+fn entries_of(page: Page) -> List<Entry> {
+  page.elements.filter(element => not element.is_in_template).map(element => Entry {
+    label: element_label(element),
+    parent: element.parent.map(at => count_outside_templates(page.elements[..at])),
+    previous_sibling: element.previous_sibling.map(
+      at => count_outside_templates(page.elements[..at])
+    ),
     content: element.content,
-  }
+  })
+}
+
+fn count_outside_templates(elements: [Element]) -> Size {
+  elements.count(element => not element.is_in_template)
 }
 
 // Adds the model's node, and those below it, in the order of the document.
@@ -98,16 +116,12 @@ fn add_entries(
   parent: Size?,
   previous_sibling: Size?,
 ) {
-  content: Content = if node.has_text or not node.children.is_empty() {
-    :something
-  } else if node.has_spaces {
-    :spaces
-  } else {
-    :nothing
-  }
-
   position = entries.size
-  entries.push(Entry { label: label_of(node), parent, previous_sibling, content })
+  entries.push(Entry { label: label_of(node), parent, previous_sibling, content: :nothing })
+  if node.tag == "template" and node.language is :html { return }
+
+  if node.has_spaces { entries[position].content = :spaces }
+  if node.has_text or not node.children.is_empty() { entries[position].content = :something }
   var previous: Size? = none
   for child in node.children {
     next = entries.size
@@ -124,23 +138,23 @@ fn has_element(page: Page, node: Node, tokens: [Token]) -> Bool {
     return node.marks.all(mark => alike.any(element => element.attributes.has("{mark}")))
   }
 
-  alike.any(element => entry_of(element).label == label_of(node))
+  alike.any(element => element_label(element) == label_of(node))
 }
 
 // Returns how the page differs from a browser's, in a way that could lose a rule or make up a
 // match.
 fn difference(page: Page, tokens: [Token], has_quirks: Bool) -> Text? {
   nodes = browser.parse(tokens, has_quirks)
-  var expected = List<Entry>()
-  add_entries(edit expected, nodes, nodes[0], none, none)
-  built = page.elements.map(element => entry_of(element))
-
-  // With a warning, only the elements themselves are relied on.
-  if page.doubt is not none {
-    lost = try nodes.first_where(node => not has_element(page, node, tokens))
+  if nodes.first_where(node => not has_element(page, node, tokens)) is some(lost) {
     return "{label_of(lost)} is missing"
   }
 
+  // With a warning, or inside a template, only the elements themselves are relied on.
+  if page.doubt is not none { return none }
+
+  var expected = List<Entry>()
+  add_entries(edit expected, nodes, nodes[0], none, none)
+  built = entries_of(page)
   if built.size != expected.size { return "{built.size} elements, and not {expected.size}" }
   for at, entry in built {
     // Spaces leave :empty open, so they can stand for nothing.
@@ -169,5 +183,5 @@ test "a page has a browser's tree, or else a warning and all of a browser's elem
     if compare(random_tokens(edit rng), has_quirks: rng.below(4) == 0) { warned += 1 }
   }
 
-  expect warned < 150  // Warning of everything would pass too.
+  expect warned < 160  // Warning of everything would pass too.
 }
