@@ -7,7 +7,7 @@ pub table Obstacle | message: Str {
   incomplete       | "it's incomplete"
   unknown_at_rule  | "this at-rule isn't understood"
   namespace        | "@namespace changes what selectors mean"
-  late_statement   | "removing it could switch on a misplaced @import or @charset below it"
+  late_statement   | "removing it could switch on a misplaced @import, @charset or byte order mark"
 }
 
 // Whether a browser would still apply the rule to what its selectors seem to match.
@@ -126,6 +126,7 @@ pub fn parse(source: [u8]) -> Stylesheet {
 // In UTF-16, or in an encoding such as Shift JIS, a byte that looks like punctuation can be part of
 // another character. Rules would then be cut at the wrong places.
 fn has_readable_encoding(source: [u8]) -> Bool {
+  if source.contains("\x1b$") { return false }  // This is ISO-2022-JP, which is valid UTF-8 too.
   if source.utf8() is not none { return true }
   if source.starts_with([0xff, 0xfe]) or source.starts_with([0xfe, 0xff]) { return false }
 
@@ -296,6 +297,9 @@ fn Parser.read_item(edit self) {
 fn Parser.read_style_rule(edit self) {
   proved require @is_at_item()
 
+  // Joining files can leave a mark in the middle, where it spoils the rule after it.
+  if not @is_in_block() and @css[@cut_at..].starts_with(byte_order_mark) { @keep_start() }
+
   stop = @find_stop(if @is_in_block() { ascii_set("\{}") } else { "\{" })
   if not @has_symbol(stop, '{') { return @add_rule(stop, stop, :incomplete) }
 
@@ -334,9 +338,12 @@ fn Parser.note_statement(edit self, name: Str) {
 
   if name == "namespace" { @has_namespace = true }
   if name == "import" { @draft.obstruct(@draft.rules.size, :late_statement) }
-  if name == "charset" and @draft.pieces.first()?.serves is not none {
-    @draft.obstruct(1, :late_statement)
-  }
+  if name == "charset" { @keep_start() }
+}
+
+// Stops anything else from coming to the start of the file.
+fn Parser.keep_start(edit self) {
+  if @draft.pieces.first()?.serves is not none { @draft.obstruct(1, :late_statement) }
 }
 
 // Returns the position of the next token that's one of `symbols`, or else the end of the tokens.

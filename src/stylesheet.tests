@@ -84,6 +84,7 @@ table Fragment | text: Str {
   import_rule  | "@import a;"
   charset      | "@charset a;"
   other        | "@a"
+  mark         | "\u{feff}"
 }
 
 test "however broken a stylesheet is, the surviving rules read back the same" (
@@ -96,4 +97,61 @@ test "however broken a stylesheet is, the surviving rules read back the same" (
   survivors = sheet.rules.filter(rule => rule.obstacle is not none or rule.prelude.trim() != "x")
   expect parse(without_x(css)).rules.map(rule => rule.prelude)
     == survivors.map(rule => rule.prelude)
+}
+
+test "ISO-2022-JP is refused, though it's valid UTF-8" {
+  expect parse("a\{b:\"\x1b$B\"}\x1b(B\"}") fails UnsupportedEncoding {}
+}
+
+test "a byte order mark that spoils a rule doesn't move to the start, where it wouldn't" {
+  expect without_x("x\{}x\{}\u{feff}a\{}") == "x\{}\u{feff}a\{}"
+  expect without_x("x\{}\n\u{feff}a\{}") == "\n\u{feff}a\{}"
+}
+
+// A stylesheet is generated as a tree, so that what should survive is known without reading it.
+type Item =
+  | rule(is_unused: Bool, value: Value)
+  | condition(List<Item>)
+  | layer(List<Item>)
+  | comment
+  | font
+
+table Value | text: Str {
+  plain     | "red"
+  string    | `"}\"{"`
+  url       | "url(})"
+  escape    | `\}`
+  comment   | "/*}*/"
+  brackets  | "f([}])"
+}
+
+// Returns the items as they're written, and what should be left of them.
+fn written(items: [Item]) -> (Text, Text) {
+  var whole = "", left = ""
+  for item in items {
+    (text, rest): (Text, Text) = match item {
+      :rule(is_unused, value) => {
+        rule = "\n{if is_unused { "x" } else { `a[b="{"]` }} \{ b: {value.text} }"
+        (rule, if is_unused { "" } else { rule })
+      }
+      :condition(inside) | :layer(inside) => {
+        opening = if item is :layer(_) { `@layer a{` } else { ` @media (a) {` }
+        (inner, inner_left) = written(inside)
+        is_emptied = item is :condition(_) and inner_left.is_empty() and not inner.is_empty()
+        ("{opening}{inner} }", if is_emptied { "" } else { "{opening}{inner_left} }" })
+      }
+      :comment => (`/*x{}*/`, `/*x{}*/`)
+      :font => (` @font-face{a:b}`, ` @font-face{a:b}`)
+    }
+
+    whole.add(text)
+    left.add(rest)
+  }
+
+  (whole, left)
+}
+
+test "exactly the unused rules go, and the blocks that this empties" (items: List<Item>) {
+  (whole, left) = written(items)
+  expect without_x(whole) == left
 }
