@@ -83,7 +83,7 @@ fn Finding.look_at(edit self, page_name: Str, page: Page, scripts: ScriptClasses
   @sighting = Sighting { page_name, element, strength }
 }
 
-// An element that's given as proof is on this page, and matches as the page was saved.
+// An element that's given as proof is surely on this page, and matches as the page was saved.
 spec fn has_honest_sighting(
   finding: Finding,
   page_name: Str,
@@ -92,9 +92,13 @@ spec fn has_honest_sighting(
 ) -> Bool {
   sighting = finding.sighting else return true
   sighting.strength is not :certain
-    or (sighting.page_name == page_name and any at, element in page.elements {
-      identical(element, sighting.element) and matches_as_saved(finding.selector, page, scripts, at)
-    })
+    or (sighting.page_name == page_name
+      and page.doubt is none
+      and not sighting.element.is_in_template
+      and any at, element in page.elements {
+        identical(element, sighting.element)
+          and matches_as_saved(finding.selector, page, scripts, at)
+      })
 }
 
 fn strength_of(fit: Fit, element: Element, page: Page) -> Strength {
