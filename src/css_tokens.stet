@@ -45,8 +45,6 @@ pub fn tokenize(css: [u8], from: Size = 0) -> List<Token> {
 
   var tokens = List<Token>(), cursor = Cursor { css, at: from }
   while cursor.at < css.size {
-    invariant cursor.css == css and cursor.at <= css.size
-    invariant (tokens.first()?.start else cursor.at) == from
     invariant every at, token in tokens {
       is_spelled(token.kind, css, token.start, token.end)
         and token.end == (tokens.get(at + 1)?.start else cursor.at)

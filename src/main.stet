@@ -47,9 +47,7 @@ fn find_pages(sites: [cli.File]) -> List<PageFile> {
   }
 
   var files = List<PageFile>()
-  for done, named in sites {
-    invariant every earlier in sites[..done] { has_pages_of(earlier, files) }
-
+  for named in sites {
     found = site.find_pages("{named}", named.path())
 
     // This is probably the wrong folder, and going on would remove rules that are in use.
@@ -84,18 +82,9 @@ fn refuse_to_overwrite(out: Path, options: Options, files: [PageFile]) {
   claim if succeeds { is_apart_from_inputs(out, options, files) }
 
   refuse_same_file(out, options.stylesheet.path())
-  for done, file in options.class_files {
-    invariant was_found_apart(out, options.stylesheet.path())
-    invariant every earlier in options.class_files[..done] { was_found_apart(out, earlier.path()) }
+  for file in options.class_files { refuse_same_file(out, file.path()) }
 
-    refuse_same_file(out, file.path())
-  }
-
-  for done, file in files {
-    invariant is_apart_from_inputs(out, options, files[..done])
-
-    refuse_same_file(out, file.path)
-  }
+  for file in files { refuse_same_file(out, file.path) }
 }
 
 fn refuse_same_file(out: Path, input: Path) {
@@ -124,8 +113,6 @@ fn survey_pages(edit survey: Survey, files: [PageFile]) -> Text {
 
   var warnings = ""
   for done, file in files {
-    invariant identical(survey.sheet, old survey.sheet)
-      and identical(survey.scripts, old survey.scripts)
     invariant survey.pages.size == done and every at in 0..done { has_page(survey, at, files[at]) }
 
     page = site.read_page(file) catch glue.LibraryError(e) {

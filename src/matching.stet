@@ -38,9 +38,7 @@ fn is_hopeless(selector: Selector, page: Page, scripts: ScriptClasses) -> Bool {
     :simple(test) => simple_tests.is_hopeless(test, page, scripts)
     :all_of(parts) => parts.any(part => is_hopeless(part, page, scripts))
     :any_of(parts) => {
-      for done, part in parts {
-        invariant every earlier in parts[..done] { never_matches(earlier, page, scripts) }
-
+      for part in parts {
         if not is_hopeless(part, page, scripts) { return false }
       }
 

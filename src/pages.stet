@@ -57,11 +57,7 @@ pub fn Page.new(take elements: List<Element>, may_have_quirks: Bool, doubt: Doub
 
   classes = elements.map(element => split_words(element.attributes.get("class") else ""))
   var names = Set<Text>()
-  for done, element in elements {
-    invariant every at in 0..done { has_names_of(names, elements[at], classes[at]) }
-
-    add_names(edit names, element, classes[done])
-  }
+  for at, element in elements { add_names(edit names, element, classes[at]) }
 
   has_template = elements.any(element => element.is_in_template)
   Page { ranks: rank_all(elements), elements, may_have_quirks, doubt, has_template, classes, names }

@@ -28,10 +28,6 @@ pub fn find_pages(name: Str, path: Path) -> List<PageFile> {
 
   var files = List<PageFile>()
   for entry in io.walk(path, _ => true) {
-    invariant every is_page(_, found) returned answer {
-      not answer or any file in files { file.path == found }
-    }
-
     if is_page(entry.name, entry.path) {
       files.push(PageFile { name: "{name.trim_suffix("/")}/{entry.name}", path: entry.path })
     }

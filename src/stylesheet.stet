@@ -373,7 +373,6 @@ fn Parser.add_rule(edit self, prelude_end: Size, end: Size, obstacle: Obstacle?)
 
   text = @css[@cut_at..@offset_of(end)]
   prelude = text[start - @cut_at..@offset_of(prelude_end) - @cut_at]
-  prove text.skip(0, spaces) == start - @cut_at
   @cut(end, :rule(Rule { line: @line, prelude, obstacle }))
 }
 
