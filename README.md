@@ -44,24 +44,40 @@ common pseudo-elements. It doesn't run scripts. If they create elements or set a
 it a page that was saved after they did. NOTES.md has the finer rules.
 
 ## What's proved
-- A rule isn't removed if its selector matches an element in any page's tree, whichever elements
-  are hovered, focused or given a script's class. A rule marked as not understood or not judged
-  isn't removed either.
-- The element that's recorded for a used rule is in the named page's tree, and matches it as saved.
-- The stylesheet is cut into pieces that join up to the original bytes. The smaller one is those
-  pieces in order, less exactly those whose rules were all removed.
-- Nothing is written until every page that was found has been read, or at all without `--out`.
+- **No rule in use is removed.** A rule goes only if each selector that's read from its own text is
+  understood, and none can match an element of any page's tree. That holds whichever elements are
+  hovered, focused, opened or given a script's class. On a page with a warning or a template, it
+  holds however the elements, or copies of them, are arranged. A rule marked as not judged stays.
+- **A used rule's element matches.** It's in the named page's tree, outside any template, on a page
+  with no warning, and it matches one of the rule's selectors as the page is saved.
+- **What survives is your own text.** The stylesheet is cut into pieces that join up to the original
+  bytes. The smaller one is those pieces in order, less exactly those whose rules were all removed.
+  A piece that goes is either one removed rule (spaces, its selectors, and text from `{` to `}`), or
+  one end of a block. A block's two ends go together, and only if all that's between them does.
+- **That's what is written.** The bytes handed to `write_stylesheet` are the smaller stylesheet, from
+  a survey of the named stylesheet and of every page that was found, each built from its own file.
+  They go to `--out`, and only after every page has been read and `--out` has been found to be none
+  of the inputs. A run that succeeds with `--out` writes them, and nothing else changes a file.
 
-The first two cover lists, compounds, combinators, `:is` and `:not`. They start from the parsed
-selector, the built tree, and each simple test's answer, such as whether an element has a class. Of
-those tests, only the arithmetic of `:nth-child` is proved.
+src/meaning.stet says what a match is, and calls none of the matching code. The matcher's shortcuts,
+and each page's index of names, classes and positions, are proved against it.
 
-## What's only tested
-- Finding and decoding pages, building their trees, and keeping more rules where a tree is uncertain.
-- Parsing selectors, spotting what isn't understood, the simple tests, and which piece of the
-  stylesheet belongs to which rule.
+The proofs start from these, which are only tested:
+
+| Taken as given | Tested by |
+|-|-|
+| The tree that's built from a page's bytes, and whether it gets a warning | Random markup, against a model of the HTML standard's parser (src/browser.tests). Without a warning the trees have to be equal, outside templates. In any case, each of the model's elements has to be there |
+| Where a selector list's commas are, what each selector means, and which aren't understood | Examples, and random selectors against a slow model of CSS |
+| Which braces are in strings, comments or URLs, where a rule ends, and which rules aren't judged | Examples, and generated stylesheets whose survivors are known |
+| How a class attribute splits into words, and that scripts can only put their classes and its own words in it | Generated attributes, and their rewritings |
+| Which files are pages, how they're decoded, and which classes a list names | Examples |
+
+## What else is only tested
 - That unused rules do get removed. Random pages and selectors are compared with a slow model.
-- That the command hands the right pages to the proved code, and writes and reports its answer.
-- The refusal to overwrite an input.
+- The report, and so that you're told of a selector that isn't understood.
+- The one line of `write_stylesheet` that passes its bytes to the file.
+
+No real browser was compared. The model of one has scripts off, and leaves out framesets,
+`plaintext`, and attributes that change how a page is parsed.
 
 That an element comes after its parent and its previous sibling is checked for each page as it runs.
