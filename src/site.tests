@@ -40,3 +40,19 @@ test "an XHTML page is doubted" {
   expect read_page(PageFile { name: "a.html", path: "site/index.html" }).doubt is none
   expect read_page(PageFile { name: "a.xhtml", path: "site/index.html" }).doubt?.oddity == :xml
 }
+
+fn is_found(name: Str, contents: [u8]) -> Bool {
+  Fs.files["site/{name}"] = copy contents
+  find_pages("site", "site").any(file => file.name == "site/{name}")
+}
+
+test "a page is found though it's named like an asset" {
+  expect is_found(each("Node.js", "wiki/File:Map.png"), "<!doctype html><p>")
+}
+
+test "a page's name can have a query after it" { expect is_found("list.html?page=2", "<li>") }
+
+test "a page is found though it leaves out its first tags, or has a long comment before them" {
+  expect is_found("contact", "<title>a</title><p>")
+  expect is_found("terms", "<!--{"a".repeat(5000)}--><!doctype html>")
+}
