@@ -24,10 +24,20 @@ pub fn find_pages(name: Str, path: Path) -> List<PageFile> {
     }
   }
 
+  // Each of a folder's entries is looked at.
+  claim if succeeds {
+    (result.size == 1 and result[0].path == path) or any io.walk(folder, _, _) returned entries {
+      folder == path and every entry in entries { is_page(entry.name, entry.path) returned _ }
+    }
+  }
+
   if io.stat(path)?.kind != :folder { return [PageFile { name, path }] }
 
   var files = List<PageFile>()
-  for entry in io.walk(path, _ => true) {
+  entries = io.walk(path, _ => true)
+  for done, entry in entries {
+    invariant every earlier in entries[..done] { is_page(earlier.name, earlier.path) returned _ }
+
     if is_page(entry.name, entry.path) {
       files.push(PageFile { name: "{name.trim_suffix("/")}/{entry.name}", path: entry.path })
     }

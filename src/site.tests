@@ -56,3 +56,35 @@ test "a page is found though it leaves out its first tags, or has a long comment
   expect is_found("contact", "<title>a</title><p>")
   expect is_found("terms", "<!--{"a".repeat(5000)}--><!doctype html>")
 }
+
+// What can come before a document's first tag.
+type Preamble = spaces | comment | long_comment | xml_declaration
+
+fn written(preamble: [Preamble]) -> Text {
+  preamble
+    .map(part => match part {
+      :spaces => " \r\n".repeat(1365)
+      :comment => "<!-- <svg> -->"
+      :long_comment => "<!--{"a".repeat(4087)}-->"
+      :xml_declaration => "<?xml version='1.0'?>"
+    })
+    .join("")
+}
+
+test "a document is found by its first tag, whatever its name" (preamble: List<Preamble>) {
+  before = written(preamble)
+  for name in ["a", "a.php", "v1.2/a", "a.js", "a.svg", "a.pdf?b"] {
+    for tag in ["<!DOCTYPE\n html>", "<html lang=en>", "<BODY>", "<meta charset=utf-8>", "<div>"] {
+      expect is_found(name, before + tag)
+    }
+
+    for other in ["", "a", "<svg><title>", "<rss>", "<project>"] {
+      expect not is_found(name, before + other)
+    }
+  }
+
+  expect is_found("wide", concat([
+    [0xff, 0xfe],
+    (before + "<p>").bytes.flat_map(byte => [byte, 0]),
+  ]))
+}
