@@ -9,10 +9,16 @@ pub data PageFile { name: Text, path: Path }
 
 const page_extensions = ["html", "htm", "shtml", "xhtml", "xht"]
 
-// These aren't opened, which saves time and lets them be links to anywhere.
+// A link with such a name may lead out of the folder.
 const asset_extensions = [
   "avif", "css", "eot", "gif", "ico", "jpeg", "jpg", "js", "json", "map", "mjs", "mp3", "mp4",
   "otf", "pdf", "png", "svg", "ttf", "webm", "webp", "woff", "woff2", "zip",
+]
+
+// A document that begins with one of these is taken for HTML, much as a browser would guess.
+const first_tags = [
+  "!doctype html", "a", "b", "base", "body", "br", "div", "font", "h1", "head", "html", "iframe",
+  "link", "meta", "p", "script", "style", "table", "title",
 ]
 
 // Returns the pages below a folder, by name. Anything else that's named is taken to be a page.
@@ -46,27 +52,71 @@ pub fn find_pages(name: Str, path: Path) -> List<PageFile> {
   files
 }
 
-// A downloader may save a page as `about` or `index.php?p=2`, so the name doesn't always tell.
+// A downloader may save a page as `about`, `index.php?p=2` or `Node.js`, so a name can't rule one
+// out.
 fn is_page(name: Str, path: Path) -> Bool {
-  extension = extension_of(name)
-  if asset_extensions.has(extension) and not name.has('?') { return false }
+  has_page_name = has_extension(name, page_extensions)
+  has_asset_name = has_extension(name, asset_extensions) and not name.has('?')
+  found = io.stat(path) catch e {
+    if has_asset_name and e.reason is :denied { return false }
+    fail e
+  }
 
-  has_page_name = page_extensions.has(extension)
-  stat = io.stat(path) else return has_page_name  // Reading a broken link will fail.
+  stat = found else return has_page_name  // Reading a broken link will fail.
   if stat.kind != :file { return false }
-  has_page_name
-    or starts_like_html(
-      io.open(path).read_exact(0, min(stat.size, 4096)) else fail io.error(path, :changed)
-    )
+  if has_page_name { return true }
+
+  start = read_past_preamble(path, stat.size)
+  starts_with_html_tag(start) or (not has_asset_name and is_markup_around_html(start))
 }
 
-fn starts_like_html(start: [u8]) -> Bool {
-  text = (start.strip_prefix("\u{feff}") else start).trim_start().lower_ascii()
-  text.starts_with("<")
-    and ["<!doctype html", "<html", "<head", "<body"].any(tag => text.contains(tag))
+// Returns the start of a file's content, in lower case. Zeros are dropped, in case it's UTF-16.
+fn read_past_preamble(path: Path, file_size: Int) -> List<u8> {
+  wanted = 4096
+  file = io.open(path)
+  var size = wanted
+  loop {
+    size = min(size * 2, file_size)
+    bytes = file.read_exact(0, size) else fail io.error(path, :changed)
+    text = without_byte_order_mark(bytes).filter(byte => byte != 0)
+    content = skip_preamble(text)
+    if content.size >= wanted or size == file_size {
+      return content.first_items(wanted).lower_ascii()
+    }
+  }
 }
 
-fn extension_of(name: Str) -> Text { (name.cut_last('.').1 else "").lower_ascii() }
+fn without_byte_order_mark(bytes: [u8]) -> [u8] {
+  if bytes.starts_with([0xff, 0xfe]) or bytes.starts_with([0xfe, 0xff]) { return bytes[2..] }
+  bytes.strip_prefix("\u{feff}") else bytes
+}
+
+// Skips spaces, comments and XML declarations.
+fn skip_preamble(text: [u8]) -> [u8] {
+  var rest = text.trim_start()
+  while rest.starts_with("<!--") or rest.starts_with("<?") {
+    (_, after) = rest.cut_bytes(if rest.starts_with("<?") { ">" } else { "-->" })
+    rest = (after else return text[..0]).trim_start()
+  }
+
+  rest
+}
+
+fn starts_with_html_tag(start: [u8]) -> Bool {
+  inside = start.strip_prefix("<") else return false
+  words = inside.cut('>').0.cut('/').0.words().list()
+  [1, 2].any(count => first_tags.has(words.first_items(count).join(" ").utf8_lossy()))
+}
+
+fn is_markup_around_html(start: [u8]) -> Bool {
+  start.starts_with("<")
+    and ["<!doctype html", "<html", "<head", "<body"].any(tag => start.contains(tag))
+}
+
+// A query may have been saved after the extension, or before it.
+fn has_extension(name: Str, extensions: [Str]) -> Bool {
+  [name, name.cut('?').0].any(part => extensions.has((part.cut_last('.').1 else "").lower_ascii()))
+}
 
 pub fn read_page(file: PageFile) -> Page {
   // The page is built from all of this file's bytes.
@@ -82,5 +132,5 @@ pub fn read_page(file: PageFile) -> Page {
   }
 
   events = HtmlParser.read_events(io.read(file.path))
-  tree_builder.build(events, is_xml: extension_of(file.name) is "xhtml" | "xht")
+  tree_builder.build(events, is_xml: has_extension(file.name, ["xhtml", "xht"]))
 }
