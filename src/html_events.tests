@@ -76,3 +76,24 @@ test "a declared encoding that makes no sense is passed over" {
 test "any bytes can be read" (before: List<u8>, after: List<u8>) {
   _ = HtmlParser.read_events(concat([before, each("<", "<!", "<a ", "</", "<![", "&#"), after]))
 }
+
+test "only HTML's five spaces end an attribute" {
+  expect value("<p a=日本\u{3000}語>") == "日本\u{3000}語"
+  expect value("<p b=''\u{a0}a=c>") is none
+}
+
+test "a second equals sign is part of the value" { expect value("<p a=='b'>") == "='b'" }
+
+test "an end tag ends where it does in a browser" {
+  expect outline("<div></ div><p>") == "div p"
+  expect outline("<b></b title='><!--'><p>") == "b /b p"
+}
+
+test "a quote that's never closed takes the rest of the page" {
+  expect outline("<p><a href='x><div>") == "p"
+}
+
+test "a numeric reference can be a control character, or have any number of digits" {
+  expect outline("<p>&#1;") == "p text"
+  expect value("<p a=&#{"0".repeat(4301)}65;&#{"1".repeat(5000)}>") == "A\u{fffd}"
+}

@@ -29,3 +29,10 @@ awk 'BEGIN {
 "$PROGRAM" odd.css odd.html --out new.css > report
 grep -qF '4 rules, 1 page: 1 used, 0 possible, 0 kept, 3 removed.' report
 test "$(grep -c @media new.css)" = 0
+
+# The end of the page isn't searched for again from each tag that never ends.
+for start in '<a ' '</' '<?' '<!doctype'; do
+  awk -v start="$start" 'BEGIN { for (count = 0; count < 200000; count++) printf "%s", start }' > open.html
+  timeout 60 "$PROGRAM" style.css open.html > report
+  grep -qF '20,000 removed.' report
+done
