@@ -97,3 +97,64 @@ test "a numeric reference can be a control character, or have any number of digi
   expect outline("<p>&#1;") == "p text"
   expect value("<p a=&#{"0".repeat(4301)}65;&#{"1".repeat(5000)}>") == "A\u{fffd}"
 }
+
+// Tags are generated from parts whose meaning is known, and then spelled in any way that HTML
+// allows.
+table Letter   | written: Str | read: Str {
+  plain        | "B"          | "B"
+  equals       | "="          | "="
+  slash        | "/"          | "/"
+  less         | "<"          | "<"
+  vertical_tab | "\x0b"       | "\x0b"
+  separator    | "\x1f"       | "\x1f"
+  no_break     | "\u{a0}"     | "\u{a0}"
+  ideographic  | "\u{3000}"   | "\u{3000}"
+  kelvin       | "\u{212a}"   | "\u{212a}"
+  named        | "&quot;"     | "\""
+  unnamed      | "&copy="     | "&copy="
+  twice        | "&amp;lt;"   | "&lt;"
+  control      | "&#x01;"     | "\x01"
+  euro         | "&#128;"     | "€"
+}
+
+table Gap | text: Str {
+  space   | " "
+  lines   | "\n\t\x0c"
+  slash   | " /"
+}
+
+table Quote | text: Str {
+  bare      | ""
+  single    | "'"
+  double    | "\""
+}
+
+data Attribute { gap: Gap, name: List<Letter>, is_spaced: Bool, quote: Quote, value: List<Letter> }
+
+// Returns the attributes as they're written, and as they should be read.
+fn spelled(attributes: [Attribute]) -> (Text, Map<Text, Text>) {
+  var text = "", expected = Map<Text, Text>()
+  for attribute in attributes {
+    letters = attribute.name.filter(letter => letter is not (:equals | :slash | :unnamed))
+    name = letters.map(letter => letter.written).join("") + "n"
+    equals = if attribute.is_spaced { " = " } else { "=" }
+    last = if attribute.quote is :bare { "v" } else { " >" }
+    value = attribute.value.map(letter => letter.written).join("") + last
+    text.add(
+      "{attribute.gap.text}{name}{equals}{attribute.quote.text}{value}{attribute.quote.text}"
+    )
+    meant = attribute.value.map(letter => letter.read).join("") + last
+    _ = expected.get_or_insert(name.lower_ascii(), meant)
+  }
+
+  (text, expected)
+}
+
+test "a tag is read the same however it's spelled, and only once it's whole" (
+  attributes: List<Attribute>,
+) {
+  (text, expected) = spelled(attributes)
+  tag = Tag { name: "p", attributes: expected, closes_itself: false }
+  expect HtmlParser.read_events("<P{text}></P{text}><b{text}").map(event => event.markup)
+    == [:start_tag(tag), :end_tag("p")]
+}
