@@ -2,6 +2,7 @@
 import codecs
 import re
 from collections import Counter
+from html import unescape
 from html.entities import html5
 from html.parser import HTMLParser
 
@@ -13,19 +14,31 @@ RAW_TEXT_ENDS = {
     for name in ["script", "style", "title", "textarea", "xmp", "iframe", "noembed", "noframes"]
 }
 COMMENT = re.compile(r"<!--(?:-?>|.*?--!?>|.*)", re.DOTALL)
+BOGUS_COMMENT = re.compile(r"<[^>]*>?")
 CDATA = re.compile(r"<!\[CDATA\[(.*?)(?:]]>|\Z)", re.DOTALL)
-REFERENCE = re.compile(r"&([a-zA-Z0-9]+)([;=]?)")
+REFERENCE = re.compile(r"&(?:#([0-9]+|[xX][0-9a-fA-F]+);?|([a-zA-Z0-9]+)([;=]?))")
+ATTRIBUTE = re.compile(
+    rf"""([^{SPACES}/>][^{SPACES}/=>]*+[{SPACES}]*+)"""
+    rf"""(?:=[{SPACES}]*+("[^"]*+"|'[^']*+'|(?!["'])[^{SPACES}>]*+)|(?!=))"""
+)
+TAG = re.compile(rf"</?([a-zA-Z][^{SPACES}/>]*+)((?>[{SPACES}/]+|{ATTRIBUTE.pattern})*)>")
 DECLARED_ENCODING = re.compile(rb"""<(?:meta[^<>]+charset|\?xml[^<>]+encoding)\s*=\s*["']?([\w-]+)""", re.IGNORECASE)
 PRINTABLE_ASCII = bytes(range(32, 127))
 
-# Decoded text never holds a surrogate, so one can stand for an "&" that html.parser must leave alone.
-PLAIN_AMPERSAND = "\ud800"
+# Unlike a browser, html.parser reads href="?a&section=2" as "?a§ion=2", takes Unicode's spaces for
+# HTML's, and lowers the Kelvin sign to k. So these are hidden from it.
+MISREAD = re.compile(rf"[&\u212a]|[^\S{SPACES}]")
+
+# Decoded text never holds a surrogate, so surrogates can stand for them.
+HIDDEN = "&\u212a" + "".join(filter(str.isspace, map(chr, range(0x3001))))
+STAND_INS = {char: chr(0xD800 + at) for at, char in enumerate(HIDDEN)}
+ORIGINALS = {ord(stand_in): char for char, stand_in in STAND_INS.items()}
 
 
 def read_events(page):
     text = decode(bytes(page)).replace("\r\n", "\n").replace("\r", "\n").replace("\0", "\ufffd")
     reader = EventReader()
-    reader.feed(REFERENCE.sub(hide_plain_ampersand, text))
+    reader.feed(hide_misread(text))
     reader.close()
     return reader.events
 
@@ -65,20 +78,40 @@ def windows_1252_instead(error):
 codecs.register_error("windows-1252-instead", windows_1252_instead)
 
 
-def hide_plain_ampersand(reference):
-    """html.parser would read href="?a&section=2" as "?a§ion=2", and browsers don't."""
-    name, after = reference.groups()
-    is_reference = (after == ";" and name + ";" in html5) or (after != "=" and name in html5)
-    return reference[0] if is_reference else PLAIN_AMPERSAND + name + after
+def hide_misread(text):
+    return MISREAD.sub(lambda found: STAND_INS[found[0]], text)
 
 
 def restore(text):
-    return text.replace(PLAIN_AMPERSAND, "&")
+    return text if text.isascii() else text.translate(ORIGINALS)
+
+
+def part_equals_signs(tag):
+    """html.parser would read a==b as a=b, but it reads a= =b as a browser reads both."""
+    if "==" not in tag[0]:
+        return tag[0]
+    parted = ATTRIBUTE.sub(lambda found: f"{found[1]}= {found[2]}" if found[2] else found[0], tag[2])
+    return f"<{tag[1]}{parted}>"
+
+
+def read_references(text):
+    return REFERENCE.sub(read_reference, text) if "&" in text else text
+
+
+def read_reference(reference):
+    number, name, after = reference.groups()
+    if name:
+        is_reference = (after == ";" and name + ";" in html5) or (after != "=" and name in html5)
+        return unescape(reference[0]) if is_reference else reference[0]
+
+    # Eight digits are already too many for a character. unescape drops control characters.
+    code = int(number.lstrip("xX0")[:8] or "0", 16 if number[0] in "xX" else 10)
+    return unescape(f"&#{code};") or chr(code)
 
 
 class EventReader(HTMLParser):
-    """Python's releases differ from browsers, and from each other, on where comments and raw text end.
-    A wrong end could hide elements, so the parse_ methods here find those ends themselves."""
+    """Python's releases differ from browsers, and from each other, on where tags, comments and raw text
+    end. A wrong end could hide elements, so the parse_ methods here find those ends themselves."""
 
     CDATA_CONTENT_ELEMENTS = RCDATA_CONTENT_ELEMENTS = ()
 
@@ -103,7 +136,7 @@ class EventReader(HTMLParser):
     def add_tag(self, name, pairs, closes_itself):
         attributes = {}
         for attribute, value in pairs:
-            attributes.setdefault(restore(attribute), restore(value or ""))
+            attributes.setdefault(restore(attribute), read_references(restore(value or "")))
         self.add(Markup.start_tag(Tag(restore(name), attributes, closes_itself)))
 
     def handle_starttag(self, name, pairs):
@@ -125,14 +158,19 @@ class EventReader(HTMLParser):
 
     def handle_data(self, text):
         if text:
-            self.add(Markup.text if text.strip(SPACES) else Markup.spaces)
+            self.add(Markup.text if read_references(restore(text)).strip(SPACES) else Markup.spaces)
 
     def handle_decl(self, declaration):
         self.add(Markup.doctype(restore(declaration[len("doctype") :]).strip(SPACES).lower()))
 
     def parse_starttag(self, start):
+        tag = TAG.match(self.rawdata, start)
+        if not tag:
+            return len(self.rawdata)
+
         self.raw_text_end = None
-        end = super().parse_starttag(start)
+        self.read_start_tag(tag)
+        end = tag.end()
 
         # Raw text that never ends is read as markup, which can only find more elements.
         closing = self.raw_text_end and self.raw_text_end.search(self.rawdata, end)
@@ -145,6 +183,11 @@ class EventReader(HTMLParser):
             self.handle_data(text)
         return closing.start()
 
+    def read_start_tag(self, tag):
+        page, self.rawdata = self.rawdata, part_equals_signs(tag)
+        super().parse_starttag(0)
+        self.rawdata = page
+
     def read_as_markup(self, text, after):
         """Uses another reader, so that a comment or a quote in the text can't hide what follows it."""
         line, offset = self.getpos()
@@ -156,6 +199,21 @@ class EventReader(HTMLParser):
         reader.close()
         self.events += reader.events
 
+    def parse_endtag(self, start):
+        first = self.rawdata[start + 2 : start + 3]
+        if not (first.isascii() and first.isalpha()):
+            return self.parse_bogus_comment(start)
+        tag = TAG.match(self.rawdata, start)
+        if not tag:
+            return len(self.rawdata)
+        self.handle_endtag(tag[1].lower())
+        return tag.end()
+
+    def parse_bogus_comment(self, start, report=True):
+        return BOGUS_COMMENT.match(self.rawdata, start).end()
+
+    parse_pi = parse_bogus_comment
+
     def parse_comment(self, start, report=True):
         return COMMENT.match(self.rawdata, start).end()
 
@@ -165,6 +223,6 @@ class EventReader(HTMLParser):
         if section:
             self.handle_data(section[1])
             return section.end()
-        if self.rawdata.startswith("<![", start):
-            return self.parse_bogus_comment(start)
-        return super().parse_html_declaration(start)
+        if self.rawdata[start : start + len("<!doctype")].lower() == "<!doctype":
+            super().parse_html_declaration(start)
+        return self.parse_bogus_comment(start)

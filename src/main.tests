@@ -1,5 +1,7 @@
 // These tests run the real main, with the real Python, on a simulated machine.
+import glue
 import server/scenarios { CommandResult, read_file, run_command, write_file }
+import ./html_events { Event, HtmlParser }
 
 const css = """
   nav > a \{ color: blue }
@@ -118,9 +120,20 @@ test "classes that scripts add can be listed in an option or a file" with scenar
   })
 }
 
-test "a page that html.parser gives up on stops the run" with scenarios {
+// It reads every page as empty, and gives up on one.
+type FussyParser {}
+
+FussyParser is HtmlParser {
+  fn read_events(self, page: [u8]) -> List<Event> {
+    if page == "odd" { fail glue.LibraryError { message: "no" } }
+    []
+  }
+}
+
+test "a page that html.parser gives up on stops the run"
+    with scenarios, HtmlParser = FussyParser {} {
   with_site(() => {
-    write_file("site/z.html", "&#{"1".repeat(5000)};")  // Python refuses to convert so many digits.
+    write_file("site/z.html", "odd")
     result = run_command("style.css site -o new.css")
     expect result.exit_code == 1 and result.stdout == "" and read_file("new.css") is none
     expect result.stderr.starts_with(
