@@ -88,3 +88,13 @@ test "a document is found by its first tag, whatever its name" (preamble: List<P
     (before + "<p>").bytes.flat_map(byte => [byte, 0]),
   ]))
 }
+
+fn saved_as(name: Str, contents: [u8]) -> Page {
+  Fs.files["site/{name}"] = copy contents
+  read_page(PageFile { name, path: "site/{name}" })
+}
+
+test "XHTML has CDATA sections, and no raw text" {
+  xml = each("<![CDATA[<b><script>]]><em/><script></script>", "<iframe><em/></iframe>")
+  expect saved_as("a.xhtml", "<html>{xml}</html>").mentions("em")
+}

@@ -34,3 +34,20 @@ test "the first of the strongest sightings is kept" {
   sighting = survey.findings[0].sighting else panic("the rule is in use")
   expect sighting.page_name == "1" and sighting.element.tag == "i"
 }
+
+test "a script that writes a script doesn't hide what follows it" {
+  script = "<script><!-- write('<script></script><iframe></ifr' + 'ame>') //--></script>"
+  expect verdicts(`p{}`, ["{script}<p><iframe></iframe>"]) == [:used]
+}
+
+test "what's left open in a noscript, or after <script/>, doesn't hide what follows it" {
+  expect verdicts(`p{}`, ["<body><noscript><iframe></noscript><p><iframe></iframe>"]) == [:possible]
+  expect verdicts(`p{}`, ["<script/><!--</script><p>"]) == [:possible]
+}
+
+test "a CDATA section in SVG may be text" {
+  expect verdicts(`text:not(:empty){}`, ["<svg><text><![CDATA[a]]></text>"]) == [:possible]
+  expect verdicts(`p{}`, ["<svg><![CDATA[ > <!-- ]]></svg><p>"]) == [:possible]
+}
+
+test "a zero byte may not be text" { expect verdicts(`p:empty{}`, ["<p>\0</p>"]) == [:kept] }
