@@ -185,3 +185,38 @@ test "a page has a browser's tree, or else a warning and all of a browser's elem
 
   expect warned < 160  // Warning of everything would pass too.
 }
+
+// A browser may read whatever is between these as text.
+table Wrapper | start: Str                      | end: Str {
+  noscript    | "<noscript>"                    | "</noscript>"
+  half_closed | "<style/>"                      | "</style>"
+  raw_in_svg  | "<svg><desc><style>"            | "</style></desc></svg>"
+  half_in_svg | "<svg><desc><style/>"           | "</style></desc></svg>"
+  cdata       | "<svg><![CDATA["                | "]]></svg>"
+  script      | "<script><!--<script></script>" | "--></script>"
+}
+
+table Filler | text: Str {
+  word       | "a"
+  greater    | ">"
+  comment    | "<!--"
+  bogus      | "<?"
+  tag        | "<i "
+  end_tag    | "</i "
+  quote      | "<i a='"
+  iframe     | "<iframe>"
+  script     | "<script>"
+  svg_end    | "</svg>"
+}
+
+test "nothing that may be text can hide or move the element after it" (fillers: List<Filler>) {
+  text = fillers.map(filler => filler.text).join("")
+  for wrapper in Wrapper.all {
+    for rest in ["", "'--></iframe></script>"] {
+      page = page_of("<body>{wrapper.start}{text}{wrapper.end}<hr>{rest}")
+      expect page.elements.any(
+        element => element.tag == "hr" and (element.parent == 2 or page.doubt is not none)
+      )
+    }
+  }
+}
