@@ -5,7 +5,9 @@ import ./selector_parser
 import ./selectors { Selector }
 import ./tree_builder
 
-pub fn page_of(html: Str) -> Page { tree_builder.build(HtmlParser.read_events(html)) }
+pub fn page_of(html: Str) -> Page {
+  tree_builder.build(HtmlParser.read_events(html, is_xml: false))
+}
 
 pub fn selector_of(text: Str) -> Selector {
   list = selector_parser.parse_list(text)

@@ -1,7 +1,7 @@
 """Answers the port in html_events.stet."""
 import codecs
 import re
-from collections import Counter
+from heapq import heappop, heappush
 from html import unescape
 from html.entities import html5
 from html.parser import HTMLParser
@@ -9,13 +9,21 @@ from html.parser import HTMLParser
 from stet import Event, Markup, Place, Tag
 
 SPACES = " \t\n\f\r"
-RAW_TEXT_ENDS = {
-    name: re.compile(rf"</{name}[{SPACES}/>]", re.IGNORECASE | re.ASCII)
-    for name in ["script", "style", "title", "textarea", "xmp", "iframe", "noembed", "noframes"]
+RAW_TEXT = {"script", "style", "title", "textarea", "xmp", "iframe", "noembed", "noframes", "noscript"}
+FOREIGN = {"svg", "math"}
+HOLDS_HTML = {"desc", "foreignobject", "title", "annotation-xml", "mi", "mn", "mo", "ms", "mtext"}
+VOID = {"area", "br", "col", "embed", "hr", "img", "input", "link", "meta", "source", "track", "wbr"}
+
+NAME_END = f"[{SPACES}/>]"
+
+# What to look for in each state of a script. A group's name is the next state.
+SCRIPT_STATES = {
+    "plain": f"<(?:(?P<in_comment>!(?=--))|(?P<ended>/script{NAME_END}))",
+    "in_comment": f"(?P<plain>-->)|(?P<nested><script{NAME_END})|(?P<ended></script{NAME_END})",
+    "nested": f"(?P<plain>-->)|(?P<in_comment></script{NAME_END})",
 }
-COMMENT = re.compile(r"<!--(?:-?>|.*?--!?>|.*)", re.DOTALL)
+
 BOGUS_COMMENT = re.compile(r"<[^>]*>?")
-CDATA = re.compile(r"<!\[CDATA\[(.*?)(?:]]>|\Z)", re.DOTALL)
 REFERENCE = re.compile(r"&(?:#([0-9]+|[xX][0-9a-fA-F]+);?|([a-zA-Z0-9]+)([;=]?))")
 ATTRIBUTE = re.compile(
     rf"""([^{SPACES}/>][^{SPACES}/=>]*+[{SPACES}]*+)"""
@@ -26,18 +34,18 @@ DECLARED_ENCODING = re.compile(rb"""<(?:meta[^<>]+charset|\?xml[^<>]+encoding)\s
 PRINTABLE_ASCII = bytes(range(32, 127))
 
 # Unlike a browser, html.parser reads href="?a&section=2" as "?a§ion=2", takes Unicode's spaces for
-# HTML's, and lowers the Kelvin sign to k. So these are hidden from it.
-MISREAD = re.compile(rf"[&\u212a]|[^\S{SPACES}]")
+# HTML's, keeps zeros, and lowers the Kelvin sign to k. So these are hidden from it.
+MISREAD = re.compile(rf"[&\0\u212a]|[^\S{SPACES}]")
 
 # Decoded text never holds a surrogate, so surrogates can stand for them.
-HIDDEN = "&\u212a" + "".join(filter(str.isspace, map(chr, range(0x3001))))
+HIDDEN = "&\0\u212a" + "".join(filter(str.isspace, map(chr, range(0x3001))))
 STAND_INS = {char: chr(0xD800 + at) for at, char in enumerate(HIDDEN)}
-ORIGINALS = {ord(stand_in): char for char, stand_in in STAND_INS.items()}
+ORIGINALS = {ord(stand_in): char.replace("\0", "\ufffd") for char, stand_in in STAND_INS.items()}
 
 
-def read_events(page):
-    text = decode(bytes(page)).replace("\r\n", "\n").replace("\r", "\n").replace("\0", "\ufffd")
-    reader = EventReader()
+def read_events(page, is_xml):
+    text = decode(bytes(page)).replace("\r\n", "\n").replace("\r", "\n")
+    reader = EventReader(is_xml)
     reader.feed(hide_misread(text))
     reader.close()
     return reader.events
@@ -111,29 +119,34 @@ def read_reference(reference):
 
 class EventReader(HTMLParser):
     """Python's releases differ from browsers, and from each other, on where tags, comments and raw text
-    end. A wrong end could hide elements, so the parse_ methods here find those ends themselves."""
+    end. A wrong end could hide elements, so the parse_ methods here find those ends themselves.
+
+    Some stretches are markup to one browser and text to another. They're read as markup, but whatever
+    is left open in one, reading starts again at its end."""
 
     CDATA_CONTENT_ELEMENTS = RCDATA_CONTENT_ELEMENTS = ()
 
-    def __init__(self, is_in_raw_text=False):
+    def __init__(self, is_xml):
         super().__init__()
         self.events = []
-        self.raw_text_end = None
-        self.is_in_raw_text = is_in_raw_text
+        self.is_xml = is_xml
+        self.restarts = []  # A heap of the places where a browser may go back to reading markup.
+        self.searches = {}  # Each pattern's last search.
+        self.closes_itself = False  # Whether the last start tag did.
+        self.code_end = 0  # If the last start tag began a script or a style, where that ends.
 
-        # Whether raw text hides tags depends on the tree while one of these is open: an svg, a math,
-        # or a tag such as <script/>, which is closed in XHTML but not in HTML.
-        self.open_foreign = Counter()
-        self.half_closed = set()
+        # What has to close, in order, before it's certain that no SVG or MathML is open.
+        self.open_foreign = []
 
-    def may_see_into_raw_text(self):
-        return self.is_in_raw_text or self.open_foreign.total() > 0 or bool(self.half_closed)
+    def may_be_outside_html(self):
+        return self.is_xml or bool(self.open_foreign)
 
     def add(self, markup):
         line, offset = self.getpos()
         self.events.append(Event(markup, Place(line, offset + 1)))
 
     def add_tag(self, name, pairs, closes_itself):
+        self.closes_itself = closes_itself
         attributes = {}
         for attribute, value in pairs:
             attributes.setdefault(restore(attribute), read_references(restore(value or "")))
@@ -141,63 +154,83 @@ class EventReader(HTMLParser):
 
     def handle_starttag(self, name, pairs):
         self.add_tag(name, pairs, closes_itself=False)
-        self.raw_text_end = RAW_TEXT_ENDS.get(name)
-        if name in ("svg", "math"):
-            self.open_foreign[name] += 1
+        is_in_html = self.open_foreign and self.open_foreign[-1] not in FOREIGN
+        if name in FOREIGN or (self.open_foreign and name in HOLDS_HTML) or (is_in_html and name not in VOID):
+            self.open_foreign.append(name)
 
     def handle_startendtag(self, name, pairs):
         self.add_tag(name, pairs, closes_itself=True)
-        if name in RAW_TEXT_ENDS and self.open_foreign.total() == 0:
-            self.half_closed.add(name)
 
     def handle_endtag(self, name):
         self.add(Markup.end_tag(restore(name)))
-        self.half_closed.discard(name)
-        if self.open_foreign[name] > 0:
-            self.open_foreign[name] -= 1
+        if self.open_foreign and self.open_foreign[-1] == name:
+            self.open_foreign.pop()
 
     def handle_data(self, text):
+        # Whether a browser drops a zero depends on where it is.
+        if STAND_INS["\0"] in text and not text.strip(SPACES + STAND_INS["\0"]):
+            self.add(Markup.ambiguous)
         if text:
             self.add(Markup.text if read_references(restore(text)).strip(SPACES) else Markup.spaces)
 
     def handle_decl(self, declaration):
         self.add(Markup.doctype(restore(declaration[len("doctype") :]).strip(SPACES).lower()))
 
+    def go_on(self, start, end):
+        """Returns where to read on from, after something that runs from start to end."""
+        while self.restarts and self.restarts[0] <= start:
+            heappop(self.restarts)
+        if not self.restarts or self.restarts[0] >= end:
+            return end
+        self.add(Markup.ambiguous)
+        heappush(self.restarts, end)
+        return self.restarts[0]
+
+    def search(self, pattern, start):
+        """Remembers its answers, so that many things left open don't each search the whole page."""
+        since, found = self.searches.get(pattern, (start + 1, None))
+        if start < since or (found and found.start() < start):
+            found = re.compile(pattern, re.IGNORECASE | re.ASCII).search(self.rawdata, start)
+            self.searches[pattern] = start, found
+        return found
+
     def parse_starttag(self, start):
         tag = TAG.match(self.rawdata, start)
         if not tag:
-            return len(self.rawdata)
-
-        self.raw_text_end = None
+            return self.go_on(start, len(self.rawdata))
         self.read_start_tag(tag)
-        end = tag.end()
+
+        name = tag[1].lower()
+        closing = name in RAW_TEXT and self.find_closing(name, tag.end())
+        self.code_end = closing.start() if closing and name in ("script", "style") else 0
 
         # Raw text that never ends is read as markup, which can only find more elements.
-        closing = self.raw_text_end and self.raw_text_end.search(self.rawdata, end)
         if not closing:
-            return end
-        text = self.rawdata[end : closing.start()]
-        if self.may_see_into_raw_text():
-            self.read_as_markup(text, after=self.rawdata[start:end])
-        else:
-            self.handle_data(text)
-        return closing.start()
+            return self.go_on(start, tag.end())
+
+        # A noscript holds markup if scripts are off, and <script/> is closed if the page is XHTML.
+        if name == "noscript" or self.closes_itself or self.may_be_outside_html():
+            heappush(self.restarts, closing.start())
+            return self.go_on(start, tag.end())
+        self.handle_data(self.rawdata[tag.end() : closing.start()])
+        return self.go_on(start, closing.start())
 
     def read_start_tag(self, tag):
         page, self.rawdata = self.rawdata, part_equals_signs(tag)
         super().parse_starttag(0)
         self.rawdata = page
 
-    def read_as_markup(self, text, after):
-        """Uses another reader, so that a comment or a quote in the text can't hide what follows it."""
-        line, offset = self.getpos()
-        *earlier_lines, last_line = after.split("\n")
-        reader = EventReader(is_in_raw_text=True)
-        reader.lineno = line + len(earlier_lines)
-        reader.offset = len(last_line) + (0 if earlier_lines else offset)
-        reader.feed(text)
-        reader.close()
-        self.events += reader.events
+    def find_closing(self, name, start):
+        if name != "script":
+            return self.search(f"</{name}{NAME_END}", start)
+
+        # After <!--, a script can hold pairs of script tags.
+        state = "plain"
+        while found := self.search(SCRIPT_STATES[state], start):
+            state, start = found.lastgroup, found.end()
+            if state == "ended":
+                return found
+        return None
 
     def parse_endtag(self, start):
         first = self.rawdata[start + 2 : start + 3]
@@ -205,24 +238,43 @@ class EventReader(HTMLParser):
             return self.parse_bogus_comment(start)
         tag = TAG.match(self.rawdata, start)
         if not tag:
-            return len(self.rawdata)
+            return self.go_on(start, len(self.rawdata))
         self.handle_endtag(tag[1].lower())
-        return tag.end()
+        return self.go_on(start, tag.end())
 
     def parse_bogus_comment(self, start, report=True):
-        return BOGUS_COMMENT.match(self.rawdata, start).end()
+        return self.go_on(start, BOGUS_COMMENT.match(self.rawdata, start).end())
 
-    parse_pi = parse_bogus_comment
+    def parse_pi(self, start):
+        if self.is_xml and (closing := self.search(r"\?>", start)):
+            heappush(self.restarts, closing.end())
+        return self.parse_bogus_comment(start)
 
     def parse_comment(self, start, report=True):
-        return COMMENT.match(self.rawdata, start).end()
+        if self.rawdata.startswith(("<!-->", "<!--->"), start):
+            return self.parse_bogus_comment(start)
+        closing = self.search("--!?>", start + len("<!--"))
+        return self.go_on(start, closing.end() if closing else len(self.rawdata))
 
     def parse_html_declaration(self, start):
-        # In an SVG script or style, this is text whichever way a browser reads it.
-        section = self.is_in_raw_text and CDATA.match(self.rawdata, start)
-        if section:
-            self.handle_data(section[1])
-            return section.end()
+        if self.rawdata.startswith("<![CDATA[", start) and self.may_be_outside_html():
+            return self.parse_cdata(start)
         if self.rawdata[start : start + len("<!doctype")].lower() == "<!doctype":
             super().parse_html_declaration(start)
+        return self.parse_bogus_comment(start)
+
+    def parse_cdata(self, start):
+        closing = self.search("]]>", start)
+        end = closing.end() if closing else len(self.rawdata)
+
+        # In a script or a style, this is text whichever way a browser reads it.
+        if end <= self.code_end:
+            self.handle_data(self.rawdata[start + len("<![CDATA[") : closing.start()])
+            return self.go_on(start, end)
+
+        # Elsewhere it's text or a comment, so like spaces, it may leave its element empty.
+        self.add(Markup.spaces)
+        if BOGUS_COMMENT.match(self.rawdata, start).end() < end:
+            self.add(Markup.ambiguous)
+            heappush(self.restarts, end)
         return self.parse_bogus_comment(start)

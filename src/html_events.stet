@@ -7,11 +7,12 @@ pub data Place { line: Int, column: Int }
 // Names are in lower case. Of two attributes with one name, only the first is given.
 pub data Tag { name: Text, attributes: Map<Text, Text>, closes_itself: Bool }
 
-// Comments are left out, and so is what the text says.
-pub type Markup = doctype(Text) | start_tag(Tag) | end_tag(Text) | text | spaces
+// Comments are left out, and so is what the text says. After `ambiguous`, browsers may not see the
+// same tags, and the events have those that any of them sees.
+pub type Markup = doctype(Text) | start_tag(Tag) | end_tag(Text) | text | spaces | ambiguous
 
 pub data Event { markup: Markup, place: Place }
 
 pub port HtmlParser {
-  read_events(page: [u8]) readonly -> List<Event> fails glue.LibraryError
+  read_events(page: [u8], is_xml: Bool) readonly -> List<Event> fails glue.LibraryError
 }

@@ -1,27 +1,30 @@
 // These tests call the real Python, in its sandbox.
 
+fn events_of(page: [u8]) -> List<Event> { HtmlParser.read_events(page, is_xml: false) }
+
 fn outline(page: [u8]) -> Text {
-  HtmlParser.read_events(page)
+  events_of(page)
     .map(event => match event.markup {
       :doctype(name) => "!{name}"
       :start_tag(tag) => if tag.closes_itself { "{tag.name}/" } else { "{tag.name}" }
       :end_tag(name) => "/{name}"
       :text => "text"
       :spaces => "spaces"
+      :ambiguous => "?"
     })
     .join(" ")
 }
 
 // Returns the value of the attribute `a` in the page's last tag.
 fn value(page: [u8]) -> Text? {
-  events = HtmlParser.read_events(page)
+  events = events_of(page)
   :start_tag(tag) = (try events.last()).markup else return none
   tag.attributes.get("a")
 }
 
 test "tags and text are read in order, with their places" {
   expect outline("<!DOCTYPE Html> <P>a<br/><!-- b --></P>") == "!html spaces p text br/ /p"
-  expect HtmlParser.read_events("\r\n\ré<p>").last()?.place == Place { line: 3, column: 2 }
+  expect events_of("\r\n\ré<p>").last()?.place == Place { line: 3, column: 2 }
   expect outline("") == ""
 }
 
@@ -40,17 +43,17 @@ test "raw text hides tags, and ends where it does in a browser" {
 }
 
 test "raw text is read as markup where a browser may do so" {
-  expect outline("<svg><title><b></title></svg><title><b></title>")
-    == "svg title b /title /svg title text /title"
-  expect outline("<script/><style></script><p></style>") == "script/ style /script p /style"
+  expect outline("<svg><title><b></b></title></svg><title><b></title>")
+    == "svg title b /b /title /svg title text /title"
+  expect outline("<svg><desc><b></desc></svg></b></desc><title><i></title>")
+    == "svg desc b /desc /svg /b /desc title i /title"
+  expect outline("<script/><style></script><p></style>") == "script/ style text ? /script p /style"
   expect outline("<script/></script><svg><title/></svg><style><p></style>")
     == "script/ /script svg title/ /svg style text /style"
   expect outline("<svg><style><![CDATA[a>b<i>]]></style>") == "svg style text /style"
-  expect outline("<math><script><!--</script><p>") == "math script /script p"
-  expect HtmlParser.read_events("<svg> <style><b></style>")[3].place
-    == Place { line: 1, column: 14 }
-  expect HtmlParser.read_events("<svg> <style\n><b></style>")[3].place
-    == Place { line: 2, column: 2 }
+  expect outline("<math><script><!--</script><p>") == "math script ? /script p"
+  expect events_of("<svg> <style><b></style>")[3].place == Place { line: 1, column: 14 }
+  expect events_of("<svg> <style\n><b></style>")[3].place == Place { line: 2, column: 2 }
 }
 
 test "a comment ends where it does in a browser" {
@@ -74,7 +77,7 @@ test "a declared encoding that makes no sense is passed over" {
 }
 
 test "any bytes can be read" (before: List<u8>, after: List<u8>) {
-  _ = HtmlParser.read_events(concat([before, each("<", "<!", "<a ", "</", "<![", "&#"), after]))
+  _ = events_of(concat([before, each("<", "<!", "<a ", "</", "<![", "&#"), after]))
 }
 
 test "only HTML's five spaces end an attribute" {
@@ -155,6 +158,6 @@ test "a tag is read the same however it's spelled, and only once it's whole" (
 ) {
   (text, expected) = spelled(attributes)
   tag = Tag { name: "p", attributes: expected, closes_itself: false }
-  expect HtmlParser.read_events("<P{text}></P{text}><b{text}").map(event => event.markup)
+  expect events_of("<P{text}></P{text}><b{text}").map(event => event.markup)
     == [:start_tag(tag), :end_tag("p")]
 }

@@ -124,7 +124,7 @@ test "classes that scripts add can be listed in an option or a file" with scenar
 type FussyParser {}
 
 FussyParser is HtmlParser {
-  fn read_events(self, page: [u8]) -> List<Event> {
+  fn read_events(self, page: [u8], _is_xml: Bool) -> List<Event> {
     if page == "odd" { fail glue.LibraryError { message: "no" } }
     []
   }

@@ -25,6 +25,7 @@ pub table Oddity | message: Str {
   misnested      | "tags are misnested or left open"
   misplaced      | "something is where HTML doesn't allow it"
   too_deep       | "elements are nested too deeply"
+  ambiguous      | "this may be read as text or as markup"
   xml            | "XHTML can be read as XML or as HTML"
 }
 

@@ -123,7 +123,7 @@ pub fn read_page(file: PageFile) -> Page {
   claim if succeeds {
     any io.read(path, _) returned bytes {
       path == file.path
-        and any HtmlParser.read_events(parsed) returned events {
+        and any HtmlParser.read_events(parsed, _) returned events {
           parsed == bytes and any tree_builder.build(given, _) returned page {
             identical(given, events) and identical(result, page)
           }
@@ -131,6 +131,7 @@ pub fn read_page(file: PageFile) -> Page {
     }
   }
 
-  events = HtmlParser.read_events(io.read(file.path))
-  tree_builder.build(events, is_xml: has_extension(file.name, ["xhtml", "xht"]))
+  is_xml = has_extension(file.name, ["xhtml", "xht"])
+  events = HtmlParser.read_events(io.read(file.path), is_xml)
+  tree_builder.build(events, is_xml)
 }

@@ -50,4 +50,4 @@ test "a CDATA section in SVG may be text" {
   expect verdicts(`p{}`, ["<svg><![CDATA[ > <!-- ]]></svg><p>"]) == [:possible]
 }
 
-test "a zero byte may not be text" { expect verdicts(`p:empty{}`, ["<p>\0</p>"]) == [:kept] }
+test "a zero byte may not be text" { expect verdicts(`b:empty{}`, ["<b>\0</b>"]) == [:kept] }

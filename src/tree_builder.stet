@@ -63,6 +63,7 @@ fn Builder.read(edit self, event: Event) {
     :end_tag(name) => @read_end_tag(name)
     :text => @read_text()
     :spaces => @read_spaces()
+    :ambiguous => @note(:ambiguous)
   }
 
   if event.markup is not :spaces { @has_started = true }
@@ -293,7 +294,7 @@ fn Builder.read_end_tag(edit self, name: Str) {
 fn Builder.close_named(edit self, name: Str) {
   is_heading = html_tags.headings.has(name)
   depth = @find_open(open => open == name or (is_heading and html_tags.headings.has(open))) else {
-    // A script that writes a script can seem to end too early.
+    // This script ended before its author meant it to.
     if name == "script" { @note(:misnested) }
     return
   }
