@@ -178,3 +178,12 @@ test "where HTML meets SVG or MathML, only what's certain goes without a doubt" 
   expect oddity(each("<svg><template>", "<math><html>")) == :misplaced
   expect oddity("<svg><foreignObject><span></foreignObject>") == :misnested
 }
+
+test "a noscript whose content changes the rest of the page is doubted" {
+  expect oddity("<body><noscript><body class=no-js></noscript>") == :misplaced
+  expect oddity("<body><noscript><noscript></noscript><p>") == :misnested
+}
+
+test "formatting outlives its cell if an object is left open in it" {
+  expect oddity("<table><td><b><object></td></table>a") == :misnested
+}
