@@ -1,4 +1,4 @@
-// A slow model of how a browser builds a tree with scripts off, repairs and all. It follows the
+// A slow model of how a browser builds a tree, repairs and all. It follows the
 // insertion modes of the HTML standard (13.2.6), and shares nothing with tree_builder or html_tags.
 
 // A start tag's mark stands for its attributes.
@@ -18,8 +18,8 @@ pub data Node {
 }
 
 // The first node is the root.
-pub fn parse(tokens: [Token], has_quirks: Bool) -> List<Node> {
-  var browser = Browser { nodes: [Node { tag: "html" }], open: [0], has_quirks }
+pub fn parse(tokens: [Token], has_quirks: Bool, has_scripts: Bool) -> List<Node> {
+  var browser = Browser { nodes: [Node { tag: "html" }], open: [0], has_quirks, has_scripts }
   for token in tokens { browser.read(token) }
   browser.finish()
 }
@@ -76,6 +76,7 @@ type Browser {
   mode: Mode = :before_head,
   template_modes: List<Mode> = [],
   has_quirks: Bool,
+  has_scripts: Bool,
   is_in_raw_text: Bool = false,
   is_fostering: Bool = false,
   head: Size = 0,
@@ -162,6 +163,7 @@ fn Browser.in_head(edit self, token: Token) {
       @template_modes.push(:in_template)
     }
     :end("template") => if @is_in_template() { @close_template() }
+    :start("noscript", _, _) if @has_scripts => @insert_raw(token)
     :start("noscript", _, _) => @insert_and_enter(token, :in_head_noscript)
     :end("head") => {
       @pop()
@@ -244,6 +246,7 @@ fn Browser.start_in_body(edit self, name: Str, mark: Int?, token: Token) {
     "param" | "source" | "track" => @insert_void(token)
     "image" => @in_body(:start("img", mark, false))
     "textarea" | "iframe" | "noembed" => @insert_raw(token)
+    "noscript" if @has_scripts => @insert_raw(token)
     "rb" | "rtc" | "rp" | "rt" => {
       if @is_in_scope("ruby") {
         @imply_ends(if name is "rp" | "rt" { "rtc" } else { "" })

@@ -34,7 +34,7 @@ const families = [
 // Tags that a page may begin with, to reach places that chance seldom would.
 const openings = [
   "", "", "", "p", "ul li", "select", "ruby", "table", "table td", "b table td p", "template",
-  "p svg", "svg foreignobject", "math mi",
+  "table td b object", "body noscript", "p svg", "svg foreignobject", "math mi",
 ]
 
 fn pick(edit rng: Rng, choices: [Str]) -> Text { choices[rng.below(choices.size)] }
@@ -83,8 +83,8 @@ fn written(tokens: [Token]) -> Text {
     .join("")
 }
 
-// An element that isn't in a template. Its parent and its sibling are given by their positions
-// among such elements.
+// An element that's in the page. Its parent and its sibling are given by their positions among
+// such elements.
 data Entry { label: Text, parent: Size?, previous_sibling: Size?, content: Content }
 
 fn label_of(node: Node) -> Text { "{node.tag}{node.marks}" }
@@ -93,19 +93,25 @@ fn element_label(element: Element) -> Text {
   "{element.tag}{element.attributes.keys().filter_map(name => name.to_int())}"
 }
 
-fn entries_of(page: Page) -> List<Entry> {
-  page.elements.filter(element => not element.is_in_template).map(element => Entry {
-    label: element_label(element),
-    parent: element.parent.map(at => count_outside_templates(page.elements[..at])),
-    previous_sibling: element.previous_sibling.map(
-      at => count_outside_templates(page.elements[..at])
-    ),
-    content: element.content,
-  })
-}
+// A template's content isn't in the page, and nor is that of the noscripts labeled in `as_text`.
+fn entries_of(page: Page, as_text: [Text]) -> List<Entry> {
+  var entries = List<Entry>(), positions = List<Size?>()
+  for element in page.elements {
+    is_hidden = element.is_in_template
+      or (element.parent is some(parent)
+        and (positions[parent] is none or as_text.has(element_label(page.elements[parent]))))
+    positions.push(if is_hidden { none } else { entries.size })
+    if is_hidden { continue }
 
-fn count_outside_templates(elements: [Element]) -> Size {
-  elements.count(element => not element.is_in_template)
+    entries.push(Entry {
+      label: element_label(element),
+      parent: if element.parent is some(at) { positions[at] } else { none },
+      previous_sibling: if element.previous_sibling is some(at) { positions[at] } else { none },
+      content: element.content,
+    })
+  }
+
+  entries
 }
 
 // Adds the model's node, and those below it, in the order of the document.
@@ -143,8 +149,8 @@ fn has_element(page: Page, node: Node, tokens: [Token]) -> Bool {
 
 // Returns how the page differs from a browser's, in a way that could lose a rule or make up a
 // match.
-fn difference(page: Page, tokens: [Token], has_quirks: Bool) -> Text? {
-  nodes = browser.parse(tokens, has_quirks)
+fn difference(page: Page, tokens: [Token], has_quirks: Bool, has_scripts: Bool) -> Text? {
+  nodes = browser.parse(tokens, has_quirks, has_scripts)
   if nodes.first_where(node => not has_element(page, node, tokens)) is some(lost) {
     return "{label_of(lost)} is missing"
   }
@@ -154,12 +160,16 @@ fn difference(page: Page, tokens: [Token], has_quirks: Bool) -> Text? {
 
   var expected = List<Entry>()
   add_entries(edit expected, nodes, nodes[0], none, none)
-  built = entries_of(page)
+  as_text = nodes
+    .filter(node => has_scripts and node.tag == "noscript" and node.language is :html)
+    .map(node => label_of(node))
+  built = entries_of(page, as_text)
   if built.size != expected.size { return "{built.size} elements, and not {expected.size}" }
   for at, entry in built {
-    // Spaces leave :empty open, so they can stand for nothing.
+    // Spaces leave :empty open, so they can stand for nothing. Whether a noscript is empty is
+    // judged with scripts off (NOTES.md).
     wanted = expected[at]
-    is_open = entry.content is :spaces and wanted.content is :nothing
+    is_open = (entry.content is :spaces and wanted.content is :nothing) or as_text.has(entry.label)
     if entry != wanted and not (is_open and entry == Entry { ..wanted, content: :spaces }) {
       return "{entry}, and not {wanted}"
     }
@@ -172,7 +182,11 @@ fn difference(page: Page, tokens: [Token], has_quirks: Bool) -> Text? {
 fn compare(tokens: [Token], has_quirks: Bool) -> Bool {
   html = if has_quirks { written(tokens) } else { "<!doctype html>" + written(tokens) }
   page = page_of(html)
-  expect difference(page, tokens, has_quirks).map(problem => "{html}: {problem}") == none
+  for has_scripts in [false, true] {
+    problem = difference(page, tokens, has_quirks, has_scripts)
+    expect problem.map(text => "{html}: {text}") == none
+  }
+
   page.doubt is not none
 }
 
