@@ -16,8 +16,8 @@ pub const headings = tags("h1 h2 h3 h4 h5 h6")
 // If one of these is closed by another's end tag, a browser opens copies of it further on.
 pub const formatting = tags("a b big code em font i nobr s small strike strong tt u")
 
-// A browser repairs the tree if one of these starts inside another of its kind.
-pub const never_nested = tags("a button form nobr select")
+// A browser may not nest one of these inside another of its kind.
+pub const never_nested = tags("a button form nobr noscript select")
 
 pub const optional_end = tags("dd dt li optgroup option p rb rp rt rtc")
 

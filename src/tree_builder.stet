@@ -145,6 +145,9 @@ fn Builder.read_start_tag(edit self, tag: Tag) {
     else => {
       @make_room_for(tag.name)
       if html_tags.void.has(tag.name) { @add(tag, @place) } else { @open_element(tag, @place) }
+
+      // With scripts on, even a comment in it is text, so it's never surely empty.
+      if tag.name == "noscript" { @read_spaces() }
     }
   }
 }
@@ -322,11 +325,13 @@ fn blocks_end_tag(open: Str, name: Str) -> Bool {
 
 // Closes the element at `depth`, and all that's still open inside it.
 fn Builder.close_from(edit self, depth: Size) {
-  var is_in_cell = false  // Formatting that's left open in a cell ends with the cell.
+  // Formatting that's left open in a cell ends with the cell, unless an object is left open too.
+  var is_in_cell = false
   for inner in depth..@open.size {
     open = @tag_at(inner)
     if html_tags.table_cells.has(open) { is_in_cell = true }
-    leaks = open is "form" | "noscript" or (html_tags.formatting.has(open) and not is_in_cell)
+    leaks = open is "applet" | "form" | "marquee" | "noscript" | "object"
+      or (html_tags.formatting.has(open) and not is_in_cell)
     if inner > depth and leaks { @note(:misnested) }
   }
 
@@ -346,6 +351,9 @@ fn Builder.start_body(edit self) {
 
 // Applies a start tag to an element that already exists. The attributes that came first win.
 fn Builder.merge(edit self, position: Size, tag: Tag) {
+  // With scripts on, this tag is only text.
+  if @find_open(open => open == "noscript") is not none { @note(:misplaced) }
+
   // After a repair, a browser may not see this tag, so the element is also kept as it was.
   if @doubt is not none and not tag.attributes.is_empty() {
     @unmerged.push(Tag { ..tag, attributes: @elements[position].attributes })

@@ -166,10 +166,9 @@ fn difference(page: Page, tokens: [Token], has_quirks: Bool, has_scripts: Bool) 
   built = entries_of(page, as_text)
   if built.size != expected.size { return "{built.size} elements, and not {expected.size}" }
   for at, entry in built {
-    // Spaces leave :empty open, so they can stand for nothing. Whether a noscript is empty is
-    // judged with scripts off (NOTES.md).
+    // Spaces leave :empty open, so they can stand for nothing, or for a noscript's text.
     wanted = expected[at]
-    is_open = (entry.content is :spaces and wanted.content is :nothing) or as_text.has(entry.label)
+    is_open = entry.content is :spaces and (wanted.content is :nothing or as_text.has(entry.label))
     if entry != wanted and not (is_open and entry == Entry { ..wanted, content: :spaces }) {
       return "{entry}, and not {wanted}"
     }
