@@ -2,7 +2,10 @@
 import random { Rng }
 import ./browser { Node, Token }
 import ./helpers { page_of }
+import ./matching
 import ./pages { Content, Element, Page }
+import ./script_classes { ScriptClasses }
+import ./selectors { AttributeTest, Selector }
 
 const common_tags = "a b body div head html li p span ul".words().list()
 
@@ -70,12 +73,12 @@ fn random_tokens(edit rng: Rng) -> List<Token> {
   tokens
 }
 
-// A mark is written as the name of an attribute.
+// A mark is written as the name of an attribute, and as the id.
 fn written(tokens: [Token]) -> Text {
   tokens
     .map(token => match token {
       :start(name, mark, closes_itself) =>
-        "<{name} {mark else 0}{if closes_itself { " /" } else { "" }}>"
+        "<{name} {mark else 0} id={mark else 0}{if closes_itself { " /" } else { "" }}>"
       :end(name) => "</{name}>"
       :text => "x"
       :spaces => " "
@@ -136,15 +139,20 @@ fn add_entries(
   }
 }
 
-// Which of several html or body tags a browser applies isn't known after a repair (NOTES.md).
+// Whether a rule would stay that asks for just the node's attributes, and for the root if it's
+// that.
 fn has_element(page: Page, node: Node, tokens: [Token]) -> Bool {
-  alike = page.elements.filter(element => element.tag == node.tag)
-  is_repeated = tokens.count(token => token is :start(name, _, _) and name == node.tag) > 1
-  if node.tag is "html" | "body" and is_repeated {
-    return node.marks.all(mark => alike.any(element => element.attributes.has("{mark}")))
+  var parts: List<Selector> = [:simple(:tag(node.tag))]
+  if node.parent is none { parts.push(:simple(:root)) }
+  for mark, token in tokens {
+    if token is not :start(_, _, _) { continue }
+    has_mark: Selector = :simple(:attribute(AttributeTest { name: "{mark}" }))
+    parts.push(if node.marks.has(mark) { has_mark } else { :opposite(has_mark) })
   }
 
-  alike.any(element => element_label(element) == label_of(node))
+  // Of the tags that a browser applies, the first one's id wins.
+  if node.marks.first() is some(mark) { parts.push(:simple(:id("{mark}"))) }
+  matching.best_match(:all_of(parts), page, ScriptClasses()) is not none
 }
 
 // Returns how the page differs from a browser's, in a way that could lose a rule or make up a
