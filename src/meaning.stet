@@ -115,12 +115,10 @@ pub spec fn passes(
     test is :state(_) or (not world.is_as_saved and can_change(test, element, page, scripts))
   if is_open { return world.passed.has((test, node)) }
 
-  ignores_case = page.may_have_quirks and world.has_quirks
   match test {
     :tag(name) => element.tag == name
-    :id(name) => element.attributes.get("id") is some(id) and is_same_name(id, name, ignores_case)
-    :class(name) => any class in classes_of(element) { is_same_name(class, name, ignores_case) }
-    :attribute(wanted) => has_attribute(element, wanted)
+    :id(_) | :class(_) | :attribute(_) =>
+      has_attributes_for(test, element, page.may_have_quirks and world.has_quirks)
     :root => at == 0
     :empty => element.content is :nothing or (element.content is :spaces and world.ignores_spaces)
     :position(position) => any n: Int {
@@ -132,9 +130,25 @@ pub spec fn passes(
   }
 }
 
+pub spec fn has_attributes_for(test: Test, element: Element, ignores_case: Bool) -> Bool {
+  match test {
+    :id(name) => element.attributes.get("id") is some(id) and is_same_name(id, name, ignores_case)
+    :class(name) => any class in classes_of(element) { is_same_name(class, name, ignores_case) }
+    :attribute(wanted) => has_attribute(element, wanted)
+    else => false
+  }
+}
+
+// Whether the answer depends on which of a broken page's html or body tags a browser applies.
+pub spec fn depends_on_merging(test: Test, element: Element, page: Page) -> Bool {
+  element.has_unsure_attributes and any other in page.elements {
+    other.tag == element.tag and has_attributes_for(test, other, page.may_have_quirks)
+  }
+}
+
 // Whether a script, a visitor or a browser's repair could change the saved page's answer.
 pub spec fn can_change(test: Test, element: Element, page: Page, scripts: ScriptClasses) -> Bool {
-  match test {
+  depends_on_merging(test, element, page) or match test {
     :tag(_) | :id(_) | :root => false
     :class(name) => scripts.has(name)
     :attribute(wanted) => (wanted.name == "open" and element.tag is "details" | "dialog")

@@ -32,6 +32,30 @@ pub fn fit_each(test: Test, page: Page, scripts: ScriptClasses) -> List<Fit> {
     }
   }
 
+  as_merged = fit_each_as_merged(test, page, scripts)
+  List.filled_by(as_merged.size, at => {
+    if depends_on_merging(test, page.elements[at], page) {
+      fits.either(:if_rearranged, fits.both(as_merged[at], :for_now))
+    } else {
+      as_merged[at]
+    }
+  })
+}
+
+fn depends_on_merging(test: Test, element: Element, page: Page) -> Bool {
+  claim result == meaning.depends_on_merging(test, element, page)
+
+  element.has_unsure_attributes and any at, other in page.elements {
+    other.tag == element.tag and match test {
+      :id(name) => id_fit(name, other, page) is not :no
+      :class(name) => class_fit(name, page.classes[at], page) is not :no
+      :attribute(wanted) => has_attribute(other, wanted)
+      else => false
+    }
+  }
+}
+
+fn fit_each_as_merged(test: Test, page: Page, scripts: ScriptClasses) -> List<Fit> {
   elements = page.elements
   match test {
     :tag(name) => elements.map(element => Fit.of(element.tag == name))
@@ -99,11 +123,15 @@ fn structural_fit(is_match: Bool, page: Page) -> Fit {
 }
 
 fn attribute_fit(wanted: AttributeTest, element: Element) -> Fit {
-  is_match = element.attributes.get(wanted.name) is some(value) and accepts(wanted, value)
+  is_match = has_attribute(element, wanted)
 
   // A visitor can open and close these without any script.
   can_change = wanted.name == "open" and element.tag is "details" | "dialog"
   if can_change { changeable(Fit.of(is_match)) } else { Fit.of(is_match) }
+}
+
+fn has_attribute(element: Element, wanted: AttributeTest) -> Bool {
+  element.attributes.get(wanted.name) is some(value) and accepts(wanted, value)
 }
 
 fn name_fit(wanted: Str, name: Str, page: Page) -> Fit {

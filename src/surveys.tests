@@ -53,6 +53,7 @@ test "a CDATA section in SVG may be text" {
 test "a zero byte may not be text" { expect verdicts(`b:empty{}`, ["<b>\0</b>"]) == [:kept] }
 
 test "on a broken page, a browser may apply any of the html and body tags" {
-  expect verdicts(`:root:not(.a){}.b{}`, ["<title><html class=a>"]) == [:kept, :removed]
+  expect verdicts(`:root:not(.a){}.b{}`, ["<title><html class=a>"]) == [:possible, :removed]
+  expect verdicts(`:root.a{}`, ["<script/><template></script><html class=a>"]) == [:kept]
   expect verdicts(`body.b{}`, ["<script/><body class=a></script><body class=b>"]) == [:possible]
 }

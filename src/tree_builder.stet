@@ -50,7 +50,7 @@ type Builder {
   may_have_quirks: Bool = true,
   place: Place = Place { line: 1, column: 1 },
   doubt: Doubt? = none,
-  unmerged: List<Tag> = [],
+  unmerged: List<Tag> = [],  // Each also gets an element of its own, to keep its attributes.
 }
 
 fn Builder.read(edit self, event: Event) {
@@ -81,6 +81,11 @@ fn Builder.finish(take self) -> Page {
   // After a repair, a browser may have supplied an element where this module didn't.
   if @doubt is not none {
     for tag in copy @unmerged { @add(tag, none) }
+    for position in [html_position, @open[1].position] {
+      name = @elements[position].tag
+      @elements[position].has_unsure_attributes = @elements.count(other => other.tag == name) > 1
+    }
+
     @add(bare_tag("p"), none)
     if @elements.any(element => element.tag is "table" | "template") {
       for name in ["colgroup", "tbody", "tr"] { @add(bare_tag(name), none) }
@@ -149,6 +154,11 @@ fn Builder.read_start_tag(edit self, tag: Tag) {
       // With scripts on, even a comment in it is text, so it's never surely empty.
       if tag.name == "noscript" { @read_spaces() }
     }
+  }
+
+  // After a repair, it isn't known which of these tags a browser applies.
+  if tag.name is "html" | "body" and @doubt is not none and not tag.attributes.is_empty() {
+    @unmerged.push(tag)
   }
 }
 
@@ -353,11 +363,6 @@ fn Builder.start_body(edit self) {
 fn Builder.merge(edit self, position: Size, tag: Tag) {
   // With scripts on, this tag is only text.
   if @find_open(open => open == "noscript") is not none { @note(:misplaced) }
-
-  // After a repair, a browser may not see this tag, so the element is also kept as it was.
-  if @doubt is not none and not tag.attributes.is_empty() {
-    @unmerged.push(Tag { ..tag, attributes: @elements[position].attributes })
-  }
 
   edit element = @elements[position]
   element.place = element.place else @place

@@ -149,9 +149,10 @@ test "a tag in raw text that doesn't end where it seems to is doubted" {
     == :misplaced
 }
 
-test "on a doubted page, the body is kept with and without a later tag's attributes" {
-  bodies = page_of("<title><body a>").elements.filter(element => element.tag == "body")
-  expect bodies.map(element => element.attributes.keys()) == [["a"], []]
+test "on a doubted page, the body's attributes are unsure, and each tag's are kept" {
+  bodies = page_of("<title><body a=1><body a=2>").elements.filter(element => element.tag == "body")
+  expect bodies.map(element => (element.attributes["a"], element.has_unsure_attributes))
+    == [("1", true), ("1", false), ("2", false)]
 }
 
 test "spaces before a page's first text stay in its head" {
