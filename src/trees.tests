@@ -1,11 +1,13 @@
 // Compares the trees that are built from random markup with those of the model in browser.tests.
 import random { Rng }
 import ./browser { Node, Token }
-import ./helpers { page_of }
+import ./helpers { page_of, selector_of }
+import ./html_events { HtmlParser }
 import ./matching
 import ./pages { Content, Element, Page }
 import ./script_classes { ScriptClasses }
 import ./selectors { AttributeTest, Selector }
+import ./tree_builder
 
 const common_tags = "a b body div head html li p span ul".words().list()
 
@@ -240,4 +242,18 @@ test "nothing that may be text can hide or move the element after it" (fillers: 
       )
     }
   }
+}
+
+test "in XHTML, a rule for any element stays, whatever that's nested in" (seed: u32) {
+  var rng = random.new(seed), xml = ""
+  tags = List.filled_by(12, _ => pick(edit rng, all_tags))
+  for at, tag in reverse tags {
+    name = pick(edit rng, ["", "", "n:"]) + tag
+    text = pick(edit rng, ["", "", "<![CDATA[><!--]]>", "<?a ><b c=\"?>"])
+    xml = "<{name} id='e{at}'>{text}{xml}</{name}>"
+  }
+
+  page = tree_builder.build(HtmlParser.read_events(xml, is_xml: true), is_xml: true)
+  chain = List.filled_by(tags.size, at => "{tags[at]}#e{at}").join(" > ")
+  expect matching.best_match(selector_of(chain), page, ScriptClasses()) is not none
 }
