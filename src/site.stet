@@ -131,7 +131,13 @@ pub fn read_page(file: PageFile) -> Page {
     }
   }
 
-  is_xml = has_extension(file.name, ["xhtml", "xht"])
-  events = HtmlParser.read_events(io.read(file.path), is_xml)
-  tree_builder.build(events, is_xml)
+  source = io.read(file.path)
+  is_xml = may_be_xml(file.name, source)
+  tree_builder.build(HtmlParser.read_events(source, is_xml), is_xml)
+}
+
+fn may_be_xml(name: Str, source: [u8]) -> Bool {
+  has_extension(name, ["xhtml", "xht", "xml"])
+    or (not has_extension(name, page_extensions)
+      and without_byte_order_mark(source).starts_with("<?xml"))
 }

@@ -13,7 +13,7 @@ const html_position = 0
 const head_position = 1
 
 pub fn build(events: [Event], is_xml: Bool = false) -> Page {
-  var builder = Builder {}
+  var builder = Builder { is_xml }
   if is_xml { builder.note(:xml) }
   builder.open_implied("html")
   builder.open_implied("head")
@@ -42,6 +42,7 @@ type OpenElement {
 
 // An element's depth is its index in `open`.
 type Builder {
+  is_xml: Bool,
   elements: List<Element> = [],
   open: List<OpenElement> = [],
   has_body: Bool = false,
@@ -110,6 +111,9 @@ fn Builder.read_text(edit self) {
 }
 
 fn Builder.read_start_tag(edit self, tag: Tag) {
+  // In XML, a selector matches the name without its prefix.
+  if @is_xml and tag.name.cut(':').1 is some(name) { @add(Tag { ..tag, name }, @place) }
+
   // This is an img in HTML but not in SVG, and after a repair it could be in either.
   if tag.name == "image" and @doubt is not none {
     @add(tag, @place)
@@ -157,7 +161,7 @@ fn Builder.read_start_tag(edit self, tag: Tag) {
   }
 
   // After a repair, it isn't known which of these tags a browser applies.
-  if tag.name is "html" | "body" and @doubt is not none and not tag.attributes.is_empty() {
+  if tag.name is "html" | "head" | "body" and @doubt is not none and not tag.attributes.is_empty() {
     @unmerged.push(tag)
   }
 }
