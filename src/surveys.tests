@@ -57,3 +57,8 @@ test "on a broken page, a browser may apply any of the html and body tags" {
   expect verdicts(`:root.a{}`, ["<script/><template></script><html class=a>"]) == [:kept]
   expect verdicts(`body.b{}`, ["<script/><body class=a></script><body class=b>"]) == [:possible]
 }
+
+test "a template that becomes a shadow root isn't surely a sibling" {
+  html = "<div><template shadowrootmode=open>a</template><b></b></div>"
+  expect verdicts(`b:first-child{}* + b{}`, [html]) == [:kept, :possible]
+}
