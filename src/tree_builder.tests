@@ -188,3 +188,14 @@ test "a noscript whose content changes the rest of the page is doubted" {
 test "formatting outlives its cell if an object is left open in it" {
   expect oddity("<table><td><b><object></td></table>a") == :misnested
 }
+
+// The model in browser.tests leaves these out. They're all that HTML's parser looks at.
+test "each attribute that changes a browser's tree is doubted" {
+  html = each(
+    "<table><input type=hidden>",
+    "<svg><font color=red>",
+    "<math><annotation-xml encoding=text/html><a>",
+    "<div><template shadowrootmode=open>",
+  )
+  expect oddity(html) is not none
+}
