@@ -27,6 +27,7 @@ pub table Oddity | message: Str {
   misplaced      | "something is where HTML doesn't allow it"
   too_deep       | "elements are nested too deeply"
   ambiguous      | "this may be read as text or as markup"
+  shadow_root    | "a browser turns this template into a shadow root"
   xml            | "XHTML can be read as XML or as HTML"
 }
 

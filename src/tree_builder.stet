@@ -111,6 +111,8 @@ fn Builder.read_text(edit self) {
 }
 
 fn Builder.read_start_tag(edit self, tag: Tag) {
+  if tag.name == "template" and tag.attributes.has("shadowrootmode") { @note(:shadow_root) }
+
   // In XML, a selector matches the name without its prefix.
   if @is_xml and tag.name.cut(':').1 is some(name) { @add(Tag { ..tag, name }, @place) }
 
