@@ -62,3 +62,7 @@ test "a template that becomes a shadow root isn't surely a sibling" {
   html = "<div><template shadowrootmode=open>a</template><b></b></div>"
   expect verdicts(`b:first-child{}* + b{}`, [html]) == [:kept, :possible]
 }
+
+test "under a namespace, not even a rule with nested rules is called used" {
+  expect verdicts(`@namespace "a";b{i{}}`, ["<b>"]) == [:kept]
+}
