@@ -409,6 +409,13 @@ fn Parser.cut(edit self, end: Size, take cut: Cut) {
 fn Parser.finish(take self) -> Stylesheet {
   claim joined(result.pieces) == old @css
 
+  // Under a namespace, no rule's selectors are taken at face value.
+  claim if old @has_namespace {
+    every rule in result.rules {
+      rule.obstacle is some(obstacle) and not obstacle.leaves_selectors_alone()
+    }
+  }
+
   @keep_until(@tokens.size)
   if @has_namespace { @draft.obstruct(@draft.rules.size, :namespace) }
   Stylesheet { rules: @draft.rules, pieces: @draft.pieces }
