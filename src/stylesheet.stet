@@ -255,11 +255,13 @@ fn Draft.close_block(edit self, text: [u8]) {
   @pieces.push(Piece { text, role: :closing(block.opening_piece), serves })
 }
 
-// Makes the first `count` rules stay.
+// Makes the first `count` rules stay. One whose selectors aren't judged keeps its reason.
 fn Draft.obstruct(edit self, count: Size, obstacle: Obstacle) {
   claim @pieces == old @pieces
 
-  for edit rule in @rules[..count] { rule.obstacle = rule.obstacle else obstacle }
+  for edit rule in @rules[..count] {
+    if rule.obstacle?.leaves_selectors_alone() != false { rule.obstacle = obstacle }
+  }
 }
 
 type Parser {
