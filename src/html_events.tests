@@ -1,4 +1,5 @@
 // These tests call the real Python, in its sandbox.
+import glue
 
 fn events_of(page: [u8]) -> List<Event> { HtmlParser.read_events(page, is_xml: false) }
 
@@ -160,4 +161,23 @@ test "a tag is read the same however it's spelled, and only once it's whole" (
   tag = Tag { name: "p", attributes: expected, closes_itself: false }
   expect events_of("<P{text}></P{text}><b{text}").map(event => event.markup)
     == [:start_tag(tag), :end_tag("p")]
+}
+
+test "an encoding's label means what it does to a browser" {
+  expect value(concat(["<meta charset=gb2312><p a=", [0x87, 0xf8], ">"])) == "國"
+  expect value(concat(["<meta charset=windows-874><p a=", [0xa1], ">"])) == "ก"
+}
+
+test "only a real meta tag declares an encoding" {
+  decoy = each(
+    "<!-- <meta charset=utf-8> -->",
+    "<meta name=a content='charset=utf-8'>",
+    "<meta charset=runes>",
+  )
+  real = "<meta http-equiv=Content-Type content='text/html; charset=KOI8-R'>"
+  expect value(concat([decoy, real, "<p a=", [0xc4], ">"])) == "д"
+}
+
+test "a compressed page can't be read" {
+  expect events_of([0x1f, 0x8b, 8, 0]) fails glue.LibraryError { .. }
 }
