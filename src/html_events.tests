@@ -1,4 +1,5 @@
 // These tests call the real Python, in its sandbox.
+import codec
 import glue
 
 fn events_of(page: [u8]) -> List<Event> { HtmlParser.read_events(page, is_xml: false) }
@@ -180,4 +181,35 @@ test "only a real meta tag declares an encoding" {
 
 test "a compressed page can't be read" {
   expect events_of([0x1f, 0x8b, 8, 0]) fails glue.LibraryError { .. }
+}
+
+// Each has a sample that a narrower or a neighboring encoding would misread.
+table Encoding | labels: Str                               | hex: Str | sample: Str {
+  chinese      | "gb2312 gbk x-gbk chinese gb_2312-80"     | "87f8"   | "國"
+  shift_jis    | "shift_jis x-sjis windows-31j ms_kanji"   | "8740"   | "①"
+  korean       | "euc-kr ks_c_5601-1987 windows-949"       | "8c63"   | "똠"
+  big5         | "big5 cn-big5 x-x-big5"                   | "9def"   | "嘅"
+  euc_jp       | "euc-jp x-euc-jp"                         | "a4a2"   | "あ"
+  thai         | "windows-874 tis-620 iso-8859-11 dos-874" | "85"     | "…"
+  hebrew       | "iso-8859-8-i logical visual iso88598"    | "e0"     | "א"
+  turkish      | "iso-8859-9 latin5 x-cp1254"              | "9af0"   | "šğ"
+  cyrillic     | "windows-1251 x-cp1251"                   | "e4"     | "д"
+  koi8         | "koi8 koi8-r"                             | "c4"     | "д"
+  mac_cyrillic | "x-mac-cyrillic"                          | "84"     | "Д"
+  mac          | "mac x-mac-roman"                         | "8e"     | "é"
+  western      | "latin1 us-ascii"                         | "80"     | "€"
+}
+
+test "a page is read in any of a browser's encodings, however that's declared" {
+  encoding = each(Encoding.all)
+  bytes = codec.from_hex(encoding.hex) else panic("the table has hex")
+  for label in encoding.labels.words() {
+    for declaration in [
+      "<meta charset=' {label.upper_ascii()} '>",
+      "<meta content='text/html;charset={label}' http-equiv=content-type>",
+      "<?xml version='1.0' encoding='{label}'?>",
+    ] {
+      expect value(concat([declaration, "<p a='", bytes, "'>"])) == encoding.sample
+    }
+  }
 }
