@@ -30,8 +30,35 @@ ATTRIBUTE = re.compile(
     rf"""(?:=[{SPACES}]*+("[^"]*+"|'[^']*+'|(?!["'])[^{SPACES}>]*+)|(?!=))"""
 )
 TAG = re.compile(rf"</?([a-zA-Z][^{SPACES}/>]*+)((?>[{SPACES}/]+|{ATTRIBUTE.pattern})*)>")
-DECLARED_ENCODING = re.compile(rb"""<(?:meta[^<>]+charset|\?xml[^<>]+encoding)\s*=\s*["']?([\w-]+)""", re.IGNORECASE)
+
+XML_ENCODING = re.compile(r"""\s*<\?xml[^<>]+encoding\s*=\s*["']([^"']*)""")
+CHARSET = re.compile(r"""charset\s*=\s*["']?([^\s"';]*)""", re.IGNORECASE)
 PRINTABLE_ASCII = bytes(range(32, 127))
+GZIP_START = b"\x1f\x8b"
+
+# The labels that Python doesn't know, and the encodings that browsers replace with larger ones.
+BROWSER_ENCODINGS = {
+    label: name
+    for name, labels in {
+        "big5hkscs": "big5 cn-big5 x-big5",
+        "cp874": "dos-874 iso8859-11 tis-620 windows-874",
+        "cp932": "shift_jis windows-31j",
+        "cp949": "cseuckr csksc56011987 euc_kr iso-ir-149 ks_c_5601-1989 ksc_5601 windows-949",
+        "cp1252": "ascii iso8859-1",
+        "cp1254": "iso8859-9",
+        "euc_jp": "cseucpkdfmtjapanese",
+        "gb18030": "csgb2312 gb2312 gb_2312 gb_2312-80 gbk",
+        "iso8859-6": "csiso88596e csiso88596i iso-8859-6-e iso-8859-6-i",
+        "iso8859-7": "sun_eu_greek",
+        "iso8859-8": "csiso88598e csiso88598i iso-8859-8-e iso-8859-8-i logical visual",
+        "iso8859-15": "csisolatin9",
+        "koi8-r": "koi koi8",
+        "koi8-u": "koi8-ru",
+        "mac-cyrillic": "mac-ukrainian",
+        "mac-roman": "csmacintosh mac",
+    }.items()
+    for label in labels.split()
+}
 
 # Unlike a browser, html.parser reads href="?a&section=2" as "?a§ion=2", takes Unicode's spaces for
 # HTML's, keeps zeros, and lowers the Kelvin sign to k. So these are hidden from it.
@@ -52,6 +79,8 @@ def read_events(page, is_xml):
 
 
 def decode(page):
+    if page.startswith(GZIP_START):
+        raise ValueError("it's compressed with gzip, so unpack it first")
     if page.startswith((codecs.BOM_UTF16_LE, codecs.BOM_UTF16_BE)):
         return page.decode("utf-16", "replace")
 
@@ -66,17 +95,26 @@ def decode(page):
 
 
 def declared_encoding(page):
-    declaration = DECLARED_ENCODING.search(page)
-    if not declaration or page.startswith(codecs.BOM_UTF8):
+    if page.startswith(codecs.BOM_UTF8):
         return None
+    text = page.decode("latin-1").replace("\r", "\n")
+    reader = LabelReader()
+    reader.feed(hide_misread(text))
+    if declaration := XML_ENCODING.match(text):
+        reader.labels.insert(0, declaration[1])
+    return next(filter(None, map(encoding_of, reader.labels)), None)
+
+
+def encoding_of(label):
+    label = re.sub("^iso8859(?=[0-9])", "iso8859-", label.strip(SPACES).lower().removeprefix("x-"))
     try:
-        name = codecs.lookup(declaration[1].decode()).name
+        name = codecs.lookup(BROWSER_ENCODINGS.get(label, label)).name
         # The declaration was just read as ASCII, so one such as UTF-16 is wrong.
         if PRINTABLE_ASCII.decode(name, "windows-1252-instead") != PRINTABLE_ASCII.decode():
             return None
     except (LookupError, ValueError):
         return None
-    return "cp1252" if name in ("ascii", "iso8859-1") else name
+    return BROWSER_ENCODINGS.get(name, name)
 
 
 def windows_1252_instead(error):
@@ -278,3 +316,23 @@ class EventReader(HTMLParser):
             self.add(Markup.ambiguous)
             heappush(self.restarts, end)
         return self.parse_bogus_comment(start)
+
+
+class LabelReader(EventReader):
+    """Collects the encodings that a page's meta tags declare."""
+
+    def __init__(self):
+        super().__init__(is_xml=False)
+        self.labels = []
+
+    def add(self, markup):
+        pass
+
+    def add_tag(self, name, pairs, closes_itself):
+        if name != "meta":
+            return
+        attributes = {attribute: value or "" for attribute, value in reversed(pairs)}
+        if "charset" in attributes:
+            self.labels.append(attributes["charset"])
+        elif attributes.get("http-equiv", "").lower() == "content-type":
+            self.labels += CHARSET.findall(attributes.get("content", ""))
