@@ -11,3 +11,31 @@ test "a class with a comma in its brackets can follow a comma or a dot" {
   classes.add_list(each("open,grid-[1fr,2fr]", ".grid-[1fr,2fr]"))
   expect classes.has("grid-[1fr,2fr]")
 }
+
+table Name | text: Str {
+  plain    | "open"
+  dotted   | "w-1.5"
+  brackets | "grid-[1fr,2fr]"
+  nested   | "[&[a],b]:bg-[rgb(0,1,2)]"
+}
+
+table Separator | text: Str {
+  comma         | ","
+  space         | " "
+  both          | ", "
+  line          | "\r\n"
+}
+
+data Entry { name: Name, has_dot: Bool, separator: Separator }
+
+test "each class in a list is found, however the list is written" (entries: List<Entry>) {
+  var list = "", classes = ScriptClasses()
+  for entry in entries {
+    list.add("{if entry.has_dot { "." } else { "" }}{entry.name.text}{entry.separator.text}")
+  }
+
+  classes.add_list(list)
+  for name in Name.all {
+    expect classes.has(name.text) == entries.any(entry => entry.name == name)
+  }
+}
