@@ -11,10 +11,29 @@ pub fn ScriptClasses.new() -> ScriptClasses { ScriptClasses {} }
 pub fn ScriptClasses.add_list(edit self, list: Str) {
   for word in pages.split_words(list.trim_prefix("\u{feff}").lower_ascii()) {
     @names.add(word)
-    for name in word.split(',') {
+    for name in split_outside_brackets(word) {
       if not name.is_empty() { @names.add(name.trim_prefix(".")) }
     }
   }
+}
+
+// The comma in a class such as `grid-[1fr,2fr]` doesn't end it.
+fn split_outside_brackets(word: Str) -> List<Str> {
+  var names = List<Str>(), start = 0, depth = 0
+  for at, byte in word.bytes {
+    match byte {
+      '[' => depth += 1
+      ']' if depth > 0 => depth -= 1
+      ',' if depth == 0 => {
+        names.push(word[start..at])
+        start = at + 1
+      }
+      else => {}
+    }
+  }
+
+  // A bracket that's never closed protects no comma.
+  names + if depth == 0 { [word[start..]] } else { word[start..].split(',').list() }
 }
 
 pub fn ScriptClasses.is_empty(self) -> Bool { @names.is_empty() }
