@@ -102,7 +102,7 @@ def declared_encoding(page):
     reader.feed(hide_misread(text))
     if declaration := XML_ENCODING.match(text):
         reader.labels.insert(0, declaration[1])
-    return next(filter(None, map(encoding_of, reader.labels)), None)
+    return next(filter(None, map(encoding_of, reader.labels + reader.hints)), None)
 
 
 def encoding_of(label):
@@ -324,6 +324,7 @@ class LabelReader(EventReader):
     def __init__(self):
         super().__init__(is_xml=False)
         self.labels = []
+        self.hints = []  # A browser ignores these, but the server probably said the same.
 
     def add(self, markup):
         pass
@@ -334,5 +335,6 @@ class LabelReader(EventReader):
         attributes = {attribute: value or "" for attribute, value in reversed(pairs)}
         if "charset" in attributes:
             self.labels.append(attributes["charset"])
-        elif attributes.get("http-equiv", "").lower() == "content-type":
-            self.labels += CHARSET.findall(attributes.get("content", ""))
+        else:
+            is_declared = attributes.get("http-equiv", "").lower() == "content-type"
+            (self.labels if is_declared else self.hints).extend(CHARSET.findall(attributes.get("content", "")))

@@ -179,6 +179,10 @@ test "only a real meta tag declares an encoding" {
   expect value(concat([decoy, real, "<p a=", [0xc4], ">"])) == "д"
 }
 
+test "a meta tag that lacks its http-equiv is better than nothing" {
+  expect value(concat(["<meta content='text/html; charset=koi8-r'><p a=", [0xc4], ">"])) == "д"
+}
+
 test "a compressed page can't be read" {
   expect events_of([0x1f, 0x8b, 8, 0]) fails glue.LibraryError { .. }
 }
