@@ -66,3 +66,10 @@ test "a template that becomes a shadow root isn't surely a sibling" {
 test "under a namespace, not even a rule with nested rules is called used" {
   expect verdicts(`@namespace "a";b{i{}}`, ["<b>"]) == [:kept]
 }
+
+test "outside HTML, a selector's case may matter" {
+  svg = "<svg viewBox='0 0 1 1'><a target=_blank /><clipPath/></svg>"
+  expect verdicts(`svg:not([viewbox]){}a:not([target=_BLANK]){}SVG{}clippath{}`, [svg])
+    == [:possible, :possible, :possible, :possible]
+  expect verdicts(`svg[viewBox]{}clipPath{}BODY{}`, [svg]) == [:used, :used, :used]
+}
