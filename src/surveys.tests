@@ -1,4 +1,6 @@
 import ./helpers { page_of }
+import ./html_events { HtmlParser }
+import ./tree_builder
 
 // The pages are named by their positions.
 fn survey_of(css: Str, pages: [Str]) -> Survey {
@@ -72,4 +74,15 @@ test "outside HTML, a selector's case may matter" {
   expect verdicts(`svg:not([viewbox]){}a:not([target=_BLANK]){}SVG{}clippath{}`, [svg])
     == [:possible, :possible, :possible, :possible]
   expect verdicts(`svg[viewBox]{}clipPath{}BODY{}`, [svg]) == [:used, :used, :used]
+}
+
+test "a match that relies on ignoring case is certain in HTML, and open elsewhere" {
+  selector = each("A", "[TYPE]", "[type=B]", "[type^=B]", "[viewbox]")
+  (start, is_xml) = each(("<p>", false), ("<svg>", false), ("<math>", false), ("<p>", true))
+  events =
+    HtmlParser.read_events("{start}<a id='a' type='b' viewBox=''{each("/>", "></a>")}", is_xml)
+  var survey = Survey(stylesheet.parse("{selector}\{}#a:not({selector})\{}"), ScriptClasses())
+  survey.add_page("page", tree_builder.build(events, is_xml))
+  expect survey.findings.map(finding => finding.verdict())
+    == if start == "<p>" and not is_xml { [:used, :removed] } else { [:possible, :possible] }
 }
