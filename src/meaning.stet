@@ -111,8 +111,9 @@ pub spec fn passes(
 
   at = node.at
   element = page.elements.get(at) else return false
-  is_open =
-    test is :state(_) or (not world.is_as_saved and can_change(test, element, page, scripts))
+  is_open = test is :state(_)
+    or (test is :ignores_case and element.may_keep_case)
+    or (not world.is_as_saved and can_change(test, element, page, scripts))
   if is_open { return world.passed.has((test, node)) }
 
   match test {
@@ -126,6 +127,7 @@ pub spec fn passes(
         and position.step * n + position.offset
           == counted_rank(page.elements, at, position.counting)
     }
+    :ignores_case => true
     :state(_) => false
   }
 }
@@ -149,7 +151,7 @@ pub spec fn depends_on_merging(test: Test, element: Element, page: Page) -> Bool
 // Whether a script, a visitor or a browser's repair could change the saved page's answer.
 pub spec fn can_change(test: Test, element: Element, page: Page, scripts: ScriptClasses) -> Bool {
   depends_on_merging(test, element, page) or match test {
-    :tag(_) | :id(_) | :root => false
+    :tag(_) | :id(_) | :root | :ignores_case => false
     :class(name) => scripts.has(name)
     :attribute(wanted) => (wanted.name == "open" and element.tag is "details" | "dialog")
       or (wanted.name == "class"

@@ -12,6 +12,7 @@ pub data Element {
   previous_sibling: Size?,
   content: Content = :nothing,
   is_in_template: Bool = false,  // A template's content isn't in the page until a script copies it.
+  may_keep_case: Bool = false,  // Selectors ignore less case in SVG, MathML and XHTML.
   has_unsure_attributes: Bool = false,  // They were merged from tags that a browser may not see.
 }
 

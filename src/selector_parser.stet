@@ -67,7 +67,13 @@ fn text_of(css: [u8], tokens: [Token]) -> [u8] {
 
 type NotUnderstood {}
 
-type Reader { css: [u8], tokens: [Token], is_argument: Bool = false, at: Size = 0 }
+type Reader {
+  css: [u8],
+  tokens: [Token],
+  is_argument: Bool = false,
+  at: Size = 0,
+  has_ignored_case: Bool = false,  // Whether this compound was read in a way that only suits HTML.
+}
 
 fn Reader.is_at_end(self) -> Bool { @at == @tokens.size }
 
@@ -143,6 +149,7 @@ fn Reader.read_compound(edit self) -> List<Selector> {
     })
   }
 
+  if replace(edit @has_ignored_case, false) { parts.push(:simple(:ignores_case)) }
   parts
 }
 
@@ -187,8 +194,31 @@ fn Reader.read_name(edit self) -> Text {
 fn Reader.read_html_name(edit self) -> Text {
   name = @read_name()
   if not name.is_ascii() { fail NotUnderstood {} }
-  name.lower_ascii()
+  lower = name.lower_ascii()
+  if name != (svg_spellings.get(lower) else lower) { @has_ignored_case = true }
+  lower
 }
+
+// The tags and attributes to which a browser gives capitals in SVG and MathML.
+const svg_spellings = Map.of(
+  """
+    altGlyph altGlyphDef altGlyphItem animateColor animateMotion animateTransform attributeName
+    attributeType baseFrequency baseProfile calcMode clipPath clipPathUnits definitionURL
+    diffuseConstant edgeMode feBlend feColorMatrix feComponentTransfer feComposite feConvolveMatrix
+    feDiffuseLighting feDisplacementMap feDistantLight feDropShadow feFlood feFuncA feFuncB feFuncG
+    feFuncR feGaussianBlur feImage feMerge feMergeNode feMorphology feOffset fePointLight
+    feSpecularLighting feSpotLight feTile feTurbulence filterUnits foreignObject glyphRef
+    gradientTransform gradientUnits kernelMatrix kernelUnitLength keyPoints keySplines keyTimes
+    lengthAdjust limitingConeAngle linearGradient markerHeight markerUnits markerWidth
+    maskContentUnits maskUnits numOctaves pathLength patternContentUnits patternTransform patternUnits
+    pointsAtX pointsAtY pointsAtZ preserveAlpha preserveAspectRatio primitiveUnits radialGradient refX
+    refY repeatCount repeatDur requiredExtensions requiredFeatures specularConstant specularExponent
+    spreadMethod startOffset stdDeviation stitchTiles surfaceScale systemLanguage tableValues targetX
+    targetY textLength textPath viewBox viewTarget xChannelSelector yChannelSelector zoomAndPan
+    """.words()
+    .list(),
+  name => (name.lower_ascii(), copy name),
+)
 
 fn pseudo_class(name: Str) -> Selector? {
   match name {
@@ -277,7 +307,9 @@ fn Reader.read_attribute(edit self) -> AttributeTest {
   (:name(value) | :string(value)) = @next() else fail NotUnderstood {}
   @skip_spaces()
   if @eat(']') {
-    return AttributeTest { ignores_case: caseless_attributes.has(name), name, operator, value }
+    ignores_case = caseless_attributes.has(name)
+    if ignores_case { @has_ignored_case = true }
+    return AttributeTest { name, operator, value, ignores_case }
   }
 
   flag = @read_name().lower_ascii()

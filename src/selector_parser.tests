@@ -16,6 +16,7 @@ test "a compound asks everything of one element" {
     :simple(:class("Big")),
     :simple(:id("top")),
     :simple(:attribute(AttributeTest { name: "href" })),
+    :simple(:ignores_case),
   ])
   expect parsed("*") == :all_of([])
   expect parsed(`.md\:w-1\/2`) == only(:class("md:w-1/2"))
@@ -39,8 +40,10 @@ test "an attribute's case is ignored by a flag, or if HTML says so" {
     (`[type^="a,]"]`, "type", true),
     (`[type^="a,]"s]`, "type", false),
   )
-  expect parsed(text)
-    == only(:attribute(AttributeTest { name, operator: :starts_with, value: "a,]", ignores_case }))
+  wanted = AttributeTest { name, operator: :starts_with, value: "a,]", ignores_case }
+  var parts: List<Selector> = [:simple(:attribute(wanted))]
+  if name == "type" and ignores_case { parts.push(:simple(:ignores_case)) }
+  expect parsed(text) == :all_of(parts)
 }
 
 test "each selector in a list is read by itself" {

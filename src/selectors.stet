@@ -19,7 +19,8 @@ pub type Test =
   | root
   | empty
   | position(Position)
-  | state(Text)  // Something that depends on the visitor, such as :hover, by its name.
+  | ignores_case  // This comes with a test that can only be trusted on one of HTML's elements.
+  | state(Text)   // Something that depends on the visitor, such as :hover, by its name.
 
 pub data AttributeTest {
   name: Text,

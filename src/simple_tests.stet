@@ -17,7 +17,7 @@ pub fn is_hopeless(test: Test, page: Page, scripts: ScriptClasses) -> Bool {
     :tag(name) | :id(name) => not page.mentions(name)
     :class(name) => not page.mentions(name) and not scripts.has(name)
     :attribute(wanted) => wanted.name is not ("class" | "open") and not page.mentions(wanted.name)
-    :root | :empty | :position(_) | :state(_) => false
+    :root | :empty | :position(_) | :ignores_case | :state(_) => false
   }
 }
 
@@ -72,6 +72,8 @@ fn fit_each_as_merged(test: Test, page: Page, scripts: ScriptClasses) -> List<Fi
     :position(position) => List.filled_by(elements.size, at => {
       structural_fit(position.includes(page.rank(at, position.counting)), page)
     })
+    :ignores_case =>
+      elements.map(element => if element.may_keep_case { Fit.perhaps } else { Fit.yes })
     :state(_) => List.filled(elements.size, Fit.perhaps)
   }
 }

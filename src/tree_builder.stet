@@ -93,6 +93,11 @@ fn Builder.finish(take self) -> Page {
     }
   }
 
+  // On a doubted page, any element could be in another language.
+  if @doubt is not none {
+    for edit element in @elements { element.may_keep_case = true }
+  }
+
   Page(@elements, @may_have_quirks, @doubt)
 }
 
@@ -184,6 +189,7 @@ fn Builder.add_foreign(edit self, tag: Tag, language: Language) {
   }
 
   if tag.closes_itself { @add(tag, @place) } else { @open_element(tag, @place, language) }
+  @elements[@elements.size - 1].may_keep_case = true
 }
 
 // Opens and closes the elements that a start tag implies.
