@@ -86,3 +86,8 @@ test "a match that relies on ignoring case is certain in HTML, and open elsewher
   expect survey.findings.map(finding => finding.verdict())
     == if start == "<p>" and not is_xml { [:used, :removed] } else { [:possible, :possible] }
 }
+
+test "a tag that a browser ignores starts no raw text" {
+  html = each("<template><col><script></template><b></script>", "<frameset><title><frame></title>")
+  expect verdicts(`b,frame{}`, [html]) == [:possible]
+}
