@@ -171,6 +171,9 @@ class EventReader(HTMLParser):
         self.restarts = []  # A heap of the places where a browser may go back to reading markup.
         self.searches = {}  # Each pattern's last search.
         self.closes_itself = False  # Whether the last start tag did.
+        self.has_template = False
+        self.is_among_columns = False  # Whether the last tag began a table, a colgroup or a col.
+        self.may_ignore_tags = False  # A browser does in a frameset, or in a template of columns.
         self.code_end = 0  # If the last start tag began a script or a style, where that ends.
 
         # What has to close, in order, before it's certain that no SVG or MathML is open.
@@ -201,6 +204,7 @@ class EventReader(HTMLParser):
 
     def handle_endtag(self, name):
         self.add(Markup.end_tag(restore(name)))
+        self.is_among_columns = False
         if self.open_foreign and self.open_foreign[-1] == name:
             self.open_foreign.pop()
 
@@ -240,6 +244,7 @@ class EventReader(HTMLParser):
 
         name = tag[1].lower()
         closing = name in RAW_TEXT and self.find_closing(name, tag.end())
+        self.note_context(name)
         self.code_end = closing.start() if closing and name in ("script", "style") else 0
 
         # Raw text that never ends is read as markup, which can only find more elements.
@@ -247,7 +252,7 @@ class EventReader(HTMLParser):
             return self.go_on(start, tag.end())
 
         # A noscript holds markup if scripts are off, and <script/> is closed if the page is XHTML.
-        if name == "noscript" or self.closes_itself or self.may_be_outside_html():
+        if name == "noscript" or self.closes_itself or self.may_ignore_tags or self.may_be_outside_html():
             heappush(self.restarts, closing.start())
             return self.go_on(start, tag.end())
         self.handle_data(self.rawdata[tag.end() : closing.start()])
@@ -257,6 +262,12 @@ class EventReader(HTMLParser):
         page, self.rawdata = self.rawdata, part_equals_signs(tag)
         super().parse_starttag(0)
         self.rawdata = page
+
+    def note_context(self, name):
+        if name == "frameset" or (name == "col" and self.has_template and not self.is_among_columns):
+            self.may_ignore_tags = True
+        self.has_template |= name == "template"
+        self.is_among_columns = name in ("table", "colgroup", "col")
 
     def find_closing(self, name, start):
         if name != "script":
