@@ -70,7 +70,7 @@ fn is_page(name: Str, path: Path) -> Bool {
   starts_with_html_tag(start) or (not has_asset_name and is_markup_around_html(start))
 }
 
-// Returns the start of a file's content, in lower case. Zeros are dropped, in case it's UTF-16.
+// Returns the start of a file's content, in lower case. UTF-16's zeros are dropped.
 fn read_past_preamble(path: Path, file_size: Int) -> List<u8> {
   wanted = 4096
   file = io.open(path)
@@ -78,7 +78,7 @@ fn read_past_preamble(path: Path, file_size: Int) -> List<u8> {
   loop {
     size = min(size * 2, file_size)
     bytes = file.read_exact(0, size) else fail io.error(path, :changed)
-    text = without_byte_order_mark(bytes).filter(byte => byte != 0)
+    text = without_byte_order_mark(bytes).filter(byte => byte != 0 or not is_utf16(bytes))
     content = skip_preamble(text)
     if content.size >= wanted or size == file_size {
       return content.first_items(wanted).lower_ascii()
@@ -86,8 +86,12 @@ fn read_past_preamble(path: Path, file_size: Int) -> List<u8> {
   }
 }
 
+fn is_utf16(bytes: [u8]) -> Bool {
+  bytes.starts_with([0xff, 0xfe]) or bytes.starts_with([0xfe, 0xff])
+}
+
 fn without_byte_order_mark(bytes: [u8]) -> [u8] {
-  if bytes.starts_with([0xff, 0xfe]) or bytes.starts_with([0xfe, 0xff]) { return bytes[2..] }
+  if is_utf16(bytes) { return bytes[2..] }
   bytes.strip_prefix("\u{feff}") else bytes
 }
 

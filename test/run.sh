@@ -9,6 +9,7 @@ echo '<!doctype html><em>' > elsewhere/page.html
 ln -s index.html site/home.html
 ln -s ../elsewhere/library.js site/library.js
 mkfifo site/pipe
+truncate -s 1G site/blank.img  # Only its start is read.
 printf 'nav .home:hover{}\nem{}\ntbody td{}\nnav.open{}\n:frob{}\n' > style.css
 
 "$PROGRAM" style.css site --classes open --out new.css > report
