@@ -143,7 +143,7 @@ pub spec fn has_attributes_for(test: Test, element: Element, ignores_case: Bool)
 
 // Whether the answer depends on which of a broken page's html or body tags a browser applies.
 pub spec fn depends_on_merging(test: Test, element: Element, page: Page) -> Bool {
-  element.has_unsure_attributes and any other in page.elements {
+  page.doubt is not none and element.has_unsure_attributes and any other in page.elements {
     other.tag == element.tag and has_attributes_for(test, other, page.may_have_quirks)
   }
 }

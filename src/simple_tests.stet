@@ -33,6 +33,8 @@ pub fn fit_each(test: Test, page: Page, scripts: ScriptClasses) -> List<Fit> {
   }
 
   as_merged = fit_each_as_merged(test, page, scripts)
+  if page.doubt is none { return as_merged }
+
   List.filled_by(as_merged.size, at => {
     if depends_on_merging(test, page.elements[at], page) {
       fits.either(:if_rearranged, fits.both(as_merged[at], :for_now))
@@ -43,6 +45,7 @@ pub fn fit_each(test: Test, page: Page, scripts: ScriptClasses) -> List<Fit> {
 }
 
 fn depends_on_merging(test: Test, element: Element, page: Page) -> Bool {
+  proved require page.doubt is not none
   claim result == meaning.depends_on_merging(test, element, page)
 
   element.has_unsure_attributes and any at, other in page.elements {
