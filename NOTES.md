@@ -5,10 +5,15 @@
   or leave, any element of a saved page, and that's all. A rule that needs an element that a script
   creates, or an attribute that a script sets (`[aria-expanded=true]`), is removed unless a supplied
   page shows it. The remedy today is to supply a page saved in that state.
-- **Is a warning enough for a broken page with several `html` or `body` tags?** A browser merges
-  their attributes, but after a repair it isn't known which of the tags it sees. The element is kept
-  as it was before and after each tag, and not in every combination, and only the last is `:root`.
-  So `:root:not(.a)` can be removed if `<html class=a>` is hidden in a `<title>` that's never closed.
+  The same goes for `hidden=until-found`, which a browser takes off when a search finds the text.
+- **Should a folder's other files be reported, or stop the run?** One that's neither named like a
+  page nor begins like one is passed over in silence, and the rules that only it uses are removed.
+  That includes `a.html.gz`, an `.mhtml` archive, and an `a.php` with a notice above its doctype.
+- **Is markup that's held as text part of a page?** Today it isn't: an iframe's `srcdoc`, Internet
+  Explorer's conditional comments, and the entities that an XHTML page's own DTD defines. Reading
+  them would keep more rules.
+- **Do XHTML's capitals matter?** html.parser puts names in lower case, so a page's `<P>` is taken
+  for `<p>`, and `:not(p)` can be removed though it matches. Telling them apart needs an XML parser.
 
 ## Rules that must always hold
 1. A rule that matches any page I supplied is never removed.
@@ -35,16 +40,22 @@
 - Any element may be in any state, such as `:checked`, and `open` may come and go on `details` and
   `dialog`. An element that holds only spaces may be `:empty`.
 - Tags that HTML lets authors leave out, such as `tbody` and `</li>`, are supplied.
-- A page that a browser might repair, or that's XHTML, gets a warning. Any of its elements may then
-  be related to any other, and it makes a rule at most "possible".
-- A page is read as with scripts off, so what's in a `noscript` counts as elements.
+- A page gets a warning if a browser might repair it, if browsers may see different tags in it, if
+  it declares a shadow root, or if it's XHTML. Any of its elements may then be related to any other,
+  any of its `html` and `body` tags may apply, and it makes a rule at most "possible".
+- A page is XHTML if it's named .xhtml, .xht or .xml, or begins with `<?xml` and isn't named as HTML.
+- What's in a `noscript` counts as elements, as with scripts off. If that changes the rest of the
+  page, it gets a warning.
+- A tag that never ends takes the rest of the page with it, as in a browser.
 - On a page with a `template`, any element may be related to any other too, with no warning. A
   match inside the template is at most "possible".
 - The case of classes and ids may be ignored on a page without `<!doctype html>`. The case of
   scripts' classes always is.
+- In SVG and MathML, and on a page with a warning, a match that may rely on ignoring the case of a
+  name, or of a value such as `type`'s, is only "possible", and so is its opposite.
 - A page is read as UTF-8 if it's valid UTF-8, and otherwise in the encoding that it declares. If
-  it declares none, its invalid bytes are read as Windows-1252.
+  it declares none, its invalid bytes are read as Windows-1252. A page in gzip is an error.
 - A stylesheet needn't be UTF-8, but selectors that aren't are kept. One in UTF-16, or whose
   encoding could hide punctuation, as Shift JIS and ISO-2022-JP can, is refused.
-- A named folder with no pages is an error. So is a link in it that leads outside, unless it's named
-  like a picture, a script or another asset.
+- A named folder with no pages is an error, and so is a file in it that can't be read. So is a link
+  that leads outside, unless it's named like a picture, a script or another asset.

@@ -26,10 +26,10 @@ prints
     7 rules, 2 pages: 2 used, 2 possible, 1 kept, 2 removed. 248 bytes down to 162.
 
 After the stylesheet, name any number of pages or folders. In a folder, a page is a file that ends
-in .html, .htm, .shtml, .xhtml or .xht, or that begins like an HTML document. Name any other page
-yourself, and unpack compressed ones first. Without `--out` it only reports. List the classes that
-scripts add with `--classes a,b` or `--classes-file FILE`. It exits with 1 if it can't do the job,
-and with 2 for a wrong command line.
+in .html, .htm, .shtml, .xhtml or .xht, perhaps with a query after that, or that begins like an HTML
+document. Name any other page yourself, and unpack compressed ones first. Without `--out` it only
+reports. List the classes that scripts add with `--classes a,b` or `--classes-file FILE`. It exits
+with 1 if it can't do the job, and with 2 for a wrong command line.
 
 | Verdict | The rule |
 |-|-|
@@ -44,10 +44,11 @@ common pseudo-elements. It doesn't run scripts. If they create elements or set a
 it a page that was saved after they did. NOTES.md has the finer rules.
 
 ## What's proved
-- **No rule in use is removed.** A rule goes only if each selector that's read from its own text is
-  understood, and none can match an element of any page's tree. That holds whichever elements are
-  hovered, focused, opened or given a script's class. On a page with a warning or a template, it
-  holds however the elements, or copies of them, are arranged. A rule marked as not judged stays.
+- **No rule that matches a page's tree is removed.** A rule goes only if each selector that's read
+  from its own text is understood, and none can match an element of any page's tree. That holds
+  whichever elements are hovered, focused, opened or given a script's class. On a page with a warning
+  or a template, it holds however the elements, or copies of them, are arranged. A rule marked as not
+  judged stays. Finding the pages, and building the trees that a browser would, is only tested.
 - **A used rule's element matches.** It's in the named page's tree, outside any template, on a page
   with no warning, and it matches one of the rule's selectors as the page is saved.
 - **What survives is your own text.** The stylesheet is cut into pieces that join up to the original
@@ -66,18 +67,20 @@ The proofs start from these, which are only tested:
 
 | Taken as given | Tested by |
 |-|-|
-| The tree that's built from a page's bytes, and whether it gets a warning | Random markup, against a model of the HTML standard's parser (src/browser.tests). Without a warning the trees have to be equal, outside templates. In any case, each of the model's elements has to be there |
+| The tags that are read from a page's text | Examples, generated tags whose attributes are known, and generated text that mustn't hide the next element |
+| The tree that's built from them, whether it gets a warning, and which of its attributes are unsure | Random markup, against a model of the HTML standard's parser (src/browser.tests), with scripts on and off. Without a warning the trees have to be equal, outside templates and a noscript's text. In any case, a rule for each of the model's elements has to stay. So does one for the elements of generated XHTML |
+| Where a selector's case matters | Examples |
 | Where a selector list's commas are, what each selector means, and which aren't understood | Examples, and random selectors against a slow model of CSS |
 | Which braces are in strings, comments or URLs, where a rule ends, and which rules aren't judged | Examples, and generated stylesheets whose survivors are known |
 | How a class attribute splits into words, and that scripts can only put their classes and its own words in it | Generated attributes, and their rewritings |
-| Which files are pages, how they're decoded, and which classes a list names | Examples |
+| Which files are pages, how they're decoded, and which classes a list names | Examples, and generated files and lists |
 
 ## What else is only tested
 - That unused rules do get removed. Random pages and selectors are compared with a slow model.
 - The report, and so that you're told of a selector that isn't understood.
 - The one line of `write_stylesheet` that passes its bytes to the file.
 
-No real browser was compared. The model of one has scripts off, and leaves out framesets,
-`plaintext`, and attributes that change how a page is parsed.
+No real browser was compared. The model of one leaves out framesets, `plaintext`, and attributes
+that change how a page is parsed, all of which give a page a warning.
 
 That an element comes after its parent and its previous sibling is checked for each page as it runs.
