@@ -141,3 +141,44 @@ test "a page that html.parser gives up on stops the run"
     )
   })
 }
+
+fn with_files(files: [(Str, Str)], scene: fn()) {
+  scenarios.run(main, autostart: false, files: files.map(x => (x.0, x.1.bytes)), scene)
+}
+
+const home = "<!doctype html>\n<p class=home>Hello</p>\n"
+
+const archive = """
+  From: <Saved by Blink>\r
+  MIME-Version: 1.0\r
+  Content-Type: multipart/related; boundary="x"\r
+  \r
+  --x\r
+  Content-Type: text/html\r
+  Content-Transfer-Encoding: quoted-printable\r
+  \r
+  <!DOCTYPE html><nav class=3D"menu"></nav>\r
+  --x--\r
+
+  """
+
+fn refusal_of(name: Str) -> CommandResult {
+  failure("{name}: this page is archived or packed, so save or unpack it as HTML")
+}
+
+test "an archive that's named stops the run" with scenarios {
+  with_files([("style.css", ".menu\{}\n"), ("saved.mhtml", archive)], () => {
+    expect run_command("style.css saved.mhtml --out new.css") == refusal_of("saved.mhtml")
+    expect read_file("new.css") is none
+  })
+}
+
+test "an archive or a packed page in a folder stops the run" with scenarios {
+  (name, contents) = each(("site/states/OPEN.MHT", archive), ("site/archive/old.html.gz", "packed"))
+  with_files([("style.css", ".home\{}\n.menu\{}\n.old\{}\n"), (name, contents)], () => {
+    write_file("site/index.html", home)
+    write_file("site/old.html", home)
+    expect run_command("style.css site --out new.css") == refusal_of(name)
+    expect read_file("new.css") is none
+  })
+}
