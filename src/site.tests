@@ -89,6 +89,52 @@ test "a document is found by its first tag, whatever its name" (preamble: List<P
   ]))
 }
 
+fn is_refused(named: Str) -> Bool {
+  _ = find_pages(named, system.any_path(named)) catch _ { return true }
+  false
+}
+
+// A way to store a page. A server may keep a packed copy beside the original.
+data Stored { original: Text, ending: Text, is_readable: Bool }
+
+fn ways_to_store() -> List<Stored> {
+  var ways = List<Stored>()
+  for extension in ["html", "htm", "shtml", "xhtml", "xht", "Html"] {
+    for ending in ["", ".gz", ".br", ".GZ", ".bR"] {
+      ways.push(Stored { original: "a.{extension}", ending, is_readable: ending == "" })
+    }
+  }
+
+  for extension in ["mhtml", "mht", "webarchive", "MHT", "WebArchive", "html.mht"] {
+    ways.push(Stored { original: "a.{extension}", ending: "", is_readable: false })
+  }
+
+  ways
+}
+
+type Neighbor = nothing | original | folder_of_that_name | original_elsewhere
+
+test "however a page is stored, it's read, its original is, or it's refused" {
+  way = each(ways_to_store())
+  folder = each("site", "site/v1.2", "site/.old")
+  neighbor = if way.ending == "" { Neighbor.nothing } else { each(Neighbor.all) }
+  (name, original) = ("{folder}/{way.original}{way.ending}", "{folder}/{way.original}")
+  Fs.files[name] = copy "?".bytes
+  match neighbor {
+    :nothing => {}
+    :original => Fs.files[original] = []
+    :folder_of_that_name => Fs.files["{original}/b.html"] = []
+    :original_elsewhere => Fs.files["{folder}/b/{way.original}"] = []
+  }
+
+  expect is_refused(name) == not way.is_readable
+  if way.is_readable or neighbor is :original {
+    expect find_pages("site", "site").any(file => file.name == original)
+  } else {
+    expect is_refused("site")
+  }
+}
+
 fn saved_as(name: Str, contents: [u8]) -> Page {
   Fs.files["site/{name}"] = copy contents
   read_page(PageFile { name, path: "site/{name}" })
