@@ -8,7 +8,7 @@
   The same goes for `hidden=until-found`, which a browser takes off when a search finds the text.
 - **Should a folder's other files be reported, or stop the run?** One that's neither named like a
   page nor begins like one is passed over in silence, and the rules that only it uses are removed.
-  That includes `a.html.gz`, an `.mhtml` archive, and an `a.php` with a notice above its doctype.
+  That includes an `a.php` with a notice above its doctype.
 - **Is markup that's held as text part of a page?** Today it isn't: an iframe's `srcdoc`, Internet
   Explorer's conditional comments, and the entities that an XHTML page's own DTD defines. Reading
   them would keep more rules.
@@ -22,7 +22,8 @@
 4. What survives is my own stylesheet, byte for byte and in the same order.
 5. The page and element shown for a rule in use really match it.
 6. A rule that's understood, and that no page can use, is removed.
-7. If a page can't be read, nothing is written. My stylesheet and pages are never overwritten.
+7. If a page can't be read, or the run is refused for any other reason, nothing is written. My
+   stylesheet and pages are never overwritten.
 
 ## Other rules
 - A rule stays or goes whole. Unused selectors aren't trimmed from a list.
@@ -57,5 +58,7 @@
   it declares none, its invalid bytes are read as Windows-1252. A page in gzip is an error.
 - A stylesheet needn't be UTF-8, but selectors that aren't are kept. One in UTF-16, or whose
   encoding could hide punctuation, as Shift JIS and ISO-2022-JP can, is refused.
+- An archive or a packed page is known by the end of its name, in any case, even below a folder whose
+  name begins with a dot. A packed copy's original has to be a file, with exactly the rest of its name.
 - A named folder with no pages is an error, and so is a file in it that can't be read. So is a link
   that leads outside, unless it's named like a picture, a script or another asset.

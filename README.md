@@ -27,9 +27,14 @@ prints
 
 After the stylesheet, name any number of pages or folders. In a folder, a page is a file that ends
 in .html, .htm, .shtml, .xhtml or .xht, perhaps with a query after that, or that begins like an HTML
-document. Name any other page yourself, and unpack compressed ones first. Without `--out` it only
-reports. List the classes that scripts add with `--classes a,b` or `--classes-file FILE`. It exits
-with 1 if it can't do the job, and with 2 for a wrong command line.
+document. Name any other page yourself.
+
+An archive (.mhtml, .mht or .webarchive) or a packed page (such as a.html.gz or a.html.br) stops the
+run, so save or unpack it as HTML first. In a folder, a packed page is let be if its original, a.html,
+is beside it.
+
+Without `--out` it only reports. List the classes that scripts add with `--classes a,b` or
+`--classes-file FILE`. It exits with 1 if it can't do the job, and with 2 for a wrong command line.
 
 | Verdict | The rule |
 |-|-|

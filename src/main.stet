@@ -187,6 +187,8 @@ fn main() -> u8 {
   run(options) catch e {
     message = match e {
       Failure(failure) => failure.message
+      site.PackedPage(page) =>
+        "{page.name}: this page is archived or packed, so save or unpack it as HTML"
       io.Error(error) => error.unquoted()
     }
 

@@ -7,7 +7,12 @@ import ./tree_builder
 
 pub data PageFile { name: Text, path: Path }
 
+// The file holds a page in a form that can't be read.
+pub data PackedPage { name: Text }
+
 const page_extensions = ["html", "htm", "shtml", "xhtml", "xht"]
+const archive_extensions = ["mhtml", "mht", "webarchive"]
+const packed_extensions = ["gz", "br"]
 
 // A link with such a name may lead out of the folder.
 const asset_extensions = [
@@ -37,20 +42,49 @@ pub fn find_pages(name: Str, path: Path) -> List<PageFile> {
     }
   }
 
-  if io.stat(path)?.kind != :folder { return [PageFile { name, path }] }
+  if not is_folder(path) {
+    if is_archive(name) or is_packed_page(name) { fail PackedPage { name } }
+    return [PageFile { name, path }]
+  }
 
   var files = List<PageFile>()
   entries = io.walk(path, _ => true)
   for done, entry in entries {
     invariant every earlier in entries[..done] { is_page(earlier.name, earlier.path) returned _ }
 
-    if is_page(entry.name, entry.path) {
-      files.push(PageFile { name: "{name.trim_suffix("/")}/{entry.name}", path: entry.path })
-    }
+    file = PageFile { name: "{name.trim_suffix("/")}/{entry.name}", path: entry.path }
+    is_copy = is_packed_copy(path, entry.name)
+    is_unreadable = is_archive(entry.name) or (is_packed_page(entry.name) and not is_copy)
+    if is_unreadable and not is_folder(entry.path) { fail PackedPage { name: file.name } }
+    if is_page(entry.name, entry.path) { files.push(file) }
   }
 
   files
 }
+
+fn is_folder(path: Path) -> Bool { io.stat(path)?.kind == :folder }
+
+fn is_archive(name: Str) -> Bool { archive_extensions.has(extension_of(name)) }
+
+fn is_packed_page(name: Str) -> Bool {
+  unpacked_name(name) is some(original) and page_extensions.has(extension_of(original))
+}
+
+// Servers keep packed copies, such as a.html.gz beside a.html.
+fn is_packed_copy(folder: Path, name: Str) -> Bool {
+  original = folder.inside(unpacked_name(name) else return false) else return false
+
+  // Whether an original that's out of reach stops the run is decided when its own turn comes.
+  stat = io.stat(original) catch io.Error { reason: :denied, .. } { return false }
+  stat?.kind == :file
+}
+
+// Returns none unless the name ends in .gz or .br.
+fn unpacked_name(name: Str) -> Str? {
+  if packed_extensions.has(extension_of(name)) { name.cut_last('.').0 } else { none }
+}
+
+fn extension_of(name: Str) -> Text { (name.cut_last('.').1 else "").lower_ascii() }
 
 // A downloader may save a page as `about`, `index.php?p=2` or `Node.js`, so a name can't rule one
 // out.
@@ -119,7 +153,7 @@ fn is_markup_around_html(start: [u8]) -> Bool {
 
 // A query may have been saved after the extension, or before it.
 fn has_extension(name: Str, extensions: [Str]) -> Bool {
-  [name, name.cut('?').0].any(part => extensions.has((part.cut_last('.').1 else "").lower_ascii()))
+  [name, name.cut('?').0].any(part => extensions.has(extension_of(part)))
 }
 
 pub fn read_page(file: PageFile) -> Page {

@@ -90,7 +90,7 @@ test "a document is found by its first tag, whatever its name" (preamble: List<P
 }
 
 fn is_refused(named: Str) -> Bool {
-  _ = find_pages(named, system.any_path(named)) catch _ { return true }
+  _ = find_pages(named, system.any_path(named)) catch PackedPage(_) { return true }
   false
 }
 
@@ -133,6 +133,11 @@ test "however a page is stored, it's read, its original is, or it's refused" {
   } else {
     expect is_refused("site")
   }
+}
+
+test "a folder can be named like an archive" {
+  folder = each("site/a.mht", "site/a.html.gz")
+  expect is_found("{folder.trim_prefix("site/")}/b.html", "") and not is_refused(folder)
 }
 
 fn saved_as(name: Str, contents: [u8]) -> Page {
