@@ -182,3 +182,29 @@ test "an archive or a packed page in a folder stops the run" with scenarios {
     expect read_file("new.css") is none
   })
 }
+
+test "a page is read though a notice is above its doctype, and a script isn't" with scenarios {
+  files: List<(Str, Str)> = [
+    ("style.css", ".home\{}\n.cart\{}\n.gone\{}\n"),
+    ("site/index.html", home),
+    ("site/index.html.gz", "packed"),
+    ("site/index.html.br", "packed"),
+    ("site/cart.php", "Notice: Undefined index: q\n<!DOCTYPE html>\n<p class=cart>Empty</p>\n"),
+    ("site/app.js", "frame.write('<!doctype html><p class=gone>')\n"),
+    ("site/app.js.gz", "packed"),
+  ]
+
+  stdout = """
+    used      line 1: .home
+              site/index.html:2:1 <p class="home">
+    used      line 2: .cart
+              site/cart.php:3:1 <p class="cart">
+    removed   line 3: .gone
+    3 rules, 2 pages: 2 used, 0 possible, 0 kept, 1 removed. 24 bytes down to 16.
+
+    """
+
+  with_files(files, () => {
+    expect run_command("style.css site") == CommandResult { stdout }
+  })
+}
