@@ -89,6 +89,36 @@ test "a document is found by its first tag, whatever its name" (preamble: List<P
   ]))
 }
 
+// The file's doctype ends at byte `end`.
+fn with_doctype(start: Str, doctype: Str, end: Int) -> Text {
+  start + ".".repeat(end - start.size - doctype.size) + doctype + "><p>"
+}
+
+test "a doctype in the first 4,096 bytes makes a page, whatever is before it" {
+  start = each("", "\u{feff}", "Notice:\r\n", "\0", "é", "<?php ?>", "<!-- -->", "<b?", "\{\"")
+  doctype = each("<!doctype html", "<!DOCTYPE html", "<!DocType HTML")
+  for name in ["a", "a.php", "a.txt", "a.php?file=b.png", "a.js/b", "a.js?b/c", ".a/b", "b.gz"] {
+    expect is_found(name, with_doctype(start, doctype, 40))
+    expect is_found(name, with_doctype(start, doctype, 4096))
+  }
+
+  for name in ["b.js", "B.JSON", "b.js?v=3", "c.js.gz", "c.svg.BR?v=3", "a?b/c.map"] {
+    expect not is_found(name, with_doctype(start + "a", doctype, 40))
+  }
+}
+
+test "a doctype that ends after the first 4,096 bytes doesn't make a page" {
+  expect not is_found(
+    "a.php",
+    with_doctype(each("a", "\u{feff}a", "\n\na"), "<!doctype html", 4097),
+  )
+}
+
+test "a doctype is found below a notice in UTF-16 too" {
+  wide = "Notice\n<!doctype html>".bytes.flat_map(byte => [0, byte])
+  expect is_found("a.php", concat([[0xfe, 0xff], wide]))
+}
+
 fn is_refused(named: Str) -> Bool {
   _ = find_pages(named, system.any_path(named)) catch PackedPage(_) { return true }
   false
