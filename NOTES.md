@@ -8,7 +8,6 @@
   The same goes for `hidden=until-found`, which a browser takes off when a search finds the text.
 - **Should a folder's other files be reported, or stop the run?** One that's neither named like a
   page nor begins like one is passed over in silence, and the rules that only it uses are removed.
-  That includes an `a.php` with a notice above its doctype.
 - **Is markup that's held as text part of a page?** Today it isn't: an iframe's `srcdoc`, Internet
   Explorer's conditional comments, and the entities that an XHTML page's own DTD defines. Reading
   them would keep more rules.
@@ -60,5 +59,9 @@
   encoding could hide punctuation, as Shift JIS and ISO-2022-JP can, is refused.
 - An archive or a packed page is known by the end of its name, in any case, even below a folder whose
   name begins with a dot. A packed copy's original has to be a file, with exactly the rest of its name.
+- A file is named like an asset by what comes before any query, `.gz` or `.br`. So `app.js?v=3` is,
+  and `view.php?file=a.png` isn't. Such a file is still a page if it begins like one.
+- A doctype in the first 4,096 bytes has to end its word `html` there, and may be in UTF-16. It
+  doesn't make a page of a copy in gzip whose original is beside it.
 - A named folder with no pages is an error, and so is a file in it that can't be read. So is a link
-  that leads outside, unless it's named like a picture, a script or another asset.
+  that leads outside, unless it's named like an asset with nothing after the name.

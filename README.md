@@ -27,7 +27,8 @@ prints
 
 After the stylesheet, name any number of pages or folders. In a folder, a page is a file that ends
 in .html, .htm, .shtml, .xhtml or .xht, perhaps with a query after that, or that begins like an HTML
-document. Name any other page yourself.
+document. So is one that has `<!doctype html` in its first 4,096 bytes, unless it's named like a
+picture, a script or another asset. Name any other page yourself.
 
 An archive (.mhtml, .mht or .webarchive) or a packed page (such as a.html.gz or a.html.br) stops the
 run, so save or unpack it as HTML first. In a folder, a packed page is let be if its original, a.html,

@@ -30,7 +30,7 @@ const first_tags = [
 pub fn find_pages(name: Str, path: Path) -> List<PageFile> {
   // No page that's found is left out.
   claim if succeeds {
-    every is_page(_, found) returned answer {
+    every is_page(_, found, _) returned answer {
       not answer or any file in result { file.path == found }
     }
   }
@@ -38,7 +38,7 @@ pub fn find_pages(name: Str, path: Path) -> List<PageFile> {
   // Each of a folder's entries is looked at.
   claim if succeeds {
     (result.size == 1 and result[0].path == path) or any io.walk(folder, _, _) returned entries {
-      folder == path and every entry in entries { is_page(entry.name, entry.path) returned _ }
+      folder == path and every entry in entries { is_page(entry.name, entry.path, _) returned _ }
     }
   }
 
@@ -50,13 +50,13 @@ pub fn find_pages(name: Str, path: Path) -> List<PageFile> {
   var files = List<PageFile>()
   entries = io.walk(path, _ => true)
   for done, entry in entries {
-    invariant every earlier in entries[..done] { is_page(earlier.name, earlier.path) returned _ }
+    invariant every earlier in entries[..done] { is_page(earlier.name, earlier.path, _) returned _ }
 
     file = PageFile { name: "{name.trim_suffix("/")}/{entry.name}", path: entry.path }
     is_copy = is_packed_copy(path, entry.name)
     is_unreadable = is_archive(entry.name) or (is_packed_page(entry.name) and not is_copy)
     if is_unreadable and not is_folder(entry.path) { fail PackedPage { name: file.name } }
-    if is_page(entry.name, entry.path) { files.push(file) }
+    if is_page(entry.name, entry.path, is_copy) { files.push(file) }
   }
 
   files
@@ -88,11 +88,11 @@ fn extension_of(name: Str) -> Text { (name.cut_last('.').1 else "").lower_ascii(
 
 // A downloader may save a page as `about`, `index.php?p=2` or `Node.js`, so a name can't rule one
 // out.
-fn is_page(name: Str, path: Path) -> Bool {
+fn is_page(name: Str, path: Path, is_copy: Bool) -> Bool {
   has_page_name = has_extension(name, page_extensions)
-  has_asset_name = has_extension(name, asset_extensions) and not name.has('?')
+  has_plain_asset_name = has_extension(name, asset_extensions) and not name.has('?')
   found = io.stat(path) catch e {
-    if has_asset_name and e.reason is :denied { return false }
+    if has_plain_asset_name and e.reason is :denied { return false }
     fail e
   }
 
@@ -101,10 +101,27 @@ fn is_page(name: Str, path: Path) -> Bool {
   if has_page_name { return true }
 
   start = read_past_preamble(path, stat.size)
-  starts_with_html_tag(start) or (not has_asset_name and is_markup_around_html(start))
+  starts_with_html_tag(start)
+    or (not has_plain_asset_name and is_markup_around_html(start))
+    or (not is_named_like_asset(name) and has_early_doctype(path, stat.size, is_copy))
 }
 
-// Returns the start of a file's content, in lower case. UTF-16's zeros are dropped.
+// A query, .gz or .br may come after the name.
+fn is_named_like_asset(name: Str) -> Bool {
+  own_name = (name.cut_last('/').1 else name).cut('?').0
+  asset_extensions.has(extension_of(unpacked_name(own_name) else own_name))
+}
+
+// A server may print a notice above a page's doctype.
+fn has_early_doctype(path: Path, file_size: Int, is_copy: Bool) -> Bool {
+  bytes = io.open(path).read_exact(0, min(file_size, 4096)) else fail io.error(path, :changed)
+
+  // gzip can store text as it is. Such a copy would stop the run if it were taken for a page.
+  if is_copy and bytes.starts_with([0x1f, 0x8b]) { return false }
+  plain_text(bytes).lower_ascii().contains("<!doctype html")
+}
+
+// Returns the start of a file's content, in lower case.
 fn read_past_preamble(path: Path, file_size: Int) -> List<u8> {
   wanted = 4096
   file = io.open(path)
@@ -112,12 +129,17 @@ fn read_past_preamble(path: Path, file_size: Int) -> List<u8> {
   loop {
     size = min(size * 2, file_size)
     bytes = file.read_exact(0, size) else fail io.error(path, :changed)
-    text = without_byte_order_mark(bytes).filter(byte => byte != 0 or not is_utf16(bytes))
+    text = plain_text(bytes)
     content = skip_preamble(text)
     if content.size >= wanted or size == file_size {
       return content.first_items(wanted).lower_ascii()
     }
   }
+}
+
+// Drops a byte order mark, and UTF-16's zeros.
+fn plain_text(bytes: [u8]) -> List<u8> {
+  without_byte_order_mark(bytes).filter(byte => byte != 0 or not is_utf16(bytes))
 }
 
 fn is_utf16(bytes: [u8]) -> Bool {

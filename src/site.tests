@@ -103,7 +103,9 @@ test "a doctype in the first 4,096 bytes makes a page, whatever is before it" {
   }
 
   for name in ["b.js", "B.JSON", "b.js?v=3", "c.js.gz", "c.svg.BR?v=3", "a?b/c.map"] {
-    expect not is_found(name, with_doctype(start + "a", doctype, 40))
+    // Unless the name is plainly an asset's, any markup around a doctype is enough.
+    is_markup = name is not ("b.js" | "B.JSON") and start == "<b?"
+    expect is_found(name, with_doctype(start + "a", doctype, 40)) == is_markup
   }
 }
 
@@ -117,6 +119,15 @@ test "a doctype that ends after the first 4,096 bytes doesn't make a page" {
 test "a doctype is found below a notice in UTF-16 too" {
   wide = "Notice\n<!doctype html>".bytes.flat_map(byte => [0, byte])
   expect is_found("a.php", concat([[0xfe, 0xff], wide]))
+}
+
+test "a copy in gzip isn't a page, though its doctype shows" {
+  stored = concat([[0x1f, 0x8b, 8, 0, 0, 0, 0, 0, 0, 3, 1, 15, 0, 0xf0, 0xff], "<!doctype html>"])
+  expect not is_found(each("index.html.gz", "about.gz"), stored)
+}
+
+test "a copy that was unpacked under its old name is a page" {
+  expect is_found("index.html.gz", each("<p>", "Notice<!doctype html>"))
 }
 
 fn is_refused(named: Str) -> Bool {
