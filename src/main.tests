@@ -208,3 +208,58 @@ test "a page is read though a notice is above its doctype, and a script isn't" w
     expect run_command("style.css site") == CommandResult { stdout }
   })
 }
+
+const mixed_site: List<(Str, Str)> = [
+  ("style.css", ".home\{}\n.bar\{}\n"),
+  ("site/index.html", home),
+  ("site/nav.inc", "<nav class=bar></nav>\n"),
+  ("site/robots.txt", "User-agent: *\n"),
+  ("site/classes.txt", "open\n"),
+  ("site/data.csv.gz", "packed"),
+  ("site/logo.png", "picture"),
+  ("site/font.woff?v=3", "font"),
+  ("site/.htaccess", "Options -Indexes\n"),
+  ("site/.cache/entry", "x\n"),
+  ("site/odd.xhtml", "<html><body></body></html>\n"),
+]
+
+const xhtml_warning = "warning   site/odd.xhtml:1:1: XHTML can be read as XML or as HTML, "
+  + "so this page's structure is uncertain"
+
+test "a folder's files that aren't taken for pages are listed" with scenarios {
+  stdout = """
+    used      line 1: .home
+              site/index.html:2:1 <p class="home">
+    removed   line 2: .bar
+    {xhtml_warning}
+    skipped   site/classes.txt: not taken for a page
+    skipped   site/data.csv.gz: not taken for a page
+    skipped   site/nav.inc: not taken for a page
+    skipped   site/robots.txt: not taken for a page
+    2 rules, 2 pages: 1 used, 0 possible, 0 kept, 1 removed. 15 bytes down to 8.
+
+    """
+
+  with_files(mixed_site, () => {
+    expect run_command("style.css site") == CommandResult { stdout }
+  })
+}
+
+test "a file that the command line names isn't listed as skipped" with scenarios {
+  stdout = """
+    used      line 1: .home
+              site/index.html:2:1 <p class="home">
+    used      line 2: .bar
+              ./site/nav.inc:1:1 <nav class="bar">
+    {xhtml_warning}
+    skipped   site/data.csv.gz: not taken for a page
+    skipped   site/robots.txt: not taken for a page
+    2 rules, 3 pages: 2 used, 0 possible, 0 kept, 0 removed. 15 bytes down to 15.
+
+    """
+
+  with_files(mixed_site, () => {
+    expect run_command("style.css site ./site/nav.inc --classes-file site/classes.txt")
+      == CommandResult { stdout }
+  })
+}
