@@ -263,3 +263,115 @@ test "a file that the command line names isn't listed as skipped" with scenarios
       == CommandResult { stdout }
   })
 }
+
+// A folder is generated from parts, so that each file's fate is known without reading its name.
+data SavedFile { subfolder: Subfolder, base: BaseName, packing: Packing, body: Body, use: Use }
+
+table Subfolder | text: Str | is_dotted: Bool {
+  top           | ""        | false
+  below         | "v1.js/"  | false
+  dotted        | "a/.b/c/" | true
+}
+
+table BaseName | text: Str {
+  page         | "a.html"
+  archive      | "a.mht"
+  script       | "a.js"
+  font         | "a.WOFF?v=3"
+  include      | "nav.inc"
+  program      | "view.php?file=a.png"
+  bare         | "css"
+  dotted       | ".env"
+}
+
+table Packing | text: Str {
+  plain       | ""
+  gzip        | ".gz"
+  brotli      | ".BR"
+}
+
+table Body | text: Str {
+  fragment | "<nav"
+  document | "<!doctype html><nav"
+  notice   | "Notice\n<!doctype html><nav"
+}
+
+// What the command line names the file as.
+type Use = nothing | page | classes
+
+fn SavedFile.original(self) -> Text { ".site/{@subfolder.text}{@base.text}" }
+fn SavedFile.name(self) -> Text { @original() + @packing.text }
+fn SavedFile.is_asset(self) -> Bool { @base is :script | :font }
+
+fn SavedFile.is_copy(self, files: [SavedFile]) -> Bool {
+  @packing is not :plain and files.any(other => other.name() == @original())
+}
+
+fn SavedFile.stops_run(self, files: [SavedFile]) -> Bool {
+  if @packing is :plain { return @base is :archive }
+  @base is :page and (@use is :page or not @is_copy(files))
+}
+
+fn SavedFile.is_read(self) -> Bool {
+  @use is :page
+    or (@base is :page and @packing is :plain)
+    or @body is :document
+    or (@body is :notice and not @is_asset())
+}
+
+fn SavedFile.is_left_out(self, files: [SavedFile]) -> Bool {
+  @is_asset() or @is_copy(files) or @subfolder.is_dotted or @base is :dotted or @use is not :nothing
+}
+
+// Returns the arguments that name the files. Each file has an id of its own, with a rule.
+fn save_files(files: [SavedFile]) -> Text {
+  var arguments = ".site", rules = ""
+  for at, file in files {
+    write_file(file.name(), "{file.body.text} id=f{at}></nav>")
+    rules.add("#f{at}\{}")
+    match file.use {
+      :nothing => {}
+      :page => arguments.add(" './{file.name()}'")
+      :classes => arguments.add(" --classes-file './{file.name()}'")
+    }
+  }
+
+  write_file("style.css", rules)
+  arguments
+}
+
+fn check_folder(files: [SavedFile]) {
+  result = run_command("style.css {save_files(files)} --out new.css")
+  stoppers = files.filter(file => file.stops_run(files))
+  if not stoppers.is_empty() {
+    expect stoppers.any(
+      file => [refusal_of(file.name()), refusal_of("./{file.name()}")].has(result)
+    )
+    expect read_file("new.css") is none
+    return
+  }
+
+  var survivors = "", skipped = List<Text>()
+  for at, file in files {
+    if file.is_read() {
+      survivors.add("#f{at}\{}")
+    } else if not file.is_left_out(files) {
+      skipped.push("skipped   {file.name()}: not taken for a page")
+    }
+  }
+
+  expect result.exit_code == 0 and read_file("new.css") == survivors
+  expect result.stdout.lines().filter(line => line.starts_with("skipped")).join("\n")
+    == skipped.join("\n")
+}
+
+test "each file in a folder is read, stops the run, is listed, or is of a kind that's left out" (
+  drawn: List<SavedFile>,
+) with scenarios {
+  set_time_limit(120s)
+  files = Map.of(drawn, file => (file.name(), file)).values().sorted_by(file => file.name())
+
+  // Most large folders are refused, so each is also tried without the files that stop the run.
+  saved = if each(false, true) { files.filter(file => not file.stops_run(files)) } else { files }
+  with_files([(".site/index.html", home)], () => check_folder(saved))
+}
