@@ -6,8 +6,6 @@
   creates, or an attribute that a script sets (`[aria-expanded=true]`), is removed unless a supplied
   page shows it. The remedy today is to supply a page saved in that state.
   The same goes for `hidden=until-found`, which a browser takes off when a search finds the text.
-- **Should a folder's other files be reported, or stop the run?** One that's neither named like a
-  page nor begins like one is passed over in silence, and the rules that only it uses are removed.
 - **Is markup that's held as text part of a page?** Today it isn't: an iframe's `srcdoc`, Internet
   Explorer's conditional comments, and the entities that an XHTML page's own DTD defines. Reading
   them would keep more rules.
@@ -23,6 +21,9 @@
 6. A rule that's understood, and that no page can use, is removed.
 7. If a page can't be read, or the run is refused for any other reason, nothing is written. My
    stylesheet and pages are never overwritten.
+8. Each file in a folder that I name is read as a page, stops the run, or is listed as skipped,
+   unless it's named like an asset, a packed copy beside its original, under a name that begins with
+   a dot, or named on the command line.
 
 ## Other rules
 - A rule stays or goes whole. Unused selectors aren't trimmed from a list.
@@ -63,5 +64,7 @@
   and `view.php?file=a.png` isn't. Such a file is still a page if it begins like one.
 - A doctype in the first 4,096 bytes has to end its word `html` there, and may be in UTF-16. It
   doesn't make a page of a copy in gzip whose original is beside it.
+- Skipped files come after the warnings, in the order in which pages are found. A pipe or a broken
+  link is listed too. A link to a folder isn't, and nor is a link to a file that's named.
 - A named folder with no pages is an error, and so is a file in it that can't be read. So is a link
   that leads outside, unless it's named like an asset with nothing after the name.

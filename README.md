@@ -28,7 +28,13 @@ prints
 After the stylesheet, name any number of pages or folders. In a folder, a page is a file that ends
 in .html, .htm, .shtml, .xhtml or .xht, perhaps with a query after that, or that begins like an HTML
 document. So is one that has `<!doctype html` in its first 4,096 bytes, unless it's named like a
-picture, a script or another asset. Name any other page yourself.
+picture, a script or another asset. No guess is always right, so a folder's other files are listed
+above the summary. If one holds markup, name it too, or the rules that only it uses are removed.
+
+    skipped   site/nav.inc: not taken for a page
+
+The list leaves out assets, a .gz or .br file whose original is beside it, files that the command line
+names, and those whose name, or a folder's below the named one, begins with a dot.
 
 An archive (.mhtml, .mht or .webarchive) or a packed page (such as a.html.gz or a.html.br) stops the
 run, so save or unpack it as HTML first. In a folder, a packed page is let be if its original, a.html,

@@ -7,7 +7,7 @@ import io
 import system
 import ./report
 import ./script_classes { ScriptClasses }
-import ./site { PageFile }
+import ./site { Found, PageFile, SkippedFile }
 import ./stylesheet
 import ./surveys { Survey }
 
@@ -37,29 +37,43 @@ type Failure { message: Text }
 
 spec fn has_pages_of(named: cli.File, files: [PageFile]) -> Bool {
   any site.find_pages(_, path) returned found {
-    path == named.path() and every file in found { files.has(file) }
+    path == named.path() and every file in found.pages { files.has(file) }
   }
 }
 
-fn find_pages(sites: [cli.File]) -> List<PageFile> {
+fn find_pages(sites: [cli.File]) -> Found {
   claim if succeeds {
-    every named in sites { has_pages_of(named, result) }
+    every named in sites { has_pages_of(named, result.pages) }
   }
 
-  var files = List<PageFile>()
+  var all = Found {}
   for named in sites {
     found = site.find_pages("{named}", named.path())
 
     // This is probably the wrong folder, and going on would remove rules that are in use.
-    if found.is_empty() {
+    if found.pages.is_empty() {
       fail Failure { message: "{named}: there are no pages in this folder" }
     }
 
-    files.append(found)
+    all.pages.append(found.pages)
+    all.skipped.append(found.skipped)
   }
 
-  files
+  all
 }
+
+// Leaves out the files that the command line names, however it spells them.
+fn without_named(skipped: [SkippedFile], options: Options) -> List<SkippedFile> {
+  var named = [options.stylesheet] + options.sites + options.class_files
+  if options.out is some(out) { named.push(out) }
+
+  identities = Set.of(named.filter_map(file => identity_of(file.path())))
+  skipped.filter(
+    file => not (identity_of(file.path) is some(identity) and identities.has(identity))
+  )
+}
+
+fn identity_of(path: Path) -> (Int, Int)? { io.stat(path).map(stat => (stat.device, stat.inode)) }
 
 fn read_script_classes(options: Options) -> ScriptClasses {
   var scripts = ScriptClasses()
@@ -138,7 +152,7 @@ spec fn is_survey_of(options: Options, survey: Survey, files: [PageFile]) -> Boo
     path == options.stylesheet.path() and stylesheet.joined(survey.sheet.pieces) == source
   })
     and (any read_script_classes(_) returned scripts { identical(scripts, survey.scripts) })
-    and (any find_pages(sites) returned found { sites == options.sites and found == files })
+    and (any find_pages(sites) returned found { sites == options.sites and found.pages == files })
 }
 
 fn run(options: Options) {
@@ -167,7 +181,9 @@ fn run(options: Options) {
     fail Failure { message: "{options.stylesheet}: convert this stylesheet to UTF-8 first" }
   }
 
-  files = find_pages(options.sites)
+  found = find_pages(options.sites)
+  files = found.pages
+  skipped = without_named(found.skipped, options)
   if options.out is some(out) { refuse_to_overwrite(out.path(), options, files) }
 
   var survey = Survey(sheet, read_script_classes(options))
@@ -178,6 +194,7 @@ fn run(options: Options) {
   io.with_stdout(add => {
     for finding in survey.findings { add(report.describe_finding(finding)) }
     add(warnings)
+    for file in skipped { add(report.describe_skipped(file.name)) }
     add(report.summarize(survey.findings, files.size, source.size, smaller.size))
   })
 }

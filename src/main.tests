@@ -375,3 +375,18 @@ test "each file in a folder is read, stops the run, is listed, or is of a kind t
   saved = if each(false, true) { files.filter(file => not file.stops_run(files)) } else { files }
   with_files([(".site/index.html", home)], () => check_folder(saved))
 }
+
+test "the stylesheet and the output aren't listed, and other names are safe to show"
+    with scenarios {
+  stdout = """
+    skipped   site/b\u{fffd}\u{fffd}.inc: not taken for a page
+    skipped   more/a.inc: not taken for a page
+    0 rules, 2 pages: 0 used, 0 possible, 0 kept, 0 removed. 0 bytes down to 0.
+
+    """
+
+  names = ["site/a.html", "site/b\n\x1b.inc", "site/style", "site/new", "more/a.html", "more/a.inc"]
+  with_files(names.map(name => (name, "")), () => {
+    expect run_command("site/style site/ more -o more/../site/new") == CommandResult { stdout }
+  })
+}

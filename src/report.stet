@@ -48,6 +48,10 @@ pub fn describe_doubt(page_name: Str, doubt: Doubt) -> Text {
   "warning   {place}: {doubt.oddity.message}, so this page's structure is uncertain\n"
 }
 
+pub fn describe_skipped(file_name: Str) -> Text {
+  "skipped   {printf.replace_control_chars(file_name)}: not taken for a page\n"
+}
+
 pub fn summarize(findings: [Finding], page_count: Size, old_size: Size, new_size: Size) -> Text {
   counts = Verdict.all.map(verdict => {
     "{findings.count(finding => finding.verdict() == verdict).with_commas()} {verdict.name}"

@@ -7,6 +7,11 @@ import ./tree_builder
 
 pub data PageFile { name: Text, path: Path }
 
+// A file that wasn't taken for a page, though it might hold some markup.
+pub data SkippedFile { name: Text, path: Path }
+
+pub data Found { pages: List<PageFile> = [], skipped: List<SkippedFile> = [] }
+
 // The file holds a page in a form that can't be read.
 pub data PackedPage { name: Text }
 
@@ -26,40 +31,51 @@ const first_tags = [
   "link", "meta", "p", "script", "style", "table", "title",
 ]
 
-// Returns the pages below a folder, by name. Anything else that's named is taken to be a page.
-pub fn find_pages(name: Str, path: Path) -> List<PageFile> {
+// Returns what's below a folder, by name. Anything else that's named is taken to be a page.
+pub fn find_pages(name: Str, path: Path) -> Found {
   // No page that's found is left out.
   claim if succeeds {
-    every is_page(_, found, _) returned answer {
-      not answer or any file in result { file.path == found }
+    every is_page(_, asked, _) returned answer {
+      not answer or any file in result.pages { file.path == asked }
     }
   }
 
   // Each of a folder's entries is looked at.
   claim if succeeds {
-    (result.size == 1 and result[0].path == path) or any io.walk(folder, _, _) returned entries {
-      folder == path and every entry in entries { is_page(entry.name, entry.path, _) returned _ }
-    }
+    (result.pages.size == 1 and result.pages[0].path == path)
+      or any io.walk(folder, _, _) returned entries {
+        folder == path and every entry in entries { is_page(entry.name, entry.path, _) returned _ }
+      }
   }
 
   if not is_folder(path) {
     if is_archive(name) or is_packed_page(name) { fail PackedPage { name } }
-    return [PageFile { name, path }]
+    return Found { pages: [PageFile { name, path }] }
   }
 
-  var files = List<PageFile>()
+  var found = Found {}
   entries = io.walk(path, _ => true)
   for done, entry in entries {
     invariant every earlier in entries[..done] { is_page(earlier.name, earlier.path, _) returned _ }
 
-    file = PageFile { name: "{name.trim_suffix("/")}/{entry.name}", path: entry.path }
+    shown = "{name.trim_suffix("/")}/{entry.name}"
     is_copy = is_packed_copy(path, entry.name)
     is_unreadable = is_archive(entry.name) or (is_packed_page(entry.name) and not is_copy)
-    if is_unreadable and not is_folder(entry.path) { fail PackedPage { name: file.name } }
-    if is_page(entry.name, entry.path, is_copy) { files.push(file) }
+    if is_unreadable and not is_folder(entry.path) { fail PackedPage { name: shown } }
+
+    if is_page(entry.name, entry.path, is_copy) {
+      found.pages.push(PageFile { name: shown, path: entry.path })
+    } else if not is_left_out(entry.name, is_copy) and not is_folder(entry.path) {
+      found.skipped.push(SkippedFile { name: shown, path: entry.path })
+    }
   }
 
-  files
+  found
+}
+
+// Most sites have many such files, which would bury the others in the list of what's skipped.
+fn is_left_out(name: Str, is_copy: Bool) -> Bool {
+  is_copy or is_named_like_asset(name) or name.split('/').any(part => part.starts_with("."))
 }
 
 fn is_folder(path: Path) -> Bool { io.stat(path)?.kind == :folder }

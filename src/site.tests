@@ -23,7 +23,7 @@ fn saved_site() -> FakeDisk {
 with Fs, Disk, FileInfo, FileControl = saved_site()
 
 test "pages are found by their names or by how they begin" {
-  expect find_pages("site/", "site").map(file => file.name) == [
+  expect find_pages("site/", "site").pages.map(file => file.name) == [
     "site/about",
     "site/docs/OLD.HTM",
     "site/docs/book.xhtml",
@@ -33,7 +33,7 @@ test "pages are found by their names or by how they begin" {
 }
 
 test "a file that's named is a page, whatever it holds" {
-  expect find_pages("notes", "site/notes.txt").map(file => file.name) == ["notes"]
+  expect find_pages("notes", "site/notes.txt").pages.map(file => file.name) == ["notes"]
 }
 
 test "an XHTML page is doubted" {
@@ -43,7 +43,7 @@ test "an XHTML page is doubted" {
 
 fn is_found(name: Str, contents: [u8]) -> Bool {
   Fs.files["site/{name}"] = copy contents
-  find_pages("site", "site").any(file => file.name == "site/{name}")
+  find_pages("site", "site").pages.any(file => file.name == "site/{name}")
 }
 
 test "a page is found though it's named like an asset" {
@@ -170,7 +170,7 @@ test "however a page is stored, it's read, its original is, or it's refused" {
 
   expect is_refused(name) == not way.is_readable
   if way.is_readable or neighbor is :original {
-    expect find_pages("site", "site").any(file => file.name == original)
+    expect find_pages("site", "site").pages.any(file => file.name == original)
   } else {
     expect is_refused("site")
   }

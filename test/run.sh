@@ -17,6 +17,16 @@ printf 'nav .home:hover{}\ntbody td{}\nnav.open{}\n:frob{}\n' | cmp - new.css
 grep -qF 'site/docs/table:1:27 <td>' report
 grep -qF '5 rules, 3 pages: 1 used, 2 possible, 1 kept, 1 removed.' report
 
+# What isn't a page is listed, even a pipe or a broken link. A link to a folder or a named file isn't.
+ln -s nowhere site/broken
+ln -s docs site/manual
+echo open > site/classes
+ln -s classes site/classes-again
+touch site/library.js.gz site/home.html.br
+"$PROGRAM" style.css site --classes-file site/classes > report
+printf 'skipped   site/%s: not taken for a page\n' blank.img broken pipe > skipped
+grep '^skipped' report | cmp - skipped
+
 expect_refusal() {
   code=0
   "$PROGRAM" "$@" > report 2> error || code=$?
@@ -27,6 +37,12 @@ expect_refusal() {
 ln -s style.css alias.css
 expect_refusal style.css site --out alias.css
 grep -q 'em{}' style.css
+
+# A link to a folder isn't a packed page's original.
+ln -s docs site/old.html
+touch site/old.html.gz
+expect_refusal style.css site --out refused.css
+rm site/old.html site/old.html.gz
 
 # Pages that are out of reach stop the run, since their rules would be lost.
 for target in ../elsewhere/page.html ../elsewhere nowhere; do
