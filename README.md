@@ -71,6 +71,11 @@ it a page that was saved after they did. NOTES.md has the finer rules.
   a survey of the named stylesheet and of every page that was found, each built from its own file.
   They go to `--out`, and only after every page has been read and `--out` has been found to be none
   of the inputs. A run that succeeds with `--out` writes them, and nothing else changes a file.
+  A run that's refused writes nothing: once it has begun to write, only that or the report can fail.
+- **No file in a folder is forgotten.** Unless the run stops, each entry of a named folder is among
+  the pages, is among the skipped files, or was judged to be a folder or of a kind that's left out.
+  Those judgments, taking off the files that the command line names, and printing the list are only
+  tested.
 
 src/meaning.stet says what a match is, and calls none of the matching code. The matcher's shortcuts,
 and each page's index of names, classes and positions, are proved against it.
@@ -85,7 +90,7 @@ The proofs start from these, which are only tested:
 | Where a selector list's commas are, what each selector means, and which aren't understood | Examples, and random selectors against a slow model of CSS |
 | Which braces are in strings, comments or URLs, where a rule ends, and which rules aren't judged | Examples, and generated stylesheets whose survivors are known |
 | How a class attribute splits into words, and that scripts can only put their classes and its own words in it | Generated attributes, and their rewritings |
-| Which files are pages, how they're decoded, and which classes a list names | Examples, and generated files and lists |
+| Which files are pages, are refused or are left out, how they're decoded, and which classes a list names | Examples, and generated folders, files and lists |
 
 ## What else is only tested
 - That unused rules do get removed. Random pages and selectors are compared with a slow model.

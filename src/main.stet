@@ -41,9 +41,17 @@ spec fn has_pages_of(named: cli.File, files: [PageFile]) -> Bool {
   }
 }
 
+spec fn has_skipped_of(named: cli.File, files: [SkippedFile]) -> Bool {
+  any site.find_pages(_, path) returned found {
+    path == named.path() and every file in found.skipped { files.has(file) }
+  }
+}
+
 fn find_pages(sites: [cli.File]) -> Found {
   claim if succeeds {
-    every named in sites { has_pages_of(named, result.pages) }
+    every named in sites {
+      has_pages_of(named, result.pages) and has_skipped_of(named, result.skipped)
+    }
   }
 
   var all = Found {}
@@ -156,8 +164,9 @@ spec fn is_survey_of(options: Options, survey: Survey, files: [PageFile]) -> Boo
 }
 
 fn run(options: Options) {
-  // Nothing is written until every page has been read.
+  // Nothing is written or reported until every page has been read.
   claim before io.save_or_print(_, _) { survey_pages returned _ }
+  claim before io.with_stdout(_) { survey_pages returned _ }
   claim if options.out is none { io.save_or_print never called }
   claim never uses files except [files.read, io.save_or_print]
 
@@ -170,6 +179,11 @@ fn run(options: Options) {
   }
 
   claim if succeeds and options.out is not none { write_stylesheet returned _ }
+
+  // A run that's refused writes nothing. Once it starts to write, only its output can fail.
+  claim if fails {
+    write_stylesheet never called or write_stylesheet failed _ or io.with_stdout failed _
+  }
 
   // No input is overwritten.
   claim before write_stylesheet(path, _) {

@@ -31,6 +31,15 @@ const first_tags = [
   "link", "meta", "p", "script", "style", "table", "title",
 ]
 
+spec fn is_accounted_for(entry: io.WalkEntry, folder: Path, found: Found) -> Bool {
+  (any file in found.pages { file.path == entry.path })
+    or (any file in found.skipped { file.path == entry.path })
+    or is_folder(entry.path) returned true
+    or any is_packed_copy(within, name) returned is_copy {
+      within == folder and name == entry.name and is_left_out(name, is_copy)
+    }
+}
+
 // Returns what's below a folder, by name. Anything else that's named is taken to be a page.
 pub fn find_pages(name: Str, path: Path) -> Found {
   // No page that's found is left out.
@@ -40,11 +49,13 @@ pub fn find_pages(name: Str, path: Path) -> Found {
     }
   }
 
-  // Each of a folder's entries is looked at.
+  // Each of a folder's entries is looked at, and is a page, skipped, a folder or left out.
   claim if succeeds {
     (result.pages.size == 1 and result.pages[0].path == path)
       or any io.walk(folder, _, _) returned entries {
-        folder == path and every entry in entries { is_page(entry.name, entry.path, _) returned _ }
+        folder == path and every entry in entries {
+          is_page(entry.name, entry.path, _) returned _ and is_accounted_for(entry, path, result)
+        }
       }
   }
 
@@ -57,6 +68,7 @@ pub fn find_pages(name: Str, path: Path) -> Found {
   entries = io.walk(path, _ => true)
   for done, entry in entries {
     invariant every earlier in entries[..done] { is_page(earlier.name, earlier.path, _) returned _ }
+    invariant every earlier in entries[..done] { is_accounted_for(earlier, path, found) }
 
     shown = "{name.trim_suffix("/")}/{entry.name}"
     is_copy = is_packed_copy(path, entry.name)
