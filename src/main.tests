@@ -390,3 +390,29 @@ test "the stylesheet and the output aren't listed, and other names are safe to s
     expect run_command("site/style site/ more -o more/../site/new") == CommandResult { stdout }
   })
 }
+
+test "a rule for text that a search reveals is possible" with scenarios {
+  rules = ".faq:not([hidden]) p\{}\n.faq[hidden]\{}\n.draft:not([hidden])\{}\n"
+  faq = """
+    <!doctype html>
+    <div class=faq hidden=Until-Found>
+    <p>Yes</p>
+    </div>
+    <div class=draft hidden>No</div>
+
+    """
+
+  stdout = """
+    possible  line 1: .faq:not([hidden]) p
+              could match faq.html:3:1 <p>
+    used      line 2: .faq[hidden]
+              faq.html:2:1 <div class="faq">
+    removed   line 3: .draft:not([hidden])
+    3 rules, 1 page: 1 used, 1 possible, 0 kept, 1 removed. 61 bytes down to 38.
+
+    """
+
+  with_files([("style.css", rules), ("faq.html", faq)], () => {
+    expect run_command("style.css faq.html") == CommandResult { stdout }
+  })
+}
