@@ -154,12 +154,20 @@ pub spec fn can_change(test: Test, element: Element, page: Page, scripts: Script
     :tag(_) | :id(_) | :root | :ignores_case => false
     :class(name) => scripts.has(name)
     :attribute(wanted) => (wanted.name == "open" and element.tag is "details" | "dialog")
+      or (can_be_revealed(element, wanted.name) and has_attribute(element, wanted))
       or (wanted.name == "class"
         and not scripts.is_empty()
         and could_spell(wanted.value, element, scripts))
     :empty | :position(_) => has_uncertain_structure(page)
     :state(_) => true
   }
+}
+
+// A browser takes hidden=until-found off when a search finds the text. It gives it no other value.
+pub spec fn can_be_revealed(element: Element, attribute: Str) -> Bool {
+  attribute == "hidden"
+    and element.attributes.get(attribute) is some(value)
+    and value.lower_ascii() == "until-found"
 }
 
 // On a page with a warning or a template, any element may be related to any other.

@@ -91,3 +91,24 @@ test "a tag that a browser ignores starts no raw text" {
   html = each("<template><col><script></template><b></script>", "<frameset><title><frame></title>")
   expect verdicts(`b,frame{}`, [html]) == [:possible]
 }
+
+test "a rule stays just if it matches as the page is saved, or once a search reveals its text" {
+  (value, can_go) = each(
+    ("until-found", true),
+    ("UNTIL-Found", true),
+    ("", false),
+    ("hidden", false),
+    ("until-found ", false),
+  )
+
+  tests = ["hidden", "hidden=until-found", "hidden^=until i", "hidden=''", "hidden=hidden", "title"]
+  css = tests.map(wanted => "p[{wanted}]\{}p:not([{wanted}])\{}").join("")
+
+  // The page is made again with the attribute under another name, which can't change.
+  as_saved = verdicts(css.replace("[hidden", "[fixed"), ["<p fixed='{value}' title=until-found>"])
+  revealed = verdicts(css, ["<p title=until-found>"])
+  for at, verdict in verdicts(css, ["<p hidden='{value}' title=until-found>"]) {
+    starts_to_match = can_go and as_saved[at] is :removed and revealed[at] is :used
+    expect verdict == if starts_to_match { Verdict.possible } else { as_saved[at] }
+  }
+}
