@@ -5,7 +5,6 @@
   or leave, any element of a saved page, and that's all. A rule that needs an element that a script
   creates, or an attribute that a script sets (`[aria-expanded=true]`), is removed unless a supplied
   page shows it. The remedy today is to supply a page saved in that state.
-  The same goes for `hidden=until-found`, which a browser takes off when a search finds the text.
 - **Is markup that's held as text part of a page?** Today it isn't: an iframe's `srcdoc`, Internet
   Explorer's conditional comments, and the entities that an XHTML page's own DTD defines. Reading
   them would keep more rules.
@@ -40,6 +39,8 @@
 - A selector with over 256 compounds in a row, or over 16 levels of `:is` and `:not`, isn't understood.
 - Any element may be in any state, such as `:checked`, and `open` may come and go on `details` and
   `dialog`. An element that holds only spaces may be `:empty`.
+- `hidden` may go where its value is `until-found`, in any case, since a search reveals such text.
+  It never comes or takes another value, and any other `hidden` stays as saved.
 - Tags that HTML lets authors leave out, such as `tbody` and `</li>`, are supplied.
 - A page gets a warning if a browser might repair it, if browsers may see different tags in it, if
   it declares a shadow root, or if it's XHTML. Any of its elements may then be related to any other,

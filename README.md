@@ -58,9 +58,10 @@ it a page that was saved after they did. NOTES.md has the finer rules.
 ## What's proved
 - **No rule that matches a page's tree is removed.** A rule goes only if each selector that's read
   from its own text is understood, and none can match an element of any page's tree. That holds
-  whichever elements are hovered, focused, opened or given a script's class. On a page with a warning
-  or a template, it holds however the elements, or copies of them, are arranged. A rule marked as not
-  judged stays. Finding the pages, and building the trees that a browser would, is only tested.
+  whichever elements are hovered, focused, opened, revealed by a search (`hidden=until-found`) or
+  given a script's class. On a page with a warning or a template, it holds however the elements, or
+  copies of them, are arranged. A rule marked as not judged stays. Finding the pages, and building
+  the trees that a browser would, is only tested.
 - **A used rule's element matches.** It's in the named page's tree, outside any template, on a page
   with no warning, and it matches one of the rule's selectors as the page is saved.
 - **What survives is your own text.** The stylesheet is cut into pieces that join up to the original

@@ -130,9 +130,16 @@ fn structural_fit(is_match: Bool, page: Page) -> Fit {
 fn attribute_fit(wanted: AttributeTest, element: Element) -> Fit {
   is_match = has_attribute(element, wanted)
 
+  // A browser takes this off when a search finds the text, so a match can end but not begin.
+  if is_match and wanted.name == "hidden" and is_hidden_until_found(element) { return :for_now }
+
   // A visitor can open and close these without any script.
   can_change = wanted.name == "open" and element.tag is "details" | "dialog"
   if can_change { changeable(Fit.of(is_match)) } else { Fit.of(is_match) }
+}
+
+fn is_hidden_until_found(element: Element) -> Bool {
+  element.attributes.get("hidden") is some(value) and value.equals_no_case_ascii("until-found")
 }
 
 fn has_attribute(element: Element, wanted: AttributeTest) -> Bool {
