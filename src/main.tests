@@ -416,3 +416,22 @@ test "a rule for text that a search reveals is possible" with scenarios {
     expect run_command("style.css faq.html") == CommandResult { stdout }
   })
 }
+
+test "a carriage return ends a stylesheet's line" with scenarios {
+  stdout = """
+    used      line 1: p
+              index.html:2:1 <p class="home">
+    removed   line 2: .a
+    used      line 6: .home
+              index.html:2:1 <p class="home">
+    3 rules, 1 page: 2 used, 0 possible, 0 kept, 1 removed. 29 bytes down to 24.
+
+    """
+
+  rules = "p\{}\r.a\{}\r\n/* x\ry */\n\r.home\{}\r"
+  with_files([("style.css", rules), ("index.html", home)], () => {
+    expect run_command("style.css index.html") == CommandResult { stdout }
+    expect run_command("style.css index.html --out new.css") == CommandResult { stdout }
+    expect read_file("new.css") == "p\{}\r\n/* x\ry */\n\r.home\{}\r"
+  })
+}
