@@ -17,6 +17,32 @@ test "rules have their lines" {
     == [1, 5, 5]
 }
 
+table LineEnd | text: Str {
+  line_feed   | "\n"
+  return_only | "\r"
+  pair        | "\r\n"
+}
+
+// Where a line can end. Between rules, it can come straight after another line's end.
+type Spot = between_rules | in_selector | in_braces | in_comment | in_string
+
+test "a rule's line is one more than the line ends before it" (breaks: List<(LineEnd, Spot)>) {
+  var css = "", lines = List<Int>()
+  for earlier, (end, spot) in breaks {
+    if spot is :in_selector | :in_braces | :in_string { lines.push(earlier + 1) }
+    css.add(match spot {
+      :between_rules if css.ends_with("\r") and end is :line_feed => "\x0c\n"  // This isn't a pair.
+      :between_rules => end.text
+      :in_selector => "a,{end.text}b\{}"
+      :in_braces => "a\{{end.text}}"
+      :in_comment => "/*{end.text}*/"
+      :in_string => "a\{b:'\\{end.text}'}"
+    })
+  }
+
+  expect parse(css + "a\{}").rules.map(rule => rule.line) == lines + [breaks.size + 1]
+}
+
 test "braces in strings, comments, escapes and URLs don't end a rule" {
   expect without_x(`x{a:"}";b:url(});/*}*/c:\};d:(})}a{}`) == `a{}`
 }
