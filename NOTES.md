@@ -57,6 +57,7 @@
   name, or of a value such as `type`'s, is only "possible", and so is its opposite.
 - A page is read as UTF-8 if it's valid UTF-8, and otherwise in the encoding that it declares. If
   it declares none, its invalid bytes are read as Windows-1252. A page in gzip is an error.
+- In the report's line numbers, a line feed, a carriage return or the pair each end one line.
 - A stylesheet needn't be UTF-8, but selectors that aren't are kept. One in UTF-16, or whose
   encoding could hide punctuation, as Shift JIS and ISO-2022-JP can, is refused.
 - An archive or a packed page is known by the end of its name, in any case, even below a folder whose

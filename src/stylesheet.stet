@@ -370,12 +370,22 @@ fn Parser.add_rule(edit self, prelude_end: Size, end: Size, obstacle: Obstacle?)
   }
 
   start = @offset_of(@at)
-  @line += @css[@line_counted_to..start].count(byte => byte == '\n')
+  @line += count_line_ends(@css[@line_counted_to..start])
   @line_counted_to = start
 
   text = @css[@cut_at..@offset_of(end)]
   prelude = text[start - @cut_at..@offset_of(prelude_end) - @cut_at]
   @cut(end, :rule(Rule { line: @line, prelude, obstacle }))
+}
+
+// A line feed, a carriage return or the pair ends a line.
+fn count_line_ends(text: [u8]) -> Int {
+  var count = 0
+  for at, byte in text {
+    if byte == '\r' or (byte == '\n' and text.get(at - 1) != '\r') { count += 1 }
+  }
+
+  count
 }
 
 fn Parser.keep_until(edit self, end: Size) { @cut(end, :other) }
