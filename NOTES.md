@@ -1,15 +1,7 @@
 # Notes
 
 ## Open questions
-- **Do scripts add only classes?** The spec speaks of nothing else, so a listed class may appear on,
-  or leave, any element of a saved page, and that's all. A rule that needs an element that a script
-  creates, or an attribute that a script sets (`[aria-expanded=true]`), is removed unless a supplied
-  page shows it. The remedy today is to supply a page saved in that state.
-- **Is markup that's held as text part of a page?** Today it isn't: an iframe's `srcdoc`, Internet
-  Explorer's conditional comments, and the entities that an XHTML page's own DTD defines. Reading
-  them would keep more rules.
-- **Do XHTML's capitals matter?** html.parser puts names in lower case, so a page's `<P>` is taken
-  for `<p>`, and `:not(p)` can be removed though it matches. Telling them apart needs an XML parser.
+None.
 
 ## Rules that must always hold
 1. A rule that matches any page I supplied is never removed.

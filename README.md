@@ -34,11 +34,11 @@ above the summary. If one holds markup, name it too, or the rules that only it u
     skipped   site/nav.inc: not taken for a page
 
 The list leaves out assets, a .gz or .br file whose original is beside it, files that the command line
-names, and those whose name, or a folder's below the named one, begins with a dot.
+names, and whatever has a name that begins with a dot, or is in such a subfolder.
 
 An archive (.mhtml, .mht or .webarchive) or a packed page (such as a.html.gz or a.html.br) stops the
-run, so save or unpack it as HTML first. In a folder, a packed page is let be if its original, a.html,
-is beside it.
+run, so save or unpack it as HTML first. In a folder, a packed page doesn't stop it if its original,
+a.html, is beside it.
 
 Without `--out` it only reports. List the classes that scripts add with `--classes a,b` or
 `--classes-file FILE`. It exits with 1 if it can't do the job, and with 2 for a wrong command line.
@@ -52,8 +52,16 @@ Without `--out` it only reports. List the classes that scripts add with `--class
 
 It understands tags, classes, ids, attributes, the four combinators, `:is`, `:where`, `:not`,
 `:root`, `:empty`, positions such as `:nth-child(2n)`, states such as `:hover` and `:checked`, and
-common pseudo-elements. It doesn't run scripts. If they create elements or set attributes, also give
-it a page that was saved after they did. NOTES.md has the finer rules.
+common pseudo-elements. NOTES.md has the finer rules.
+
+## Limits
+Each of these can remove a rule that a browser would use.
+- **Scripts only add and remove the listed classes.** It doesn't run them. If they create elements or
+  set attributes, such as `aria-expanded`, also give it a page that was saved after they did.
+- **An iframe's `srcdoc`, conditional comments and a DTD's own entities aren't part of a page.** If
+  the markup in them uses the stylesheet, save it as a page of its own.
+- **The names of a page's elements and attributes are read in lower case, even in XHTML.** So `<P>`
+  is taken for `<p>` there, and `:not(p)` doesn't match it.
 
 ## What's proved
 - **No rule that matches a page's tree is removed.** A rule goes only if each selector that's read
