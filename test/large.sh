@@ -36,3 +36,12 @@ for start in '<a ' '</' '<?' '<!doctype'; do
   timeout 60 "$PROGRAM" style.css open.html > report
   grep -qF '20,000 removed.' report
 done
+
+# Each skipped file isn't compared with each file that's named.
+mkdir -p many/named many/other
+touch many/index.html
+awk 'BEGIN { for (n = 0; n < 5000; n++) print "many/named/" n ".inc many/other/" n ".inc" }' | xargs touch
+echo 'p{}' > small.css
+timeout 60 "$PROGRAM" small.css many many/named/* > report
+test "$(grep -c '^skipped   many/other/' report)" = 5000
+test "$(grep -c '^skipped' report)" = 5000
