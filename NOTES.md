@@ -1,7 +1,9 @@
 # Notes
 
 ## Open questions
-None.
+- **Do other attributes that a browser sets by itself count?** Only `open` and `hidden=until-found`
+  are taken to change. A browser also sets `style` when a visitor resizes a `textarea`, and `dir` when
+  one switches a field's direction, so `textarea[style]` is removed unless a saved page shows it.
 
 ## Rules that must always hold
 1. A rule that matches any page I supplied is never removed.
