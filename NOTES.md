@@ -1,9 +1,12 @@
 # Notes
 
 ## Open questions
-- **Do other attributes that a browser sets by itself count?** Only `open` and `hidden=until-found`
-  are taken to change. A browser also sets `style` when a visitor resizes a `textarea`, and `dir` when
-  one switches a field's direction, so `textarea[style]` is removed unless a saved page shows it.
+- **Is `open` a known name on a site where no saved page has it?** The ticket's list of known names
+  doesn't include it, so it isn't. `details[open] .hit` is then removed if only a script adds `hit`,
+  and nothing mentions `open`, although a visitor can open the `details`.
+- **Does an attribute count with only `data-` or only its dashes left out?** I took it that it does,
+  which keeps more. So `color-scheme` and `dataColorScheme` mention `data-color-scheme`, as
+  `colorScheme` does.
 
 ## Rules that must always hold
 1. A rule that matches any page I supplied is never removed.
@@ -11,12 +14,16 @@
 3. A selector that the command doesn't understand is kept, and I'm told about it.
 4. What survives is my own stylesheet, byte for byte and in the same order.
 5. The page and element shown for a rule in use really match it.
-6. A rule that's understood, and that no page can use, is removed.
-7. If a page can't be read, or the run is refused for any other reason, nothing is written. My
-   stylesheet and pages are never overwritten.
+6. A rule that's understood, and that no page can use, is removed, unless my scripts keep it.
+7. If a page or a script can't be read, or the run is refused for any other reason, nothing is
+   written. My stylesheet, my pages and the scripts that are read are never overwritten.
 8. Each file in a folder that I name is read as a page, stops the run, or is listed as skipped,
    unless it's named like an asset, a packed copy beside its original, under a name that begins with
    a dot, or named on the command line.
+9. Reading scripts never removes a rule that would stay without them.
+10. When scripts are read, a rule is never removed if one of its selectors has a name that they
+    mention, and all of that selector's names are known.
+11. Each place that's shown for a name really mentions it.
 
 ## Other rules
 - A rule stays or goes whole. Unused selectors aren't trimmed from a list.
@@ -64,3 +71,16 @@
   link is listed too. A link to a folder isn't, and nor is a link to a file that's named.
 - A named folder with no pages is an error, and so is a file in it that can't be read. So is a link
   that leads outside, unless it's named like an asset with nothing after the name.
+- With `--scripts`, a script that's a pipe, a broken link or a link that leads outside stops the run
+  too. So does any script in gzip, whatever its name.
+- A folder's script may have its query before the extension, as `load.php?file=a.js` does. That one
+  isn't named like an asset, so it's still listed as skipped. Scripts below dotted folders are read.
+- A folder's file isn't read as a script if it's the same file as any page, even one that's only a
+  page because the command line names it. `--scripts-file` reads it anyway.
+- A script is packed if `.gz` or `.br` comes before its query or after it. Its original has the same
+  name without that.
+- The quotes on the two sides of a tag needn't be of one kind.
+- A mention shows a class or an id as the selector first spells it, and a tag or an attribute in lower
+  case. Names that differ only in case or kind, as in `.menu#Menu`, share one line.
+- A `script` element that's never closed runs to the end of the page. In SVG, MathML and XHTML, its
+  text counts both as written and as XML reads it, and `<script/>` has none.

@@ -58,6 +58,8 @@ common pseudo-elements. NOTES.md has the finer rules.
 Each of these can remove a rule that a browser would use.
 - **Scripts only add and remove the listed classes.** It doesn't run them. If they create elements or
   set attributes, such as `aria-expanded`, also give it a page that was saved after they did.
+- **Of the attributes that a browser sets by itself, only `open` and `hidden=until-found` count.** So
+  `textarea[style]` goes unless a saved page shows it, though resizing a `textarea` sets `style`.
 - **An iframe's `srcdoc`, conditional comments and a DTD's own entities aren't part of a page.** If
   the markup in them uses the stylesheet, save it as a page of its own.
 - **The names of a page's elements and attributes are read in lower case, even in XHTML.** So `<P>`
