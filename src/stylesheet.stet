@@ -378,14 +378,18 @@ fn Parser.add_rule(edit self, prelude_end: Size, end: Size, obstacle: Obstacle?)
   @cut(end, :rule(Rule { line: @line, prelude, obstacle }))
 }
 
-// A line feed, a carriage return or the pair ends a line.
 fn count_line_ends(text: [u8]) -> Int {
   var count = 0
-  for at, byte in text {
-    if byte == '\r' or (byte == '\n' and text.get(at - 1) != '\r') { count += 1 }
+  for at in 0..text.size {
+    if ends_line(text, at) { count += 1 }
   }
 
   count
+}
+
+// A line feed, a carriage return or the pair ends a line. The pair counts at its first byte.
+pub fn ends_line(text: [u8], at: Size) -> Bool {
+  text[at] == '\r' or (text[at] == '\n' and text.get(at - 1) != '\r')
 }
 
 fn Parser.keep_until(edit self, end: Size) { @cut(end, :other) }
