@@ -14,6 +14,11 @@ pub fn describe_finding(finding: Finding) -> Text {
   }
 
   if finding.rule.obstacle is some(obstacle) { lines.push("not judged: {obstacle.message}") }
+  for mention in finding.mentions {
+    place = "{mention.place.file_name}:{mention.place.line}"
+    lines.push("not judged: {place} mentions \"{mention.name}\"")
+  }
+
   lines.map(line => printf.replace_control_chars(line)).join("\n" + " ".repeat(10)) + "\n"
 }
 

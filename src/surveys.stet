@@ -1,4 +1,5 @@
 // Gathers what's known about each rule, one page at a time, and decides which rules go.
+import ./clues { Clues, Mention }
 import ./fits { Fit }
 import ./matching
 import ./meaning { matches_as_saved, never_matches }
@@ -18,20 +19,25 @@ pub data Finding {
   selector: Selector,  // This matches what any of the rule's understood selectors does.
   unknown_selectors: List<Text>,
   sighting: Sighting? = none,
+  mentions: List<Mention> = [],  // Why scripts keep a rule that would be removed.
 }
 
 pub type Verdict = used | possible | kept | removed
 
 pub fn Finding.verdict(self) -> Verdict {
   claim (result is :removed)
-    == (@sighting is none and @unknown_selectors.is_empty() and @rule.obstacle is none)
+    == (@sighting is none
+      and @unknown_selectors.is_empty()
+      and @rule.obstacle is none
+      and @mentions.is_empty())
   claim if result is :used {
     @sighting?.strength == :certain and @unknown_selectors.is_empty()
   }
 
   is_understood = @unknown_selectors.is_empty()
   sighting = @sighting else {
-    return if is_understood and @rule.obstacle is none { :removed } else { :kept }
+    can_go = is_understood and @rule.obstacle is none and @mentions.is_empty()
+    return if can_go { :removed } else { :kept }
   }
 
   match sighting.strength {
@@ -158,6 +164,15 @@ pub fn Survey.add_page(edit self, name: Str, page: Page) {
 
   for edit finding in @findings { finding.look_at(name, page, @scripts) }
   @pages = proof_only(@pages + [NamedPage { name, page }])
+}
+
+// Call this once every page and script has been added.
+pub fn Survey.keep_mentioned(edit self, clues: Clues) {
+  for edit finding in @findings {
+    if finding.verdict() is not :removed { continue }
+    :any_of(selectors) = finding.selector else panic("a finding holds a list of selectors")
+    finding.mentions = clues.reasons_to_keep(selectors, @scripts)
+  }
 }
 
 pub fn Survey.smaller_stylesheet(self) -> List<u8> {
