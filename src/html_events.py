@@ -71,14 +71,18 @@ ORIGINALS = {ord(stand_in): char.replace("\0", "\ufffd") for char, stand_in in S
 
 
 def read_events(page, is_xml):
-    text = decode(bytes(page)).replace("\r\n", "\n").replace("\r", "\n")
+    text = decode(bytes(page), declared_encoding).replace("\r\n", "\n").replace("\r", "\n")
     reader = EventReader(is_xml)
     reader.feed(hide_misread(text))
     reader.close()
     return reader.events
 
 
-def decode(page):
+def decode_script(script):
+    return decode(bytes(script), find_encoding=lambda _: None)
+
+
+def decode(page, find_encoding):
     if page.startswith(GZIP_START):
         raise ValueError("it's compressed with gzip, so unpack it first")
     if page.startswith((codecs.BOM_UTF16_LE, codecs.BOM_UTF16_BE)):
@@ -91,7 +95,7 @@ def decode(page):
             return page.decode("utf-8-sig")
     except UnicodeDecodeError:
         pass
-    return page.decode(declared_encoding(page) or "utf-8-sig", "windows-1252-instead")
+    return page.decode(find_encoding(page) or "utf-8-sig", "windows-1252-instead")
 
 
 def declared_encoding(page):

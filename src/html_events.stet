@@ -15,4 +15,7 @@ pub data Event { markup: Markup, place: Place }
 
 pub port HtmlParser {
   read_events(page: [u8], is_xml: Bool) readonly -> List<Event> fails glue.LibraryError
+
+  // Decodes it like a page that declares no encoding.
+  decode_script(script: [u8]) readonly -> Text fails glue.LibraryError
 }

@@ -217,3 +217,16 @@ test "a page is read in any of a browser's encodings, however that's declared" {
     }
   }
 }
+
+test "a script is decoded like a page that declares no encoding" {
+  expect HtmlParser.decode_script("\u{feff}é\r\n\0&amp;") == "é\r\n\0&amp;"
+  expect HtmlParser.decode_script(concat(["é", [0xe9, 0x80]])) == "éé€"
+  expect HtmlParser.decode_script(each([0xff, 0xfe, 0xe9, 0], [0xfe, 0xff, 0, 0xe9])) == "é"
+  expect HtmlParser.decode_script(concat(["<meta charset=koi8-r>", [0xc4]]))
+    == "<meta charset=koi8-r>Ä"
+}
+
+test "any script can be decoded, unless it's in gzip" (bytes: List<u8>) {
+  _ = HtmlParser.decode_script(concat([each([0x20, 0x20], [0xff, 0xfe], [0x1b, 0x24]), bytes]))
+  expect HtmlParser.decode_script(concat([[0x1f, 0x8b], bytes])) fails glue.LibraryError { .. }
+}

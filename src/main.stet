@@ -1,12 +1,15 @@
 // unused-styles STYLESHEET SITE... [--out FILE] [--classes NAMES] [--classes-file FILE]
+//   [--scripts-file FILE]
 //
 // Reports which of a stylesheet's rules a saved website uses, and writes it without the rest.
 import cli
 import glue
 import io
 import system
+import ./clues { Clues }
 import ./report
 import ./script_classes { ScriptClasses }
+import ./script_files { ScriptFile }
 import ./site { Found, PageFile, SkippedFile }
 import ./stylesheet
 import ./surveys { Survey }
@@ -21,6 +24,7 @@ data Options {
   out: cli.File?,  // write the smaller stylesheet here; without this, only report
   classes: List<Text>,  // classes that scripts add later, with commas or spaces between them
   class_files: List<cli.File>,  // a file that lists more of them
+  script_files: List<cli.File>,  // keep the rules whose names this script mentions
 }
 
 type Sites = List<cli.File> where it.size > 0
@@ -30,7 +34,8 @@ Options is cli.Cli {
   sites as "SITE",
   out as "-o --out FILE",
   classes as "-c --classes NAMES",
-  class_files as "--classes-file FILE"
+  class_files as "--classes-file FILE",
+  script_files as "--scripts-file FILE"
 }
 
 type Failure { message: Text }
@@ -72,7 +77,7 @@ fn find_pages(sites: [cli.File]) -> Found {
 
 // Leaves out the files that the command line names, however it spells them.
 fn without_named(skipped: [SkippedFile], options: Options) -> List<SkippedFile> {
-  var named = [options.stylesheet] + options.sites + options.class_files
+  var named = [options.stylesheet] + options.sites + options.class_files + options.script_files
   if options.out is some(out) { named.push(out) }
 
   identities = Set.of(named.filter_map(file => identity_of(file.path())))
@@ -90,23 +95,43 @@ fn read_script_classes(options: Options) -> ScriptClasses {
   scripts
 }
 
+fn find_scripts(options: Options) -> List<ScriptFile> {
+  options.script_files.map(file => ScriptFile { name: "{file}", path: file.path() })
+}
+
+// Returns none unless the options ask for scripts to be read.
+fn read_scripts(options: Options, files: [ScriptFile], survey: Survey) -> Clues? {
+  if options.script_files.is_empty() { return none }
+
+  var clues = Clues(survey.findings.map(finding => finding.selector))
+  for file in files { clues.add_script(script_files.read_script(file)) }
+  clues
+}
+
 spec fn was_found_apart(out: Path, input: Path) -> Bool {
   io.is_same_file(out, input) returned false
 }
 
-spec fn is_apart_from_inputs(out: Path, options: Options, files: [PageFile]) -> Bool {
+spec fn is_apart_from_inputs(
+  out: Path,
+  options: Options,
+  files: [PageFile],
+  scripts: [ScriptFile],
+) -> Bool {
   was_found_apart(out, options.stylesheet.path())
     and (every file in options.class_files { was_found_apart(out, file.path()) })
     and (every file in files { was_found_apart(out, file.path) })
+    and (every file in scripts { was_found_apart(out, file.path) })
 }
 
-fn refuse_to_overwrite(out: Path, options: Options, files: [PageFile]) {
-  claim if succeeds { is_apart_from_inputs(out, options, files) }
+fn refuse_to_overwrite(out: Path, options: Options, files: [PageFile], scripts: [ScriptFile]) {
+  claim if succeeds { is_apart_from_inputs(out, options, files, scripts) }
 
   refuse_same_file(out, options.stylesheet.path())
   for file in options.class_files { refuse_same_file(out, file.path()) }
 
   for file in files { refuse_same_file(out, file.path) }
+  for file in scripts { refuse_same_file(out, file.path) }
 }
 
 fn refuse_same_file(out: Path, input: Path) {
@@ -125,7 +150,7 @@ spec fn has_page(survey: Survey, at: Int, file: PageFile) -> Bool {
 }
 
 // Returns warnings about the pages. Only one page is in memory at a time.
-fn survey_pages(edit survey: Survey, files: [PageFile]) -> Text {
+fn survey_pages(edit survey: Survey, files: [PageFile], edit clues: Clues?) -> Text {
   proved require survey.pages.size == 0
   claim identical(survey.sheet, old survey.sheet) and identical(survey.scripts, old survey.scripts)
   claim if succeeds { Survey.add_page.calls.size == files.size }
@@ -143,8 +168,10 @@ fn survey_pages(edit survey: Survey, files: [PageFile]) -> Text {
 
     if page.doubt is some(doubt) { warnings.add(report.describe_doubt(file.name, doubt)) }
     survey.add_page(file.name, page)
+    if edit clues is some(so_far) { so_far.add_page(page) }
   }
 
+  if clues is some(gathered) { survey.keep_mentioned(gathered) }
   warnings
 }
 
@@ -173,9 +200,11 @@ fn run(options: Options) {
   // What's written is the survey's smaller stylesheet, and it goes where it was asked for.
   claim never uses io.save_or_print except [write_stylesheet]
   claim before write_stylesheet(path, bytes) {
-    options.out is some(out) and path == out.path() and any survey_pages(survey, files) returned _ {
-      is_survey_of(options, survey, files) and bytes == survey.smaller_stylesheet()
-    }
+    options.out is some(out)
+      and path == out.path()
+      and any survey_pages(survey, files, _) returned _ {
+        is_survey_of(options, survey, files) and bytes == survey.smaller_stylesheet()
+      }
   }
 
   claim if succeeds and options.out is not none { write_stylesheet returned _ }
@@ -187,7 +216,11 @@ fn run(options: Options) {
 
   // No input is overwritten.
   claim before write_stylesheet(path, _) {
-    any survey_pages(_, files) returned _ { is_apart_from_inputs(path, options, files) }
+    any survey_pages(_, files, _) returned _ {
+      any read_scripts(_, scripts, _) returned _ {
+        is_apart_from_inputs(path, options, files, scripts)
+      }
+    }
   }
 
   source = io.read(options.stylesheet.path())
@@ -198,10 +231,12 @@ fn run(options: Options) {
   found = find_pages(options.sites)
   files = found.pages
   skipped = without_named(found.skipped, options)
-  if options.out is some(out) { refuse_to_overwrite(out.path(), options, files) }
+  scripts = find_scripts(options)
+  if options.out is some(out) { refuse_to_overwrite(out.path(), options, files, scripts) }
 
   var survey = Survey(sheet, read_script_classes(options))
-  warnings = survey_pages(edit survey, files)
+  var clues = read_scripts(options, scripts, survey)
+  warnings = survey_pages(edit survey, files, edit clues)
   smaller = survey.smaller_stylesheet()
   if options.out is some(out) { write_stylesheet(out.path(), smaller) }
 
@@ -220,6 +255,8 @@ fn main() -> u8 {
       Failure(failure) => failure.message
       site.PackedPage(page) =>
         "{page.name}: this page is archived or packed, so save or unpack it as HTML"
+      script_files.UnreadableScript(script) =>
+        "{script.name}: this script can't be read: {script.reason}"
       io.Error(error) => error.unquoted()
     }
 

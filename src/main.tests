@@ -128,6 +128,8 @@ FussyParser is HtmlParser {
     if page == "odd" { fail glue.LibraryError { message: "no" } }
     []
   }
+
+  fn decode_script(self, script: [u8]) -> Text { script.utf8_lossy() }
 }
 
 test "a page that html.parser gives up on stops the run"
@@ -433,5 +435,63 @@ test "a carriage return ends a stylesheet's line" with scenarios {
     expect run_command("style.css index.html") == CommandResult { stdout }
     expect run_command("style.css index.html --out new.css") == CommandResult { stdout }
     expect read_file("new.css") == "p\{}\r\n/* x\ry */\n\r.home\{}\r"
+  })
+}
+
+test "scripts that are named are read in order, and aren't listed as skipped" with scenarios {
+  files: List<(Str, Str)> = [
+    ("style.css", `.home.a.b{}.c{}`),
+    ("site/index.html", home),
+    ("site/z.vue", "\nuse('b')"),
+    ("site/unnamed.js", "use('c')"),
+    ("a.js", "use('a', 'b')"),
+  ]
+
+  stdout = """
+    kept      line 1: .home.a.b
+              not judged: a.js:1 mentions "a"
+              not judged: ./site/z.vue:2 mentions "b"
+    removed   line 1: .c
+    2 rules, 1 page: 0 used, 0 possible, 1 kept, 1 removed. 15 bytes down to 11.
+
+    """
+
+  with_files(files, () => {
+    expect run_command("style.css site --scripts-file ./site/z.vue --scripts-file a.js -o new.css")
+      == CommandResult { stdout }
+    expect read_file("new.css") == `.home.a.b{}`
+  })
+}
+
+fn packed_script(name: Str) -> CommandResult {
+  failure("{name}: this script can't be read: it's packed, so unpack it first")
+}
+
+test "a named script that can't be read stops the run" with scenarios {
+  with_site(() => {
+    start = "style.css site -o new.css --scripts-file"
+    expect run_command("{start} x.js") == failure("x.js: no such file or folder")
+    expect run_command("{start} pictures") == failure("pictures: it's a folder")
+
+    write_file("site/a.js", "")
+    for name in ["site/a.js.gz", "a.vue.BR", "a.js.br?v=3", "a.js?v=3.gz"] {
+      write_file(name, "packed")
+      expect run_command("{start} '{name}'") == packed_script(name)
+    }
+
+    write_file("b.js", [0x1f, 0x8b, 8, 0])
+    expect run_command("{start} b.js") == failure(
+      "b.js: this script can't be read: ValueError: it's compressed with gzip, so unpack it first"
+    )
+    expect read_file("new.css") is none
+  })
+}
+
+test "a named script is never overwritten" with scenarios {
+  with_site(() => {
+    write_file("a.js", "show()")
+    expect run_command("style.css site --scripts-file a.js -o site/../a.js")
+      == failure("--out names one of the input files")
+    expect read_file("a.js") == "show()"
   })
 }

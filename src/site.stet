@@ -108,7 +108,7 @@ fn is_packed_copy(folder: Path, name: Str) -> Bool {
 }
 
 // Returns none unless the name ends in .gz or .br.
-fn unpacked_name(name: Str) -> Str? {
+pub fn unpacked_name(name: Str) -> Str? {
   if packed_extensions.has(extension_of(name)) { name.cut_last('.').0 } else { none }
 }
 
