@@ -20,7 +20,11 @@ pub fn Clues.new(selectors: [Selector]) -> Clues {
 // The order in which scripts are added decides which mention is the earliest.
 pub fn Clues.add_script(edit self, script: Script) { @mentions.read(script) }
 
-pub fn Clues.add_page(edit self, page: Page) {
+pub fn Clues.add_page(edit self, file_name: Str, page: Page) {
+  for own in page.own_scripts {
+    @add_script(Script { file_name, text: own.text, tag_line: own.line })
+  }
+
   for at, element in page.elements {
     @on_pages.add(in_lower_case(:tag, element.tag))
     for name, _ in element.attributes { @on_pages.add(in_lower_case(:attribute, name)) }

@@ -10,7 +10,7 @@ fn survey_of(css: Str, pages: [Str], script: Str, classes: Str = "") -> Survey {
   for html in pages {
     page = page_of("<!doctype html>{html}")
     survey.add_page("a.html", page)
-    clues.add_page(page)
+    clues.add_page("a.html", page)
   }
 
   survey.keep_mentioned(clues)

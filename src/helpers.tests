@@ -6,7 +6,7 @@ import ./selectors { Selector }
 import ./tree_builder
 
 pub fn page_of(html: Str) -> Page {
-  tree_builder.build(HtmlParser.read_events(html, is_xml: false))
+  tree_builder.build(HtmlParser.read_events(html, is_xml: false, with_scripts: false))
 }
 
 pub fn selector_of(text: Str) -> Selector {

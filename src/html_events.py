@@ -24,6 +24,7 @@ SCRIPT_STATES = {
 }
 
 BOGUS_COMMENT = re.compile(r"<[^>]*>?")
+CDATA = r"<!\[CDATA\[(?s:(.*?))(?:]]>|\Z)"
 REFERENCE = re.compile(r"&(?:#([0-9]+|[xX][0-9a-fA-F]+);?|([a-zA-Z0-9]+)([;=]?))")
 ATTRIBUTE = re.compile(
     rf"""([^{SPACES}/>][^{SPACES}/=>]*+[{SPACES}]*+)"""
@@ -70,9 +71,9 @@ STAND_INS = {char: chr(0xD800 + at) for at, char in enumerate(HIDDEN)}
 ORIGINALS = {ord(stand_in): char.replace("\0", "\ufffd") for char, stand_in in STAND_INS.items()}
 
 
-def read_events(page, is_xml):
+def read_events(page, is_xml, with_scripts):
     text = decode(bytes(page), declared_encoding).replace("\r\n", "\n").replace("\r", "\n")
-    reader = EventReader(is_xml)
+    reader = ScriptReader(is_xml) if with_scripts else EventReader(is_xml)
     reader.feed(hide_misread(text))
     reader.close()
     return reader.events
@@ -159,6 +160,19 @@ def read_reference(reference):
     return unescape(f"&#{code};") or chr(code)
 
 
+def read_attributes(pairs):
+    attributes = {}
+    for attribute, value in pairs:
+        attributes.setdefault(restore(attribute), read_references(restore(value or "")))
+    return attributes
+
+
+def read_xml_text(text):
+    """Every second part is a CDATA section, in which references mean nothing."""
+    parts = re.split(CDATA, text)
+    return "".join(part if at % 2 else read_references(part) for at, part in enumerate(parts))
+
+
 class EventReader(HTMLParser):
     """Python's releases differ from browsers, and from each other, on where tags, comments and raw text
     end. A wrong end could hide elements, so the parse_ methods here find those ends themselves.
@@ -192,10 +206,7 @@ class EventReader(HTMLParser):
 
     def add_tag(self, name, pairs, closes_itself):
         self.closes_itself = closes_itself
-        attributes = {}
-        for attribute, value in pairs:
-            attributes.setdefault(restore(attribute), read_references(restore(value or "")))
-        self.add(Markup.start_tag(Tag(restore(name), attributes, closes_itself)))
+        self.add(Markup.start_tag(Tag(restore(name), read_attributes(pairs), closes_itself)))
 
     def handle_starttag(self, name, pairs):
         self.add_tag(name, pairs, closes_itself=False)
@@ -331,6 +342,45 @@ class EventReader(HTMLParser):
             self.add(Markup.ambiguous)
             heappush(self.restarts, end)
         return self.parse_bogus_comment(start)
+
+
+class ScriptReader(EventReader):
+    """Also gives the page's own scripts."""
+
+    def __init__(self, is_xml):
+        super().__init__(is_xml)
+        self.script_end = 0  # Where the text of the last script element ends.
+
+    def add_tag(self, name, pairs, closes_itself):
+        super().add_tag(name, pairs, closes_itself)
+        for attribute, value in read_attributes(pairs).items():
+            if attribute.startswith("on"):
+                self.add(Markup.script(value))
+
+    def read_start_tag(self, tag):
+        super().read_start_tag(tag)
+        name, start = tag[1].lower(), tag.end()
+        local_name = name.rpartition(":")[2] if self.is_xml else name
+
+        # A script's text may be read as markup too, but a script in there has already been given.
+        if local_name != "script" or start <= self.script_end:
+            return
+        if self.closes_itself and self.may_be_outside_html():
+            return
+
+        if name == "script":
+            closing = self.find_closing(name, start)
+            self.script_end = closing.start() if closing else len(self.rawdata)
+            self.add(Markup.script(restore(self.rawdata[start : self.script_end])))
+        if self.may_be_outside_html():
+            end = self.find_xml_end(name, start)
+            self.script_end = max(self.script_end, end)
+            self.add(Markup.script(read_xml_text(restore(self.rawdata[start:end]))))
+
+    def find_xml_end(self, name, start):
+        pattern = re.compile(f"{CDATA}|(?i:</{re.escape(name)}{NAME_END})", re.ASCII)
+        ends = (found.start() for found in pattern.finditer(self.rawdata, start) if found[1] is None)
+        return next(ends, len(self.rawdata))
 
 
 class LabelReader(EventReader):

@@ -2,7 +2,9 @@
 import codec
 import glue
 
-fn events_of(page: [u8]) -> List<Event> { HtmlParser.read_events(page, is_xml: false) }
+fn events_of(page: [u8]) -> List<Event> {
+  HtmlParser.read_events(page, is_xml: false, with_scripts: false)
+}
 
 fn outline(page: [u8]) -> Text {
   events_of(page)
@@ -13,6 +15,7 @@ fn outline(page: [u8]) -> Text {
       :text => "text"
       :spaces => "spaces"
       :ambiguous => "?"
+      :script(_) => panic("scripts weren't asked for")
     })
     .join(" ")
 }
@@ -229,4 +232,56 @@ test "a script is decoded like a page that declares no encoding" {
 test "any script can be decoded, unless it's in gzip" (bytes: List<u8>) {
   _ = HtmlParser.decode_script(concat([each([0x20, 0x20], [0xff, 0xfe], [0x1b, 0x24]), bytes]))
   expect HtmlParser.decode_script(concat([[0x1f, 0x8b], bytes])) fails glue.LibraryError { .. }
+}
+
+// Returns each of the page's own scripts, after its line.
+fn scripts_in(page: [u8], is_xml: Bool = false) -> List<Text> {
+  HtmlParser.read_events(page, is_xml, with_scripts: true).filter_map(event => {
+    :script(text) = event.markup else return none
+    "{event.place.line}:{text}"
+  })
+}
+
+test "a page's scripts are its script elements and its attributes that begin with on" {
+  expect scripts_in("\r<p title=a\nONclick='b(&quot;)' onclick=c one=d data-on=e>f")
+    == ["2:b(\")", "2:d"]
+  expect scripts_in("\r\n<SCRIPT\ntype=a onload=b>\n<i onclick=c>&lt;\u{a0}</script>d")
+    == ["2:b", "2:\n<i onclick=c>&lt;\u{a0}"]
+  expect scripts_in("<{each("template", "noscript")}><script>a</script></noscript>") == ["1:a"]
+  expect scripts_in("<!--<script>a</script>--><textarea><script>b</script></textarea>") == []
+  expect scripts_in("<style>a</style><x:script>b</x:script><scripts>c") == []
+  expect scripts_in(concat(["<meta charset=koi8-r><script>", [0xc4], "</script>"])) == ["1:д"]
+}
+
+test "a script's text ends where it does in a browser" {
+  expect scripts_in("<script><!--<script></script>a</script>b") == ["1:<!--<script></script>a"]
+  expect scripts_in("<script/>a<script>b</script>c<script>d</script>") == ["1:a<script>b", "1:d"]
+  expect scripts_in("<script>a<p><script>b") == ["1:a<p><script>b"]
+}
+
+test "outside HTML, a script's text is also given as XML reads it" {
+  (start, is_xml) = each(("<svg>", false), ("<html>", true))
+  expect scripts_in("{start}<script/>a<script>&lt;b<![CDATA[&lt;\n</script>c]]></script>d", is_xml)
+    == ["1:&lt;b<![CDATA[&lt;\n", "1:<b&lt;\n</script>c"]
+  expect scripts_in("<s:script>&lt;a</s:script>b", is_xml: true) == ["1:<a"]
+}
+
+table Scrap  | text: Str {
+  script     | "<script>"
+  closed     | "<script/>"
+  script_end | "</script>"
+  handler    | "<p onclick=a>"
+  comment    | "<!--"
+  svg        | "<svg>"
+  noscript   | "<noscript>"
+  cdata      | "<![CDATA["
+  cdata_end  | "]]>"
+  words      | "a &lt;\n\0"
+}
+
+test "asking for scripts changes no other event" (scraps: List<Scrap>, is_xml: Bool) {
+  page = scraps.map(scrap => scrap.text).join("")
+  events = HtmlParser.read_events(page, is_xml, with_scripts: true)
+  expect events.filter(event => event.markup is not :script(_))
+    == HtmlParser.read_events(page, is_xml, with_scripts: false)
 }

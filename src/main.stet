@@ -144,7 +144,7 @@ fn refuse_same_file(out: Path, input: Path) {
 spec fn has_page(survey: Survey, at: Int, file: PageFile) -> Bool {
   0 <= at < survey.pages.size
     and survey.pages[at].name == file.name
-    and any site.read_page(opened) returned page {
+    and any site.read_page(opened, _) returned page {
       opened == file and identical(page, survey.pages[at].page)
     }
 }
@@ -162,13 +162,13 @@ fn survey_pages(edit survey: Survey, files: [PageFile], edit clues: Clues?) -> T
   for done, file in files {
     invariant survey.pages.size == done and every at in 0..done { has_page(survey, at, files[at]) }
 
-    page = site.read_page(file) catch glue.LibraryError(e) {
+    page = site.read_page(file, with_scripts: clues is not none) catch glue.LibraryError(e) {
       fail Failure { message: "{file.name}: html.parser couldn't read this page: {e.message}" }
     }
 
     if page.doubt is some(doubt) { warnings.add(report.describe_doubt(file.name, doubt)) }
     survey.add_page(file.name, page)
-    if edit clues is some(so_far) { so_far.add_page(page) }
+    if edit clues is some(so_far) { so_far.add_page(file.name, page) }
   }
 
   if clues is some(gathered) { survey.keep_mentioned(gathered) }

@@ -124,7 +124,7 @@ test "classes that scripts add can be listed in an option or a file" with scenar
 type FussyParser {}
 
 FussyParser is HtmlParser {
-  fn read_events(self, page: [u8], _is_xml: Bool) -> List<Event> {
+  fn read_events(self, page: [u8], _is_xml: Bool, _with_scripts: Bool) -> List<Event> {
     if page == "odd" { fail glue.LibraryError { message: "no" } }
     []
   }
@@ -493,5 +493,50 @@ test "a named script is never overwritten" with scenarios {
     expect run_command("style.css site --scripts-file a.js -o site/../a.js")
       == failure("--out names one of the input files")
     expect read_file("a.js") == "show()"
+  })
+}
+
+const scripted_site: List<(Str, Str)> = [
+  (
+    "style.css",
+    ".lit\{}\n.row\{}\n.both\{}\n.shared\{}\n.tooltip, .prose, .old\{}\n.late\{}\n.cached\{}\n",
+  ),
+  ("site/index.html", scripted_page),
+  ("site/lib/z.MJS", "// one\r// two\r\nuse('shared', 'both', 'late');\n"),
+  ("site/main.js?v=3", "use('cached');\n"),
+  ("site/widget.vue", "\nuse('both');\n"),
+  ("site/lib/z.MJS.gz", "packed"),
+]
+
+const scripted_page = """
+  <!doctype html>
+  <p onclick="this.classList.toggle('lit')" title="tooltip">prose</p>
+  <script type="text/template">
+  <li class="row both shared">
+  </script>
+  <!-- <script>show("old")</script> -->
+
+  """
+
+test "a page's own scripts are read after a named one" with scenarios {
+  stdout = """
+    kept      line 1: .lit
+              not judged: site/index.html:2 mentions "lit"
+    kept      line 2: .row
+              not judged: site/index.html:3 mentions "row"
+    kept      line 3: .both
+              not judged: site/widget.vue:2 mentions "both"
+    kept      line 4: .shared
+              not judged: site/index.html:3 mentions "shared"
+    removed   line 5: .tooltip, .prose, .old
+    removed   line 6: .late
+    removed   line 7: .cached
+    7 rules, 1 page: 0 used, 0 possible, 4 kept, 3 removed. 75 bytes down to 32.
+
+    """
+
+  with_files(scripted_site, () => {
+    expect run_command("style.css site --scripts-file site/widget.vue") == CommandResult { stdout }
+    expect run_command("style.css site").stdout.ends_with("7 removed. 75 bytes down to 1.\n")
   })
 }

@@ -34,13 +34,17 @@ pub table Oddity | message: Str {
 
 pub data Doubt { oddity: Oddity, place: Place }
 
+// A script element's text, or an attribute such as onclick, with the line of its start tag.
+pub data OwnScript { text: Text, line: Int }
+
 pub type Page {
   pub readonly elements: List<Element>,
   // In quirks mode, a browser ignores the case of classes and ids.
   pub readonly may_have_quirks: Bool,
   pub readonly doubt: Doubt?,
   pub readonly has_template: Bool,
-  pub readonly classes: List<List<Text>>,  // Each element's classes.
+  pub readonly classes: List<List<Text>>,     // Each element's classes.
+  pub readonly own_scripts: List<OwnScript>,  // There are none unless they were asked for.
   ranks: List<Ranks>,
   names: Set<Text>,
 } where every at, element in elements { element.links_before(at) }
@@ -55,7 +59,12 @@ pub type Page {
 
   claim every at, ranks in @ranks { are_ranks_of(ranks, @elements, at) }
 
-pub fn Page.new(take elements: List<Element>, may_have_quirks: Bool, doubt: Doubt?) -> Page {
+pub fn Page.new(
+  take elements: List<Element>,
+  may_have_quirks: Bool,
+  doubt: Doubt?,
+  take own_scripts: List<OwnScript>,
+) -> Page {
   claim identical(result.elements, old elements)
   claim result.may_have_quirks == may_have_quirks and result.doubt == doubt
 
@@ -64,7 +73,16 @@ pub fn Page.new(take elements: List<Element>, may_have_quirks: Bool, doubt: Doub
   for at, element in elements { add_names(edit names, element, classes[at]) }
 
   has_template = elements.any(element => element.is_in_template)
-  Page { ranks: rank_all(elements), elements, may_have_quirks, doubt, has_template, classes, names }
+  Page {
+    ranks: rank_all(elements),
+    elements,
+    may_have_quirks,
+    doubt,
+    has_template,
+    classes,
+    own_scripts,
+    names,
+  }
 }
 
 spec fn has_names_of(names: Set<Text>, element: Element, classes: [Text]) -> Bool {

@@ -206,22 +206,24 @@ fn has_extension(name: Str, extensions: [Str]) -> Bool {
   [name, name.cut('?').0].any(part => extensions.has(extension_of(part)))
 }
 
-pub fn read_page(file: PageFile) -> Page {
+pub fn read_page(file: PageFile, with_scripts: Bool = false) -> Page {
   // The page is built from all of this file's bytes.
   claim if succeeds {
     any io.read(path, _) returned bytes {
       path == file.path
-        and any HtmlParser.read_events(parsed, _) returned events {
-          parsed == bytes and any tree_builder.build(given, _) returned page {
-            identical(given, events) and identical(result, page)
-          }
+        and any HtmlParser.read_events(parsed, _, asked) returned events {
+          parsed == bytes
+            and asked == with_scripts
+            and any tree_builder.build(given, _) returned page {
+              identical(given, events) and identical(result, page)
+            }
         }
     }
   }
 
   source = io.read(file.path)
   is_xml = may_be_xml(file.name, source)
-  tree_builder.build(HtmlParser.read_events(source, is_xml), is_xml)
+  tree_builder.build(HtmlParser.read_events(source, is_xml, with_scripts), is_xml)
 }
 
 fn may_be_xml(name: Str, source: [u8]) -> Bool {

@@ -79,8 +79,11 @@ test "outside HTML, a selector's case may matter" {
 test "a match that relies on ignoring case is certain in HTML, and open elsewhere" {
   selector = each("A", "[TYPE]", "[type=B]", "[type^=B]", "[viewbox]")
   (start, is_xml) = each(("<p>", false), ("<svg>", false), ("<math>", false), ("<p>", true))
-  events =
-    HtmlParser.read_events("{start}<a id='a' type='b' viewBox=''{each("/>", "></a>")}", is_xml)
+  events = HtmlParser.read_events(
+    "{start}<a id='a' type='b' viewBox=''{each("/>", "></a>")}",
+    is_xml,
+    with_scripts: false,
+  )
   var survey = Survey(stylesheet.parse("{selector}\{}#a:not({selector})\{}"), ScriptClasses())
   survey.add_page("page", tree_builder.build(events, is_xml))
   expect survey.findings.map(finding => finding.verdict())

@@ -3,7 +3,7 @@
 // markup. Where one may be needed, it records a doubt, and carries on without dropping an element.
 import ./html_events { Event, Markup, Place, Tag }
 import ./html_tags
-import ./pages { Content, Doubt, Element, Oddity, Page }
+import ./pages { Content, Doubt, Element, Oddity, OwnScript, Page }
 
 // Browsers stop nesting elements at about this depth.
 const max_nesting = 500
@@ -52,6 +52,7 @@ type Builder {
   place: Place = Place { line: 1, column: 1 },
   doubt: Doubt? = none,
   unmerged: List<Tag> = [],  // Each also gets an element of its own, to keep its attributes.
+  own_scripts: List<OwnScript> = [],
 }
 
 fn Builder.read(edit self, event: Event) {
@@ -65,6 +66,7 @@ fn Builder.read(edit self, event: Event) {
     :text => @read_text()
     :spaces => @read_spaces()
     :ambiguous => @note(:ambiguous)
+    :script(text) => @own_scripts.push(OwnScript { text, line: @place.line })
   }
 
   if event.markup is not :spaces { @has_started = true }
@@ -98,7 +100,7 @@ fn Builder.finish(take self) -> Page {
     for edit element in @elements { element.may_keep_case = true }
   }
 
-  Page(@elements, @may_have_quirks, @doubt)
+  Page(@elements, @may_have_quirks, @doubt, @own_scripts)
 }
 
 fn Builder.read_spaces(edit self) {

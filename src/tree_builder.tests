@@ -1,6 +1,8 @@
 import ./html_events { HtmlParser }
 
-fn page_of(html: Str) -> Page { build(HtmlParser.read_events(html, is_xml: false)) }
+fn page_of(html: Str) -> Page {
+  build(HtmlParser.read_events(html, is_xml: false, with_scripts: false))
+}
 
 // Writes the elements below `parent` as in `ul(li li)`, and checks their links to their siblings.
 fn outline(page: Page, parent: Size?) -> Text {

@@ -253,7 +253,8 @@ test "in XHTML, a rule for any element stays, whatever that's nested in" (seed: 
     xml = "<{name} id='e{at}'>{text}{xml}</{name}>"
   }
 
-  page = tree_builder.build(HtmlParser.read_events(xml, is_xml: true), is_xml: true)
+  page =
+    tree_builder.build(HtmlParser.read_events(xml, is_xml: true, with_scripts: false), is_xml: true)
   chain = List.filled_by(tags.size, at => "{tags[at]}#e{at}").join(" > ")
   expect matching.best_match(selector_of(chain), page, ScriptClasses()) is not none
 }
