@@ -1,5 +1,5 @@
 // unused-styles STYLESHEET SITE... [--out FILE] [--classes NAMES] [--classes-file FILE]
-//   [--scripts-file FILE]
+//   [--scripts] [--scripts-file FILE]
 //
 // Reports which of a stylesheet's rules a saved website uses, and writes it without the rest.
 import cli
@@ -10,7 +10,7 @@ import ./clues { Clues }
 import ./report
 import ./script_classes { ScriptClasses }
 import ./script_files { ScriptFile }
-import ./site { Found, PageFile, SkippedFile }
+import ./site { Found, PageFile, SkippedFile, identity_of }
 import ./stylesheet
 import ./surveys { Survey }
 
@@ -24,7 +24,8 @@ data Options {
   out: cli.File?,  // write the smaller stylesheet here; without this, only report
   classes: List<Text>,  // classes that scripts add later, with commas or spaces between them
   class_files: List<cli.File>,  // a file that lists more of them
-  script_files: List<cli.File>,  // keep the rules whose names this script mentions
+  scripts: Bool,  // keep rules whose names the folders' and the pages' own scripts mention
+  script_files: List<cli.File>,  // the same, for this script and the pages' own
 }
 
 type Sites = List<cli.File> where it.size > 0
@@ -35,6 +36,7 @@ Options is cli.Cli {
   out as "-o --out FILE",
   classes as "-c --classes NAMES",
   class_files as "--classes-file FILE",
+  scripts as "--scripts",
   script_files as "--scripts-file FILE"
 }
 
@@ -86,8 +88,6 @@ fn without_named(skipped: [SkippedFile], options: Options) -> List<SkippedFile> 
   )
 }
 
-fn identity_of(path: Path) -> (Int, Int)? { io.stat(path).map(stat => (stat.device, stat.inode)) }
-
 fn read_script_classes(options: Options) -> ScriptClasses {
   var scripts = ScriptClasses()
   for list in options.classes { scripts.add_list(list) }
@@ -95,13 +95,23 @@ fn read_script_classes(options: Options) -> ScriptClasses {
   scripts
 }
 
-fn find_scripts(options: Options) -> List<ScriptFile> {
-  options.script_files.map(file => ScriptFile { name: "{file}", path: file.path() })
+// Those that are named come first.
+fn find_scripts(options: Options, pages: [PageFile]) -> List<ScriptFile> {
+  var files = options.script_files.map(file => ScriptFile { name: "{file}", path: file.path() })
+  if not options.scripts { return files }
+
+  identities = Set.of(pages.filter_map(page => identity_of(page.path)))
+  for named in options.sites {
+    if not site.is_folder(named.path()) { continue }
+    files.append(script_files.find_scripts("{named}", named.path(), identities))
+  }
+
+  files
 }
 
 // Returns none unless the options ask for scripts to be read.
 fn read_scripts(options: Options, files: [ScriptFile], survey: Survey) -> Clues? {
-  if options.script_files.is_empty() { return none }
+  if not options.scripts and options.script_files.is_empty() { return none }
 
   var clues = Clues(survey.findings.map(finding => finding.selector))
   for file in files { clues.add_script(script_files.read_script(file)) }
@@ -231,7 +241,7 @@ fn run(options: Options) {
   found = find_pages(options.sites)
   files = found.pages
   skipped = without_named(found.skipped, options)
-  scripts = find_scripts(options)
+  scripts = find_scripts(options, files)
   if options.out is some(out) { refuse_to_overwrite(out.path(), options, files, scripts) }
 
   var survey = Survey(sheet, read_script_classes(options))

@@ -70,7 +70,7 @@ pub fn find_pages(name: Str, path: Path) -> Found {
     invariant every earlier in entries[..done] { is_page(earlier.name, earlier.path, _) returned _ }
     invariant every earlier in entries[..done] { is_accounted_for(earlier, path, found) }
 
-    shown = "{name.trim_suffix("/")}/{entry.name}"
+    shown = shown_name(name, entry)
     is_copy = is_packed_copy(path, entry.name)
     is_unreadable = is_archive(entry.name) or (is_packed_page(entry.name) and not is_copy)
     if is_unreadable and not is_folder(entry.path) { fail PackedPage { name: shown } }
@@ -85,12 +85,21 @@ pub fn find_pages(name: Str, path: Path) -> Found {
   found
 }
 
+pub fn shown_name(folder_name: Str, entry: io.WalkEntry) -> Text {
+  "{folder_name.trim_suffix("/")}/{entry.name}"
+}
+
 // Most sites have many such files, which would bury the others in the list of what's skipped.
 fn is_left_out(name: Str, is_copy: Bool) -> Bool {
   is_copy or is_named_like_asset(name) or name.split('/').any(part => part.starts_with("."))
 }
 
-fn is_folder(path: Path) -> Bool { io.stat(path)?.kind == :folder }
+pub fn is_folder(path: Path) -> Bool { io.stat(path)?.kind == :folder }
+
+// Two paths to one file have the same identity.
+pub type Identity = (Int, Int)
+
+pub fn identity_of(path: Path) -> Identity? { io.stat(path).map(stat => (stat.device, stat.inode)) }
 
 fn is_archive(name: Str) -> Bool { archive_extensions.has(extension_of(name)) }
 
@@ -100,7 +109,11 @@ fn is_packed_page(name: Str) -> Bool {
 
 // Servers keep packed copies, such as a.html.gz beside a.html.
 fn is_packed_copy(folder: Path, name: Str) -> Bool {
-  original = folder.inside(unpacked_name(name) else return false) else return false
+  unpacked_name(name) is some(original) and has_original(folder, original)
+}
+
+pub fn has_original(folder: Path, name: Str) -> Bool {
+  original = folder.inside(name) else return false
 
   // Whether an original that's out of reach stops the run is decided when its own turn comes.
   stat = io.stat(original) catch io.Error { reason: :denied, .. } { return false }
@@ -112,7 +125,7 @@ pub fn unpacked_name(name: Str) -> Str? {
   if packed_extensions.has(extension_of(name)) { name.cut_last('.').0 } else { none }
 }
 
-fn extension_of(name: Str) -> Text { (name.cut_last('.').1 else "").lower_ascii() }
+pub fn extension_of(name: Str) -> Text { (name.cut_last('.').1 else "").lower_ascii() }
 
 // A downloader may save a page as `about`, `index.php?p=2` or `Node.js`, so a name can't rule one
 // out.
