@@ -773,3 +773,72 @@ test "a folder's script is never overwritten" with scenarios {
     expect read_file("site/app.js") == "show('menu');\n"
   })
 }
+
+// Scripts are generated from parts too. Each mentions an id of its own, and one that all share.
+data SavedScript { subfolder: Subfolder, base: ScriptName, packing: Packing, use: ScriptUse }
+
+table ScriptName | text: Str            | query: Str | is_script: Bool {
+  plain          | "a.js"               | ""         | true
+  module         | "a.MJS"              | ""         | true
+  with_query     | "a.js"               | "?v=1.2"   | true
+  packed_query   | "b.js?v=3"           | ""         | true
+  in_query       | "load.php?file=a.js" | ""         | true
+  map            | "a.js.map"           | ""         | false
+  json           | "a.json"             | "?js"      | false
+  bare           | "js"                 | ""         | false
+  below_query    | "c.js?v/d"           | ""         | false
+}
+
+type ScriptUse = nothing | named_as_script | named_as_page | begins_like_page
+
+fn SavedScript.start(self) -> Text { "site/{@subfolder.text}{@base.text}" }
+fn SavedScript.name(self) -> Text { @start() + @packing.text + @base.query }
+
+fn SavedScript.is_found(self, files: [SavedScript]) -> Bool {
+  is_copy = @packing is not :plain and files.any(other => other.name() == @start() + @base.query)
+  @base.is_script and not is_copy and @use is :nothing | :named_as_script
+}
+
+// Returns the scripts that should be read, in order.
+fn scripts_to_read(files: [SavedScript], reads_folder: Bool) -> List<SavedScript> {
+  found = files.filter(file => reads_folder and file.is_found(files))
+  files.filter(file => file.use is :named_as_script) + found.sorted_by(file => file.name())
+}
+
+fn check_scripts(files: [SavedScript], reads_folder: Bool) {
+  var arguments = if reads_folder { "site --scripts" } else { "site" }, rules = "#all\{}"
+  to_read = scripts_to_read(files, reads_folder)
+  var places = to_read.first_items(1).map(file => "{file.name()}:1 mentions \"all\"")
+  for at, file in files {
+    write_file(file.name(), "{if file.use is :begins_like_page { "<p>" } else { "" }}f{at}(all)")
+    rules.add("#f{at}\{}")
+    if to_read.has(file) { places.push("{file.name()}:1 mentions \"f{at}\"") }
+    if file.use is :named_as_script { arguments.add(" --scripts-file '{file.name()}'") }
+    if file.use is :named_as_page { arguments.add(" './{file.name()}'") }
+  }
+
+  write_file("style.css", rules)
+  result = run_command("style.css {arguments} --out new.css")
+  if to_read.first_where(file => file.packing is not :plain) is some(packed) {
+    expect result == packed_script(packed.name()) and read_file("new.css") is none
+    return
+  }
+
+  expect result.exit_code == 0
+  expect result.stdout.lines().filter_map(line => line.cut_text("not judged: ").1).join("\n")
+    == places.join("\n")
+}
+
+test "just the scripts that the options ask for are read, in order, or the run stops" (
+  drawn: List<SavedScript>,
+  reads_folder: Bool,
+) with scenarios {
+  set_time_limit(120s)
+  files = Map.of(drawn, file => (file.name(), file)).values()
+
+  // Most large folders are refused, so each is also tried with its packed files beside originals.
+  originals = files.map(file => SavedScript { ..file, packing: :plain })
+  copies = files.map(file => SavedScript { ..file, use: :nothing })
+  saved = Map.of(each(files, copies + originals), file => (file.name(), file)).values()
+  with_files([("site/index.html", home)], () => check_scripts(saved, reads_folder))
+}
