@@ -45,3 +45,20 @@ echo 'p{}' > small.css
 timeout 60 "$PROGRAM" small.css many many/named/* > report
 test "$(grep -c '^skipped   many/other/' report)" = 5000
 test "$(grep -c '^skipped' report)" = 5000
+
+# A script isn't searched again for each name, and its lines aren't counted again for each mention.
+awk 'BEGIN {
+  for (line = 0; line < 500000; line++) print "show(item, \"x" line "\", c" (line % 15000) ");"
+}' > site/app.js
+timeout 60 "$PROGRAM" style.css site --scripts --out new.css > report
+grep -qF '20,000 rules, 200 pages: 0 used, 10,000 possible, 5,000 kept, 5,000 removed.' report
+grep -qF 'site/app.js:15000 mentions "c14999"' report
+head -n 15000 style.css | cmp - new.css
+
+# A long name's starts aren't each stored, and nor is the text of each script that's left open.
+awk 'BEGIN { printf "."; for (n = 0; n < 200000; n++) printf "a-"; print "b{}" }' > long.css
+for start in '<script>' '<svg><script><![CDATA['; do
+  awk -v start="$start" 'BEGIN { for (n = 0; n < 20000; n++) print start; print "`a-a-`" }' > open.html
+  timeout 60 "$PROGRAM" long.css open.html --scripts > report
+  grep -qF 'open.html:1 mentions "a-a-a-' report
+done

@@ -50,3 +50,29 @@ for target in ../elsewhere/page.html ../elsewhere nowhere; do
   expect_refusal style.css site --out refused.css
   rm site/link.html
 done
+
+# So do scripts that are out of reach, and pipes, but only if the folder's scripts are read.
+expect_refusal style.css site --scripts --out refused.css
+grep -qF site/library.js error
+rm site/library.js site/library.js.gz
+for make in 'ln -s nowhere' mkfifo; do
+  $make site/odd.js
+  expect_refusal style.css site --scripts --out refused.css
+  grep -qF site/odd.js error
+  "$PROGRAM" style.css site > report
+  rm site/odd.js
+done
+
+# A folder may be named like a script. A script isn't overwritten through a link.
+mkdir site/chart.js
+echo 'make("em")' > site/chart.js/app.js
+"$PROGRAM" style.css site --scripts > report
+grep -qF 'site/chart.js/app.js:1 mentions "em"' report
+ln -s site/chart.js/app.js soft.css
+ln site/chart.js/app.js hard.css
+for out in soft.css hard.css; do expect_refusal style.css site --scripts --out "$out"; done
+grep -qF 'make("em")' site/chart.js/app.js
+
+# A page is only read once, so its own scripts are found even if it comes through a pipe.
+echo '<p onclick="make(`em`)">' | "$PROGRAM" style.css /dev/stdin --scripts > report
+grep -qF '/dev/stdin:1 mentions "em"' report
