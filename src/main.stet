@@ -97,6 +97,18 @@ fn read_script_classes(options: Options) -> ScriptClasses {
 
 // Those that are named come first.
 fn find_scripts(options: Options, pages: [PageFile]) -> List<ScriptFile> {
+  claim if succeeds {
+    every named in options.script_files {
+      any file in result { file.path == named.path() }
+    }
+  }
+
+  claim if succeeds {
+    every script_files.find_scripts(_, _, _) returned found {
+      every file in found { result.has(file) }
+    }
+  }
+
   var files = options.script_files.map(file => ScriptFile { name: "{file}", path: file.path() })
   if not options.scripts { return files }
 
@@ -111,6 +123,14 @@ fn find_scripts(options: Options, pages: [PageFile]) -> List<ScriptFile> {
 
 // Returns none unless the options ask for scripts to be read.
 fn read_scripts(options: Options, files: [ScriptFile], survey: Survey) -> Clues? {
+  claim if succeeds {
+    (result is not none) == (options.scripts or options.script_files.size > 0)
+  }
+
+  claim if succeeds and result is not none {
+    every file in files { script_files.read_script(file) returned _ }
+  }
+
   if not options.scripts and options.script_files.is_empty() { return none }
 
   var clues = Clues(survey.findings.map(finding => finding.selector))
@@ -222,6 +242,16 @@ fn run(options: Options) {
   // A run that's refused writes nothing. Once it starts to write, only its output can fail.
   claim if fails {
     write_stylesheet never called or write_stylesheet failed _ or io.with_stdout failed _
+  }
+
+  // Nothing is written unless every script was read, and no script that was read is overwritten.
+  claim before write_stylesheet(_, _) {
+    any find_scripts(_, _) returned found { read_scripts(files: found) returned _ }
+  }
+
+  claim before write_stylesheet(path, _) {
+    script_files.read_script never failed
+      and every script_files.read_script(file) returned _ { was_found_apart(path, file.path) }
   }
 
   // No input is overwritten.

@@ -39,6 +39,18 @@ fn has_script_name(name: Str) -> Bool {
 }
 
 pub fn read_script(file: ScriptFile) -> Script {
+  // The script is all of this file's text, under the file's name.
+  claim if succeeds {
+    result.file_name == file.name
+      and result.tag_line is none
+      and any io.read(path, _) returned bytes {
+        path == file.path
+          and any HtmlParser.decode_script(given) returned text {
+            given == bytes and text == result.text
+          }
+      }
+  }
+
   if original_of(file.name) is not none {
     fail UnreadableScript { name: file.name, reason: "it's packed, so unpack it first" }
   }

@@ -168,6 +168,17 @@ pub fn Survey.add_page(edit self, name: Str, page: Page) {
 
 // Call this once every page and script has been added.
 pub fn Survey.keep_mentioned(edit self, clues: Clues) {
+  claim identical(self, Survey { ..old self, findings: @findings })
+
+  // Scripts can turn "removed" into "kept", and change nothing else.
+  claim every at, finding in @findings {
+    before = (old @findings)[at]
+    identical(finding, before)
+      or (before.verdict() is :removed
+        and finding.verdict() is :kept
+        and identical(finding, Finding { ..before, mentions: finding.mentions }))
+  }
+
   for edit finding in @findings {
     if finding.verdict() is not :removed { continue }
     :any_of(selectors) = finding.selector else panic("a finding holds a list of selectors")
