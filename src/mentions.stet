@@ -2,6 +2,7 @@
 // are, and isn't kept.
 import ./names { Name }
 import ./stylesheet
+import ./trie { Node, Trie, root }
 
 // A page's own script has the line of its element's start tag, which stands for all of its text.
 pub data Script { file_name: Text, text: Text, tag_line: Int? = none }
@@ -14,27 +15,19 @@ type Form =
   | start  // It also ends in - or _, and a quote or $ follows.
   | tag    // It's also between quotes, or straight after <.
 
-// The names' spellings are kept in a trie. A node stands for the bytes that lead to it from the
-// root.
-type Node = Size
-const root = 0
-
 // `order` counts up through the scripts, and through each one's text.
 type Sighting { place: Place, order: Size }
 
-pub type Mentions {
-  edges: Map<(Node, u8), Node> = Map(),
-  sightings: Map<(Node, Form), Sighting> = Map(),
-}
+pub type Mentions { spellings: Trie, sightings: Map<(Node, Form), Sighting> = Map() }
 
 // Only these names can be asked about later.
 pub fn Mentions.new(names: [Name]) -> Mentions {
-  var mentions = Mentions {}
+  var spellings = Trie()
   for name in names {
-    for spelling in spellings_of(name) { mentions.add_spelling(spelling.bytes) }
+    for spelling in spellings_of(name) { spellings.add(spelling.bytes) }
   }
 
-  mentions
+  Mentions { spellings }
 }
 
 fn spellings_of(name: Name) -> List<Text> {
@@ -44,11 +37,6 @@ fn spellings_of(name: Name) -> List<Text> {
 
   short = own.trim_prefix("data-")
   [own, own.replace("-", ""), short, short.replace("-", "")]
-}
-
-fn Mentions.add_spelling(edit self, spelling: [u8]) {
-  var node: Node = root
-  for byte in spelling { node = @edges.get_or_insert((node, byte), @edges.size + 1) }
 }
 
 pub fn Mentions.read(edit self, script: Script) {
@@ -67,7 +55,7 @@ pub fn Mentions.read(edit self, script: Script) {
 fn Mentions.read_from(edit self, text: [u8], start: Size, file_name: Str, line: Int) {
   var node: Node = root
   for last in start..text.size {
-    node = @edges.get((node, text[last])) else return
+    node = @spellings.next(node, text[last]) else return
     for form in Form.all {
       if has_form(form, text.get(start - 1), text[last], text.get(last + 1))
           and not @sightings.has((node, form)) {
@@ -104,7 +92,7 @@ pub fn Mentions.earliest(self, names: [Name]) -> Place? {
 fn Mentions.sightings_of(self, name: Name, spelling: [u8]) -> List<Sighting> {
   var found = List<Sighting>(), node: Node = root
   for byte in spelling {
-    node = @edges.get((node, byte)) else panic("the scripts were searched for this name")
+    node = @spellings.next(node, byte) else panic("the scripts were searched for this name")
     if name.kind is :class | :id and @sightings.get((node, :start)) is some(sighting) {
       found.push(sighting)
     }
