@@ -1,6 +1,9 @@
 // Finds where scripts first mention some names. Each script is read once, however many names there
 // are, and isn't kept.
-import ./names { Name }
+import ./mention_meaning {
+  Stretch, is_mention, is_mentioned, is_mentioned_at, is_place_of, piece_of,
+}
+import ./names { Name, NameKind }
 import ./stylesheet
 import ./trie { Node, Trie, root }
 
@@ -16,12 +19,48 @@ type Form =
   | tag    // It's also between quotes, or straight after <.
 
 // `order` counts up through the scripts, and through each one's text.
-type Sighting { place: Place, order: Size }
+type Sighting { place: Place, order: Size, stretch: ProofOnly<Stretch> }
 
-pub type Mentions { spellings: Trie, sightings: Map<(Node, Form), Sighting> = Map() }
+type Sightings = Map<(Node, Form), Sighting>
+
+pub type Mentions {
+  spellings: Trie,
+  sightings: Sightings = Map(),
+  pub readonly scripts: ProofOnly<List<Script>> = proof_only([]),
+}
+  claim every key, sighting in @sightings {
+    @scripts.has(sighting.stretch.script) and is_honest(sighting, key, @spellings)
+  }
+
+  claim every stretch: Stretch {
+    if @scripts.has(stretch.script) { is_recorded(stretch, @spellings, @sightings) }
+  }
+
+spec fn is_of_form(stretch: Stretch, form: Form) -> Bool {
+  mention_meaning.stands_alone(stretch) and match form {
+    :word => true
+    :start => mention_meaning.is_like_start(stretch)
+    :tag => mention_meaning.is_like_tag(stretch)
+  }
+}
+
+spec fn is_honest(sighting: Sighting, key: (Node, Form), spellings: Trie) -> Bool {
+  spellings.node_of(piece_of(sighting.stretch)) == key.0
+    and is_of_form(sighting.stretch, key.1)
+    and is_place_of(sighting.place, sighting.stretch)
+}
+
+spec fn is_recorded(stretch: Stretch, spellings: Trie, sightings: Sightings) -> Bool {
+  node = spellings.node_of(piece_of(stretch)) else return true
+  every form in Form.all {
+    if is_of_form(stretch, form) { sightings.has((node, form)) }
+  }
+}
 
 // Only these names can be asked about later.
 pub fn Mentions.new(names: [Name]) -> Mentions {
+  claim result.scripts.size == 0
+
   var spellings = Trie()
   for name in names {
     for spelling in spellings_of(name) { spellings.add(spelling.bytes) }
@@ -40,28 +79,80 @@ fn spellings_of(name: Name) -> List<Text> {
 }
 
 pub fn Mentions.read(edit self, script: Script) {
+  claim @scripts == old @scripts + [script]
+
   text = script.text.bytes.lower_ascii()
   var line = 1
   for start in 0..text.size {
+    invariant line == mention_meaning.line_at(text, start)
+    invariant only_adds(old @sightings, @sightings, @spellings, script)
+    invariant every stretch: Stretch {
+      if stretch.script == script and stretch.start < start {
+        is_recorded(stretch, @spellings, @sightings)
+      }
+    }
+
     if not is_word_character(text.get(start - 1)) {
-      @read_from(text, start, script.file_name, script.tag_line else line)
+      read_from(start, line, script, text, @spellings, edit @sightings)
     }
 
     if stylesheet.ends_line(text, start) { line += 1 }
   }
+
+  @scripts = proof_only(@scripts + [script])
+}
+
+spec fn only_adds(before: Sightings, after: Sightings, spellings: Trie, script: Script) -> Bool {
+  (every key, _ in before { after.has(key) }) and every key, sighting in after {
+    (before.get(key) is some(earlier) and identical(earlier, sighting))
+      or (sighting.stretch.script == script and is_honest(sighting, key, spellings))
+  }
 }
 
 // Follows the trie for as long as the text from `start` on spells the start of a name.
-fn Mentions.read_from(edit self, text: [u8], start: Size, file_name: Str, line: Int) {
+fn read_from(
+  start: Size,
+  line: Int,
+  script: Script,
+  text: [u8],
+  spellings: Trie,
+  edit sightings: Sightings,
+) {
+  proved require text == mention_meaning.text_of(script) and start < text.size
+  proved require line == mention_meaning.line_at(text, start)
+    and not is_word_character(text.get(start - 1))
+  claim only_adds(old sightings, sightings, spellings, script)
+  claim every stretch: Stretch {
+    if stretch.script == script and stretch.start == start {
+      is_recorded(stretch, spellings, sightings)
+    }
+  }
+
   var node: Node = root
   for last in start..text.size {
-    node = @spellings.next(node, text[last]) else return
+    invariant spellings.node_of(text[start..last]) == node
+    invariant only_adds(old sightings, sightings, spellings, script)
+    invariant every stretch: Stretch {
+      if stretch.script == script and stretch.start == start and stretch.end <= last {
+        is_recorded(stretch, spellings, sightings)
+      }
+    }
+
+    node = spellings.next(node, text[last]) else {
+      prove every end in last + 1..=text.size { spellings.node_of(text[start..end]) is none } by {
+        trie.dead_ends_stay_dead(spellings, text[start..end], last + 1 - start)
+      }
+
+      return
+    }
+
     for form in Form.all {
       if has_form(form, text.get(start - 1), text[last], text.get(last + 1))
-          and not @sightings.has((node, form)) {
-        @sightings[(node, form)] = Sighting {
-          place: Place { file_name, line },
-          order: @sightings.size,
+          and not sightings.has((node, form)) {
+        sightings[(node, form)] = Sighting {
+          place: Place { file_name: script.file_name, line: script.tag_line else line },
+          order: sightings.size,
+          stretch: proof_only(Stretch { script, start, end: last + 1 }),
         }
       }
     }
@@ -76,11 +167,23 @@ fn has_form(form: Form, before: u8?, last: u8, after: u8?) -> Bool {
   }
 }
 
-fn is_word_character(byte: u8?) -> Bool { byte is some('a'..='z' | '0'..='9' | '-' | '_') }
+fn is_word_character(byte: u8?) -> Bool {
+  byte is some('a'..='z' | 'A'..='Z' | '0'..='9' | '-' | '_')
+}
+
 fn is_quote(byte: u8?) -> Bool { byte is some('"' | '\'' | '`') }
 
 // Returns the earliest place that mentions any of the names.
 pub fn Mentions.earliest(self, names: [Name]) -> Place? {
+  // No mention is made up, and none is missed.
+  claim if result is some(place) {
+    any name in names { is_mentioned_at(place, name, @scripts) }
+  }
+
+  claim if result is none {
+    every name in names { not is_mentioned(name, @scripts) }
+  }
+
   var found = List<Sighting>()
   for name in names {
     for spelling in spellings_of(name) { found.append(@sightings_of(name, spelling.bytes)) }
@@ -89,16 +192,59 @@ pub fn Mentions.earliest(self, names: [Name]) -> Place? {
   found.min_by(sighting => sighting.order)?.place
 }
 
+spec fn stands_for(stretch: Stretch, kind: NameKind, spelling: [u8]) -> Bool {
+  (piece_of(stretch) == spelling and is_of_form(stretch, if kind is :tag { :tag } else { :word }))
+    or (kind is :class | :id
+      and spelling.starts_with(piece_of(stretch))
+      and is_of_form(stretch, :start))
+}
+
 fn Mentions.sightings_of(self, name: Name, spelling: [u8]) -> List<Sighting> {
+  claim every sighting in result {
+    @scripts.has(sighting.stretch.script)
+      and stands_for(sighting.stretch, name.kind, spelling)
+      and is_place_of(sighting.place, sighting.stretch)
+  }
+
+  claim if result.is_empty() {
+    every stretch: Stretch {
+      not (@scripts.has(stretch.script) and stands_for(stretch, name.kind, spelling))
+    }
+  }
+
   var found = List<Sighting>(), node: Node = root
-  for byte in spelling {
+  for done, byte in spelling {
+    invariant @spellings.node_of(spelling[..done]) == node
+    invariant every sighting in found {
+      @scripts.has(sighting.stretch.script)
+        and stands_for(sighting.stretch, name.kind, spelling)
+        and is_place_of(sighting.place, sighting.stretch)
+    }
+
+    invariant if found.is_empty() and name.kind is :class | :id {
+      every stretch: Stretch {
+        piece = piece_of(stretch)
+        if @scripts.has(stretch.script)
+            and is_of_form(stretch, :start)
+            and spelling.starts_with(piece) {
+          piece.size > done
+        }
+      }
+    }
+
     node = @spellings.next(node, byte) else panic("the scripts were searched for this name")
+    prove @spellings.node_of(spelling[..done + 1]) == node
     if name.kind is :class | :id and @sightings.get((node, :start)) is some(sighting) {
+      proof trie.nodes_differ(@spellings, piece_of(sighting.stretch), spelling[..done + 1])
       found.push(sighting)
     }
   }
 
   form: Form = if name.kind is :tag { :tag } else { :word }
-  if @sightings.get((node, form)) is some(sighting) { found.push(sighting) }
+  if @sightings.get((node, form)) is some(sighting) {
+    proof trie.nodes_differ(@spellings, piece_of(sighting.stretch), spelling)
+    found.push(sighting)
+  }
+
   found
 }
