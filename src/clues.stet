@@ -1,7 +1,12 @@
 // Guesses whether scripts could make a selector match, from its names alone.
+import ./meaning
+import ./mention_meaning {
+  are_names_known, has_name, is_honest_mention, is_mentioned, is_on_element, is_on_page,
+  keeps_its_rule,
+}
 import ./mentions { Mentions, Place, Script }
 import ./names { Name, NameKind }
-import ./pages { Page }
+import ./pages { Element, Page }
 import ./script_classes { ScriptClasses }
 import ./selectors { Selector }
 
@@ -10,33 +15,82 @@ pub data Mention { name: Text, place: Place }
 pub type Clues {
   mentions: Mentions,
   on_pages: Set<Name> = Set(),  // These are in lower case.
+  pub readonly pages: ProofOnly<List<Page>> = proof_only([]),
 }
+  claim every page in @pages {
+    every name: Name {
+      if is_on_page(name.kind, name.text, page) { @on_pages.has(name) }
+    }
+  }
+
+pub spec fn Clues.scripts(self) -> [Script] { @mentions.scripts }
 
 // Only these selectors can be asked about later.
 pub fn Clues.new(selectors: [Selector]) -> Clues {
+  claim result.scripts().size == 0 and result.pages.size == 0
+
   Clues { mentions: Mentions(selectors.flat_map(selector => names.names_in(selector))) }
 }
 
 // The order in which scripts are added decides which mention is the earliest.
-pub fn Clues.add_script(edit self, script: Script) { @mentions.read(script) }
+pub fn Clues.add_script(edit self, script: Script) {
+  claim @scripts() == old @scripts() + [script] and identical(@pages, old @pages)
+
+  @mentions.read(script)
+}
+
+pub spec fn own_scripts_of(file_name: Str, page: Page) -> [Script] {
+  page.own_scripts.map(own => Script { file_name, text: own.text, tag_line: own.line })
+}
 
 pub fn Clues.add_page(edit self, file_name: Str, page: Page) {
-  for own in page.own_scripts {
+  claim @scripts() == old @scripts() + own_scripts_of(file_name, page)
+  claim identical(@pages, old @pages + [page])
+
+  for done, own in page.own_scripts {
+    invariant @scripts() == old @scripts() + own_scripts_of(file_name, page)[..done]
+
     @add_script(Script { file_name, text: own.text, tag_line: own.line })
   }
 
-  for at, element in page.elements {
-    @on_pages.add(in_lower_case(:tag, element.tag))
-    for name, _ in element.attributes { @on_pages.add(in_lower_case(:attribute, name)) }
-    for class in page.classes[at] { @on_pages.add(in_lower_case(:class, class)) }
-    if element.attributes.get("id") is some(id) { @on_pages.add(in_lower_case(:id, id)) }
+  for at, element in page.elements { add_names(edit @on_pages, element, page.classes[at]) }
+  @pages = proof_only(@pages + [page])
+}
+
+fn add_names(edit found: Set<Name>, element: Element, classes: [Text]) {
+  proved require classes == meaning.classes_of(element)
+  claim every name: Name {
+    if (old found).has(name) or is_on_element(name.kind, name.text, element) { found.has(name) }
   }
+
+  found.add(in_lower_case(:tag, element.tag))
+  for name, _ in element.attributes { found.add(in_lower_case(:attribute, name)) }
+  for class in classes { found.add(in_lower_case(:class, class)) }
+  if element.attributes.get("id") is some(id) { found.add(in_lower_case(:id, id)) }
+
+  prove every name: Name {
+    if (old found).has(name) { found.has(name) }
+  }
+
+  prove found.has(in_lower_case(:tag, element.tag))
+  prove every name, _ in element.attributes { found.has(in_lower_case(:attribute, name)) }
+  prove every class in classes { found.has(in_lower_case(:class, class)) }
 }
 
 fn in_lower_case(kind: NameKind, text: Str) -> Name { Name { kind, text: text.lower_ascii() } }
 
 // Returns the mentions in the first selector that has any, and whose names are known.
 pub fn Clues.reasons_to_keep(self, selectors: [Selector], classes: ScriptClasses) -> List<Mention> {
+  claim if result.is_empty() {
+    every selector in selectors { not keeps_its_rule(selector, @scripts(), @pages, classes) }
+  }
+
+  claim every mention in result {
+    any selector in selectors {
+      is_honest_mention(mention.name, mention.place, selector, @scripts())
+    }
+  }
+
   for selector in selectors {
     if not @knows_names_in(selector, classes) { continue }
     found = @mentions_in(selector)
@@ -47,6 +101,8 @@ pub fn Clues.reasons_to_keep(self, selectors: [Selector], classes: ScriptClasses
 }
 
 fn Clues.knows_names_in(self, selector: Selector, classes: ScriptClasses) -> Bool {
+  claim if are_names_known(selector, @scripts(), @pages, classes) { result }
+
   match selector {
     :simple(test) => @knows(names.name_of(test) else return true, classes)
     :all_of(parts) => parts.all(part => @knows_names_in(part, classes))
@@ -64,6 +120,16 @@ fn Clues.knows(self, name: Name, classes: ScriptClasses) -> Bool {
 
 // Names that differ only in case or kind, as in `.menu#Menu`, are given once.
 fn Clues.mentions_in(self, selector: Selector) -> List<Mention> {
+  claim every mention in result {
+    is_honest_mention(mention.name, mention.place, selector, @scripts())
+  }
+
+  claim if result.is_empty() {
+    every name: Name {
+      not (has_name(selector, name) and is_mentioned(name, @scripts()))
+    }
+  }
+
   mentioned = names.names_in(selector).filter(name => @mentions.earliest([name]) is not none)
   mentioned.group_by(name => name.text.lower_ascii()).map((_, alike) => Mention {
     name: alike[0].text,

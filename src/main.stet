@@ -6,13 +6,14 @@ import cli
 import glue
 import io
 import system
-import ./clues { Clues }
+import ./clues { Clues, own_scripts_of }
+import ./mentions { Script }
 import ./report
 import ./script_classes { ScriptClasses }
 import ./script_files { ScriptFile }
 import ./site { Found, PageFile, SkippedFile, identity_of }
 import ./stylesheet
-import ./surveys { Survey }
+import ./surveys { NamedPage, Survey }
 
 // Nothing else changes a file.
 claim never uses files except [files.read, run]
@@ -121,6 +122,14 @@ fn find_scripts(options: Options, pages: [PageFile]) -> List<ScriptFile> {
   files
 }
 
+spec fn are_scripts_of(files: [ScriptFile], scripts: [Script]) -> Bool {
+  scripts.size == files.size and every at, file in files {
+    any script_files.read_script(opened) returned script {
+      opened == file and script == scripts[at]
+    }
+  }
+}
+
 // Returns none unless the options ask for scripts to be read.
 fn read_scripts(options: Options, files: [ScriptFile], survey: Survey) -> Clues? {
   claim if succeeds {
@@ -131,10 +140,19 @@ fn read_scripts(options: Options, files: [ScriptFile], survey: Survey) -> Clues?
     every file in files { script_files.read_script(file) returned _ }
   }
 
+  claim if succeeds and result is some(gathered) {
+    gathered.pages.size == 0 and are_scripts_of(files, gathered.scripts())
+  }
+
   if not options.scripts and options.script_files.is_empty() { return none }
 
   var clues = Clues(survey.findings.map(finding => finding.selector))
-  for file in files { clues.add_script(script_files.read_script(file)) }
+  for done, file in files {
+    invariant clues.pages.size == 0 and are_scripts_of(files[..done], clues.scripts())
+
+    clues.add_script(script_files.read_script(file))
+  }
+
   clues
 }
 
@@ -179,18 +197,40 @@ spec fn has_page(survey: Survey, at: Int, file: PageFile) -> Bool {
     }
 }
 
+// The clues come from these pages, and from the files' scripts followed by the pages' own.
+spec fn has_clues_of(gathered: Clues, from_files: [Script], pages: [NamedPage]) -> Bool {
+  identical(gathered.pages, pages.map(named => named.page))
+    and gathered.scripts()
+      == from_files + pages.flat_map(named => own_scripts_of(named.name, named.page))
+}
+
 // Returns warnings about the pages. Only one page is in memory at a time.
 fn survey_pages(edit survey: Survey, files: [PageFile], edit clues: Clues?) -> Text {
-  proved require survey.pages.size == 0
+  proved require survey.pages.size == 0 and survey.has_no_mentions()
+  proved require if clues is some(start) { start.pages.size == 0 }
   claim identical(survey.sheet, old survey.sheet) and identical(survey.scripts, old survey.scripts)
   claim if succeeds { Survey.add_page.calls.size == files.size }
   claim if succeeds {
     survey.pages.size == files.size and every at, file in files { has_page(survey, at, file) }
   }
 
+  // Without clues, no rule is kept for a script. With them, all the pages and scripts count.
+  claim (clues is none) == (old clues is none)
+  claim if clues is none { survey.has_no_mentions() }
+  claim before site.read_page(_, with_scripts) { with_scripts == (old clues is not none) }
+  claim if succeeds and clues is some(gathered) and old clues is some(start) {
+    has_clues_of(gathered, start.scripts(), survey.pages) and every finding in survey.findings {
+      surveys.heeds_scripts(finding, gathered, survey.scripts)
+    }
+  }
+
   var warnings = ""
   for done, file in files {
     invariant survey.pages.size == done and every at in 0..done { has_page(survey, at, files[at]) }
+    invariant survey.has_no_mentions() and (clues is none) == (old clues is none)
+    invariant if clues is some(so_far) and old clues is some(start) {
+      has_clues_of(so_far, start.scripts(), survey.pages)
+    }
 
     page = site.read_page(file, with_scripts: clues is not none) catch glue.LibraryError(e) {
       fail Failure { message: "{file.name}: html.parser couldn't read this page: {e.message}" }
@@ -235,6 +275,12 @@ fn run(options: Options) {
       and any survey_pages(survey, files, _) returned _ {
         is_survey_of(options, survey, files) and bytes == survey.smaller_stylesheet()
       }
+  }
+
+  claim before survey_pages(_, _, given) {
+    any read_scripts(asked, _, _) returned gathered {
+      identical(asked, options) and identical(given, gathered)
+    }
   }
 
   claim if succeeds and options.out is not none { write_stylesheet returned _ }

@@ -1,7 +1,11 @@
-// What it means for a script to mention a name. Only claims use this, and it calls none of the code
-// that does the searching.
+// What it means for a script to mention a name, and to keep a rule. Only claims use this, and it
+// calls none of the code that does the searching.
+import ./meaning
 import ./mentions { Place, Script }
-import ./names { Name }
+import ./names { Name, NameKind }
+import ./pages { Element, Page }
+import ./script_classes { ScriptClasses }
+import ./selectors { Selector, Test }
 
 // The bytes of a script from `start` up to but not including `end`.
 pub data Stretch { script: Script, start: Size, end: Size }
@@ -75,4 +79,80 @@ pub spec fn line_at(text: [u8], at: Int) -> Int {
   byte = text.get(at - 1)
   is_end = byte == '\r' or (byte == '\n' and text.get(at - 2) != '\r')
   line_at(text, at - 1) + if is_end { 1 } else { 0 }
+}
+
+// A selector keeps its rule if it has a mentioned name, and its names are known.
+pub spec fn keeps_its_rule(
+  selector: Selector,
+  scripts: [Script],
+  pages: [Page],
+  classes: ScriptClasses,
+) -> Bool {
+  (any name: Name { has_name(selector, name) and is_mentioned(name, scripts) })
+    and are_names_known(selector, scripts, pages, classes)
+}
+
+pub spec fn has_name(selector: Selector, name: Name) -> Bool {
+  match selector {
+    :simple(test) => is_name_in(test, name)
+    :all_of(parts) | :any_of(parts) => any part in parts { has_name(part, name) }
+    :opposite(inner) | :has_relative(_, inner) => has_name(inner, name)
+  }
+}
+
+pub spec fn is_name_in(test: Test, name: Name) -> Bool {
+  match name.kind {
+    :tag => test == :tag(name.text)
+    :class => test == :class(name.text)
+    :id => test == :id(name.text)
+    :attribute => test is :attribute(wanted) and wanted.name == name.text
+  }
+}
+
+pub spec fn are_names_known(
+  selector: Selector,
+  scripts: [Script],
+  pages: [Page],
+  classes: ScriptClasses,
+) -> Bool {
+  match selector {
+    :simple(test) => every name: Name {
+      if is_name_in(test, name) {
+        is_mentioned(name, scripts)
+          or (name.kind is :class and classes.has(name.text))
+          or any page in pages { is_on_page(name.kind, name.text.lower_ascii(), page) }
+      }
+    }
+    :all_of(parts) => every part in parts { are_names_known(part, scripts, pages, classes) }
+    :any_of(choices) => any choice in choices { are_names_known(choice, scripts, pages, classes) }
+    :opposite(_) => true
+    :has_relative(_, relative) => are_names_known(relative, scripts, pages, classes)
+  }
+}
+
+pub spec fn is_on_page(kind: NameKind, lower: Str, page: Page) -> Bool {
+  any element in page.elements { is_on_element(kind, lower, element) }
+}
+
+pub spec fn is_on_element(kind: NameKind, lower: Str, element: Element) -> Bool {
+  match kind {
+    :tag => element.tag.lower_ascii() == lower
+    :class => any class in meaning.classes_of(element) { class.lower_ascii() == lower }
+    :id => element.attributes.get("id") is some(id) and id.lower_ascii() == lower
+    :attribute => any attribute, _ in element.attributes { attribute.lower_ascii() == lower }
+  }
+}
+
+// The place mentions a name that the selector has, and that's shown as `shown` in some case.
+pub spec fn is_honest_mention(
+  shown: Str,
+  place: Place,
+  selector: Selector,
+  scripts: [Script],
+) -> Bool {
+  any name: Name {
+    has_name(selector, name)
+      and name.text.lower_ascii() == shown.lower_ascii()
+      and is_mentioned_at(place, name, scripts)
+  }
 }

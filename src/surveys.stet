@@ -3,6 +3,7 @@ import ./clues { Clues, Mention }
 import ./fits { Fit }
 import ./matching
 import ./meaning { matches_as_saved, never_matches }
+import ./mention_meaning { is_honest_mention, keeps_its_rule }
 import ./pages { Element, Page }
 import ./script_classes { ScriptClasses }
 import ./selector_parser { SelectorList }
@@ -148,7 +149,7 @@ pub type Survey {
 
 pub fn Survey.new(take sheet: Stylesheet, take scripts: ScriptClasses) -> Survey {
   claim identical(result.sheet, old sheet) and identical(result.scripts, old scripts)
-  claim result.pages.size == 0
+  claim result.pages.size == 0 and result.has_no_mentions()
   claim every finding in result.findings { finding.sighting is none }
 
   Survey { findings: sheet.rules.map(rule => Finding(rule)), sheet, scripts }
@@ -157,6 +158,7 @@ pub fn Survey.new(take sheet: Stylesheet, take scripts: ScriptClasses) -> Survey
 pub fn Survey.add_page(edit self, name: Str, page: Page) {
   claim identical(@sheet, old @sheet) and identical(@scripts, old @scripts)
   claim identical(@pages, old @pages + [NamedPage { name, page }])
+  claim if (old self).has_no_mentions() { @has_no_mentions() }
   claim every at, finding in @findings {
     identical(finding.sighting, (old @findings)[at].sighting)
       or has_honest_sighting(finding, name, page, @scripts)
@@ -166,9 +168,28 @@ pub fn Survey.add_page(edit self, name: Str, page: Page) {
   @pages = proof_only(@pages + [NamedPage { name, page }])
 }
 
+// A removed rule has no selector that the scripts keep, and each place that's shown is a real one.
+pub spec fn heeds_scripts(finding: Finding, clues: Clues, classes: ScriptClasses) -> Bool {
+  :any_of(selectors) = finding.selector else return false
+  (finding.verdict() is not :removed or every selector in selectors {
+    not keeps_its_rule(selector, clues.scripts(), clues.pages, classes)
+  })
+    and every mention in finding.mentions {
+      any selector in selectors {
+        is_honest_mention(mention.name, mention.place, selector, clues.scripts())
+      }
+    }
+}
+
+pub spec fn Survey.has_no_mentions(self) -> Bool {
+  every finding in @findings { finding.mentions.is_empty() }
+}
+
 // Call this once every page and script has been added.
 pub fn Survey.keep_mentioned(edit self, clues: Clues) {
+  proved require @has_no_mentions()
   claim identical(self, Survey { ..old self, findings: @findings })
+  claim every finding in @findings { heeds_scripts(finding, clues, @scripts) }
 
   // Scripts can turn "removed" into "kept", and change nothing else.
   claim every at, finding in @findings {
