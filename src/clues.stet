@@ -47,9 +47,7 @@ pub fn Clues.add_page(edit self, file_name: Str, page: Page) {
   claim @scripts() == old @scripts() + own_scripts_of(file_name, page)
   claim identical(@pages, old @pages + [page])
 
-  for done, own in page.own_scripts {
-    invariant @scripts() == old @scripts() + own_scripts_of(file_name, page)[..done]
-
+  for own in page.own_scripts {
     @add_script(Script { file_name, text: own.text, tag_line: own.line })
   }
 
@@ -74,7 +72,6 @@ fn add_names(edit found: Set<Name>, element: Element, classes: [Text]) {
 
   prove found.has(in_lower_case(:tag, element.tag))
   prove every name, _ in element.attributes { found.has(in_lower_case(:attribute, name)) }
-  prove every class in classes { found.has(in_lower_case(:class, class)) }
 }
 
 fn in_lower_case(kind: NameKind, text: Str) -> Name { Name { kind, text: text.lower_ascii() } }

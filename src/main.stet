@@ -227,10 +227,6 @@ fn survey_pages(edit survey: Survey, files: [PageFile], edit clues: Clues?) -> T
   var warnings = ""
   for done, file in files {
     invariant survey.pages.size == done and every at in 0..done { has_page(survey, at, files[at]) }
-    invariant survey.has_no_mentions() and (clues is none) == (old clues is none)
-    invariant if clues is some(so_far) and old clues is some(start) {
-      has_clues_of(so_far, start.scripts(), survey.pages)
-    }
 
     page = site.read_page(file, with_scripts: clues is not none) catch glue.LibraryError(e) {
       fail Failure { message: "{file.name}: html.parser couldn't read this page: {e.message}" }

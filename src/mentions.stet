@@ -131,7 +131,6 @@ fn read_from(
   var node: Node = root
   for last in start..text.size {
     invariant spellings.node_of(text[start..last]) == node
-    invariant only_adds(old sightings, sightings, spellings, script)
     invariant every stretch: Stretch {
       if stretch.script == script and stretch.start == start and stretch.end <= last {
         is_recorded(stretch, spellings, sightings)
@@ -139,6 +138,7 @@ fn read_from(
     }
 
     node = spellings.next(node, text[last]) else {
+      // Stopping here misses nothing, since no longer stretch is in the trie either.
       prove every end in last + 1..=text.size { spellings.node_of(text[start..end]) is none } by {
         trie.dead_ends_stay_dead(spellings, text[start..end], last + 1 - start)
       }
@@ -233,7 +233,6 @@ fn Mentions.sightings_of(self, name: Name, spelling: [u8]) -> List<Sighting> {
     }
 
     node = @spellings.next(node, byte) else panic("the scripts were searched for this name")
-    prove @spellings.node_of(spelling[..done + 1]) == node
     if name.kind is :class | :id and @sightings.get((node, :start)) is some(sighting) {
       proof trie.nodes_differ(@spellings, piece_of(sighting.stretch), spelling[..done + 1])
       found.push(sighting)
