@@ -47,17 +47,48 @@ Without `--out` it only reports. List the classes that scripts add with `--class
 |-|-|
 | used | stays, and matches the element that's shown, as the page is saved |
 | possible | stays, and could match that element, as on hover or once a script adds a class |
-| kept | stays, because it couldn't be judged, and the report says why |
+| kept | stays, because it couldn't be judged or a script may need it, and the report says why |
 | removed | matches nothing on any page |
 
 It understands tags, classes, ids, attributes, the four combinators, `:is`, `:where`, `:not`,
 `:root`, `:empty`, positions such as `:nth-child(2n)`, states such as `:hover` and `:checked`, and
 common pseudo-elements. NOTES.md has the finer rules.
 
+## Rules that scripts need
+It can read your scripts for names, without running them. `--scripts` reads each .js or .mjs file
+below the named folders, in any case and perhaps with a query, unless it's taken for a page.
+`--scripts-file FILE` reads any file, and can be repeated. Either one also reads the pages' own
+`script` elements, and their attributes that begin with `on`.
+
+A rule that would be removed is kept if one of its selectors has a name that a script mentions, and
+all of that selector's names are known: mentioned, listed as a class, or on some page as the same kind
+of name. Names in `:not` needn't be known, and in `:is` or `:where` one choice is enough. Structure
+and attributes' values don't matter here.
+
+    kept      line 4: .results > a.hit
+              not judged: site/app.js:12 mentions "results"
+              not judged: site/app.js:30 mentions "hit"
+
+| Name | Is mentioned by, in any ASCII case |
+|-|-|
+| A class, an id or an attribute | itself, with no ASCII letter, digit, `-` or `_` on either side |
+| A class or an id | a start of it that ends in `-` or `_`, before a quote or `$`, as in `"hljs-" + kind` |
+| An attribute | itself without `data-` or dashes, as in `dataset.theme` and `ariaExpanded` |
+| The attribute `class` | `className` and `classList` |
+| A tag | itself alone between quotes or backticks, or straight after `<` |
+
+Each name's earliest mention is shown. Named scripts come first, then the folders', and then the
+pages' own, which have the line of their element's start tag.
+
+Scripts are decoded like pages that declare no encoding. One that can't be read stops the run. So does
+a packed one, such as app.js.gz, unless it's a folder's copy beside its original. `--out` can't name
+a script that's read.
+
 ## Limits
 Each of these can remove a rule that a browser would use.
-- **Scripts only add and remove the listed classes.** It doesn't run them. If they create elements or
-  set attributes, such as `aria-expanded`, also give it a page that was saved after they did.
+- **Reading scripts is a guess.** Names that a script builds in other ways, or fetches, are missed.
+  List such classes, or also give it a page that was saved after the script ran. Without `--scripts`
+  or `--scripts-file`, scripts are taken only to add and remove the listed classes.
 - **Of the attributes that a browser sets by itself, only `open` and `hidden=until-found` count.** So
   `textarea[style]` goes unless a saved page shows it, though resizing a `textarea` sets `style`.
 - **An iframe's `srcdoc`, conditional comments and a DTD's own entities aren't part of a page.** If
@@ -72,6 +103,13 @@ Each of these can remove a rule that a browser would use.
   given a script's class. On a page with a warning or a template, it holds however the elements, or
   copies of them, are arranged. A rule marked as not judged stays. Finding the pages, and building
   the trees that a browser would, is only tested.
+- **Scripts only save rules.** The step that applies them can turn "removed" into "kept", and changes
+  nothing else. That asking for a page's own scripts doesn't change its tags is only tested.
+- **No rule that scripts keep is removed.** That's by the test above, over all the pages, and all the
+  scripts that were found, wherever in their text a mention is. Finding the scripts is only tested.
+- **Each place that's given really mentions the name,** on that line of that script, or in a page's
+  own script with that start tag's line. That it's the earliest, and which names are given in what
+  order, are only tested.
 - **A used rule's element matches.** It's in the named page's tree, outside any template, on a page
   with no warning, and it matches one of the rule's selectors as the page is saved.
 - **What survives is your own text.** The stylesheet is cut into pieces that join up to the original
@@ -80,8 +118,9 @@ Each of these can remove a rule that a browser would use.
   one end of a block. A block's two ends go together, and only if all that's between them does.
 - **That's what is written.** The bytes handed to `write_stylesheet` are the smaller stylesheet, from
   a survey of the named stylesheet and of every page that was found, each built from its own file.
-  They go to `--out`, and only after every page has been read and `--out` has been found to be none
-  of the inputs. A run that succeeds with `--out` writes them, and nothing else changes a file.
+  They go to `--out`, and only after every page and every script that was found has been read, and
+  `--out` has been found to be none of those or the other inputs. A run that succeeds with `--out`
+  writes them, and nothing else changes a file.
   A run that's refused writes nothing: once it has begun to write, only that or the report can fail.
 - **No file in a folder is forgotten.** Unless the run stops, each entry of a named folder is among
   the pages, is among the skipped files, or was judged to be a folder or of a kind that's left out.
@@ -89,7 +128,8 @@ Each of these can remove a rule that a browser would use.
   tested.
 
 src/meaning.stet says what a match is, and calls none of the matching code. The matcher's shortcuts,
-and each page's index of names, classes and positions, are proved against it.
+and each page's index of names, classes and positions, are proved against it. In the same way,
+src/mention_meaning.stet says what a mention is, and when scripts keep a rule.
 
 The proofs start from these, which are only tested:
 
@@ -102,9 +142,13 @@ The proofs start from these, which are only tested:
 | Which braces are in strings, comments or URLs, where a rule ends, and which rules aren't judged | Examples, and generated stylesheets whose survivors are known |
 | How a class attribute splits into words, and that scripts can only put their classes and its own words in it | Generated attributes, and their rewritings |
 | Which files are pages, are refused or are left out, how they're decoded, and which classes a list names | Examples, and generated folders, files and lists |
+| Which of a folder's files are scripts, which scripts are refused as packed, and how they're decoded | Examples, and generated folders |
+| The text and lines of a page's own scripts | Examples |
 
 ## What else is only tested
 - That unused rules do get removed. Random pages and selectors are compared with a slow model.
+- That scripts keep no more rules than they should, and that the earliest mention is the one shown.
+  There are examples, and random names and scripts are compared with a slow model.
 - The report, and so that you're told of a selector that isn't understood.
 - The one line of `write_stylesheet` that passes its bytes to the file.
 
