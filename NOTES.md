@@ -1,18 +1,18 @@
 # Notes
 
 ## Open questions
-- **Is `open` a known name on a site where no saved page has it?** The ticket's list of known names
-  doesn't include it, so it isn't. `details[open] .hit` is then removed if only a script adds `hit`,
-  and nothing mentions `open`, although a visitor can open the `details`.
-- **Does an attribute count with only `data-` or only its dashes left out?** I took it that it does,
-  which keeps more. So `color-scheme` and `dataColorScheme` mention `data-color-scheme`, as
-  `colorScheme` does.
+- **Should `--trim` shorten the list of a rule that has rules nested in it?** I leave it whole. The
+  nested rules take their specificity from the list's strongest selector, even one that matches
+  nothing, so taking `#old` out of `h1, #old { a { … } }` could change how a page looks.
+- **What's left of a rule that has to stay, though all of its selectors are dead?** That happens above
+  a misplaced `@import`. The ticket asks for at least one selector, and I leave them all.
 
 ## Rules that must always hold
 1. A rule that matches any page I supplied is never removed.
 2. A rule that could match on hover or focus, or once a script adds a class I listed, is never removed.
 3. A selector that the command doesn't understand is kept, and I'm told about it.
-4. What survives is my own stylesheet, byte for byte and in the same order.
+4. What survives is my own stylesheet, byte for byte and in the same order, less only the dead
+   selectors that `--trim` takes out, with their commas and spaces.
 5. The page and element shown for a rule in use really match it.
 6. A rule that's understood, and that no page can use, is removed, unless my scripts keep it.
 7. If a page or a script can't be read, or the run is refused for any other reason, nothing is
@@ -24,9 +24,17 @@
 10. When scripts are read, a rule is never removed if one of its selectors has a name that they
     mention, and all of that selector's names are known.
 11. Each place that's shown for a name really mentions it.
+12. Without `--trim`, no list is shortened.
+13. A rule that stays keeps at least one selector, and the report names exactly those that it lost.
+14. A selector that would save its rule under 1, 2, 3 or 10 is never trimmed.
 
 ## Other rules
-- A rule stays or goes whole. Unused selectors aren't trimmed from a list.
+- A selector is dead if it's understood, can't match on any page, and doesn't pass the scripts' test.
+  Each is judged by itself, so scripts can save one in a rule that's used, with no line in the report.
+- Dead selectors are trimmed beside one that isn't understood, and above a misplaced `@import`.
+- A comment inside a selector leaves its list whole, as one between selectors does.
+- A broken list is left whole if what's left would be empty or read as something else, as with
+  `.old, {` and `.old, @media print {`.
 - Every page is taken to use the stylesheet, and every `@media`, `@supports` or `@container`
   condition is taken to be possible.
 - Such a block goes once all of its rules have, unless it holds anything else. `@layer` blocks,
@@ -79,6 +87,8 @@
   page because the command line names it. `--scripts-file` reads it anyway.
 - A script is packed if `.gz` or `.br` comes before its query or after it. Its original has the same
   name without that.
+- When scripts are read, the attribute `open` is always known, though that doesn't make it mentioned.
+- An attribute is also mentioned with only `data-`, or only its dashes, left out.
 - The quotes on the two sides of a tag needn't be of one kind.
 - A mention shows a class or an id as the selector first spells it, and a tag or an attribute in lower
   case. Names that differ only in case or kind, as in `.menu#Menu`, share one line.
