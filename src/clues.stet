@@ -112,6 +112,7 @@ fn Clues.knows_names_in(self, selector: Selector, classes: ScriptClasses) -> Boo
 fn Clues.knows(self, name: Name, classes: ScriptClasses) -> Bool {
   @on_pages.has(in_lower_case(name.kind, name.text))
     or (name.kind is :class and classes.has(name.text))
+    or (name.kind is :attribute and name.text == "open")  // A visitor can set this with no script.
     or @mentions.earliest([name]) is not none
 }
 

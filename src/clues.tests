@@ -44,6 +44,12 @@ test "a name on a page, or in the list of classes, is only known as the same kin
 
 test "a listed class isn't a mention" { expect reasons("b > .open", ["<b>"], "", "open") == "" }
 
+test "the attribute open is always known, but that isn't a mention" {
+  expect reasons(each("b[open] .hit", "[OPEN=x].hit"), ["<b>"], "hit") == "hit:1"
+  expect reasons(each("b[open]", "open .hit", ".open .hit", "#open .hit"), ["<b>"], "hit") == ""
+  expect reasons("b[open] .hit", ["<b>"], "hit\nopen") == "open:2 hit:1"
+}
+
 test "names in :not needn't be known, and one choice is enough in :is or :where" {
   for selector in [".hit:not(.x, :is(y))", ":is(.x, b) .hit", ":where(.x, :hover).hit"] {
     expect reasons(selector, ["<b>"], "hit") == "hit:1"

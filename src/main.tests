@@ -731,6 +731,27 @@ test "names in :not needn't be known, and other verdicts stay as they are" with 
   })
 }
 
+test "a rule for what a script adds to an open details is kept" with scenarios {
+  stdout = """
+    kept      line 1: details[open] .hit
+              not judged: site/app.js:2 mentions "hit"
+    removed   line 2: dialog[open] .hit
+    removed   line 3: p[open]
+    3 rules, 1 page: 0 used, 0 possible, 1 kept, 2 removed. 51 bytes down to 21.
+
+    """
+
+  files = [
+    ("style.css", "details[open] .hit\{}\ndialog[open] .hit\{}\np[open]\{}\n"),
+    ("site/index.html", "<!doctype html>\n<details><summary>More</summary><p>Text</p></details>\n"),
+    ("site/app.js", "// Search\nmatch.classList.add('hit');\n"),
+  ]
+
+  with_files(files, () => {
+    expect run_command("style.css site --scripts") == CommandResult { stdout }
+  })
+}
+
 test "named scripts come first, then a folder's, then the pages' own" with scenarios {
   stdout = """
     kept      line 1: .lit

@@ -120,6 +120,7 @@ pub spec fn are_names_known(
       if is_name_in(test, name) {
         is_mentioned(name, scripts)
           or (name.kind is :class and classes.has(name.text))
+          or (name.kind is :attribute and name.text == "open")
           or any page in pages { is_on_page(name.kind, name.text.lower_ascii(), page) }
       }
     }
