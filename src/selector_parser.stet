@@ -1,6 +1,6 @@
 // Reads selectors. It's strict, since a selector that it refuses is kept, and one that it misreads
 // could be removed.
-import ./css_tokens { Kind, Token }
+import ./css_tokens { Kind, Token, spaces }
 import ./selectors { AttributeTest, Counting, Operator, Position, Relation, Selector, Test }
 
 // The selectors between a rule's commas. Those that aren't understood are left as they were
@@ -28,6 +28,36 @@ pub fn parse_list(prelude: [u8]) -> SelectorList {
   }
 
   list
+}
+
+// One of a list's selectors, as it was written. Its separator is everything back to the end of the
+// one before it. If it isn't understood, `selector` is none.
+pub data Entry { separator: List<u8>, text: List<u8>, selector: Selector? }
+
+// The tail is the spaces after the last selector.
+pub data Layout { entries: List<Entry>, tail: List<u8> }
+
+// Cuts a list up at its own commas. Returns none if it has a comment, which could be about any of
+// its selectors.
+pub fn lay_out(prelude: [u8]) -> Layout? {
+  if css_tokens.tokenize(prelude).any(token => token.kind is :comment) { return none }
+
+  tokens = tokens_of(prelude)
+  var entries = List<Entry>(), cut_at = 0, after_comma = 0
+  for part in split_at_commas(tokens) {
+    start = prelude.skip(after_comma, spaces)
+    end = start + text_of(prelude, part).size
+    entries.push(Entry {
+      separator: prelude[cut_at..start],
+      text: prelude[start..end],
+      selector: parse(prelude, part),
+    })
+
+    cut_at = end
+    after_comma = prelude.skip(end, spaces) + 1
+  }
+
+  Layout { entries, tail: prelude[cut_at..] }
 }
 
 fn tokens_of(prelude: [u8]) -> List<Token> {

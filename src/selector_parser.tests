@@ -52,6 +52,26 @@ test "each selector in a list is read by itself" {
   expect parse_list("a,").unknown == [""]
 }
 
+// Returns the list with a bar on each side of each selector.
+fn with_bars(text: Str) -> Text? {
+  layout = try lay_out(text)
+  barred = layout.entries.flat_map(entry => concat([entry.separator, "|", entry.text, "|"]))
+  (barred + layout.tail).utf8_lossy()
+}
+
+test "a list is cut up at its own commas" {
+  expect with_bars("h1,h2 >\na ,\r\n h3 ") == "|h1|,|h2 >\na| ,\r\n |h3| "
+  expect with_bars(`:is(a, b),[c=","],.d\,e`) == `|:is(a, b)|,|[c=","]|,|.d\,e|`
+  expect with_bars(`.a\ , .b\31  `) == `|.a\ |, |.b\31 | `
+  expect with_bars(",a, ,b, ") == "||,|a|, ||,|b|, ||"
+  expect lay_out("a, :frob")?.entries.map(entry => entry.selector) == [only(:tag("a")), none]
+}
+
+test "a list with a comment isn't cut up" {
+  expect with_bars(each("a/**/,b", "a,/**/b", "a,b /**/", "a /**/ b,c", ":is(/**/a),b")) is none
+  expect with_bars(`[a="/**/"],b`) == `|[a="/**/"]|,|b|`
+}
+
 test "what isn't valid isn't understood" {
   expect is_unknown(each("", "> a", "a >", "a > > b", "a/**/b", "*a", "a*", ". a", ".1", "#1", "&"))
   expect is_unknown(each("[a", "[a=]", "[a=1]", "[a=b x]", "[a~ =b]", "[*|a]", "[a!=b]", "a || b"))
