@@ -1,0 +1,39 @@
+// Takes dead selectors out of a list, and leaves the rest of its text as it was.
+import ./selector_parser { Entry, SelectorList, parse_list }
+import ./selectors { Selector }
+import ./stylesheet
+
+// `lost` has the selectors that were taken out, as they were written and in order.
+pub data Trimmed { prelude: List<u8>, lost: List<List<u8>> }
+
+// Returns none if the list is left whole.
+pub fn trim(prelude: [u8], dead: Set<Selector>) -> Trimmed? {
+  layout = try selector_parser.lay_out(prelude)
+  lost = layout.entries.filter(entry => is_dead(entry, dead))
+  left = layout.entries.filter(entry => not is_dead(entry, dead))
+  if lost.is_empty() or left.all(entry => entry.text.is_empty()) { return none }
+
+  shorter = left[0].text + left[1..].flat_map(entry => entry.separator + entry.text) + layout.tail
+
+  // In a broken list, a dead selector may be all that stops its neighbor from being read as an
+  // at-rule, or from swallowing the brace.
+  whole = parse_list(prelude)
+  understood = whole.understood.filter(selector => not dead.has(selector))
+  if not reads_as(shorter, SelectorList { understood, unknown: whole.unknown }) { return none }
+
+  Trimmed { prelude: shorter, lost: lost.map(entry => entry.text) }
+}
+
+fn is_dead(entry: Entry, dead: Set<Selector>) -> Bool {
+  entry.selector is some(selector) and dead.has(selector)
+}
+
+// Whether the text, with braces after it, is one ordinary rule with just these selectors.
+fn reads_as(prelude: [u8], list: SelectorList) -> Bool {
+  sheet = stylesheet.parse(concat([prelude, `{}`])) catch stylesheet.UnsupportedEncoding(_) {
+    return false
+  }
+
+  [rule] = sheet.rules else return false
+  rule.obstacle is none and rule.prelude == prelude and parse_list(prelude) == list
+}
