@@ -3,8 +3,14 @@ import ./report
 import ./stylesheet
 import ./surveys { Survey }
 
-fn survey_of(css: Str, pages: [Str], script: Str, classes: Str = "") -> Survey {
-  var survey = Survey(stylesheet.parse(css), scripts_of(classes))
+fn survey_of(
+  css: Str,
+  pages: [Str],
+  script: Str,
+  classes: Str = "",
+  trims: Bool = false,
+) -> Survey {
+  var survey = Survey(stylesheet.parse(css), scripts_of(classes), trims)
   var clues = Clues(survey.findings.map(finding => finding.selector))
   clues.add_script(Script { file_name: "a.js", text: script })
   for html in pages {
@@ -83,4 +89,11 @@ test "a kept rule is written with its blocks, and its names are safe to show" {
   expect survey.smaller_stylesheet() == `@media print{@supports (a:b){.a\1b {}}}`.bytes
   expect report.describe_finding(survey.findings[0])
     == "kept      line 1: .a\\1b\n          not judged: a.js:2 mentions \"a\u{fffd}\"\n"
+}
+
+test "a selector that would keep a rule isn't trimmed, whatever its rule's verdict" {
+  css = `b,.hit,.x,.hit.x{}.x,.hit,#tip{}:frob,.x,#tip{}.x,b.listed{}.x,.y{}`
+  survey = survey_of(css, ["<b>"], "hit tip", "listed", trims: true)
+  expect survey.smaller_stylesheet() == `b,.hit{}.hit,#tip{}:frob,#tip{}b.listed{}`.bytes
+  expect survey.findings.map(finding => finding.mentions.size) == [0, 1, 0, 0, 0]
 }

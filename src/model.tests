@@ -191,6 +191,27 @@ test "where nothing can change, exactly the rules that match survive, with their
   expect survey.smaller_stylesheet() == survivors.bytes
 }
 
+test "where nothing can change, trimming leaves exactly the selectors that match" (seed: u32) {
+  var rng = random.new(seed)
+  pages = List.filled_by(2, _ => random_page(edit rng, 9))
+  var css = "", survivors = ""
+  for _ in 0..8 {
+    chains = List.filled_by(1 + rng.below(4), _ => random_chain(edit rng, 2, can_change: false))
+    left = chains.filter(chain => {
+      pages.any(page => first_match(chain, page.0, as_saved(page.0)) is not none)
+    })
+
+    css.add(rule_of(chains))
+    if not left.is_empty() { survivors.add(rule_of(left)) }
+  }
+
+  var survey = Survey(stylesheet.parse(css), scripts_of("js"), trims: true)
+  for page in pages { survey.add_page("page", page_of(page.1)) }
+  expect survey.smaller_stylesheet() == survivors.bytes
+}
+
+fn rule_of(chains: [Chain]) -> Text { "{chains.map(chain => written(chain)).join(", ")} \{}" }
+
 test "no script or visitor can make a removed rule match, and a used rule's element matches" (
   seed: u32,
 ) {

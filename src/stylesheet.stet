@@ -13,8 +13,9 @@ pub table Obstacle | message: Str {
 // Whether a browser would still apply the rule to what its selectors seem to match.
 pub fn Obstacle.leaves_selectors_alone(self) -> Bool { self is :nested_rules | :late_statement }
 
-// The prelude is what comes before the braces, which is usually a list of selectors.
-pub data Rule { line: Int, prelude: List<u8>, obstacle: Obstacle? }
+// The prelude is what comes before the braces, which is usually a list of selectors. A rule
+// may have nested rules even if it gives another obstacle, since it only gives one.
+pub data Rule { line: Int, prelude: List<u8>, obstacle: Obstacle?, has_nested_rules: Bool }
 
 // The numbers of some neighboring rules, from `first` up to but not including `end`.
 pub data RuleRange { first: Size, end: Size }
@@ -138,10 +139,38 @@ fn has_readable_encoding(source: [u8]) -> Bool {
 }
 
 // Returns the text without the rules that are marked, and without blocks that this leaves empty.
-pub fn Stylesheet.without(self, is_removed: [Bool]) -> List<u8> {
-  claim result == joined(@pieces.filter(piece => not serves_only_removed(piece, is_removed)))
+// A rule that has a new prelude, at its own position in that list, is written with it.
+pub fn Stylesheet.without(self, is_removed: [Bool], new_preludes: [List<u8>?] = []) -> List<u8> {
+  claim result == @pieces
+    .filter(piece => not serves_only_removed(piece, is_removed))
+    .flat_map(piece => rewritten(piece, @rules, new_preludes))
 
-  @pieces.filter(piece => piece.stays(is_removed)).flat_map(piece => piece.text)
+  @pieces
+    .filter(piece => piece.stays(is_removed))
+    .flat_map(piece => piece.text_with(@rules, new_preludes))
+}
+
+// Only a rule's prelude can change. The spaces before it and all from its brace on stay.
+pub spec fn rewritten(piece: Piece, rules: [Rule], new_preludes: [List<u8>?]) -> [u8] {
+  if piece.role is :rule
+      and piece.serves is some(range)
+      and rules.get(range.first) is some(rule)
+      and new_preludes.get(range.first) is some(some(prelude)) {
+    start = piece.text.skip(0, spaces)
+    piece.text[..start] + prelude + piece.text[min(start + rule.prelude.size, piece.text.size)..]
+  } else {
+    piece.text
+  }
+}
+
+fn Piece.text_with(self, rules: [Rule], new_preludes: [List<u8>?]) -> List<u8> {
+  claim result == rewritten(self, rules, new_preludes)
+
+  if @role is not :rule { return @text }
+  number = @serves?.first else panic("a rule's piece serves that rule")
+  some(some(prelude)) = new_preludes.get(number) else return @text
+  start = @text.skip(0, spaces)
+  concat([@text[..start], prelude, @text[start + rules[number].prelude.size..]])
 }
 
 pub spec fn serves_only_removed(piece: Piece, is_removed: [Bool]) -> Bool {
@@ -375,7 +404,8 @@ fn Parser.add_rule(edit self, prelude_end: Size, end: Size, obstacle: Obstacle?)
 
   text = @css[@cut_at..@offset_of(end)]
   prelude = text[start - @cut_at..@offset_of(prelude_end) - @cut_at]
-  @cut(end, :rule(Rule { line: @line, prelude, obstacle }))
+  has_nested_rules = obstacle is some(:nested_rules)
+  @cut(end, :rule(Rule { line: @line, prelude, obstacle, has_nested_rules }))
 }
 
 fn count_line_ends(text: [u8]) -> Int {

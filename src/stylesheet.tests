@@ -12,6 +12,12 @@ test "a rule goes with the spaces before it, and comments stay" {
   expect without_x("\u{feff}x\{}<!-- x\{} -->") == "\u{feff}<!-- -->"
 }
 
+test "a new prelude takes the place of the old one, and nothing else moves" {
+  sheet = parse("\u{feff}a,b\{}@media a,b\{\n a,b \{a,b} x\{}} /**/ a,b\{}")
+  expect sheet.without([false, false, true, false], [copy "a".bytes, copy "b ".bytes, none, none])
+    == "\u{feff}a\{}@media a,b\{\n b \{a,b}} /**/ a,b\{}".bytes
+}
+
 test "rules have their lines" {
   expect parse("a\{\n}\r\n/*\n*/ @media print \{\n b\{} c\{} }").rules.map(rule => rule.line)
     == [1, 5, 5]

@@ -9,6 +9,7 @@ import ./script_classes { ScriptClasses }
 import ./selector_parser { SelectorList }
 import ./selectors { Selector }
 import ./stylesheet { Piece, Rule, Stylesheet }
+import ./trimming { Trimmed }
 
 // How much an element says for a rule, from least to most.
 pub type Strength = uncertain | possible | certain
@@ -21,6 +22,7 @@ pub data Finding {
   unknown_selectors: List<Text>,
   sighting: Sighting? = none,
   mentions: List<Mention> = [],  // Why scripts keep a rule that would be removed.
+  dead: List<Selector> = [],     // If its list may be trimmed, those that nothing so far could use.
 }
 
 pub type Verdict = used | possible | kept | removed
@@ -49,6 +51,12 @@ pub fn Finding.verdict(self) -> Verdict {
   }
 }
 
+// Returns none if the rule is left whole, or removed.
+pub fn Finding.trimmed(self) -> Trimmed? {
+  if @dead.is_empty() or @verdict() is :removed { return none }
+  trimming.trim(@rule.prelude, Set.of(@dead))
+}
+
 // A finding's selectors are those in its rule's text. Only a rule that has to stay may have none.
 spec fn has_own_selectors(finding: Finding) -> Bool {
   :any_of(understood) = finding.selector else return false
@@ -60,7 +68,7 @@ spec fn has_own_selectors(finding: Finding) -> Bool {
   understood == list.understood and finding.unknown_selectors == list.unknown
 }
 
-fn Finding.new(rule: Rule) -> Finding {
+fn Finding.new(rule: Rule, trims: Bool) -> Finding {
   claim result.rule == rule and has_own_selectors(result) and result.sighting is none
 
   list = if rule.obstacle is some(obstacle) and not obstacle.leaves_selectors_alone() {
@@ -69,18 +77,22 @@ fn Finding.new(rule: Rule) -> Finding {
     selector_parser.parse_list(rule.prelude)
   }
 
-  Finding { rule, selector: :any_of(list.understood), unknown_selectors: list.unknown }
+  // Nested rules take their specificity from all of the list, even from selectors that can't match.
+  may_trim = trims and not rule.has_nested_rules and list.understood.size + list.unknown.size > 1
+  dead: List<Selector> = if may_trim { list.understood } else { [] }
+  Finding { rule, selector: :any_of(list.understood), unknown_selectors: list.unknown, dead }
 }
 
 // Keeps the first of the strongest sightings.
 fn Finding.look_at(edit self, page_name: Str, page: Page, scripts: ScriptClasses) {
-  claim identical(self, Finding { ..old self, sighting: @sighting })
+  claim identical(self, Finding { ..old self, sighting: @sighting, dead: @dead })
   claim if @sighting is none {
     old @sighting is none and never_matches(@selector, page, scripts)
   }
 
   claim identical(@sighting, old @sighting) or has_honest_sighting(self, page_name, page, scripts)
 
+  @dead.retain(selector => matching.best_match(selector, page, scripts) is none)
   if @sighting?.strength == :certain { return }
 
   found = matching.best_match(@selector, page, scripts) else return
@@ -119,6 +131,7 @@ pub data NamedPage { name: Text, page: Page }
 pub type Survey {
   pub readonly sheet: Stylesheet,
   pub readonly scripts: ScriptClasses,
+  pub readonly trims: Bool,
   pub readonly findings: List<Finding>,
   pub readonly pages: ProofOnly<List<NamedPage>> = proof_only([]),
 }
@@ -147,12 +160,16 @@ pub type Survey {
     }
   }
 
-pub fn Survey.new(take sheet: Stylesheet, take scripts: ScriptClasses) -> Survey {
+pub fn Survey.new(
+  take sheet: Stylesheet,
+  take scripts: ScriptClasses,
+  trims: Bool = false,
+) -> Survey {
   claim identical(result.sheet, old sheet) and identical(result.scripts, old scripts)
   claim result.pages.size == 0 and result.has_no_mentions()
   claim every finding in result.findings { finding.sighting is none }
 
-  Survey { findings: sheet.rules.map(rule => Finding(rule)), sheet, scripts }
+  Survey { findings: sheet.rules.map(rule => Finding(rule, trims)), sheet, scripts, trims }
 }
 
 pub fn Survey.add_page(edit self, name: Str, page: Page) {
@@ -191,16 +208,25 @@ pub fn Survey.keep_mentioned(edit self, clues: Clues) {
   claim identical(self, Survey { ..old self, findings: @findings })
   claim every finding in @findings { heeds_scripts(finding, clues, @scripts) }
 
-  // Scripts can turn "removed" into "kept", and change nothing else.
+  // Scripts can turn "removed" into "kept", and save dead selectors. They change nothing else.
   claim every at, finding in @findings {
     before = (old @findings)[at]
-    identical(finding, before)
+    identical(finding, Finding { ..before, dead: finding.dead })
       or (before.verdict() is :removed
         and finding.verdict() is :kept
-        and identical(finding, Finding { ..before, mentions: finding.mentions }))
+        and identical(finding, Finding {
+          ..before,
+          mentions: finding.mentions,
+          dead: finding.dead,
+        }))
+  }
+
+  claim every at, finding in @findings {
+    every selector in finding.dead { (old @findings)[at].dead.has(selector) }
   }
 
   for edit finding in @findings {
+    finding.dead.retain(selector => clues.reasons_to_keep([selector], @scripts).is_empty())
     if finding.verdict() is not :removed { continue }
     :any_of(selectors) = finding.selector else panic("a finding holds a list of selectors")
     finding.mentions = clues.reasons_to_keep(selectors, @scripts)
@@ -208,10 +234,20 @@ pub fn Survey.keep_mentioned(edit self, clues: Clues) {
 }
 
 pub fn Survey.smaller_stylesheet(self) -> List<u8> {
-  claim result
-    == stylesheet.joined(@sheet.pieces.filter(piece => not is_dispensable(piece, @findings)))
+  claim result == @sheet.pieces
+    .filter(piece => not is_dispensable(piece, @findings))
+    .flat_map(piece => stylesheet.rewritten(piece, @sheet.rules, @new_preludes()))
 
-  @sheet.without(@findings.map(finding => finding.verdict() is :removed))
+  // Without trimming, no list is shortened.
+  claim if not @trims {
+    result == stylesheet.joined(@sheet.pieces.filter(piece => not is_dispensable(piece, @findings)))
+  }
+
+  @sheet.without(@findings.map(finding => finding.verdict() is :removed), @new_preludes())
+}
+
+fn Survey.new_preludes(self) -> List<List<u8>?> {
+  @findings.map(finding => finding.trimmed()?.prelude)
 }
 
 spec fn is_dispensable(piece: Piece, findings: [Finding]) -> Bool {

@@ -3,8 +3,8 @@ import ./html_events { HtmlParser }
 import ./tree_builder
 
 // The pages are named by their positions.
-fn survey_of(css: Str, pages: [Str]) -> Survey {
-  var survey = Survey(stylesheet.parse(css), ScriptClasses())
+fn survey_of(css: Str, pages: [Str], trims: Bool = false) -> Survey {
+  var survey = Survey(stylesheet.parse(css), ScriptClasses(), trims)
   for at, html in pages { survey.add_page("{at}", page_of(html)) }
   survey
 }
@@ -114,4 +114,36 @@ test "a rule stays just if it matches as the page is saved, or once a search rev
     starts_to_match = can_go and as_saved[at] is :removed and revealed[at] is :used
     expect verdict == if starts_to_match { Verdict.possible } else { as_saved[at] }
   }
+}
+
+fn trimmed(css: Str, pages: [Str]) -> Text {
+  survey = survey_of(css, pages, trims: true)
+  expect survey.findings.map(finding => finding.verdict()) == verdicts(css, pages)
+  survey.smaller_stylesheet().utf8_lossy()
+}
+
+test "a selector is only trimmed if no page uses it, even once its rule is known to be used" {
+  expect trimmed(`s,b,u,i{}u,s{}@media print{i,u{}}`, ["<b>", "", "<i>"])
+    == `b,i{}@media print{i{}}`
+}
+
+test "a selector that could match, or that can't be judged, isn't trimmed" {
+  expect trimmed(`b,b:hover,s:hover,.A,:frob{}s,:frob{}`, ["<b class=a>"])
+    == `b,b:hover,.A,:frob{}:frob{}`
+  expect trimmed(`s,i u{}a,i u,s{}`, ["<a><a><u></u><i>"]) == `i u{}a,i u{}`
+}
+
+test "a list is left whole if rules are nested in it, or if its selectors aren't judged" {
+  css = each(
+    `b,#s{i{}}`,
+    `b,#s{i{}}@import "a";`,
+    `b,s{`,
+    `@scope b,s{b,s{}}`,
+    `b,s{}@namespace "a";`,
+  )
+  expect trimmed(css, ["<b><i>"]) == css
+}
+
+test "a rule above a misplaced @import is trimmed, unless that would leave nothing" {
+  expect trimmed(`b,s{}s,u{}@import "a";`, ["<b>"]) == `b{}s,u{}@import "a";`
 }
