@@ -1,5 +1,5 @@
 // unused-styles STYLESHEET SITE... [--out FILE] [--classes NAMES] [--classes-file FILE]
-//   [--scripts] [--scripts-file FILE]
+//   [--scripts] [--scripts-file FILE] [--trim]
 //
 // Reports which of a stylesheet's rules a saved website uses, and writes it without the rest.
 import cli
@@ -27,6 +27,7 @@ data Options {
   class_files: List<cli.File>,  // a file that lists more of them
   scripts: Bool,  // keep rules whose names the folders' and the pages' own scripts mention
   script_files: List<cli.File>,  // the same, for this script and the pages' own
+  trim: Bool,  // also take the dead selectors out of the rules that stay
 }
 
 type Sites = List<cli.File> where it.size > 0
@@ -38,7 +39,8 @@ Options is cli.Cli {
   classes as "-c --classes NAMES",
   class_files as "--classes-file FILE",
   scripts as "--scripts",
-  script_files as "--scripts-file FILE"
+  script_files as "--scripts-file FILE",
+  trim as "--trim"
 }
 
 type Failure { message: Text }
@@ -316,7 +318,7 @@ fn run(options: Options) {
   scripts = find_scripts(options, files)
   if options.out is some(out) { refuse_to_overwrite(out.path(), options, files, scripts) }
 
-  var survey = Survey(sheet, read_script_classes(options))
+  var survey = Survey(sheet, read_script_classes(options), trims: options.trim)
   var clues = read_scripts(options, scripts, survey)
   warnings = survey_pages(edit survey, files, edit clues)
   smaller = survey.smaller_stylesheet()

@@ -4,13 +4,13 @@ import ./pages { Doubt, Element }
 import ./surveys { Finding, Sighting, Verdict }
 
 pub fn describe_finding(finding: Finding) -> Text {
-  prelude = finding.rule.prelude.utf8_lossy().words().list().join(" ")
+  prelude = on_one_line(finding.rule.prelude.utf8_lossy())
   var lines: List<Text> = [
     "{finding.verdict().name.pad_end(8)}  line {finding.rule.line}: {prelude}",
   ]
   if finding.sighting is some(sighting) { lines.push(describe_sighting(sighting)) }
   for selector in finding.unknown_selectors {
-    lines.push("not understood: \"{selector.words().list().join(" ")}\"")
+    lines.push("not understood: \"{on_one_line(selector)}\"")
   }
 
   if finding.rule.obstacle is some(obstacle) { lines.push("not judged: {obstacle.message}") }
@@ -19,8 +19,16 @@ pub fn describe_finding(finding: Finding) -> Text {
     lines.push("not judged: {place} mentions \"{mention.name}\"")
   }
 
+  if finding.trimmed() is some(trimmed) {
+    for selector in trimmed.lost {
+      lines.push("trimmed: \"{on_one_line(selector.utf8_lossy())}\"")
+    }
+  }
+
   lines.map(line => printf.replace_control_chars(line)).join("\n" + " ".repeat(10)) + "\n"
 }
+
+fn on_one_line(text: Str) -> Text { text.words().list().join(" ") }
 
 fn describe_sighting(sighting: Sighting) -> Text {
   if sighting.strength is :uncertain {
