@@ -147,3 +147,45 @@ test "a list is left whole if rules are nested in it, or if its selectors aren't
 test "a rule above a misplaced @import is trimmed, unless that would leave nothing" {
   expect trimmed(`b,s{}s,u{}@import "a";`, ["<b>"]) == `b{}s,u{}@import "a";`
 }
+
+table Fragment | text: Str {
+  used         | "b"
+  dead         | ",s"
+  dead_first   | "s,"
+  comma        | ","
+  braces       | `{}`
+  space        | " "
+  newline      | "\n"
+  quote        | "'"
+  backslash    | `\`
+  comment      | "/**/"
+  semicolon    | ";"
+  media        | "@media a"
+  open         | `{`
+  close        | `}`
+  late         | "@import a;"
+  html_mark    | "<!--"
+  mark         | "\u{feff}"
+}
+
+test "however broken a stylesheet is, trimming changes only the lists that it reports" (
+  fragments: List<Fragment>,
+) {
+  css = fragments.map(fragment => fragment.text).join("") + `{}`
+  before = survey_of(survey_of(css, ["<b>"]).smaller_stylesheet().utf8_lossy(), ["<b>"])
+  after = survey_of(trimmed(css, ["<b>"]), ["<b>"])
+  stayed =
+    survey_of(css, ["<b>"], trims: true).findings.filter(found => found.verdict() is not :removed)
+
+  expect after.findings.size == stayed.size and after.sheet.pieces.size == before.sheet.pieces.size
+  for at, finding in after.findings {
+    original = before.findings[at]
+    lost = stayed[at].trimmed()?.lost else []
+    expect finding.verdict() == original.verdict()
+    expect finding.rule.obstacle == original.rule.obstacle
+    expect finding.unknown_selectors == original.unknown_selectors
+    expect finding.rule.prelude.count(byte => byte == ',')
+      == original.rule.prelude.count(byte => byte == ',')
+        - lost.sum(text => 1 + text.count(byte => byte == ','))
+  }
+}

@@ -62,3 +62,19 @@ for start in '<script>' '<svg><script><![CDATA['; do
   timeout 60 "$PROGRAM" long.css open.html --scripts > report
   grep -qF 'open.html:1 mentions "a-a-a-' report
 done
+
+# Many lists are trimmed, and a long list's selectors aren't each compared with all the dead ones.
+awk 'BEGIN {
+  for (rule = 0; rule < 10000; rule++) {
+    print ".old" rule ", li.c" rule " a, .c" (rule + 10000) " {}" > "lists.css"
+    print "li.c" rule " a" (rule < 5000 ? ", .c" (rule + 10000) : "") " {}" > "expected.css"
+  }
+}'
+timeout 60 "$PROGRAM" lists.css site --trim --scripts --out new.css > report
+cmp expected.css new.css
+test "$(grep -c '^ *trimmed: ' report)" = 15000
+
+awk 'BEGIN { for (n = 0; n < 100000; n++) print ".old" n ", li,"; print "a{}" }' > list.css
+timeout 60 "$PROGRAM" list.css site/0.html --trim --out new.css > report
+awk 'BEGIN { for (n = 1; n < 100000; n++) printf "li, "; print "li,\na{}" }' | cmp - new.css
+test "$(grep -c '^ *trimmed: ' report)" = 100000
