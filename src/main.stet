@@ -211,6 +211,7 @@ fn survey_pages(edit survey: Survey, files: [PageFile], edit clues: Clues?) -> T
   proved require survey.pages.size == 0 and survey.has_no_mentions()
   proved require if clues is some(start) { start.pages.size == 0 }
   claim identical(survey.sheet, old survey.sheet) and identical(survey.scripts, old survey.scripts)
+  claim survey.trims == old survey.trims
   claim if succeeds { Survey.add_page.calls.size == files.size }
   claim if succeeds {
     survey.pages.size == files.size and every at, file in files { has_page(survey, at, file) }
@@ -249,13 +250,15 @@ fn write_stylesheet(out: Path, bytes: [u8]) {
   io.save_or_print(out, add => add(bytes))
 }
 
-// The survey is of the stylesheet, the classes and all of the sites that the options name.
+// The survey is of the stylesheet, the classes and all of the sites that the options name. It only
+// trims if they ask for that.
 spec fn is_survey_of(options: Options, survey: Survey, files: [PageFile]) -> Bool {
   (any io.read(path, _) returned source {
     path == options.stylesheet.path() and stylesheet.joined(survey.sheet.pieces) == source
   })
     and (any read_script_classes(_) returned scripts { identical(scripts, survey.scripts) })
     and (any find_pages(sites) returned found { sites == options.sites and found.pages == files })
+    and survey.trims == options.trim
 }
 
 fn run(options: Options) {

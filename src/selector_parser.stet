@@ -37,14 +37,23 @@ pub data Entry { separator: List<u8>, text: List<u8>, selector: Selector? }
 // The tail is the spaces after the last selector.
 pub data Layout { entries: List<Entry>, tail: List<u8> }
 
+pub spec fn joined(entries: [Entry]) -> [u8] {
+  entries.flat_map(entry => entry.separator + entry.text)
+}
+
 // Cuts a list up at its own commas. Returns none if it has a comment, which could be about any of
 // its selectors.
 pub fn lay_out(prelude: [u8]) -> Layout? {
+  // No byte is lost, added or moved.
+  claim if result is some(layout) { joined(layout.entries) + layout.tail == prelude }
+
   if css_tokens.tokenize(prelude).any(token => token.kind is :comment) { return none }
 
   tokens = tokens_of(prelude)
   var entries = List<Entry>(), cut_at = 0, after_comma = 0
   for part in split_at_commas(tokens) {
+    invariant 0 <= cut_at <= prelude.size and joined(entries) == prelude[..cut_at]
+
     start = prelude.skip(after_comma, spaces)
     end = start + text_of(prelude, part).size
     entries.push(Entry {

@@ -53,6 +53,13 @@ pub fn Finding.verdict(self) -> Verdict {
 
 // Returns none if the rule is left whole, or removed.
 pub fn Finding.trimmed(self) -> Trimmed? {
+  claim if result is some(trimmed) {
+    not @dead.is_empty()
+      and @verdict() is not :removed
+      and trimming.loses_only(Set.of(@dead), @rule.prelude, trimmed.prelude)
+      and trimming.is_cut_from(@rule.prelude, trimmed, Set.of(@dead))
+  }
+
   if @dead.is_empty() or @verdict() is :removed { return none }
   trimming.trim(@rule.prelude, Set.of(@dead))
 }
@@ -70,6 +77,7 @@ spec fn has_own_selectors(finding: Finding) -> Bool {
 
 fn Finding.new(rule: Rule, trims: Bool) -> Finding {
   claim result.rule == rule and has_own_selectors(result) and result.sighting is none
+  claim result.mentions.is_empty() and (trims or result.dead.is_empty())
 
   list = if rule.obstacle is some(obstacle) and not obstacle.leaves_selectors_alone() {
     SelectorList { understood: [], unknown: [] }
@@ -91,6 +99,10 @@ fn Finding.look_at(edit self, page_name: Str, page: Page, scripts: ScriptClasses
   }
 
   claim identical(@sighting, old @sighting) or has_honest_sighting(self, page_name, page, scripts)
+  claim @dead.size <= old @dead.size
+  claim every selector in @dead {
+    (old @dead).has(selector) and never_matches(selector, page, scripts)
+  }
 
   @dead.retain(selector => matching.best_match(selector, page, scripts) is none)
   if @sighting?.strength == :certain { return }
@@ -151,6 +163,15 @@ pub type Survey {
     if finding.verdict() is :removed { is_unusable(@sheet.rules[at], @pages, @scripts) }
   }
 
+  // Nor is such a selector ever taken for dead. Without trimming, none is.
+  claim every finding in @findings {
+    every selector in finding.dead {
+      every named in @pages { never_matches(selector, named.page, @scripts) }
+    }
+  }
+
+  claim @trims or every finding in @findings { finding.dead.is_empty() }
+
   // The page and element that are shown for a used rule match it.
   claim every finding in @findings {
     if finding.verdict() is :used {
@@ -166,6 +187,7 @@ pub fn Survey.new(
   trims: Bool = false,
 ) -> Survey {
   claim identical(result.sheet, old sheet) and identical(result.scripts, old scripts)
+  claim result.trims == trims
   claim result.pages.size == 0 and result.has_no_mentions()
   claim every finding in result.findings { finding.sighting is none }
 
@@ -174,6 +196,7 @@ pub fn Survey.new(
 
 pub fn Survey.add_page(edit self, name: Str, page: Page) {
   claim identical(@sheet, old @sheet) and identical(@scripts, old @scripts)
+  claim @trims == old @trims
   claim identical(@pages, old @pages + [NamedPage { name, page }])
   claim if (old self).has_no_mentions() { @has_no_mentions() }
   claim every at, finding in @findings {
@@ -185,12 +208,16 @@ pub fn Survey.add_page(edit self, name: Str, page: Page) {
   @pages = proof_only(@pages + [NamedPage { name, page }])
 }
 
-// A removed rule has no selector that the scripts keep, and each place that's shown is a real one.
+// No selector that the scripts keep is dead or in a removed rule, and each place that's shown is a
+// real one.
 pub spec fn heeds_scripts(finding: Finding, clues: Clues, classes: ScriptClasses) -> Bool {
   :any_of(selectors) = finding.selector else return false
   (finding.verdict() is not :removed or every selector in selectors {
     not keeps_its_rule(selector, clues.scripts(), clues.pages, classes)
   })
+    and (every selector in finding.dead {
+      not keeps_its_rule(selector, clues.scripts(), clues.pages, classes)
+    })
     and every mention in finding.mentions {
       any selector in selectors {
         is_honest_mention(mention.name, mention.place, selector, clues.scripts())
@@ -230,6 +257,19 @@ pub fn Survey.keep_mentioned(edit self, clues: Clues) {
     if finding.verdict() is not :removed { continue }
     :any_of(selectors) = finding.selector else panic("a finding holds a list of selectors")
     finding.mentions = clues.reasons_to_keep(selectors, @scripts)
+  }
+}
+
+// Going by a rule's text before and after, trimming only loses selectors that no page can use.
+pub proof fn trimming_is_harmless(survey: Survey, at: Size) {
+  require at < survey.findings.size
+  claim if survey.findings[at].trimmed() is some(trimmed) {
+    before = selector_parser.parse_list(survey.sheet.rules[at].prelude)
+    after = selector_parser.parse_list(trimmed.prelude)
+    after.unknown == before.unknown and every selector in before.understood {
+      after.understood.has(selector)
+        or every named in survey.pages { never_matches(selector, named.page, survey.scripts) }
+    }
   }
 }
 

@@ -6,8 +6,30 @@ import ./stylesheet
 // `lost` has the selectors that were taken out, as they were written and in order.
 pub data Trimmed { prelude: List<u8>, lost: List<List<u8>> }
 
+// Read afresh, the shorter list has the same selectors in the same order, less just the dead ones.
+pub spec fn loses_only(dead: Set<Selector>, prelude: [u8], shorter: [u8]) -> Bool {
+  (before, after) = (parse_list(prelude), parse_list(shorter))
+  after.unknown == before.unknown
+    and after.understood == before.understood.filter(selector => not dead.has(selector))
+}
+
+// Each of the list's entries is either given as lost or written out, and at least one is written.
+pub spec fn is_cut_from(prelude: [u8], trimmed: Trimmed, dead: Set<Selector>) -> Bool {
+  layout = selector_parser.lay_out(prelude) else return false
+  lost = layout.entries.filter(entry => entry.selector is some(selector) and dead.has(selector))
+  left =
+    layout.entries.filter(entry => not (entry.selector is some(selector) and dead.has(selector)))
+  trimmed.lost == lost.map(entry => entry.text)
+    and (any entry in left { entry.text.size > 0 })
+    and trimmed.prelude == left[0].text + selector_parser.joined(left[1..]) + layout.tail
+}
+
 // Returns none if the list is left whole.
 pub fn trim(prelude: [u8], dead: Set<Selector>) -> Trimmed? {
+  claim if result is some(trimmed) {
+    loses_only(dead, prelude, trimmed.prelude) and is_cut_from(prelude, trimmed, dead)
+  }
+
   layout = try selector_parser.lay_out(prelude)
   lost = layout.entries.filter(entry => is_dead(entry, dead))
   left = layout.entries.filter(entry => not is_dead(entry, dead))
