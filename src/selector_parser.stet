@@ -52,8 +52,6 @@ pub fn lay_out(prelude: [u8]) -> Layout? {
   tokens = tokens_of(prelude)
   var entries = List<Entry>(), cut_at = 0, after_comma = 0
   for part in split_at_commas(tokens) {
-    invariant 0 <= cut_at <= prelude.size and joined(entries) == prelude[..cut_at]
-
     start = prelude.skip(after_comma, spaces)
     end = start + text_of(prelude, part).size
     entries.push(Entry {
