@@ -114,50 +114,44 @@ Each of these can remove a rule, or trim a selector, that a browser would use.
   is taken for `<p>` there, and `:not(p)` doesn't match it.
 
 ## What's proved
-- **No rule that matches a page's tree is removed.** A rule goes only if each selector that's read
-  from its own text is understood, and none can match an element of any page's tree. That holds
-  whichever elements are hovered, focused, opened, revealed by a search (`hidden=until-found`) or
-  given a script's class. On a page with a warning or a template, it holds however the elements, or
-  copies of them, are arranged. A rule marked as not judged stays. Finding the pages, and building
-  the trees that a browser would, is only tested.
-- **Scripts only save rules.** The step that applies them can turn "removed" into "kept", and save a
-  selector from being trimmed. It changes nothing else. That asking for a page's own scripts doesn't
-  change its tags is only tested.
-- **No rule that scripts keep is removed.** That's by the test above, over all the pages, and all the
-  scripts that were found, wherever in their text a mention is. Finding the scripts is only tested.
-- **Each place that's given really mentions the name,** on that line of that script, or in a page's
-  own script with that start tag's line. That it's the earliest, and which names are given in what
-  order, are only tested.
-- **No selector that could be used is trimmed.** A selector is only taken for dead if it can't match
-  on any page's tree, in the same sense as above, and scripts don't keep it. That a shortened list
-  reads back as the same selectors less just the dead ones, with all that aren't understood, is
-  checked for each list as it runs. One that doesn't is left whole.
-- **Without `--trim`, no list is shortened.** With it, a shortened list keeps at least one selector,
-  and each of the others is recorded as lost, in order. Printing those is only tested.
-- **A used rule's element matches.** It's in the named page's tree, outside any template, on a page
-  with no warning, and it matches one of the rule's selectors as the page is saved.
-- **What survives is your own text.** The stylesheet is cut into pieces that join up to the original
-  bytes. The smaller one is those pieces in order, less exactly those whose rules were all removed.
-  A piece that goes is either one removed rule (spaces, its selectors, and text from `{` to `}`), or
-  one end of a block. A block's two ends go together, and only if all that's between them does.
-  `--trim` changes only a rule's list. That's cut into selectors and separators that join up to its
-  bytes, and loses the lost selectors, their separators and the one before the first that's left.
-- **That's what is written.** The bytes handed to `write_stylesheet` are the smaller stylesheet, from
-  a survey of the named stylesheet and of every page that was found, each built from its own file.
-  They go to `--out`, and only after every page and every script that was found has been read, and
-  `--out` has been found to be none of those or the other inputs. A run that succeeds with `--out`
-  writes them, and nothing else changes a file.
-  A run that's refused writes nothing: once it has begun to write, only that or the report can fail.
-- **No file in a folder is forgotten.** Unless the run stops, each entry of a named folder is among
-  the pages, is among the skipped files, or was judged to be a folder or of a kind that's left out.
-  Those judgments, taking off the files that the command line names, and printing the list are only
-  tested.
+The proofs are about the pages, scripts and selectors as the command has read them. Finding and
+reading those is only tested, and so is printing the report. A mistake there can still lose a rule,
+and REVIEWS.md has some that do.
 
-src/meaning.stet says what a match is, and calls none of the matching code. The matcher's shortcuts,
-and each page's index of names, classes and positions, are proved against it. In the same way,
-src/mention_meaning.stet says what a mention is, and when scripts keep a rule.
+- **No rule that matches a page is removed.** A rule goes only if all of its selectors are understood,
+  and none can match on any page. That allows for hover and other states, opening a `details` or a
+  `dialog`, text that a search reveals, and the classes that you list. On a page with a warning or a
+  template, it allows for any arrangement of the elements. A rule marked "not judged" stays.
+- **A used rule's element matches it,** as the page is saved. That element is outside any template,
+  on a page with no warning.
+- **No rule that scripts keep is removed.** That's by the test in "Rules that scripts need", over all
+  of the pages and scripts that were found.
+- **Scripts only save rules.** What they mention can turn "removed" into "kept", or save a selector
+  from being trimmed, and changes nothing else.
+- **Each place that's shown for a name really mentions it.** For a page's own script, the line is that
+  of the start tag.
+- **No selector that can match, or that scripts keep, is taken for dead.** That a trimmed list has
+  lost only dead selectors is checked for each list as the command runs. A list that fails the check
+  is left whole.
+- **Without `--trim`, no list is shortened.** With it, a list keeps at least one selector, and those
+  that it loses are recorded for the report, in order.
+- **What survives is your own text,** byte for byte and in order. Only these are taken out:
+  - each removed rule, with the spaces before it;
+  - a block such as `@media`, whole, and only if all that's in it goes;
+  - each trimmed selector, with what separates it from its neighbor.
+- **`--out` gets that stylesheet, and no other file changes.** It's written only after every page and
+  script that was found has been read, and never over one of those, your stylesheet or a list of
+  classes. A run that's refused writes nothing. The last step, which hands the bytes to the file, is
+  only tested.
+- **Each file in a named folder is considered.** Unless the run stops, it's taken for a page, counted
+  as skipped, or left out on purpose, as an asset is. That the choice is right is only tested.
 
-The proofs start from these, which are only tested:
+"Match" is defined in src/meaning.stet, and "mention" in src/mention_meaning.stet, apart from the code
+that does the work. That the first agrees with a browser isn't proved. For example, it knows nothing
+of attributes' namespaces, as in SVG's `xlink:href`.
+
+## What's only tested
+The proofs take these as given:
 
 | Taken as given | Tested by |
 |-|-|
@@ -168,20 +162,23 @@ The proofs start from these, which are only tested:
 | Which of a list's bytes are each selector, and which are separators | Examples, and generated lists whose trimmed text is known |
 | Which braces are in strings, comments or URLs, where a rule ends, and which rules aren't judged | Examples, and generated stylesheets whose survivors are known |
 | How a class attribute splits into words, and that scripts can only put their classes and its own words in it | Generated attributes, and their rewritings |
-| Which files are pages, are refused or are left out, how they're decoded, and which classes a list names | Examples, and generated folders, files and lists |
+| Which files are pages, are refused or are left out, how they're decoded, and which classes your lists name | Examples, and generated folders, files and lists |
 | Which of a folder's files are scripts, which scripts are refused as packed, and how they're decoded | Examples, and generated folders |
-| The text and lines of a page's own scripts | Examples |
+| The text and lines of a page's own scripts, and that reading them doesn't change its tags | Examples |
 
-## What else is only tested
+These aren't proved either:
 - That unused rules do get removed, and dead selectors trimmed. Random pages and selectors are
   compared with a slow model.
+- That comments, `@layer` blocks and at-rules such as `@font-face` always stay.
 - That `--trim` changes no verdict, and leaves a list whole if it has a comment or nested rules.
-- That scripts keep no more rules than they should, and that the earliest mention is the one shown.
+- That scripts keep no more rules than they should, and which mentions are shown, in what order.
   There are examples, and random names and scripts are compared with a slow model.
-- The report, and so that you're told of a selector that isn't understood.
-- The one line of `write_stylesheet` that passes its bytes to the file.
+- That the report tells you of each selector that isn't understood or was trimmed, and of each
+  skipped file.
 
 No real browser was compared. The model of one leaves out framesets, `plaintext`, and attributes
 that change how a page is parsed, all of which give a page a warning.
 
-That an element comes after its parent and its previous sibling is checked for each page as it runs.
+Two things that the proofs rely on are checked on every run, and stop it if they're false: that each
+element comes after its parent and its previous sibling, and that the scripts were searched for each
+name that's looked up.
