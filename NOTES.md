@@ -1,11 +1,7 @@
 # Notes
 
 ## Open questions
-- **Should `--trim` shorten the list of a rule that has rules nested in it?** I leave it whole. The
-  nested rules take their specificity from the list's strongest selector, even one that matches
-  nothing, so taking `#old` out of `h1, #old { a { … } }` could change how a page looks.
-- **What's left of a rule that has to stay, though all of its selectors are dead?** That happens above
-  a misplaced `@import`. The ticket asks for at least one selector, and I leave them all.
+None.
 
 ## Rules that must always hold
 1. A rule that matches any page I supplied is never removed.
@@ -32,6 +28,8 @@
 - A selector is dead if it's understood, can't match on any page, and doesn't pass the scripts' test.
   Each is judged by itself, so scripts can save one in a rule that's used, with no line in the report.
 - Dead selectors are trimmed beside one that isn't understood, and above a misplaced `@import`.
+- A list is left whole if its rule has nested rules, since they take their specificity from all of it.
+  So is the list of a rule that has to stay though all of its selectors are dead.
 - A comment inside a selector leaves its list whole, as one between selectors does.
 - A broken list is left whole if what's left would be empty or read as something else, as with
   `.old, {` and `.old, @media print {`.
