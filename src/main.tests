@@ -1032,3 +1032,82 @@ test "trimmed selectors come after a rule's other lines, and are safe to show" w
     expect read_file("new.css") == `:frob{}.hit, #tip{}h1, .hit{}`
   })
 }
+
+fn not_a_page(name: Str) -> CommandResult {
+  failure(
+    "{name}: this doesn't begin with a tag, and a page in any other form needs a name ending in .html"
+  )
+}
+
+test "a script, a list, a stylesheet or a zip file that's named as a page stops the run"
+    with scenarios {
+  files: List<(Str, Str)> = [
+    ("style.css", ".open\{}\n.active\{}\n"),
+    ("site/index.html", home),
+    ("site/js/a.js", "show('open');\n"),
+    ("site/js/tabs.js", "if (a <b) show('active');\n"),
+    ("a.txt", "open\n"),
+    ("b.txt", "active\n"),
+    ("print.css", "p\{}\n"),
+    ("site.zip", "PK\x03\x04index.html<!doctype html><p class=open>"),
+  ]
+
+  (before, name) = each(
+    ("site --scripts-file site/js/a.js", "site/js/tabs.js"),
+    ("site --classes-file a.txt", "b.txt"),
+    ("", "print.css"),
+    ("", "site.zip"),
+  )
+  with_files(files, () => {
+    expect run_command("style.css {before} {name} --out new.css") == not_a_page(name)
+    expect read_file("new.css") is none
+  })
+}
+
+test "markup can be named as a page, and plain classes can be listed" with scenarios {
+  rules = """
+    .bar\{}
+    .logo\{}
+    .cart\{}
+    .plain\{}
+    .w-1\\.5\{}
+    .open\{}
+    .before\\:content-\\[\\'\\'\\]\{}
+    .w-1\{}
+
+    """
+
+  files: List<(Str, Str)> = [
+    ("style.css", rules),
+    ("nav.inc", "\n  <nav class=bar></nav>\n"),
+    ("logo.svg", "<svg class=\"logo\"></svg>\n"),
+    ("cart.php", "Notice: Undefined index: q\n<!DOCTYPE html>\n<p class=cart>Empty</p>\n"),
+    ("plain.html", "Hello\n<b class=plain>you</b>\n"),
+  ]
+
+  stdout = """
+    used      line 1: .bar
+              nav.inc:2:3 <nav class="bar">
+    used      line 2: .logo
+              logo.svg:1:1 <svg class="logo">
+    used      line 3: .cart
+              cart.php:3:1 <p class="cart">
+    used      line 4: .plain
+              plain.html:2:1 <b class="plain">
+    possible  line 5: .w-1\\.5
+              could match nav.inc <html> (implied)
+    possible  line 6: .open
+              could match nav.inc <html> (implied)
+    possible  line 7: .before\\:content-\\[\\'\\'\\]
+              could match nav.inc <html> (implied)
+    removed   line 8: .w-1
+    8 rules, 4 pages: 4 used, 3 possible, 0 kept, 1 removed. 85 bytes down to 78.
+
+    """
+
+  classes = `--classes "w-1.5,.open,before:content-['']"`
+  with_files(files, () => {
+    expect run_command("style.css nav.inc logo.svg cart.php plain.html {classes}")
+      == CommandResult { stdout }
+  })
+}
