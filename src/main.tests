@@ -309,13 +309,22 @@ fn SavedFile.is_copy(self, files: [SavedFile]) -> Bool {
   @packing is not :plain and files.any(other => other.name() == @original())
 }
 
-fn SavedFile.stops_run(self, files: [SavedFile]) -> Bool {
+fn SavedFile.is_packed_page(self, files: [SavedFile]) -> Bool {
   if @packing is :plain { return @base is :archive }
   @base is :page and (@use is :page or not @is_copy(files))
 }
 
+fn SavedFile.stops_run(self, files: [SavedFile]) -> Bool {
+  @is_packed_page(files) or (@use is :page and not @is_read())
+}
+
+fn SavedFile.refusals(self, files: [SavedFile]) -> List<CommandResult> {
+  if not @is_packed_page(files) { return [not_a_page("./{@name()}")] }
+  [refusal_of(@name()), refusal_of("./{@name()}")]
+}
+
 fn SavedFile.is_read(self) -> Bool {
-  @use is :page
+  (@use is :page and @body is :fragment)
     or (@base is :page and @packing is :plain)
     or @body is :document
     or (@body is :notice and not @is_asset())
@@ -346,9 +355,7 @@ fn check_folder(files: [SavedFile]) {
   result = run_command("style.css {save_files(files)} --out new.css")
   stoppers = files.filter(file => file.stops_run(files))
   if not stoppers.is_empty() {
-    expect stoppers.any(
-      file => [refusal_of(file.name()), refusal_of("./{file.name()}")].has(result)
-    )
+    expect stoppers.any(file => file.refusals(files).has(result))
     expect read_file("new.css") is none
     return
   }
@@ -810,7 +817,12 @@ table ScriptName | text: Str            | query: Str | is_script: Bool {
   below_query    | "c.js?v/d"           | ""         | false
 }
 
-type ScriptUse = nothing | named_as_script | named_as_page | begins_like_page
+table ScriptUse    | start: Str {
+  nothing          | ""
+  named_as_script  | ""
+  named_as_page    | "<nav>"
+  begins_like_page | "<p>"
+}
 
 fn SavedScript.start(self) -> Text { "site/{@subfolder.text}{@base.text}" }
 fn SavedScript.name(self) -> Text { @start() + @packing.text + @base.query }
@@ -831,7 +843,7 @@ fn check_scripts(files: [SavedScript], reads_folder: Bool) {
   to_read = scripts_to_read(files, reads_folder)
   var places = to_read.first_items(1).map(file => "{file.name()}:1 mentions \"all\"")
   for at, file in files {
-    write_file(file.name(), "{if file.use is :begins_like_page { "<p>" } else { "" }}f{at}(all)")
+    write_file(file.name(), "{file.use.start}f{at}(all)")
     rules.add("#f{at}\{}")
     if to_read.has(file) { places.push("{file.name()}:1 mentions \"f{at}\"") }
     if file.use is :named_as_script { arguments.add(" --scripts-file '{file.name()}'") }

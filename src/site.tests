@@ -32,8 +32,8 @@ test "pages are found by their names or by how they begin" {
   ]
 }
 
-test "a file that's named is a page, whatever it holds" {
-  expect find_pages("notes", "site/notes.txt").pages.map(file => file.name) == ["notes"]
+test "markup that's named is a page, though it isn't one in a folder" {
+  expect find_pages("feed", "site/feed.xml").pages.map(file => file.name) == ["feed"]
 }
 
 test "an XHTML page is doubted" {
@@ -128,6 +128,49 @@ test "a copy in gzip isn't a page, though its doctype shows" {
 
 test "a copy that was unpacked under its old name is a page" {
   expect is_found("index.html.gz", each("<p>", "Notice<!doctype html>"))
+}
+
+fn is_accepted(named: Str) -> Bool {
+  found = find_pages(named, system.any_path(named)) catch _ { return false }
+  found.pages.map(file => file.name) == [named]
+}
+
+type Mark = no_mark | utf8 | utf16_le | utf16_be
+
+fn marked(text: Str, mark: Mark) -> List<u8> {
+  match mark {
+    :no_mark => copy text.bytes
+    :utf8 => concat(["\u{feff}", text])
+    :utf16_le => concat([[0xff, 0xfe], text.bytes.flat_map(byte => [byte, 0])])
+    :utf16_be => concat([[0xfe, 0xff], text.bytes.flat_map(byte => [0, byte])])
+  }
+}
+
+table Start | text: Str                    | is_markup: Bool {
+  nothing   | ""                           | false
+  bracket   | "<"                          | true
+  document  | "<!doctype html><p>"         | true
+  fragment  | "<nav></nav>"                | true
+  picture   | "<svg>"                      | true
+  program   | "<?php ?>Hello"              | true
+  comment   | "<!-- a -->Hello"            | true
+  notice    | "Notice\n<!doctype html><p>" | false
+  prose     | "Hello <b>you</b>"           | false
+  script    | "if (a <b) show('<p>')"      | false
+  rules     | "a > b \{}"                  | false
+  zip       | "PK\x03\x04<html>"           | false
+}
+
+test "a named file is a page just if it would be one in a folder, or begins with a tag" (
+  mark: Mark,
+  indent: u16,
+  start: Start,
+) {
+  contents = marked(" \t\r\n\x0c".repeat(indent / 16) + start.text, mark)
+  for name in ["a", "a.js", "a.css?v=3", "a.zip", "a.txt", "a.HTM", "a.html?p=2", "a.html/b"] {
+    is_one_in_folder = is_found(name, contents)
+    expect is_accepted("site/{name}") == (is_one_in_folder or start.is_markup)
+  }
 }
 
 fn is_refused(named: Str) -> Bool {

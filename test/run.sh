@@ -76,3 +76,13 @@ grep -qF 'make("em")' site/chart.js/app.js
 # A page is only read once, so its own scripts are found even if it comes through a pipe.
 echo '<p onclick="make(`em`)">' | "$PROGRAM" style.css /dev/stdin --scripts > report
 grep -qF '/dev/stdin:1 mentions "em"' report
+
+# A pipe can't be given a page's name, so it may hold a page in any form.
+echo 'Hello <em>you</em>' | "$PROGRAM" style.css /dev/stdin > report
+grep -qF '/dev/stdin:1:7 <em>' report
+
+# A file on standard input is looked at like any other, and is still read from its start.
+echo '<em>' > fragment
+"$PROGRAM" style.css /dev/stdin < fragment > report
+grep -qF '/dev/stdin:1:1 <em>' report
+expect_refusal style.css /dev/stdin --out refused.css < site/chart.js/app.js
