@@ -1,7 +1,9 @@
 # Notes
 
 ## Open questions
-None.
+- **Should what comes through a pipe have to look like a page too?** The ticket says that a page given
+  that way still works, and a pipe can't be given a name ending in .html. So I read any pipe or device
+  as a page, even if it holds a script.
 
 ## Rules that must always hold
 1. A rule that matches any page I supplied is never removed.
@@ -67,6 +69,8 @@ None.
 - In the report's line numbers, a line feed, a carriage return or the pair each end one line.
 - A stylesheet needn't be UTF-8, but selectors that aren't are kept. One in UTF-16, or whose
   encoding could hide punctuation, as Shift JIS and ISO-2022-JP can, is refused.
+- A file that's named as a page is judged by its own name, whatever its folders are called. Its byte
+  order mark may be UTF-16's. An empty one is refused unless it has a page's name.
 - An archive or a packed page is known by the end of its name, in any case, even below a folder whose
   name begins with a dot. A packed copy's original has to be a file, with exactly the rest of its name.
 - A file is named like an asset by what comes before any query, `.gz` or `.br`. So `app.js?v=3` is,

@@ -36,6 +36,10 @@ above the summary. If one holds markup, name it too, or the rules that only it u
 The list leaves out assets, a .gz or .br file whose original is beside it, files that the command line
 names, and whatever has a name that begins with a dot, or is in such a subfolder.
 
+A file that you name as a page stops the run, unless it would be taken for one in a folder, or begins
+with `<` after any byte order mark and whitespace. Give a page in any other form a name ending in
+.html. What comes through a pipe is always read as a page.
+
 An archive (.mhtml, .mht or .webarchive) or a packed page (such as a.html.gz or a.html.br) stops the
 run, so save or unpack it as HTML first. In a folder, a packed page doesn't stop it if its original,
 a.html, is beside it.
@@ -74,7 +78,7 @@ put a comment in it.
 ## Rules that scripts need
 It can read your scripts for names, without running them. `--scripts` reads each .js or .mjs file
 below the named folders, in any case and perhaps with a query, unless it's taken for a page.
-`--scripts-file FILE` reads any file, and can be repeated. Either one also reads the pages' own
+`--scripts-file FILE` reads any one file, and can be repeated. Either one also reads the pages' own
 `script` elements, and their attributes that begin with `on`.
 
 A rule that would be removed is kept if one of its selectors has a name that a script mentions, and

@@ -342,6 +342,8 @@ fn main() -> u8 {
       Failure(failure) => failure.message
       site.PackedPage(page) =>
         "{page.name}: this page is archived or packed, so save or unpack it as HTML"
+      site.NotAPage(file) => "{file.name}: this doesn't begin with a tag, "
+        + "and a page in any other form needs a name ending in .html"
       script_files.UnreadableScript(script) =>
         "{script.name}: this script can't be read: {script.reason}"
       io.Error(error) => error.unquoted()

@@ -4,7 +4,7 @@ import glue
 import io
 import ./html_events { HtmlParser }
 import ./mentions { Script }
-import ./site { Identity }
+import ./site { Identity, own_name }
 
 pub data ScriptFile { name: Text, path: Path }
 
@@ -69,5 +69,3 @@ fn original_of(name: Str) -> Text? {
   query = try own_name(name).cut('?').1
   "{try site.unpacked_name(name.trim_suffix("?{query}"))}?{query}"
 }
-
-fn own_name(name: Str) -> Str { name.cut_last('/').1 else name }

@@ -15,6 +15,9 @@ pub data Found { pages: List<PageFile> = [], skipped: List<SkippedFile> = [] }
 // The file holds a page in a form that can't be read.
 pub data PackedPage { name: Text }
 
+// The file was named as a page, but it may be a script or a list that's in the wrong place.
+pub data NotAPage { name: Text }
+
 const page_extensions = ["html", "htm", "shtml", "xhtml", "xht"]
 const archive_extensions = ["mhtml", "mht", "webarchive"]
 const packed_extensions = ["gz", "br"]
@@ -40,7 +43,7 @@ spec fn is_accounted_for(entry: io.WalkEntry, folder: Path, found: Found) -> Boo
     }
 }
 
-// Returns what's below a folder, by name. Anything else that's named is taken to be a page.
+// Returns what's below a folder, by name. Anything else that's named has to be a page.
 pub fn find_pages(name: Str, path: Path) -> Found {
   // No page that's found is left out.
   claim if succeeds {
@@ -61,6 +64,7 @@ pub fn find_pages(name: Str, path: Path) -> Found {
 
   if not is_folder(path) {
     if is_archive(name) or is_packed_page(name) { fail PackedPage { name } }
+    if not may_be_named_as_page(name, path) { fail NotAPage { name } }
     return Found { pages: [PageFile { name, path }] }
   }
 
@@ -141,17 +145,27 @@ fn is_page(name: Str, path: Path, is_copy: Bool) -> Bool {
   if stat.kind != :file { return false }
   if has_page_name { return true }
 
-  start = read_past_preamble(path, stat.size)
+  start = read_start(path, stat.size, skip_preamble)
   starts_with_html_tag(start)
     or (not has_plain_asset_name and is_markup_around_html(start))
     or (not is_named_like_asset(name) and has_early_doctype(path, stat.size, is_copy))
 }
 
+fn may_be_named_as_page(name: Str, path: Path) -> Bool {
+  // A pipe can only be read once, and reading a missing file will fail.
+  stat = io.stat(path) else return true
+  stat.kind is not :file
+    or is_page(own_name(name), path, is_copy: false)
+    or read_start(path, stat.size, text => text.trim_start()).starts_with("<")
+}
+
 // A query, .gz or .br may come after the name.
 fn is_named_like_asset(name: Str) -> Bool {
-  own_name = (name.cut_last('/').1 else name).cut('?').0
-  asset_extensions.has(extension_of(unpacked_name(own_name) else own_name))
+  before_query = own_name(name).cut('?').0
+  asset_extensions.has(extension_of(unpacked_name(before_query) else before_query))
 }
+
+pub fn own_name(name: Str) -> Str { name.cut_last('/').1 else name }
 
 // A server may print a notice above a page's doctype.
 fn has_early_doctype(path: Path, file_size: Int, is_copy: Bool) -> Bool {
@@ -162,8 +176,8 @@ fn has_early_doctype(path: Path, file_size: Int, is_copy: Bool) -> Bool {
   plain_text(bytes).lower_ascii().contains("<!doctype html")
 }
 
-// Returns the start of a file's content, in lower case.
-fn read_past_preamble(path: Path, file_size: Int) -> List<u8> {
+// Returns the start of what `skip` leaves of a file, in lower case.
+fn read_start(path: Path, file_size: Int, skip: fn([u8]) -> [u8]) -> List<u8> {
   wanted = 4096
   file = io.open(path)
   var size = wanted
@@ -171,7 +185,7 @@ fn read_past_preamble(path: Path, file_size: Int) -> List<u8> {
     size = min(size * 2, file_size)
     bytes = file.read_exact(0, size) else fail io.error(path, :changed)
     text = plain_text(bytes)
-    content = skip_preamble(text)
+    content = skip(text)
     if content.size >= wanted or size == file_size {
       return content.first_items(wanted).lower_ascii()
     }

@@ -131,7 +131,7 @@ test "a copy that was unpacked under its old name is a page" {
 }
 
 fn is_accepted(named: Str) -> Bool {
-  found = find_pages(named, system.any_path(named)) catch _ { return false }
+  found = find_pages(named, system.any_path(named)) catch NotAPage(_) { return false }
   found.pages.map(file => file.name) == [named]
 }
 

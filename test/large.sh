@@ -41,6 +41,7 @@ done
 mkdir -p many/named many/other
 touch many/index.html
 awk 'BEGIN { for (n = 0; n < 5000; n++) print "many/named/" n ".inc many/other/" n ".inc" }' | xargs touch
+for file in many/named/*; do echo '<nav>' > "$file"; done
 echo 'p{}' > small.css
 timeout 60 "$PROGRAM" small.css many many/named/* > report
 test "$(grep -c '^skipped   many/other/' report)" = 5000
