@@ -1123,3 +1123,20 @@ test "markup can be named as a page, and plain classes can be listed" with scena
       == CommandResult { stdout }
   })
 }
+
+fn unusable_class(place: Str, name: Str) -> CommandResult {
+  failure("{place}: {name} isn't a plain name, so list names as they'd be in a class attribute")
+}
+
+test "a list of classes in JSON, or written as selectors, stops the run" with scenarios {
+  (option, place, name) = each(
+    ("--classes-file keep.json", "keep.json", `["menu"`),
+    (`--classes 'open,sm\:flex'`, "--classes", `sm\:flex`),
+    ("--classes .Open.active", "--classes", ".Open.active"),
+  )
+  with_files([("style.css", `.menu{}.open{}.active{}.sm\:flex{}`), ("index.html", home)], () => {
+    write_file("keep.json", "[\"menu\", \"active\"]\n")
+    expect run_command("style.css index.html {option} --out new.css") == unusable_class(place, name)
+    expect read_file("new.css") is none
+  })
+}
