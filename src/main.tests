@@ -1140,3 +1140,45 @@ test "a list of classes in JSON, or written as selectors, stops the run" with sc
     expect read_file("new.css") is none
   })
 }
+
+table Class | text: Str              | selector: Str {
+  plain     | "open"                 | ".open"
+  colon     | "sm:flex"              | `.sm\:flex`
+  dot       | "w-1.5"                | `.w-1\.5`
+  quotes    | "before:content-['']"  | `.before\:content-\[\'\'\]`
+  brackets  | "[&>a,b]:grid-[1,'a']" | `.\[\&\>a\,b\]\:grid-\[1\,\'a\'\]`
+}
+
+// The ways in which someone might write a list. Only the plain ones have to work.
+table Notation | start: Str   | before: Str | after: Str | between: Str | end: Str | is_plain: Bool {
+  spaces       | ""           | ""          | ""         | " "          | ""       | true
+  commas       | ""           | ""          | ""         | ","          | "\n"     | true
+  dots         | ""           | "."         | ""         | ","          | ""       | false
+  compound     | ""           | "."         | ""         | ""           | ""       | false
+  quoted       | ""           | `"`         | `"`        | ","          | ""       | false
+  json         | "["          | `"`         | `"`        | ","          | "]"      | false
+  spaced_json  | "["          | `"`         | `"`        | ", "         | "]"      | false
+  python       | "["          | "'"         | "'"        | ", "         | "]"      | false
+  javascript   | "keep = [\n" | "'"         | "'"        | ",\n"        | "\n];"   | false
+}
+
+test "however a list is written, it saves each of its classes or stops the run" (
+  classes: List<Class>,
+  notation: Notation,
+  is_escaped: Bool,
+) with scenarios {
+  set_time_limit(120s)
+  names = classes.map(class => if is_escaped { class.selector[1..] } else { class.text })
+  entries = names.map(name => "{notation.before}{name}{notation.after}")
+  list = "{notation.start}{entries.join(notation.between)}{notation.end}"
+  rules = classes.map(class => "{class.selector}\{}").join("")
+  with_files([("style.css", rules), ("index.html", home), ("list", list)], () => {
+    result = run_command("style.css index.html --classes-file list --out new.css")
+    if result.exit_code == 0 or (notation.is_plain and not is_escaped) {
+      expect read_file("new.css") == rules
+    } else {
+      expect result.exit_code == 1 and result.stderr.ends_with("in a class attribute\n")
+      expect read_file("new.css") is none
+    }
+  })
+}
