@@ -45,7 +45,11 @@ run, so save or unpack it as HTML first. In a folder, a packed page doesn't stop
 a.html, is beside it.
 
 Without `--out` it only reports. List the classes that scripts add with `--classes a,b` or
-`--classes-file FILE`. It exits with 1 if it can't do the job, and with 2 for a wrong command line.
+`--classes-file FILE`, as they'd be in a `class` attribute, with spaces or commas between them. One dot
+in front is allowed, as in `.open`. A name stops the run if it has a backslash, begins with a quote or
+with `[` and a quote, or begins with a dot and has another. So write `sm:flex` and `w-1.5`.
+
+It exits with 1 if it can't do the job, and with 2 for a wrong command line.
 
 | Verdict | The rule |
 |-|-|

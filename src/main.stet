@@ -93,9 +93,19 @@ fn without_named(skipped: [SkippedFile], options: Options) -> List<SkippedFile> 
 
 fn read_script_classes(options: Options) -> ScriptClasses {
   var scripts = ScriptClasses()
-  for list in options.classes { scripts.add_list(list) }
-  for file in options.class_files { scripts.add_list(io.read_text(file.path())) }
+  for list in options.classes { add_classes(edit scripts, list, "--classes") }
+  for file in options.class_files {
+    add_classes(edit scripts, io.read_text(file.path()), "{file}")
+  }
+
   scripts
+}
+
+fn add_classes(edit scripts: ScriptClasses, list: Str, place: Str) {
+  scripts.add_list(list) catch e {
+    advice = "list names as they'd be in a class attribute"
+    fail Failure { message: "{place}: {e.name} isn't a plain name, so {advice}" }
+  }
 }
 
 // Those that are named come first.

@@ -4,17 +4,28 @@ import ./pages
 // Names are compared in lower case, as they are on a page in quirks mode.
 pub type ScriptClasses { names: Set<Text> = Set() }
 
+// No class is likely to have this name, so the rules that it was meant to save would be lost.
+pub data UnusableName { name: Text }
+
 pub fn ScriptClasses.new() -> ScriptClasses { ScriptClasses {} }
 
 // Adds names that have spaces or commas between them, and perhaps a dot in front. A class can have
 // a comma or a dot of its own, so each word also counts as it's written.
 pub fn ScriptClasses.add_list(edit self, list: Str) {
-  for word in pages.split_words(list.trim_prefix("\u{feff}").lower_ascii()) {
-    @names.add(word)
+  for word in pages.split_words(list.trim_prefix("\u{feff}")) {
+    @names.add(word.lower_ascii())
     for name in split_outside_brackets(word) {
-      if not name.is_empty() { @names.add(name.trim_prefix(".")) }
+      if is_in_other_notation(name) { fail UnusableName { name } }
+      if not name.is_empty() { @names.add(name.trim_prefix(".").lower_ascii()) }
     }
   }
+}
+
+// Whether the name seems to have been copied from a selector, or from a program's list of strings.
+fn is_in_other_notation(name: Str) -> Bool {
+  name.has('\\')
+    or name.trim_prefix("[").get(0) is some('"' | '\'')
+    or (name.strip_prefix(".") is some(rest) and rest.has('.'))
 }
 
 // The comma in a class such as `grid-[1fr,2fr]` doesn't end it.

@@ -12,6 +12,21 @@ test "a class with a comma in its brackets can follow a comma or a dot" {
   expect classes.has("grid-[1fr,2fr]")
 }
 
+test "a name with a backslash, a quote at its start or two dots is refused, as it was written" {
+  name = each(`SM\:flex`, `a\`, `"a"`, "'a", `["a"]`, "['a']", ".a.B", "..a", ".w-1.5")
+  var classes = ScriptClasses()
+  expect classes.add_list(each("", "\u{feff}", "b ", "b,", ".b,") + name) fails UnusableName {
+    name,
+  }
+}
+
+test "quotes, brackets and dots may come elsewhere in a name or a list" {
+  name = each("w-1.5", "a.b.c", "before:content-['']", "font-['a','b']", "[a='b']:c", "[", "a'")
+  var classes = ScriptClasses()
+  classes.add_list(".a,.b,{name}")
+  expect classes.has(each("a", "b", name))
+}
+
 table Name | text: Str {
   plain    | "open"
   dotted   | "w-1.5"
@@ -32,6 +47,11 @@ test "each class in a list is found, however the list is written" (entries: List
   var list = "", classes = ScriptClasses()
   for entry in entries {
     list.add("{if entry.has_dot { "." } else { "" }}{entry.name.text}{entry.separator.text}")
+  }
+
+  if entries.any(entry => entry.has_dot and entry.name is :dotted) {
+    expect classes.add_list(list) fails UnusableName { name: ".w-1.5" }
+    return
   }
 
   classes.add_list(list)
