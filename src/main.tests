@@ -1182,3 +1182,44 @@ test "however a list is written, it saves each of its classes or stops the run" 
     }
   })
 }
+
+test "a rule that typing or deleting could make match is possible" with scenarios {
+  rules = """
+    .new:not(:empty)\{}
+    .new:empty\{}
+    .note:empty::before, .old\{}
+    .note p:empty\{}
+    .fixed:not(:empty)\{}
+    .new b\{}
+
+    """
+
+  page = """
+    <!doctype html>
+    <div class=new contenteditable></div>
+    <div class=note contenteditable=plaintext-only>
+    <p>Hi</p></div>
+    <div class=fixed contenteditable=FALSE></div>
+
+    """
+
+  stdout = """
+    possible  line 1: .new:not(:empty)
+              could match index.html:2:1 <div class="new">
+    used      line 2: .new:empty
+              index.html:2:1 <div class="new">
+    possible  line 3: .note:empty::before, .old
+              could match index.html:3:1 <div class="note">
+              trimmed: ".old"
+    possible  line 4: .note p:empty
+              could match index.html:4:1 <p>
+    removed   line 5: .fixed:not(:empty)
+    removed   line 6: .new b
+    6 rules, 1 page: 1 used, 3 possible, 0 kept, 2 removed. 106 bytes down to 70.
+
+    """
+
+  with_files([("style.css", rules), ("index.html", page)], () => {
+    expect run_command("style.css index.html --trim") == CommandResult { stdout }
+  })
+}
