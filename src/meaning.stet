@@ -113,7 +113,7 @@ pub spec fn passes(
   element = page.elements.get(at) else return false
   is_open = test is :state(_)
     or (test is :ignores_case and element.may_keep_case)
-    or (not world.is_as_saved and can_change(test, element, page, scripts))
+    or (not world.is_as_saved and can_change(test, page, scripts, at))
   if is_open { return world.passed.has((test, node)) }
 
   match test {
@@ -149,7 +149,8 @@ pub spec fn depends_on_merging(test: Test, element: Element, page: Page) -> Bool
 }
 
 // Whether a script, a visitor or a browser's repair could change the saved page's answer.
-pub spec fn can_change(test: Test, element: Element, page: Page, scripts: ScriptClasses) -> Bool {
+pub spec fn can_change(test: Test, page: Page, scripts: ScriptClasses, at: Int) -> Bool {
+  element = page.elements.get(at) else return false
   depends_on_merging(test, element, page) or match test {
     :tag(_) | :id(_) | :root | :ignores_case => false
     :class(name) => scripts.has(name)
@@ -158,7 +159,8 @@ pub spec fn can_change(test: Test, element: Element, page: Page, scripts: Script
       or (wanted.name == "class"
         and not scripts.is_empty()
         and could_spell(wanted.value, element, scripts))
-    :empty | :position(_) => has_uncertain_structure(page)
+    :empty => has_uncertain_structure(page) or can_be_edited(page.elements, at)
+    :position(_) => has_uncertain_structure(page)
     :state(_) => true
   }
 }
@@ -168,6 +170,15 @@ pub spec fn can_be_revealed(element: Element, attribute: Str) -> Bool {
   attribute == "hidden"
     and element.attributes.get(attribute) is some(value)
     and value.lower_ascii() == "until-found"
+}
+
+// A visitor can fill or empty an element that has contenteditable, and any element inside it.
+pub spec fn can_be_edited(elements: [Element], at: Int) -> Bool {
+  decreases max(at, 0)
+
+  element = elements.get(at) else return false
+  (element.attributes.get("contenteditable") is some(value) and value.lower_ascii() != "false")
+    or (element.parent is some(parent) and parent < at and can_be_edited(elements, parent))
 }
 
 // On a page with a warning or a template, any element may be related to any other.

@@ -5,17 +5,20 @@ import ./helpers { page_of, scripts_of }
 import ./stylesheet
 import ./surveys { Survey }
 
-// The first three nodes are html, head and body. Each node's start tag is on its own line.
-data Node { tag: Text, class: Text, parent: Size? }
+// The first three nodes are html, head and body. Each node's start tag is on its own line. The
+// lines end inside the tags, so that there are no spaces between them.
+data Node { tag: Text, class: Text, parent: Size?, has_text: Bool = false, is_editor: Bool = false }
 
-// Each is a bit for each node: whether it has the script's class, and whether it's hovered.
-data World { scripted: Int, hovered: Int }
+// Each is a bit for each node: whether it has the script's class, whether it's hovered, and whether
+// a visitor has typed in it if it was empty, or emptied it if it wasn't.
+data World { scripted: Int, hovered: Int, edited: Int = 0 }
 
 type Part =
   | tag(Text)
   | class(Text)
   | script_class
   | hover
+  | empty
   | nth(step: Int, offset: Int)
   | last_of_type
   | not_any(List<Chain>)
@@ -27,14 +30,23 @@ data Chain { links: List<Link> }
 
 fn pick(edit rng: Rng, choices: [Str]) -> Text { choices[rng.below(choices.size)] }
 
-fn random_page(edit rng: Rng, size: Size) -> (List<Node>, Text) {
+table Editing | attribute: Str                   | is_editor: Bool {
+  absent      | ""                               | false
+  off         | "contenteditable=false"          | false
+  capitals    | "contenteditable=FaLSE"          | false
+  bare        | "CONTENTEDITABLE"                | true
+  plain_text  | "contenteditable=plaintext-only" | true
+  unknown     | "contenteditable='false '"       | true
+}
+
+fn random_page(edit rng: Rng, size: Size, has_editors: Bool = false) -> (List<Node>, Text) {
   var nodes: List<Node> = [
     Node { tag: "html", class: "", parent: none },
     Node { tag: "head", class: "", parent: 0 },
     Node { tag: "body", class: "", parent: 0 },
   ]
 
-  var html = "<!doctype html><html>\n<head></head>\n<body>", open: List<Size> = [2]
+  var html = "<!doctype html><html\n><head></head\n><body\n>", open: List<Size> = [2]
   for _ in 0..size {
     while open.size > 1 and rng.below(2) == 0 {
       html.add("</{nodes[open.remove(open.size - 1)].tag}>")
@@ -42,8 +54,17 @@ fn random_page(edit rng: Rng, size: Size) -> (List<Node>, Text) {
 
     tag = pick(edit rng, ["div", "span"])
     class = pick(edit rng, ["", "a", "a b", "b js", "a js"])
-    html.add("\n<{tag} class='{class}'>")
-    nodes.push(Node { tag, class, parent: open.last() })
+    editing = if has_editors { Editing.all[rng.below(Editing.all.size)] } else { Editing.absent }
+    text = pick(edit rng, ["", "x"])
+    html.add("<{tag} class='{class}' {editing.attribute}\n>{text}")
+    nodes.push(Node {
+      tag,
+      class,
+      parent: open.last(),
+      has_text: text != "",
+      is_editor: editing.is_editor,
+    })
+
     open.push(nodes.size - 1)
   }
 
@@ -67,7 +88,7 @@ fn random_chain(edit rng: Rng, depth: Int, can_change: Bool) -> Chain {
 }
 
 fn random_part(edit rng: Rng, depth: Int, can_change: Bool) -> Part {
-  match rng.below(10) {
+  match rng.below(11) {
     0 if can_change => :script_class
     1 if can_change =>
       :not_any([Chain { links: [Link { combinator: " ", parts: [:script_class] }] }])
@@ -76,6 +97,7 @@ fn random_part(edit rng: Rng, depth: Int, can_change: Bool) -> Part {
     4 => :last_of_type
     5 | 6 if depth > 0 => :not_any([random_chain(edit rng, depth - 1, can_change)])
     7 if depth > 0 => :is_any(List.filled_by(2, _ => random_chain(edit rng, depth - 1, can_change)))
+    8 => :empty
     else => :class(pick(edit rng, ["a", "b"]))
   }
 }
@@ -91,6 +113,7 @@ fn written(chain: Chain) -> Text {
         :class(name) => ".{name}"
         :script_class => ".js"
         :hover => ":hover"
+        :empty => ":empty"
         :nth(step, offset) => ":nth-child({step}n{if offset < 0 { "" } else { "+" }}{offset})"
         :last_of_type => ":last-of-type"
         :not_any(chains) => ":not({chains.map(inner => written(inner)).join(",")})"
@@ -137,6 +160,10 @@ fn passes(part: Part, nodes: [Node], world: World, at: Size) -> Bool {
     :class(name) => node.class.words().has(name)
     :script_class => ((world.scripted >> at) & 1) == 1
     :hover => ((world.hovered >> at) & 1) == 1
+    :empty => {
+      was_empty = not node.has_text and not nodes.any(child => child.parent == at)
+      was_empty != (((world.edited >> at) & 1) == 1)
+    }
     :nth(step, offset) => any n in 0..20 { step * n + offset == rank(nodes, at) }
     :last_of_type =>
       not nodes[at + 1..].any(later => later.parent == node.parent and later.tag == node.tag)
@@ -232,6 +259,43 @@ test "no script or visitor can make a removed rule match, and a used rule's elem
       for hovered in 0..(if text.contains(":hover") { 1 << nodes.size } else { 1 }) {
         expect first_match(chain, nodes, World { scripted, hovered }) is none
       }
+    }
+  }
+}
+
+// Each choice of the editors and the nodes inside them, as bits.
+fn ways_to_edit(nodes: [Node]) -> List<Int> {
+  var ways: List<Int> = [0]
+  for at in 0..nodes.size {
+    is_editable = any other in 0..=at {
+      nodes[other].is_editor and (other == at or is_ancestor(nodes, other, at))
+    }
+
+    if is_editable { ways.append(ways.map(way => way + (1 << at))) }
+  }
+
+  ways
+}
+
+test "a selector stays if some typing or deleting can make it match, and seldom otherwise" (
+  seed: u32,
+) {
+  set_time_limit(120s)
+  var rng = random.new(seed)
+  (nodes, html) = random_page(edit rng, 5, has_editors: true)
+  worlds = ways_to_edit(nodes).map(edited => World { ..as_saved(nodes), edited })
+  chains = List.filled_by(30, _ => random_chain(edit rng, 1, can_change: false))
+  css = chains.map(chain => "{written(chain)},p\{}").join("")
+  var survey = Survey(stylesheet.parse(css), scripts_of(""), trims: true)
+  survey.add_page("page", page_of(html))
+  for number, finding in survey.findings {
+    chain = chains[number]
+    expect (finding.verdict() is :used) == (first_match(chain, nodes, as_saved(nodes)) is not none)
+    if worlds.any(world => first_match(chain, nodes, world) is not none) {
+      expect finding.verdict() is :used | :possible and finding.trimmed()?.lost == [copy "p".bytes]
+    } else if written(chain).count(":empty") <= 1 {
+      // With two, such as :empty:not(:empty), a rule may stay though no one page satisfies both.
+      expect finding.verdict() is :removed
     }
   }
 }
