@@ -25,6 +25,8 @@
 12. Without `--trim`, no list is shortened.
 13. A rule that stays keeps at least one selector, and the report names exactly those that it lost.
 14. A selector that would save its rule under 1, 2, 3 or 10 is never trimmed.
+15. A selector that could match with an editable element empty, or holding text, is never removed or
+    trimmed.
 
 ## Other rules
 - A selector is dead if it's understood, can't match on any page, and doesn't pass the scripts' test.
@@ -50,6 +52,8 @@
   `dialog`. An element that holds only spaces may be `:empty`.
 - `hidden` may go where its value is `until-found`, in any case, since a search reveals such text.
   It never comes or takes another value, and any other `hidden` stays as saved.
+- Only the value `false`, in any case, stops `contenteditable` from making an element editable. Inside
+  an editable element it doesn't, and even a `br` there may be empty or not.
 - Tags that HTML lets authors leave out, such as `tbody` and `</li>`, are supplied.
 - A page gets a warning if a browser might repair it, if browsers may see different tags in it, if
   it declares a shadow root, or if it's XHTML. Any of its elements may then be related to any other,

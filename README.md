@@ -116,6 +116,9 @@ Each of these can remove a rule, or trim a selector, that a browser would use.
   or `--scripts-file`, scripts are taken only to add and remove the listed classes.
 - **Of the attributes that a browser sets by itself, only `open` and `hidden=until-found` count.** So
   `textarea[style]` goes unless a saved page shows it, though resizing a `textarea` sets `style`.
+- **Elements that a visitor adds or deletes don't count.** An element with `contenteditable`, unless
+  that's `false`, may be empty or not, and so may each element inside it. But `.note b` goes unless a
+  saved page shows bold text there.
 - **An iframe's `srcdoc`, conditional comments and a DTD's own entities aren't part of a page.** If
   the markup in them uses the stylesheet, save it as a page of its own.
 - **The names of a page's elements and attributes are read in lower case, even in XHTML.** So `<P>`
@@ -128,8 +131,9 @@ and REVIEWS.md has some that do.
 
 - **No rule that matches a page is removed.** A rule goes only if all of its selectors are understood,
   and none can match on any page. That allows for hover and other states, opening a `details` or a
-  `dialog`, text that a search reveals, and the classes that you list. On a page with a warning or a
-  template, it allows for any arrangement of the elements. A rule marked "not judged" stays.
+  `dialog`, text that a search reveals, an editable element being empty or not, and the classes that
+  you list. On a page with a warning or a template, it allows for any arrangement of the elements. A
+  rule marked "not judged" stays.
 - **A used rule's element matches it,** as the page is saved. That element is outside any template,
   on a page with no warning.
 - **No rule that scripts keep is removed.** That's by the test in "Rules that scripts need", over all

@@ -149,3 +149,14 @@ test "a script's class can change what the class attribute matches" {
 test "a template's content isn't a sibling of the root" {
   expect found(":only-child", page_of("<html id=root><template><li></template>")) == "root:for_now"
 }
+
+test "a visitor can fill or empty an editable element, and every element inside it" {
+  page =
+    page_of("<p id=a contenteditable><b id=b contenteditable=false><br id=c></b><p id=d><p id=e>x")
+  expect found(":empty", page) == "a:later b:later c:for_now d"
+  expect found(":not(:empty)", page) == "a:for_now b:for_now c:later e"
+}
+
+test "a late body tag can make the whole body editable" {
+  expect found("p:empty", page_of("<p id=a>x<body contenteditable>")) == "a:later"
+}

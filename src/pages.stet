@@ -1,5 +1,6 @@
 // A page's elements, in the order of their start tags.
 import ./html_events { Place }
+import ./meaning { can_be_edited }
 import ./selectors { Counting }
 
 // `parent` and `previous_sibling` are positions in the page's list. An element whose start tag was
@@ -45,6 +46,7 @@ pub type Page {
   pub readonly has_template: Bool,
   pub readonly classes: List<List<Text>>,     // Each element's classes.
   pub readonly own_scripts: List<OwnScript>,  // There are none unless they were asked for.
+  pub readonly editable: List<Bool>,          // Whether a visitor can fill or empty each element.
   ranks: List<Ranks>,
   names: Set<Text>,
 } where every at, element in elements { element.links_before(at) }
@@ -58,6 +60,8 @@ pub type Page {
   }
 
   claim every at, ranks in @ranks { are_ranks_of(ranks, @elements, at) }
+  claim @editable.size == @elements.size
+  claim every at, is_editable in @editable { is_editable == can_be_edited(@elements, at) }
 
 pub fn Page.new(
   take elements: List<Element>,
@@ -74,6 +78,7 @@ pub fn Page.new(
 
   has_template = elements.any(element => element.is_in_template)
   Page {
+    editable: find_editable(elements),
     ranks: rank_all(elements),
     elements,
     may_have_quirks,
@@ -102,6 +107,20 @@ fn add_names(edit names: Set<Text>, element: Element, classes: [Text]) {
   for name, _ in element.attributes { names.add(name.lower_ascii()) }
   for class in classes { names.add(class.lower_ascii()) }
   if element.attributes.get("id") is some(id) { names.add(id.lower_ascii()) }
+}
+
+fn find_editable(elements: [Element]) -> List<Bool> {
+  claim result.size == elements.size
+  claim every at, is_editable in result { is_editable == can_be_edited(elements, at) }
+
+  var editable = List<Bool>()
+  for element in elements {
+    is_editor = element.attributes.get("contenteditable") is some(value)
+      and not value.equals_no_case_ascii("false")
+    editable.push(is_editor or (element.parent is some(parent) and editable[parent]))
+  }
+
+  editable
 }
 
 // Where an element comes among its siblings, counting from 1.

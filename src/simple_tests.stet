@@ -71,7 +71,10 @@ fn fit_each_as_merged(test: Test, page: Page, scripts: ScriptClasses) -> List<Fi
     }
     :attribute(wanted) => elements.map(element => attribute_fit(wanted, element))
     :root => List.filled_by(elements.size, at => Fit.of(at == 0))
-    :empty => elements.map(element => empty_fit(element, page))
+    :empty => List.filled_by(elements.size, at => {
+      fit = empty_fit(elements[at], page)
+      if page.editable[at] { changeable(fit) } else { fit }
+    })
     :position(position) => List.filled_by(elements.size, at => {
       structural_fit(position.includes(page.rank(at, position.counting)), page)
     })
