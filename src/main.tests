@@ -1223,3 +1223,34 @@ test "a rule that typing or deleting could make match is possible" with scenario
     expect run_command("style.css index.html --trim") == CommandResult { stdout }
   })
 }
+
+test "a name in a stylesheet that declares GB2312 isn't understood" with scenarios {
+  // In GB2312, the bytes of Ŀ¼ spell 目录.
+  rules = """
+    @charset "gb2312";
+    .Ŀ¼ \{}
+    p, .Ŀ¼, .old \{}
+    .\\76EE\\5F55 \{}
+    .gone \{}
+
+    """
+
+  stdout = """
+    kept      line 2: .Ŀ¼
+              not understood: ".Ŀ¼"
+    possible  line 3: p, .Ŀ¼, .old
+              index.html:2:1 <p class="目录">
+              not understood: ".Ŀ¼"
+              trimmed: ".old"
+    used      line 4: .\\76EE\\5F55
+              index.html:2:1 <p class="目录">
+    removed   line 5: .gone
+    4 rules, 1 page: 1 used, 1 possible, 1 kept, 1 removed. 70 bytes down to 55.
+
+    """
+
+  page = "<!doctype html>\n<p class=\"目录\">Hello</p>\n"
+  with_files([("style.css", rules), ("index.html", page)], () => {
+    expect run_command("style.css index.html --trim") == CommandResult { stdout }
+  })
+}
