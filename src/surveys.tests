@@ -189,3 +189,63 @@ test "however broken a stylesheet is, trimming changes only the lists that it re
         - lost.sum(text => 1 + text.count(byte => byte == ','))
   }
 }
+
+table Declaration | text: Str                       | is_utf8: Bool {
+  absent          | ""                              | true
+  commented_out   | `/*@charset "gbk";*/`           | true
+  utf8            | `@charset "utf-8";`             | true
+  capitals        | `@charset "UTF-8";`             | true
+  no_dash         | `@charset " utf8 ";`            | true
+  old_label       | `@charset "unicode-1-1-utf-8";` | true
+  gb2312          | `@charset "gb2312";`            | false
+  korean          | `@charset "EUC-KR";`            | false
+  cyrillic        | `@charset "windows-1251";`      | false
+  unknown         | `@charset "utf-88";`            | false
+  careless        | "/* a */\n@CHARSET 'gbk' ;"     | false
+  joined          | `@charset "utf-8";@charset "windows-1251";` | false
+}
+
+// A selector that no page uses. The ones outside ASCII are valid UTF-8 by themselves.
+table Unused | text: Str      | is_ascii: Bool {
+  plain      | ".a"           | true
+  escape     | `.\76EE`       | true
+  class      | ".Ŀ¼"          | false
+  id         | "s>#Ȩ"         | false
+  value      | `[title="ͳ"]`  | false
+  argument   | "s:not(.a,.³)" | false
+  backslash  | `.\é`          | false
+  four_bytes | ".\u{1f600}"   | false
+}
+
+// Where the stylesheet has a byte that isn't valid UTF-8.
+type StrayByte = nowhere | first_comment | value | last_comment
+
+test "a selector outside ASCII can be lost just if its stylesheet is UTF-8" (
+  has_mark: Bool,
+  declaration: Declaration,
+  lists: List<(Unused, List<Unused>)>,
+) {
+  stray = each(StrayByte.all)
+  is_utf8 = stray is :nowhere and (has_mark or declaration.is_utf8)
+  start = concat([
+    if has_mark { "\u{feff}" } else { "" },
+    declaration.text,
+    if stray is :first_comment { concat(["/*", [0xb1], "*/"]) } else { [] },
+    if stray is :value { concat([`b{a:"`, [0xb1], `"}`]) } else { [] },
+  ])
+
+  end = if stray is :last_comment { concat(["/*", [0xb1], "*/"]) } else { [] }
+  var css = "", survivors = ""
+  for (first, rest) in lists {
+    list = [first] + rest
+    left = list.filter(selector => not is_utf8 and not selector.is_ascii)
+    css.add(rule_of(list))
+    if not left.is_empty() { survivors.add(rule_of(left)) }
+  }
+
+  var survey = Survey(stylesheet.parse(concat([start, css, end])), ScriptClasses(), trims: true)
+  survey.add_page("page", page_of("<b>"))
+  expect survey.smaller_stylesheet() == concat([start, survivors, end])
+}
+
+fn rule_of(list: [Unused]) -> Text { " {list.map(selector => selector.text).join(", ")} \{}" }
