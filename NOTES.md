@@ -27,6 +27,8 @@
 14. A selector that would save its rule under 1, 2, 3 or 10 is never trimmed.
 15. A selector that could match with an editable element empty, or holding text, is never removed or
     trimmed.
+16. In a stylesheet that isn't UTF-8, by the test in README.md's limits, no selector with a byte
+    outside ASCII is removed or trimmed.
 
 ## Other rules
 - A selector is dead if it's understood, can't match on any page, and doesn't pass the scripts' test.
@@ -71,8 +73,11 @@
 - A page is read as UTF-8 if it's valid UTF-8, and otherwise in the encoding that it declares. If
   it declares none, its invalid bytes are read as Windows-1252. A page in gzip is an error.
 - In the report's line numbers, a line feed, a carriage return or the pair each end one line.
-- A stylesheet needn't be UTF-8, but selectors that aren't are kept. One in UTF-16, or whose
-  encoding could hide punctuation, as Shift JIS and ISO-2022-JP can, is refused.
+- A stylesheet in UTF-16, or whose encoding could hide punctuation, as Shift JIS and ISO-2022-JP can,
+  is refused.
+- Any `@charset` counts, even one that's misplaced or in single quotes, which a browser would ignore.
+  It names another encoding unless it gives one of a browser's labels for UTF-8, such as `utf8`.
+- A comment inside a selector counts among its bytes, and one before or after it doesn't.
 - A file that's named as a page is judged by its own name, whatever its folders are called. Its byte
   order mark may be UTF-16's. An empty one is refused unless it has a page's name.
 - An archive or a packed page is known by the end of its name, in any case, even below a folder whose

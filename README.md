@@ -121,6 +121,10 @@ Each of these can remove a rule, or trim a selector, that a browser would use.
   saved page shows bold text there.
 - **An iframe's `srcdoc`, conditional comments and a DTD's own entities aren't part of a page.** If
   the markup in them uses the stylesheet, save it as a page of its own.
+- **A stylesheet is read as UTF-8 unless it shows otherwise.** It does if any of its bytes aren't valid
+  UTF-8, or if its `@charset` names another encoding and no UTF-8 byte order mark overrules that. A
+  selector with a byte outside ASCII then isn't understood, so it stays. If only your server or your
+  pages give a stylesheet's encoding, add a `@charset`.
 - **The names of a page's elements and attributes are read in lower case, even in XHTML.** So `<P>`
   is taken for `<p>` there, and `:not(p)` doesn't match it.
 

@@ -10,7 +10,7 @@ pub fn page_of(html: Str) -> Page {
 }
 
 pub fn selector_of(text: Str) -> Selector {
-  list = selector_parser.parse_list(text)
+  list = selector_parser.parse_list(text, :utf8)
   expect list.unknown == []
   :any_of(list.understood)
 }

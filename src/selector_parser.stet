@@ -2,15 +2,16 @@
 // could be removed.
 import ./css_tokens { Kind, Token, spaces }
 import ./selectors { AttributeTest, Counting, Operator, Position, Relation, Selector, Test }
+import ./stylesheet { Encoding }
 
 // The selectors between a rule's commas. Those that aren't understood are left as they were
 // written.
 pub data SelectorList { understood: List<Selector>, unknown: List<Text> }
 
-pub fn parse_list(prelude: [u8]) -> SelectorList {
+pub fn parse_list(prelude: [u8], encoding: Encoding) -> SelectorList {
   // Each of the selectors is either understood or reported. None is passed over.
   claim every part in split_at_commas(tokens_of(prelude)) {
-    if parse(prelude, part) is some(selector) {
+    if parse(prelude, part, encoding) is some(selector) {
       result.understood.has(selector)
     } else {
       result.unknown.has(text_of(prelude, part).utf8_lossy())
@@ -20,7 +21,7 @@ pub fn parse_list(prelude: [u8]) -> SelectorList {
   tokens = tokens_of(prelude)
   var list = SelectorList { understood: [], unknown: [] }
   for part in split_at_commas(tokens) {
-    if parse(prelude, part) is some(selector) {
+    if parse(prelude, part, encoding) is some(selector) {
       list.understood.push(selector)
     } else {
       list.unknown.push(text_of(prelude, part).utf8_lossy())
@@ -43,7 +44,7 @@ pub spec fn joined(entries: [Entry]) -> [u8] {
 
 // Cuts a list up at its own commas. Returns none if it has a comment, which could be about any of
 // its selectors.
-pub fn lay_out(prelude: [u8]) -> Layout? {
+pub fn lay_out(prelude: [u8], encoding: Encoding) -> Layout? {
   // No byte is lost, added or moved.
   claim if result is some(layout) { joined(layout.entries) + layout.tail == prelude }
 
@@ -57,7 +58,7 @@ pub fn lay_out(prelude: [u8]) -> Layout? {
     entries.push(Entry {
       separator: prelude[cut_at..start],
       text: prelude[start..end],
-      selector: parse(prelude, part),
+      selector: parse(prelude, part, encoding),
     })
 
     cut_at = end
@@ -71,10 +72,10 @@ fn tokens_of(prelude: [u8]) -> List<Token> {
   css_tokens.tokenize(prelude).filter(token => token.kind is not :comment)
 }
 
-fn parse(css: [u8], tokens: [Token]) -> Selector? {
+fn parse(css: [u8], tokens: [Token], encoding: Encoding) -> Selector? {
   // Without knowing the encoding, names can't be compared with a page's.
   text = text_of(css, tokens)
-  if text.utf8() is none or text.has(0) { return none }
+  if (encoding is :other and not text.is_ascii()) or text.has(0) { return none }
 
   var reader = Reader { css, tokens }
   reader.read_chain() catch _ { none }

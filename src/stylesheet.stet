@@ -27,7 +27,14 @@ pub data Piece { text: List<u8>, role: Role, serves: RuleRange? }
 // A block's first and last pieces give each other's positions. A block may never be closed.
 pub type Role = rule | opening(closed_at: Size?) | closing(opened_at: Size) | other
 
-pub type Stylesheet { pub readonly rules: List<Rule>, pub readonly pieces: List<Piece> }
+// In another encoding, some bytes can still look like UTF-8, and spell the wrong characters.
+pub type Encoding = utf8 | other
+
+pub type Stylesheet {
+  pub readonly rules: List<Rule>,
+  pub readonly pieces: List<Piece>,
+  pub readonly encoding: Encoding,
+}
   claim has_each_rule_once(@pieces, @rules)
   claim has_whole_blocks(@pieces)
 
@@ -121,7 +128,27 @@ pub fn parse(source: [u8]) -> Stylesheet {
 
   var parser = Parser { css: source, tokens, cut_at: start, draft }
   while parser.at < tokens.size { parser.read_item() }
-  parser.finish()
+  is_utf8 = source.utf8() is not none and (has_mark or not declares_other_encoding(tokens))
+  parser.finish(if is_utf8 { :utf8 } else { :other })
+}
+
+const utf8_labels = [
+  "unicode-1-1-utf-8", "unicode11utf8", "unicode20utf8", "utf-8", "utf8", "x-unicode20utf8",
+]
+
+// Even a @charset that a browser would ignore says how the file was probably saved.
+fn declares_other_encoding(tokens: [Token]) -> Bool {
+  any at, token in tokens {
+    token.kind is :at_keyword(name)
+      and name.equals_no_case_ascii("charset")
+      and not starts_with_utf8_label(tokens[at + 1..])
+  }
+}
+
+fn starts_with_utf8_label(tokens: [Token]) -> Bool {
+  first = tokens.first_where(token => token.kind is not (:space | :comment)) else return false
+  (:string(label) | :name(label)) = first.kind else return false
+  utf8_labels.has(label.trim().lower_ascii())
 }
 
 // In UTF-16, or in an encoding such as Shift JIS, a byte that looks like punctuation can be part of
@@ -452,7 +479,7 @@ fn Parser.cut(edit self, end: Size, take cut: Cut) {
   @at = end
 }
 
-fn Parser.finish(take self) -> Stylesheet {
+fn Parser.finish(take self, encoding: Encoding) -> Stylesheet {
   claim joined(result.pieces) == old @css
 
   // Under a namespace, no rule's selectors are taken at face value.
@@ -464,5 +491,5 @@ fn Parser.finish(take self) -> Stylesheet {
 
   @keep_until(@tokens.size)
   if @has_namespace { @draft.obstruct(@draft.rules.size, :namespace) }
-  Stylesheet { rules: @draft.rules, pieces: @draft.pieces }
+  Stylesheet { rules: @draft.rules, pieces: @draft.pieces, encoding }
 }

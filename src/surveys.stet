@@ -8,7 +8,7 @@ import ./pages { Element, Page }
 import ./script_classes { ScriptClasses }
 import ./selector_parser { SelectorList }
 import ./selectors { Selector }
-import ./stylesheet { Piece, Rule, Stylesheet }
+import ./stylesheet { Encoding, Piece, Rule, Stylesheet }
 import ./trimming { Trimmed }
 
 // How much an element says for a rule, from least to most.
@@ -18,6 +18,7 @@ pub data Sighting { page_name: Text, element: Element, strength: Strength }
 
 pub data Finding {
   rule: Rule,
+  encoding: Encoding,
   selector: Selector,  // This matches what any of the rule's understood selectors does.
   unknown_selectors: List<Text>,
   sighting: Sighting? = none,
@@ -56,12 +57,12 @@ pub fn Finding.trimmed(self) -> Trimmed? {
   claim if result is some(trimmed) {
     not @dead.is_empty()
       and @verdict() is not :removed
-      and trimming.loses_only(Set.of(@dead), @rule.prelude, trimmed.prelude)
-      and trimming.is_cut_from(@rule.prelude, trimmed, Set.of(@dead))
+      and trimming.loses_only(Set.of(@dead), @rule.prelude, trimmed.prelude, @encoding)
+      and trimming.is_cut_from(@rule.prelude, trimmed, Set.of(@dead), @encoding)
   }
 
   if @dead.is_empty() or @verdict() is :removed { return none }
-  trimming.trim(@rule.prelude, Set.of(@dead))
+  trimming.trim(@rule.prelude, Set.of(@dead), @encoding)
 }
 
 // A finding's selectors are those in its rule's text. Only a rule that has to stay may have none.
@@ -71,24 +72,31 @@ spec fn has_own_selectors(finding: Finding) -> Bool {
     return understood.is_empty()
   }
 
-  list = selector_parser.parse_list(finding.rule.prelude)
+  list = selector_parser.parse_list(finding.rule.prelude, finding.encoding)
   understood == list.understood and finding.unknown_selectors == list.unknown
 }
 
-fn Finding.new(rule: Rule, trims: Bool) -> Finding {
-  claim result.rule == rule and has_own_selectors(result) and result.sighting is none
+fn Finding.new(rule: Rule, encoding: Encoding, trims: Bool) -> Finding {
+  claim result.rule == rule and result.encoding == encoding
+  claim has_own_selectors(result) and result.sighting is none
   claim result.mentions.is_empty() and (trims or result.dead.is_empty())
 
   list = if rule.obstacle is some(obstacle) and not obstacle.leaves_selectors_alone() {
     SelectorList { understood: [], unknown: [] }
   } else {
-    selector_parser.parse_list(rule.prelude)
+    selector_parser.parse_list(rule.prelude, encoding)
   }
 
   // Nested rules take their specificity from all of the list, even from selectors that can't match.
   may_trim = trims and not rule.has_nested_rules and list.understood.size + list.unknown.size > 1
   dead: List<Selector> = if may_trim { list.understood } else { [] }
-  Finding { rule, selector: :any_of(list.understood), unknown_selectors: list.unknown, dead }
+  Finding {
+    rule,
+    encoding,
+    selector: :any_of(list.understood),
+    unknown_selectors: list.unknown,
+    dead,
+  }
 }
 
 // Keeps the first of the strongest sightings.
@@ -149,7 +157,9 @@ pub type Survey {
 }
   claim @findings.size == @sheet.rules.size
   claim every at, finding in @findings {
-    finding.rule == @sheet.rules[at] and has_own_selectors(finding)
+    finding.rule == @sheet.rules[at]
+      and finding.encoding == @sheet.encoding
+      and has_own_selectors(finding)
   }
 
   // A rule that could match on any of the pages is never removed.
@@ -160,7 +170,9 @@ pub type Survey {
   }
 
   claim every at, finding in @findings {
-    if finding.verdict() is :removed { is_unusable(@sheet.rules[at], @pages, @scripts) }
+    if finding.verdict() is :removed {
+      is_unusable(@sheet.rules[at], @sheet.encoding, @pages, @scripts)
+    }
   }
 
   // Nor is such a selector ever taken for dead. Without trimming, none is.
@@ -191,7 +203,8 @@ pub fn Survey.new(
   claim result.pages.size == 0 and result.has_no_mentions()
   claim every finding in result.findings { finding.sighting is none }
 
-  Survey { findings: sheet.rules.map(rule => Finding(rule, trims)), sheet, scripts, trims }
+  findings = sheet.rules.map(rule => Finding(rule, sheet.encoding, trims))
+  Survey { findings, sheet, scripts, trims }
 }
 
 pub fn Survey.add_page(edit self, name: Str, page: Page) {
@@ -264,8 +277,8 @@ pub fn Survey.keep_mentioned(edit self, clues: Clues) {
 pub proof fn trimming_is_harmless(survey: Survey, at: Size) {
   require at < survey.findings.size
   claim if survey.findings[at].trimmed() is some(trimmed) {
-    before = selector_parser.parse_list(survey.sheet.rules[at].prelude)
-    after = selector_parser.parse_list(trimmed.prelude)
+    before = selector_parser.parse_list(survey.sheet.rules[at].prelude, survey.sheet.encoding)
+    after = selector_parser.parse_list(trimmed.prelude, survey.sheet.encoding)
     after.unknown == before.unknown and every selector in before.understood {
       after.understood.has(selector)
         or every named in survey.pages { never_matches(selector, named.page, survey.scripts) }
@@ -298,8 +311,13 @@ spec fn is_dispensable(piece: Piece, findings: [Finding]) -> Bool {
 
 // Going by a rule's own text, all of its selectors are understood, and none could match on any
 // page.
-spec fn is_unusable(rule: Rule, pages: [NamedPage], scripts: ScriptClasses) -> Bool {
-  list = selector_parser.parse_list(rule.prelude)
+spec fn is_unusable(
+  rule: Rule,
+  encoding: Encoding,
+  pages: [NamedPage],
+  scripts: ScriptClasses,
+) -> Bool {
+  list = selector_parser.parse_list(rule.prelude, encoding)
   rule.obstacle is none and list.unknown.is_empty() and every selector in list.understood {
     every named in pages { never_matches(selector, named.page, scripts) }
   }

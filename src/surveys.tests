@@ -208,7 +208,7 @@ table Declaration | text: Str                       | is_utf8: Bool {
 // A selector that no page uses. The ones outside ASCII are valid UTF-8 by themselves.
 table Unused | text: Str      | is_ascii: Bool {
   plain      | ".a"           | true
-  escape     | `.\76EE`       | true
+  escape     | `.\76EE-a`     | true
   class      | ".Ŀ¼"          | false
   id         | "s>#Ȩ"         | false
   value      | `[title="ͳ"]`  | false

@@ -1,21 +1,31 @@
 // Takes dead selectors out of a list, and leaves the rest of its text as it was.
 import ./selector_parser { Entry, SelectorList, parse_list }
 import ./selectors { Selector }
-import ./stylesheet
+import ./stylesheet { Encoding }
 
 // `lost` has the selectors that were taken out, as they were written and in order.
 pub data Trimmed { prelude: List<u8>, lost: List<List<u8>> }
 
 // Read afresh, the shorter list has the same selectors in the same order, less just the dead ones.
-pub spec fn loses_only(dead: Set<Selector>, prelude: [u8], shorter: [u8]) -> Bool {
-  (before, after) = (parse_list(prelude), parse_list(shorter))
+pub spec fn loses_only(
+  dead: Set<Selector>,
+  prelude: [u8],
+  shorter: [u8],
+  encoding: Encoding,
+) -> Bool {
+  (before, after) = (parse_list(prelude, encoding), parse_list(shorter, encoding))
   after.unknown == before.unknown
     and after.understood == before.understood.filter(selector => not dead.has(selector))
 }
 
 // Each of the list's entries is either given as lost or written out, and at least one is written.
-pub spec fn is_cut_from(prelude: [u8], trimmed: Trimmed, dead: Set<Selector>) -> Bool {
-  layout = selector_parser.lay_out(prelude) else return false
+pub spec fn is_cut_from(
+  prelude: [u8],
+  trimmed: Trimmed,
+  dead: Set<Selector>,
+  encoding: Encoding,
+) -> Bool {
+  layout = selector_parser.lay_out(prelude, encoding) else return false
   lost = layout.entries.filter(entry => entry.selector is some(selector) and dead.has(selector))
   left =
     layout.entries.filter(entry => not (entry.selector is some(selector) and dead.has(selector)))
@@ -25,12 +35,13 @@ pub spec fn is_cut_from(prelude: [u8], trimmed: Trimmed, dead: Set<Selector>) ->
 }
 
 // Returns none if the list is left whole.
-pub fn trim(prelude: [u8], dead: Set<Selector>) -> Trimmed? {
+pub fn trim(prelude: [u8], dead: Set<Selector>, encoding: Encoding) -> Trimmed? {
   claim if result is some(trimmed) {
-    loses_only(dead, prelude, trimmed.prelude) and is_cut_from(prelude, trimmed, dead)
+    loses_only(dead, prelude, trimmed.prelude, encoding)
+      and is_cut_from(prelude, trimmed, dead, encoding)
   }
 
-  layout = try selector_parser.lay_out(prelude)
+  layout = try selector_parser.lay_out(prelude, encoding)
   lost = layout.entries.filter(entry => is_dead(entry, dead))
   left = layout.entries.filter(entry => not is_dead(entry, dead))
   if lost.is_empty() or left.all(entry => entry.text.is_empty()) { return none }
@@ -39,9 +50,11 @@ pub fn trim(prelude: [u8], dead: Set<Selector>) -> Trimmed? {
 
   // In a broken list, a dead selector may be all that stops its neighbor from being read as an
   // at-rule, or from swallowing the brace.
-  whole = parse_list(prelude)
+  whole = parse_list(prelude, encoding)
   understood = whole.understood.filter(selector => not dead.has(selector))
-  if not reads_as(shorter, SelectorList { understood, unknown: whole.unknown }) { return none }
+  if not reads_as(shorter, SelectorList { understood, unknown: whole.unknown }, encoding) {
+    return none
+  }
 
   Trimmed { prelude: shorter, lost: lost.map(entry => entry.text) }
 }
@@ -51,11 +64,11 @@ fn is_dead(entry: Entry, dead: Set<Selector>) -> Bool {
 }
 
 // Whether the text, with braces after it, is one ordinary rule with just these selectors.
-fn reads_as(prelude: [u8], list: SelectorList) -> Bool {
+fn reads_as(prelude: [u8], list: SelectorList, encoding: Encoding) -> Bool {
   sheet = stylesheet.parse(concat([prelude, `{}`])) catch stylesheet.UnsupportedEncoding(_) {
     return false
   }
 
   [rule] = sheet.rules else return false
-  rule.obstacle is none and rule.prelude == prelude and parse_list(prelude) == list
+  rule.obstacle is none and rule.prelude == prelude and parse_list(prelude, encoding) == list
 }

@@ -1,6 +1,8 @@
+fn x_and_y() -> Set<Selector> { Set.of(parse_list("x,y", :utf8).understood) }
+
 // Returns the list without the selectors `x` and `y`, or none if it's left whole.
-fn without_x(list: [u8]) -> Text? {
-  trim(list, Set.of(parse_list("x,y").understood))?.prelude.utf8_lossy()
+fn without_x(list: [u8], encoding: Encoding = :utf8) -> Text? {
+  trim(list, x_and_y(), encoding)?.prelude.utf8_lossy()
 }
 
 test "a dead selector takes everything back to the one before it, or else up to the first left" {
@@ -11,7 +13,7 @@ test "a dead selector takes everything back to the one before it, or else up to 
 }
 
 test "what's lost is given as written and in order, even if it's repeated" {
-  trimmed = trim(`y,a,\78 ,y`, Set.of(parse_list("x,y").understood))
+  trimmed = trim(`y,a,\78 ,y`, x_and_y(), :utf8)
   expect trimmed?.lost.map(text => text.utf8_lossy()) == ["y", `\78 `, "y"]
 }
 
@@ -26,7 +28,7 @@ test "a list is left whole if it has a comment, or if none or all of it is dead"
 test "what isn't understood stays, and so does a stray comma that spoils the rule" {
   expect without_x("x, :frob, y") == ":frob"
   expect without_x("x,,a") == ",a" and without_x("a,x, ") == "a, "
-  expect without_x(concat([".caf", [0xe9], ",x "])) == ".caf\u{fffd} "
+  expect without_x(concat([".caf", [0xe9], ",x "]), :other) == ".caf\u{fffd} "
 }
 
 test "an escape may take the space that comes to follow it" {
@@ -38,7 +40,7 @@ test "a list is left whole if the rest would be read as something else" {
   expect without_x(each("a\\\n,x", ".a\\\n,x ", "'a\n,x", "'a\n,x,b")) is none
 
   // In Shift JIS, this byte and the brace would be one character.
-  expect without_x(concat([".a", [0x83], ",x"])) is none
+  expect without_x(concat([".a", [0x83], ",x"]), :other) is none
 }
 
 table Choice | text: Str     | is_dead: Bool {
@@ -69,7 +71,7 @@ test "a generated list loses just its dead selectors and their commas" (
     list.add(choice.text + after.text)
   }
 
-  trimmed = trim(list, Set.of(parse_list("x,y").understood))
+  trimmed = trim(list, x_and_y(), :utf8)
   lost = drawn.filter(item => item.1.is_dead).map(item => copy item.1.text.bytes)
   if lost.is_empty() or lost.size == drawn.size {
     expect trimmed is none
