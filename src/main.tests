@@ -1254,3 +1254,39 @@ test "a name in a stylesheet that declares GB2312 isn't understood" with scenari
     expect run_command("style.css index.html --trim") == CommandResult { stdout }
   })
 }
+
+test "a packed page or an archive with a query stops the run" with scenarios {
+  (name, contents) = each(("site/list.html?p=2.br", "packed"), ("site/x.mhtml?dl=1", archive))
+  files = [("style.css", ".home\{}\n.pager\{}\n"), ("site/index.html", home), (name, contents)]
+  with_files(files, () => {
+    expect run_command("style.css site --out new.css") == refusal_of(name)
+    expect read_file("new.css") is none
+  })
+}
+
+test "a packed copy with a query is passed over, and a page whose query ends in .gz is read"
+    with scenarios {
+  files: List<(Str, Str)> = [
+    ("style.css", ".pager\{}\n.get\{}\n.gone\{}\n"),
+    ("site/list.html?p=2", "<!doctype html>\n<p class=pager>2</p>\n"),
+    ("site/list.html?p=2.gz", "packed"),
+    ("site/list.html.br?p=2", "packed"),
+    ("site/get.html?f=a.tar.gz", "<!doctype html>\n<p class=get>Download</p>\n"),
+  ]
+
+  stdout = """
+    used      line 1: .pager
+              site/list.html?p=2:2:1 <p class="pager">
+    used      line 2: .get
+              site/get.html?f=a.tar.gz:2:1 <p class="get">
+    removed   line 3: .gone
+    3 rules, 2 pages: 2 used, 0 possible, 0 kept, 1 removed. 24 bytes down to 16.
+
+    """
+
+  with_files(files, () => {
+    expect run_command("style.css site") == CommandResult { stdout }
+    write_file("site/list.html?p=2.gz", [0x1f, 0x8b, 8, 0])
+    expect run_command("style.css site") == CommandResult { stdout }
+  })
+}
