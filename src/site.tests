@@ -179,48 +179,86 @@ fn is_refused(named: Str) -> Bool {
 }
 
 // A way to store a page. A server may keep a packed copy beside the original.
-data Stored { original: Text, ending: Text, is_readable: Bool }
+data Stored { name: Text, original: Text, is_readable: Bool }
 
-fn ways_to_store() -> List<Stored> {
+fn ways_to_store(query: Str) -> List<Stored> {
   var ways = List<Stored>()
   for extension in ["html", "htm", "shtml", "xhtml", "xht", "Html"] {
-    for ending in ["", ".gz", ".br", ".GZ", ".bR"] {
-      ways.push(Stored { original: "a.{extension}", ending, is_readable: ending == "" })
+    original = "a.{extension}{query}"
+    ways.push(Stored { name: original, original, is_readable: true })
+    for ending in [".gz", ".br", ".GZ", ".bR"] {
+      for name in [original + ending, "a.{extension}{ending}{query}"] {
+        ways.push_unique(Stored { name, original, is_readable: false })
+      }
     }
   }
 
   for extension in ["mhtml", "mht", "webarchive", "MHT", "WebArchive", "html.mht"] {
-    ways.push(Stored { original: "a.{extension}", ending: "", is_readable: false })
+    name = "a.{extension}{query}"
+    ways.push(Stored { name, original: name, is_readable: false })
   }
 
   ways
 }
 
-type Neighbor = nothing | original | folder_of_that_name | original_elsewhere
+type Neighbor = nothing | original | folder_of_that_name | original_elsewhere | other_query
 
 test "however a page is stored, it's read, its original is, or it's refused" {
-  way = each(ways_to_store())
+  set_time_limit(120s)
+  way = each(ways_to_store(each("", "?p=2", "?v=1.2?b")))
   folder = each("site", "site/v1.2", "site/.old")
-  neighbor = if way.ending == "" { Neighbor.nothing } else { each(Neighbor.all) }
-  (name, original) = ("{folder}/{way.original}{way.ending}", "{folder}/{way.original}")
+  neighbor = if way.name == way.original { Neighbor.nothing } else { each(Neighbor.all) }
+  (name, original) = ("{folder}/{way.name}", "{folder}/{way.original}")
   Fs.files[name] = copy "?".bytes
   match neighbor {
     :nothing => {}
     :original => Fs.files[original] = []
     :folder_of_that_name => Fs.files["{original}/b.html"] = []
     :original_elsewhere => Fs.files["{folder}/b/{way.original}"] = []
+    :other_query => Fs.files["{original}?p=3"] = []
   }
 
   expect is_refused(name) == not way.is_readable
   if way.is_readable or neighbor is :original {
-    expect find_pages("site", "site").pages.any(file => file.name == original)
+    pages = find_pages("site", "site").pages.map(file => file.name)
+    expect pages.has(original) and pages.has(name) == way.is_readable
   } else {
     expect is_refused("site")
   }
 }
 
+test "a file that begins like a document isn't packed if only its query ends that way" {
+  (name, may_be_page) = each(
+    ("get.html?f=a.tar.gz", true),
+    ("get.HTM?f=a.BR", true),
+    ("get.php?f=a.html.gz", true),
+    ("a?b/get.html?f=a.gz", true),
+    ("get.html.gz", false),
+    ("get.html.br?f=a", false),
+    ("a?b/get.html.gz", false),
+    ("get.mhtml?f=a.gz", false),
+  )
+
+  // Brotli can store a short page as it is, after a few bytes of its own.
+  (contents, is_document) = each(
+    ("<!doctype html><p>", true),
+    ("\u{feff}\n<!-- saved --><div>", true),
+    ("<nav><body>", true),
+    ("<nav>", false),
+    ("\x0b\x09\x08<!doctype html><p>\x03", false),
+    ("", false),
+  )
+
+  Fs.files["site/{name}"] = copy contents.bytes
+  if may_be_page and is_document {
+    expect is_found(name, contents) and is_accepted("site/{name}")
+  } else {
+    expect is_refused("site") and is_refused("site/{name}")
+  }
+}
+
 test "a folder can be named like an archive" {
-  folder = each("site/a.mht", "site/a.html.gz")
+  folder = each("site/a.mht", "site/a.html.gz", "site/a.mht?b", "site/a.html?b.gz")
   expect is_found("{folder.trim_prefix("site/")}/b.html", "") and not is_refused(folder)
 }
 
