@@ -80,8 +80,10 @@
 - A comment inside a selector counts among its bytes, and one before or after it doesn't.
 - A file that's named as a page is judged by its own name, whatever its folders are called. Its byte
   order mark may be UTF-16's. An empty one is refused unless it has a page's name.
-- An archive or a packed page is known by the end of its name, in any case, even below a folder whose
-  name begins with a dot. A packed copy's original has to be a file, with exactly the rest of its name.
+- An archive or a packed page is known by its own name, in any case, even below a folder whose name
+  begins with a dot. A packed copy's original has to be a file, with exactly the rest of its name.
+- A doctype below a notice doesn't show that `get.html?f=a.br` isn't packed, since Brotli can store
+  text as it is.
 - A file is named like an asset by what comes before any query, `.gz` or `.br`. So `app.js?v=3` is,
   and `view.php?file=a.png` isn't. Such a file is still a page if it begins like one.
 - A doctype in the first 4,096 bytes has to end its word `html` there, and may be in UTF-16. It
@@ -96,7 +98,7 @@
   isn't named like an asset, so it's still listed as skipped. Scripts below dotted folders are read.
 - A folder's file isn't read as a script if it's the same file as any page, even one that's only a
   page because the command line names it. `--scripts-file` reads it anyway.
-- A script is packed if `.gz` or `.br` comes before its query or after it. Its original has the same
+- Any file is packed if `.gz` or `.br` comes before its query or after it. Its original has the same
   name without that.
 - When scripts are read, the attribute `open` is always known, though that doesn't make it mentioned.
 - An attribute is also mentioned with only `data-`, or only its dashes, left out.

@@ -41,8 +41,10 @@ with `<` after any byte order mark and whitespace. Give a page in any other form
 .html. What comes through a pipe is always read as a page.
 
 An archive (.mhtml, .mht or .webarchive) or a packed page (such as a.html.gz or a.html.br) stops the
-run, so save or unpack it as HTML first. In a folder, a packed page doesn't stop it if its original,
-a.html, is beside it.
+run, so save or unpack it as HTML first. Either may have a query, and .gz or .br may come before that
+or after it. In a folder, a packed page doesn't stop the run if its original, which has the same name
+without that ending, is beside it. A file such as `get.html?f=a.tar.gz`, with the ending after its
+query, is read if it begins like an HTML document.
 
 Without `--out` it only reports. List the classes that scripts add with `--classes a,b` or
 `--classes-file FILE`, as they'd be in a `class` attribute, with spaces or commas between them. One dot

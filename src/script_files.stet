@@ -4,7 +4,7 @@ import glue
 import io
 import ./html_events { HtmlParser }
 import ./mentions { Script }
-import ./site { Identity, own_name }
+import ./site { Identity, original_of, own_name }
 
 pub data ScriptFile { name: Text, path: Path }
 
@@ -60,12 +60,4 @@ pub fn read_script(file: ScriptFile) -> Script {
   }
 
   Script { file_name: file.name, text }
-}
-
-// Returns a packed file's name without its .gz or .br, which may come before a query or after it.
-fn original_of(name: Str) -> Text? {
-  if site.unpacked_name(name) is some(original) { return original }
-
-  query = try own_name(name).cut('?').1
-  "{try site.unpacked_name(name.trim_suffix("?{query}"))}?{query}"
 }

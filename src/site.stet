@@ -63,7 +63,7 @@ pub fn find_pages(name: Str, path: Path) -> Found {
   }
 
   if not is_folder(path) {
-    if is_archive(name) or is_packed_page(name) { fail PackedPage { name } }
+    if is_archive(name) or is_packed_page(name, path) { fail PackedPage { name } }
     if not may_be_named_as_page(name, path) { fail NotAPage { name } }
     return Found { pages: [PageFile { name, path }] }
   }
@@ -76,7 +76,8 @@ pub fn find_pages(name: Str, path: Path) -> Found {
 
     shown = shown_name(name, entry)
     is_copy = is_packed_copy(path, entry.name)
-    is_unreadable = is_archive(entry.name) or (is_packed_page(entry.name) and not is_copy)
+    is_unreadable =
+      is_archive(entry.name) or (not is_copy and is_packed_page(entry.name, entry.path))
     if is_unreadable and not is_folder(entry.path) { fail PackedPage { name: shown } }
 
     if is_page(entry.name, entry.path, is_copy) {
@@ -105,15 +106,24 @@ pub type Identity = (Int, Int)
 
 pub fn identity_of(path: Path) -> Identity? { io.stat(path).map(stat => (stat.device, stat.inode)) }
 
-fn is_archive(name: Str) -> Bool { archive_extensions.has(extension_of(name)) }
+fn is_archive(name: Str) -> Bool { has_extension(own_name(name), archive_extensions) }
 
-fn is_packed_page(name: Str) -> Bool {
-  unpacked_name(name) is some(original) and page_extensions.has(extension_of(original))
+fn is_packed_page(name: Str, path: Path) -> Bool {
+  original = original_of(name) else return false
+  if not has_extension(own_name(original), page_extensions) { return false }
+
+  // The ending may belong to the query, as in get.html?f=a.tar.gz.
+  if not own_name(name).has('?') or unpacked_name(name) is none { return true }
+  stat = io.stat(path) else return true
+  if stat.kind is not :file { return true }
+
+  start = read_start(path, stat.size, skip_preamble)
+  not starts_with_html_tag(start) and not is_markup_around_html(start)
 }
 
 // Servers keep packed copies, such as a.html.gz beside a.html.
 fn is_packed_copy(folder: Path, name: Str) -> Bool {
-  unpacked_name(name) is some(original) and has_original(folder, original)
+  original_of(name) is some(original) and has_original(folder, original)
 }
 
 pub fn has_original(folder: Path, name: Str) -> Bool {
@@ -124,8 +134,16 @@ pub fn has_original(folder: Path, name: Str) -> Bool {
   stat?.kind == :file
 }
 
+// Returns a packed file's name without its .gz or .br, which may come before a query or after it.
+pub fn original_of(name: Str) -> Text? {
+  if unpacked_name(name) is some(original) { return original }
+
+  query = try own_name(name).cut('?').1
+  "{try unpacked_name(name.trim_suffix("?{query}"))}?{query}"
+}
+
 // Returns none unless the name ends in .gz or .br.
-pub fn unpacked_name(name: Str) -> Str? {
+fn unpacked_name(name: Str) -> Str? {
   if packed_extensions.has(extension_of(name)) { name.cut_last('.').0 } else { none }
 }
 
@@ -134,7 +152,7 @@ pub fn extension_of(name: Str) -> Text { (name.cut_last('.').1 else "").lower_as
 // A downloader may save a page as `about`, `index.php?p=2` or `Node.js`, so a name can't rule one
 // out.
 fn is_page(name: Str, path: Path, is_copy: Bool) -> Bool {
-  has_page_name = has_extension(name, page_extensions)
+  has_page_name = has_extension(name, page_extensions) and original_of(name) is none
   has_plain_asset_name = has_extension(name, asset_extensions) and not name.has('?')
   found = io.stat(path) catch e {
     if has_plain_asset_name and e.reason is :denied { return false }
