@@ -8,6 +8,11 @@ import ./stylesheet { Encoding }
 // written.
 pub data SelectorList { understood: List<Selector>, unknown: List<Text> }
 
+// The bytes of each of a list's selectors.
+pub spec fn texts_in(prelude: [u8]) -> [[u8]] {
+  split_at_commas(tokens_of(prelude)).map(part => text_of(prelude, part))
+}
+
 pub fn parse_list(prelude: [u8], encoding: Encoding) -> SelectorList {
   // Each of the selectors is either understood or reported. None is passed over.
   claim every part in split_at_commas(tokens_of(prelude)) {
@@ -16,6 +21,10 @@ pub fn parse_list(prelude: [u8], encoding: Encoding) -> SelectorList {
     } else {
       result.unknown.has(text_of(prelude, part).utf8_lossy())
     }
+  }
+
+  claim if encoding is :other {
+    every text in texts_in(prelude) { text.is_ascii() or result.unknown.has(text.utf8_lossy()) }
   }
 
   tokens = tokens_of(prelude)

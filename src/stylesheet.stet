@@ -117,6 +117,7 @@ pub spec fn joined(pieces: [Piece]) -> [u8] { pieces.flat_map(piece => piece.tex
 pub fn parse(source: [u8]) -> Stylesheet {
   // No byte is lost, added or moved.
   claim if succeeds { joined(result.pieces) == source }
+  claim if succeeds and source.utf8() is none { result.encoding is :other }
 
   if not has_readable_encoding(source) { fail UnsupportedEncoding {} }
 

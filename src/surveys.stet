@@ -286,6 +286,18 @@ pub proof fn trimming_is_harmless(survey: Survey, at: Size) {
   }
 }
 
+// Unless the stylesheet is UTF-8, a selector with a byte outside ASCII is never removed or trimmed.
+pub proof fn only_ascii_is_lost(survey: Survey, at: Size) {
+  require at < survey.findings.size and survey.sheet.encoding is :other
+  claim if selector_parser.parse_list(survey.sheet.rules[at].prelude, :other) returns _ {
+    finding = survey.findings[at]
+    left = selector_parser.parse_list(finding.trimmed()?.prelude else finding.rule.prelude, :other)
+    every text in selector_parser.texts_in(survey.sheet.rules[at].prelude) {
+      text.is_ascii() or (finding.verdict() is not :removed and left.unknown.has(text.utf8_lossy()))
+    }
+  }
+}
+
 pub fn Survey.smaller_stylesheet(self) -> List<u8> {
   claim result == @sheet.pieces
     .filter(piece => not is_dispensable(piece, @findings))
