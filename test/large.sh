@@ -79,3 +79,28 @@ awk 'BEGIN { for (n = 0; n < 100000; n++) print ".old" n ", li,"; print "a{}" }'
 timeout 60 "$PROGRAM" list.css site/0.html --trim --out new.css > report
 awk 'BEGIN { for (n = 1; n < 100000; n++) printf "li, "; print "li,\na{}" }' | cmp - new.css
 test "$(grep -c '^ *trimmed: ' report)" = 100000
+
+# An element's ancestors aren't searched for an editor each time that it's asked whether it's empty.
+awk 'BEGIN {
+  print "<!doctype html><div contenteditable>" > "editor.html"
+  for (depth = 0; depth < 400; depth++) print "<div>" > "editor.html"
+  for (item = 0; item < 100000; item++) print "<i>x</i>" > "editor.html"
+  for (rule = 0; rule < 200; rule++) print "i:empty {}" > "editor.css"
+}'
+timeout 60 "$PROGRAM" editor.css editor.html > report
+grep -qF '200 possible, 0 kept, 0 removed.' report
+
+# Any amount of whitespace may come before a named page's first tag.
+awk 'BEGIN { for (n = 0; n < 1000000; n++) print "         " }' > blank
+{ cat blank; echo '<nav><p>'; } > padded
+timeout 60 "$PROGRAM" small.css padded > report
+grep -qF 'padded:1000001:6 <p>' report
+if timeout 60 "$PROGRAM" small.css blank 2> error; then exit 1; fi
+grep -qF 'ending in .html' error
+
+# One byte at the end of a large stylesheet shows that it isn't UTF-8.
+awk 'BEGIN { for (n = 0; n < 50000; n++) print "@charset \"utf-8\"; .é" n ", .e" n " {}" }' > old.css
+printf '/* \251 */' >> old.css
+timeout 60 "$PROGRAM" old.css site/0.html --trim > report
+grep -qF '50,000 kept, 0 removed.' report
+test "$(grep -c '^ *trimmed: ' report)" = 50000
