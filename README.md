@@ -113,6 +113,8 @@ a script that's read.
 
 ## Limits
 Each of these can remove a rule, or trim a selector, that a browser would use.
+- **Whatever comes through a pipe, or begins with `<`, can be named as a page.** If that's really a
+  script, such as a .vue file, the names that it mentions may be missed.
 - **Reading scripts is a guess.** Names that a script builds in other ways, or fetches, are missed.
   List such classes, or also give it a page that was saved after the script ran. Without `--scripts`
   or `--scripts-file`, scripts are taken only to add and remove the listed classes.
@@ -151,6 +153,8 @@ and REVIEWS.md has some that do.
 - **No selector that can match, or that scripts keep, is taken for dead.** That a trimmed list has
   lost only dead selectors is checked for each list as the command runs. A list that fails the check
   is left whole.
+- **In a stylesheet that isn't UTF-8, no selector with a byte outside ASCII is removed or trimmed.**
+  A stylesheet with invalid bytes always counts as one. Reading its `@charset` is only tested.
 - **Without `--trim`, no list is shortened.** With it, a list keeps at least one selector, and those
   that it loses are recorded for the report, in order.
 - **What survives is your own text,** byte for byte and in order. Only these are taken out:
@@ -177,10 +181,11 @@ The proofs take these as given:
 | The tree that's built from them, whether it gets a warning, and which of its attributes are unsure | Random markup, against a model of the HTML standard's parser (src/browser.tests), with scripts on and off. Without a warning the trees have to be equal, outside templates and a noscript's text. In any case, a rule for each of the model's elements has to stay. So does one for the elements of generated XHTML |
 | Where a selector's case matters | Examples |
 | Where a selector list's commas are, what each selector means, and which aren't understood | Examples, and random selectors against a slow model of CSS |
+| Whether a stylesheet's `@charset` names another encoding, and that a byte order mark overrules it | Generated stylesheets whose survivors are known |
 | Which of a list's bytes are each selector, and which are separators | Examples, and generated lists whose trimmed text is known |
 | Which braces are in strings, comments or URLs, where a rule ends, and which rules aren't judged | Examples, and generated stylesheets whose survivors are known |
 | How a class attribute splits into words, and that scripts can only put their classes and its own words in it | Generated attributes, and their rewritings |
-| Which files are pages, are refused or are left out, how they're decoded, and which classes your lists name | Examples, and generated folders, files and lists |
+| Which files are pages, are refused or are left out, how they're decoded, and which classes your lists name, or whether they're refused | Examples, and generated folders, files and lists |
 | Which of a folder's files are scripts, which scripts are refused as packed, and how they're decoded | Examples, and generated folders |
 | The text and lines of a page's own scripts, and that reading them doesn't change its tags | Examples |
 
