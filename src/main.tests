@@ -3,6 +3,34 @@ import glue
 import server/scenarios { CommandResult, read_file, run_command, write_file }
 import ./html_events { Event, HtmlParser }
 
+fn with_files(files: [(Str, Str)], scene: fn()) {
+  scenarios.run(main, autostart: false, files: files.map(x => (x.0, x.1.bytes)), scene)
+}
+
+fn failure(message: Str) -> CommandResult {
+  CommandResult { exit_code: 1, stderr: "unused-styles: {message}\n" }
+}
+
+fn packed_page(name: Str) -> CommandResult {
+  failure("{name}: this page is archived or packed, so save or unpack it as HTML")
+}
+
+fn not_a_page(name: Str) -> CommandResult {
+  failure(
+    "{name}: this doesn't begin with a tag, and a page in any other form needs a name ending in .html"
+  )
+}
+
+fn packed_script(name: Str) -> CommandResult {
+  failure("{name}: this script can't be read: it's packed, so unpack it first")
+}
+
+fn unusable_class(place: Str, name: Str) -> CommandResult {
+  failure("{place}: {name} isn't a plain name, so list names as they'd be in a class attribute")
+}
+
+const home = "<!doctype html>\n<p class=home>Hello</p>\n"
+
 const css = """
   nav > a \{ color: blue }
   .gone \{ color: red }
@@ -22,11 +50,7 @@ fn with_site(scene: fn()) {
     ("pictures/a.png", ""),
   ]
 
-  scenarios.run(main, autostart: false, files: files.map(x => (x.0, x.1.bytes)), scene)
-}
-
-fn failure(message: Str) -> CommandResult {
-  CommandResult { exit_code: 1, stderr: "unused-styles: {message}\n" }
+  with_files(files, scene)
 }
 
 test "it reports on each rule, and writes the stylesheet without the unused ones" with scenarios {
@@ -144,12 +168,6 @@ test "a page that html.parser gives up on stops the run"
   })
 }
 
-fn with_files(files: [(Str, Str)], scene: fn()) {
-  scenarios.run(main, autostart: false, files: files.map(x => (x.0, x.1.bytes)), scene)
-}
-
-const home = "<!doctype html>\n<p class=home>Hello</p>\n"
-
 const archive = """
   From: <Saved by Blink>\r
   MIME-Version: 1.0\r
@@ -164,13 +182,9 @@ const archive = """
 
   """
 
-fn refusal_of(name: Str) -> CommandResult {
-  failure("{name}: this page is archived or packed, so save or unpack it as HTML")
-}
-
 test "an archive that's named stops the run" with scenarios {
   with_files([("style.css", ".menu\{}\n"), ("saved.mhtml", archive)], () => {
-    expect run_command("style.css saved.mhtml --out new.css") == refusal_of("saved.mhtml")
+    expect run_command("style.css saved.mhtml --out new.css") == packed_page("saved.mhtml")
     expect read_file("new.css") is none
   })
 }
@@ -180,7 +194,7 @@ test "an archive or a packed page in a folder stops the run" with scenarios {
   with_files([("style.css", ".home\{}\n.menu\{}\n.old\{}\n"), (name, contents)], () => {
     write_file("site/index.html", home)
     write_file("site/old.html", home)
-    expect run_command("style.css site --out new.css") == refusal_of(name)
+    expect run_command("style.css site --out new.css") == packed_page(name)
     expect read_file("new.css") is none
   })
 }
@@ -320,7 +334,7 @@ fn SavedFile.stops_run(self, files: [SavedFile]) -> Bool {
 
 fn SavedFile.refusals(self, files: [SavedFile]) -> List<CommandResult> {
   if not @is_packed_page(files) { return [not_a_page("./{@name()}")] }
-  [refusal_of(@name()), refusal_of("./{@name()}")]
+  [packed_page(@name()), packed_page("./{@name()}")]
 }
 
 fn SavedFile.is_read(self) -> Bool {
@@ -468,10 +482,6 @@ test "scripts that are named are read in order, and aren't listed as skipped" wi
       == CommandResult { stdout }
     expect read_file("new.css") == `.home.a.b{}`
   })
-}
-
-fn packed_script(name: Str) -> CommandResult {
-  failure("{name}: this script can't be read: it's packed, so unpack it first")
 }
 
 test "a named script that can't be read stops the run" with scenarios {
@@ -1045,12 +1055,6 @@ test "trimmed selectors come after a rule's other lines, and are safe to show" w
   })
 }
 
-fn not_a_page(name: Str) -> CommandResult {
-  failure(
-    "{name}: this doesn't begin with a tag, and a page in any other form needs a name ending in .html"
-  )
-}
-
 test "a script, a list, a stylesheet or a zip file that's named as a page stops the run"
     with scenarios {
   files: List<(Str, Str)> = [
@@ -1122,10 +1126,6 @@ test "markup can be named as a page, and plain classes can be listed" with scena
     expect run_command("style.css nav.inc logo.svg cart.php plain.html {classes}")
       == CommandResult { stdout }
   })
-}
-
-fn unusable_class(place: Str, name: Str) -> CommandResult {
-  failure("{place}: {name} isn't a plain name, so list names as they'd be in a class attribute")
 }
 
 test "a list of classes in JSON, or written as selectors, stops the run" with scenarios {
@@ -1259,7 +1259,7 @@ test "a packed page or an archive with a query stops the run" with scenarios {
   (name, contents) = each(("site/list.html?p=2.br", "packed"), ("site/x.mhtml?dl=1", archive))
   files = [("style.css", ".home\{}\n.pager\{}\n"), ("site/index.html", home), (name, contents)]
   with_files(files, () => {
-    expect run_command("style.css site --out new.css") == refusal_of(name)
+    expect run_command("style.css site --out new.css") == packed_page(name)
     expect read_file("new.css") is none
   })
 }
