@@ -151,6 +151,39 @@ test "scripts mention tags in quotes and in markup" with scenarios {
   })
 }
 
+test "an id on a page or a listed class is only known as that kind of name" with scenarios {
+  rules = """
+    .hit .box\{}
+    .hit #box\{}
+    .hit box\{}
+    .hit.wide\{}
+    .hit#wide\{}
+
+    """
+
+  files: List<(Str, Str)> = [
+    ("style.css", rules),
+    ("site/index.html", "<!doctype html>\n<p id=BOX>Hello</p>\n"),
+    ("site/app.js", "show('hit');\n"),
+  ]
+
+  stdout = """
+    removed   line 1: .hit .box
+    kept      line 2: .hit #box
+              not judged: site/app.js:1 mentions "hit"
+    removed   line 3: .hit box
+    kept      line 4: .hit.wide
+              not judged: site/app.js:1 mentions "hit"
+    removed   line 5: .hit#wide
+    5 rules, 1 page: 0 used, 0 possible, 2 kept, 3 removed. 59 bytes down to 25.
+
+    """
+
+  with_files(files, () => {
+    expect run_command("style.css site --scripts --classes wide") == CommandResult { stdout }
+  })
+}
+
 test "names in :not needn't be known, and other verdicts stay as they are" with scenarios {
   rules = """
     .panel:not([hidden])\{}

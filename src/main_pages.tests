@@ -28,6 +28,35 @@ test "a page is read though a notice is above its doctype, and a script isn't" w
   })
 }
 
+test "a query that holds a slash can follow a page's name, but not a script's" with scenarios {
+  files: List<(Str, Str)> = [
+    ("style.css", ".next\{}\n.load\{}\n.below\{}\n.view\{}\n"),
+    ("site/index.html", "<!doctype html>\n<p>Hello</p>\n"),
+    ("site/list.html?next=/a", "Go <b class=next>on</b>\n"),
+    ("site/load.php?file=a.js", "show('load');\n"),
+    ("site/c.js?v/d", "show('below');\n"),
+    ("site/view.php?file=a.png", "Notice\n<!doctype html>\n<p class=view>Hi</p>\n"),
+  ]
+
+  stdout = """
+    used      line 1: .next
+              site/list.html?next=/a:1:4 <b class="next">
+    kept      line 2: .load
+              not judged: site/load.php?file=a.js:1 mentions "load"
+    removed   line 3: .below
+    used      line 4: .view
+              site/view.php?file=a.png:3:1 <p class="view">
+    skipped   site/c.js?v/d: not taken for a page
+    skipped   site/load.php?file=a.js: not taken for a page
+    4 rules, 3 pages: 2 used, 0 possible, 1 kept, 1 removed. 33 bytes down to 24.
+
+    """
+
+  with_files(files, () => {
+    expect run_command("style.css site --scripts") == CommandResult { stdout }
+  })
+}
+
 test "markup can be named as a page, and plain classes can be listed" with scenarios {
   rules = """
     .bar\{}

@@ -149,6 +149,46 @@ test "a repeat is reported again, and a list with a comment is left whole" with 
   })
 }
 
+test "a list with nested rules is left whole, even if a misplaced @import is the reason shown"
+    with scenarios {
+  rules = """
+    p, .old\{}
+    p, #old\{b\{}}
+    .old, .gone\{}
+    @import "a.css";
+    p, #old\{b\{}}
+    .old, .gone\{}
+
+    """
+
+  files: List<(Str, Str)> = [
+    ("style.css", rules),
+    ("index.html", "<!doctype html>\n<p>Hello</p>\n"),
+  ]
+
+  stdout = """
+    used      line 1: p, .old
+              index.html:2:1 <p>
+              not judged: removing it could switch on a misplaced @import, @charset or byte order mark
+              trimmed: ".old"
+    used      line 2: p, #old
+              index.html:2:1 <p>
+              not judged: removing it could switch on a misplaced @import, @charset or byte order mark
+    kept      line 3: .old, .gone
+              not judged: removing it could switch on a misplaced @import, @charset or byte order mark
+    used      line 5: p, #old
+              index.html:2:1 <p>
+              not judged: it has rules nested in it
+    removed   line 6: .old, .gone
+    5 rules, 1 page: 3 used, 0 possible, 1 kept, 1 removed. 81 bytes down to 61.
+
+    """
+
+  with_files(files, () => {
+    expect run_command("style.css index.html --trim") == CommandResult { stdout }
+  })
+}
+
 test "trimmed selectors come after a rule's other lines, and are safe to show" with scenarios {
   stdout = """
     kept      line 1: .old, :frob, .\u{fffd}

@@ -69,6 +69,42 @@ test "a rule that typing or deleting could make match is possible" with scenario
   })
 }
 
+test "a rule stays that could match in a template, in quirks mode or by an implied tag"
+    with scenarios {
+  rules = """
+    .row\{}
+    ul > .row\{}
+    ol > .row\{}
+    .note\{}
+    tbody > tr > td\{}
+
+    """
+
+  files: List<(Str, Str)> = [
+    ("style.css", rules),
+    ("site/list.html", "<!doctype html>\n<ul></ul>\n<template><li class=row></li></template>\n"),
+    ("site/old.html", "<p class=Note>Hi</p>\n<table><tr><td>1</table>\n"),
+  ]
+
+  stdout = """
+    possible  line 1: .row
+              could match site/list.html:3:11 <li class="row">
+    kept      line 2: ul > .row
+              not judged: the structure of site/list.html is uncertain
+    removed   line 3: ol > .row
+    possible  line 4: .note
+              could match site/old.html:1:1 <p class="Note">
+    used      line 5: tbody > tr > td
+              site/old.html:2:12 <td>
+    5 rules, 2 pages: 1 used, 2 possible, 1 kept, 1 removed. 57 bytes down to 45.
+
+    """
+
+  with_files(files, () => {
+    expect run_command("style.css site") == CommandResult { stdout }
+  })
+}
+
 test "it says what it couldn't judge, and why" with scenarios {
   stdout = """
     kept      line 1: i u
@@ -86,6 +122,39 @@ test "it says what it couldn't judge, and why" with scenarios {
     write_file("odd.css", "i u\{}body\{a\{}}.\u{202e}\{}")
     write_file("odd.html", "<a><a><u></u><i>")
     expect run_command("odd.css odd.html site") == CommandResult { stdout }
+  })
+}
+
+test "rules in a condition or a layer are judged, and those in a scope aren't" with scenarios {
+  rules = """
+    @media print\{.gone\{}}
+    @layer base\{.gone\{}}
+    @supports (gap:0)\{/* why */.gone\{}}
+    @keyframes spin\{to\{}}
+    @scope (.card)\{b\{}}
+    .gone\{b\{}}
+
+    """
+
+  files: List<(Str, Str)> = [
+    ("style.css", rules),
+    ("index.html", "<!doctype html>\n<p>Hello</p>\n"),
+  ]
+
+  stdout = """
+    removed   line 1: .gone
+    removed   line 2: .gone
+    removed   line 3: .gone
+    kept      line 5: @scope (.card)
+              not judged: this at-rule isn't understood
+    kept      line 6: .gone
+              not judged: it has rules nested in it
+    5 rules, 1 page: 0 used, 0 possible, 2 kept, 3 removed. 132 bytes down to 97.
+
+    """
+
+  with_files(files, () => {
+    expect run_command("style.css index.html") == CommandResult { stdout }
   })
 }
 
@@ -116,6 +185,26 @@ test "a name in a stylesheet that declares GB2312 isn't understood" with scenari
 
   page = "<!doctype html>\n<p class=\"目录\">Hello</p>\n"
   with_files([("style.css", rules), ("index.html", page)], () => {
+    expect run_command("style.css index.html --trim") == CommandResult { stdout }
+  })
+}
+
+test "a byte order mark overrules a @charset" with scenarios {
+  files: List<(Str, Str)> = [
+    ("style.css", "\u{feff}@charset \"gb2312\";\n.目录, .标题\{}\n.标题\{}\n"),
+    ("index.html", "<!doctype html>\n<p class=\"目录\">Hello</p>\n"),
+  ]
+
+  stdout = """
+    used      line 2: .目录, .标题
+              index.html:2:1 <p class="目录">
+              trimmed: ".标题"
+    removed   line 3: .标题
+    2 rules, 1 page: 1 used, 0 possible, 0 kept, 1 removed. 51 bytes down to 32.
+
+    """
+
+  with_files(files, () => {
     expect run_command("style.css index.html --trim") == CommandResult { stdout }
   })
 }
