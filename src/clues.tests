@@ -1,31 +1,12 @@
-import ./helpers { page_of, scripts_of }
+import ./helpers { survey_of }
 import ./report
-import ./stylesheet
-import ./surveys { Survey }
 
-fn survey_of(
-  css: Str,
-  pages: [Str],
-  script: Str,
-  classes: Str = "",
-  trims: Bool = false,
-) -> Survey {
-  var survey = Survey(stylesheet.parse(css), scripts_of(classes), trims)
-  var clues = Clues(survey.findings.map(finding => finding.selector))
-  clues.add_script(Script { file_name: "a.js", text: script })
-  for html in pages {
-    page = page_of("<!doctype html>{html}")
-    survey.add_page("a.html", page)
-    clues.add_page("a.html", page)
-  }
-
-  survey.keep_mentioned(clues)
-  survey
-}
+const doctype = "<!doctype html>"
 
 // Returns each name that keeps the rule, with its line.
 fn reasons(selector: Str, pages: [Str], script: Str, classes: Str = "") -> Text {
-  finding = survey_of("{selector}\{}", pages, script, classes).findings[0]
+  documents = pages.map(html => "{doctype}{html}")
+  finding = survey_of("{selector}\{}", documents.map(html => html[..]), script, classes).findings[0]
   expect finding.verdict() == if finding.mentions.is_empty() { :removed } else { :kept }
   finding.mentions.map(mention => "{mention.name}:{mention.place.line}").join(" ")
 }
@@ -79,13 +60,13 @@ test "the first such selector's mentioned names are given once each, in the orde
 }
 
 test "a rule that stays anyway is reported as before" {
-  survey = survey_of(`b,.hit{}b:hover.hit{}.hit,:frob{}.hit{i{}}`, ["<b>"], "hit", "hit")
+  survey = survey_of(`b,.hit{}b:hover.hit{}.hit,:frob{}.hit{i{}}`, ["{doctype}<b>"], "hit", "hit")
   expect survey.findings.all(finding => finding.mentions.is_empty())
 }
 
 test "a kept rule is written with its blocks, and its names are safe to show" {
-  survey =
-    survey_of(`@media print{@supports (a:b){.a\1b {}.x{}}}@media print{.x{}}`, [""], "\na\u{1b}")
+  css = `@media print{@supports (a:b){.a\1b {}.x{}}}@media print{.x{}}`
+  survey = survey_of(css, [doctype], "\na\u{1b}")
   expect survey.smaller_stylesheet() == `@media print{@supports (a:b){.a\1b {}}}`.bytes
   expect report.describe_finding(survey.findings[0])
     == "kept      line 1: .a\\1b\n          not judged: a.js:2 mentions \"a\u{fffd}\"\n"
@@ -93,7 +74,7 @@ test "a kept rule is written with its blocks, and its names are safe to show" {
 
 test "a selector that would keep a rule isn't trimmed, whatever its rule's verdict" {
   css = `b,.hit,.x,.hit.x{}.x,.hit,#tip{}:frob,.x,#tip{}.x,b.listed{}.x,.y{}`
-  survey = survey_of(css, ["<b>"], "hit tip", "listed", trims: true)
+  survey = survey_of(css, ["{doctype}<b>"], "hit tip", "listed", trims: true)
   expect survey.smaller_stylesheet() == `b,.hit{}.hit,#tip{}:frob,#tip{}b.listed{}`.bytes
   expect survey.findings.map(finding => finding.mentions.size) == [0, 1, 0, 0, 0]
 }

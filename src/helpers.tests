@@ -1,12 +1,20 @@
+// What the tests of several modules share.
+import random { Rng }
+import ./clues { Clues }
 import ./html_events { HtmlParser }
+import ./mentions { Script }
 import ./pages { Page }
 import ./script_classes { ScriptClasses }
 import ./selector_parser
 import ./selectors { Selector }
+import ./stylesheet
+import ./surveys { Survey }
 import ./tree_builder
 
-pub fn page_of(html: Str) -> Page {
-  tree_builder.build(HtmlParser.read_events(html, is_xml: false, with_scripts: false))
+pub fn pick(edit rng: Rng, choices: [Str]) -> Text { choices[rng.below(choices.size)] }
+
+pub fn page_of(html: Str, is_xml: Bool = false) -> Page {
+  tree_builder.build(HtmlParser.read_events(html, is_xml, with_scripts: false), is_xml)
 }
 
 pub fn selector_of(text: Str) -> Selector {
@@ -19,4 +27,25 @@ pub fn scripts_of(list: Str) -> ScriptClasses {
   var scripts = ScriptClasses()
   scripts.add_list(list)
   scripts
+}
+
+// The pages are named by their positions, and the script is a.js.
+pub fn survey_of(
+  css: [u8],
+  pages: [Str],
+  script: Str? = none,
+  listed: Str = "",
+  trims: Bool = false,
+  is_xml: Bool = false,
+) -> Survey {
+  var survey = Survey(stylesheet.parse(css), scripts_of(listed), trims)
+  parsed = pages.map(html => page_of(html, is_xml))
+  for at, page in parsed { survey.add_page("{at}", page) }
+
+  text = script else return survey
+  var clues = Clues(survey.findings.map(finding => finding.selector))
+  clues.add_script(Script { file_name: "a.js", text })
+  for at, page in parsed { clues.add_page("{at}", page) }
+  survey.keep_mentioned(clues)
+  survey
 }

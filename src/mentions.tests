@@ -1,4 +1,5 @@
 import random { Rng }
+import ./helpers { pick }
 import ./names { NameKind }
 
 fn earliest_in(scripts: [Script], name: Name) -> Place? {
@@ -91,7 +92,8 @@ test "a mention doesn't run from one script into the next" {
   expect earliest_in(scripts, Name { kind: :tag, text: "p" }) is none
 }
 
-// The rest is a slow model, written from the ticket's words. It tries each name at each place.
+// The rest is a slow model, written from README.md's table of mentions. It tries each name at each
+// place.
 fn is_word_at(text: [u8], at: Int) -> Bool {
   text.get(at) is some(byte) and (byte.is_letter() or byte.is_digit() or "-_".has(byte))
 }
@@ -142,7 +144,7 @@ fn model_earliest(scripts: [Script], names: [Name]) -> Place? {
 }
 
 fn random_text(edit rng: Rng, parts: [Str], count: Size) -> Text {
-  List.filled_by(count, _ => parts[rng.below(parts.size)]).join("")
+  List.filled_by(count, _ => pick(edit rng, parts)).join("")
 }
 
 test "many names are found together just where the model finds each" (seed: u32) {

@@ -1,9 +1,7 @@
 // Compares the whole survey, from text to verdict, with a slow matcher that's written from CSS's
 // definitions. The model tries every way that a script and a visitor could change a small page.
 import random { Rng }
-import ./helpers { page_of, scripts_of }
-import ./stylesheet
-import ./surveys { Survey }
+import ./helpers { pick, survey_of }
 
 // The first three nodes are html, head and body. Each node's start tag is on its own line. The
 // lines end inside the tags, so that there are no spaces between them.
@@ -27,8 +25,6 @@ type Part =
 // The first link's combinator isn't used.
 data Link { combinator: Text, parts: List<Part> }
 data Chain { links: List<Link> }
-
-fn pick(edit rng: Rng, choices: [Str]) -> Text { choices[rng.below(choices.size)] }
 
 table Editing | attribute: Str                   | is_editor: Bool {
   absent      | ""                               | false
@@ -189,12 +185,7 @@ fn first_match(chain: Chain, nodes: [Node], world: World) -> Size? {
   none
 }
 
-fn survey_of(chains: [Chain], pages: [Text]) -> Survey {
-  css = chains.map(chain => "{written(chain)}\{}").join("")
-  var survey = Survey(stylesheet.parse(css), scripts_of("js"))
-  for at, html in pages { survey.add_page("{at}", page_of(html)) }
-  survey
-}
+fn rule_for_each(chains: [Chain]) -> Text { chains.map(chain => "{written(chain)}\{}").join("") }
 
 test "where nothing can change, exactly the rules that match survive, with their first match" (
   seed: u32,
@@ -202,7 +193,7 @@ test "where nothing can change, exactly the rules that match survive, with their
   var rng = random.new(seed)
   pages = List.filled_by(2, _ => random_page(edit rng, 9))
   chains = List.filled_by(20, _ => random_chain(edit rng, 2, can_change: false))
-  survey = survey_of(chains, pages.map(page => page.1))
+  survey = survey_of(rule_for_each(chains), pages.map(page => page.1[..]), listed: "js")
 
   var survivors = ""
   for number, chain in chains {
@@ -232,8 +223,7 @@ test "where nothing can change, trimming leaves exactly the selectors that match
     if not left.is_empty() { survivors.add(rule_of(left)) }
   }
 
-  var survey = Survey(stylesheet.parse(css), scripts_of("js"), trims: true)
-  for page in pages { survey.add_page("page", page_of(page.1)) }
+  survey = survey_of(css, pages.map(page => page.1[..]), listed: "js", trims: true)
   expect survey.smaller_stylesheet() == survivors.bytes
 }
 
@@ -246,7 +236,7 @@ test "no script or visitor can make a removed rule match, and a used rule's elem
   var rng = random.new(seed)
   (nodes, html) = random_page(edit rng, 3)
   chains = List.filled_by(40, _ => random_chain(edit rng, 1, can_change: true))
-  for number, finding in survey_of(chains, [html]).findings {
+  for number, finding in survey_of(rule_for_each(chains), [html], listed: "js").findings {
     chain = chains[number]
     if finding.verdict() is :used {
       line = finding.sighting?.element.place?.line else panic("every tag is written out")
@@ -286,9 +276,7 @@ test "a selector stays if some typing or deleting can make it match, and seldom 
   worlds = ways_to_edit(nodes).map(edited => World { ..as_saved(nodes), edited })
   chains = List.filled_by(30, _ => random_chain(edit rng, 1, can_change: false))
   css = chains.map(chain => "{written(chain)},p\{}").join("")
-  var survey = Survey(stylesheet.parse(css), scripts_of(""), trims: true)
-  survey.add_page("page", page_of(html))
-  for number, finding in survey.findings {
+  for number, finding in survey_of(css, [html], trims: true).findings {
     chain = chains[number]
     expect (finding.verdict() is :used) == (first_match(chain, nodes, as_saved(nodes)) is not none)
     if worlds.any(world => first_match(chain, nodes, world) is not none) {

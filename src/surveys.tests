@@ -1,13 +1,4 @@
-import ./helpers { page_of }
-import ./html_events { HtmlParser }
-import ./tree_builder
-
-// The pages are named by their positions.
-fn survey_of(css: Str, pages: [Str], trims: Bool = false) -> Survey {
-  var survey = Survey(stylesheet.parse(css), ScriptClasses(), trims)
-  for at, html in pages { survey.add_page("{at}", page_of(html)) }
-  survey
-}
+import ./helpers { survey_of }
 
 fn verdicts(css: Str, pages: [Str]) -> List<Verdict> {
   survey_of(css, pages).findings.map(finding => finding.verdict())
@@ -79,13 +70,8 @@ test "outside HTML, a selector's case may matter" {
 test "a match that relies on ignoring case is certain in HTML, and open elsewhere" {
   selector = each("A", "[TYPE]", "[type=B]", "[type^=B]", "[viewbox]")
   (start, is_xml) = each(("<p>", false), ("<svg>", false), ("<math>", false), ("<p>", true))
-  events = HtmlParser.read_events(
-    "{start}<a id='a' type='b' viewBox=''{each("/>", "></a>")}",
-    is_xml,
-    with_scripts: false,
-  )
-  var survey = Survey(stylesheet.parse("{selector}\{}#a:not({selector})\{}"), ScriptClasses())
-  survey.add_page("page", tree_builder.build(events, is_xml))
+  html = "{start}<a id='a' type='b' viewBox=''{each("/>", "></a>")}"
+  survey = survey_of("{selector}\{}#a:not({selector})\{}", [html], is_xml: is_xml)
   expect survey.findings.map(finding => finding.verdict())
     == if start == "<p>" and not is_xml { [:used, :removed] } else { [:possible, :possible] }
 }
@@ -243,8 +229,7 @@ test "a selector outside ASCII can be lost just if its stylesheet is UTF-8" (
     if not left.is_empty() { survivors.add(rule_of(left)) }
   }
 
-  var survey = Survey(stylesheet.parse(concat([start, css, end])), ScriptClasses(), trims: true)
-  survey.add_page("page", page_of("<b>"))
+  survey = survey_of(concat([start, css, end]), ["<b>"], trims: true)
   expect survey.smaller_stylesheet() == concat([start, survivors, end])
 }
 

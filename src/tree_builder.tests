@@ -1,8 +1,4 @@
-import ./html_events { HtmlParser }
-
-fn page_of(html: Str) -> Page {
-  build(HtmlParser.read_events(html, is_xml: false, with_scripts: false))
-}
+import ./helpers { page_of }
 
 // Writes the elements below `parent` as in `ul(li li)`, and checks their links to their siblings.
 fn outline(page: Page, parent: Size?) -> Text {

@@ -1,13 +1,11 @@
 // Compares the trees that are built from random markup with those of the model in browser.tests.
 import random { Rng }
 import ./browser { Node, Token }
-import ./helpers { page_of, selector_of }
-import ./html_events { HtmlParser }
+import ./helpers { page_of, pick, selector_of }
 import ./matching
 import ./pages { Content, Element, Page }
 import ./script_classes { ScriptClasses }
 import ./selectors { AttributeTest, Selector }
-import ./tree_builder
 
 const common_tags = "a b body div head html li p span ul".words().list()
 
@@ -41,8 +39,6 @@ const openings = [
   "", "", "", "p", "ul li", "select", "ruby", "table", "table td", "b table td p", "template",
   "table td b object", "body noscript", "p svg", "svg foreignobject", "math mi",
 ]
-
-fn pick(edit rng: Rng, choices: [Str]) -> Text { choices[rng.below(choices.size)] }
 
 // A page uses only a few tags, so that they meet often.
 fn random_tokens(edit rng: Rng) -> List<Token> {
@@ -253,8 +249,7 @@ test "in XHTML, a rule for any element stays, whatever that's nested in" (seed: 
     xml = "<{name} id='e{at}'>{text}{xml}</{name}>"
   }
 
-  page =
-    tree_builder.build(HtmlParser.read_events(xml, is_xml: true, with_scripts: false), is_xml: true)
+  page = page_of(xml, is_xml: true)
   chain = List.filled_by(tags.size, at => "{tags[at]}#e{at}").join(" > ")
   expect matching.best_match(selector_of(chain), page, ScriptClasses()) is not none
 }

@@ -60,7 +60,8 @@ table Gap | text: Str {
   line    | "\r\n\t"
 }
 
-// The model follows the ticket's words, and strikes out what each dead selector takes with it.
+// The model strikes out what each dead selector takes with it: everything back to the end of the
+// one before it, or at the start of the list, everything up to the first that's left.
 test "a generated list loses just its dead selectors and their commas" (
   drawn: List<(Gap, Choice, Gap)>,
 ) {
