@@ -1,6 +1,7 @@
 // Finds a saved website's pages and reads them. A page that's missed could lose its rules, so
 // anything that can't be read is a failure.
 import io
+import ./file_starts { has_early_doctype, is_markup_around_html, starts_with_html_tag }
 import ./html_events { HtmlParser }
 import ./pages { Page }
 import ./tree_builder
@@ -26,12 +27,6 @@ const packed_extensions = ["gz", "br"]
 const asset_extensions = [
   "avif", "css", "eot", "gif", "ico", "jpeg", "jpg", "js", "json", "map", "mjs", "mp3", "mp4",
   "otf", "pdf", "png", "svg", "ttf", "webm", "webp", "woff", "woff2", "zip",
-]
-
-// A document that begins with one of these is taken for HTML, much as a browser would guess.
-const first_tags = [
-  "!doctype html", "a", "b", "base", "body", "br", "div", "font", "h1", "head", "html", "iframe",
-  "link", "meta", "p", "script", "style", "table", "title",
 ]
 
 spec fn is_accounted_for(entry: io.WalkEntry, folder: Path, found: Found) -> Bool {
@@ -117,7 +112,7 @@ fn is_packed_page(name: Str, path: Path) -> Bool {
   stat = io.stat(path) else return true
   if stat.kind is not :file { return true }
 
-  start = read_start(path, stat.size, skip_preamble)
+  start = file_starts.read_after_preamble(path, stat.size)
   not starts_with_html_tag(start) and not is_markup_around_html(start)
 }
 
@@ -163,7 +158,7 @@ fn is_page(name: Str, path: Path, is_copy: Bool) -> Bool {
   if stat.kind != :file { return false }
   if has_page_name { return true }
 
-  start = read_start(path, stat.size, skip_preamble)
+  start = file_starts.read_after_preamble(path, stat.size)
   starts_with_html_tag(start)
     or (not has_plain_asset_name and is_markup_around_html(start))
     or (not is_named_like_asset(name) and has_early_doctype(path, stat.size, is_copy))
@@ -174,7 +169,7 @@ fn may_be_named_as_page(name: Str, path: Path) -> Bool {
   stat = io.stat(path) else return true
   stat.kind is not :file
     or is_page(own_name(name), path, is_copy: false)
-    or read_start(path, stat.size, text => text.trim_start()).starts_with("<")
+    or file_starts.starts_with_markup(path, stat.size)
 }
 
 // A query, .gz or .br may come after the name.
@@ -184,67 +179,6 @@ fn is_named_like_asset(name: Str) -> Bool {
 }
 
 pub fn own_name(name: Str) -> Str { name.cut_last('/').1 else name }
-
-// A server may print a notice above a page's doctype.
-fn has_early_doctype(path: Path, file_size: Int, is_copy: Bool) -> Bool {
-  bytes = io.open(path).read_exact(0, min(file_size, 4096)) else fail io.error(path, :changed)
-
-  // gzip can store text as it is. Such a copy would stop the run if it were taken for a page.
-  if is_copy and bytes.starts_with([0x1f, 0x8b]) { return false }
-  plain_text(bytes).lower_ascii().contains("<!doctype html")
-}
-
-// Returns the start of what `skip` leaves of a file, in lower case.
-fn read_start(path: Path, file_size: Int, skip: fn([u8]) -> [u8]) -> List<u8> {
-  wanted = 4096
-  file = io.open(path)
-  var size = wanted
-  loop {
-    size = min(size * 2, file_size)
-    bytes = file.read_exact(0, size) else fail io.error(path, :changed)
-    text = plain_text(bytes)
-    content = skip(text)
-    if content.size >= wanted or size == file_size {
-      return content.first_items(wanted).lower_ascii()
-    }
-  }
-}
-
-// Drops a byte order mark, and UTF-16's zeros.
-fn plain_text(bytes: [u8]) -> List<u8> {
-  without_byte_order_mark(bytes).filter(byte => byte != 0 or not is_utf16(bytes))
-}
-
-fn is_utf16(bytes: [u8]) -> Bool {
-  bytes.starts_with([0xff, 0xfe]) or bytes.starts_with([0xfe, 0xff])
-}
-
-fn without_byte_order_mark(bytes: [u8]) -> [u8] {
-  if is_utf16(bytes) { return bytes[2..] }
-  bytes.strip_prefix("\u{feff}") else bytes
-}
-
-// Skips spaces, comments and XML declarations.
-fn skip_preamble(text: [u8]) -> [u8] {
-  var rest = text.trim_start()
-  while rest.starts_with("<!--") or rest.starts_with("<?") {
-    (_, after) = rest.cut_bytes(if rest.starts_with("<?") { ">" } else { "-->" })
-    rest = (after else return text[..0]).trim_start()
-  }
-
-  rest
-}
-
-fn starts_with_html_tag(start: [u8]) -> Bool {
-  inside = start.strip_prefix("<") else return false
-  words = inside.cut('>').0.cut('/').0.words().list()
-  [1, 2].any(count => first_tags.has(words.first_items(count).join(" ").utf8_lossy()))
-}
-
-fn is_markup_around_html(start: [u8]) -> Bool {
-  start.starts_with("<")
-    and ["<!doctype html", "<html", "<head", "<body"].any(tag => start.contains(tag))
-}
 
 // A query may have been saved after the extension, or before it.
 fn has_extension(name: Str, extensions: [Str]) -> Bool {
@@ -273,6 +207,5 @@ pub fn read_page(file: PageFile, with_scripts: Bool = false) -> Page {
 
 fn may_be_xml(name: Str, source: [u8]) -> Bool {
   has_extension(name, ["xhtml", "xht", "xml"])
-    or (not has_extension(name, page_extensions)
-      and without_byte_order_mark(source).starts_with("<?xml"))
+    or (not has_extension(name, page_extensions) and file_starts.has_xml_declaration(source))
 }
