@@ -2,9 +2,10 @@
 // can't be read is a failure.
 import glue
 import io
+import ./file_names
 import ./html_events { HtmlParser }
 import ./mentions { Script }
-import ./site { Identity, original_of, own_name }
+import ./site { Identity }
 
 pub data ScriptFile { name: Text, path: Path }
 
@@ -23,19 +24,14 @@ pub fn find_scripts(name: Str, folder: Path, pages: Set<Identity>) -> List<Scrip
 }
 
 fn is_script(folder: Path, entry: io.WalkEntry, pages: Set<Identity>) -> Bool {
-  original = original_of(entry.name)
-  if not has_script_name(original else entry.name) { return false }
-  if original is some(name) and site.has_original(folder, name) { return false }
+  if not file_names.is_script(entry.name) or site.is_packed_copy(folder, entry.name) {
+    return false
+  }
 
   stat = io.stat(entry.path) else return true  // Reading a broken link will fail.
   if stat.kind is :folder { return false }
   if stat.kind is not :file { fail io.error(entry.path, :not_file) }  // A pipe might never end.
   not (site.identity_of(entry.path) is some(identity) and pages.has(identity))
-}
-
-// A query may have been saved after the extension, or before it.
-fn has_script_name(name: Str) -> Bool {
-  [name, own_name(name).cut('?').0].any(part => site.extension_of(part) is "js" | "mjs")
 }
 
 pub fn read_script(file: ScriptFile) -> Script {
@@ -51,7 +47,7 @@ pub fn read_script(file: ScriptFile) -> Script {
       }
   }
 
-  if original_of(file.name) is not none {
+  if file_names.is_packed(file.name) {
     fail UnreadableScript { name: file.name, reason: "it's packed, so unpack it first" }
   }
 

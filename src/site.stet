@@ -1,6 +1,7 @@
 // Finds a saved website's pages and reads them. A page that's missed could lose its rules, so
 // anything that can't be read is a failure.
 import io
+import ./file_names { is_archive, is_probably_asset }
 import ./file_starts { has_early_doctype, is_markup_around_html, starts_with_html_tag }
 import ./html_events { HtmlParser }
 import ./pages { Page }
@@ -18,16 +19,6 @@ pub data PackedPage { name: Text }
 
 // The file was named as a page, but it may be a script or a list that's in the wrong place.
 pub data NotAPage { name: Text }
-
-const page_extensions = ["html", "htm", "shtml", "xhtml", "xht"]
-const archive_extensions = ["mhtml", "mht", "webarchive"]
-const packed_extensions = ["gz", "br"]
-
-// A link with such a name may lead out of the folder.
-const asset_extensions = [
-  "avif", "css", "eot", "gif", "ico", "jpeg", "jpg", "js", "json", "map", "mjs", "mp3", "mp4",
-  "otf", "pdf", "png", "svg", "ttf", "webm", "webp", "woff", "woff2", "zip",
-]
 
 spec fn is_accounted_for(entry: io.WalkEntry, folder: Path, found: Found) -> Bool {
   (any file in found.pages { file.path == entry.path })
@@ -91,7 +82,7 @@ pub fn shown_name(folder_name: Str, entry: io.WalkEntry) -> Text {
 
 // Most sites have many such files, which would bury the others in the list of what's skipped.
 fn is_left_out(name: Str, is_copy: Bool) -> Bool {
-  is_copy or is_named_like_asset(name) or name.split('/').any(part => part.starts_with("."))
+  is_copy or is_probably_asset(name) or file_names.is_hidden(name)
 }
 
 pub fn is_folder(path: Path) -> Bool { io.stat(path)?.kind == :folder }
@@ -101,14 +92,11 @@ pub type Identity = (Int, Int)
 
 pub fn identity_of(path: Path) -> Identity? { io.stat(path).map(stat => (stat.device, stat.inode)) }
 
-fn is_archive(name: Str) -> Bool { has_extension(own_name(name), archive_extensions) }
-
+// Only a file's first bytes can tell a packed page from a page whose query ends in .gz or .br.
 fn is_packed_page(name: Str, path: Path) -> Bool {
-  original = original_of(name) else return false
-  if not has_extension(own_name(original), page_extensions) { return false }
+  if not file_names.is_packed_page(name) { return false }
+  if not file_names.has_packed_query(name) { return true }
 
-  // The ending may belong to the query, as in get.html?f=a.tar.gz.
-  if not own_name(name).has('?') or unpacked_name(name) is none { return true }
   stat = io.stat(path) else return true
   if stat.kind is not :file { return true }
 
@@ -117,40 +105,22 @@ fn is_packed_page(name: Str, path: Path) -> Bool {
 }
 
 // Servers keep packed copies, such as a.html.gz beside a.html.
-fn is_packed_copy(folder: Path, name: Str) -> Bool {
-  original_of(name) is some(original) and has_original(folder, original)
-}
-
-pub fn has_original(folder: Path, name: Str) -> Bool {
-  original = folder.inside(name) else return false
+pub fn is_packed_copy(folder: Path, name: Str) -> Bool {
+  original_name = file_names.original_of(name) else return false
+  original = folder.inside(original_name) else return false
 
   // Whether an original that's out of reach stops the run is decided when its own turn comes.
   stat = io.stat(original) catch io.Error { reason: :denied, .. } { return false }
   stat?.kind == :file
 }
 
-// Returns a packed file's name without its .gz or .br, which may come before a query or after it.
-pub fn original_of(name: Str) -> Text? {
-  if unpacked_name(name) is some(original) { return original }
-
-  query = try own_name(name).cut('?').1
-  "{try unpacked_name(name.trim_suffix("?{query}"))}?{query}"
-}
-
-// Returns none unless the name ends in .gz or .br.
-fn unpacked_name(name: Str) -> Str? {
-  if packed_extensions.has(extension_of(name)) { name.cut_last('.').0 } else { none }
-}
-
-pub fn extension_of(name: Str) -> Text { (name.cut_last('.').1 else "").lower_ascii() }
-
 // A downloader may save a page as `about`, `index.php?p=2` or `Node.js`, so a name can't rule one
 // out.
 fn is_page(name: Str, path: Path, is_copy: Bool) -> Bool {
-  has_page_name = has_extension(name, page_extensions) and original_of(name) is none
-  has_plain_asset_name = has_extension(name, asset_extensions) and not name.has('?')
+  has_page_name = file_names.has_page_extension(name) and not file_names.is_packed(name)
+  is_plainly_asset = file_names.is_plainly_asset(name)
   found = io.stat(path) catch e {
-    if has_plain_asset_name and e.reason is :denied { return false }
+    if is_plainly_asset and e.reason is :denied { return false }
     fail e
   }
 
@@ -160,29 +130,16 @@ fn is_page(name: Str, path: Path, is_copy: Bool) -> Bool {
 
   start = file_starts.read_after_preamble(path, stat.size)
   starts_with_html_tag(start)
-    or (not has_plain_asset_name and is_markup_around_html(start))
-    or (not is_named_like_asset(name) and has_early_doctype(path, stat.size, is_copy))
+    or (not is_plainly_asset and is_markup_around_html(start))
+    or (not is_probably_asset(name) and has_early_doctype(path, stat.size, is_copy))
 }
 
 fn may_be_named_as_page(name: Str, path: Path) -> Bool {
   // A pipe can only be read once, and reading a missing file will fail.
   stat = io.stat(path) else return true
   stat.kind is not :file
-    or is_page(own_name(name), path, is_copy: false)
+    or is_page(file_names.own_name(name), path, is_copy: false)
     or file_starts.starts_with_markup(path, stat.size)
-}
-
-// A query, .gz or .br may come after the name.
-fn is_named_like_asset(name: Str) -> Bool {
-  before_query = own_name(name).cut('?').0
-  asset_extensions.has(extension_of(unpacked_name(before_query) else before_query))
-}
-
-pub fn own_name(name: Str) -> Str { name.cut_last('/').1 else name }
-
-// A query may have been saved after the extension, or before it.
-fn has_extension(name: Str, extensions: [Str]) -> Bool {
-  [name, name.cut('?').0].any(part => extensions.has(extension_of(part)))
 }
 
 pub fn read_page(file: PageFile, with_scripts: Bool = false) -> Page {
@@ -206,6 +163,6 @@ pub fn read_page(file: PageFile, with_scripts: Bool = false) -> Page {
 }
 
 fn may_be_xml(name: Str, source: [u8]) -> Bool {
-  has_extension(name, ["xhtml", "xht", "xml"])
-    or (not has_extension(name, page_extensions) and file_starts.has_xml_declaration(source))
+  file_names.has_xml_extension(name)
+    or (not file_names.has_page_extension(name) and file_starts.has_xml_declaration(source))
 }
