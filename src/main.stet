@@ -8,10 +8,11 @@ import io
 import system
 import ./clues { Clues, own_scripts_of }
 import ./mentions { Script }
+import ./page_files { PageFile }
 import ./report
 import ./script_classes { ScriptClasses }
 import ./script_files { ScriptFile }
-import ./site { Found, PageFile, SkippedFile, identity_of }
+import ./site { Found, SkippedFile, identity_of }
 import ./stylesheet
 import ./surveys { NamedPage, Survey }
 
@@ -204,7 +205,7 @@ fn refuse_same_file(out: Path, input: Path) {
 spec fn has_page(survey: Survey, at: Int, file: PageFile) -> Bool {
   0 <= at < survey.pages.size
     and survey.pages[at].name == file.name
-    and any site.read_page(opened, _) returned page {
+    and any page_files.read_page(opened, _) returned page {
       opened == file and identical(page, survey.pages[at].page)
     }
 }
@@ -230,7 +231,7 @@ fn survey_pages(edit survey: Survey, files: [PageFile], edit clues: Clues?) -> T
   // Without clues, no rule is kept for a script. With them, all the pages and scripts count.
   claim (clues is none) == (old clues is none)
   claim if clues is none { survey.has_no_mentions() }
-  claim before site.read_page(_, with_scripts) { with_scripts == (old clues is not none) }
+  claim before page_files.read_page(_, with_scripts) { with_scripts == (old clues is not none) }
   claim if succeeds and clues is some(gathered) and old clues is some(start) {
     has_clues_of(gathered, start.scripts(), survey.pages) and every finding in survey.findings {
       surveys.heeds_scripts(finding, gathered, survey.scripts)
@@ -241,7 +242,7 @@ fn survey_pages(edit survey: Survey, files: [PageFile], edit clues: Clues?) -> T
   for done, file in files {
     invariant survey.pages.size == done and every at in 0..done { has_page(survey, at, files[at]) }
 
-    page = site.read_page(file, with_scripts: clues is not none) catch glue.LibraryError(e) {
+    page = page_files.read_page(file, with_scripts: clues is not none) catch glue.LibraryError(e) {
       fail Failure { message: "{file.name}: html.parser couldn't read this page: {e.message}" }
     }
 

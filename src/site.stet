@@ -1,13 +1,9 @@
-// Finds a saved website's pages and reads them. A page that's missed could lose its rules, so
-// anything that can't be read is a failure.
+// Finds a saved website's pages, by their names and their first bytes. A page that's missed could
+// lose its rules, so anything that can't be read is a failure.
 import io
 import ./file_names { is_archive, is_probably_asset }
 import ./file_starts { has_early_doctype, is_markup_around_html, starts_with_html_tag }
-import ./html_events { HtmlParser }
-import ./pages { Page }
-import ./tree_builder
-
-pub data PageFile { name: Text, path: Path }
+import ./page_files { PageFile }
 
 // A file that wasn't taken for a page, though it might hold some markup.
 pub data SkippedFile { name: Text, path: Path }
@@ -140,29 +136,4 @@ fn may_be_named_as_page(name: Str, path: Path) -> Bool {
   stat.kind is not :file
     or is_page(file_names.own_name(name), path, is_copy: false)
     or file_starts.starts_with_markup(path, stat.size)
-}
-
-pub fn read_page(file: PageFile, with_scripts: Bool = false) -> Page {
-  // The page is built from all of this file's bytes.
-  claim if succeeds {
-    any io.read(path, _) returned bytes {
-      path == file.path
-        and any HtmlParser.read_events(parsed, _, asked) returned events {
-          parsed == bytes
-            and asked == with_scripts
-            and any tree_builder.build(given, _) returned page {
-              identical(given, events) and identical(result, page)
-            }
-        }
-    }
-  }
-
-  source = io.read(file.path)
-  is_xml = may_be_xml(file.name, source)
-  tree_builder.build(HtmlParser.read_events(source, is_xml, with_scripts), is_xml)
-}
-
-fn may_be_xml(name: Str, source: [u8]) -> Bool {
-  file_names.has_xml_extension(name)
-    or (not file_names.has_page_extension(name) and file_starts.has_xml_declaration(source))
 }

@@ -36,11 +36,6 @@ test "markup that's named is a page, though it isn't one in a folder" {
   expect find_pages("feed", "site/feed.xml").pages.map(file => file.name) == ["feed"]
 }
 
-test "an XHTML page is doubted" {
-  expect read_page(PageFile { name: "a.html", path: "site/index.html" }).doubt is none
-  expect read_page(PageFile { name: "a.xhtml", path: "site/index.html" }).doubt?.oddity == :xml
-}
-
 fn is_found(name: Str, contents: [u8]) -> Bool {
   Fs.files["site/{name}"] = copy contents
   find_pages("site", "site").pages.any(file => file.name == "site/{name}")
@@ -260,24 +255,4 @@ test "a file that begins like a document isn't packed if only its query ends tha
 test "a folder can be named like an archive" {
   folder = each("site/a.mht", "site/a.html.gz", "site/a.mht?b", "site/a.html?b.gz")
   expect is_found("{folder.trim_prefix("site/")}/b.html", "") and not is_refused(folder)
-}
-
-fn saved_as(name: Str, contents: [u8]) -> Page {
-  Fs.files["site/{name}"] = copy contents
-  read_page(PageFile { name, path: "site/{name}" })
-}
-
-test "XHTML has CDATA sections, and no raw text" {
-  xml = each("<![CDATA[<b><script>]]><em/><script></script>", "<iframe><em/></iframe>")
-  expect saved_as("a.xhtml", "<html>{xml}</html>").mentions("em")
-}
-
-test "XHTML is doubted under another name too, unless that says it's HTML" {
-  xml = "<?xml version='1.0'?><html><body><div/><p/></body></html>"
-  expect saved_as(each("a.xml", "chapter", "a.xhtml?p=2"), xml).doubt?.oddity == :xml
-  expect saved_as("a.html", xml).doubt is none
-}
-
-test "in XHTML, a prefix isn't part of an element's name" {
-  expect saved_as("a.xhtml", "<html><m:math/></html>").mentions("math")
 }
