@@ -13,7 +13,7 @@ pub fn describe_finding(finding: Finding) -> Text {
     lines.push("not understood: \"{on_one_line(selector)}\"")
   }
 
-  if finding.rule.obstacle is some(obstacle) { lines.push("not judged: {obstacle.message}") }
+  if finding.rule.obstacle() is some(obstacle) { lines.push("not judged: {obstacle.message}") }
   for mention in finding.mentions {
     place = "{mention.place.file_name}:{mention.place.line}"
     lines.push("not judged: {place} mentions \"{mention.name}\"")

@@ -13,9 +13,21 @@ pub table Obstacle | message: Str {
 // Whether a browser would still apply the rule to what its selectors seem to match.
 pub fn Obstacle.leaves_selectors_alone(self) -> Bool { self is :nested_rules | :late_statement }
 
-// The prelude is what comes before the braces, which is usually a list of selectors. A rule
-// may have nested rules even if it gives another obstacle, since it only gives one.
-pub data Rule { line: Int, prelude: List<u8>, obstacle: Obstacle?, has_nested_rules: Bool }
+// The prelude is what comes before the braces, which is usually a list of selectors.
+pub data Rule {
+  line: Int,
+  prelude: List<u8>,
+  own_obstacle: Obstacle?,           // This is in the rule's own text.
+  outer_obstacle: Obstacle? = none,  // This comes from the rest of the stylesheet.
+}
+
+// The one reason that's reported. A rule whose selectors can't be judged gives its own.
+pub fn Rule.obstacle(self) -> Obstacle? {
+  if @own_obstacle is some(own) and not own.leaves_selectors_alone() { return own }
+  @outer_obstacle else @own_obstacle
+}
+
+pub fn Rule.has_nested_rules(self) -> Bool { @own_obstacle is some(:nested_rules) }
 
 // The numbers of some neighboring rules, from `first` up to but not including `end`.
 pub data RuleRange { first: Size, end: Size }
@@ -46,7 +58,11 @@ spec fn has_each_rule_once(pieces: [Piece], rules: [Rule]) -> Bool {
         and range.first == rule_count(pieces[..at])
         and range.end == range.first + 1
         and range.end <= rules.size
-        and is_text_of(piece.text, rules[range.first].prelude, rules[range.first].obstacle is none)
+        and is_text_of(
+          piece.text,
+          rules[range.first].prelude,
+          rules[range.first].obstacle() is none,
+        )
     }
   }
 }
@@ -278,7 +294,7 @@ fn Draft.keep(edit self, text: [u8]) {
 }
 
 fn Draft.add_rule(edit self, text: [u8], take rule: Rule) {
-  proved require is_text_of(text, rule.prelude, rule.obstacle is none)
+  proved require is_text_of(text, rule.prelude, rule.obstacle() is none)
   claim joined(@pieces) == joined(old @pieces) + text
 
   serves = RuleRange { first: @rules.size, end: @rules.size + 1 }
@@ -312,13 +328,11 @@ fn Draft.close_block(edit self, text: [u8]) {
   @pieces.push(Piece { text, role: :closing(block.opening_piece), serves })
 }
 
-// Makes the first `count` rules stay. One whose selectors aren't judged keeps its reason.
+// Makes the first `count` rules stay.
 fn Draft.obstruct(edit self, count: Size, obstacle: Obstacle) {
   claim @pieces == old @pieces
 
-  for edit rule in @rules[..count] {
-    if rule.obstacle?.leaves_selectors_alone() != false { rule.obstacle = obstacle }
-  }
+  for edit rule in @rules[..count] { rule.outer_obstacle = obstacle }
 }
 
 type Parser {
@@ -432,8 +446,7 @@ fn Parser.add_rule(edit self, prelude_end: Size, end: Size, obstacle: Obstacle?)
 
   text = @css[@cut_at..@offset_of(end)]
   prelude = text[start - @cut_at..@offset_of(prelude_end) - @cut_at]
-  has_nested_rules = obstacle is some(:nested_rules)
-  @cut(end, :rule(Rule { line: @line, prelude, obstacle, has_nested_rules }))
+  @cut(end, :rule(Rule { line: @line, prelude, own_obstacle: obstacle }))
 }
 
 fn count_line_ends(text: [u8]) -> Int {
@@ -463,7 +476,7 @@ fn Parser.cut(edit self, end: Size, take cut: Cut) {
       and is_text_of(
         @css[@cut_at..start_of(@tokens, @css, end)],
         rule.prelude,
-        rule.obstacle is none,
+        rule.obstacle() is none,
       )
   }
 
@@ -486,7 +499,7 @@ fn Parser.finish(take self, encoding: Encoding) -> Stylesheet {
   // Under a namespace, no rule's selectors are taken at face value.
   claim if old @has_namespace {
     every rule in result.rules {
-      rule.obstacle is some(obstacle) and not obstacle.leaves_selectors_alone()
+      rule.obstacle() is some(obstacle) and not obstacle.leaves_selectors_alone()
     }
   }
 

@@ -1,11 +1,11 @@
 // Removes every rule that has no obstacle and whose selector is `x`.
 fn without_x(css: Str) -> Text {
   sheet = parse(css)
-  is_removed = sheet.rules.map(rule => rule.obstacle is none and rule.prelude.trim() == "x")
+  is_removed = sheet.rules.map(rule => rule.obstacle() is none and rule.prelude.trim() == "x")
   sheet.without(is_removed).utf8_lossy()
 }
 
-fn obstacles(css: Str) -> List<Obstacle?> { parse(css).rules.map(rule => rule.obstacle) }
+fn obstacles(css: Str) -> List<Obstacle?> { parse(css).rules.map(rule => rule.obstacle()) }
 
 test "a rule goes with the spaces before it, and comments stay" {
   expect without_x("a \{ }\n\nx \{ }\n/*! MIT */ x\{}\nb\{}\n") == "a \{ }\n/*! MIT */\nb\{}\n"
@@ -126,7 +126,7 @@ test "however broken a stylesheet is, the surviving rules read back the same" (
   sheet = parse(css)
   expect sheet.without(sheet.rules.map(_ => false)) == css.bytes
 
-  survivors = sheet.rules.filter(rule => rule.obstacle is not none or rule.prelude.trim() != "x")
+  survivors = sheet.rules.filter(rule => rule.obstacle() is not none or rule.prelude.trim() != "x")
   expect parse(without_x(css)).rules.map(rule => rule.prelude)
     == survivors.map(rule => rule.prelude)
 }

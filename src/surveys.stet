@@ -32,7 +32,7 @@ pub fn Finding.verdict(self) -> Verdict {
   claim (result is :removed)
     == (@sighting is none
       and @unknown_selectors.is_empty()
-      and @rule.obstacle is none
+      and @rule.obstacle() is none
       and @mentions.is_empty())
   claim if result is :used {
     @sighting?.strength == :certain and @unknown_selectors.is_empty()
@@ -40,7 +40,7 @@ pub fn Finding.verdict(self) -> Verdict {
 
   is_understood = @unknown_selectors.is_empty()
   sighting = @sighting else {
-    can_go = is_understood and @rule.obstacle is none and @mentions.is_empty()
+    can_go = is_understood and @rule.obstacle() is none and @mentions.is_empty()
     return if can_go { :removed } else { :kept }
   }
 
@@ -68,7 +68,7 @@ pub fn Finding.trimmed(self) -> Trimmed? {
 // A finding's selectors are those in its rule's text. Only a rule that has to stay may have none.
 spec fn has_own_selectors(finding: Finding) -> Bool {
   :any_of(understood) = finding.selector else return false
-  if finding.rule.obstacle is some(:incomplete | :unknown_at_rule | :namespace) {
+  if finding.rule.obstacle() is some(:incomplete | :unknown_at_rule | :namespace) {
     return understood.is_empty()
   }
 
@@ -81,14 +81,14 @@ fn Finding.new(rule: Rule, encoding: Encoding, trims: Bool) -> Finding {
   claim has_own_selectors(result) and result.sighting is none
   claim result.mentions.is_empty() and (trims or result.dead.is_empty())
 
-  list = if rule.obstacle is some(obstacle) and not obstacle.leaves_selectors_alone() {
+  list = if rule.obstacle() is some(obstacle) and not obstacle.leaves_selectors_alone() {
     SelectorList { understood: [], unknown: [] }
   } else {
     selector_parser.parse_list(rule.prelude, encoding)
   }
 
   // Nested rules take their specificity from all of the list, even from selectors that can't match.
-  may_trim = trims and not rule.has_nested_rules and list.understood.size + list.unknown.size > 1
+  may_trim = trims and not rule.has_nested_rules() and list.understood.size + list.unknown.size > 1
   dead: List<Selector> = if may_trim { list.understood } else { [] }
   Finding {
     rule,
@@ -330,7 +330,7 @@ spec fn is_unusable(
   scripts: ScriptClasses,
 ) -> Bool {
   list = selector_parser.parse_list(rule.prelude, encoding)
-  rule.obstacle is none and list.unknown.is_empty() and every selector in list.understood {
+  rule.obstacle() is none and list.unknown.is_empty() and every selector in list.understood {
     every named in pages { never_matches(selector, named.page, scripts) }
   }
 }

@@ -168,7 +168,7 @@ test "however broken a stylesheet is, trimming changes only the lists that it re
     original = before.findings[at]
     lost = stayed[at].trimmed()?.lost else []
     expect finding.verdict() == original.verdict()
-    expect finding.rule.obstacle == original.rule.obstacle
+    expect finding.rule.obstacle() == original.rule.obstacle()
     expect finding.unknown_selectors == original.unknown_selectors
     expect finding.rule.prelude.count(byte => byte == ',')
       == original.rule.prelude.count(byte => byte == ',')

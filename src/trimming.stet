@@ -70,5 +70,5 @@ fn reads_as(prelude: [u8], list: SelectorList, encoding: Encoding) -> Bool {
   }
 
   [rule] = sheet.rules else return false
-  rule.obstacle is none and rule.prelude == prelude and parse_list(prelude, encoding) == list
+  rule.obstacle() is none and rule.prelude == prelude and parse_list(prelude, encoding) == list
 }
