@@ -7,7 +7,7 @@ import ./pages { Page }
 import ./script_classes { ScriptClasses }
 import ./selector_parser
 import ./selectors { Selector }
-import ./stylesheet
+import ./stylesheet { Encoding, Prelude }
 import ./surveys { Survey }
 import ./tree_builder
 
@@ -17,8 +17,10 @@ pub fn page_of(html: Str, is_xml: Bool = false) -> Page {
   tree_builder.build(HtmlParser.read_events(html, is_xml, with_scripts: false), is_xml)
 }
 
+pub fn prelude_of(text: [u8], encoding: Encoding = :utf8) -> Prelude { Prelude { text, encoding } }
+
 pub fn selector_of(text: Str) -> Selector {
-  list = selector_parser.parse_list(text, :utf8)
+  list = selector_parser.parse_list(prelude_of(text))
   expect list.unknown == []
   :any_of(list.understood)
 }

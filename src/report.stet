@@ -4,7 +4,7 @@ import ./pages { Doubt, Element }
 import ./surveys { Finding, Sighting, Verdict }
 
 pub fn describe_finding(finding: Finding) -> Text {
-  prelude = on_one_line(finding.rule.prelude.utf8_lossy())
+  prelude = on_one_line(finding.rule.prelude.text.utf8_lossy())
   var lines: List<Text> = [
     "{finding.verdict().name.pad_end(8)}  line {finding.rule.line}: {prelude}",
   ]

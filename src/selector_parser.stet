@@ -2,7 +2,7 @@
 // could be removed.
 import ./css_tokens { Kind, Token, spaces }
 import ./selectors { AttributeTest, Counting, Operator, Position, Relation, Selector, Test }
-import ./stylesheet { Encoding }
+import ./stylesheet { Prelude }
 
 // The selectors between a rule's commas. Those that aren't understood are left as they were
 // written.
@@ -13,27 +13,29 @@ pub spec fn texts_in(prelude: [u8]) -> [[u8]] {
   split_at_commas(tokens_of(prelude)).map(part => text_of(prelude, part))
 }
 
-pub fn parse_list(prelude: [u8], encoding: Encoding) -> SelectorList {
+pub fn parse_list(prelude: Prelude) -> SelectorList {
   // Each of the selectors is either understood or reported. None is passed over.
-  claim every part in split_at_commas(tokens_of(prelude)) {
-    if parse(prelude, part, encoding) is some(selector) {
+  claim every part in split_at_commas(tokens_of(prelude.text)) {
+    if parse(prelude, part) is some(selector) {
       result.understood.has(selector)
     } else {
-      result.unknown.has(text_of(prelude, part).utf8_lossy())
+      result.unknown.has(text_of(prelude.text, part).utf8_lossy())
     }
   }
 
-  claim if encoding is :other {
-    every text in texts_in(prelude) { text.is_ascii() or result.unknown.has(text.utf8_lossy()) }
+  claim if prelude.encoding is :other {
+    every text in texts_in(prelude.text) {
+      text.is_ascii() or result.unknown.has(text.utf8_lossy())
+    }
   }
 
-  tokens = tokens_of(prelude)
+  tokens = tokens_of(prelude.text)
   var list = SelectorList { understood: [], unknown: [] }
   for part in split_at_commas(tokens) {
-    if parse(prelude, part, encoding) is some(selector) {
+    if parse(prelude, part) is some(selector) {
       list.understood.push(selector)
     } else {
-      list.unknown.push(text_of(prelude, part).utf8_lossy())
+      list.unknown.push(text_of(prelude.text, part).utf8_lossy())
     }
   }
 
@@ -53,40 +55,41 @@ pub spec fn joined(entries: [Entry]) -> [u8] {
 
 // Cuts a list up at its own commas. Returns none if it has a comment, which could be about any of
 // its selectors.
-pub fn lay_out(prelude: [u8], encoding: Encoding) -> Layout? {
+pub fn lay_out(prelude: Prelude) -> Layout? {
   // No byte is lost, added or moved.
-  claim if result is some(layout) { joined(layout.entries) + layout.tail == prelude }
+  claim if result is some(layout) { joined(layout.entries) + layout.tail == prelude.text }
 
-  if css_tokens.tokenize(prelude).any(token => token.kind is :comment) { return none }
+  css = prelude.text
+  if css_tokens.tokenize(css).any(token => token.kind is :comment) { return none }
 
-  tokens = tokens_of(prelude)
+  tokens = tokens_of(css)
   var entries = List<Entry>(), cut_at = 0, after_comma = 0
   for part in split_at_commas(tokens) {
-    start = prelude.skip(after_comma, spaces)
-    end = start + text_of(prelude, part).size
+    start = css.skip(after_comma, spaces)
+    end = start + text_of(css, part).size
     entries.push(Entry {
-      separator: prelude[cut_at..start],
-      text: prelude[start..end],
-      selector: parse(prelude, part, encoding),
+      separator: css[cut_at..start],
+      text: css[start..end],
+      selector: parse(prelude, part),
     })
 
     cut_at = end
-    after_comma = prelude.skip(end, spaces) + 1
+    after_comma = css.skip(end, spaces) + 1
   }
 
-  Layout { entries, tail: prelude[cut_at..] }
+  Layout { entries, tail: css[cut_at..] }
 }
 
 fn tokens_of(prelude: [u8]) -> List<Token> {
   css_tokens.tokenize(prelude).filter(token => token.kind is not :comment)
 }
 
-fn parse(css: [u8], tokens: [Token], encoding: Encoding) -> Selector? {
+fn parse(prelude: Prelude, tokens: [Token]) -> Selector? {
   // Without knowing the encoding, names can't be compared with a page's.
-  text = text_of(css, tokens)
-  if (encoding is :other and not text.is_ascii()) or text.has(0) { return none }
+  text = text_of(prelude.text, tokens)
+  if (prelude.encoding is :other and not text.is_ascii()) or text.has(0) { return none }
 
-  var reader = Reader { css, tokens }
+  var reader = Reader { css: prelude.text, tokens }
   reader.read_chain() catch _ { none }
 }
 

@@ -1,11 +1,13 @@
+import ./helpers { prelude_of }
+
 fn parsed(text: Str) -> Selector {
-  list = parse_list(text, :utf8)
+  list = parse_list(prelude_of(text))
   expect list.unknown == [] and list.understood.size == 1
   list.understood[0]
 }
 
 fn is_unknown(text: Str) -> Bool {
-  parse_list(text, :utf8) == SelectorList { understood: [], unknown: [text] }
+  parse_list(prelude_of(text)) == SelectorList { understood: [], unknown: [text] }
 }
 
 fn only(test: Test) -> Selector { :all_of([:simple(test)]) }
@@ -47,14 +49,14 @@ test "an attribute's case is ignored by a flag, or if HTML says so" {
 }
 
 test "each selector in a list is read by itself" {
-  expect parse_list("a, svg|b ,c", :utf8)
+  expect parse_list(prelude_of("a, svg|b ,c"))
     == SelectorList { understood: [only(:tag("a")), only(:tag("c"))], unknown: ["svg|b"] }
-  expect parse_list("a,", :utf8).unknown == [""]
+  expect parse_list(prelude_of("a,")).unknown == [""]
 }
 
 // Returns the list with a bar on each side of each selector.
 fn with_bars(text: Str) -> Text? {
-  layout = try lay_out(text, :utf8)
+  layout = try lay_out(prelude_of(text))
   barred = layout.entries.flat_map(entry => concat([entry.separator, "|", entry.text, "|"]))
   (barred + layout.tail).utf8_lossy()
 }
@@ -64,7 +66,8 @@ test "a list is cut up at its own commas" {
   expect with_bars(`:is(a, b),[c=","],.d\,e`) == `|:is(a, b)|,|[c=","]|,|.d\,e|`
   expect with_bars(`.a\ , .b\31  `) == `|.a\ |, |.b\31 | `
   expect with_bars(",a, ,b, ") == "||,|a|, ||,|b|, ||"
-  expect lay_out("a, :frob", :utf8)?.entries.map(entry => entry.selector) == [only(:tag("a")), none]
+  expect lay_out(prelude_of("a, :frob"))?.entries.map(entry => entry.selector)
+    == [only(:tag("a")), none]
 }
 
 test "a list with a comment isn't cut up" {
@@ -79,7 +82,7 @@ test "what isn't valid isn't understood" {
 }
 
 test "a name in an unknown encoding isn't understood" {
-  expect parse_list(concat([".caf", [0xe9]]), :other).unknown == [".caf\u{fffd}"]
+  expect parse_list(prelude_of(concat([".caf", [0xe9]]), :other)).unknown == [".caf\u{fffd}"]
 }
 
 test "a selector that's too long to match safely isn't understood" {

@@ -13,10 +13,15 @@ pub table Obstacle | message: Str {
 // Whether a browser would still apply the rule to what its selectors seem to match.
 pub fn Obstacle.leaves_selectors_alone(self) -> Bool { self is :nested_rules | :late_statement }
 
-// The prelude is what comes before the braces, which is usually a list of selectors.
+// In another encoding, some bytes can still look like UTF-8, and spell the wrong characters.
+pub type Encoding = utf8 | other
+
+// What comes before a rule's braces, which is usually a list of selectors.
+pub data Prelude { text: List<u8>, encoding: Encoding }
+
 pub data Rule {
   line: Int,
-  prelude: List<u8>,
+  prelude: Prelude,
   own_obstacle: Obstacle?,           // This is in the rule's own text.
   outer_obstacle: Obstacle? = none,  // This comes from the rest of the stylesheet.
 }
@@ -39,14 +44,7 @@ pub data Piece { text: List<u8>, role: Role, serves: RuleRange? }
 // A block's first and last pieces give each other's positions. A block may never be closed.
 pub type Role = rule | opening(closed_at: Size?) | closing(opened_at: Size) | other
 
-// In another encoding, some bytes can still look like UTF-8, and spell the wrong characters.
-pub type Encoding = utf8 | other
-
-pub type Stylesheet {
-  pub readonly rules: List<Rule>,
-  pub readonly pieces: List<Piece>,
-  pub readonly encoding: Encoding,
-}
+pub type Stylesheet { pub readonly rules: List<Rule>, pub readonly pieces: List<Piece> }
   claim has_each_rule_once(@pieces, @rules)
   claim has_whole_blocks(@pieces)
 
@@ -58,11 +56,7 @@ spec fn has_each_rule_once(pieces: [Piece], rules: [Rule]) -> Bool {
         and range.first == rule_count(pieces[..at])
         and range.end == range.first + 1
         and range.end <= rules.size
-        and is_text_of(
-          piece.text,
-          rules[range.first].prelude,
-          rules[range.first].obstacle() is none,
-        )
+        and is_text_of(piece.text, rules[range.first])
     }
   }
 }
@@ -70,10 +64,11 @@ spec fn has_each_rule_once(pieces: [Piece], rules: [Rule]) -> Bool {
 spec fn rule_count(pieces: [Piece]) -> Int { pieces.count(piece => piece.role is :rule) }
 
 // The text is some spaces and the prelude. If the rule can go, the rest is in braces.
-spec fn is_text_of(text: [u8], prelude: [u8], can_go: Bool) -> Bool {
+spec fn is_text_of(text: [u8], rule: Rule) -> Bool {
   start = text.skip(0, spaces)
-  appears_at(text, prelude, start)
-    and (not can_go or (text.get(start + prelude.size) == '{' and text.last() == '}'))
+  appears_at(text, rule.prelude.text, start)
+    and (rule.obstacle() is not none
+      or (text.get(start + rule.prelude.text.size) == '{' and text.last() == '}'))
 }
 
 // Besides rules, only a block's braces can go. They go together, and with all that's between them.
@@ -133,7 +128,14 @@ pub spec fn joined(pieces: [Piece]) -> [u8] { pieces.flat_map(piece => piece.tex
 pub fn parse(source: [u8]) -> Stylesheet {
   // No byte is lost, added or moved.
   claim if succeeds { joined(result.pieces) == source }
-  claim if succeeds and source.utf8() is none { result.encoding is :other }
+
+  // All of the rules are in one encoding, which isn't UTF-8 if any byte rules that out.
+  claim if succeeds {
+    every rule in result.rules {
+      rule.prelude.encoding == result.rules[0].prelude.encoding
+        and (source.utf8() is not none or rule.prelude.encoding is :other)
+    }
+  }
 
   if not has_readable_encoding(source) { fail UnsupportedEncoding {} }
 
@@ -143,10 +145,11 @@ pub fn parse(source: [u8]) -> Stylesheet {
   var draft = Draft {}
   if has_mark { draft.keep(source[..start]) }
 
-  var parser = Parser { css: source, tokens, cut_at: start, draft }
-  while parser.at < tokens.size { parser.read_item() }
   is_utf8 = source.utf8() is not none and (has_mark or not declares_other_encoding(tokens))
-  parser.finish(if is_utf8 { :utf8 } else { :other })
+  encoding: Encoding = if is_utf8 { :utf8 } else { :other }
+  var parser = Parser { css: source, encoding, tokens, cut_at: start, draft }
+  while parser.at < tokens.size { parser.read_item() }
+  parser.finish()
 }
 
 const utf8_labels = [
@@ -201,7 +204,9 @@ pub spec fn rewritten(piece: Piece, rules: [Rule], new_preludes: [List<u8>?]) ->
       and rules.get(range.first) is some(rule)
       and new_preludes.get(range.first) is some(some(prelude)) {
     start = piece.text.skip(0, spaces)
-    piece.text[..start] + prelude + piece.text[min(start + rule.prelude.size, piece.text.size)..]
+    piece.text[..start]
+      + prelude
+      + piece.text[min(start + rule.prelude.text.size, piece.text.size)..]
   } else {
     piece.text
   }
@@ -214,7 +219,7 @@ fn Piece.text_with(self, rules: [Rule], new_preludes: [List<u8>?]) -> List<u8> {
   number = @serves?.first else panic("a rule's piece serves that rule")
   some(some(prelude)) = new_preludes.get(number) else return @text
   start = @text.skip(0, spaces)
-  concat([@text[..start], prelude, @text[start + rules[number].prelude.size..]])
+  concat([@text[..start], prelude, @text[start + rules[number].prelude.text.size..]])
 }
 
 pub spec fn serves_only_removed(piece: Piece, is_removed: [Bool]) -> Bool {
@@ -294,7 +299,7 @@ fn Draft.keep(edit self, text: [u8]) {
 }
 
 fn Draft.add_rule(edit self, text: [u8], take rule: Rule) {
-  proved require is_text_of(text, rule.prelude, rule.obstacle() is none)
+  proved require is_text_of(text, rule)
   claim joined(@pieces) == joined(old @pieces) + text
 
   serves = RuleRange { first: @rules.size, end: @rules.size + 1 }
@@ -337,6 +342,7 @@ fn Draft.obstruct(edit self, count: Size, obstacle: Obstacle) {
 
 type Parser {
   css: [u8],
+  encoding: Encoding,
   tokens: [Token],
   at: Size = 0,
   cut_at: Size = 0,
@@ -347,6 +353,7 @@ type Parser {
 }
   claim @cut_at <= @css.size and joined(@draft.pieces) == @css[..@cut_at]
   claim are_tokens_of(@tokens, @css)
+  claim every rule in @draft.rules { rule.prelude.encoding == @encoding }
 
   // Only spaces are passed over without being cut off.
   claim @cut_at <= start_of(@tokens, @css, @at) <= @css.size
@@ -445,7 +452,8 @@ fn Parser.add_rule(edit self, prelude_end: Size, end: Size, obstacle: Obstacle?)
   @line_counted_to = start
 
   text = @css[@cut_at..@offset_of(end)]
-  prelude = text[start - @cut_at..@offset_of(prelude_end) - @cut_at]
+  before_brace = text[start - @cut_at..@offset_of(prelude_end) - @cut_at]
+  prelude = Prelude { text: before_brace, encoding: @encoding }
   @cut(end, :rule(Rule { line: @line, prelude, own_obstacle: obstacle }))
 }
 
@@ -472,12 +480,9 @@ fn Parser.cut(edit self, end: Size, take cut: Cut) {
   proved require if cut is :opening(_) { end > @at and @tokens.get(end - 1)?.kind == :symbol('{') }
   proved require if cut is :closing { end == @at + 1 and @tokens.get(@at)?.kind == :symbol('}') }
   proved require if cut is :rule(rule) {
-    @cut_at <= start_of(@tokens, @css, end) <= @css.size
-      and is_text_of(
-        @css[@cut_at..start_of(@tokens, @css, end)],
-        rule.prelude,
-        rule.obstacle() is none,
-      )
+    rule.prelude.encoding == @encoding
+      and @cut_at <= start_of(@tokens, @css, end) <= @css.size
+      and is_text_of(@css[@cut_at..start_of(@tokens, @css, end)], rule)
   }
 
   offset = @offset_of(end)
@@ -493,7 +498,7 @@ fn Parser.cut(edit self, end: Size, take cut: Cut) {
   @at = end
 }
 
-fn Parser.finish(take self, encoding: Encoding) -> Stylesheet {
+fn Parser.finish(take self) -> Stylesheet {
   claim joined(result.pieces) == old @css
 
   // Under a namespace, no rule's selectors are taken at face value.
@@ -505,5 +510,5 @@ fn Parser.finish(take self, encoding: Encoding) -> Stylesheet {
 
   @keep_until(@tokens.size)
   if @has_namespace { @draft.obstruct(@draft.rules.size, :namespace) }
-  Stylesheet { rules: @draft.rules, pieces: @draft.pieces, encoding }
+  Stylesheet { rules: @draft.rules, pieces: @draft.pieces }
 }

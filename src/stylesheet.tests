@@ -1,7 +1,7 @@
 // Removes every rule that has no obstacle and whose selector is `x`.
 fn without_x(css: Str) -> Text {
   sheet = parse(css)
-  is_removed = sheet.rules.map(rule => rule.obstacle() is none and rule.prelude.trim() == "x")
+  is_removed = sheet.rules.map(rule => rule.obstacle() is none and rule.prelude.text.trim() == "x")
   sheet.without(is_removed).utf8_lossy()
 }
 
@@ -126,7 +126,8 @@ test "however broken a stylesheet is, the surviving rules read back the same" (
   sheet = parse(css)
   expect sheet.without(sheet.rules.map(_ => false)) == css.bytes
 
-  survivors = sheet.rules.filter(rule => rule.obstacle() is not none or rule.prelude.trim() != "x")
+  survivors =
+    sheet.rules.filter(rule => rule.obstacle() is not none or rule.prelude.text.trim() != "x")
   expect parse(without_x(css)).rules.map(rule => rule.prelude)
     == survivors.map(rule => rule.prelude)
 }

@@ -8,7 +8,7 @@ import ./pages { Element, Page }
 import ./script_classes { ScriptClasses }
 import ./selector_parser { SelectorList }
 import ./selectors { Selector }
-import ./stylesheet { Encoding, Piece, Rule, Stylesheet }
+import ./stylesheet { Piece, Rule, Stylesheet }
 import ./trimming { Trimmed }
 
 // How much an element says for a rule, from least to most.
@@ -18,7 +18,6 @@ pub data Sighting { page_name: Text, element: Element, strength: Strength }
 
 pub data Finding {
   rule: Rule,
-  encoding: Encoding,
   selector: Selector,  // This matches what any of the rule's understood selectors does.
   unknown_selectors: List<Text>,
   sighting: Sighting? = none,
@@ -57,12 +56,12 @@ pub fn Finding.trimmed(self) -> Trimmed? {
   claim if result is some(trimmed) {
     not @dead.is_empty()
       and @verdict() is not :removed
-      and trimming.loses_only(Set.of(@dead), @rule.prelude, trimmed.prelude, @encoding)
-      and trimming.is_cut_from(@rule.prelude, trimmed, Set.of(@dead), @encoding)
+      and trimming.loses_only(Set.of(@dead), @rule.prelude, trimmed.prelude)
+      and trimming.is_cut_from(@rule.prelude, trimmed, Set.of(@dead))
   }
 
   if @dead.is_empty() or @verdict() is :removed { return none }
-  trimming.trim(@rule.prelude, Set.of(@dead), @encoding)
+  trimming.trim(@rule.prelude, Set.of(@dead))
 }
 
 // A finding's selectors are those in its rule's text. Only a rule that has to stay may have none.
@@ -72,31 +71,25 @@ spec fn has_own_selectors(finding: Finding) -> Bool {
     return understood.is_empty()
   }
 
-  list = selector_parser.parse_list(finding.rule.prelude, finding.encoding)
+  list = selector_parser.parse_list(finding.rule.prelude)
   understood == list.understood and finding.unknown_selectors == list.unknown
 }
 
-fn Finding.new(rule: Rule, encoding: Encoding, trims: Bool) -> Finding {
-  claim result.rule == rule and result.encoding == encoding
+fn Finding.new(rule: Rule, trims: Bool) -> Finding {
+  claim result.rule == rule
   claim has_own_selectors(result) and result.sighting is none
   claim result.mentions.is_empty() and (trims or result.dead.is_empty())
 
   list = if rule.obstacle() is some(obstacle) and not obstacle.leaves_selectors_alone() {
     SelectorList { understood: [], unknown: [] }
   } else {
-    selector_parser.parse_list(rule.prelude, encoding)
+    selector_parser.parse_list(rule.prelude)
   }
 
   // Nested rules take their specificity from all of the list, even from selectors that can't match.
   may_trim = trims and not rule.has_nested_rules() and list.understood.size + list.unknown.size > 1
   dead: List<Selector> = if may_trim { list.understood } else { [] }
-  Finding {
-    rule,
-    encoding,
-    selector: :any_of(list.understood),
-    unknown_selectors: list.unknown,
-    dead,
-  }
+  Finding { rule, selector: :any_of(list.understood), unknown_selectors: list.unknown, dead }
 }
 
 // Keeps the first of the strongest sightings.
@@ -157,9 +150,7 @@ pub type Survey {
 }
   claim @findings.size == @sheet.rules.size
   claim every at, finding in @findings {
-    finding.rule == @sheet.rules[at]
-      and finding.encoding == @sheet.encoding
-      and has_own_selectors(finding)
+    finding.rule == @sheet.rules[at] and has_own_selectors(finding)
   }
 
   // A rule that could match on any of the pages is never removed.
@@ -170,9 +161,7 @@ pub type Survey {
   }
 
   claim every at, finding in @findings {
-    if finding.verdict() is :removed {
-      is_unusable(@sheet.rules[at], @sheet.encoding, @pages, @scripts)
-    }
+    if finding.verdict() is :removed { is_unusable(@sheet.rules[at], @pages, @scripts) }
   }
 
   // Nor is such a selector ever taken for dead. Without trimming, none is.
@@ -203,7 +192,7 @@ pub fn Survey.new(
   claim result.pages.size == 0 and result.has_no_mentions()
   claim every finding in result.findings { finding.sighting is none }
 
-  findings = sheet.rules.map(rule => Finding(rule, sheet.encoding, trims))
+  findings = sheet.rules.map(rule => Finding(rule, trims))
   Survey { findings, sheet, scripts, trims }
 }
 
@@ -277,8 +266,8 @@ pub fn Survey.keep_mentioned(edit self, clues: Clues) {
 pub proof fn trimming_is_harmless(survey: Survey, at: Size) {
   require at < survey.findings.size
   claim if survey.findings[at].trimmed() is some(trimmed) {
-    before = selector_parser.parse_list(survey.sheet.rules[at].prelude, survey.sheet.encoding)
-    after = selector_parser.parse_list(trimmed.prelude, survey.sheet.encoding)
+    before = selector_parser.parse_list(survey.sheet.rules[at].prelude)
+    after = selector_parser.parse_list(trimmed.prelude)
     after.unknown == before.unknown and every selector in before.understood {
       after.understood.has(selector)
         or every named in survey.pages { never_matches(selector, named.page, survey.scripts) }
@@ -288,11 +277,11 @@ pub proof fn trimming_is_harmless(survey: Survey, at: Size) {
 
 // Unless the stylesheet is UTF-8, a selector with a byte outside ASCII is never removed or trimmed.
 pub proof fn only_ascii_is_lost(survey: Survey, at: Size) {
-  require at < survey.findings.size and survey.sheet.encoding is :other
-  claim if selector_parser.parse_list(survey.sheet.rules[at].prelude, :other) returns _ {
+  require at < survey.findings.size and survey.sheet.rules[at].prelude.encoding is :other
+  claim if selector_parser.parse_list(survey.sheet.rules[at].prelude) returns _ {
     finding = survey.findings[at]
-    left = selector_parser.parse_list(finding.trimmed()?.prelude else finding.rule.prelude, :other)
-    every text in selector_parser.texts_in(survey.sheet.rules[at].prelude) {
+    left = selector_parser.parse_list(finding.trimmed()?.prelude else finding.rule.prelude)
+    every text in selector_parser.texts_in(survey.sheet.rules[at].prelude.text) {
       text.is_ascii() or (finding.verdict() is not :removed and left.unknown.has(text.utf8_lossy()))
     }
   }
@@ -312,7 +301,7 @@ pub fn Survey.smaller_stylesheet(self) -> List<u8> {
 }
 
 fn Survey.new_preludes(self) -> List<List<u8>?> {
-  @findings.map(finding => finding.trimmed()?.prelude)
+  @findings.map(finding => finding.trimmed()?.prelude.text)
 }
 
 spec fn is_dispensable(piece: Piece, findings: [Finding]) -> Bool {
@@ -323,13 +312,8 @@ spec fn is_dispensable(piece: Piece, findings: [Finding]) -> Bool {
 
 // Going by a rule's own text, all of its selectors are understood, and none could match on any
 // page.
-spec fn is_unusable(
-  rule: Rule,
-  encoding: Encoding,
-  pages: [NamedPage],
-  scripts: ScriptClasses,
-) -> Bool {
-  list = selector_parser.parse_list(rule.prelude, encoding)
+spec fn is_unusable(rule: Rule, pages: [NamedPage], scripts: ScriptClasses) -> Bool {
+  list = selector_parser.parse_list(rule.prelude)
   rule.obstacle() is none and list.unknown.is_empty() and every selector in list.understood {
     every named in pages { never_matches(selector, named.page, scripts) }
   }

@@ -170,8 +170,8 @@ test "however broken a stylesheet is, trimming changes only the lists that it re
     expect finding.verdict() == original.verdict()
     expect finding.rule.obstacle() == original.rule.obstacle()
     expect finding.unknown_selectors == original.unknown_selectors
-    expect finding.rule.prelude.count(byte => byte == ',')
-      == original.rule.prelude.count(byte => byte == ',')
+    expect finding.rule.prelude.text.count(byte => byte == ',')
+      == original.rule.prelude.text.count(byte => byte == ',')
         - lost.sum(text => 1 + text.count(byte => byte == ','))
   }
 }

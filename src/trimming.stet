@@ -1,60 +1,49 @@
 // Takes dead selectors out of a list, and leaves the rest of its text as it was.
 import ./selector_parser { Entry, SelectorList, parse_list }
 import ./selectors { Selector }
-import ./stylesheet { Encoding }
+import ./stylesheet { Prelude }
 
 // `lost` has the selectors that were taken out, as they were written and in order.
-pub data Trimmed { prelude: List<u8>, lost: List<List<u8>> }
+pub data Trimmed { prelude: Prelude, lost: List<List<u8>> }
 
 // Read afresh, the shorter list has the same selectors in the same order, less just the dead ones.
-pub spec fn loses_only(
-  dead: Set<Selector>,
-  prelude: [u8],
-  shorter: [u8],
-  encoding: Encoding,
-) -> Bool {
-  (before, after) = (parse_list(prelude, encoding), parse_list(shorter, encoding))
-  after.unknown == before.unknown
+pub spec fn loses_only(dead: Set<Selector>, prelude: Prelude, shorter: Prelude) -> Bool {
+  (before, after) = (parse_list(prelude), parse_list(shorter))
+  shorter.encoding == prelude.encoding
+    and after.unknown == before.unknown
     and after.understood == before.understood.filter(selector => not dead.has(selector))
 }
 
 // Each of the list's entries is either given as lost or written out, and at least one is written.
-pub spec fn is_cut_from(
-  prelude: [u8],
-  trimmed: Trimmed,
-  dead: Set<Selector>,
-  encoding: Encoding,
-) -> Bool {
-  layout = selector_parser.lay_out(prelude, encoding) else return false
+pub spec fn is_cut_from(prelude: Prelude, trimmed: Trimmed, dead: Set<Selector>) -> Bool {
+  layout = selector_parser.lay_out(prelude) else return false
   lost = layout.entries.filter(entry => entry.selector is some(selector) and dead.has(selector))
   left =
     layout.entries.filter(entry => not (entry.selector is some(selector) and dead.has(selector)))
   trimmed.lost == lost.map(entry => entry.text)
     and (any entry in left { entry.text.size > 0 })
-    and trimmed.prelude == left[0].text + selector_parser.joined(left[1..]) + layout.tail
+    and trimmed.prelude.text == left[0].text + selector_parser.joined(left[1..]) + layout.tail
 }
 
 // Returns none if the list is left whole.
-pub fn trim(prelude: [u8], dead: Set<Selector>, encoding: Encoding) -> Trimmed? {
+pub fn trim(prelude: Prelude, dead: Set<Selector>) -> Trimmed? {
   claim if result is some(trimmed) {
-    loses_only(dead, prelude, trimmed.prelude, encoding)
-      and is_cut_from(prelude, trimmed, dead, encoding)
+    loses_only(dead, prelude, trimmed.prelude) and is_cut_from(prelude, trimmed, dead)
   }
 
-  layout = try selector_parser.lay_out(prelude, encoding)
+  layout = try selector_parser.lay_out(prelude)
   lost = layout.entries.filter(entry => is_dead(entry, dead))
   left = layout.entries.filter(entry => not is_dead(entry, dead))
   if lost.is_empty() or left.all(entry => entry.text.is_empty()) { return none }
 
-  shorter = left[0].text + left[1..].flat_map(entry => entry.separator + entry.text) + layout.tail
+  text = left[0].text + left[1..].flat_map(entry => entry.separator + entry.text) + layout.tail
+  shorter = Prelude { text, encoding: prelude.encoding }
 
   // In a broken list, a dead selector may be all that stops its neighbor from being read as an
   // at-rule, or from swallowing the brace.
-  whole = parse_list(prelude, encoding)
+  whole = parse_list(prelude)
   understood = whole.understood.filter(selector => not dead.has(selector))
-  if not reads_as(shorter, SelectorList { understood, unknown: whole.unknown }, encoding) {
-    return none
-  }
+  if not reads_as(shorter, SelectorList { understood, unknown: whole.unknown }) { return none }
 
   Trimmed { prelude: shorter, lost: lost.map(entry => entry.text) }
 }
@@ -64,11 +53,11 @@ fn is_dead(entry: Entry, dead: Set<Selector>) -> Bool {
 }
 
 // Whether the text, with braces after it, is one ordinary rule with just these selectors.
-fn reads_as(prelude: [u8], list: SelectorList, encoding: Encoding) -> Bool {
-  sheet = stylesheet.parse(concat([prelude, `{}`])) catch stylesheet.UnsupportedEncoding(_) {
+fn reads_as(prelude: Prelude, list: SelectorList) -> Bool {
+  sheet = stylesheet.parse(concat([prelude.text, `{}`])) catch stylesheet.UnsupportedEncoding(_) {
     return false
   }
 
   [rule] = sheet.rules else return false
-  rule.obstacle() is none and rule.prelude == prelude and parse_list(prelude, encoding) == list
+  rule.obstacle() is none and rule.prelude.text == prelude.text and parse_list(prelude) == list
 }

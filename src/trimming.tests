@@ -1,8 +1,11 @@
-fn x_and_y() -> Set<Selector> { Set.of(parse_list("x,y", :utf8).understood) }
+import ./helpers { prelude_of }
+import ./stylesheet { Encoding }
+
+fn x_and_y() -> Set<Selector> { Set.of(parse_list(prelude_of("x,y")).understood) }
 
 // Returns the list without the selectors `x` and `y`, or none if it's left whole.
 fn without_x(list: [u8], encoding: Encoding = :utf8) -> Text? {
-  trim(list, x_and_y(), encoding)?.prelude.utf8_lossy()
+  trim(prelude_of(list, encoding), x_and_y())?.prelude.text.utf8_lossy()
 }
 
 test "a dead selector takes everything back to the one before it, or else up to the first left" {
@@ -13,7 +16,7 @@ test "a dead selector takes everything back to the one before it, or else up to 
 }
 
 test "what's lost is given as written and in order, even if it's repeated" {
-  trimmed = trim(`y,a,\78 ,y`, x_and_y(), :utf8)
+  trimmed = trim(prelude_of(`y,a,\78 ,y`), x_and_y())
   expect trimmed?.lost.map(text => text.utf8_lossy()) == ["y", `\78 `, "y"]
 }
 
@@ -72,7 +75,7 @@ test "a generated list loses just its dead selectors and their commas" (
     list.add(choice.text + after.text)
   }
 
-  trimmed = trim(list, x_and_y(), :utf8)
+  trimmed = trim(prelude_of(list), x_and_y())
   lost = drawn.filter(item => item.1.is_dead).map(item => copy item.1.text.bytes)
   if lost.is_empty() or lost.size == drawn.size {
     expect trimmed is none
@@ -80,11 +83,11 @@ test "a generated list loses just its dead selectors and their commas" (
   }
 
   first_left = drawn.find_where(item => not item.1.is_dead) else panic("some are left")
-  var prelude = copy list.bytes
+  var text = copy list.bytes
   for at in reverse first_left + 1..drawn.size {
-    if drawn[at].1.is_dead { prelude.remove_range(spans[at - 1].1, spans[at].1) }
+    if drawn[at].1.is_dead { text.remove_range(spans[at - 1].1, spans[at].1) }
   }
 
-  prelude.remove_range(0, spans[first_left].0)
-  expect trimmed == Trimmed { prelude, lost }
+  text.remove_range(0, spans[first_left].0)
+  expect trimmed == Trimmed { prelude: prelude_of(text), lost }
 }
