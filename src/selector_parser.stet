@@ -8,18 +8,31 @@ import ./stylesheet { Prelude }
 // written.
 pub data SelectorList { understood: List<Selector>, unknown: List<Text> }
 
+// One of a list's selectors, as it was written. Its separator is everything back to the end of the
+// one before it. If it isn't understood, `selector` is none.
+pub data Entry { separator: [u8], text: [u8], selector: Selector? }
+
+// The tail is what comes after the last selector.
+pub data Layout { entries: List<Entry>, tail: [u8], has_comment: Bool }
+
+pub spec fn joined(entries: [Entry]) -> [u8] {
+  entries.flat_map(entry => entry.separator + entry.text)
+}
+
 // The bytes of each of a list's selectors.
-pub spec fn texts_in(prelude: [u8]) -> [[u8]] {
-  split_at_commas(tokens_of(prelude)).map(part => text_of(prelude, part))
+pub spec fn texts_in(css: [u8]) -> [[u8]] { parts_of(css).map(part => text_of(css, part.tokens)) }
+
+spec fn parts_of(css: [u8]) -> [Part] {
+  split_at_commas(without_comments(css_tokens.tokenize(css)))
 }
 
 pub fn parse_list(prelude: Prelude) -> SelectorList {
   // Each of the selectors is either understood or reported. None is passed over.
-  claim every part in split_at_commas(tokens_of(prelude.text)) {
-    if parse(prelude, part) is some(selector) {
+  claim every part in parts_of(prelude.text) {
+    if parse(prelude, part.tokens) is some(selector) {
       result.understood.has(selector)
     } else {
-      result.unknown.has(text_of(prelude.text, part).utf8_lossy())
+      result.unknown.has(text_of(prelude.text, part.tokens).utf8_lossy())
     }
   }
 
@@ -29,59 +42,49 @@ pub fn parse_list(prelude: Prelude) -> SelectorList {
     }
   }
 
-  tokens = tokens_of(prelude.text)
+  lay_out(prelude).into_list()
+}
+
+pub fn Layout.into_list(take self) -> SelectorList {
   var list = SelectorList { understood: [], unknown: [] }
-  for part in split_at_commas(tokens) {
-    if parse(prelude, part) is some(selector) {
-      list.understood.push(selector)
-    } else {
-      list.unknown.push(text_of(prelude.text, part).utf8_lossy())
+  for entry in take @entries {
+    match take entry.selector {
+      some(selector) => list.understood.push(selector)
+      none => list.unknown.push(entry.text.utf8_lossy())
     }
   }
 
   list
 }
 
-// One of a list's selectors, as it was written. Its separator is everything back to the end of the
-// one before it. If it isn't understood, `selector` is none.
-pub data Entry { separator: List<u8>, text: List<u8>, selector: Selector? }
-
-// The tail is the spaces after the last selector.
-pub data Layout { entries: List<Entry>, tail: List<u8> }
-
-pub spec fn joined(entries: [Entry]) -> [u8] {
-  entries.flat_map(entry => entry.separator + entry.text)
-}
-
-// Cuts a list up at its own commas. Returns none if it has a comment, which could be about any of
-// its selectors.
-pub fn lay_out(prelude: Prelude) -> Layout? {
+// Cuts a list up at its own commas, and reads each selector.
+pub fn lay_out(prelude: Prelude) -> Layout {
   // No byte is lost, added or moved.
-  claim if result is some(layout) { joined(layout.entries) + layout.tail == prelude.text }
+  claim joined(result.entries) + result.tail == prelude.text
 
   css = prelude.text
-  if css_tokens.tokenize(css).any(token => token.kind is :comment) { return none }
-
-  tokens = tokens_of(css)
-  var entries = List<Entry>(), cut_at = 0, after_comma = 0
+  all_tokens = css_tokens.tokenize(css)
+  has_comment = all_tokens.any(token => token.kind is :comment)
+  tokens = without_comments(all_tokens)
+  var entries = List<Entry>(), cut_at = 0
   for part in split_at_commas(tokens) {
-    start = css.skip(after_comma, spaces)
-    end = start + text_of(css, part).size
+    start = part.tokens.first()?.start else part.comma_at else css.size
+    end = part.tokens.last()?.end else start
     entries.push(Entry {
       separator: css[cut_at..start],
       text: css[start..end],
-      selector: parse(prelude, part),
+      selector: parse(prelude, part.tokens),
     })
 
     cut_at = end
-    after_comma = css.skip(end, spaces) + 1
   }
 
-  Layout { entries, tail: css[cut_at..] }
+  Layout { entries, tail: css[cut_at..], has_comment }
 }
 
-fn tokens_of(prelude: [u8]) -> List<Token> {
-  css_tokens.tokenize(prelude).filter(token => token.kind is not :comment)
+fn without_comments(take tokens: List<Token>) -> List<Token> {
+  tokens.retain(token => token.kind is not :comment)
+  tokens
 }
 
 fn parse(prelude: Prelude, tokens: [Token]) -> Selector? {
@@ -93,14 +96,17 @@ fn parse(prelude: Prelude, tokens: [Token]) -> Selector? {
   reader.read_chain() catch _ { none }
 }
 
-fn split_at_commas(tokens: [Token]) -> List<[Token]> {
-  var parts = List<[Token]>(), start = 0
+// A selector's tokens, without the spaces around them, and the offset of any comma after them.
+type Part { tokens: [Token], comma_at: Size? }
+
+fn split_at_commas(tokens: [Token]) -> List<Part> {
+  var parts = List<Part>(), start = 0
   while css_tokens.find_outside_brackets(tokens, start, ",") is some(comma) {
-    parts.push(trim(tokens[start..comma]))
+    parts.push(Part { tokens: trim(tokens[start..comma]), comma_at: tokens[comma].start })
     start = comma + 1
   }
 
-  parts.push(trim(tokens[start..]))
+  parts.push(Part { tokens: trim(tokens[start..]), comma_at: none })
   parts
 }
 
@@ -308,8 +314,8 @@ fn read_arguments(css: [u8], arguments: [Token]) -> Selector {
   max_depth 16
 
   var choices = List<Selector>()
-  for tokens in split_at_commas(arguments) {
-    var reader = Reader { css, tokens, is_argument: true }
+  for part in split_at_commas(arguments) {
+    var reader = Reader { css, tokens: part.tokens, is_argument: true }
     choices.push(reader.read_chain())
   }
 

@@ -54,9 +54,11 @@ test "each selector in a list is read by itself" {
   expect parse_list(prelude_of("a,")).unknown == [""]
 }
 
-// Returns the list with a bar on each side of each selector.
+// Returns the list with a bar on each side of each selector, or none if it has a comment.
 fn with_bars(text: Str) -> Text? {
-  layout = try lay_out(prelude_of(text))
+  layout = lay_out(prelude_of(text))
+  if layout.has_comment { return none }
+
   barred = layout.entries.flat_map(entry => concat([entry.separator, "|", entry.text, "|"]))
   (barred + layout.tail).utf8_lossy()
 }
@@ -66,11 +68,11 @@ test "a list is cut up at its own commas" {
   expect with_bars(`:is(a, b),[c=","],.d\,e`) == `|:is(a, b)|,|[c=","]|,|.d\,e|`
   expect with_bars(`.a\ , .b\31  `) == `|.a\ |, |.b\31 | `
   expect with_bars(",a, ,b, ") == "||,|a|, ||,|b|, ||"
-  expect lay_out(prelude_of("a, :frob"))?.entries.map(entry => entry.selector)
+  expect lay_out(prelude_of("a, :frob")).entries.map(entry => entry.selector)
     == [only(:tag("a")), none]
 }
 
-test "a list with a comment isn't cut up" {
+test "a comment in a list is noticed" {
   expect with_bars(each("a/**/,b", "a,/**/b", "a,b /**/", "a /**/ b,c", ":is(/**/a),b")) is none
   expect with_bars(`[a="/**/"],b`) == `|[a="/**/"]|,|b|`
 }

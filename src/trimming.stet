@@ -14,13 +14,15 @@ pub spec fn loses_only(dead: Set<Selector>, prelude: Prelude, shorter: Prelude) 
     and after.understood == before.understood.filter(selector => not dead.has(selector))
 }
 
-// Each of the list's entries is either given as lost or written out, and at least one is written.
+// The list has no comment. Each of its entries is either given as lost or written out, and at least
+// one is written.
 pub spec fn is_cut_from(prelude: Prelude, trimmed: Trimmed, dead: Set<Selector>) -> Bool {
-  layout = selector_parser.lay_out(prelude) else return false
+  layout = selector_parser.lay_out(prelude)
   lost = layout.entries.filter(entry => entry.selector is some(selector) and dead.has(selector))
   left =
     layout.entries.filter(entry => not (entry.selector is some(selector) and dead.has(selector)))
-  trimmed.lost == lost.map(entry => entry.text)
+  not layout.has_comment
+    and trimmed.lost == lost.map(entry => entry.text)
     and (any entry in left { entry.text.size > 0 })
     and trimmed.prelude.text == left[0].text + selector_parser.joined(left[1..]) + layout.tail
 }
@@ -31,7 +33,9 @@ pub fn trim(prelude: Prelude, dead: Set<Selector>) -> Trimmed? {
     loses_only(dead, prelude, trimmed.prelude) and is_cut_from(prelude, trimmed, dead)
   }
 
-  layout = try selector_parser.lay_out(prelude)
+  layout = selector_parser.lay_out(prelude)
+  if layout.has_comment { return none }  // It could be about any of the selectors.
+
   lost = layout.entries.filter(entry => is_dead(entry, dead))
   left = layout.entries.filter(entry => not is_dead(entry, dead))
   if lost.is_empty() or left.all(entry => entry.text.is_empty()) { return none }
@@ -41,7 +45,7 @@ pub fn trim(prelude: Prelude, dead: Set<Selector>) -> Trimmed? {
 
   // In a broken list, a dead selector may be all that stops its neighbor from being read as an
   // at-rule, or from swallowing the brace.
-  whole = parse_list(prelude)
+  whole = layout.into_list()
   understood = whole.understood.filter(selector => not dead.has(selector))
   if not reads_as(shorter, SelectorList { understood, unknown: whole.unknown }) { return none }
 
