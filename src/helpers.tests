@@ -45,7 +45,7 @@ pub fn survey_of(
   for at, page in parsed { survey.add_page("{at}", page) }
 
   text = script else return survey
-  var clues = Clues(survey.findings.map(finding => finding.selector))
+  var clues = Clues(survey.findings.flat_map(finding => finding.selectors.understood))
   clues.add_script(Script { file_name: "a.js", text })
   for at, page in parsed { clues.add_page("{at}", page) }
   survey.keep_mentioned(clues)

@@ -159,7 +159,7 @@ fn read_scripts(options: Options, files: [ScriptFile], survey: Survey) -> Clues?
 
   if not options.scripts and options.script_files.is_empty() { return none }
 
-  var clues = Clues(survey.findings.map(finding => finding.selector))
+  var clues = Clues(survey.findings.flat_map(finding => finding.selectors.understood))
   for done, file in files {
     invariant clues.pages.size == 0 and are_scripts_of(files[..done], clues.scripts())
 

@@ -9,26 +9,47 @@ import ./simple_tests
 
 pub data Match { position: Size, fit: Fit }
 
-// Returns the first of the elements that fit best, or none if the selector can't match on this
-// page.
-pub fn best_match(selector: Selector, page: Page, scripts: ScriptClasses) -> Match? {
+// Returns the first of the elements that best fit any of the selectors, or none if they can't match
+// on this page.
+pub fn best_match(selectors: [Selector], page: Page, scripts: ScriptClasses) -> Match? {
   // No match is missed, whatever scripts and visitors do.
-  claim if result is none { never_matches(selector, page, scripts) }
+  claim if result is none {
+    every selector in selectors { never_matches(selector, page, scripts) }
+  }
 
   // No match is made up.
   claim if result is some(found) {
     found.position < page.elements.size
-      and is_truthful(found.fit, selector, page, scripts, found.position)
+      and is_truthful(found.fit, :any_of(selectors), page, scripts, found.position)
   }
 
-  if is_hopeless(selector, page, scripts) { return none }
+  if are_hopeless(selectors, page, scripts) { return none }
 
   var best: Match? = none
-  for position, fit in fit_each(selector, page, scripts) {
+  for position, fit in fit_each_to_any(selectors, page, scripts) {
     if fit.is_above(best?.fit else :no) { best = Match { position, fit } }
   }
 
   best
+}
+
+pub fn can_match(selector: Selector, page: Page, scripts: ScriptClasses) -> Bool {
+  claim result or never_matches(selector, page, scripts)
+
+  not is_hopeless(selector, page, scripts)
+    and fit_each(selector, page, scripts).any(fit => fit is not :no)
+}
+
+fn are_hopeless(selectors: [Selector], page: Page, scripts: ScriptClasses) -> Bool {
+  claim if result {
+    every selector in selectors { never_matches(selector, page, scripts) }
+  }
+
+  for selector in selectors {
+    if not is_hopeless(selector, page, scripts) { return false }
+  }
+
+  true
 }
 
 fn is_hopeless(selector: Selector, page: Page, scripts: ScriptClasses) -> Bool {
@@ -37,13 +58,7 @@ fn is_hopeless(selector: Selector, page: Page, scripts: ScriptClasses) -> Bool {
   match selector {
     :simple(test) => simple_tests.is_hopeless(test, page, scripts)
     :all_of(parts) => parts.any(part => is_hopeless(part, page, scripts))
-    :any_of(parts) => {
-      for part in parts {
-        if not is_hopeless(part, page, scripts) { return false }
-      }
-
-      true
-    }
+    :any_of(choices) => are_hopeless(choices, page, scripts)
     :opposite(_) => false
     :has_relative(_, relative) => is_hopeless(relative, page, scripts)
   }
@@ -77,25 +92,7 @@ fn fit_each(selector: Selector, page: Page, scripts: ScriptClasses) -> List<Fit>
 
       total
     }
-    :any_of(parts) => {
-      var total = List.filled(count, Fit.no)
-      for done, part in parts {
-        invariant every at, fit in total {
-          every world: World {
-            every node: Node {
-              node.at != at or agrees(fit, world, any earlier in parts[..done] {
-                matches(earlier, page, scripts, world, node)
-              })
-            }
-          }
-        }
-
-        next = fit_each(part, page, scripts)
-        total = List.filled_by(count, at => fits.either(total[at], next[at]))
-      }
-
-      total
-    }
+    :any_of(choices) => fit_each_to_any(choices, page, scripts)
     :opposite(inner) => fit_each(inner, page, scripts).map(fit => fits.opposite(fit))
     :has_relative(relation, relative) => {
       relatives = fit_each(relative, page, scripts)
@@ -115,6 +112,30 @@ fn fit_each(selector: Selector, page: Page, scripts: ScriptClasses) -> List<Fit>
       loosen(as_built, relatives)
     }
   }
+}
+
+fn fit_each_to_any(choices: [Selector], page: Page, scripts: ScriptClasses) -> List<Fit> {
+  claim result.size == page.elements.size
+  claim every at, fit in result { is_truthful(fit, :any_of(choices), page, scripts, at) }
+
+  count = page.elements.size
+  var total = List.filled(count, Fit.no)
+  for done, choice in choices {
+    invariant every at, fit in total {
+      every world: World {
+        every node: Node {
+          node.at != at or agrees(fit, world, any earlier in choices[..done] {
+            matches(earlier, page, scripts, world, node)
+          })
+        }
+      }
+    }
+
+    next = fit_each(choice, page, scripts)
+    total = List.filled_by(count, at => fits.either(total[at], next[at]))
+  }
+
+  total
 }
 
 spec fn is_best_of_relatives(

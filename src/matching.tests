@@ -72,8 +72,8 @@ test "a template's content could be put anywhere" {
 
 test "the best match is the first of those that fit best" {
   page = page_of("<p class=A><p class=a><p class=a>")
-  expect best_match(selector_of(".a"), page, ScriptClasses()) == Match { position: 4, fit: :yes }
-  expect best_match(selector_of("p p"), page, ScriptClasses()) is none
+  expect best_match([selector_of(".a")], page, ScriptClasses()) == Match { position: 4, fit: :yes }
+  expect best_match([selector_of("p p")], page, ScriptClasses()) is none
 }
 
 test "any element could be hovered or focused, but it has to be there" {

@@ -9,7 +9,7 @@ pub fn describe_finding(finding: Finding) -> Text {
     "{finding.verdict().name.pad_end(8)}  line {finding.rule.line}: {prelude}",
   ]
   if finding.sighting is some(sighting) { lines.push(describe_sighting(sighting)) }
-  for selector in finding.unknown_selectors {
+  for selector in finding.selectors.unknown {
     lines.push("not understood: \"{on_one_line(selector)}\"")
   }
 

@@ -18,8 +18,7 @@ pub data Sighting { page_name: Text, element: Element, strength: Strength }
 
 pub data Finding {
   rule: Rule,
-  selector: Selector,  // This matches what any of the rule's understood selectors does.
-  unknown_selectors: List<Text>,
+  selectors: SelectorList,
   sighting: Sighting? = none,
   mentions: List<Mention> = [],  // Why scripts keep a rule that would be removed.
   dead: List<Selector> = [],     // If its list may be trimmed, those that nothing so far could use.
@@ -30,14 +29,14 @@ pub type Verdict = used | possible | kept | removed
 pub fn Finding.verdict(self) -> Verdict {
   claim (result is :removed)
     == (@sighting is none
-      and @unknown_selectors.is_empty()
+      and @selectors.unknown.is_empty()
       and @rule.obstacle() is none
       and @mentions.is_empty())
   claim if result is :used {
-    @sighting?.strength == :certain and @unknown_selectors.is_empty()
+    @sighting?.strength == :certain and @selectors.unknown.is_empty()
   }
 
-  is_understood = @unknown_selectors.is_empty()
+  is_understood = @selectors.unknown.is_empty()
   sighting = @sighting else {
     can_go = is_understood and @rule.obstacle() is none and @mentions.is_empty()
     return if can_go { :removed } else { :kept }
@@ -66,13 +65,11 @@ pub fn Finding.trimmed(self) -> Trimmed? {
 
 // A finding's selectors are those in its rule's text. Only a rule that has to stay may have none.
 spec fn has_own_selectors(finding: Finding) -> Bool {
-  :any_of(understood) = finding.selector else return false
   if finding.rule.obstacle() is some(:incomplete | :unknown_at_rule | :namespace) {
-    return understood.is_empty()
+    return finding.selectors.understood.is_empty()
   }
 
-  list = selector_parser.parse_list(finding.rule.prelude)
-  understood == list.understood and finding.unknown_selectors == list.unknown
+  finding.selectors == selector_parser.parse_list(finding.rule.prelude)
 }
 
 fn Finding.new(rule: Rule, trims: Bool) -> Finding {
@@ -89,14 +86,15 @@ fn Finding.new(rule: Rule, trims: Bool) -> Finding {
   // Nested rules take their specificity from all of the list, even from selectors that can't match.
   may_trim = trims and not rule.has_nested_rules() and list.understood.size + list.unknown.size > 1
   dead: List<Selector> = if may_trim { list.understood } else { [] }
-  Finding { rule, selector: :any_of(list.understood), unknown_selectors: list.unknown, dead }
+  Finding { rule, selectors: list, dead }
 }
 
 // Keeps the first of the strongest sightings.
 fn Finding.look_at(edit self, page_name: Str, page: Page, scripts: ScriptClasses) {
   claim identical(self, Finding { ..old self, sighting: @sighting, dead: @dead })
   claim if @sighting is none {
-    old @sighting is none and never_matches(@selector, page, scripts)
+    old @sighting is none
+      and every selector in @selectors.understood { never_matches(selector, page, scripts) }
   }
 
   claim identical(@sighting, old @sighting) or has_honest_sighting(self, page_name, page, scripts)
@@ -105,10 +103,10 @@ fn Finding.look_at(edit self, page_name: Str, page: Page, scripts: ScriptClasses
     (old @dead).has(selector) and never_matches(selector, page, scripts)
   }
 
-  @dead.retain(selector => matching.best_match(selector, page, scripts) is none)
+  @dead.retain(selector => not matching.can_match(selector, page, scripts))
   if @sighting?.strength == :certain { return }
 
-  found = matching.best_match(@selector, page, scripts) else return
+  found = matching.best_match(@selectors.understood, page, scripts) else return
   element = page.elements[found.position]
   strength = strength_of(found.fit, element, page)
   if @sighting is some(earlier) and Int(earlier.strength) >= Int(strength) { return }
@@ -129,7 +127,7 @@ spec fn has_honest_sighting(
       and not sighting.element.is_in_template
       and any at, element in page.elements {
         identical(element, sighting.element)
-          and matches_as_saved(finding.selector, page, scripts, at)
+          and matches_as_saved(:any_of(finding.selectors.understood), page, scripts, at)
       })
 }
 
@@ -154,12 +152,6 @@ pub type Survey {
   }
 
   // A rule that could match on any of the pages is never removed.
-  claim every finding in @findings {
-    if finding.verdict() is :removed {
-      every named in @pages { never_matches(finding.selector, named.page, @scripts) }
-    }
-  }
-
   claim every at, finding in @findings {
     if finding.verdict() is :removed { is_unusable(@sheet.rules[at], @pages, @scripts) }
   }
@@ -213,7 +205,7 @@ pub fn Survey.add_page(edit self, name: Str, page: Page) {
 // No selector that the scripts keep is dead or in a removed rule, and each place that's shown is a
 // real one.
 pub spec fn heeds_scripts(finding: Finding, clues: Clues, classes: ScriptClasses) -> Bool {
-  :any_of(selectors) = finding.selector else return false
+  selectors = finding.selectors.understood
   (finding.verdict() is not :removed or every selector in selectors {
     not keeps_its_rule(selector, clues.scripts(), clues.pages, classes)
   })
@@ -257,8 +249,7 @@ pub fn Survey.keep_mentioned(edit self, clues: Clues) {
   for edit finding in @findings {
     finding.dead.retain(selector => clues.reasons_to_keep([selector], @scripts).is_empty())
     if finding.verdict() is not :removed { continue }
-    :any_of(selectors) = finding.selector else panic("a finding holds a list of selectors")
-    finding.mentions = clues.reasons_to_keep(selectors, @scripts)
+    finding.mentions = clues.reasons_to_keep(finding.selectors.understood, @scripts)
   }
 }
 

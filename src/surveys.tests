@@ -169,7 +169,7 @@ test "however broken a stylesheet is, trimming changes only the lists that it re
     lost = stayed[at].trimmed()?.lost else []
     expect finding.verdict() == original.verdict()
     expect finding.rule.obstacle() == original.rule.obstacle()
-    expect finding.unknown_selectors == original.unknown_selectors
+    expect finding.selectors.unknown == original.selectors.unknown
     expect finding.rule.prelude.text.count(byte => byte == ',')
       == original.rule.prelude.text.count(byte => byte == ',')
         - lost.sum(text => 1 + text.count(byte => byte == ','))
