@@ -1,4 +1,5 @@
 // Guesses whether scripts could make a selector match, from its names alone.
+import ./listed_classes { ListedClasses }
 import ./meaning
 import ./mention_meaning {
   are_names_known, has_name, is_honest_mention, is_mentioned, is_on_element, is_on_page,
@@ -7,7 +8,6 @@ import ./mention_meaning {
 import ./mentions { Mentions, Place, Script }
 import ./names { Name, NameKind }
 import ./pages { Element, Page }
-import ./script_classes { ScriptClasses }
 import ./selectors { Selector }
 
 pub data Mention { name: Text, place: Place }
@@ -77,9 +77,9 @@ fn add_names(edit found: Set<Name>, element: Element, classes: [Text]) {
 fn in_lower_case(kind: NameKind, text: Str) -> Name { Name { kind, text: text.lower_ascii() } }
 
 // Returns the mentions in the first selector that has any, and whose names are known.
-pub fn Clues.reasons_to_keep(self, selectors: [Selector], classes: ScriptClasses) -> List<Mention> {
+pub fn Clues.reasons_to_keep(self, selectors: [Selector], listed: ListedClasses) -> List<Mention> {
   claim if result.is_empty() {
-    every selector in selectors { not keeps_its_rule(selector, @scripts(), @pages, classes) }
+    every selector in selectors { not keeps_its_rule(selector, @scripts(), @pages, listed) }
   }
 
   claim every mention in result {
@@ -89,7 +89,7 @@ pub fn Clues.reasons_to_keep(self, selectors: [Selector], classes: ScriptClasses
   }
 
   for selector in selectors {
-    if not @knows_names_in(selector, classes) { continue }
+    if not @knows_names_in(selector, listed) { continue }
     found = @mentions_in(selector)
     if not found.is_empty() { return found }
   }
@@ -97,21 +97,21 @@ pub fn Clues.reasons_to_keep(self, selectors: [Selector], classes: ScriptClasses
   []
 }
 
-fn Clues.knows_names_in(self, selector: Selector, classes: ScriptClasses) -> Bool {
-  claim if are_names_known(selector, @scripts(), @pages, classes) { result }
+fn Clues.knows_names_in(self, selector: Selector, listed: ListedClasses) -> Bool {
+  claim if are_names_known(selector, @scripts(), @pages, listed) { result }
 
   match selector {
-    :simple(test) => @knows(names.name_of(test) else return true, classes)
-    :all_of(parts) => parts.all(part => @knows_names_in(part, classes))
-    :any_of(choices) => choices.any(choice => @knows_names_in(choice, classes))
+    :simple(test) => @knows(names.name_of(test) else return true, listed)
+    :all_of(parts) => parts.all(part => @knows_names_in(part, listed))
+    :any_of(choices) => choices.any(choice => @knows_names_in(choice, listed))
     :opposite(_) => true
-    :has_relative(_, relative) => @knows_names_in(relative, classes)
+    :has_relative(_, relative) => @knows_names_in(relative, listed)
   }
 }
 
-fn Clues.knows(self, name: Name, classes: ScriptClasses) -> Bool {
+fn Clues.knows(self, name: Name, listed: ListedClasses) -> Bool {
   @on_pages.has(in_lower_case(name.kind, name.text))
-    or (name.kind is :class and classes.has(name.text))
+    or (name.kind is :class and listed.has(name.text))
     or (name.kind is :attribute and name.text == "open")  // A visitor can set this with no script.
     or @mentions.earliest([name]) is not none
 }

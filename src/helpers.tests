@@ -2,9 +2,9 @@
 import random { Rng }
 import ./clues { Clues }
 import ./html_events { HtmlParser }
+import ./listed_classes { ListedClasses }
 import ./mentions { Script }
 import ./pages { Page }
-import ./script_classes { ScriptClasses }
 import ./selector_parser
 import ./selectors { Selector }
 import ./stylesheet { Encoding, Prelude }
@@ -25,10 +25,10 @@ pub fn selector_of(text: Str) -> Selector {
   :any_of(list.understood)
 }
 
-pub fn scripts_of(list: Str) -> ScriptClasses {
-  var scripts = ScriptClasses()
-  scripts.add_list(list)
-  scripts
+pub fn listed_classes_of(list: Str) -> ListedClasses {
+  var listed = ListedClasses()
+  listed.add_list(list)
+  listed
 }
 
 // The pages are named by their positions, and the script is a.js.
@@ -40,7 +40,7 @@ pub fn survey_of(
   trims: Bool = false,
   is_xml: Bool = false,
 ) -> Survey {
-  var survey = Survey(stylesheet.parse(css), scripts_of(listed), trims)
+  var survey = Survey(stylesheet.parse(css), listed_classes_of(listed), trims)
   parsed = pages.map(html => page_of(html, is_xml))
   for at, page in parsed { survey.add_page("{at}", page) }
 

@@ -7,10 +7,10 @@ import glue
 import io
 import system
 import ./clues { Clues, own_scripts_of }
+import ./listed_classes { ListedClasses }
 import ./mentions { Script }
 import ./page_files { PageFile }
 import ./report
-import ./script_classes { ScriptClasses }
 import ./script_files { ScriptFile }
 import ./site { Found, SkippedFile, identity_of }
 import ./stylesheet
@@ -92,18 +92,18 @@ fn without_named(skipped: [SkippedFile], options: Options) -> List<SkippedFile> 
   )
 }
 
-fn read_script_classes(options: Options) -> ScriptClasses {
-  var scripts = ScriptClasses()
-  for list in options.classes { add_classes(edit scripts, list, "--classes") }
+fn read_listed_classes(options: Options) -> ListedClasses {
+  var listed = ListedClasses()
+  for list in options.classes { add_classes(edit listed, list, "--classes") }
   for file in options.class_files {
-    add_classes(edit scripts, io.read_text(file.path()), "{file}")
+    add_classes(edit listed, io.read_text(file.path()), "{file}")
   }
 
-  scripts
+  listed
 }
 
-fn add_classes(edit scripts: ScriptClasses, list: Str, place: Str) {
-  scripts.add_list(list) catch e {
+fn add_classes(edit listed: ListedClasses, list: Str, place: Str) {
+  listed.add_list(list) catch e {
     advice = "list names as they'd be in a class attribute"
     fail Failure { message: "{place}: {e.name} isn't a plain name, so {advice}" }
   }
@@ -221,7 +221,7 @@ spec fn has_clues_of(gathered: Clues, from_files: [Script], pages: [NamedPage]) 
 fn survey_pages(edit survey: Survey, files: [PageFile], edit clues: Clues?) -> Text {
   proved require survey.pages.size == 0 and survey.has_no_mentions()
   proved require if clues is some(start) { start.pages.size == 0 }
-  claim identical(survey.sheet, old survey.sheet) and identical(survey.scripts, old survey.scripts)
+  claim identical(survey.sheet, old survey.sheet) and identical(survey.listed, old survey.listed)
   claim survey.trims == old survey.trims
   claim if succeeds { Survey.add_page.calls.size == files.size }
   claim if succeeds {
@@ -234,7 +234,7 @@ fn survey_pages(edit survey: Survey, files: [PageFile], edit clues: Clues?) -> T
   claim before page_files.read_page(_, with_scripts) { with_scripts == (old clues is not none) }
   claim if succeeds and clues is some(gathered) and old clues is some(start) {
     has_clues_of(gathered, start.scripts(), survey.pages) and every finding in survey.findings {
-      surveys.heeds_scripts(finding, gathered, survey.scripts)
+      surveys.heeds_scripts(finding, gathered, survey.listed)
     }
   }
 
@@ -267,7 +267,7 @@ spec fn is_survey_of(options: Options, survey: Survey, files: [PageFile]) -> Boo
   (any io.read(path, _) returned source {
     path == options.stylesheet.path() and stylesheet.joined(survey.sheet.pieces) == source
   })
-    and (any read_script_classes(_) returned scripts { identical(scripts, survey.scripts) })
+    and (any read_listed_classes(_) returned listed { identical(listed, survey.listed) })
     and (any find_pages(sites) returned found { sites == options.sites and found.pages == files })
     and survey.trims == options.trim
 }
@@ -332,7 +332,7 @@ fn run(options: Options) {
   scripts = find_scripts(options, files)
   if options.out is some(out) { refuse_to_overwrite(out.path(), options, files, scripts) }
 
-  var survey = Survey(sheet, read_script_classes(options), trims: options.trim)
+  var survey = Survey(sheet, read_listed_classes(options), trims: options.trim)
   var clues = read_scripts(options, scripts, survey)
   warnings = survey_pages(edit survey, files, edit clues)
   smaller = survey.smaller_stylesheet()

@@ -1,9 +1,9 @@
-import ./helpers { page_of, scripts_of, selector_of }
+import ./helpers { page_of, listed_classes_of, selector_of }
 
 // Lists the ids of the elements that a selector fits, with the fit unless it's a plain yes.
-fn found(selector: Str, page: Page, script_classes: Str = "") -> Text {
+fn found(selector: Str, page: Page, listed: Str = "") -> Text {
   var ids = List<Text>()
-  for at, fit in fit_each(selector_of(selector), page, scripts_of(script_classes)) {
+  for at, fit in fit_each(selector_of(selector), page, listed_classes_of(listed)) {
     id = page.elements[at].attributes.get("id") else continue
     if fit is not :no {
       ids.push(if fit is :yes { id } else { "{id}:{fit.name}" })
@@ -72,8 +72,8 @@ test "a template's content could be put anywhere" {
 
 test "the best match is the first of those that fit best" {
   page = page_of("<p class=A><p class=a><p class=a>")
-  expect best_match([selector_of(".a")], page, ScriptClasses()) == Match { position: 4, fit: :yes }
-  expect best_match([selector_of("p p")], page, ScriptClasses()) is none
+  expect best_match([selector_of(".a")], page, ListedClasses()) == Match { position: 4, fit: :yes }
+  expect best_match([selector_of("p p")], page, ListedClasses()) is none
 }
 
 test "any element could be hovered or focused, but it has to be there" {

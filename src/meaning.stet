@@ -1,8 +1,8 @@
 // What it means for a selector to match, in plain true and false. Only claims use this, and it
 // calls none of the code that does the matching.
 import ./fits { Fit }
+import ./listed_classes { ListedClasses }
 import ./pages { Element, Page, counted_rank }
-import ./script_classes { ScriptClasses }
 import ./selectors { AttributeTest, Operator, Relation, Selector, Test }
 
 // One state of a page: either as it was saved, or after scripts and visitors have changed it.
@@ -42,22 +42,22 @@ pub spec fn is_truthful(
   fit: Fit,
   selector: Selector,
   page: Page,
-  scripts: ScriptClasses,
+  listed: ListedClasses,
   at: Int,
 ) -> Bool {
   every world: World {
     every node: Node {
       if node.at == at {
-        agrees(fit, world, matches(selector, page, scripts, world, node))
+        agrees(fit, world, matches(selector, page, listed, world, node))
       }
     }
   }
 }
 
-pub spec fn never_matches(selector: Selector, page: Page, scripts: ScriptClasses) -> Bool {
+pub spec fn never_matches(selector: Selector, page: Page, listed: ListedClasses) -> Bool {
   every world: World {
     every node: Node {
-      if 0 <= node.at < page.elements.size { not matches(selector, page, scripts, world, node) }
+      if 0 <= node.at < page.elements.size { not matches(selector, page, listed, world, node) }
     }
   }
 }
@@ -65,12 +65,12 @@ pub spec fn never_matches(selector: Selector, page: Page, scripts: ScriptClasses
 pub spec fn matches_as_saved(
   selector: Selector,
   page: Page,
-  scripts: ScriptClasses,
+  listed: ListedClasses,
   at: Int,
 ) -> Bool {
   every world: World {
     if world.is_as_saved {
-      matches(selector, page, scripts, world, Node { at, serial: 0 })
+      matches(selector, page, listed, world, Node { at, serial: 0 })
     }
   }
 }
@@ -78,24 +78,24 @@ pub spec fn matches_as_saved(
 pub spec fn matches(
   selector: Selector,
   page: Page,
-  scripts: ScriptClasses,
+  listed: ListedClasses,
   world: World,
   node: Node,
 ) -> Bool {
   match selector {
-    :simple(test) => passes(test, page, scripts, world, node)
-    :all_of(parts) => every part in parts { matches(part, page, scripts, world, node) }
-    :any_of(parts) => any part in parts { matches(part, page, scripts, world, node) }
-    :opposite(inner) => not matches(inner, page, scripts, world, node)
+    :simple(test) => passes(test, page, listed, world, node)
+    :all_of(parts) => every part in parts { matches(part, page, listed, world, node) }
+    :any_of(parts) => any part in parts { matches(part, page, listed, world, node) }
+    :opposite(inner) => not matches(inner, page, listed, world, node)
     :has_relative(relation, relative) if is_rearranged(page, world) => any link in world.links {
       link.node == node
         and link.relation == relation
         and 0 <= link.relative.at < page.elements.size
-        and matches(relative, page, scripts, world, link.relative)
+        and matches(relative, page, listed, world, link.relative)
     }
     :has_relative(relation, relative) => any other in 0..node.at {
       is_relative(other, relation, page, node.at)
-        and matches(relative, page, scripts, world, Node { at: other, serial: 0 })
+        and matches(relative, page, listed, world, Node { at: other, serial: 0 })
     }
   }
 }
@@ -103,7 +103,7 @@ pub spec fn matches(
 pub spec fn passes(
   test: Test,
   page: Page,
-  scripts: ScriptClasses,
+  listed: ListedClasses,
   world: World,
   node: Node,
 ) -> Bool {
@@ -113,7 +113,7 @@ pub spec fn passes(
   element = page.elements.get(at) else return false
   is_open = test is :state(_)
     or (test is :ignores_case and element.may_keep_case)
-    or (not world.is_as_saved and can_change(test, page, scripts, at))
+    or (not world.is_as_saved and can_change(test, page, listed, at))
   if is_open { return world.passed.has((test, node)) }
 
   match test {
@@ -149,16 +149,16 @@ pub spec fn depends_on_merging(test: Test, element: Element, page: Page) -> Bool
 }
 
 // Whether a script, a visitor or a browser's repair could change the saved page's answer.
-pub spec fn can_change(test: Test, page: Page, scripts: ScriptClasses, at: Int) -> Bool {
+pub spec fn can_change(test: Test, page: Page, listed: ListedClasses, at: Int) -> Bool {
   element = page.elements.get(at) else return false
   depends_on_merging(test, element, page) or match test {
     :tag(_) | :id(_) | :root | :ignores_case => false
-    :class(name) => scripts.has(name)
+    :class(name) => listed.has(name)
     :attribute(wanted) => (wanted.name == "open" and element.tag is "details" | "dialog")
       or (can_be_revealed(element, wanted.name) and has_attribute(element, wanted))
       or (wanted.name == "class"
-        and not scripts.is_empty()
-        and could_spell(wanted.value, element, scripts))
+        and not listed.is_empty()
+        and could_spell(wanted.value, element, listed))
     :empty => has_uncertain_structure(page) or can_be_edited(page.elements, at)
     :position(_) => has_uncertain_structure(page)
     :state(_) => true
@@ -192,10 +192,10 @@ pub spec fn has_uncertain_structure(page: Page) -> Bool {
 
 // Whether each word of `text` could be found in the class attribute, once scripts have rewritten
 // it.
-pub spec fn could_spell(text: Str, element: Element, scripts: ScriptClasses) -> Bool {
+pub spec fn could_spell(text: Str, element: Element, listed: ListedClasses) -> Bool {
   saved = (element.attributes.get("class") else "").lower_ascii()
   every word in pages.split_words(text.lower_ascii()) {
-    saved.contains(word) or scripts.any_contains(word)
+    saved.contains(word) or listed.any_contains(word)
   }
 }
 

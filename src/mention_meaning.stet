@@ -1,10 +1,10 @@
 // What it means for a script to mention a name, and to keep a rule. Only claims use this, and it
 // calls none of the code that does the searching.
+import ./listed_classes { ListedClasses }
 import ./meaning
 import ./mentions { Place, Script }
 import ./names { Name, NameKind }
 import ./pages { Element, Page }
-import ./script_classes { ScriptClasses }
 import ./selectors { Selector, Test }
 
 // The bytes of a script from `start` up to but not including `end`.
@@ -86,10 +86,10 @@ pub spec fn keeps_its_rule(
   selector: Selector,
   scripts: [Script],
   pages: [Page],
-  classes: ScriptClasses,
+  listed: ListedClasses,
 ) -> Bool {
   (any name: Name { has_name(selector, name) and is_mentioned(name, scripts) })
-    and are_names_known(selector, scripts, pages, classes)
+    and are_names_known(selector, scripts, pages, listed)
 }
 
 pub spec fn has_name(selector: Selector, name: Name) -> Bool {
@@ -113,21 +113,21 @@ pub spec fn are_names_known(
   selector: Selector,
   scripts: [Script],
   pages: [Page],
-  classes: ScriptClasses,
+  listed: ListedClasses,
 ) -> Bool {
   match selector {
     :simple(test) => every name: Name {
       if is_name_in(test, name) {
         is_mentioned(name, scripts)
-          or (name.kind is :class and classes.has(name.text))
+          or (name.kind is :class and listed.has(name.text))
           or (name.kind is :attribute and name.text == "open")
           or any page in pages { is_on_page(name.kind, name.text.lower_ascii(), page) }
       }
     }
-    :all_of(parts) => every part in parts { are_names_known(part, scripts, pages, classes) }
-    :any_of(choices) => any choice in choices { are_names_known(choice, scripts, pages, classes) }
+    :all_of(parts) => every part in parts { are_names_known(part, scripts, pages, listed) }
+    :any_of(choices) => any choice in choices { are_names_known(choice, scripts, pages, listed) }
     :opposite(_) => true
-    :has_relative(_, relative) => are_names_known(relative, scripts, pages, classes)
+    :has_relative(_, relative) => are_names_known(relative, scripts, pages, listed)
   }
 }
 

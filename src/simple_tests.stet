@@ -1,38 +1,38 @@
 // Tries one simple selector, such as `.menu` or `[href^=http]`, on a page's elements.
 import ./fits { Fit }
+import ./listed_classes { ListedClasses }
 import ./meaning { Node, World, agrees, passes }
 import ./pages { Element, Page }
-import ./script_classes { ScriptClasses }
 import ./selectors { AttributeTest, Operator, Test }
 
 // A quick way to tell that no element of the page can pass. Most tests end here, on most pages.
-pub fn is_hopeless(test: Test, page: Page, scripts: ScriptClasses) -> Bool {
+pub fn is_hopeless(test: Test, page: Page, listed: ListedClasses) -> Bool {
   claim if result {
     every world: World {
-      every node: Node { not passes(test, page, scripts, world, node) }
+      every node: Node { not passes(test, page, listed, world, node) }
     }
   }
 
   match test {
     :tag(name) | :id(name) => not page.mentions(name)
-    :class(name) => not page.mentions(name) and not scripts.has(name)
+    :class(name) => not page.mentions(name) and not listed.has(name)
     :attribute(wanted) => wanted.name is not ("class" | "open") and not page.mentions(wanted.name)
     :root | :empty | :position(_) | :ignores_case | :state(_) => false
   }
 }
 
 // Returns a fit for each of the page's elements.
-pub fn fit_each(test: Test, page: Page, scripts: ScriptClasses) -> List<Fit> {
+pub fn fit_each(test: Test, page: Page, listed: ListedClasses) -> List<Fit> {
   claim result.size == page.elements.size
   claim every at, fit in result {
     every world: World {
       every node: Node {
-        if node.at == at { agrees(fit, world, passes(test, page, scripts, world, node)) }
+        if node.at == at { agrees(fit, world, passes(test, page, listed, world, node)) }
       }
     }
   }
 
-  as_merged = fit_each_as_merged(test, page, scripts)
+  as_merged = fit_each_as_merged(test, page, listed)
   if page.doubt is none { return as_merged }
 
   List.filled_by(as_merged.size, at => {
@@ -58,16 +58,16 @@ fn depends_on_merging(test: Test, element: Element, page: Page) -> Bool {
   }
 }
 
-fn fit_each_as_merged(test: Test, page: Page, scripts: ScriptClasses) -> List<Fit> {
+fn fit_each_as_merged(test: Test, page: Page, listed: ListedClasses) -> List<Fit> {
   elements = page.elements
   match test {
     :tag(name) => elements.map(element => Fit.of(element.tag == name))
     :id(name) => elements.map(element => id_fit(name, element, page))
-    :class(name) if scripts.has(name) =>
+    :class(name) if listed.has(name) =>
       page.classes.map(classes => changeable(class_fit(name, classes, page)))
     :class(name) => page.classes.map(classes => class_fit(name, classes, page))
-    :attribute(wanted) if wanted.name == "class" and not scripts.is_empty() => {
-      fit_changing_class_attribute(wanted, elements, scripts)
+    :attribute(wanted) if wanted.name == "class" and not listed.is_empty() => {
+      fit_changing_class_attribute(wanted, elements, listed)
     }
     :attribute(wanted) => elements.map(element => attribute_fit(wanted, element))
     :root => List.filled_by(elements.size, at => Fit.of(at == 0))
@@ -97,12 +97,12 @@ fn id_fit(wanted: Str, element: Element, page: Page) -> Fit {
 fn fit_changing_class_attribute(
   wanted: AttributeTest,
   elements: [Element],
-  scripts: ScriptClasses,
+  listed: ListedClasses,
 ) -> List<Fit> {
   claim result.size == elements.size
   claim every at, fit in result {
     fit
-      == if meaning.could_spell(wanted.value, elements[at], scripts) {
+      == if meaning.could_spell(wanted.value, elements[at], listed) {
         changeable(attribute_fit(wanted, elements[at]))
       } else {
         attribute_fit(wanted, elements[at])
@@ -110,7 +110,7 @@ fn fit_changing_class_attribute(
   }
 
   needed =
-    pages.split_words(wanted.value.lower_ascii()).filter(word => not scripts.any_contains(word))
+    pages.split_words(wanted.value.lower_ascii()).filter(word => not listed.any_contains(word))
   elements.map(element => {
     saved = (element.attributes.get("class") else "").lower_ascii()
     fit = attribute_fit(wanted, element)

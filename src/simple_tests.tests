@@ -1,5 +1,5 @@
 // Tests what the proofs take as given: a class attribute's words, and how scripts can rewrite it.
-import ./helpers { page_of, scripts_of }
+import ./helpers { page_of, listed_classes_of }
 
 table Letter | text: Str {
   a          | "a"
@@ -39,7 +39,7 @@ fn rewrites(saved: Str, classes: [Text]) -> List<Text> {
 
 test "no rewriting of a class attribute contradicts its fit" (saved: Letters, first: Letters) {
   classes: List<Text> = [spelled(first).replace(" ", "") + "A", "b-"]
-  scripts = scripts_of(classes.join(" "))
+  listed = listed_classes_of(classes.join(" "))
   page = page_of("<p class='{spelled(saved)}'>")
   for value in rewrites(spelled(saved), classes) {
     // Each part of the new value is looked for, in each way.
@@ -47,7 +47,7 @@ test "no rewriting of a class attribute contradicts its fit" (saved: Letters, fi
       for end in start..=value.size {
         for operator in Operator.all {
           wanted = AttributeTest { name: "class", operator, value: value[start..end] }
-          fit = fit_each(:attribute(wanted), page, scripts)[3]
+          fit = fit_each(:attribute(wanted), page, listed)[3]
           expect fit != if accepts(wanted, value) { Fit.no } else { Fit.yes }
         }
       }

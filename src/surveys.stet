@@ -1,11 +1,11 @@
 // Gathers what's known about each rule, one page at a time, and decides which rules go.
 import ./clues { Clues, Mention }
 import ./fits { Fit }
+import ./listed_classes { ListedClasses }
 import ./matching
 import ./meaning { matches_as_saved, never_matches }
 import ./mention_meaning { is_honest_mention, keeps_its_rule }
 import ./pages { Element, Page }
-import ./script_classes { ScriptClasses }
 import ./selector_parser { SelectorList }
 import ./selectors { Selector }
 import ./stylesheet { Piece, Rule, Stylesheet }
@@ -90,23 +90,23 @@ fn Finding.new(rule: Rule, trims: Bool) -> Finding {
 }
 
 // Keeps the first of the strongest sightings.
-fn Finding.look_at(edit self, page_name: Str, page: Page, scripts: ScriptClasses) {
+fn Finding.look_at(edit self, page_name: Str, page: Page, listed: ListedClasses) {
   claim identical(self, Finding { ..old self, sighting: @sighting, dead: @dead })
   claim if @sighting is none {
     old @sighting is none
-      and every selector in @selectors.understood { never_matches(selector, page, scripts) }
+      and every selector in @selectors.understood { never_matches(selector, page, listed) }
   }
 
-  claim identical(@sighting, old @sighting) or has_honest_sighting(self, page_name, page, scripts)
+  claim identical(@sighting, old @sighting) or has_honest_sighting(self, page_name, page, listed)
   claim @dead.size <= old @dead.size
   claim every selector in @dead {
-    (old @dead).has(selector) and never_matches(selector, page, scripts)
+    (old @dead).has(selector) and never_matches(selector, page, listed)
   }
 
-  @dead.retain(selector => not matching.can_match(selector, page, scripts))
+  @dead.retain(selector => not matching.can_match(selector, page, listed))
   if @sighting?.strength == :certain { return }
 
-  found = matching.best_match(@selectors.understood, page, scripts) else return
+  found = matching.best_match(@selectors.understood, page, listed) else return
   element = page.elements[found.position]
   strength = strength_of(found.fit, element, page)
   if @sighting is some(earlier) and Int(earlier.strength) >= Int(strength) { return }
@@ -118,7 +118,7 @@ spec fn has_honest_sighting(
   finding: Finding,
   page_name: Str,
   page: Page,
-  scripts: ScriptClasses,
+  listed: ListedClasses,
 ) -> Bool {
   sighting = finding.sighting else return true
   sighting.strength is not :certain
@@ -127,7 +127,7 @@ spec fn has_honest_sighting(
       and not sighting.element.is_in_template
       and any at, element in page.elements {
         identical(element, sighting.element)
-          and matches_as_saved(:any_of(finding.selectors.understood), page, scripts, at)
+          and matches_as_saved(:any_of(finding.selectors.understood), page, listed, at)
       })
 }
 
@@ -141,7 +141,7 @@ pub data NamedPage { name: Text, page: Page }
 
 pub type Survey {
   pub readonly sheet: Stylesheet,
-  pub readonly scripts: ScriptClasses,
+  pub readonly listed: ListedClasses,
   pub readonly trims: Bool,
   pub readonly findings: List<Finding>,
   pub readonly pages: ProofOnly<List<NamedPage>> = proof_only([]),
@@ -153,13 +153,13 @@ pub type Survey {
 
   // A rule that could match on any of the pages is never removed.
   claim every at, finding in @findings {
-    if finding.verdict() is :removed { is_unusable(@sheet.rules[at], @pages, @scripts) }
+    if finding.verdict() is :removed { is_unusable(@sheet.rules[at], @pages, @listed) }
   }
 
   // Nor is such a selector ever taken for dead. Without trimming, none is.
   claim every finding in @findings {
     every selector in finding.dead {
-      every named in @pages { never_matches(selector, named.page, @scripts) }
+      every named in @pages { never_matches(selector, named.page, @listed) }
     }
   }
 
@@ -169,48 +169,48 @@ pub type Survey {
   claim every finding in @findings {
     if finding.verdict() is :used {
       any named in @pages {
-        has_honest_sighting(finding, named.name, named.page, @scripts)
+        has_honest_sighting(finding, named.name, named.page, @listed)
       }
     }
   }
 
 pub fn Survey.new(
   take sheet: Stylesheet,
-  take scripts: ScriptClasses,
+  take listed: ListedClasses,
   trims: Bool = false,
 ) -> Survey {
-  claim identical(result.sheet, old sheet) and identical(result.scripts, old scripts)
+  claim identical(result.sheet, old sheet) and identical(result.listed, old listed)
   claim result.trims == trims
   claim result.pages.size == 0 and result.has_no_mentions()
   claim every finding in result.findings { finding.sighting is none }
 
   findings = sheet.rules.map(rule => Finding(rule, trims))
-  Survey { findings, sheet, scripts, trims }
+  Survey { findings, sheet, listed, trims }
 }
 
 pub fn Survey.add_page(edit self, name: Str, page: Page) {
-  claim identical(@sheet, old @sheet) and identical(@scripts, old @scripts)
+  claim identical(@sheet, old @sheet) and identical(@listed, old @listed)
   claim @trims == old @trims
   claim identical(@pages, old @pages + [NamedPage { name, page }])
   claim if (old self).has_no_mentions() { @has_no_mentions() }
   claim every at, finding in @findings {
     identical(finding.sighting, (old @findings)[at].sighting)
-      or has_honest_sighting(finding, name, page, @scripts)
+      or has_honest_sighting(finding, name, page, @listed)
   }
 
-  for edit finding in @findings { finding.look_at(name, page, @scripts) }
+  for edit finding in @findings { finding.look_at(name, page, @listed) }
   @pages = proof_only(@pages + [NamedPage { name, page }])
 }
 
 // No selector that the scripts keep is dead or in a removed rule, and each place that's shown is a
 // real one.
-pub spec fn heeds_scripts(finding: Finding, clues: Clues, classes: ScriptClasses) -> Bool {
+pub spec fn heeds_scripts(finding: Finding, clues: Clues, listed: ListedClasses) -> Bool {
   selectors = finding.selectors.understood
   (finding.verdict() is not :removed or every selector in selectors {
-    not keeps_its_rule(selector, clues.scripts(), clues.pages, classes)
+    not keeps_its_rule(selector, clues.scripts(), clues.pages, listed)
   })
     and (every selector in finding.dead {
-      not keeps_its_rule(selector, clues.scripts(), clues.pages, classes)
+      not keeps_its_rule(selector, clues.scripts(), clues.pages, listed)
     })
     and every mention in finding.mentions {
       any selector in selectors {
@@ -227,7 +227,7 @@ pub spec fn Survey.has_no_mentions(self) -> Bool {
 pub fn Survey.keep_mentioned(edit self, clues: Clues) {
   proved require @has_no_mentions()
   claim identical(self, Survey { ..old self, findings: @findings })
-  claim every finding in @findings { heeds_scripts(finding, clues, @scripts) }
+  claim every finding in @findings { heeds_scripts(finding, clues, @listed) }
 
   // Scripts can turn "removed" into "kept", and save dead selectors. They change nothing else.
   claim every at, finding in @findings {
@@ -247,9 +247,9 @@ pub fn Survey.keep_mentioned(edit self, clues: Clues) {
   }
 
   for edit finding in @findings {
-    finding.dead.retain(selector => clues.reasons_to_keep([selector], @scripts).is_empty())
+    finding.dead.retain(selector => clues.reasons_to_keep([selector], @listed).is_empty())
     if finding.verdict() is not :removed { continue }
-    finding.mentions = clues.reasons_to_keep(finding.selectors.understood, @scripts)
+    finding.mentions = clues.reasons_to_keep(finding.selectors.understood, @listed)
   }
 }
 
@@ -261,7 +261,7 @@ pub proof fn trimming_is_harmless(survey: Survey, at: Size) {
     after = selector_parser.parse_list(trimmed.prelude)
     after.unknown == before.unknown and every selector in before.understood {
       after.understood.has(selector)
-        or every named in survey.pages { never_matches(selector, named.page, survey.scripts) }
+        or every named in survey.pages { never_matches(selector, named.page, survey.listed) }
     }
   }
 }
@@ -303,9 +303,9 @@ spec fn is_dispensable(piece: Piece, findings: [Finding]) -> Bool {
 
 // Going by a rule's own text, all of its selectors are understood, and none could match on any
 // page.
-spec fn is_unusable(rule: Rule, pages: [NamedPage], scripts: ScriptClasses) -> Bool {
+spec fn is_unusable(rule: Rule, pages: [NamedPage], listed: ListedClasses) -> Bool {
   list = selector_parser.parse_list(rule.prelude)
   rule.obstacle() is none and list.unknown.is_empty() and every selector in list.understood {
-    every named in pages { never_matches(selector, named.page, scripts) }
+    every named in pages { never_matches(selector, named.page, listed) }
   }
 }

@@ -2,9 +2,9 @@
 import random { Rng }
 import ./browser { Node, Token }
 import ./helpers { page_of, pick, selector_of }
+import ./listed_classes { ListedClasses }
 import ./matching
 import ./pages { Content, Element, Page }
-import ./script_classes { ScriptClasses }
 import ./selectors { AttributeTest, Selector }
 
 const common_tags = "a b body div head html li p span ul".words().list()
@@ -150,7 +150,7 @@ fn has_element(page: Page, node: Node, tokens: [Token]) -> Bool {
 
   // Of the tags that a browser applies, the first one's id wins.
   if node.marks.first() is some(mark) { parts.push(:simple(:id("{mark}"))) }
-  matching.best_match([:all_of(parts)], page, ScriptClasses()) is not none
+  matching.best_match([:all_of(parts)], page, ListedClasses()) is not none
 }
 
 // Returns how the page differs from a browser's, in a way that could lose a rule or make up a
@@ -251,5 +251,5 @@ test "in XHTML, a rule for any element stays, whatever that's nested in" (seed: 
 
   page = page_of(xml, is_xml: true)
   chain = List.filled_by(tags.size, at => "{tags[at]}#e{at}").join(" > ")
-  expect matching.best_match([selector_of(chain)], page, ScriptClasses()) is not none
+  expect matching.best_match([selector_of(chain)], page, ListedClasses()) is not none
 }

@@ -2,16 +2,16 @@
 import ./pages
 
 // Names are compared in lower case, as they are on a page in quirks mode.
-pub type ScriptClasses { names: Set<Text> = Set() }
+pub type ListedClasses { names: Set<Text> = Set() }
 
 // No class is likely to have this name, so the rules that it was meant to save would be lost.
 pub data UnusableName { name: Text }
 
-pub fn ScriptClasses.new() -> ScriptClasses { ScriptClasses {} }
+pub fn ListedClasses.new() -> ListedClasses { ListedClasses {} }
 
 // Adds names that have spaces or commas between them, and perhaps a dot in front. A class can have
 // a comma or a dot of its own, so each word also counts as it's written.
-pub fn ScriptClasses.add_list(edit self, list: Str) {
+pub fn ListedClasses.add_list(edit self, list: Str) {
   for word in pages.split_words(list.trim_prefix("\u{feff}")) {
     @names.add(word.lower_ascii())
     for name in split_outside_brackets(word) {
@@ -47,10 +47,10 @@ fn split_outside_brackets(word: Str) -> List<Str> {
   names + if depth == 0 { [word[start..]] } else { word[start..].split(',').list() }
 }
 
-pub fn ScriptClasses.is_empty(self) -> Bool { @names.is_empty() }
-pub fn ScriptClasses.has(self, name: Str) -> Bool { @names.has(name.lower_ascii()) }
+pub fn ListedClasses.is_empty(self) -> Bool { @names.is_empty() }
+pub fn ListedClasses.has(self, name: Str) -> Bool { @names.has(name.lower_ascii()) }
 
-pub fn ScriptClasses.any_contains(self, part: Str) -> Bool {
+pub fn ListedClasses.any_contains(self, part: Str) -> Bool {
   lower = part.lower_ascii()
   @names.any(name => name.contains(lower))
 }
