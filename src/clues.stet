@@ -5,12 +5,12 @@ import ./mention_meaning {
   are_names_known, has_name, is_honest_mention, is_mentioned, is_on_element, is_on_page,
   keeps_its_rule,
 }
-import ./mentions { Mentions, Place, Script }
+import ./mentions { Mentions, Script, ScriptLine }
 import ./names { Name, NameKind }
 import ./pages { Element, Page }
 import ./selectors { Selector }
 
-pub data Mention { name: Text, place: Place }
+pub data Mention { name: Text, place: ScriptLine }
 
 pub type Clues {
   mentions: Mentions,

@@ -2,7 +2,7 @@
 // calls none of the code that does the searching.
 import ./listed_classes { ListedClasses }
 import ./meaning
-import ./mentions { Place, Script }
+import ./mentions { Script, ScriptLine }
 import ./names { Name, NameKind }
 import ./pages { Element, Page }
 import ./selectors { Selector, Test }
@@ -14,7 +14,7 @@ pub spec fn is_mentioned(name: Name, scripts: [Script]) -> Bool {
   any stretch: Stretch { scripts.has(stretch.script) and is_mention(stretch, name) }
 }
 
-pub spec fn is_mentioned_at(place: Place, name: Name, scripts: [Script]) -> Bool {
+pub spec fn is_mentioned_at(place: ScriptLine, name: Name, scripts: [Script]) -> Bool {
   any stretch: Stretch {
     scripts.has(stretch.script) and is_mention(stretch, name) and is_place_of(place, stretch)
   }
@@ -67,7 +67,7 @@ spec fn has_word_character(text: [u8], at: Int) -> Bool {
 
 spec fn has_quote(text: [u8], at: Int) -> Bool { text.get(at) is some('"' | '\'' | '`') }
 
-pub spec fn is_place_of(place: Place, stretch: Stretch) -> Bool {
+pub spec fn is_place_of(place: ScriptLine, stretch: Stretch) -> Bool {
   script = stretch.script
   place.file_name == script.file_name
     and place.line == (script.tag_line else line_at(text_of(script), stretch.start))
@@ -147,7 +147,7 @@ pub spec fn is_on_element(kind: NameKind, lower: Str, element: Element) -> Bool 
 // The place mentions a name that the selector has, and that's shown as `shown` in some case.
 pub spec fn is_honest_mention(
   shown: Str,
-  place: Place,
+  place: ScriptLine,
   selector: Selector,
   scripts: [Script],
 ) -> Bool {

@@ -10,7 +10,7 @@ import ./trie { Node, Trie, root }
 // A page's own script has the line of its element's start tag, which stands for all of its text.
 pub data Script { file_name: Text, text: Text, tag_line: Int? = none }
 
-pub data Place { file_name: Text, line: Int }
+pub data ScriptLine { file_name: Text, line: Int }
 
 // The ways in which a stretch of a script can stand for a name.
 type Form =
@@ -19,21 +19,21 @@ type Form =
   | tag    // It's also between quotes, or straight after <.
 
 // `order` counts up through the scripts, and through each one's text.
-type Sighting { place: Place, order: Size, stretch: ProofOnly<Stretch> }
+type Occurrence { place: ScriptLine, order: Size, stretch: ProofOnly<Stretch> }
 
-type Sightings = Map<(Node, Form), Sighting>
+type Occurrences = Map<(Node, Form), Occurrence>
 
 pub type Mentions {
   spellings: Trie,
-  sightings: Sightings = Map(),
+  occurrences: Occurrences = Map(),
   pub readonly scripts: ProofOnly<List<Script>> = proof_only([]),
 }
-  claim every key, sighting in @sightings {
-    @scripts.has(sighting.stretch.script) and is_honest(sighting, key, @spellings)
+  claim every key, occurrence in @occurrences {
+    @scripts.has(occurrence.stretch.script) and is_honest(occurrence, key, @spellings)
   }
 
   claim every stretch: Stretch {
-    if @scripts.has(stretch.script) { is_recorded(stretch, @spellings, @sightings) }
+    if @scripts.has(stretch.script) { is_recorded(stretch, @spellings, @occurrences) }
   }
 
 spec fn is_of_form(stretch: Stretch, form: Form) -> Bool {
@@ -44,16 +44,16 @@ spec fn is_of_form(stretch: Stretch, form: Form) -> Bool {
   }
 }
 
-spec fn is_honest(sighting: Sighting, key: (Node, Form), spellings: Trie) -> Bool {
-  spellings.node_of(piece_of(sighting.stretch)) == key.0
-    and is_of_form(sighting.stretch, key.1)
-    and is_place_of(sighting.place, sighting.stretch)
+spec fn is_honest(occurrence: Occurrence, key: (Node, Form), spellings: Trie) -> Bool {
+  spellings.node_of(piece_of(occurrence.stretch)) == key.0
+    and is_of_form(occurrence.stretch, key.1)
+    and is_place_of(occurrence.place, occurrence.stretch)
 }
 
-spec fn is_recorded(stretch: Stretch, spellings: Trie, sightings: Sightings) -> Bool {
+spec fn is_recorded(stretch: Stretch, spellings: Trie, occurrences: Occurrences) -> Bool {
   node = spellings.node_of(piece_of(stretch)) else return true
   every form in Form.all {
-    if is_of_form(stretch, form) { sightings.has((node, form)) }
+    if is_of_form(stretch, form) { occurrences.has((node, form)) }
   }
 }
 
@@ -85,15 +85,15 @@ pub fn Mentions.read(edit self, script: Script) {
   var line = 1
   for start in 0..text.size {
     invariant line == mention_meaning.line_at(text, start)
-    invariant only_adds(old @sightings, @sightings, @spellings, script)
+    invariant only_adds(old @occurrences, @occurrences, @spellings, script)
     invariant every stretch: Stretch {
       if stretch.script == script and stretch.start < start {
-        is_recorded(stretch, @spellings, @sightings)
+        is_recorded(stretch, @spellings, @occurrences)
       }
     }
 
     if not is_word_character(text.get(start - 1)) {
-      read_from(start, line, script, text, @spellings, edit @sightings)
+      read_from(start, line, script, text, @spellings, edit @occurrences)
     }
 
     if stylesheet.ends_line(text, start) { line += 1 }
@@ -102,10 +102,15 @@ pub fn Mentions.read(edit self, script: Script) {
   @scripts = proof_only(@scripts + [script])
 }
 
-spec fn only_adds(before: Sightings, after: Sightings, spellings: Trie, script: Script) -> Bool {
-  (every key, _ in before { after.has(key) }) and every key, sighting in after {
-    (before.get(key) is some(earlier) and identical(earlier, sighting))
-      or (sighting.stretch.script == script and is_honest(sighting, key, spellings))
+spec fn only_adds(
+  before: Occurrences,
+  after: Occurrences,
+  spellings: Trie,
+  script: Script,
+) -> Bool {
+  (every key, _ in before { after.has(key) }) and every key, occurrence in after {
+    (before.get(key) is some(earlier) and identical(earlier, occurrence))
+      or (occurrence.stretch.script == script and is_honest(occurrence, key, spellings))
   }
 }
 
@@ -116,15 +121,15 @@ fn read_from(
   script: Script,
   text: [u8],
   spellings: Trie,
-  edit sightings: Sightings,
+  edit occurrences: Occurrences,
 ) {
   proved require text == mention_meaning.text_of(script) and start < text.size
   proved require line == mention_meaning.line_at(text, start)
     and not is_word_character(text.get(start - 1))
-  claim only_adds(old sightings, sightings, spellings, script)
+  claim only_adds(old occurrences, occurrences, spellings, script)
   claim every stretch: Stretch {
     if stretch.script == script and stretch.start == start {
-      is_recorded(stretch, spellings, sightings)
+      is_recorded(stretch, spellings, occurrences)
     }
   }
 
@@ -133,7 +138,7 @@ fn read_from(
     invariant spellings.node_of(text[start..last]) == node
     invariant every stretch: Stretch {
       if stretch.script == script and stretch.start == start and stretch.end <= last {
-        is_recorded(stretch, spellings, sightings)
+        is_recorded(stretch, spellings, occurrences)
       }
     }
 
@@ -148,10 +153,10 @@ fn read_from(
 
     for form in Form.all {
       if has_form(form, text.get(start - 1), text[last], text.get(last + 1))
-          and not sightings.has((node, form)) {
-        sightings[(node, form)] = Sighting {
-          place: Place { file_name: script.file_name, line: script.tag_line else line },
-          order: sightings.size,
+          and not occurrences.has((node, form)) {
+        occurrences[(node, form)] = Occurrence {
+          place: ScriptLine { file_name: script.file_name, line: script.tag_line else line },
+          order: occurrences.size,
           stretch: proof_only(Stretch { script, start, end: last + 1 }),
         }
       }
@@ -174,7 +179,7 @@ fn is_word_character(byte: u8?) -> Bool {
 fn is_quote(byte: u8?) -> Bool { byte is some('"' | '\'' | '`') }
 
 // Returns the earliest place that mentions any of the names.
-pub fn Mentions.earliest(self, names: [Name]) -> Place? {
+pub fn Mentions.earliest(self, names: [Name]) -> ScriptLine? {
   // No mention is made up, and none is missed.
   claim if result is some(place) {
     any name in names { is_mentioned_at(place, name, @scripts) }
@@ -184,12 +189,12 @@ pub fn Mentions.earliest(self, names: [Name]) -> Place? {
     every name in names { not is_mentioned(name, @scripts) }
   }
 
-  var found = List<Sighting>()
+  var found = List<Occurrence>()
   for name in names {
-    for spelling in spellings_of(name) { found.append(@sightings_of(name, spelling.bytes)) }
+    for spelling in spellings_of(name) { found.append(@occurrences_of(name, spelling.bytes)) }
   }
 
-  found.min_by(sighting => sighting.order)?.place
+  found.min_by(occurrence => occurrence.order)?.place
 }
 
 spec fn stands_for(stretch: Stretch, kind: NameKind, spelling: [u8]) -> Bool {
@@ -199,11 +204,11 @@ spec fn stands_for(stretch: Stretch, kind: NameKind, spelling: [u8]) -> Bool {
       and is_of_form(stretch, :start))
 }
 
-fn Mentions.sightings_of(self, name: Name, spelling: [u8]) -> List<Sighting> {
-  claim every sighting in result {
-    @scripts.has(sighting.stretch.script)
-      and stands_for(sighting.stretch, name.kind, spelling)
-      and is_place_of(sighting.place, sighting.stretch)
+fn Mentions.occurrences_of(self, name: Name, spelling: [u8]) -> List<Occurrence> {
+  claim every occurrence in result {
+    @scripts.has(occurrence.stretch.script)
+      and stands_for(occurrence.stretch, name.kind, spelling)
+      and is_place_of(occurrence.place, occurrence.stretch)
   }
 
   claim if result.is_empty() {
@@ -212,13 +217,13 @@ fn Mentions.sightings_of(self, name: Name, spelling: [u8]) -> List<Sighting> {
     }
   }
 
-  var found = List<Sighting>(), node: Node = root
+  var found = List<Occurrence>(), node: Node = root
   for done, byte in spelling {
     invariant @spellings.node_of(spelling[..done]) == node
-    invariant every sighting in found {
-      @scripts.has(sighting.stretch.script)
-        and stands_for(sighting.stretch, name.kind, spelling)
-        and is_place_of(sighting.place, sighting.stretch)
+    invariant every occurrence in found {
+      @scripts.has(occurrence.stretch.script)
+        and stands_for(occurrence.stretch, name.kind, spelling)
+        and is_place_of(occurrence.place, occurrence.stretch)
     }
 
     invariant if found.is_empty() and name.kind is :class | :id {
@@ -233,16 +238,16 @@ fn Mentions.sightings_of(self, name: Name, spelling: [u8]) -> List<Sighting> {
     }
 
     node = @spellings.next(node, byte) else panic("the scripts were searched for this name")
-    if name.kind is :class | :id and @sightings.get((node, :start)) is some(sighting) {
-      proof trie.nodes_differ(@spellings, piece_of(sighting.stretch), spelling[..done + 1])
-      found.push(sighting)
+    if name.kind is :class | :id and @occurrences.get((node, :start)) is some(occurrence) {
+      proof trie.nodes_differ(@spellings, piece_of(occurrence.stretch), spelling[..done + 1])
+      found.push(occurrence)
     }
   }
 
   form: Form = if name.kind is :tag { :tag } else { :word }
-  if @sightings.get((node, form)) is some(sighting) {
-    proof trie.nodes_differ(@spellings, piece_of(sighting.stretch), spelling)
-    found.push(sighting)
+  if @occurrences.get((node, form)) is some(occurrence) {
+    proof trie.nodes_differ(@spellings, piece_of(occurrence.stretch), spelling)
+    found.push(occurrence)
   }
 
   found

@@ -2,7 +2,7 @@ import random { Rng }
 import ./helpers { pick }
 import ./names { NameKind }
 
-fn earliest_in(scripts: [Script], name: Name) -> Place? {
+fn earliest_in(scripts: [Script], name: Name) -> ScriptLine? {
   var mentions = Mentions([name])
   for script in scripts { mentions.read(script) }
   mentions.earliest([name])
@@ -83,7 +83,7 @@ test "the earliest mention is shown, in any spelling" {
     Script { file_name: "a.js", text: "a-b" },
   ]
   expect earliest_in(scripts, Name { kind: :id, text: "a-b" })
-    == Place { file_name: "z.html", line: 7 }
+    == ScriptLine { file_name: "z.html", line: 7 }
 }
 
 test "a mention doesn't run from one script into the next" {
@@ -130,13 +130,13 @@ fn model_mentions(text: [u8], at: Size, name: Name) -> Bool {
   }
 }
 
-fn model_earliest(scripts: [Script], names: [Name]) -> Place? {
+fn model_earliest(scripts: [Script], names: [Name]) -> ScriptLine? {
   for script in scripts {
     for at in 0..script.text.size {
       if not names.any(name => model_mentions(script.text, at, name)) { continue }
       before = script.text.bytes[..at].replace("\r\n", "\n")
       line = script.tag_line else (1 + before.count(byte => byte is '\r' | '\n'))
-      return Place { file_name: script.file_name, line }
+      return ScriptLine { file_name: script.file_name, line }
     }
   }
 
