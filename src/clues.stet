@@ -1,13 +1,11 @@
 // Guesses whether scripts could make a selector match, from its names alone.
 import ./listed_classes { ListedClasses }
-import ./meaning
 import ./mention_meaning {
-  are_names_known, has_name, is_honest_mention, is_mentioned, is_on_element, is_on_page,
-  keeps_its_rule,
+  are_names_known, has_name, is_honest_mention, is_mentioned, is_on_page, keeps_its_rule,
 }
 import ./mentions { Mentions, Script, ScriptLine }
-import ./names { Name, NameKind }
-import ./pages { Element, Page }
+import ./names { Name, in_lower_case }
+import ./pages { Page }
 import ./selectors { Selector }
 
 pub data Mention { name: Text, place: ScriptLine }
@@ -51,30 +49,9 @@ pub fn Clues.add_page(edit self, file_name: Str, page: Page) {
     @add_script(Script { file_name, text: own.text, tag_line: own.line })
   }
 
-  for at, element in page.elements { add_names(edit @on_pages, element, page.classes[at]) }
+  @on_pages.add_all(page.names)
   @pages = proof_only(@pages + [page])
 }
-
-fn add_names(edit found: Set<Name>, element: Element, classes: [Text]) {
-  proved require classes == meaning.classes_of(element)
-  claim every name: Name {
-    if (old found).has(name) or is_on_element(name.kind, name.text, element) { found.has(name) }
-  }
-
-  found.add(in_lower_case(:tag, element.tag))
-  for name, _ in element.attributes { found.add(in_lower_case(:attribute, name)) }
-  for class in classes { found.add(in_lower_case(:class, class)) }
-  if element.attributes.get("id") is some(id) { found.add(in_lower_case(:id, id)) }
-
-  prove every name: Name {
-    if (old found).has(name) { found.has(name) }
-  }
-
-  prove found.has(in_lower_case(:tag, element.tag))
-  prove every name, _ in element.attributes { found.has(in_lower_case(:attribute, name)) }
-}
-
-fn in_lower_case(kind: NameKind, text: Str) -> Name { Name { kind, text: text.lower_ascii() } }
 
 // Returns the mentions in the first selector that has any, and whose names are known.
 pub fn Clues.reasons_to_keep(self, selectors: [Selector], listed: ListedClasses) -> List<Mention> {

@@ -6,6 +6,8 @@ pub type NameKind = tag | class | id | attribute
 
 pub data Name { kind: NameKind, text: Text }
 
+pub fn in_lower_case(kind: NameKind, text: Str) -> Name { Name { kind, text: text.lower_ascii() } }
+
 pub fn name_of(test: Test) -> Name? {
   match test {
     :tag(text) => Name { kind: :tag, text }

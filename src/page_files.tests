@@ -20,9 +20,9 @@ test "XHTML is doubted under another name too, unless that says it's HTML" {
 
 test "XHTML has CDATA sections, and no raw text" {
   xml = each("<![CDATA[<b><script>]]><em/><script></script>", "<iframe><em/></iframe>")
-  expect saved_as("a.xhtml", "<html>{xml}</html>").mentions("em")
+  expect saved_as("a.xhtml", "<html>{xml}</html>").has_name(:tag, "em")
 }
 
 test "in XHTML, a prefix isn't part of an element's name" {
-  expect saved_as("a.xhtml", "<html><m:math/></html>").mentions("math")
+  expect saved_as("a.xhtml", "<html><m:math/></html>").has_name(:tag, "math")
 }

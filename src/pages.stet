@@ -1,6 +1,7 @@
 // A page's elements, in the order of their start tags.
 import ./html_events { Place }
 import ./meaning { can_be_edited }
+import ./names { Name, NameKind, in_lower_case }
 import ./selectors { Counting }
 
 // `parent` and `previous_sibling` are positions in the page's list. An element whose start tag was
@@ -47,8 +48,8 @@ pub type Page {
   pub readonly classes: List<List<Text>>,     // Each element's classes.
   pub readonly own_scripts: List<OwnScript>,  // There are none unless they were asked for.
   pub readonly editable: List<Bool>,          // Whether a visitor can fill or empty each element.
+  pub readonly names: Set<Name>,              // The elements' names, in lower case.
   ranks: List<Ranks>,
-  names: Set<Text>,
 } where every at, element in elements { element.links_before(at) }
   claim @classes.size == @elements.size and @ranks.size == @elements.size
 
@@ -73,7 +74,7 @@ pub fn Page.new(
   claim result.may_have_quirks == may_have_quirks and result.doubt == doubt
 
   classes = elements.map(element => split_words(element.attributes.get("class") else ""))
-  var names = Set<Text>()
+  var names = Set<Name>()
   for at, element in elements { add_names(edit names, element, classes[at]) }
 
   has_template = elements.any(element => element.is_in_template)
@@ -90,23 +91,27 @@ pub fn Page.new(
   }
 }
 
-spec fn has_names_of(names: Set<Text>, element: Element, classes: [Text]) -> Bool {
-  names.has(element.tag.lower_ascii())
-    and (every name, _ in element.attributes { names.has(name.lower_ascii()) })
-    and (every class in classes { names.has(class.lower_ascii()) })
-    and (if element.attributes.get("id") is some(id) { names.has(id.lower_ascii()) } else { true })
+spec fn has_names_of(found: Set<Name>, element: Element, classes: [Text]) -> Bool {
+  found.has(in_lower_case(:tag, element.tag))
+    and (every name, _ in element.attributes { found.has(in_lower_case(:attribute, name)) })
+    and (every class in classes { found.has(in_lower_case(:class, class)) })
+    and (if element.attributes.get("id") is some(id) {
+      found.has(in_lower_case(:id, id))
+    } else {
+      true
+    })
 }
 
-fn add_names(edit names: Set<Text>, element: Element, classes: [Text]) {
-  claim has_names_of(names, element, classes)
-  claim every name: Text {
-    if (old names).has(name) { names.has(name) }
+fn add_names(edit found: Set<Name>, element: Element, classes: [Text]) {
+  claim has_names_of(found, element, classes)
+  claim every name: Name {
+    if (old found).has(name) { found.has(name) }
   }
 
-  names.add(element.tag.lower_ascii())
-  for name, _ in element.attributes { names.add(name.lower_ascii()) }
-  for class in classes { names.add(class.lower_ascii()) }
-  if element.attributes.get("id") is some(id) { names.add(id.lower_ascii()) }
+  found.add(in_lower_case(:tag, element.tag))
+  for name, _ in element.attributes { found.add(in_lower_case(:attribute, name)) }
+  for class in classes { found.add(in_lower_case(:class, class)) }
+  if element.attributes.get("id") is some(id) { found.add(in_lower_case(:id, id)) }
 }
 
 fn find_editable(elements: [Element]) -> List<Bool> {
@@ -212,8 +217,10 @@ pub fn Page.rank(self, at: Size, counting: Counting) -> Size {
   }
 }
 
-// Whether any tag, attribute, class or id on the page has this name, in any case.
-pub fn Page.mentions(self, name: Str) -> Bool { @names.has(name.lower_ascii()) }
+// Whether any element has this tag, attribute, class or id, in any case.
+pub fn Page.has_name(self, kind: NameKind, text: Str) -> Bool {
+  @names.has(in_lower_case(kind, text))
+}
 
 // Whether the elements could be arranged otherwise, by a browser's repair or a template's use.
 pub fn Page.is_loose(self) -> Bool { @doubt is not none or @has_template }

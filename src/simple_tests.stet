@@ -14,9 +14,11 @@ pub fn is_hopeless(test: Test, page: Page, listed: ListedClasses) -> Bool {
   }
 
   match test {
-    :tag(name) | :id(name) => not page.mentions(name)
-    :class(name) => not page.mentions(name) and not listed.has(name)
-    :attribute(wanted) => wanted.name is not ("class" | "open") and not page.mentions(wanted.name)
+    :tag(name) => not page.has_name(:tag, name)
+    :id(name) => not page.has_name(:id, name)
+    :class(name) => not page.has_name(:class, name) and not listed.has(name)
+    :attribute(wanted) =>
+      wanted.name is not ("class" | "open") and not page.has_name(:attribute, wanted.name)
     :root | :empty | :position(_) | :ignores_case | :state(_) => false
   }
 }
