@@ -30,6 +30,7 @@ pub fn best_match(selectors: [Selector], page: Page, listed: ListedClasses) -> M
     if fit.is_above(best?.fit else :no) { best = Match { position, fit } }
   }
 
+  prove if best is none { never_matches(:any_of(selectors), page, listed) }
   best
 }
 

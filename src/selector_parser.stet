@@ -46,6 +46,14 @@ pub fn parse_list(prelude: Prelude) -> SelectorList {
 }
 
 pub fn Layout.into_list(take self) -> SelectorList {
+  claim every entry in old @entries {
+    if entry.selector is some(selector) {
+      result.understood.has(selector)
+    } else {
+      result.unknown.has(entry.text.utf8_lossy())
+    }
+  }
+
   var list = SelectorList { understood: [], unknown: [] }
   for entry in take @entries {
     match take entry.selector {
@@ -61,6 +69,13 @@ pub fn Layout.into_list(take self) -> SelectorList {
 pub fn lay_out(prelude: Prelude) -> Layout {
   // No byte is lost, added or moved.
   claim joined(result.entries) + result.tail == prelude.text
+
+  // Each of the selectors has an entry, with its own text and meaning.
+  claim result.entries.size == parts_of(prelude.text).size
+  claim every at, part in parts_of(prelude.text) {
+    result.entries[at].text == text_of(prelude.text, part.tokens)
+      and result.entries[at].selector == parse(prelude, part.tokens)
+  }
 
   css = prelude.text
   all_tokens = css_tokens.tokenize(css)

@@ -148,7 +148,12 @@ pub fn parse(source: [u8]) -> Stylesheet {
   is_utf8 = source.utf8() is not none and (has_mark or not declares_other_encoding(tokens))
   encoding: Encoding = if is_utf8 { :utf8 } else { :other }
   var parser = Parser { css: source, encoding, tokens, cut_at: start, draft }
-  while parser.at < tokens.size { parser.read_item() }
+  while parser.at < tokens.size {
+    invariant parser.encoding == encoding
+
+    parser.read_item()
+  }
+
   parser.finish()
 }
 
@@ -500,6 +505,7 @@ fn Parser.cut(edit self, end: Size, take cut: Cut) {
 
 fn Parser.finish(take self) -> Stylesheet {
   claim joined(result.pieces) == old @css
+  claim every rule in result.rules { rule.prelude.encoding == old @encoding }
 
   // Under a namespace, no rule's selectors are taken at face value.
   claim if old @has_namespace {
