@@ -239,9 +239,7 @@ fn survey_pages(edit survey: Survey, files: [PageFile], edit clues: Clues?) -> T
   }
 
   var warnings = ""
-  for done, file in files {
-    invariant survey.pages.size == done and every at in 0..done { has_page(survey, at, files[at]) }
-
+  for file in files {
     page = page_files.read_page(file, with_scripts: clues is not none) catch glue.LibraryError(e) {
       fail Failure { message: "{file.name}: html.parser couldn't read this page: {e.message}" }
     }

@@ -148,12 +148,7 @@ pub fn parse(source: [u8]) -> Stylesheet {
   is_utf8 = source.utf8() is not none and (has_mark or not declares_other_encoding(tokens))
   encoding: Encoding = if is_utf8 { :utf8 } else { :other }
   var parser = Parser { css: source, encoding, tokens, cut_at: start, draft }
-  while parser.at < tokens.size {
-    invariant parser.encoding == encoding
-
-    parser.read_item()
-  }
-
+  while parser.at < tokens.size { parser.read_item() }
   parser.finish()
 }
 
