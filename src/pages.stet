@@ -92,14 +92,14 @@ pub fn Page.new(
 }
 
 spec fn has_names_of(found: Set<Name>, element: Element, classes: [Text]) -> Bool {
-  found.has(in_lower_case(:tag, element.tag))
-    and (every name, _ in element.attributes { found.has(in_lower_case(:attribute, name)) })
-    and (every class in classes { found.has(in_lower_case(:class, class)) })
-    and (if element.attributes.get("id") is some(id) {
-      found.has(in_lower_case(:id, id))
-    } else {
-      true
-    })
+  holds_name(found, :tag, element.tag)
+    and (every name, _ in element.attributes { holds_name(found, :attribute, name) })
+    and (every class in classes { holds_name(found, :class, class) })
+    and (if element.attributes.get("id") is some(id) { holds_name(found, :id, id) } else { true })
+}
+
+spec fn holds_name(found: Set<Name>, kind: NameKind, text: Str) -> Bool {
+  found.has(Name { kind, text: text.lower_ascii() })
 }
 
 fn add_names(edit found: Set<Name>, element: Element, classes: [Text]) {
@@ -112,6 +112,10 @@ fn add_names(edit found: Set<Name>, element: Element, classes: [Text]) {
   for name, _ in element.attributes { found.add(in_lower_case(:attribute, name)) }
   for class in classes { found.add(in_lower_case(:class, class)) }
   if element.attributes.get("id") is some(id) { found.add(in_lower_case(:id, id)) }
+
+  // Without these steps, the proof takes a long search.
+  prove holds_name(found, :tag, element.tag)
+  prove every name, _ in element.attributes { holds_name(found, :attribute, name) }
 }
 
 fn find_editable(elements: [Element]) -> List<Bool> {

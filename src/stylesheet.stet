@@ -28,6 +28,8 @@ pub data Rule {
 
 // The one reason that's reported. A rule whose selectors can't be judged gives its own.
 pub fn Rule.obstacle(self) -> Obstacle? {
+  claim (result is none) == (@own_obstacle is none and @outer_obstacle is none)
+
   if @own_obstacle is some(own) and not own.leaves_selectors_alone() { return own }
   @outer_obstacle else @own_obstacle
 }
